@@ -5,8 +5,9 @@ import json { Json }
 import keys
 import sql { Row }
 import server/auth
-import server/http
+import server/http { SignedIn, Staff }
 import server/tables
+import ./units { Cents }
 
 // ## Callers
 
@@ -47,3 +48,25 @@ Accounts is tables.OfMember {
 
 // Someone who signs up has no account yet, so they can only add one.
 pub fn new_accounts() -> sql.WriteOnly<Accounts, sql.ToAdd> { Accounts.whole().any_owner_insert() }
+
+pub fn own_account(caller: SignedIn<Text>) -> sql.Rows<Accounts> {
+  Accounts.readable(caller.owner())
+}
+
+pub fn accounts_for_staff(staff: Staff<Text>) -> sql.Writable<Accounts, sql.Everyone> {
+  Accounts.whole().for_staff(staff)
+}
+
+pub type Products {}
+pub data Product is Json, Row { sku: Text, name: Text, price_cents: Cents }
+
+Products is tables.Unowned {
+  name = "product"
+  Public = Product
+}
+
+pub fn products() -> sql.Rows<Product> { Products.readable() }
+
+pub fn products_for_staff(staff: Staff<Text>) -> sql.Writable<Products, sql.Everyone> {
+  Products.whole().for_staff(staff)
+}

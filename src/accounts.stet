@@ -1,18 +1,24 @@
-// Couples and guests sign themselves up, and get the token that they sign in with.
+// Couples and guests sign themselves up, and get the token that they sign in with. Staff add
+// other staff, and replace a token that's been lost.
 import json { Json }
+import sql { Row }
 import server/auth
 import server/db { Tx }
-import server/http { Anyone }
+import server/http { Anyone, Created, SignedIn, Staff }
 import server/rate
+import server/row
 import server/verbs { Verbs }
 import ./access { Role }
+import ./units { Name }
 
 pub fn add_routes(edit router: http.Router<Text>) {
-  // A token is never stored, so a retry can't be sent the same one. It gets a new one.
-  router.change("POST /sign-up", sign_up, key: :ignored)
-}
+  router.read("GET /me", show_account)
+  router.change("POST /shop/accounts", add_account)
 
-type Name = Text where 1 <= it.char_count() <= 100 and not it.is_blank()
+  // A token is never stored, so a retry can't be sent the same one. It gets a new one.
+  router.change("POST /sign-up", add_customer, key: :ignored)
+  router.change("POST /shop/accounts/:id/token", replace_token, key: :ignored)
+}
 
 // A roomful of guests may share one address.
 type SignUps {}
@@ -20,11 +26,36 @@ SignUps is http.Limit { rate = rate.Rate { name: "sign_ups", n: 200, per: 1h } }
 
 data NewCustomer is Json { name: Name }
 
-fn sign_up(_: Anyone<SignUps>, edit tx: Tx, new: NewCustomer) -> http.Response {
+fn add_customer(_: Anyone<SignUps>, edit tx: Tx, new: NewCustomer) -> http.Response {
   token = auth.new_token()
   tx.execute("""
     insert into {access.new_accounts()} (name, role, token_hash)
     values ({new.name}, {Role.customer}, {token.hash})
     """)
+  http.json_with_token(201, "token", token)
+}
+
+data Account is Json, Row { id: Int, name: Text, role: Role }
+
+fn show_account(caller: SignedIn<Text>) -> Account {
+  row.required(db.one<Account>("select * from {access.own_account(caller)}"))
+}
+
+data NewAccount is Json { name: Name, role: Role }
+data Added is Json, Row { id: Int }
+
+fn add_account(staff: Staff<Text>, edit tx: Tx, new: NewAccount) -> Created<Added> {
+  Created(row.required(tx.execute_one<Added>("""
+    insert into {access.accounts_for_staff(staff)} (name, role) values ({new.name}, {new.role})
+    returning *
+    """)))
+}
+
+// The account's last token stops working.
+fn replace_token(staff: Staff<Text>, edit tx: Tx, id: Int) -> http.Response {
+  token = auth.new_token()
+  tx.must_change(
+    "update {access.accounts_for_staff(staff)} set token_hash = {token.hash} where id = {id}"
+  )
   http.json_with_token(201, "token", token)
 }

@@ -1,5 +1,5 @@
 import server/scenarios { anonymous }
-import ./scene { with_server }
+import ./scene { admin, sign_up, with_server, with_token }
 
 with scenarios
 
@@ -8,5 +8,26 @@ test "anyone with a name can sign up, but not as staff" {
     expect anonymous().post("/sign-up", `{"name":"Ann"}`).text_at("token").size >= 16
     expect anonymous().post("/sign-up", `{"name":" "}`).status() == 400
     expect anonymous().post("/sign-up", `{"name":"Ann","role":"staff"}`).status() == 400
+  })
+}
+
+test "only staff replace a token, and a new token ends the last one" {
+  with_server(() => {
+    ann = sign_up("ann")
+    path = "/shop/accounts/{ann.get("/me").int_at("id")}/token"
+    expect ann.post(path, "").status() == 403
+    token = admin().post(path, "").text_at("token")
+    expect ann.get("/me").status() == 401
+    expect with_token("ann", token).get("/me").text_at("name") == "ann"
+  })
+}
+
+test "only staff add staff" {
+  with_server(() => {
+    body = `{"name":"Sam","role":"staff"}`
+    expect sign_up("ann").post("/shop/accounts", body).status() == 403
+    id = admin().post("/shop/accounts", body).int_at("id")
+    sam = with_token("sam", admin().post("/shop/accounts/{id}/token", "").text_at("token"))
+    expect sam.get("/me").text_at("role") == "staff"
   })
 }

@@ -22,5 +22,14 @@ pub Migrations is db.Schema {
         insert into account (name, role) values ('admin', 'staff')
         """,
     ),
+    db.step(
+      "create_product",
+      """
+        create table product (
+          sku text primary key,
+          name text not null,
+          price_cents bigint not null check (price_cents > 0))
+        """,
+    ),
   ]
 }

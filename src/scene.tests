@@ -17,6 +17,8 @@ pub fn with_token(name: Str, token: Str) -> TestClient {
   as_user(name).with_header("authorization", "Bearer {token}")
 }
 
+pub fn admin() -> TestClient { with_token("admin", admin_token) }
+
 pub fn sign_up(name: Str) -> TestClient {
   reply = anonymous().post("/sign-up", json.object().text("name", name).finish())
   with_token(name, reply.text_at("token"))

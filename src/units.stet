@@ -1,0 +1,14 @@
+// The kinds of value that requests and rows are made of, each with its limits.
+
+// The name of a person or a thing.
+pub type Name = Text where 1 <= it.char_count() <= 200 and not it.is_blank()
+
+// A product's code. It has one spelling, so that it can be compared as it is.
+pub type Sku = Text where is_code(it), "must be 1 to 64 capital letters, digits or hyphens"
+
+fn is_code(text: Str) -> Bool {
+  1 <= text.size <= 64 and text.bytes.all(byte => byte is 'A'..='Z' | '0'..='9' | '-')
+}
+
+// An amount of money, in cents.
+pub type Cents = Int where 1 <= it <= 100_000_000
