@@ -1,12 +1,18 @@
 // Who is calling, and which rows they may reach. A statement takes each table from one of these
 // functions, and the library adds the owner's condition, so a handler can't forget it.
 
+import error
 import json { Json }
 import keys
+import sha256
 import sql { Row }
 import server/auth
+import server/db { Tx }
 import server/http { SignedIn, Staff }
-import server/tables
+import server/owned { Tenant }
+import server/row_ids
+import server/tables { Admits, OfTenant }
+import server/verbs
 import ./units { Cents }
 
 // ## Callers
@@ -36,6 +42,75 @@ pub fn sign_in(request: http.SignInRequest, admin_token: keys.Key) -> auth.SignI
     :found("{owner.id}", Int(owner.role))
   })
 }
+
+// Staff see who gave each surprise, so they can't be in a couple.
+pub check Customer { pub caller: SignedIn<Text> }
+
+pub Customer is verbs.Caller<Text> {
+  checks = ["customer"]
+  fn admit(take by: SignedIn<Text>, _given: (), edit _tx: verbs.NoDatabase) -> Customer {
+    if by.role != Int(Role.customer) { fail error.forbidden() }
+    Customer { caller: by }
+  }
+}
+
+// ## A registry's callers
+// Each is admitted to the registry that the path names, and anyone who isn't in it gets 404. In a
+// change, that locks the registry until the commit.
+
+pub type Seat = couple | guest
+pub Seat is Json
+pub Seat is Row
+
+data Membership is Row { role: Seat }
+type Members = tables.Seats<Membership>
+
+data InRegistry { registry: Text }
+
+// One of the couple, or a guest.
+pub check Member { pub readonly registry: Tenant }
+
+pub Member is verbs.Caller<Text> {
+  checks = ["member"]
+  fn admit(take by: SignedIn<Text>, given: InRegistry, edit tx: Tx) -> Member {
+    Member { registry: Members.admit_in(edit tx, by.owner(), given.registry).0 }
+  }
+}
+
+pub check Couple { pub readonly registry: Tenant }
+
+pub Couple is verbs.Caller<Text> {
+  checks = ["member", "couple"]
+  fn admit(take by: SignedIn<Text>, given: InRegistry, edit tx: Tx) -> Couple {
+    Couple { registry: admit_as(edit tx, by, given, :couple) }
+  }
+}
+
+fn admit_as(edit tx: Tx, by: SignedIn<Text>, given: InRegistry, seat: Seat) -> Tenant {
+  (registry, membership) = Members.admit_in(edit tx, by.owner(), given.registry)
+  if membership.role != seat { fail error.forbidden() }
+  registry
+}
+
+// Starts a registry, with this customer as the first of its couple.
+pub fn found_registry(edit tx: Tx, founder: Customer) -> Couple {
+  Couple { registry: owned.create_tenant(edit tx, founder.caller.owner(), Seat.couple.name) }
+}
+
+// Someone who has shown an invitation's code.
+pub check Invited { pub readonly registry: Tenant, pub readonly seat: Seat }
+
+pub fn invited_by(edit tx: Tx, code: Str) -> Invited {
+  hash = sha256.sha256(code)
+  registry = error.found(owned.owner_by_row_in(edit tx, Invitations.whole(), "code_hash", hash))
+  tx.lock(registry)
+
+  // The code may have been replaced during the wait for that lock.
+  seat = tx.one<Seat>("select role from {Invitations.readable(registry)} where code_hash = {hash}")
+  Invited { registry, seat: error.found(seat) }
+}
+
+pub fn Invited.seats(self) -> sql.Writable<Members> { Members.writable(@registry) }
 
 // ## Tables
 
@@ -70,3 +145,31 @@ pub fn products() -> sql.Rows<Product> { Products.readable() }
 pub fn products_for_staff(staff: Staff<Text>) -> sql.Writable<Products, sql.Everyone> {
   Products.whole().for_staff(staff)
 }
+
+pub type Registries {}
+
+Registries is OfTenant {
+  name = "registry"
+  tenant_column = "id"
+}
+
+pub Registries is row_ids.Table {
+  fn column() -> row_ids.Column { Registries.whole().ids_in("id") }
+}
+
+pub fn registries_of(caller: SignedIn<Text>) -> sql.Rows<Registries> {
+  Registries.readable_in(Members.tenants_of(caller.owner()))
+}
+
+pub fn details_of(registry: Tenant) -> sql.Rows<Registries> { Registries.readable(registry) }
+
+pub fn Couple.details(self) -> sql.Writable<Registries> { Registries.writable(@registry) }
+
+pub type Invitations {}
+
+Invitations is OfTenant {
+  name = "invitation"
+  tenant_column = "registry_id"
+}
+
+pub fn Couple.invitations(self) -> sql.Writable<Invitations> { Invitations.writable(@registry) }

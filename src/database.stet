@@ -1,6 +1,7 @@
 // The tables. Every statement in the program is checked against them.
 import server/db
 import server/idempotency_sql
+import server/owned
 
 pub type Migrations {}
 
@@ -29,6 +30,22 @@ pub Migrations is db.Schema {
           sku text primary key,
           name text not null,
           price_cents bigint not null check (price_cents > 0))
+        """,
+    ),
+    owned.create_memberships_table,
+    db.step(
+      "create_registry",
+      """
+        create table registry (
+          id text primary key,
+          title text not null,
+          wedding_at timestamptz not null,
+          address text not null);
+        create table invitation (
+          registry_id text not null references registry,
+          role text not null,
+          code_hash bytea not null unique,
+          primary key (registry_id, role))
         """,
     ),
   ]

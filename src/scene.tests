@@ -2,7 +2,7 @@
 // and clock. That clock starts on 2027-03-01.
 import json
 import server/db { Schema }
-import server/scenarios { TestClient, anonymous, as_user }
+import server/scenarios { Reply, TestClient, anonymous, as_user }
 import server/test_db
 import ./database
 import ./main
@@ -22,4 +22,34 @@ pub fn admin() -> TestClient { with_token("admin", admin_token) }
 pub fn sign_up(name: Str) -> TestClient {
   reply = anonymous().post("/sign-up", json.object().text("name", name).finish())
   with_token(name, reply.text_at("token"))
+}
+
+// A registry, with the path that its routes begin with.
+pub data Wedding { couple: TestClient, path: Text, guest_code: Text }
+
+// The wedding is on 2027-06-01.
+pub fn add_wedding(name: Str) -> Wedding {
+  couple = sign_up(name)
+  body = json.object()
+    .text("title", "{name}'s wedding")
+    .text("wedding_at", "2027-06-01T12:00:00Z")
+    .text("address", "{name}'s house")
+    .finish()
+  path = "/registries/{couple.post("/registries", body).text_at("id")}"
+  Wedding { couple, path, guest_code: invite_as(couple, path, "guest") }
+}
+
+// Returns the invitation's code.
+pub fn invite_as(couple: TestClient, path: Str, role: Str) -> Text {
+  couple.post("{path}/invitations", json.object().text("role", role).finish()).text_at("code")
+}
+
+pub fn join_with(client: TestClient, code: Str) -> Reply {
+  client.post("/join", json.object().text("code", code).finish())
+}
+
+pub fn Wedding.add_guest(self, name: Str) -> TestClient {
+  guest = sign_up(name)
+  expect join_with(guest, @guest_code).status() == 201
+  guest
 }

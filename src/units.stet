@@ -3,6 +3,9 @@
 // The name of a person or a thing.
 pub type Name = Text where 1 <= it.char_count() <= 200 and not it.is_blank()
 
+// An address or a note.
+pub type Paragraph = Text where 1 <= it.char_count() <= 500 and not it.is_blank()
+
 // A product's code. It has one spelling, so that it can be compared as it is.
 pub type Sku = Text where is_code(it), "must be 1 to 64 capital letters, digits or hyphens"
 
