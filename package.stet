@@ -7,4 +7,8 @@ limits src/main.stet
 
   // One file says which rows a statement can reach. Plain SQL can reach any (stet doc POSTGRES).
   only src/access may use server/tables
+
+  // Every change to a wish goes through one function.
+  only src/store may use src/access.wish_key
+
   nobody may use db.unchecked

@@ -8,6 +8,7 @@ import sha256
 import sql { Row }
 import server/auth
 import server/db { Tx }
+import server/db_group
 import server/http { SignedIn, Staff }
 import server/owned { Tenant }
 import server/row_ids
@@ -173,3 +174,41 @@ Invitations is OfTenant {
 }
 
 pub fn Couple.invitations(self) -> sql.Writable<Invitations> { Invitations.writable(@registry) }
+
+// ## Wishes' tables
+// These can be read by any statement, but only written through `wish_key`.
+
+pub type Wishes {}
+
+Wishes is OfTenant {
+  name = "wish"
+  tenant_column = "registry_id"
+}
+
+pub Wishes is row_ids.Table {
+  Key = Int
+  fn column() -> row_ids.Column { Wishes.whole().ids_in("id") }
+}
+
+pub fn wishes(registry: Tenant) -> sql.Rows<Wishes> { Wishes.readable(registry) }
+
+pub type Items {}
+
+Items is OfTenant {
+  name = "item"
+  tenant_column = "registry_id"
+}
+
+pub Items is row_ids.Table {
+  Key = Int
+  fn column() -> row_ids.Column { Items.whole().ids_in("id") }
+}
+
+pub fn items(registry: Tenant) -> sql.Rows<Items> { Items.readable(registry) }
+
+// package.stet lets only store.stet call this.
+pub fn wish_key(registry: Tenant, wish_id: Int) -> db_group.Key {
+  db_group.owned_tables(Wishes.writable(registry))
+    .with_table(Items.writable(registry))
+    .key(["{wish_id}"])
+}

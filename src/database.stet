@@ -1,5 +1,6 @@
 // The tables. Every statement in the program is checked against them.
 import server/db
+import server/db_group
 import server/idempotency_sql
 import server/owned
 
@@ -46,6 +47,29 @@ pub Migrations is db.Schema {
           role text not null,
           code_hash bytea not null unique,
           primary key (registry_id, role))
+        """,
+    ),
+    db_group.create_table,
+    db.step(
+      "create_wish",
+      """
+        create table wish (
+          id bigserial primary key,
+          registry_id text not null references registry,
+          title text not null,
+          unique (registry_id, id));
+        create table item (
+          id bigserial primary key,
+          registry_id text not null,
+          wish_id bigint not null,
+          alternative bigint not null,
+          sku text not null,
+          name text not null,
+          price_cents bigint not null,
+          wanted bigint not null,
+          unique (registry_id, wish_id, id),
+          unique (registry_id, sku),
+          foreign key (registry_id, wish_id) references wish (registry_id, id))
         """,
     ),
   ]

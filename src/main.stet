@@ -12,12 +12,14 @@ import ./access { Role }
 import ./accounts
 import ./catalog
 import ./database
+import ./list
 import ./registries
 
 fn add_routes(edit router: http.Router<Text>) {
   accounts.add_routes(edit router)
   catalog.add_routes(edit router)
   registries.add_routes(edit router)
+  list.add_routes(edit router)
   router.health("/healthz", () => true)
 }
 

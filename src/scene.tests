@@ -1,6 +1,6 @@
 // Helpers for the tests that run the real server beside an empty database, on a simulated network
 // and clock. That clock starts on 2027-03-01.
-import json
+import json { Json }
 import server/db { Schema }
 import server/scenarios { Reply, TestClient, anonymous, as_user }
 import server/test_db
@@ -52,4 +52,33 @@ pub fn Wedding.add_guest(self, name: Str) -> TestClient {
   guest = sign_up(name)
   expect join_with(guest, @guest_code).status() == 201
   guest
+}
+
+data WantedItem { sku: Text, wanted: Int }
+data WantedItems { items: List<WantedItem> }
+data WishBody is Json { title: Text, alternatives: List<WantedItems> }
+
+// Lists a wish, whose alternatives are given as codes and numbers wanted. Each product is put in
+// the catalog at 1,000 cents. Returns the items' ids.
+pub fn Wedding.wish_for(self, alternatives: [List<(Text, Int)>]) -> List<Int> {
+  var body = WishBody { title: "For {@couple.name}", alternatives: [] }
+  for items in alternatives {
+    for (sku, _) in items { add_product(sku) }
+    body.alternatives.push(WantedItems {
+      items: items.map(((sku, wanted)) => WantedItem { sku, wanted }),
+    })
+  }
+
+  reply = @couple.post("{@path}/wishes", json.encode(body))
+  var ids = List<Int>()
+  for a, items in alternatives {
+    for i in 0..items.size { ids.push(reply.int_at("alternatives.{a}.items.{i}.id")) }
+  }
+
+  ids
+}
+
+pub fn add_product(sku: Str) {
+  body = json.object().text("name", sku.lower_ascii()).int("price_cents", 1000).finish()
+  expect admin().put("/shop/products/{sku}", body).status() == 204
 }

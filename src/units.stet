@@ -15,3 +15,7 @@ fn is_code(text: Str) -> Bool {
 
 // An amount of money, in cents.
 pub type Cents = Int where 1 <= it <= 100_000_000
+
+// A number of pieces. A Quantity is at least one.
+pub type Count = Int where 0 <= it <= 1000
+pub type Quantity = Count where it >= 1
