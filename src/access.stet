@@ -87,6 +87,15 @@ pub Couple is verbs.Caller<Text> {
   }
 }
 
+pub check Guest { pub readonly registry: Tenant, me: auth.Owner }
+
+pub Guest is verbs.Caller<Text> {
+  checks = ["member", "guest"]
+  fn admit(take by: SignedIn<Text>, given: InRegistry, edit tx: Tx) -> Guest {
+    Guest { registry: admit_as(edit tx, by, given, :guest), me: by.owner() }
+  }
+}
+
 fn admit_as(edit tx: Tx, by: SignedIn<Text>, given: InRegistry, seat: Seat) -> Tenant {
   (registry, membership) = Members.admit_in(edit tx, by.owner(), given.registry)
   if membership.role != seat { fail error.forbidden() }
@@ -175,6 +184,21 @@ Invitations is OfTenant {
 
 pub fn Couple.invitations(self) -> sql.Writable<Invitations> { Invitations.writable(@registry) }
 
+// ## Cards
+// package.stet lets only cards.stet call these.
+
+pub type Cards {}
+
+Cards is tables.OfAuthor {
+  name = "card"
+  tenant_column = "registry_id"
+  author_column = "giver_id"
+}
+
+pub fn Guest.own_cards(self) -> sql.Writable<Cards> { Cards.mine(@registry, @me) }
+
+pub fn all_cards(registry: Tenant) -> sql.Rows<Cards> { Cards.readable(registry) }
+
 // ## Wishes' tables
 // These can be read by any statement, but only written through `wish_key`.
 
@@ -206,9 +230,24 @@ pub Items is row_ids.Table {
 
 pub fn items(registry: Tenant) -> sql.Rows<Items> { Items.readable(registry) }
 
+pub type Gifts {}
+
+Gifts is OfTenant {
+  name = "gift"
+  tenant_column = "registry_id"
+}
+
+pub Gifts is row_ids.Table {
+  Key = Int
+  fn column() -> row_ids.Column { Gifts.whole().ids_in("id") }
+}
+
+pub fn gifts(registry: Tenant) -> sql.Rows<Gifts> { Gifts.readable(registry) }
+
 // package.stet lets only store.stet call this.
 pub fn wish_key(registry: Tenant, wish_id: Int) -> db_group.Key {
   db_group.owned_tables(Wishes.writable(registry))
     .with_table(Items.writable(registry))
+    .with_table(Gifts.writable(registry))
     .key(["{wish_id}"])
 }

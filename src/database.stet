@@ -72,5 +72,30 @@ pub Migrations is db.Schema {
           foreign key (registry_id, wish_id) references wish (registry_id, id))
         """,
     ),
+    db.step(
+      "create_gift",
+      """
+        create table card (
+          id bigserial primary key,
+          registry_id text not null references registry,
+          giver_id text not null,
+          note text,
+          unique (registry_id, id));
+        create index on card (registry_id, giver_id);
+        create table gift (
+          id bigserial primary key,
+          registry_id text not null,
+          wish_id bigint not null,
+          item_id bigint not null,
+          card_id bigint,
+          status text not null,
+          quantity bigint not null,
+          expires_at timestamptz,
+          unique (registry_id, id),
+          foreign key (registry_id, wish_id, item_id) references item (registry_id, wish_id, id),
+          foreign key (registry_id, card_id) references card (registry_id, id));
+        create index on gift (registry_id, wish_id, item_id)
+        """,
+    ),
   ]
 }

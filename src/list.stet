@@ -40,7 +40,7 @@ fn add_wish(couple: Couple, edit tx: Tx, new: NewWish) -> Created<WishView> {
 
   require_room_for(edit tx, couple, items)
   id = db_group.next_id(edit tx, "wish (id)")
-  (_, saved) = store.update(edit tx, couple.registry, id, wish => {
+  (_, saved) = store.update(edit tx, couple.registry, id, (wish, _) => {
     wish.heading = Heading { title: new.title }
     for item in items { maps.add(edit wish.items, item) }
   })

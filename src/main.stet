@@ -12,6 +12,7 @@ import ./access { Role }
 import ./accounts
 import ./catalog
 import ./database
+import ./giving
 import ./list
 import ./registries
 
@@ -20,6 +21,7 @@ fn add_routes(edit router: http.Router<Text>) {
   catalog.add_routes(edit router)
   registries.add_routes(edit router)
   list.add_routes(edit router)
+  giving.add_routes(edit router)
   router.health("/healthz", () => true)
 }
 

@@ -82,3 +82,26 @@ pub fn add_product(sku: Str) {
   body = json.object().text("name", sku.lower_ascii()).int("price_cents", 1000).finish()
   expect admin().put("/shop/products/{sku}", body).status() == 204
 }
+
+// `way` is the end of a route's path, such as "reservations".
+pub fn Wedding.give(self, guest: TestClient, way: Str, item_id: Int, quantity: Int) -> Reply {
+  body = json.object().int("item_id", item_id).int("quantity", quantity).finish()
+  guest.post("{@path}/{way}", body)
+}
+
+pub fn Wedding.act(self, client: TestClient, gift_id: Int, action: Str) -> Reply {
+  client.post("{@path}/gifts/{gift_id}/{action}", "")
+}
+
+// Returns that number for every item, in the list's order.
+pub fn Wedding.still_wanted(self) -> List<Int> {
+  var numbers = List<Int>()
+  listed = json.parse(@couple.get("{@path}/wishes").body)
+  for wish in listed.at("items").items() {
+    for alternative in wish.at("alternatives").items() {
+      for item in alternative.at("items").items() { numbers.push(item.at("still_wanted").int()) }
+    }
+  }
+
+  numbers
+}

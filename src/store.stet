@@ -5,11 +5,26 @@ import server/db { Tx }
 import server/db_group
 import server/owned { Tenant }
 import ./access
-import ./wishes { Heading, Item, Wish }
+import ./rules
+import ./wishes { Gift, Heading, Item, Wish }
 
 fn tables_of(edit wish: Wish, edit tables: db_group.Tables) {
   tables.row("wish (registry_id, id)", edit wish.heading)
   tables.rows("item (registry_id, wish_id, id)", edit wish.items)
+  tables.rows("gift (registry_id, wish_id, id)", edit wish.gifts)
+}
+
+// These claims are proved for each change that any route makes.
+fn keep_rules<T: Owned>(
+  edit wish: Wish,
+  now: Moment,
+  change: pure fn(edit Wish, Moment) -> T fails error.Error,
+) -> T {
+  claim if succeeds and rules.is_sound(old wish) { rules.is_sound(wish) }
+  claim if succeeds { rules.frees_lapsed(old wish, wish, now) }
+
+  wish.free_lapsed(now)
+  change(edit wish, now)
 }
 
 // Saves what `change` does to a wish, unless it fails. Returns its result, and the wish as it's now
@@ -18,14 +33,22 @@ pub fn update<T: Owned>(
   edit tx: Tx,
   registry: Tenant,
   wish_id: Int,
-  change: pure fn(edit Wish) -> T fails error.Error,
+  change: pure fn(edit Wish, Moment) -> T fails error.Error,
 ) -> (T, Wish) {
   key = access.wish_key(registry, wish_id)
-  db_group.update(edit tx, key, Wish {}, tables_of, _ => true, change)
+  now = Clock.now()
+  db_group.update(edit tx, key, Wish {}, tables_of, rules.is_sound, wish => {
+    keep_rules(edit wish, now, change)
+  })
+}
+
+pub fn wish_of_item(edit tx: Tx, registry: Tenant, item_id: Int) -> Int {
+  error.found(tx.one<Int>("select wish_id from {access.items(registry)} where id = {item_id}"))
 }
 
 data HeadingRow is Row { id: Int, heading: Heading }
 data ItemRow is Row { id: Int, wish_id: Int, item: Item }
+data GiftRow is Row { id: Int, wish_id: Int, gift: Gift }
 
 // Returns a registry's wishes by their ids, in the order that they were listed.
 pub fn load_all(edit tx: Tx, registry: Tenant) -> Map<Int, Wish> {
@@ -38,5 +61,11 @@ pub fn load_all(edit tx: Tx, registry: Tenant) -> Map<Int, Wish> {
     all[row.wish_id].items[row.id] = row.item
   }
 
+  for row in tx.all<GiftRow>("select * from {access.gifts(registry)} order by id") {
+    all[row.wish_id].gifts[row.id] = row.gift
+  }
+
+  now = Clock.now()
+  for _, edit wish in all { wish.free_lapsed(now) }
   all
 }

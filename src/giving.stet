@@ -1,0 +1,61 @@
+// The routes by which a guest gives.
+import error
+import json { Json }
+import server/db { Tx }
+import server/db_group
+import server/http { Created }
+import server/verbs { Verbs }
+import ./access { Guest }
+import ./cards { NewCard }
+import ./store
+import ./units { Quantity }
+import ./views { GiftView }
+
+pub fn add_routes(edit router: http.Router<Text>) {
+  router.change("POST /registries/:registry/reservations", reserve)
+  router.change("POST /registries/:registry/gifts/:id/cancel", cancel_gift)
+  router.query("GET /registries/:registry/my-gifts", list_own)
+}
+
+data NewGift is Json { item_id: Int, quantity: Quantity = 1, card: NewCard = NewCard {} }
+
+fn reserve(guest: Guest, edit tx: Tx, new: NewGift) -> Created<GiftView> {
+  wish_id = store.wish_of_item(edit tx, guest.registry, new.item_id)
+  card_id = cards.sign(edit tx, guest, new.card)
+  id = db_group.next_id(edit tx, "gift (id)")
+  (_, saved) = store.update(edit tx, guest.registry, wish_id, (wish, now) => {
+    wish.reserve(id, new.item_id, new.quantity, card_id, now)
+  })
+
+  Created(views.gift_view(saved, id))
+}
+
+fn cancel_gift(guest: Guest, edit tx: Tx, id: Int) -> GiftView {
+  wish_id = wish_of_own_gift(edit tx, guest, id)
+  (_, saved) = store.update(edit tx, guest.registry, wish_id, (wish, _) => wish.cancel(id))
+  views.gift_view(saved, id)
+}
+
+// Someone else's gift gets 404, as if it didn't exist.
+fn wish_of_own_gift(edit tx: Tx, guest: Guest, id: Int) -> Int {
+  mine = cards.ids_of(edit tx, guest).keys()
+  error.found(tx.one<Int>("""
+    select wish_id from {access.gifts(guest.registry)} where id = {id} and card_id = any({mine})
+    """))
+}
+
+data OwnGifts is Json { gifts: List<GiftView> = [] }
+
+fn list_own(guest: Guest, edit tx: Tx) -> OwnGifts {
+  mine = cards.ids_of(edit tx, guest)
+  var own = OwnGifts {}
+  for _, wish in store.load_all(edit tx, guest.registry) {
+    for id, gift in wish.gifts {
+      if gift.card_id is some(card_id) and mine.has(card_id) {
+        own.gifts.push(views.gift_view(wish, id))
+      }
+    }
+  }
+
+  own
+}
