@@ -10,9 +10,12 @@ import ./cards { NewCard }
 import ./store
 import ./units { Quantity }
 import ./views { GiftView }
+import ./wishes { Offer, Wish }
 
 pub fn add_routes(edit router: http.Router<Text>) {
   router.change("POST /registries/:registry/reservations", reserve)
+  router.change("POST /registries/:registry/purchases", buy)
+  router.change("POST /registries/:registry/gifts/:id/purchase", buy_reserved)
   router.change("POST /registries/:registry/gifts/:id/cancel", cancel_gift)
   router.query("GET /registries/:registry/my-gifts", list_own)
 }
@@ -20,28 +23,49 @@ pub fn add_routes(edit router: http.Router<Text>) {
 data NewGift is Json { item_id: Int, quantity: Quantity = 1, card: NewCard = NewCard {} }
 
 fn reserve(guest: Guest, edit tx: Tx, new: NewGift) -> Created<GiftView> {
+  add_gift(edit tx, guest, new, (wish, offer, now) => wish.reserve(offer, now))
+}
+
+fn buy(guest: Guest, edit tx: Tx, new: NewGift) -> Created<GiftView> {
+  add_gift(edit tx, guest, new, (wish, offer, _) => wish.buy(offer))
+}
+
+fn add_gift(
+  edit tx: Tx,
+  guest: Guest,
+  new: NewGift,
+  add: pure fn(edit Wish, Offer, Moment) fails error.Error,
+) -> Created<GiftView> {
   wish_id = store.wish_of_item(edit tx, guest.registry, new.item_id)
   card_id = cards.sign(edit tx, guest, new.card)
   id = db_group.next_id(edit tx, "gift (id)")
-  (_, saved) = store.update(edit tx, guest.registry, wish_id, (wish, now) => {
-    wish.reserve(id, new.item_id, new.quantity, card_id, now)
-  })
-
+  offer = Offer { id, item_id: new.item_id, quantity: new.quantity, card_id }
+  (_, saved) =
+    store.update(edit tx, guest.registry, wish_id, (wish, now) => add(edit wish, offer, now))
   Created(views.gift_view(saved, id))
 }
 
+fn buy_reserved(guest: Guest, edit tx: Tx, id: Int) -> GiftView {
+  change_own_gift(edit tx, guest, id, wish => wish.buy_reserved(id))
+}
+
 fn cancel_gift(guest: Guest, edit tx: Tx, id: Int) -> GiftView {
-  wish_id = wish_of_own_gift(edit tx, guest, id)
-  (_, saved) = store.update(edit tx, guest.registry, wish_id, (wish, _) => wish.cancel(id))
-  views.gift_view(saved, id)
+  change_own_gift(edit tx, guest, id, wish => wish.cancel(id))
 }
 
 // Someone else's gift gets 404, as if it didn't exist.
-fn wish_of_own_gift(edit tx: Tx, guest: Guest, id: Int) -> Int {
+fn change_own_gift(
+  edit tx: Tx,
+  guest: Guest,
+  id: Int,
+  change: pure fn(edit Wish) fails error.Error,
+) -> GiftView {
   mine = cards.ids_of(edit tx, guest).keys()
-  error.found(tx.one<Int>("""
+  wish_id = error.found(tx.one<Int>("""
     select wish_id from {access.gifts(guest.registry)} where id = {id} and card_id = any({mine})
     """))
+  (_, saved) = store.update(edit tx, guest.registry, wish_id, (wish, _) => change(edit wish))
+  views.gift_view(saved, id)
 }
 
 data OwnGifts is Json { gifts: List<GiftView> = [] }

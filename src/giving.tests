@@ -27,13 +27,14 @@ test "a reservation lapses after 72 hours" {
     wedding = add_wedding("ann")
     vase = wedding.wish_for([[("VASE", 1)]])[0]
     (bo, cy) = (wedding.add_guest("bo"), wedding.add_guest("cy"))
-    _ = wedding.give(bo, "reservations", vase, 1)
+    id = wedding.give(bo, "reservations", vase, 1).int_at("id")
     move_clock(72h - 1m)
     expect wedding.give(cy, "reservations", vase, 1).status() == 409
 
     move_clock(1m)
     expect wedding.still_wanted() == [1]
     expect bo.get("{wedding.path}/my-gifts").text_at("gifts.0.status") == "lapsed"
+    expect wedding.act(bo, id, "purchase").text_at("code") == "not_reserved"
     expect wedding.give(cy, "reservations", vase, 1).status() == 201
   })
 }
@@ -48,5 +49,58 @@ test "when four guests reach for two pieces at once, two get them" {
     })
 
     expect statuses.sorted() == [201, 201, 409, 409]
+  })
+}
+
+test "a reservation that's bought doesn't lapse" {
+  with_server(() => {
+    wedding = add_wedding("ann")
+    cup = wedding.wish_for([[("CUP", 3)]])[0]
+    bo = wedding.add_guest("bo")
+    id = wedding.give(bo, "reservations", cup, 2).int_at("id")
+    expect wedding.give(bo, "purchases", cup, 2).text_at("code") == "not_wanted"
+    expect wedding.act(bo, id, "purchase").text_at("status") == "bought"
+    move_clock(100h)
+    expect wedding.still_wanted() == [1]
+  })
+}
+
+test "reserving one alternative puts the others on hold, and buying it closes them" {
+  with_server(() => {
+    wedding = add_wedding("ann")
+    ids = wedding.wish_for([[("POT", 1), ("LID", 1)], [("WOK", 1)]])
+    (bo, cy) = (wedding.add_guest("bo"), wedding.add_guest("cy"))
+    id = wedding.give(bo, "reservations", ids[0], 1).int_at("id")
+    expect wedding.give(cy, "purchases", ids[2], 1).text_at("code") == "alternative_on_hold"
+    _ = wedding.act(bo, id, "purchase")
+    expect wedding.give(cy, "reservations", ids[2], 1).text_at("code") == "alternative_closed"
+    expect wedding.still_wanted() == [0, 1, 0]
+
+    _ = wedding.act(bo, id, "cancel")
+    expect wedding.still_wanted() == [1, 1, 1]
+  })
+}
+
+test "when two guests buy different alternatives at once, one succeeds" {
+  with_server(() => {
+    wedding = add_wedding("ann")
+    ids = wedding.wish_for([[("POT", 1)], [("WOK", 1)]])
+    guests = [wedding.add_guest("bo"), wedding.add_guest("cy")]
+    statuses = simulate(only: [], () => {
+      tasks.map_index(2, i => wedding.give(guests[i], "purchases", ids[i], 1).status())
+    })
+
+    expect statuses.sorted() == [201, 409]
+  })
+}
+
+test "a retry doesn't buy twice, even if a reply is lost" {
+  with_server(() => {
+    wedding = add_wedding("ann")
+    cup = wedding.wish_for([[("CUP", 3)]])[0]
+    bo = wedding.add_guest("bo").with_header("idempotency-key", "k")
+    _ = simulate(only: [:lost_reply], () => wedding.give(bo, "purchases", cup, 1))
+    expect wedding.give(bo, "purchases", cup, 1).status() == 201
+    expect wedding.still_wanted() == [2]
   })
 }

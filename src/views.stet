@@ -1,13 +1,14 @@
 // The JSON that wishes are shown as. None of it says who gave what.
 import json { Json }
+import maps
 import server/row_ids { Id }
 import ./access { Gifts, Items, Wishes }
-import ./wishes { Status, Wish }
+import ./wishes { Availability, Status, Wish }
 
 pub data WishView { id: Id<Wishes>, title: Text, alternatives: List<AlternativeView> }
 pub WishView is Json
 
-pub data AlternativeView { items: List<ItemView> }
+pub data AlternativeView { availability: Availability, items: List<ItemView> }
 
 pub data ItemView {
   id: Id<Items>,
@@ -16,13 +17,17 @@ pub data ItemView {
   price_cents: Int,
   wanted: Int,
   reserved: Int,
+  bought: Int,
   still_wanted: Int,
 }
 
 pub fn wish_view(wish_id: Int, wish: Wish) -> WishView {
   var alternatives = Map<Int, AlternativeView>()
   for id, item in wish.items {
-    edit alternative = alternatives.get_or_insert(item.alternative, AlternativeView { items: [] })
+    edit alternative = alternatives.get_or_insert_by(item.alternative, () => {
+      AlternativeView { availability: wish.availability(item.alternative), items: [] }
+    })
+
     alternative.items.push(item_view(wish, id))
   }
 
@@ -38,9 +43,16 @@ fn item_view(wish: Wish, id: Int) -> ItemView {
     name: item.name,
     price_cents: item.price_cents,
     wanted: item.wanted,
-    reserved: Int(wish.taken(id)),
+    reserved: pieces_that_are(wish, id, :reserved),
+    bought: pieces_that_are(wish, id, :bought),
     still_wanted: wish.still_wanted(id),
   }
+}
+
+fn pieces_that_are(wish: Wish, item_id: Int, status: Status) -> Int {
+  Int(maps.sum(wish.gifts, gift => {
+    if gift.item_id == item_id and gift.status == status { gift.pieces() } else { 0 }
+  }))
 }
 
 pub data GiftView {
