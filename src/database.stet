@@ -97,5 +97,6 @@ pub Migrations is db.Schema {
         create index on gift (registry_id, wish_id, item_id)
         """,
     ),
+    db.step("add_gift_source", "alter table gift add source text not null default 'registry'"),
   ]
 }

@@ -16,6 +16,8 @@ pub fn add_routes(edit router: http.Router<Text>) {
   router.change("POST /registries/:registry/reservations", reserve)
   router.change("POST /registries/:registry/purchases", buy)
   router.change("POST /registries/:registry/gifts/:id/purchase", buy_reserved)
+  router.change("POST /registries/:registry/outside-purchases", report_outside)
+  router.change("POST /registries/:registry/gifts/:id/outside-purchase", buy_reserved_elsewhere)
   router.change("POST /registries/:registry/gifts/:id/cancel", cancel_gift)
   router.query("GET /registries/:registry/my-gifts", list_own)
 }
@@ -28,6 +30,10 @@ fn reserve(guest: Guest, edit tx: Tx, new: NewGift) -> Created<GiftView> {
 
 fn buy(guest: Guest, edit tx: Tx, new: NewGift) -> Created<GiftView> {
   add_gift(edit tx, guest, new, (wish, offer, _) => wish.buy(offer))
+}
+
+fn report_outside(guest: Guest, edit tx: Tx, new: NewGift) -> Created<GiftView> {
+  add_gift(edit tx, guest, new, (wish, offer, _) => wish.report_outside(offer))
 }
 
 fn add_gift(
@@ -46,7 +52,11 @@ fn add_gift(
 }
 
 fn buy_reserved(guest: Guest, edit tx: Tx, id: Int) -> GiftView {
-  change_own_gift(edit tx, guest, id, wish => wish.buy_reserved(id))
+  change_own_gift(edit tx, guest, id, wish => wish.buy_reserved(id, is_elsewhere: false))
+}
+
+fn buy_reserved_elsewhere(guest: Guest, edit tx: Tx, id: Int) -> GiftView {
+  change_own_gift(edit tx, guest, id, wish => wish.buy_reserved(id, is_elsewhere: true))
 }
 
 fn cancel_gift(guest: Guest, edit tx: Tx, id: Int) -> GiftView {

@@ -104,3 +104,47 @@ test "a retry doesn't buy twice, even if a reply is lost" {
     expect wedding.still_wanted() == [2]
   })
 }
+
+test "an outside purchase cuts back the newest reservations that it makes needless" {
+  with_server(() => {
+    wedding = add_wedding("ann")
+    cup = wedding.wish_for([[("CUP", 6)]])[0]
+    (bo, cy) = (wedding.add_guest("bo"), wedding.add_guest("cy"))
+    for quantity in [1, 3, 1] { _ = wedding.give(bo, "reservations", cup, quantity) }
+    expect wedding.give(cy, "outside-purchases", cup, 4).text_at("source") == "outside"
+
+    own = bo.get("{wedding.path}/my-gifts")
+    expect own.text_at("gifts.0.status") == "reserved" and own.int_at("gifts.0.quantity") == 1
+    expect own.text_at("gifts.1.status") == "reserved" and own.int_at("gifts.1.quantity") == 1
+    expect own.text_at("gifts.2.status") == "released"
+
+    // More than is wanted is still recorded, since it has been bought.
+    expect wedding.give(cy, "outside-purchases", cup, 9).status() == 201
+    expect wedding.still_wanted() == [0]
+  })
+}
+
+test "an outside purchase closes the other alternatives, and releases their reservations" {
+  with_server(() => {
+    wedding = add_wedding("ann")
+    ids = wedding.wish_for([[("POT", 1)], [("WOK", 2)]])
+    (bo, cy) = (wedding.add_guest("bo"), wedding.add_guest("cy"))
+    id = wedding.give(bo, "reservations", ids[0], 1).int_at("id")
+    _ = wedding.give(cy, "outside-purchases", ids[1], 1)
+    expect wedding.act(bo, id, "purchase").text_at("code") == "not_reserved"
+    expect wedding.give(bo, "purchases", ids[0], 1).text_at("code") == "alternative_closed"
+    expect wedding.still_wanted() == [0, 1]
+  })
+}
+
+test "a guest can buy what they reserved elsewhere" {
+  with_server(() => {
+    wedding = add_wedding("ann")
+    cup = wedding.wish_for([[("CUP", 3)]])[0]
+    bo = wedding.add_guest("bo")
+    id = wedding.give(bo, "reservations", cup, 2).int_at("id")
+    bought = wedding.act(bo, id, "outside-purchase")
+    expect bought.text_at("source") == "outside" and bought.text_at("status") == "bought"
+    expect wedding.still_wanted() == [1]
+  })
+}

@@ -20,11 +20,10 @@ fn keep_rules<T: Owned>(
   now: Moment,
   change: pure fn(edit Wish, Moment) -> T fails error.Error,
 ) -> T {
-  claim if succeeds and rules.is_sound(old wish) { rules.is_sound(wish) }
-  claim if succeeds and rules.is_sound(old wish) and rules.keeps_to_one_alternative(old wish) {
-    rules.keeps_to_one_alternative(wish)
-  }
-
+  claim if succeeds and rules.all_hold(old wish) { rules.is_sound(wish) }
+  claim if succeeds and rules.all_hold(old wish) { rules.reserves_no_duplicate(wish) }
+  claim if succeeds and rules.all_hold(old wish) { rules.keeps_to_one_alternative(wish) }
+  claim if succeeds and rules.all_hold(old wish) { rules.keeps_others_closed(old wish, wish) }
   claim if succeeds { rules.frees_lapsed(old wish, wish, now) }
 
   wish.free_lapsed(now)

@@ -3,7 +3,7 @@ import json { Json }
 import maps
 import server/row_ids { Id }
 import ./access { Gifts, Items, Wishes }
-import ./wishes { Availability, Status, Wish }
+import ./wishes { Availability, Source, Status, Wish }
 
 pub data WishView { id: Id<Wishes>, title: Text, alternatives: List<AlternativeView> }
 pub WishView is Json
@@ -59,6 +59,7 @@ pub data GiftView {
   id: Id<Gifts>,
   item_id: Int,
   name: Text,
+  source: Source,
   status: Status,
   quantity: Int,
   expires_at: Moment?,
@@ -72,6 +73,7 @@ pub fn gift_view(wish: Wish, id: Int) -> GiftView {
     id: Id<Gifts>(id),
     item_id: gift.item_id,
     name: wish.items[gift.item_id].name,
+    source: gift.source,
     status: gift.status,
     quantity: gift.quantity,
     expires_at: gift.expires_at,
