@@ -244,10 +244,27 @@ pub Gifts is row_ids.Table {
 
 pub fn gifts(registry: Tenant) -> sql.Rows<Gifts> { Gifts.readable(registry) }
 
+pub type Contributions {}
+
+Contributions is OfTenant {
+  name = "contribution"
+  tenant_column = "registry_id"
+}
+
+pub Contributions is row_ids.Table {
+  Key = Int
+  fn column() -> row_ids.Column { Contributions.whole().ids_in("id") }
+}
+
+pub fn contributions(registry: Tenant) -> sql.Rows<Contributions> {
+  Contributions.readable(registry)
+}
+
 // package.stet lets only store.stet call this.
 pub fn wish_key(registry: Tenant, wish_id: Int) -> db_group.Key {
   db_group.owned_tables(Wishes.writable(registry))
     .with_table(Items.writable(registry))
     .with_table(Gifts.writable(registry))
+    .with_table(Contributions.writable(registry))
     .key(["{wish_id}"])
 }

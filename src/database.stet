@@ -98,5 +98,25 @@ pub Migrations is db.Schema {
         """,
     ),
     db.step("add_gift_source", "alter table gift add source text not null default 'registry'"),
+    db.step(
+      "create_contribution",
+      """
+        alter table item add is_group_gift boolean not null default false;
+        create table contribution (
+          id bigserial primary key,
+          registry_id text not null,
+          wish_id bigint not null,
+          item_id bigint not null,
+          card_id bigint not null,
+          cents bigint not null,
+          status text not null,
+          order_id bigint,
+          check ((status = 'spent') = (order_id is not null)),
+          foreign key (registry_id, wish_id, item_id) references item (registry_id, wish_id, id),
+          foreign key (registry_id, card_id) references card (registry_id, id),
+          foreign key (registry_id, order_id) references gift (registry_id, id));
+        create index on contribution (registry_id, wish_id, item_id)
+        """,
+    ),
   ]
 }

@@ -8,9 +8,9 @@ import server/verbs { Verbs }
 import ./access { Guest }
 import ./cards { NewCard }
 import ./store
-import ./units { Quantity }
-import ./views { GiftView }
-import ./wishes { Offer, Wish }
+import ./units { Cents, Quantity }
+import ./views { ContributionView, GiftView }
+import ./wishes { Offer, Pledge, Wish }
 
 pub fn add_routes(edit router: http.Router<Text>) {
   router.change("POST /registries/:registry/reservations", reserve)
@@ -19,6 +19,8 @@ pub fn add_routes(edit router: http.Router<Text>) {
   router.change("POST /registries/:registry/outside-purchases", report_outside)
   router.change("POST /registries/:registry/gifts/:id/outside-purchase", buy_reserved_elsewhere)
   router.change("POST /registries/:registry/gifts/:id/cancel", cancel_gift)
+  router.change("POST /registries/:registry/contributions", contribute)
+  router.change("POST /registries/:registry/contributions/:id/withdraw", withdraw)
   router.query("GET /registries/:registry/my-gifts", list_own)
 }
 
@@ -78,7 +80,33 @@ fn change_own_gift(
   views.gift_view(saved, id)
 }
 
-data OwnGifts is Json { gifts: List<GiftView> = [] }
+data NewContribution is Json { item_id: Int, cents: Cents, card: NewCard = NewCard {} }
+
+fn contribute(guest: Guest, edit tx: Tx, new: NewContribution) -> Created<ContributionView> {
+  wish_id = store.wish_of_item(edit tx, guest.registry, new.item_id)
+  pledge = Pledge {
+    id: db_group.next_id(edit tx, "contribution (id)"),
+    item_id: new.item_id,
+    cents: new.cents,
+    card_id: cards.sign(edit tx, guest, new.card),
+    order_id: db_group.next_id(edit tx, "gift (id)"),
+  }
+
+  (_, saved) = store.update(edit tx, guest.registry, wish_id, (wish, _) => wish.contribute(pledge))
+  Created(views.contribution_view(saved, pledge.id))
+}
+
+fn withdraw(guest: Guest, edit tx: Tx, id: Int) -> ContributionView {
+  mine = cards.ids_of(edit tx, guest).keys()
+  wish_id = error.found(tx.one<Int>("""
+    select wish_id from {access.contributions(guest.registry)}
+    where id = {id} and card_id = any({mine})
+    """))
+  (_, saved) = store.update(edit tx, guest.registry, wish_id, (wish, _) => wish.withdraw(id))
+  views.contribution_view(saved, id)
+}
+
+data OwnGifts is Json { gifts: List<GiftView> = [], contributions: List<ContributionView> = [] }
 
 fn list_own(guest: Guest, edit tx: Tx) -> OwnGifts {
   mine = cards.ids_of(edit tx, guest)
@@ -88,6 +116,10 @@ fn list_own(guest: Guest, edit tx: Tx) -> OwnGifts {
       if gift.card_id is some(card_id) and mine.has(card_id) {
         own.gifts.push(views.gift_view(wish, id))
       }
+    }
+
+    for id, given in wish.contributions {
+      if mine.has(given.card_id) { own.contributions.push(views.contribution_view(wish, id)) }
     }
   }
 

@@ -148,3 +148,52 @@ test "a guest can buy what they reserved elsewhere" {
     expect wedding.still_wanted() == [1]
   })
 }
+
+test "a group gift is ordered by the contribution that completes its price" {
+  with_server(() => {
+    wedding = add_wedding("ann")
+    ids = wedding.wish_for([[("PIANO", 1), ("STOOL", 1)]])
+    (piano, bo, cy) = (ids[0], wedding.add_guest("bo"), wedding.add_guest("cy"))
+    expect wedding.give(bo, "purchases", piano, 1).text_at("code") == "group_gift"
+    expect wedding.chip_in(bo, ids[1], 100).text_at("code") == "not_a_group_gift"
+
+    first = "{wedding.path}/contributions/{wedding.chip_in(bo, piano, 600).int_at("id")}/withdraw"
+    second = "{wedding.path}/contributions/{wedding.chip_in(bo, piano, 399).int_at("id")}/withdraw"
+    expect wedding.chip_in(cy, piano, 2).text_at("code") == "more_than_needed"
+    expect wedding.still_wanted() == [1, 1]
+    expect cy.post(second, "").status() == 404
+    expect bo.post(second, "").text_at("status") == "withdrawn"
+
+    expect wedding.chip_in(cy, piano, 400).text_at("status") == "spent"
+    expect wedding.still_wanted() == [0, 1]
+    expect bo.post(first, "").text_at("code") == "not_pledged"
+    expect wedding.chip_in(cy, piano, 1).text_at("code") == "not_wanted"
+  })
+}
+
+test "guests who chip in at once never overshoot the price" {
+  with_server(() => {
+    wedding = add_wedding("ann")
+    piano = wedding.wish_for([[("PIANO", 1)]])[0]
+    guests = ["bo", "cy", "di"].map(name => wedding.add_guest(name))
+    statuses = simulate(only: [], () => {
+      tasks.map_index(3, i => wedding.chip_in(guests[i], piano, 500).status())
+    })
+
+    expect statuses.sorted() == [201, 201, 409] and wedding.still_wanted() == [0]
+  })
+}
+
+test "pledges hold the other alternatives, until an outside purchase releases them" {
+  bought_elsewhere = each(0, 1)
+  with_server(() => {
+    wedding = add_wedding("ann")
+    ids = wedding.wish_for([[("PIANO", 1)], [("GUITAR", 1)]])
+    (bo, cy) = (wedding.add_guest("bo"), wedding.add_guest("cy"))
+    _ = wedding.chip_in(bo, ids[0], 600)
+    expect wedding.give(cy, "purchases", ids[1], 1).text_at("code") == "alternative_on_hold"
+    _ = wedding.give(cy, "outside-purchases", ids[bought_elsewhere], 1)
+    expect bo.get("{wedding.path}/my-gifts").text_at("contributions.0.status") == "released"
+    expect wedding.still_wanted() == [0, 0]
+  })
+}

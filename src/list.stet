@@ -26,7 +26,7 @@ fn list_wishes(member: Member, edit tx: Tx) -> WishList {
   WishList { items: all.map((id, wish) => views.wish_view(id, wish)) }
 }
 
-data NewItem { sku: Sku, wanted: Quantity = 1 }
+data NewItem { sku: Sku, wanted: Quantity = 1, is_group_gift: Bool = false }
 type NewItems = List<NewItem> where 1 <= it.size <= 20
 data NewAlternative { items: NewItems }
 type NewAlternatives = List<NewAlternative> where 1 <= it.size <= 5
@@ -57,6 +57,7 @@ fn from_catalog(edit tx: Tx, alternative: Int, new: NewItem) -> Item {
     name: product.name,
     price_cents: product.price_cents,
     wanted: new.wanted,
+    is_group_gift: new.is_group_gift,
   }
 }
 

@@ -5,8 +5,17 @@
 import maps
 import ./wishes { Gift, Wish }
 
+pub spec fn are_kept(before: Wish, after: Wish) -> Bool {
+  if all_hold(before) { all_hold(after) and keeps_others_closed(before, after) }
+}
+
 pub spec fn all_hold(wish: Wish) -> Bool {
-  is_sound(wish) and reserves_no_duplicate(wish) and keeps_to_one_alternative(wish)
+  is_sound(wish)
+    and promises_no_duplicate(wish)
+    and keeps_to_one_alternative(wish)
+    and pledges_have_no_rivals(wish)
+    and orders_are_funded(wish)
+    and full_funds_are_ordered(wish)
 }
 
 // This is also tested before each save.
@@ -16,6 +25,12 @@ fn is_well_formed(wish: Wish) -> Bool {
   every _, gift in wish.gifts {
     wish.items.has(gift.item_id) and (gift.status is not :reserved or gift.source is :registry)
   }
+    and every _, given in wish.contributions {
+      wish.items.get(given.item_id) is some(item) and item.is_group_gift and match given.order_id {
+        some(id) => given.status is :spent and wish.gifts.has(id)
+        none => given.status is not :spent
+      }
+    }
 }
 
 // ## The number wanted
@@ -25,7 +40,7 @@ fn standing(gift: Gift) -> Int {
   if gift.status is :reserved | :bought { gift.quantity } else { 0 }
 }
 
-fn is_through_registry(gift: Gift) -> Bool { gift.source is :registry }
+fn is_through_registry(gift: Gift) -> Bool { gift.source is :registry | :group }
 
 // Reservations and purchases through the registry never exceed the number wanted.
 fn is_within_wanted(wish: Wish) -> Bool {
@@ -40,13 +55,16 @@ spec fn standing_for(wish: Wish, item_id: Int) -> Int {
   maps.sum(wish.gifts, gift => if gift.item_id == item_id { standing(gift) } else { 0 })
 }
 
-// No guest holds a reservation that would give the couple a piece too many, counting those that
+// No reservation or pledge stands that would give the couple a piece too many, counting those that
 // came from elsewhere.
-pub spec fn reserves_no_duplicate(wish: Wish) -> Bool {
+pub spec fn promises_no_duplicate(wish: Wish) -> Bool {
   every id, item in wish.items {
     every _, gift in wish.gifts {
       if gift.item_id == id and gift.status is :reserved { standing_for(wish, id) <= item.wanted }
     }
+      and every _, given in wish.contributions {
+        if given.item_id == id and given.status is :pledged { standing_for(wish, id) < item.wanted }
+      }
   }
 }
 
@@ -62,7 +80,7 @@ pub spec fn frees_lapsed(before: Wish, after: Wish, now: Moment) -> Bool {
 
 // ## Alternatives
 
-spec fn are_rivals(wish: Wish, item_id: Int, other_id: Int) -> Bool {
+pub spec fn are_rivals(wish: Wish, item_id: Int, other_id: Int) -> Bool {
   wish.items.get(item_id) is some(item)
     and wish.items.get(other_id) is some(other)
     and item.alternative != other.alternative
@@ -81,6 +99,20 @@ pub spec fn keeps_to_one_alternative(wish: Wish) -> Bool {
   }
 }
 
+// Nobody's money is pledged to one alternative while another has a gift or a pledge.
+pub spec fn pledges_have_no_rivals(wish: Wish) -> Bool {
+  every _, given in wish.contributions {
+    if given.status is :pledged {
+      every _, gift in wish.gifts {
+        if standing(gift) > 0 { not are_rivals(wish, given.item_id, gift.item_id) }
+      }
+        and every _, other in wish.contributions {
+          if other.status is :pledged { not are_rivals(wish, given.item_id, other.item_id) }
+        }
+    }
+  }
+}
+
 // While a purchase stands, wherever it was made, the registry sells nothing of another alternative.
 pub spec fn keeps_others_closed(before: Wish, after: Wish) -> Bool {
   every _, purchase in before.gifts {
@@ -93,5 +125,31 @@ pub spec fn keeps_others_closed(before: Wish, after: Wish) -> Bool {
         before.gifts.get(id) is some(earlier) and earlier.status is :bought
       }
     }
+  }
+}
+
+// ## Group gifts
+
+// The registry only orders a group gift one piece at a time, with exactly its price spent on it.
+pub spec fn orders_are_funded(wish: Wish) -> Bool {
+  every id, gift in wish.gifts {
+    if wish.items.get(gift.item_id) is some(item)
+        and item.is_group_gift
+        and is_through_registry(gift) {
+      gift.source is :group and gift.quantity == 1 and spent_on(wish, id) == item.price_cents
+    }
+  }
+}
+
+pub spec fn spent_on(wish: Wish, order_id: Int) -> Int {
+  maps.sum(wish.contributions, given => if given.order_id == order_id { given.cents } else { 0 })
+}
+
+// Pledges never wait at the full price, or go past it.
+pub spec fn full_funds_are_ordered(wish: Wish) -> Bool {
+  every id, item in wish.items {
+    item.price_cents > maps.sum(wish.contributions, given => {
+      if given.item_id == id and given.status is :pledged { given.cents } else { 0 }
+    })
   }
 }

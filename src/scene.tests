@@ -54,18 +54,22 @@ pub fn Wedding.add_guest(self, name: Str) -> TestClient {
   guest
 }
 
-data WantedItem { sku: Text, wanted: Int }
+data WantedItem { sku: Text, wanted: Int, is_group_gift: Bool }
 data WantedItems { items: List<WantedItem> }
 data WishBody is Json { title: Text, alternatives: List<WantedItems> }
 
 // Lists a wish, whose alternatives are given as codes and numbers wanted. Each product is put in
-// the catalog at 1,000 cents. Returns the items' ids.
+// the catalog at 1,000 cents, and a PIANO is a group gift. Returns the items' ids.
 pub fn Wedding.wish_for(self, alternatives: [List<(Text, Int)>]) -> List<Int> {
   var body = WishBody { title: "For {@couple.name}", alternatives: [] }
   for items in alternatives {
     for (sku, _) in items { add_product(sku) }
     body.alternatives.push(WantedItems {
-      items: items.map(((sku, wanted)) => WantedItem { sku, wanted }),
+      items: items.map(((sku, wanted)) => WantedItem {
+        sku,
+        wanted,
+        is_group_gift: sku == "PIANO",
+      }),
     })
   }
 
@@ -87,6 +91,11 @@ pub fn add_product(sku: Str) {
 pub fn Wedding.give(self, guest: TestClient, way: Str, item_id: Int, quantity: Int) -> Reply {
   body = json.object().int("item_id", item_id).int("quantity", quantity).finish()
   guest.post("{@path}/{way}", body)
+}
+
+pub fn Wedding.chip_in(self, guest: TestClient, item_id: Int, cents: Int) -> Reply {
+  body = json.object().int("item_id", item_id).int("cents", cents).finish()
+  guest.post("{@path}/contributions", body)
 }
 
 pub fn Wedding.act(self, client: TestClient, gift_id: Int, action: Str) -> Reply {

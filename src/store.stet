@@ -6,12 +6,13 @@ import server/db_group
 import server/owned { Tenant }
 import ./access
 import ./rules
-import ./wishes { Gift, Heading, Item, Wish }
+import ./wishes { Contribution, Gift, Heading, Item, Wish }
 
 fn tables_of(edit wish: Wish, edit tables: db_group.Tables) {
   tables.row("wish (registry_id, id)", edit wish.heading)
   tables.rows("item (registry_id, wish_id, id)", edit wish.items)
   tables.rows("gift (registry_id, wish_id, id)", edit wish.gifts)
+  tables.rows("contribution (registry_id, wish_id, id)", edit wish.contributions)
 }
 
 // These claims are proved for each change that any route makes.
@@ -20,10 +21,7 @@ fn keep_rules<T: Owned>(
   now: Moment,
   change: pure fn(edit Wish, Moment) -> T fails error.Error,
 ) -> T {
-  claim if succeeds and rules.all_hold(old wish) { rules.is_sound(wish) }
-  claim if succeeds and rules.all_hold(old wish) { rules.reserves_no_duplicate(wish) }
-  claim if succeeds and rules.all_hold(old wish) { rules.keeps_to_one_alternative(wish) }
-  claim if succeeds and rules.all_hold(old wish) { rules.keeps_others_closed(old wish, wish) }
+  claim if succeeds { rules.are_kept(old wish, wish) }
   claim if succeeds { rules.frees_lapsed(old wish, wish, now) }
 
   wish.free_lapsed(now)
@@ -52,6 +50,7 @@ pub fn wish_of_item(edit tx: Tx, registry: Tenant, item_id: Int) -> Int {
 data HeadingRow is Row { id: Int, heading: Heading }
 data ItemRow is Row { id: Int, wish_id: Int, item: Item }
 data GiftRow is Row { id: Int, wish_id: Int, gift: Gift }
+data ContributionRow is Row { id: Int, wish_id: Int, contribution: Contribution }
 
 // Returns a registry's wishes by their ids, in the order that they were listed.
 pub fn load_all(edit tx: Tx, registry: Tenant) -> Map<Int, Wish> {
@@ -66,6 +65,11 @@ pub fn load_all(edit tx: Tx, registry: Tenant) -> Map<Int, Wish> {
 
   for row in tx.all<GiftRow>("select * from {access.gifts(registry)} order by id") {
     all[row.wish_id].gifts[row.id] = row.gift
+  }
+
+  contributions = access.contributions(registry)
+  for row in tx.all<ContributionRow>("select * from {contributions} order by id") {
+    all[row.wish_id].contributions[row.id] = row.contribution
   }
 
   now = Clock.now()

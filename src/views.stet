@@ -2,8 +2,8 @@
 import json { Json }
 import maps
 import server/row_ids { Id }
-import ./access { Gifts, Items, Wishes }
-import ./wishes { Availability, Source, Status, Wish }
+import ./access { Contributions, Gifts, Items, Wishes }
+import ./wishes { Availability, PledgeStatus, Source, Status, Wish }
 
 pub data WishView { id: Id<Wishes>, title: Text, alternatives: List<AlternativeView> }
 pub WishView is Json
@@ -19,6 +19,8 @@ pub data ItemView {
   reserved: Int,
   bought: Int,
   still_wanted: Int,
+  is_group_gift: Bool,
+  pledged_cents: Int?,  // toward a group gift's next piece
 }
 
 pub fn wish_view(wish_id: Int, wish: Wish) -> WishView {
@@ -46,6 +48,8 @@ fn item_view(wish: Wish, id: Int) -> ItemView {
     reserved: pieces_that_are(wish, id, :reserved),
     bought: pieces_that_are(wish, id, :bought),
     still_wanted: wish.still_wanted(id),
+    is_group_gift: item.is_group_gift,
+    pledged_cents: if item.is_group_gift { Int(wish.pledged(id)) } else { none },
   }
 }
 
@@ -77,5 +81,28 @@ pub fn gift_view(wish: Wish, id: Int) -> GiftView {
     status: gift.status,
     quantity: gift.quantity,
     expires_at: gift.expires_at,
+  }
+}
+
+pub data ContributionView {
+  id: Id<Contributions>,
+  item_id: Int,
+  name: Text,
+  cents: Int,
+  status: PledgeStatus,
+  order_id: Int?,
+}
+
+pub ContributionView is Json
+
+pub fn contribution_view(wish: Wish, id: Int) -> ContributionView {
+  given = wish.contributions[id]
+  ContributionView {
+    id: Id<Contributions>(id),
+    item_id: given.item_id,
+    name: wish.items[given.item_id].name,
+    cents: given.cents,
+    status: given.status,
+    order_id: given.order_id,
   }
 }

@@ -15,19 +15,28 @@ pub data Wish {
   heading: Heading? = none,
   items: Map<Int, Item> = Map(),
   gifts: Map<Int, Gift> = Map(),
+  contributions: Map<Int, Contribution> = Map(),
 }
 
 pub data Heading { title: Text }
 pub Heading is Row
 
 // The name and the price are the catalog's, as they were when the item was listed.
-pub data Item { alternative: Int, sku: Text, name: Text, price_cents: Cents, wanted: Count }
+pub data Item {
+  alternative: Int,
+  sku: Text,
+  name: Text,
+  price_cents: Cents,
+  wanted: Count,
+  is_group_gift: Bool,
+}
+
 pub Item is Row
 
 // Some pieces of one item. Only its card says who it's from.
 pub data Gift {
   item_id: Int,
-  card_id: Int?,
+  card_id: Int?,  // none for a group gift, whose contributions have the cards
   source: Source,
   status: Status,
   quantity: Quantity,
@@ -36,7 +45,7 @@ pub data Gift {
 
 pub Gift is Row
 
-pub type Source = registry | outside
+pub type Source = registry | group | outside
 pub Source is Json
 pub Source is Row
 
@@ -44,6 +53,21 @@ pub Source is Row
 pub type Status = reserved | bought | lapsed | released | canceled
 pub Status is Json
 pub Status is Row
+
+// Money toward one piece of a group gift.
+pub data Contribution {
+  item_id: Int,
+  card_id: Int,
+  cents: Cents,
+  status: PledgeStatus = :pledged,
+  order_id: Int? = none,  // the gift that it was spent on
+}
+
+pub Contribution is Row
+
+pub type PledgeStatus = pledged | spent | released | withdrawn
+pub PledgeStatus is Json
+pub PledgeStatus is Row
 
 // ## What's still wanted
 
@@ -65,15 +89,18 @@ pub type Availability = open | on_hold | closed
 pub Availability is Json
 
 pub fn Wish.availability(self, alternative: Int) -> Availability {
-  if @gifts.any((_, gift) => gift.is_purchase() and @alternative_of(gift.item_id) != alternative) {
-    :closed
-  } else if @gifts.any(
-    (_, gift) => gift.pieces() > 0 and @alternative_of(gift.item_id) != alternative
-  ) {
-    :on_hold
-  } else {
-    :open
-  }
+  if @has_other(alternative, gift => gift.is_purchase()) { return :closed }
+  if @has_other(alternative, gift => gift.pieces() > 0) { return :on_hold }
+  has_other_pledge = @contributions.any((_, given) => {
+    given.status is :pledged and @alternative_of(given.item_id) != alternative
+  })
+
+  if has_other_pledge { :on_hold } else { :open }
+}
+
+// Whether some other alternative has a gift that passes the test.
+fn Wish.has_other(self, alternative: Int, test: fn(Gift) -> Bool) -> Bool {
+  @gifts.any((_, gift) => test(gift) and @alternative_of(gift.item_id) != alternative)
 }
 
 pub fn Wish.still_wanted(self, item_id: Int) -> Int {
@@ -81,8 +108,10 @@ pub fn Wish.still_wanted(self, item_id: Int) -> Int {
   Int(max(@items[item_id].wanted - @taken(item_id), 0))
 }
 
-fn Wish.require_wanted(self, item_id: Int, quantity: Quantity) {
+fn Wish.require_wanted(self, item_id: Int, quantity: Quantity, as_group_gift: Bool) {
   item = @items.get(item_id) else fail error.not_found()
+  if item.is_group_gift and not as_group_gift { fail error.conflict(code: "group_gift") }
+  if as_group_gift and not item.is_group_gift { fail error.conflict(code: "not_a_group_gift") }
   match @availability(item.alternative) {
     :closed => fail error.conflict(code: "alternative_closed")
     :on_hold => fail error.conflict(code: "alternative_on_hold")
@@ -102,13 +131,13 @@ fn Offer.gift(self, source: Source, status: Status) -> Gift {
 }
 
 pub fn Wish.reserve(edit self, offer: Offer, now: Moment) {
-  @require_wanted(offer.item_id, offer.quantity)
+  @require_wanted(offer.item_id, offer.quantity, as_group_gift: false)
   gift = Gift { ..offer.gift(:registry, :reserved), expires_at: now + reservation_time }
   maps.insert(edit @gifts, offer.id, gift)
 }
 
 pub fn Wish.buy(edit self, offer: Offer) {
-  @require_wanted(offer.item_id, offer.quantity)
+  @require_wanted(offer.item_id, offer.quantity, as_group_gift: false)
   maps.insert(edit @gifts, offer.id, offer.gift(:registry, :bought))
 }
 
@@ -135,6 +164,101 @@ pub fn Wish.free_lapsed(edit self, now: Moment) {
   }
 }
 
+// ## Group gifts
+
+pub fn Wish.pledged(self, item_id: Int) -> i128 {
+  maps.sum(@contributions, given => {
+    if given.item_id == item_id and given.status is :pledged { given.cents } else { 0 }
+  })
+}
+
+// What a guest asks to chip in. `id` is for the new contribution, and `order_id` is for the gift
+// that's ordered if this completes its price.
+pub data Pledge { id: Int, item_id: Int, cents: Cents, card_id: Int, order_id: Int }
+
+pub fn Wish.contribute(edit self, pledge: Pledge) {
+  claim if succeeds { rules.are_kept(old self, self) }
+
+  Pledge { id, item_id, cents, card_id, .. } = pledge
+  @require_wanted(item_id, 1, as_group_gift: true)
+  needed = @items[item_id].price_cents - @pledged(item_id)
+  if cents > needed { fail error.conflict(code: "more_than_needed") }
+  if cents < needed {
+    maps.insert(edit @contributions, id, Contribution { item_id, card_id, cents })
+  } else {
+    @order_group_gift(pledge)
+  }
+}
+
+// Orders a piece, and spends on it both the earlier pledges and this last one.
+fn Wish.order_group_gift(edit self, last: Pledge) {
+  spec is_due = rules.all_hold(old self) and completes_price(old self, last)
+  claim if succeeds and is_due { rules.is_sound(self) }
+  claim if succeeds and is_due { rules.promises_no_duplicate(self) }
+  claim if succeeds and is_due { rules.keeps_to_one_alternative(self) }
+  claim if succeeds and is_due { rules.pledges_have_no_rivals(self) }
+  claim if succeeds and is_due { rules.orders_are_funded(self) }
+  claim if succeeds and is_due { rules.full_funds_are_ordered(self) }
+  claim if succeeds and is_due { rules.keeps_others_closed(old self, self) }
+
+  Pledge { id, item_id, cents, card_id, order_id } = last
+  @spend_pledges(item_id, order_id)
+  order = Gift { item_id, card_id: none, source: :group, status: :bought, quantity: 1 }
+  maps.insert(edit @gifts, order_id, order)
+  prove if is_due {
+    every _, given in (old self).contributions { given.order_id != order_id }
+  }
+
+  prove if is_due { rules.spent_on(old self, order_id) == 0 }
+  maps.insert(edit @contributions, id, Contribution {
+    item_id,
+    card_id,
+    cents,
+    status: :spent,
+    order_id,
+  })
+}
+
+spec fn completes_price(wish: Wish, last: Pledge) -> Bool {
+  wish.items.get(last.item_id) is some(item)
+    and item.is_group_gift
+    and every _, gift in wish.gifts {
+      if gift.pieces() > 0 { not rules.are_rivals(wish, last.item_id, gift.item_id) }
+    }
+    and every _, given in wish.contributions {
+      if given.status is :pledged { not rules.are_rivals(wish, last.item_id, given.item_id) }
+    }
+    and wish.taken(last.item_id) < item.wanted
+    and wish.pledged(last.item_id) + last.cents == item.price_cents
+}
+
+fn Wish.spend_pledges(edit self, item_id: Int, order_id: Int) {
+  claim if rules.is_sound(old self) {
+    every id: Int {
+      rules.spent_on(self, id)
+        == rules.spent_on(old self, id)
+          + if id == order_id { (old self).pledged(item_id) } else { 0 }
+    }
+  }
+
+  claim every id: Int {
+    @pledged(id) == if id == item_id { 0 } else { (old self).pledged(id) }
+  }
+
+  for _, edit given in @contributions {
+    if given.item_id == item_id and given.status is :pledged {
+      given.status = :spent
+      given.order_id = order_id
+    }
+  }
+}
+
+pub fn Wish.withdraw(edit self, id: Int) {
+  edit given = @contributions.get(id) else fail error.not_found()
+  if given.status is not :pledged { fail error.conflict(code: "not_pledged") }
+  given.status = :withdrawn
+}
+
 // ## Outside purchases
 
 // The purchase has already happened, so it's recorded whether or not it was wanted.
@@ -144,14 +268,11 @@ pub fn Wish.report_outside(edit self, offer: Offer) {
 
 fn Wish.add_outside(edit self, id: Int, gift: Gift) {
   proved require gift.source is :outside and gift.status is :bought
-  claim if succeeds and rules.all_hold(old self) { rules.is_sound(self) }
-  claim if succeeds and rules.all_hold(old self) { rules.reserves_no_duplicate(self) }
-  claim if succeeds and rules.all_hold(old self) { rules.keeps_to_one_alternative(self) }
-  claim if succeeds and rules.all_hold(old self) { rules.keeps_others_closed(old self, self) }
+  claim if succeeds { rules.are_kept(old self, self) }
 
   item = @items.get(gift.item_id) else fail error.not_found()
   @release_other_alternatives(item.alternative)
-  @cut_reservations(gift.item_id, down_to: item.wanted - gift.quantity)
+  @make_room(gift.item_id, down_to: item.wanted - gift.quantity)
   maps.insert(edit @gifts, id, gift)
 }
 
@@ -162,10 +283,39 @@ fn Wish.release_other_alternatives(edit self, chosen: Int) {
     if gift.status is :reserved { @alternative_of(gift.item_id) == chosen }
   }
 
+  claim every _, given in @contributions {
+    if given.status is :pledged { @alternative_of(given.item_id) == chosen }
+  }
+
   for _, edit gift in @gifts {
     if gift.status is :reserved and @items[gift.item_id].alternative != chosen {
       gift.status = :released
     }
+  }
+
+  for _, edit given in @contributions {
+    if given.status is :pledged and @items[given.item_id].alternative != chosen {
+      given.status = :released
+    }
+  }
+}
+
+// Releases whatever is promised of an item beyond `down_to` pieces.
+fn Wish.make_room(edit self, item_id: Int, down_to: Int) {
+  claim only_releases(old self, self)
+  claim if rules.all_hold(old self) { rules.all_hold(self) }
+  claim every _, gift in @gifts {
+    if gift.item_id == item_id and gift.status is :reserved { @taken(item_id) <= down_to }
+  }
+
+  claim every _, given in @contributions {
+    if given.item_id == item_id and given.status is :pledged { @taken(item_id) < down_to }
+  }
+
+  @cut_reservations(item_id, down_to)
+  if @taken(item_id) < down_to { return }
+  for _, edit given in @contributions {
+    if given.item_id == item_id and given.status is :pledged { given.status = :released }
   }
 }
 
@@ -189,12 +339,16 @@ fn Wish.cut_reservations(edit self, item_id: Int, down_to: Int) {
   }
 }
 
-// Nothing has changed, except that some reservations have been cut back or released.
+// Nothing has changed, except that some reservations and pledges have been cut back or released.
 spec fn only_releases(before: Wish, after: Wish) -> Bool {
-  identical(after, Wish { ..before, gifts: after.gifts })
+  identical(after, Wish { ..before, gifts: after.gifts, contributions: after.contributions })
     and every id, _ in before.gifts { after.gifts.has(id) }
     and every id, gift in after.gifts {
       before.gifts.get(id) is some(was) and (gift == was or is_cut_back(was, gift))
+    }
+    and every id, given in after.contributions {
+      before.contributions.get(id) is some(was)
+        and (given == was or given == Contribution { ..was, status: :released })
     }
 }
 
