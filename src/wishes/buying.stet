@@ -1,0 +1,62 @@
+// Reserving and buying, through the registry or elsewhere.
+part of wishes
+
+const reservation_time = 72h
+
+// What a guest asks to give. `id` is for the new gift.
+pub data Offer { id: Int, item_id: Int, quantity: Quantity, card_id: Int }
+
+fn Offer.gift(self, source: Source, status: Status) -> Gift {
+  Gift { item_id: @item_id, card_id: @card_id, source, status, quantity: @quantity }
+}
+
+pub fn Wish.reserve(edit self, offer: Offer, now: Moment) {
+  @require_wanted(offer.item_id, offer.quantity, as_group_gift: false)
+  gift = Gift { ..offer.gift(:registry, :reserved), expires_at: now + reservation_time }
+  maps.insert(edit @gifts, offer.id, gift)
+}
+
+pub fn Wish.buy(edit self, offer: Offer) {
+  @require_wanted(offer.item_id, offer.quantity, as_group_gift: false)
+  maps.insert(edit @gifts, offer.id, offer.gift(:registry, :bought))
+}
+
+pub fn Wish.buy_reserved(edit self, id: Int, is_elsewhere: Bool) {
+  edit gift = @gifts.get(id) else fail error.not_found()
+  if gift.status is not :reserved { fail error.conflict(code: "not_reserved") }
+  gift.status = :bought
+  gift.expires_at = none
+  if is_elsewhere { gift.source = :outside }
+}
+
+pub fn Wish.cancel(edit self, id: Int) {
+  edit gift = @gifts.get(id) else fail error.not_found()
+  if gift.status is not :reserved | :bought { fail error.conflict(code: "already_ended") }
+  gift.status = :canceled
+}
+
+// Every read and every change begins with this, so no job has to watch the clock.
+pub fn Wish.free_lapsed(edit self, now: Moment) {
+  for _, edit gift in @gifts {
+    if gift.status is :reserved and gift.expires_at is some(end) and end <= now {
+      gift.status = :lapsed
+    }
+  }
+}
+
+// ## Outside purchases
+
+// The purchase has already happened, so it's recorded whether or not it was wanted.
+pub fn Wish.report_outside(edit self, offer: Offer) {
+  @add_outside(offer.id, offer.gift(:outside, :bought))
+}
+
+fn Wish.add_outside(edit self, id: Int, gift: Gift) {
+  proved require gift.source is :outside and gift.status is :bought
+  claim if succeeds { rules.are_kept(old self, self) }
+
+  item = @items.get(gift.item_id) else fail error.not_found()
+  @release_other_alternatives(item.alternative)
+  @make_room(gift.item_id, down_to: item.wanted - gift.quantity)
+  maps.insert(edit @gifts, id, gift)
+}

@@ -1,0 +1,95 @@
+// Group gifts, which guests fund together.
+part of wishes
+
+pub fn Wish.pledged(self, item_id: Int) -> i128 {
+  maps.sum(@contributions, given => {
+    if given.item_id == item_id and given.status is :pledged { given.cents } else { 0 }
+  })
+}
+
+// What a guest asks to chip in. `id` is for the new contribution, and `order_id` is for the gift
+// that's ordered if this completes its price.
+pub data Pledge { id: Int, item_id: Int, cents: Cents, card_id: Int, order_id: Int }
+
+pub fn Wish.contribute(edit self, pledge: Pledge) {
+  claim if succeeds { rules.are_kept(old self, self) }
+
+  Pledge { id, item_id, cents, card_id, .. } = pledge
+  @require_wanted(item_id, 1, as_group_gift: true)
+  needed = @items[item_id].price_cents - @pledged(item_id)
+  if cents > needed { fail error.conflict(code: "more_than_needed") }
+  if cents < needed {
+    maps.insert(edit @contributions, id, Contribution { item_id, card_id, cents })
+  } else {
+    @order_group_gift(pledge)
+  }
+}
+
+// Orders a piece, and spends on it both the earlier pledges and this last one.
+fn Wish.order_group_gift(edit self, last: Pledge) {
+  spec is_due = rules.all_hold(old self) and completes_price(old self, last)
+  claim if succeeds and is_due { rules.is_sound(self) }
+  claim if succeeds and is_due { rules.promises_no_duplicate(self) }
+  claim if succeeds and is_due { rules.keeps_to_one_alternative(self) }
+  claim if succeeds and is_due { rules.pledges_have_no_rivals(self) }
+  claim if succeeds and is_due { rules.orders_are_funded(self) }
+  claim if succeeds and is_due { rules.full_funds_are_ordered(self) }
+  claim if succeeds and is_due { rules.keeps_others_closed(old self, self) }
+
+  Pledge { id, item_id, cents, card_id, order_id } = last
+  @spend_pledges(item_id, order_id)
+  order = Gift { item_id, card_id: none, source: :group, status: :bought, quantity: 1 }
+  maps.insert(edit @gifts, order_id, order)
+  prove if is_due {
+    every _, given in (old self).contributions { given.order_id != order_id }
+  }
+
+  prove if is_due { rules.spent_on(old self, order_id) == 0 }
+  maps.insert(edit @contributions, id, Contribution {
+    item_id,
+    card_id,
+    cents,
+    status: :spent,
+    order_id,
+  })
+}
+
+spec fn completes_price(wish: Wish, last: Pledge) -> Bool {
+  wish.items.get(last.item_id) is some(item)
+    and item.is_group_gift
+    and every _, gift in wish.gifts {
+      if gift.pieces() > 0 { not rules.are_rivals(wish, last.item_id, gift.item_id) }
+    }
+    and every _, given in wish.contributions {
+      if given.status is :pledged { not rules.are_rivals(wish, last.item_id, given.item_id) }
+    }
+    and wish.taken(last.item_id) < item.wanted
+    and wish.pledged(last.item_id) + last.cents == item.price_cents
+}
+
+fn Wish.spend_pledges(edit self, item_id: Int, order_id: Int) {
+  claim if rules.is_sound(old self) {
+    every id: Int {
+      rules.spent_on(self, id)
+        == rules.spent_on(old self, id)
+          + if id == order_id { (old self).pledged(item_id) } else { 0 }
+    }
+  }
+
+  claim every id: Int {
+    @pledged(id) == if id == item_id { 0 } else { (old self).pledged(id) }
+  }
+
+  for _, edit given in @contributions {
+    if given.item_id == item_id and given.status is :pledged {
+      given.status = :spent
+      given.order_id = order_id
+    }
+  }
+}
+
+pub fn Wish.withdraw(edit self, id: Int) {
+  edit given = @contributions.get(id) else fail error.not_found()
+  if given.status is not :pledged { fail error.conflict(code: "not_pledged") }
+  given.status = :withdrawn
+}

@@ -1,0 +1,99 @@
+// Releasing the reservations and pledges that are no longer needed.
+part of wishes
+
+fn Wish.release_other_alternatives(edit self, chosen: Int) {
+  claim only_releases(old self, self)
+  claim if rules.all_hold(old self) { rules.all_hold(self) }
+  claim every _, gift in @gifts {
+    if gift.status is :reserved { @alternative_of(gift.item_id) == chosen }
+  }
+
+  claim every _, given in @contributions {
+    if given.status is :pledged { @alternative_of(given.item_id) == chosen }
+  }
+
+  for _, edit gift in @gifts {
+    if gift.status is :reserved and @items[gift.item_id].alternative != chosen {
+      gift.status = :released
+    }
+  }
+
+  for _, edit given in @contributions {
+    if given.status is :pledged and @items[given.item_id].alternative != chosen {
+      given.status = :released
+    }
+  }
+}
+
+// Releases whatever is promised of an item beyond `down_to` pieces.
+fn Wish.make_room(edit self, item_id: Int, down_to: Int) {
+  claim only_releases(old self, self)
+  claim if rules.all_hold(old self) { rules.all_hold(self) }
+  claim every _, gift in @gifts {
+    if gift.item_id == item_id and gift.status is :reserved { @taken(item_id) <= down_to }
+  }
+
+  claim every _, given in @contributions {
+    if given.item_id == item_id and given.status is :pledged { @taken(item_id) < down_to }
+  }
+
+  @cut_reservations(item_id, down_to)
+  if @taken(item_id) < down_to { return }
+  for _, edit given in @contributions {
+    if given.item_id == item_id and given.status is :pledged { given.status = :released }
+  }
+}
+
+// Cuts back an item's reservations, newest first, until no more than `down_to` of its pieces are
+// taken, or it has no reservations left.
+fn Wish.cut_reservations(edit self, item_id: Int, down_to: Int) {
+  claim only_releases(old self, self)
+  claim if rules.all_hold(old self) { rules.all_hold(self) }
+  claim every _, gift in @gifts {
+    if gift.item_id == item_id and gift.status is :reserved { @taken(item_id) <= down_to }
+  }
+
+  loop {
+    invariant only_releases(old self, self)
+    invariant if rules.all_hold(old self) { rules.all_hold(self) }
+
+    surplus = @taken(item_id) - down_to
+    if surplus <= 0 { return }
+    edit gift = @gifts[@newest_reservation(item_id) else return]
+    if surplus < gift.quantity { gift.quantity -= Int(surplus) } else { gift.status = :released }
+  }
+}
+
+// Nothing has changed, except that some reservations and pledges have been cut back or released.
+spec fn only_releases(before: Wish, after: Wish) -> Bool {
+  identical(after, Wish { ..before, gifts: after.gifts, contributions: after.contributions })
+    and every id, _ in before.gifts { after.gifts.has(id) }
+    and every id, gift in after.gifts {
+      before.gifts.get(id) is some(was) and (gift == was or is_cut_back(was, gift))
+    }
+    and every id, given in after.contributions {
+      before.contributions.get(id) is some(was)
+        and (given == was or given == Contribution { ..was, status: :released })
+    }
+}
+
+spec fn is_cut_back(was: Gift, gift: Gift) -> Bool {
+  was.status is :reserved
+    and gift.status is :reserved | :released
+    and gift == Gift { ..was, status: gift.status, quantity: gift.quantity }
+}
+
+fn Wish.newest_reservation(self, item_id: Int) -> Int? {
+  claim if result is some(id) {
+    @gifts.get(id) is some(gift) and gift.item_id == item_id and gift.status is :reserved
+  } else {
+    every _, gift in @gifts { gift.item_id != item_id or gift.status is not :reserved }
+  }
+
+  var newest: Int? = none
+  for id, gift in @gifts {
+    if gift.item_id == item_id and gift.status is :reserved { newest = id }
+  }
+
+  newest
+}
