@@ -8,13 +8,15 @@ import server/http { Created }
 import server/verbs { Verbs }
 import ./access { Couple, Member, Product }
 import ./store
-import ./units { Name, Quantity, Sku }
+import ./units { Count, Name, Quantity, Sku }
 import ./views { WishView }
 import ./wishes { Heading, Item }
 
 pub fn add_routes(edit router: http.Router<Text>) {
   router.query("GET /registries/:registry/wishes", list_wishes)
   router.change("POST /registries/:registry/wishes", add_wish)
+  router.change("DELETE /registries/:registry/wishes/:id", remove_wish)
+  router.change("PATCH /registries/:registry/items/:id", change_item)
 }
 
 const max_items_per_registry = 2000
@@ -70,4 +72,29 @@ fn require_room_for(edit tx: Tx, couple: Couple, items: [Item]) {
   }
 
   if skus.size > max_items_per_registry { fail error.conflict(code: "too_many_items") }
+}
+
+// Once a guest has chosen from a wish, it stays for their record, and the couple can only want
+// fewer.
+fn remove_wish(couple: Couple, edit tx: Tx, id: Int) {
+  _ = store.update(edit tx, couple.registry, id, (wish, _) => {
+    if wish.heading is none { fail error.not_found() }
+    if not wish.gifts.is_empty() or not wish.contributions.is_empty() {
+      fail error.conflict(code: "has_gifts")
+    }
+
+    wish.heading = none
+    wish.items.clear()
+  })
+}
+
+data ItemChange is Json { wanted: Count }
+
+fn change_item(couple: Couple, edit tx: Tx, id: Int, change: ItemChange) -> WishView {
+  wish_id = store.wish_of_item(edit tx, couple.registry, id)
+  (_, saved) = store.update(edit tx, couple.registry, wish_id, (wish, _) => {
+    wish.set_wanted(id, change.wanted)
+  })
+
+  views.wish_view(wish_id, saved)
 }

@@ -31,3 +31,41 @@ test "a wish needs products from the catalog that aren't listed yet" {
     expect add_wedding("cy").wish_for([[("PLATE", 1)]]).size == 1
   })
 }
+
+test "wanting fewer releases reservations and pledges, but can't undo a purchase" {
+  with_server(() => {
+    wedding = add_wedding("ann")
+    ids = wedding.wish_for([[("CUP", 4), ("PIANO", 1)]])
+    (cup, piano) = ("{wedding.path}/items/{ids[0]}", "{wedding.path}/items/{ids[1]}")
+    bo = wedding.add_guest("bo")
+    _ = wedding.give(bo, "purchases", ids[0], 2)
+    _ = wedding.give(bo, "reservations", ids[0], 2)
+    _ = wedding.chip_in(bo, ids[1], 500)
+
+    expect bo.patch(cup, `{"wanted":9}`).status() == 403
+    expect wedding.couple.patch(cup, `{"wanted":1}`).text_at("code") == "already_bought"
+    expect wedding.couple.patch(cup, `{"wanted":3}`).status() == 200
+    expect wedding.couple.patch(piano, `{"wanted":0}`).status() == 200
+    own = bo.get("{wedding.path}/my-gifts")
+    expect own.text_at("gifts.1.status") == "reserved" and own.int_at("gifts.1.quantity") == 1
+    expect own.text_at("contributions.0.status") == "released"
+
+    expect wedding.couple.patch(cup, `{"wanted":8}`).status() == 200
+    expect wedding.still_wanted() == [5, 0]
+  })
+}
+
+test "a wish can be removed until a guest has chosen from it" {
+  with_server(() => {
+    wedding = add_wedding("ann")
+    cup = wedding.wish_for([[("CUP", 4)]])[0]
+    _ = wedding.wish_for([[("VASE", 1)]])
+    _ = wedding.give(wedding.add_guest("bo"), "reservations", cup, 1)
+    listed = wedding.couple.get("{wedding.path}/wishes")
+    paths = [0, 1].map(i => "{wedding.path}/wishes/{listed.int_at("items.{i}.id")}")
+    expect wedding.couple.delete(paths[0]).text_at("code") == "has_gifts"
+    expect wedding.couple.delete(paths[1]).status() == 204
+    expect wedding.couple.delete(paths[1]).status() == 404
+    expect wedding.still_wanted() == [3]
+  })
+}

@@ -1,6 +1,20 @@
 // Releasing the reservations and pledges that are no longer needed.
 part of wishes
 
+// The couple can lower the number past what's only promised, but not past what the shop has sold.
+pub fn Wish.set_wanted(edit self, item_id: Int, wanted: Count) {
+  claim if succeeds { rules.are_kept(old self, self) }
+
+  if not @items.has(item_id) { fail error.not_found() }
+  @make_room(item_id, down_to: wanted)
+  sold = maps.sum(@gifts, gift => {
+    if gift.item_id == item_id and gift.source is :registry | :group { gift.pieces() } else { 0 }
+  })
+
+  if sold > wanted { fail error.conflict(code: "already_bought") }
+  @items[item_id].wanted = wanted
+}
+
 fn Wish.release_other_alternatives(edit self, chosen: Int) {
   claim only_releases(old self, self)
   claim if rules.all_hold(old self) { rules.all_hold(self) }
