@@ -138,6 +138,8 @@ pub fn own_account(caller: SignedIn<Text>) -> sql.Rows<Accounts> {
   Accounts.readable(caller.owner())
 }
 
+pub fn Guest.account(self) -> sql.Rows<Accounts> { Accounts.readable(@me) }
+
 pub fn accounts_for_staff(staff: Staff<Text>) -> sql.Writable<Accounts, sql.Everyone> {
   Accounts.whole().for_staff(staff)
 }

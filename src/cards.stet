@@ -1,31 +1,93 @@
-// A card says who a gift is from. No other table does, and no other module reads this one.
+// A card says who a gift is from. No other table does, and no other module reads this one, so
+// whatever the couple is told about givers comes from `revealed`.
 import error
 import json { Json }
+import sql { Row }
 import server/db { Tx }
 import server/row
-import ./access { Guest }
+import ./access { Couple, Guest }
 import ./units { Paragraph }
+
+// ## For guests
 
 const max_cards_per_guest = 200
 const max_cards_per_registry = 10_000
 
-pub data NewCard { note: Paragraph? = none }
-pub NewCard is Json
+// A surprise stays hidden until its giver reveals it, or until `reveal_at` if it has one.
+pub data NewCard { note: Paragraph? = none, is_surprise: Bool = false, reveal_at: Moment? = none }
+pub NewCard is Json { null_is_none = false }
 
 // Adds a card from this guest, and returns its id.
 pub fn sign(edit tx: Tx, guest: Guest, new: NewCard) -> Int {
+  error.check(new.is_surprise or new.reveal_at is none, "only a surprise has a reveal_at")
   mine = row.required(tx.one<Int>("select count(*) from {guest.own_cards()}"))
   all = row.required(tx.one<Int>("select count(*) from {access.all_cards(guest.registry)}"))
   if mine >= max_cards_per_guest or all >= max_cards_per_registry {
     fail error.conflict(code: "too_many_gifts")
   }
 
-  row.required(
-    tx.execute_one<Int>("insert into {guest.own_cards()} (note) values ({new.note}) returning id")
+  name = row.required(tx.one<Text>("select name from {guest.account()}"))
+  row.required(tx.execute_one<Int>("""
+    insert into {guest.own_cards()} (giver_name, note, is_surprise, reveal_at)
+    values ({name}, {new.note}, {new.is_surprise}, {new.reveal_at}) returning id
+    """))
+}
+
+pub data OwnCard { id: Int, note: Text?, is_surprise: Bool, reveal_at: Moment? }
+pub OwnCard is Json
+pub OwnCard is Row
+
+pub fn written_by(edit tx: Tx, guest: Guest) -> List<OwnCard> {
+  tx.all<OwnCard>("select * from {guest.own_cards()} order by id")
+}
+
+pub fn ids_of(edit tx: Tx, guest: Guest) -> List<Int> {
+  tx.all<Int>("select id from {guest.own_cards()}")
+}
+
+pub fn end_surprise(edit tx: Tx, guest: Guest, id: Int) {
+  tx.must_change(
+    "update {guest.own_cards()} set is_surprise = false, reveal_at = null where id = {id}"
   )
 }
 
-// The ids of this guest's cards.
-pub fn ids_of(edit tx: Tx, guest: Guest) -> Set<Int> {
-  Set.of(tx.all<Int>("select id from {guest.own_cards()}"))
+// ## For the couple
+
+pub data Signature { giver_id: Text, giver_name: Text, note: Text? }
+pub Signature is Json
+pub Signature is Row
+
+data Card is Row { id: Int, signature: Signature, is_surprise: Bool, reveal_at: Moment? }
+
+// Returns the signatures that the couple may see, by their cards' ids.
+pub fn revealed(edit tx: Tx, couple: Couple) -> Map<Int, Signature> {
+  revealed_among(tx.all<Card>("select * from {access.all_cards(couple.registry)}"), Clock.now())
+}
+
+fn revealed_among(cards: [Card], now: Moment) -> Map<Int, Signature> {
+  // Each signature that's shown is its own card's, and isn't a surprise any longer.
+  claim every id, signature in result {
+    any card in cards {
+      card.id == id and card.signature == signature and not is_secret(card, now)
+    }
+  }
+
+  // No other is held back.
+  claim every card in cards { is_secret(card, now) or result.has(card.id) }
+
+  var signatures = Map<Int, Signature>()
+  for card in cards {
+    if not card.is_surprise or (card.reveal_at is some(time) and time <= now) {
+      signatures[card.id] = card.signature
+    }
+  }
+
+  signatures
+}
+
+spec fn is_secret(card: Card, now: Moment) -> Bool {
+  card.is_surprise and match card.reveal_at {
+    some(time) => now < time
+    none => true
+  }
 }

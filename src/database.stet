@@ -118,5 +118,14 @@ pub Migrations is db.Schema {
         create index on contribution (registry_id, wish_id, item_id)
         """,
     ),
+    db.step(
+      "add_surprises",
+      """
+        alter table card
+          add giver_name text not null,
+          add is_surprise boolean not null,
+          add reveal_at timestamptz
+        """,
+    ),
   ]
 }

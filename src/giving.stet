@@ -6,7 +6,7 @@ import server/db_group
 import server/http { Created }
 import server/verbs { Verbs }
 import ./access { Guest }
-import ./cards { NewCard }
+import ./cards { NewCard, OwnCard }
 import ./store
 import ./units { Cents, Quantity }
 import ./views { ContributionView, GiftView }
@@ -21,6 +21,7 @@ pub fn add_routes(edit router: http.Router<Text>) {
   router.change("POST /registries/:registry/gifts/:id/cancel", cancel_gift)
   router.change("POST /registries/:registry/contributions", contribute)
   router.change("POST /registries/:registry/contributions/:id/withdraw", withdraw)
+  router.change("POST /registries/:registry/cards/:id/reveal", reveal_card)
   router.query("GET /registries/:registry/my-gifts", list_own)
 }
 
@@ -72,7 +73,7 @@ fn change_own_gift(
   id: Int,
   change: pure fn(edit Wish) fails error.Error,
 ) -> GiftView {
-  mine = cards.ids_of(edit tx, guest).keys()
+  mine = cards.ids_of(edit tx, guest)
   wish_id = error.found(tx.one<Int>("""
     select wish_id from {access.gifts(guest.registry)} where id = {id} and card_id = any({mine})
     """))
@@ -97,7 +98,7 @@ fn contribute(guest: Guest, edit tx: Tx, new: NewContribution) -> Created<Contri
 }
 
 fn withdraw(guest: Guest, edit tx: Tx, id: Int) -> ContributionView {
-  mine = cards.ids_of(edit tx, guest).keys()
+  mine = cards.ids_of(edit tx, guest)
   wish_id = error.found(tx.one<Int>("""
     select wish_id from {access.contributions(guest.registry)}
     where id = {id} and card_id = any({mine})
@@ -106,11 +107,17 @@ fn withdraw(guest: Guest, edit tx: Tx, id: Int) -> ContributionView {
   views.contribution_view(saved, id)
 }
 
-data OwnGifts is Json { gifts: List<GiftView> = [], contributions: List<ContributionView> = [] }
+fn reveal_card(guest: Guest, edit tx: Tx, id: Int) { cards.end_surprise(edit tx, guest, id) }
+
+data OwnGifts is Json {
+  gifts: List<GiftView> = [],
+  contributions: List<ContributionView> = [],
+  cards: List<OwnCard>,
+}
 
 fn list_own(guest: Guest, edit tx: Tx) -> OwnGifts {
-  mine = cards.ids_of(edit tx, guest)
-  var own = OwnGifts {}
+  var own = OwnGifts { cards: cards.written_by(edit tx, guest) }
+  mine = Set.of(own.cards.map(card => card.id))
   for _, wish in store.load_all(edit tx, guest.registry) {
     for id, gift in wish.gifts {
       if gift.card_id is some(card_id) and mine.has(card_id) {

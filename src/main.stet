@@ -15,6 +15,7 @@ import ./database
 import ./giving
 import ./list
 import ./registries
+import ./reports
 
 fn add_routes(edit router: http.Router<Text>) {
   accounts.add_routes(edit router)
@@ -22,6 +23,7 @@ fn add_routes(edit router: http.Router<Text>) {
   registries.add_routes(edit router)
   list.add_routes(edit router)
   giving.add_routes(edit router)
+  reports.add_routes(edit router)
   router.health("/healthz", () => true)
 }
 

@@ -63,6 +63,7 @@ pub data GiftView {
   id: Id<Gifts>,
   item_id: Int,
   name: Text,
+  card_id: Int?,
   source: Source,
   status: Status,
   quantity: Int,
@@ -77,6 +78,7 @@ pub fn gift_view(wish: Wish, id: Int) -> GiftView {
     id: Id<Gifts>(id),
     item_id: gift.item_id,
     name: wish.items[gift.item_id].name,
+    card_id: gift.card_id,
     source: gift.source,
     status: gift.status,
     quantity: gift.quantity,
@@ -88,6 +90,7 @@ pub data ContributionView {
   id: Id<Contributions>,
   item_id: Int,
   name: Text,
+  card_id: Int,
   cents: Int,
   status: PledgeStatus,
   order_id: Int?,
@@ -101,6 +104,7 @@ pub fn contribution_view(wish: Wish, id: Int) -> ContributionView {
     id: Id<Contributions>(id),
     item_id: given.item_id,
     name: wish.items[given.item_id].name,
+    card_id: given.card_id,
     cents: given.cents,
     status: given.status,
     order_id: given.order_id,
