@@ -102,6 +102,18 @@ fn admit_as(edit tx: Tx, by: SignedIn<Text>, given: InRegistry, seat: Seat) -> T
   registry
 }
 
+// Staff, who are admitted to any registry.
+pub check Shop { pub readonly registry: Tenant }
+
+pub Shop is verbs.Caller<Text> {
+  checks = ["staff"]
+  fn admit(take by: Staff<Text>, given: InRegistry, edit tx: Tx) -> Shop {
+    registry = error.found(owned.owner_by_row_in(edit tx, Registries.whole(), "id", given.registry))
+    tx.lock(registry)
+    Shop { registry }
+  }
+}
+
 // Starts a registry, with this customer as the first of its couple.
 pub fn found_registry(edit tx: Tx, founder: Customer) -> Couple {
   Couple { registry: owned.create_tenant(edit tx, founder.caller.owner(), Seat.couple.name) }
@@ -177,6 +189,10 @@ pub fn details_of(registry: Tenant) -> sql.Rows<Registries> { Registries.readabl
 
 pub fn Couple.details(self) -> sql.Writable<Registries> { Registries.writable(@registry) }
 
+pub fn registries_for_staff(staff: Staff<Text>) -> sql.Rows<Registries> {
+  Registries.whole().for_staff(staff).read_only()
+}
+
 pub type Invitations {}
 
 Invitations is OfTenant {
@@ -185,6 +201,15 @@ Invitations is OfTenant {
 }
 
 pub fn Couple.invitations(self) -> sql.Writable<Invitations> { Invitations.writable(@registry) }
+
+pub type Shipments {}
+
+Shipments is OfTenant {
+  name = "shipment"
+  tenant_column = "registry_id"
+}
+
+pub fn Shop.shipments(self) -> sql.Writable<Shipments> { Shipments.writable(@registry) }
 
 // ## Cards
 // package.stet lets only cards.stet call these.
@@ -232,6 +257,10 @@ pub Items is row_ids.Table {
 
 pub fn items(registry: Tenant) -> sql.Rows<Items> { Items.readable(registry) }
 
+pub fn items_for_staff(staff: Staff<Text>) -> sql.Rows<Items> {
+  Items.whole().for_staff(staff).read_only()
+}
+
 pub type Gifts {}
 
 Gifts is OfTenant {
@@ -245,6 +274,10 @@ pub Gifts is row_ids.Table {
 }
 
 pub fn gifts(registry: Tenant) -> sql.Rows<Gifts> { Gifts.readable(registry) }
+
+pub fn gifts_for_staff(staff: Staff<Text>) -> sql.Rows<Gifts> {
+  Gifts.whole().for_staff(staff).read_only()
+}
 
 pub type Contributions {}
 

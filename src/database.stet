@@ -127,5 +127,26 @@ pub Migrations is db.Schema {
           add reveal_at timestamptz
         """,
     ),
+    db.step(
+      "create_shipment",
+      """
+        alter table gift
+          add shipped bigint not null default 0,
+          add arrived bigint not null default 0,
+          add returned bigint not null default 0,
+          add written_off bigint not null default 0;
+        create index gift_to_ship on gift (id)
+          where status = 'bought' and source in ('registry', 'group')
+            and quantity > shipped + written_off;
+        create table shipment (
+          id bigserial primary key,
+          registry_id text not null,
+          gift_id bigint not null,
+          quantity bigint not null,
+          tracking text not null,
+          foreign key (registry_id, gift_id) references gift (registry_id, id));
+        create index on shipment (registry_id, tracking)
+        """,
+    ),
   ]
 }

@@ -1,7 +1,6 @@
 // The couple's list: the routes by which they write it, and everyone reads it.
 import error
 import json { Json }
-import maps
 import server/db { Tx }
 import server/db_group
 import server/http { Created }
@@ -10,7 +9,7 @@ import ./access { Couple, Member, Product }
 import ./store
 import ./units { Count, Name, Quantity, Sku }
 import ./views { WishView }
-import ./wishes { Heading, Item }
+import ./wishes { Item }
 
 pub fn add_routes(edit router: http.Router<Text>) {
   router.query("GET /registries/:registry/wishes", list_wishes)
@@ -42,10 +41,7 @@ fn add_wish(couple: Couple, edit tx: Tx, new: NewWish) -> Created<WishView> {
 
   require_room_for(edit tx, couple, items)
   id = db_group.next_id(edit tx, "wish (id)")
-  (_, saved) = store.update(edit tx, couple.registry, id, (wish, _) => {
-    wish.heading = Heading { title: new.title }
-    for item in items { maps.add(edit wish.items, item) }
-  })
+  (_, saved) = store.update(edit tx, couple.registry, id, (wish, _) => wish.start(new.title, items))
 
   Created(views.wish_view(id, saved))
 }

@@ -12,6 +12,7 @@ import ./access { Role }
 import ./accounts
 import ./catalog
 import ./database
+import ./fulfillment
 import ./giving
 import ./list
 import ./registries
@@ -24,6 +25,7 @@ fn add_routes(edit router: http.Router<Text>) {
   list.add_routes(edit router)
   giving.add_routes(edit router)
   reports.add_routes(edit router)
+  fulfillment.add_routes(edit router)
   router.health("/healthz", () => true)
 }
 

@@ -19,7 +19,9 @@ pub spec fn all_hold(wish: Wish) -> Bool {
 }
 
 // This is also tested before each save.
-pub fn is_sound(wish: Wish) -> Bool { is_well_formed(wish) and is_within_wanted(wish) }
+pub fn is_sound(wish: Wish) -> Bool {
+  is_well_formed(wish) and is_within_wanted(wish) and every _, gift in wish.gifts { adds_up(gift) }
+}
 
 fn is_well_formed(wish: Wish) -> Bool {
   every _, gift in wish.gifts {
@@ -37,7 +39,11 @@ fn is_well_formed(wish: Wish) -> Bool {
 
 // How many pieces the couple has from this gift, or can still expect.
 fn standing(gift: Gift) -> Int {
-  if gift.status is :reserved | :bought { gift.quantity } else { 0 }
+  if gift.status is :reserved | :bought {
+    gift.quantity - gift.returned - gift.written_off
+  } else {
+    0
+  }
 }
 
 fn is_through_registry(gift: Gift) -> Bool { gift.source is :registry | :group }
@@ -152,4 +158,18 @@ pub spec fn full_funds_are_ordered(wish: Wish) -> Bool {
       if given.item_id == id and given.status is :pledged { given.cents } else { 0 }
     })
   }
+}
+
+// ## Delivery
+
+// No piece is shipped, received, returned or written off unless it was bought, and none is twice.
+pub fn adds_up(gift: Gift) -> Bool {
+  bought = if gift.status is :bought { gift.quantity } else { 0 }
+  gift.returned <= gift.arrived
+    and gift.arrived + gift.written_off <= bought
+    and if is_through_registry(gift) {
+      gift.arrived <= gift.shipped <= bought
+    } else {
+      gift.shipped == 0
+    }
 }

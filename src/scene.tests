@@ -102,6 +102,11 @@ pub fn Wedding.act(self, client: TestClient, gift_id: Int, action: Str) -> Reply
   client.post("{@path}/gifts/{gift_id}/{action}", "")
 }
 
+pub fn Wedding.ship(self, gift_id: Int, quantity: Int, tracking: Str) -> Reply {
+  body = json.object().int("quantity", quantity).text("tracking", tracking).finish()
+  admin().post("/shop{@path}/gifts/{gift_id}/shipments", body)
+}
+
 // Returns that number for every item, in the list's order.
 pub fn Wedding.still_wanted(self) -> List<Int> {
   var numbers = List<Int>()

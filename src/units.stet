@@ -9,6 +9,9 @@ pub type Paragraph = Text where 1 <= it.char_count() <= 500 and not it.is_blank(
 // A product's code. It has one spelling, so that it can be compared as it is.
 pub type Sku = Text where is_code(it), "must be 1 to 64 capital letters, digits or hyphens"
 
+// A carrier's number for a parcel.
+pub type Tracking = Text where is_code(it), "must be 1 to 64 capital letters, digits or hyphens"
+
 fn is_code(text: Str) -> Bool {
   1 <= text.size <= 64 and text.bytes.all(byte => byte is 'A'..='Z' | '0'..='9' | '-')
 }

@@ -68,6 +68,10 @@ pub data GiftView {
   status: Status,
   quantity: Int,
   expires_at: Moment?,
+  shipped: Int,
+  arrived: Int,
+  returned: Int,
+  written_off: Int,
 }
 
 pub GiftView is Json
@@ -83,6 +87,10 @@ pub fn gift_view(wish: Wish, id: Int) -> GiftView {
     status: gift.status,
     quantity: gift.quantity,
     expires_at: gift.expires_at,
+    shipped: gift.shipped,
+    arrived: gift.arrived,
+    returned: gift.returned,
+    written_off: gift.written_off,
   }
 }
 

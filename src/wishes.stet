@@ -3,7 +3,7 @@
 //
 // A wish has one or more alternatives, and each of those has one or more items. So a set is an
 // alternative with several pieces, and an either-or wish has several alternatives.
-part wishes/buying, wishes/funding, wishes/releasing
+part wishes/buying, wishes/delivery, wishes/funding, wishes/releasing
 
 import error
 import json { Json }
@@ -43,6 +43,10 @@ pub data Gift {
   status: Status,
   quantity: Quantity,
   expires_at: Moment? = none,  // when a reservation lapses
+  shipped: Count = 0,
+  arrived: Count = 0,
+  returned: Count = 0,
+  written_off: Count = 0,
 }
 
 pub Gift is Row
@@ -71,11 +75,20 @@ pub type PledgeStatus = pledged | spent | released | withdrawn
 pub PledgeStatus is Json
 pub PledgeStatus is Row
 
+// Fills in a wish that didn't exist.
+pub fn Wish.start(edit self, title: Str, items: [Item]) {
+  require @gifts.is_empty() and @contributions.is_empty()
+  claim rules.are_kept(old self, self)
+
+  @heading = Heading { title }
+  for item in items { maps.add(edit @items, item) }
+}
+
 // ## What's still wanted
 
 // How many pieces this gift takes off the list.
 pub fn Gift.pieces(self) -> Int {
-  if @status is :reserved | :bought { @quantity } else { 0 }
+  if @status is :reserved | :bought { @quantity - @returned - @written_off } else { 0 }
 }
 
 pub fn Gift.is_purchase(self) -> Bool { @status is :bought and @pieces() > 0 }

@@ -11,17 +11,23 @@ fn Offer.gift(self, source: Source, status: Status) -> Gift {
 }
 
 pub fn Wish.reserve(edit self, offer: Offer, now: Moment) {
+  claim if succeeds { rules.are_kept(old self, self) }
+
   @require_wanted(offer.item_id, offer.quantity, as_group_gift: false)
   gift = Gift { ..offer.gift(:registry, :reserved), expires_at: now + reservation_time }
   maps.insert(edit @gifts, offer.id, gift)
 }
 
 pub fn Wish.buy(edit self, offer: Offer) {
+  claim if succeeds { rules.are_kept(old self, self) }
+
   @require_wanted(offer.item_id, offer.quantity, as_group_gift: false)
   maps.insert(edit @gifts, offer.id, offer.gift(:registry, :bought))
 }
 
 pub fn Wish.buy_reserved(edit self, id: Int, is_elsewhere: Bool) {
+  claim if succeeds { rules.are_kept(old self, self) }
+
   edit gift = @gifts.get(id) else fail error.not_found()
   if gift.status is not :reserved { fail error.conflict(code: "not_reserved") }
   gift.status = :bought
@@ -30,13 +36,18 @@ pub fn Wish.buy_reserved(edit self, id: Int, is_elsewhere: Bool) {
 }
 
 pub fn Wish.cancel(edit self, id: Int) {
+  claim if succeeds { rules.are_kept(old self, self) }
+
   edit gift = @gifts.get(id) else fail error.not_found()
   if gift.status is not :reserved | :bought { fail error.conflict(code: "already_ended") }
+  if gift.shipped + gift.arrived + gift.written_off > 0 { fail error.conflict(code: "too_late") }
   gift.status = :canceled
 }
 
 // Every read and every change begins with this, so no job has to watch the clock.
 pub fn Wish.free_lapsed(edit self, now: Moment) {
+  claim if rules.all_hold(old self) { rules.all_hold(self) }
+
   for _, edit gift in @gifts {
     if gift.status is :reserved and gift.expires_at is some(end) and end <= now {
       gift.status = :lapsed
@@ -48,11 +59,14 @@ pub fn Wish.free_lapsed(edit self, now: Moment) {
 
 // The purchase has already happened, so it's recorded whether or not it was wanted.
 pub fn Wish.report_outside(edit self, offer: Offer) {
+  claim if succeeds { rules.are_kept(old self, self) }
+
   @add_outside(offer.id, offer.gift(:outside, :bought))
 }
 
 fn Wish.add_outside(edit self, id: Int, gift: Gift) {
   proved require gift.source is :outside and gift.status is :bought
+  proved require rules.adds_up(gift) and gift.returned == 0 and gift.written_off == 0
   claim if succeeds { rules.are_kept(old self, self) }
 
   item = @items.get(gift.item_id) else fail error.not_found()

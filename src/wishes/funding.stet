@@ -89,6 +89,8 @@ fn Wish.spend_pledges(edit self, item_id: Int, order_id: Int) {
 }
 
 pub fn Wish.withdraw(edit self, id: Int) {
+  claim if succeeds { rules.are_kept(old self, self) }
+
   edit given = @contributions.get(id) else fail error.not_found()
   if given.status is not :pledged { fail error.conflict(code: "not_pledged") }
   given.status = :withdrawn

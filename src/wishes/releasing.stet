@@ -8,7 +8,7 @@ pub fn Wish.set_wanted(edit self, item_id: Int, wanted: Count) {
   if not @items.has(item_id) { fail error.not_found() }
   @make_room(item_id, down_to: wanted)
   sold = maps.sum(@gifts, gift => {
-    if gift.item_id == item_id and gift.source is :registry | :group { gift.pieces() } else { 0 }
+    if gift.item_id == item_id and gift.is_shop_order() { gift.pieces() } else { 0 }
   })
 
   if sold > wanted { fail error.conflict(code: "already_bought") }

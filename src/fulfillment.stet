@@ -1,0 +1,98 @@
+// Shipments, returns and write-offs. The shop records those of its own orders, and the couple those
+// of gifts from elsewhere.
+import error
+import json { Json }
+import sql { Row }
+import server/db { Page, Tx }
+import server/http { Staff }
+import server/owned { Tenant }
+import server/verbs { Verbs }
+import ./access { Couple, Shop }
+import ./store
+import ./units { Quantity, Tracking }
+import ./views { GiftView }
+import ./wishes { Wish }
+
+pub fn add_routes(edit router: http.Router<Text>) {
+  router.read("GET /shop/orders", list_orders)
+  router.change("POST /shop/registries/:registry/gifts/:id/shipments", ship)
+  router.change("POST /shop/registries/:registry/gifts/:id/returns", return_order)
+  router.change("POST /shop/registries/:registry/gifts/:id/write-offs", write_off_order)
+  router.change("POST /registries/:registry/gifts/:id/returns", return_outside)
+  router.change("POST /registries/:registry/gifts/:id/write-offs", write_off_outside)
+}
+
+data Order is Json, Row { id: Int, registry_id: Text, address: Text, sku: Text, to_ship: Int }
+
+// The orders that have pieces left to ship, in every registry.
+fn list_orders(staff: Staff<Text>, paging: owned.Wanted<100>) -> Page<Order> {
+  orders: sql.Rows<Order> = """
+    select gift.id, gift.registry_id, registry.address, item.sku,
+      quantity - shipped - written_off as to_ship
+    from {access.gifts_for_staff(staff)}
+    join {access.items_for_staff(staff)} on item.id = gift.item_id
+    join {access.registries_for_staff(staff)} on registry.id = gift.registry_id
+    where status = 'bought' and source in ('registry', 'group') and quantity > shipped + written_off
+    """
+  db.page<Order>(orders, "id", paging.page())
+}
+
+data Shipment is Json { quantity: Quantity, tracking: Tracking }
+
+fn ship(shop: Shop, edit tx: Tx, id: Int, new: Shipment) -> GiftView {
+  view = change_gift(edit tx, shop.registry, id, by_shop: true, wish => wish.ship(id, new.quantity))
+  tx.execute("""
+    insert into {shop.shipments()} (gift_id, quantity, tracking)
+    values ({id}, {new.quantity}, {new.tracking})
+    """)
+  view
+}
+
+data Pieces is Json { quantity: Quantity }
+
+fn return_order(shop: Shop, edit tx: Tx, id: Int, sent: Pieces) -> GiftView {
+  change_gift(edit tx, shop.registry, id, by_shop: true, wish => wish.take_back(id, sent.quantity))
+}
+
+fn write_off_order(shop: Shop, edit tx: Tx, id: Int, sent: Pieces) -> GiftView {
+  change_gift(edit tx, shop.registry, id, by_shop: true, wish => wish.write_off(id, sent.quantity))
+}
+
+fn return_outside(couple: Couple, edit tx: Tx, id: Int, sent: Pieces) -> GiftView {
+  change_gift(
+    edit tx,
+    couple.registry,
+    id,
+    by_shop: false,
+    wish => wish.take_back(id, sent.quantity),
+  )
+}
+
+fn write_off_outside(couple: Couple, edit tx: Tx, id: Int, sent: Pieces) -> GiftView {
+  change_gift(
+    edit tx,
+    couple.registry,
+    id,
+    by_shop: false,
+    wish => wish.write_off(id, sent.quantity),
+  )
+}
+
+fn change_gift(
+  edit tx: Tx,
+  registry: Tenant,
+  id: Int,
+  by_shop: Bool,
+  change: pure fn(edit Wish) fails error.Error,
+) -> GiftView {
+  wish_id = error.found(tx.one<Int>("select wish_id from {access.gifts(registry)} where id = {id}"))
+  (_, saved) = store.update(edit tx, registry, wish_id, (wish, _) => {
+    if wish.gifts[id].is_shop_order() != by_shop {
+      fail error.forbidden("the shop keeps track of its own orders, and the couple of the rest")
+    }
+
+    change(edit wish)
+  })
+
+  views.gift_view(saved, id)
+}

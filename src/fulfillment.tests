@@ -1,0 +1,79 @@
+import server/scenarios
+import ./scene { add_wedding, admin, with_server }
+
+with scenarios
+
+test "staff see what's left to ship, and ship no more than was bought" {
+  with_server(() => {
+    wedding = add_wedding("ann")
+    ids = wedding.wish_for([[("CUP", 9), ("PIANO", 1)]])
+    bo = wedding.add_guest("bo")
+    order = wedding.give(bo, "purchases", ids[0], 3).int_at("id")
+    reservation = wedding.give(bo, "reservations", ids[0], 1).int_at("id")
+    outside = wedding.give(bo, "outside-purchases", ids[0], 1).int_at("id")
+    _ = wedding.chip_in(bo, ids[1], 999)
+    expect wedding.ship(reservation, 1, "T1").text_at("code") == "nothing_to_ship"
+    expect wedding.ship(outside, 1, "T1").status() == 403
+    expect wedding.ship(order, 2, "T1").int_at("shipped") == 2
+    expect wedding.ship(order, 2, "T2").text_at("code") == "nothing_to_ship"
+    expect wedding.act(bo, order, "cancel").text_at("code") == "too_late"
+
+    orders = admin().get("/shop/orders")
+    expect orders.int_at("items.size") == 1 and orders.int_at("items.0.to_ship") == 1
+    expect orders.text_at("items.0.address") == "ann's house"
+    expect bo.get("/shop/orders").status() == 403
+
+    _ = wedding.ship(order, 1, "T2")
+    _ = wedding.chip_in(bo, ids[1], 1)
+    expect admin().get("/shop/orders").text_at("items.0.sku") == "PIANO"
+  })
+}
+
+test "a return is wanted again, and opens the other alternatives once nothing is kept" {
+  with_server(() => {
+    wedding = add_wedding("ann")
+    ids = wedding.wish_for([[("POT", 2)], [("WOK", 1)]])
+    order = wedding.give(wedding.add_guest("bo"), "purchases", ids[0], 2).int_at("id")
+    returns = "/shop{wedding.path}/gifts/{order}/returns"
+    one = `{"quantity":1}`
+    expect admin().post(returns, one).text_at("code") == "nothing_to_return"
+    _ = wedding.ship(order, 2, "T1")
+    expect wedding.couple.post("{wedding.path}/gifts/{order}/returns", one).status() == 403
+    expect admin().post(returns, one).int_at("returned") == 1
+    expect wedding.still_wanted() == [1, 0]
+    expect admin().post(returns, one).int_at("arrived") == 2
+    expect wedding.still_wanted() == [2, 1]
+    expect admin().post(returns, one).text_at("code") == "nothing_to_return"
+  })
+}
+
+test "a group gift that's returned has to be funded afresh" {
+  with_server(() => {
+    wedding = add_wedding("ann")
+    piano = wedding.wish_for([[("PIANO", 1)]])[0]
+    bo = wedding.add_guest("bo")
+    order = wedding.chip_in(bo, piano, 1000).int_at("order_id")
+    _ = wedding.ship(order, 1, "T1")
+    _ = admin().post("/shop{wedding.path}/gifts/{order}/returns", `{"quantity":1}`)
+    expect wedding.chip_in(bo, piano, 999).text_at("status") == "pledged"
+    expect wedding.chip_in(bo, piano, 1).int_at("order_id") != order
+  })
+}
+
+test "pieces that are written off are wanted again, and aren't shipped" {
+  with_server(() => {
+    wedding = add_wedding("ann")
+    cup = wedding.wish_for([[("CUP", 4)]])[0]
+    bo = wedding.add_guest("bo")
+    order = wedding.give(bo, "purchases", cup, 2).int_at("id")
+    outside = wedding.give(bo, "outside-purchases", cup, 2).int_at("id")
+    (one, two) = (`{"quantity":1}`, `{"quantity":2}`)
+    write_offs = "{wedding.path}/gifts/{outside}/write-offs"
+    expect wedding.couple.post(write_offs, one).int_at("written_off") == 1
+    expect wedding.couple.post(write_offs, two).text_at("code") == "not_awaited"
+    expect admin().post("/shop{wedding.path}/gifts/{order}/write-offs", two).status() == 200
+    expect wedding.still_wanted() == [3]
+    expect wedding.ship(order, 1, "T1").text_at("code") == "nothing_to_ship"
+    expect admin().get("/shop/orders").int_at("items.size") == 0
+  })
+}

@@ -1,0 +1,45 @@
+// What becomes of the pieces once they're bought.
+part of wishes
+
+// Whether the shop sells and ships it.
+pub fn Gift.is_shop_order(self) -> Bool { @source is :registry | :group }
+
+// The pieces that haven't arrived, and that nobody has given up on.
+pub fn Gift.awaited(self) -> Int {
+  if @status is :bought { @quantity - @arrived - @written_off } else { 0 }
+}
+
+// The awaited pieces that have left their shop, as far as anyone knows.
+pub fn Gift.on_the_way(self) -> Int {
+  if @is_shop_order() { min(@shipped - @arrived, @awaited()) } else { @awaited() }
+}
+
+pub fn Wish.ship(edit self, id: Int, quantity: Quantity) {
+  claim if succeeds { rules.are_kept(old self, self) }
+
+  edit gift = @gifts.get(id) else fail error.not_found()
+  if quantity > gift.awaited() - gift.on_the_way() { fail error.conflict(code: "nothing_to_ship") }
+  gift.shipped += quantity
+}
+
+// A piece that's returned is wanted again. It must have arrived, even if nobody recorded that.
+pub fn Wish.take_back(edit self, id: Int, quantity: Quantity) {
+  claim if succeeds { rules.are_kept(old self, self) }
+
+  edit gift = @gifts.get(id) else fail error.not_found()
+  if quantity > gift.arrived + gift.on_the_way() - gift.returned {
+    fail error.conflict(code: "nothing_to_return")
+  }
+
+  gift.returned += quantity
+  gift.arrived = max(gift.arrived, gift.returned)
+}
+
+// Gives up on pieces that won't arrive, so that they're wanted again.
+pub fn Wish.write_off(edit self, id: Int, quantity: Quantity) {
+  claim if succeeds { rules.are_kept(old self, self) }
+
+  edit gift = @gifts.get(id) else fail error.not_found()
+  if quantity > gift.awaited() { fail error.conflict(code: "not_awaited") }
+  gift.written_off += quantity
+}
