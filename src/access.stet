@@ -211,6 +211,33 @@ Shipments is OfTenant {
 
 pub fn Shop.shipments(self) -> sql.Writable<Shipments> { Shipments.writable(@registry) }
 
+pub fn shipments(registry: Tenant) -> sql.Rows<Shipments> { Shipments.readable(registry) }
+
+pub type Parcels {}
+
+Parcels is OfTenant {
+  name = "parcel"
+  tenant_column = "registry_id"
+}
+
+pub Parcels is row_ids.Table {
+  Key = Int
+  fn column() -> row_ids.Column { Parcels.whole().ids_in("id") }
+}
+
+pub fn parcels(registry: Tenant) -> sql.Writable<Parcels> { Parcels.writable(registry) }
+
+pub type ParcelMatches {}
+
+ParcelMatches is OfTenant {
+  name = "parcel_match"
+  tenant_column = "registry_id"
+}
+
+pub fn parcel_matches(registry: Tenant) -> sql.Writable<ParcelMatches> {
+  ParcelMatches.writable(registry)
+}
+
 // ## Cards
 // package.stet lets only cards.stet call these.
 

@@ -148,5 +148,29 @@ pub Migrations is db.Schema {
         create index on shipment (registry_id, tracking)
         """,
     ),
+    db.step(
+      "create_parcel",
+      """
+        create table parcel (
+          id bigserial primary key,
+          registry_id text not null references registry,
+          sku text not null,
+          quantity bigint not null,
+          tracking text,
+          sender text,
+          unannounced bigint not null,
+          unique (registry_id, id),
+          unique (registry_id, tracking, sku));
+        create table parcel_match (
+          registry_id text not null,
+          parcel_id bigint not null,
+          gift_id bigint not null,
+          quantity bigint not null,
+          foreign key (registry_id, parcel_id) references parcel (registry_id, id),
+          foreign key (registry_id, gift_id) references gift (registry_id, id));
+        create index on parcel_match (registry_id, parcel_id);
+        create index on parcel_match (registry_id, gift_id)
+        """,
+    ),
   ]
 }

@@ -15,6 +15,7 @@ import ./database
 import ./fulfillment
 import ./giving
 import ./list
+import ./parcels
 import ./registries
 import ./reports
 
@@ -26,6 +27,7 @@ fn add_routes(edit router: http.Router<Text>) {
   giving.add_routes(edit router)
   reports.add_routes(edit router)
   fulfillment.add_routes(edit router)
+  parcels.add_routes(edit router)
   router.health("/healthz", () => true)
 }
 

@@ -84,6 +84,14 @@ pub spec fn frees_lapsed(before: Wish, after: Wish, now: Moment) -> Bool {
   }
 }
 
+pub spec fn stay_lapsed(before: Wish, after: Wish) -> Bool {
+  every id, gift in before.gifts {
+    if gift.status is :lapsed {
+      after.gifts.get(id) is some(later) and later.status is :lapsed
+    }
+  }
+}
+
 // ## Alternatives
 
 pub spec fn are_rivals(wish: Wish, item_id: Int, other_id: Int) -> Bool {

@@ -107,6 +107,8 @@ pub fn Wedding.ship(self, gift_id: Int, quantity: Int, tracking: Str) -> Reply {
   admin().post("/shop{@path}/gifts/{gift_id}/shipments", body)
 }
 
+pub fn Wedding.unpack(self, parcel: Str) -> Reply { @couple.post("{@path}/parcels", parcel) }
+
 // Returns that number for every item, in the list's order.
 pub fn Wedding.still_wanted(self) -> List<Int> {
   var numbers = List<Int>()

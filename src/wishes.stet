@@ -3,7 +3,7 @@
 //
 // A wish has one or more alternatives, and each of those has one or more items. So a set is an
 // alternative with several pieces, and an either-or wish has several alternatives.
-part wishes/buying, wishes/delivery, wishes/funding, wishes/releasing
+part wishes/arrivals, wishes/buying, wishes/delivery, wishes/funding, wishes/releasing
 
 import error
 import json { Json }
@@ -51,7 +51,8 @@ pub data Gift {
 
 pub Gift is Row
 
-pub type Source = registry | group | outside
+// An unannounced gift is one that turned up in a parcel, and so has no card.
+pub type Source = registry | group | outside | unannounced
 pub Source is Json
 pub Source is Row
 

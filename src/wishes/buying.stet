@@ -65,9 +65,12 @@ pub fn Wish.report_outside(edit self, offer: Offer) {
 }
 
 fn Wish.add_outside(edit self, id: Int, gift: Gift) {
-  proved require gift.source is :outside and gift.status is :bought
+  proved require gift.source is :outside | :unannounced and gift.status is :bought
   proved require rules.adds_up(gift) and gift.returned == 0 and gift.written_off == 0
   claim if succeeds { rules.are_kept(old self, self) }
+  claim if succeeds {
+    arrived_of(self, gift.item_id) == arrived_of(old self, gift.item_id) + gift.arrived
+  }
 
   item = @items.get(gift.item_id) else fail error.not_found()
   @release_other_alternatives(item.alternative)

@@ -81,6 +81,7 @@ fn Wish.cut_reservations(edit self, item_id: Int, down_to: Int) {
 // Nothing has changed, except that some reservations and pledges have been cut back or released.
 spec fn only_releases(before: Wish, after: Wish) -> Bool {
   identical(after, Wish { ..before, gifts: after.gifts, contributions: after.contributions })
+    and every id: Int { arrived_of(after, id) == arrived_of(before, id) }
     and every id, _ in before.gifts { after.gifts.has(id) }
     and every id, gift in after.gifts {
       before.gifts.get(id) is some(was) and (gift == was or is_cut_back(was, gift))

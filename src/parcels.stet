@@ -1,0 +1,121 @@
+// Parcels that reach the couple. Either they or the shop record each product that's in one.
+import error
+import json { Json }
+import sql { Row }
+import server/db { Page, Tx }
+import server/db_group
+import server/http { Created }
+import server/owned { Tenant }
+import server/row
+import server/row_ids { Id }
+import server/verbs { Verbs }
+import ./access { Couple, Parcels, Shop }
+import ./store
+import ./units { Name, Quantity, Sku, Tracking }
+import ./wishes { Origin, Portion }
+
+pub fn add_routes(edit router: http.Router<Text>) {
+  router.change("POST /registries/:registry/parcels", add_for_couple)
+  router.change("POST /shop/registries/:registry/parcels", add_for_shop)
+  router.query("GET /registries/:registry/parcels", list_parcels)
+}
+
+const max_parcels_per_registry = 5000
+
+data NewParcel is Json {
+  sku: Sku,
+  quantity: Quantity = 1,
+  tracking: Tracking? = none,
+  gift_id: Int? = none,
+  sender: Name? = none,
+}
+
+// `unannounced` counts the pieces that no guest had told the registry of.
+pub data Parcel {
+  id: Id<Parcels>,
+  sku: Text,
+  quantity: Int,
+  tracking: Text?,
+  sender: Text?,
+  unannounced: Int,
+}
+
+pub Parcel is Json
+pub Parcel is Row
+
+data Recorded is Json { parcel: Parcel, matches: List<Portion> }
+
+fn add_for_couple(couple: Couple, edit tx: Tx, new: NewParcel) -> Created<Recorded> {
+  Created(add_parcel(edit tx, couple.registry, new))
+}
+
+// The couple is shown the sender, so a name that staff copied from a label could spoil a surprise.
+fn add_for_shop(shop: Shop, edit tx: Tx, new: NewParcel) -> Created<Recorded> {
+  error.check(new.sender is none, "only the couple can name a sender")
+  Created(add_parcel(edit tx, shop.registry, new))
+}
+
+fn add_parcel(edit tx: Tx, registry: Tenant, new: NewParcel) -> Recorded {
+  parcels = access.parcels(registry)
+  if row.required(tx.one<Int>("select count(*) from {parcels}")) >= max_parcels_per_registry {
+    fail error.conflict(code: "too_many_parcels")
+  }
+
+  new_gift_id = db_group.next_id(edit tx, "gift (id)")
+  matches = match_to_gifts(edit tx, registry, new, new_gift_id)
+  unannounced = new.quantity
+    - matches.sum(found => if found.gift_id == new_gift_id { 0 } else { found.quantity })
+
+  // Pieces that don't fit the gift that was named are likelier a slip than another gift.
+  if new.gift_id is not none and unannounced > 0 { fail error.conflict(code: "not_on_the_way") }
+  parcel = tx.execute_one<Parcel>("""
+    insert into {parcels} (sku, quantity, tracking, sender, unannounced)
+    values ({new.sku}, {new.quantity}, {new.tracking}, {new.sender}, {unannounced})
+    on conflict (registry_id, tracking, sku) do nothing returning *
+    """)
+    else fail error.conflict(code: "already_recorded")
+
+  for found in matches {
+    tx.execute("""
+      insert into {access.parcel_matches(registry)} (parcel_id, gift_id, quantity)
+      values ({parcel.id}, {found.gift_id}, {found.quantity})
+      """)
+  }
+
+  Recorded { parcel, matches }
+}
+
+data Listed is Row { id: Int, wish_id: Int }
+
+// A product that isn't on the list matches nothing.
+fn match_to_gifts(
+  edit tx: Tx,
+  registry: Tenant,
+  new: NewParcel,
+  new_gift_id: Int,
+) -> List<Portion> {
+  item =
+    tx.one<Listed>("select * from {access.items(registry)} where sku = {new.sku}") else return []
+  origin = origin_of(edit tx, registry, item.id, new)
+  (matches, _) = store.update(edit tx, registry, item.wish_id, (wish, _) => {
+    wish.receive(item.id, new.quantity, wish.candidates(item.id, origin), new_gift_id)
+  })
+
+  matches
+}
+
+fn origin_of(edit tx: Tx, registry: Tenant, item_id: Int, new: NewParcel) -> Origin {
+  if new.gift_id is some(id) { return :gift(id) }
+  tracking = new.tracking else return :unknown
+  shipped = tx.all<Portion>("""
+    select gift_id, quantity from {access.shipments(registry)}
+    where tracking = {tracking}
+      and gift_id in (select id from {access.gifts(registry)} where item_id = {item_id})
+    order by id
+    """)
+  if shipped.is_empty() { :another_shop } else { :shipments(shipped) }
+}
+
+fn list_parcels(couple: Couple, edit tx: Tx, paging: owned.Wanted<100>) -> Page<Parcel> {
+  tx.page<Parcel>(access.parcels(couple.registry), "id", paging.page())
+}

@@ -1,0 +1,68 @@
+import server/scenarios
+import ./scene { add_wedding, admin, with_server }
+
+with scenarios
+
+test "a tracking number picks out the shop's order, or else rules its orders out" {
+  with_server(() => {
+    wedding = add_wedding("ann")
+    cup = wedding.wish_for([[("CUP", 9)]])[0]
+    bo = wedding.add_guest("bo")
+    gifts = ["purchases", "purchases", "outside-purchases"].map(way => {
+      wedding.give(bo, way, cup, 2).int_at("id")
+    })
+
+    _ = wedding.ship(gifts[0], 2, "T1")
+    _ = wedding.ship(gifts[1], 2, "T2")
+    body = `{"sku":"CUP","quantity":2,"tracking":"T2"}`
+    expect wedding.unpack(body).int_at("matches.0.gift_id") == gifts[1]
+    expect wedding.unpack(body).text_at("code") == "already_recorded"
+    expect wedding.unpack(body.replace("T2", "OTHER")).int_at("matches.0.gift_id") == gifts[2]
+    expect wedding.still_wanted() == [3]
+  })
+}
+
+test "other pieces go to the oldest gifts on the way, and any left over count against the list" {
+  with_server(() => {
+    wedding = add_wedding("ann")
+    cup = wedding.wish_for([[("CUP", 6)]])[0]
+    bo = wedding.add_guest("bo")
+    _ = wedding.give(bo, "purchases", cup, 1)  // This one hasn't been shipped.
+    gifts =
+      [2, 1].map(quantity => wedding.give(bo, "outside-purchases", cup, quantity).int_at("id"))
+    _ = wedding.give(bo, "reservations", cup, 2)
+
+    expect wedding.unpack(`{"sku":"CUP"}`).int_at("matches.0.gift_id") == gifts[0]
+    parcel = wedding.unpack(`{"sku":"CUP","quantity":3}`)
+    expect [0, 1].map(i => parcel.int_at("matches.{i}.gift_id")) == gifts
+    expect parcel.int_at("parcel.unannounced") == 1
+    expect bo.get("{wedding.path}/my-gifts").int_at("gifts.3.quantity") == 1
+  })
+}
+
+test "a parcel that names its gift has to fit it" {
+  with_server(() => {
+    wedding = add_wedding("ann")
+    cup = wedding.wish_for([[("CUP", 6)]])[0]
+    bo = wedding.add_guest("bo")
+    gifts =
+      [2, 1].map(quantity => wedding.give(bo, "outside-purchases", cup, quantity).int_at("id"))
+    body = "\{\"sku\":\"CUP\",\"gift_id\":{gifts[1]}}"
+    expect wedding.unpack(body.replace("CUP", "MUG")).text_at("code") == "not_on_the_way"
+    expect wedding.unpack(body).int_at("matches.0.gift_id") == gifts[1]
+    expect wedding.unpack(body).text_at("code") == "not_on_the_way"
+    expect wedding.still_wanted() == [3]
+  })
+}
+
+test "something that isn't on the list is recorded, and only the couple can name its sender" {
+  with_server(() => {
+    wedding = add_wedding("ann")
+    body = `{"sku":"GNOME","sender":"Aunt Em"}`
+    expect admin().post("/shop{wedding.path}/parcels", body).status() == 400
+    expect admin().post("/shop{wedding.path}/parcels", `{"sku":"GNOME"}`).status() == 201
+    expect wedding.add_guest("bo").post("{wedding.path}/parcels", body).status() == 403
+    expect wedding.unpack(body).int_at("parcel.unannounced") == 1
+    expect wedding.couple.get("{wedding.path}/parcels").text_at("items.1.sender") == "Aunt Em"
+  })
+}

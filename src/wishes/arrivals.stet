@@ -1,0 +1,92 @@
+// Matching the pieces in a parcel to the gifts that are on the way.
+part of wishes
+
+// Some of one gift's pieces.
+pub data Portion { gift_id: Int, quantity: Quantity }
+pub Portion is Json
+pub Portion is Row
+
+// What's known about where a parcel came from. It never includes who sent it, or the couple could
+// find a surprise's giver by trying names.
+pub type Origin = gift(Int) | shipments(List<Portion>) | another_shop | unknown
+
+// Returns the most that each gift could account for, in the order to try them.
+pub fn Wish.candidates(self, item_id: Int, origin: Origin) -> List<Portion> {
+  if origin is :shipments(shipped) { return shipped }
+  var found = List<Portion>()
+  for gift_id, gift in @gifts {
+    fits = match origin {
+      :gift(named) => gift_id == named
+      :another_shop => not gift.is_shop_order()
+      else => true
+    }
+
+    if fits and gift.item_id == item_id and Quantity.of(gift.on_the_way()) is some(quantity) {
+      found.push(Portion { gift_id, quantity })
+    }
+  }
+
+  found
+}
+
+// Records that pieces of an item have arrived, and returns which gifts they were. Any that no
+// candidate accounts for become a gift of their own, whose id is `new_id`.
+pub fn Wish.receive(
+  edit self,
+  item_id: Int,
+  quantity: Quantity,
+  candidates: [Portion],
+  new_id: Int,
+) -> List<Portion> {
+  claim if succeeds { rules.are_kept(old self, self) }
+  claim if succeeds { rules.stay_lapsed(old self, self) }
+
+  // Every piece is matched once.
+  claim if succeeds { result.sum(portion => portion.quantity) == quantity }
+  claim if succeeds {
+    arrived_of(self, item_id) == arrived_of(old self, item_id) + quantity
+  }
+
+  var portions = List<Portion>(), left: Count = quantity
+  for candidate in candidates {
+    invariant only_arrivals(old self, self)
+    invariant if rules.all_hold(old self) { rules.all_hold(self) }
+    invariant portions.sum(portion => portion.quantity) + left == quantity
+    invariant arrived_of(self, item_id) + left == arrived_of(old self, item_id) + quantity
+
+    edit gift = @gifts[candidate.gift_id]
+    if gift.item_id != item_id { continue }
+    matched = Quantity.of(min(min(left, candidate.quantity), gift.on_the_way())) else continue
+    gift.arrived += matched
+    left -= matched
+    portions.push(Portion { gift_id: candidate.gift_id, quantity: matched })
+  }
+
+  if Quantity.of(left) is some(rest) {
+    @add_outside(new_id, Gift {
+      item_id,
+      card_id: none,
+      source: :unannounced,
+      status: :bought,
+      quantity: rest,
+      arrived: rest,
+    })
+
+    portions.push(Portion { gift_id: new_id, quantity: rest })
+  }
+
+  portions
+}
+
+spec fn arrived_of(wish: Wish, item_id: Int) -> Int {
+  maps.sum(wish.gifts, gift => if gift.item_id == item_id { gift.arrived } else { 0 })
+}
+
+// No gift has come or gone, or changed in anything but how many pieces have arrived.
+spec fn only_arrivals(before: Wish, after: Wish) -> Bool {
+  identical(after, Wish { ..before, gifts: after.gifts })
+    and every id, _ in before.gifts { after.gifts.has(id) }
+    and every id, gift in after.gifts {
+      before.gifts.get(id) is some(was) and gift == Gift { ..was, arrived: gift.arrived }
+    }
+}
