@@ -85,7 +85,7 @@ fn change_gift(
   by_shop: Bool,
   change: pure fn(edit Wish) fails error.Error,
 ) -> GiftView {
-  wish_id = error.found(tx.one<Int>("select wish_id from {access.gifts(registry)} where id = {id}"))
+  wish_id = store.wish_of_gift(edit tx, registry, id)
   (_, saved) = store.update(edit tx, registry, wish_id, (wish, _) => {
     if wish.gifts[id].is_shop_order() != by_shop {
       fail error.forbidden("the shop keeps track of its own orders, and the couple of the rest")

@@ -18,6 +18,7 @@ pub fn add_routes(edit router: http.Router<Text>) {
   router.change("POST /registries/:registry/parcels", add_for_couple)
   router.change("POST /shop/registries/:registry/parcels", add_for_shop)
   router.query("GET /registries/:registry/parcels", list_parcels)
+  router.change("DELETE /registries/:registry/parcels/:id", remove_parcel)
 }
 
 const max_parcels_per_registry = 5000
@@ -118,4 +119,16 @@ fn origin_of(edit tx: Tx, registry: Tenant, item_id: Int, new: NewParcel) -> Ori
 
 fn list_parcels(couple: Couple, edit tx: Tx, paging: owned.Wanted<100>) -> Page<Parcel> {
   tx.page<Parcel>(access.parcels(couple.registry), "id", paging.page())
+}
+
+// For a parcel that was recorded by mistake. What it matched is awaited again.
+fn remove_parcel(couple: Couple, edit tx: Tx, id: Int) {
+  registry = couple.registry
+  matches = tx.execute_all<Portion>(
+    "delete from {access.parcel_matches(registry)} where parcel_id = {id} returning gift_id, quantity"
+  )
+  tx.must_change("delete from {access.parcels(registry)} where id = {id}")
+  first = matches.first() else return
+  wish_id = store.wish_of_gift(edit tx, registry, first.gift_id)
+  _ = store.update(edit tx, registry, wish_id, (wish, _) => wish.unreceive(matches))
 }

@@ -66,3 +66,22 @@ test "something that isn't on the list is recorded, and only the couple can name
     expect wedding.couple.get("{wedding.path}/parcels").text_at("items.1.sender") == "Aunt Em"
   })
 }
+
+test "a parcel that was recorded by mistake can be removed, unless its pieces were returned" {
+  with_server(() => {
+    wedding = add_wedding("ann")
+    cup = wedding.wish_for([[("CUP", 6)]])[0]
+    gift = wedding.give(wedding.add_guest("bo"), "outside-purchases", cup, 2).int_at("id")
+    mistake = wedding.unpack(`{"sku":"CUP","quantity":20}`).int_at("parcel.id")
+    expect wedding.still_wanted() == [0]
+    expect wedding.couple.delete("{wedding.path}/parcels/{mistake}").status() == 204
+    expect wedding.couple.delete("{wedding.path}/parcels/{mistake}").status() == 404
+    expect wedding.still_wanted() == [4]
+
+    parcel = wedding.unpack(`{"sku":"CUP","quantity":2}`)
+    expect parcel.int_at("parcel.unannounced") == 0
+    _ = wedding.couple.post("{wedding.path}/gifts/{gift}/returns", `{"quantity":1}`)
+    refusal = wedding.couple.delete("{wedding.path}/parcels/{parcel.int_at("parcel.id")}")
+    expect refusal.text_at("code") == "already_returned"
+  })
+}

@@ -29,7 +29,8 @@ fn is_well_formed(wish: Wish) -> Bool {
   }
     and every _, given in wish.contributions {
       wish.items.get(given.item_id) is some(item) and item.is_group_gift and match given.order_id {
-        some(id) => given.status is :spent and wish.gifts.has(id)
+        some(id) =>
+          given.status is :spent and wish.gifts.get(id) is some(order) and order.source is :group
         none => given.status is not :spent
       }
     }

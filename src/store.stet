@@ -47,6 +47,10 @@ pub fn wish_of_item(edit tx: Tx, registry: Tenant, item_id: Int) -> Int {
   error.found(tx.one<Int>("select wish_id from {access.items(registry)} where id = {item_id}"))
 }
 
+pub fn wish_of_gift(edit tx: Tx, registry: Tenant, gift_id: Int) -> Int {
+  error.found(tx.one<Int>("select wish_id from {access.gifts(registry)} where id = {gift_id}"))
+}
+
 data HeadingRow is Row { id: Int, heading: Heading }
 data ItemRow is Row { id: Int, wish_id: Int, item: Item }
 data GiftRow is Row { id: Int, wish_id: Int, gift: Gift }

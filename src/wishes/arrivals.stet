@@ -78,6 +78,33 @@ pub fn Wish.receive(
   portions
 }
 
+// Undoes `receive`, for a parcel that was recorded by mistake.
+pub fn Wish.unreceive(edit self, portions: [Portion]) {
+  claim if succeeds { rules.are_kept(old self, self) }
+  claim if succeeds { rules.stay_lapsed(old self, self) }
+
+  for portion in portions {
+    invariant if rules.all_hold(old self) { rules.all_hold(self) }
+    invariant rules.stay_lapsed(old self, self)
+    invariant identical(@items, (old self).items)
+    invariant every id, gift in @gifts {
+      (old self).gifts.get(id) is some(was) and gift == Gift { ..was, arrived: gift.arrived }
+    }
+
+    edit gift = @gifts[portion.gift_id]
+    if gift.arrived - gift.returned < portion.quantity {
+      fail error.conflict(code: "already_returned")
+    }
+
+    gift.arrived -= portion.quantity
+
+    // Nobody had promised this gift, so nothing is left of it.
+    if gift.source is :unannounced and gift.status is :bought {
+      _ = @gifts.swap_remove(portion.gift_id)
+    }
+  }
+}
+
 spec fn arrived_of(wish: Wish, item_id: Int) -> Int {
   maps.sum(wish.gifts, gift => if gift.item_id == item_id { gift.arrived } else { 0 })
 }

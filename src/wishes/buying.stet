@@ -76,4 +76,7 @@ fn Wish.add_outside(edit self, id: Int, gift: Gift) {
   @release_other_alternatives(item.alternative)
   @make_room(gift.item_id, down_to: item.wanted - gift.quantity)
   maps.insert(edit @gifts, id, gift)
+
+  // The rule about alternatives is slow to prove unless it's taken by itself.
+  prove if rules.all_hold(old self) { rules.keeps_others_closed(old self, self) }
 }
