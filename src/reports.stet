@@ -1,15 +1,21 @@
 // What the couple is told about their gifts, and who gave them.
+import error
 import json { Json }
+import unicode
 import server/db { Tx }
 import server/http
+import server/row
 import server/verbs { Verbs }
 import ./access { Couple }
 import ./cards { Signature }
+import ./parcels { Parcel }
 import ./store
 import ./views { GiftView }
 
 pub fn add_routes(edit router: http.Router<Text>) {
   router.query("GET /registries/:registry/gifts", list_gifts)
+  router.query("GET /registries/:registry/thank-you-list", list_thanks)
+  router.query("GET /registries/:registry/never-arrived", list_never_arrived)
 }
 
 // One person's part in a gift. It has `cents` if they chipped in, and no `from` while it's a
@@ -60,4 +66,64 @@ fn list_gifts(couple: Couple, edit tx: Tx) -> Received {
 
 fn share_of(revealed: Map<Int, Signature>, card_id: Int, cents: Int?) -> Share {
   Share { from: revealed.get(card_id), is_surprise: not revealed.has(card_id), cents }
+}
+
+// ## After the wedding
+
+fn require_wedding_is_over(edit tx: Tx, couple: Couple) {
+  wedding_at = row.required(tx.one<Moment>("select wedding_at from {couple.details()}"))
+  if Clock.now() < wedding_at { fail error.conflict(code: "before_the_wedding") }
+}
+
+// Something to say thank you for. `quantity` is how many pieces arrived, even if they were then
+// returned, and `cents` is a share of a group gift.
+data Thanks { gift_id: Int, name: Text, quantity: Int, cents: Int?, note: Text? }
+
+data Giver { giver_id: Text, giver_name: Text, gifts: List<Thanks> = [] }
+
+data ThankYouList is Json {
+  givers: List<Giver>,
+  surprises: List<Thanks>,  // in the list's order, which says nothing of who gave them
+  unannounced: List<Parcel>,
+}
+
+fn list_thanks(couple: Couple, edit tx: Tx) -> ThankYouList {
+  require_wedding_is_over(edit tx, couple)
+  var by_id = Map<Text, Giver>(), surprises = List<Thanks>()
+  for credited in list_gifts(couple, edit tx).gifts {
+    gift = credited.gift
+    if gift.arrived == 0 { continue }
+    for share in credited.givers {
+      thanks = Thanks {
+        gift_id: gift.id.value,
+        name: gift.name,
+        quantity: gift.arrived,
+        cents: share.cents,
+        note: share.from?.note,
+      }
+
+      if share.from is some(from) {
+        giver = Giver { giver_id: from.giver_id, giver_name: from.giver_name }
+        by_id.get_or_insert(from.giver_id, giver).gifts.push(thanks)
+      } else {
+        surprises.push(thanks)
+      }
+    }
+  }
+
+  ThankYouList {
+    givers: by_id.values().sorted_by(giver => unicode.name_key(giver.giver_name)),
+    surprises,
+    unannounced: tx.all<Parcel>(
+      "select * from {access.parcels(couple.registry)} where unannounced > 0 order by id"
+    ),
+  }
+}
+
+// The purchases with pieces that haven't come, and the group gifts that were never fully funded.
+fn list_never_arrived(couple: Couple, edit tx: Tx) -> Received {
+  require_wedding_is_over(edit tx, couple)
+  var promised = list_gifts(couple, edit tx)
+  promised.gifts.retain(credited => credited.gift.arrived < credited.gift.quantity)
+  promised
 }
