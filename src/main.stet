@@ -18,6 +18,7 @@ import ./list
 import ./parcels
 import ./registries
 import ./reports
+import ./suggestions
 
 fn add_routes(edit router: http.Router<Text>) {
   accounts.add_routes(edit router)
@@ -28,6 +29,7 @@ fn add_routes(edit router: http.Router<Text>) {
   reports.add_routes(edit router)
   fulfillment.add_routes(edit router)
   parcels.add_routes(edit router)
+  suggestions.add_routes(edit router)
   router.health("/healthz", () => true)
 }
 
