@@ -5,7 +5,7 @@ import json { Json }
 import sql { Row }
 import server/db { Tx }
 import server/row
-import ./access { Couple, Guest }
+import ./access { Couple, Guest, Shop }
 import ./units { Paragraph }
 
 // ## For guests
@@ -90,4 +90,14 @@ spec fn is_secret(card: Card, now: Moment) -> Bool {
     some(time) => now < time
     none => true
   }
+}
+
+// ## For the shop
+
+// Returns every signature, since the shop has to know whom to charge, and whether it's still a
+// surprise that the shop must keep.
+pub fn all_for_shop(edit tx: Tx, shop: Shop) -> Map<Int, (Signature, Bool)> {
+  cards = tx.all<Card>("select * from {access.all_cards(shop.registry)}")
+  shown = revealed_among(cards, Clock.now())
+  Map.of(cards, card => (card.id, (card.signature, not shown.has(card.id))))
 }

@@ -1,12 +1,13 @@
-// What the couple is told about their gifts, and who gave them.
+// What the couple and the shop are told about the gifts, and who gave them.
 import error
 import json { Json }
 import unicode
 import server/db { Tx }
 import server/http
+import server/owned { Tenant }
 import server/row
 import server/verbs { Verbs }
-import ./access { Couple }
+import ./access { Couple, Shop }
 import ./cards { Signature }
 import ./parcels { Parcel }
 import ./store
@@ -16,10 +17,11 @@ pub fn add_routes(edit router: http.Router<Text>) {
   router.query("GET /registries/:registry/gifts", list_gifts)
   router.query("GET /registries/:registry/thank-you-list", list_thanks)
   router.query("GET /registries/:registry/never-arrived", list_never_arrived)
+  router.query("GET /shop/registries/:registry/gifts", list_for_shop)
 }
 
-// One person's part in a gift. It has `cents` if they chipped in, and no `from` while it's a
-// surprise.
+// One person's part in a gift. It has `cents` if they chipped in, and the couple gets no `from`
+// while it's a surprise.
 data Share { from: Signature?, is_surprise: Bool, cents: Int? }
 
 data Credited { gift: GiftView, givers: List<Share> }
@@ -29,14 +31,29 @@ data Fund { item_id: Int, name: Text, price_cents: Int, pledged_cents: Int, give
 
 data Received is Json { gifts: List<Credited> = [], funds: List<Fund> = [] }
 
-// Reservations are left out, since nothing has been given yet.
 fn list_gifts(couple: Couple, edit tx: Tx) -> Received {
   revealed = cards.revealed(edit tx, couple)
+  gather(edit tx, couple.registry, (card_id, cents) => {
+    Share { from: revealed.get(card_id), is_surprise: not revealed.has(card_id), cents }
+  })
+}
+
+fn list_for_shop(shop: Shop, edit tx: Tx) -> Received {
+  signatures = cards.all_for_shop(edit tx, shop)
+  gather(edit tx, shop.registry, (card_id, cents) => {
+    (from, is_surprise) = signatures[card_id]
+    Share { from, is_surprise, cents }
+  })
+}
+
+// Reservations are left out, since nothing has been given yet. `share_of` is given a card's id, and
+// the cents if it's a contribution's.
+fn gather(edit tx: Tx, registry: Tenant, share_of: fn(Int, Int?) -> Share) -> Received {
   var received = Received {}
-  for _, wish in store.load_all(edit tx, couple.registry) {
+  for _, wish in store.load_all(edit tx, registry) {
     var by_order = Map<Int, List<Share>>(), by_item = Map<Int, List<Share>>()
     for _, given in wish.contributions {
-      share = share_of(revealed, given.card_id, given.cents)
+      share = share_of(given.card_id, given.cents)
       if given.order_id is some(id) { by_order.get_or_insert(id, []).push(share) }
       if given.status is :pledged { by_item.get_or_insert(given.item_id, []).push(share) }
     }
@@ -44,7 +61,7 @@ fn list_gifts(couple: Couple, edit tx: Tx) -> Received {
     for id, gift in wish.gifts {
       if gift.status is not :bought { continue }
       var givers = by_order.swap_remove(id) else []
-      if gift.card_id is some(card_id) { givers.push(share_of(revealed, card_id, none)) }
+      if gift.card_id is some(card_id) { givers.push(share_of(card_id, none)) }
       received.gifts.push(Credited { gift: views.gift_view(wish, id), givers })
     }
 
@@ -62,10 +79,6 @@ fn list_gifts(couple: Couple, edit tx: Tx) -> Received {
   }
 
   received
-}
-
-fn share_of(revealed: Map<Int, Signature>, card_id: Int, cents: Int?) -> Share {
-  Share { from: revealed.get(card_id), is_surprise: not revealed.has(card_id), cents }
 }
 
 // ## After the wedding

@@ -79,3 +79,17 @@ test "what never arrived is the purchases that are short, and the funds that fel
     expect missing.int_at("funds.0.pledged_cents") == 250
   })
 }
+
+test "the shop sees whom to charge, and that it's a surprise" {
+  with_server(() => {
+    wedding = add_wedding("ann")
+    cup = wedding.wish_for([[("CUP", 2)]])[0]
+    body = "\{\"item_id\":{cup},\"card\":\{\"is_surprise\":true}}"
+    _ = wedding.add_guest("boris").post("{wedding.path}/purchases", body)
+    gifts = admin().get("/shop{wedding.path}/gifts")
+    expect gifts.text_at("gifts.0.givers.0.from.giver_name") == "boris"
+    expect gifts.json_at("gifts.0.givers.0.is_surprise") == "true"
+    expect wedding.couple.get("/shop{wedding.path}/gifts").status() == 403
+    expect admin().get("/shop/registries/nowhere/gifts").status() == 404
+  })
+}

@@ -63,6 +63,7 @@ pub data GiftView {
   id: Id<Gifts>,
   item_id: Int,
   name: Text,
+  price_cents: Int,  // of one piece
   card_id: Int?,
   source: Source,
   status: Status,
@@ -82,6 +83,7 @@ pub fn gift_view(wish: Wish, id: Int) -> GiftView {
     id: Id<Gifts>(id),
     item_id: gift.item_id,
     name: wish.items[gift.item_id].name,
+    price_cents: wish.items[gift.item_id].price_cents,
     card_id: gift.card_id,
     source: gift.source,
     status: gift.status,
