@@ -1,5 +1,6 @@
 // Parcels that reach the couple. Either they or the shop record each product that's in one.
 import error
+import format
 import json { Json }
 import sql { Row }
 import server/db { Page, Tx }
@@ -28,8 +29,11 @@ data NewParcel is Json {
   quantity: Quantity = 1,
   tracking: Tracking? = none,
   gift_id: Int? = none,
-  sender: Name? = none,
 }
+
+// The couple is shown the sender, so a name that staff copied from a label could spoil a surprise.
+// Only the couple can give one.
+data WithSender is Json { parcel: format.Flat<NewParcel>, sender: Name? = none }
 
 // `unannounced` counts the pieces that no guest had told the registry of.
 pub data Parcel {
@@ -46,17 +50,15 @@ pub Parcel is Row
 
 data Recorded is Json { parcel: Parcel, matches: List<Portion> }
 
-fn add_for_couple(couple: Couple, edit tx: Tx, new: NewParcel) -> Created<Recorded> {
-  Created(add_parcel(edit tx, couple.registry, new))
+fn add_for_couple(couple: Couple, edit tx: Tx, new: WithSender) -> Created<Recorded> {
+  Created(add_parcel(edit tx, couple.registry, new.parcel.value, new.sender))
 }
 
-// The couple is shown the sender, so a name that staff copied from a label could spoil a surprise.
 fn add_for_shop(shop: Shop, edit tx: Tx, new: NewParcel) -> Created<Recorded> {
-  error.check(new.sender is none, "only the couple can name a sender")
-  Created(add_parcel(edit tx, shop.registry, new))
+  Created(add_parcel(edit tx, shop.registry, new, sender: none))
 }
 
-fn add_parcel(edit tx: Tx, registry: Tenant, new: NewParcel) -> Recorded {
+fn add_parcel(edit tx: Tx, registry: Tenant, new: NewParcel, sender: Name?) -> Recorded {
   parcels = access.parcels(registry)
   if row.required(tx.one<Int>("select count(*) from {parcels}")) >= max_parcels_per_registry {
     fail error.conflict(code: "too_many_parcels")
@@ -71,7 +73,7 @@ fn add_parcel(edit tx: Tx, registry: Tenant, new: NewParcel) -> Recorded {
   if new.gift_id is not none and unannounced > 0 { fail error.conflict(code: "not_on_the_way") }
   parcel = tx.execute_one<Parcel>("""
     insert into {parcels} (sku, quantity, tracking, sender, unannounced)
-    values ({new.sku}, {new.quantity}, {new.tracking}, {new.sender}, {unannounced})
+    values ({new.sku}, {new.quantity}, {new.tracking}, {sender}, {unannounced})
     on conflict (registry_id, tracking, sku) do nothing returning *
     """)
     else fail error.conflict(code: "already_recorded")
