@@ -1,0 +1,111 @@
+// Tests that find every route by themselves, including any that are added later.
+import json
+import server/access_test { Customer }
+import server/request_search
+import server/scenarios { Reply, TestClient }
+import server/test_db
+import server/two_worlds
+import ./scene { Wedding, add_wedding, admin, with_server }
+
+with scenarios
+
+fn end_wedding(wedding: Wedding) {
+  expect wedding.couple.patch(wedding.path, `{"wedding_at":"2027-01-01T00:00:00Z"}`).status() == 200
+}
+
+// `fields` is the rest of the body.
+fn give_surprise(wedding: Wedding, guest: TestClient, way: Str, fields: Str) -> Reply {
+  card = json.object()
+    .text("note", "From {guest.name}")
+    .put("is_surprise", true)
+    .text("reveal_at", "2030-01-01T00:00:00Z")
+    .finish()
+  guest.post("{wedding.path}/{way}", "\{{fields},\"card\":{card}}")
+}
+
+// A registry with a gift in each state.
+fn set_up_registry(name: Str) -> Customer {
+  wedding = add_wedding(name)
+  guest = wedding.add_guest("{name}'s guest")
+  ids = wedding.wish_for([[("CUP", 1000), ("PIANO", 1)], [("MUG", 2)]])
+  _ = wedding.wish_for([[("VASE", 1)]])
+  (cup, piano, path) = (ids[0], ids[1], wedding.path)
+  for action in ["purchase", "outside-purchase", "cancel"] {
+    _ = wedding.act(guest, wedding.give(guest, "reservations", cup, 1).int_at("id"), action)
+  }
+
+  _ = give_surprise(wedding, guest, "reservations", "\"item_id\":{cup}")
+  _ = give_surprise(wedding, guest, "contributions", "\"item_id\":{piano},\"cents\":400")
+  many_cups = "\"item_id\":{cup},\"quantity\":60"
+  order = give_surprise(wedding, guest, "purchases", many_cups).int_at("id")
+  outside = give_surprise(wedding, guest, "outside-purchases", many_cups).int_at("id")
+  _ = wedding.ship(order, 1, "T1")
+  _ = wedding.ship(order, 29, "T2")
+  for step in ["returns", "write-offs"] {
+    _ = admin().post("/shop{path}/gifts/{order}/{step}", `{"quantity":1}`)
+    _ = wedding.couple.post("{path}/gifts/{outside}/{step}", `{"quantity":1}`)
+  }
+
+  _ = wedding.unpack(json.object().text("sku", "CUP").text("sender", "{name}'s aunt").finish())
+  _ = admin().post("/shop{path}/parcels", "\{\"sku\":\"CUP\",\"gift_id\":{order}}")
+  _ = wedding.couple.get(
+    "{path}/parcels?after={wedding.couple.get("{path}/parcels?limit=1").text_at("next")}"
+  )
+  end_wedding(wedding)
+
+  Customer {
+    people: [wedding.couple, guest],
+    staff: [admin()],
+    staff_only: ["/shop/*"],
+    never_changes: [
+      ([guest], "select * from item where registry_id = {path.trim_prefix("/registries/")}"),
+    ],
+    never_sees: [([wedding.couple], "select note from card where is_surprise")],
+  }
+}
+
+test "each route keeps registries apart" {
+  set_time_limit(10m)
+  access_test.run(with_server, set_up_registry, read_rows: test_db.rows, [
+    :shared("/products"),
+    :shared_input("POST /join", "code"),
+  ])
+}
+
+test "no series of requests gets a 500" (seed: request_search.Seed) {
+  set_time_limit(10m)
+  request_search.run(with_server, seed, set_up_registry, requests: 300)
+}
+
+// Gives a surprise in each way. Returns the reply to the last, which completes a group gift.
+fn spring_surprises(wedding: Wedding, guest: TestClient, cup: Int, piano: Int) -> Reply {
+  order = give_surprise(wedding, guest, "purchases", "\"item_id\":{cup}")
+  _ = give_surprise(wedding, guest, "outside-purchases", "\"item_id\":{cup}")
+  _ = wedding.ship(order.int_at("id"), 1, "T1")
+  give_surprise(wedding, guest, "contributions", "\"item_id\":{piano},\"cents\":1000")
+}
+
+test "the couple can't tell which of two guests gave the surprises" {
+  set_time_limit(10m)
+  two_worlds.run(with_server, worlds => {
+    wedding = add_wedding("ann")
+    (bo, cy) = (wedding.add_guest("boris"), wedding.add_guest("cyril"))
+    ids = wedding.wish_for([[("CUP", 4), ("PIANO", 1)]])
+    _ = wedding.give(bo, "outside-purchases", ids[0], 1)
+    share = worlds.secretly_either(
+      owner: bo,
+      outsiders: [wedding.couple],
+      () => spring_surprises(wedding, bo, ids[0], ids[1]),
+      () => spring_surprises(wedding, cy, ids[0], ids[1]),
+    )
+
+    _ = wedding.ship(share.int_at("order_id"), 1, "T1")
+    _ = wedding.unpack(`{"sku":"CUP","quantity":3,"sender":"boris"}`)
+    _ = wedding.unpack(`{"sku":"PIANO"}`)
+    _ = wedding.couple.post("{wedding.path}/contributions/{share.int_at("id")}/withdraw", "")
+    wish_id = wedding.couple.get("{wedding.path}/wishes").int_at("items.0.id")
+    _ = wedding.couple.delete("{wedding.path}/wishes/{wish_id}")
+    end_wedding(wedding)
+    expect wedding.couple.get("{wedding.path}/thank-you-list").int_at("surprises.size") == 3
+  })
+}
