@@ -197,3 +197,16 @@ test "pledges hold the other alternatives, until an outside purchase releases th
     expect wedding.still_wanted() == [0, 0]
   })
 }
+
+test "whatever fails during the last contribution, the group gift is ordered once" {
+  with_server(() => {
+    wedding = add_wedding("ann")
+    piano = wedding.wish_for([[("PIANO", 2)]])[0]
+    _ = wedding.chip_in(wedding.add_guest("bo"), piano, 600)
+    cy = wedding.add_guest("cy").with_header("idempotency-key", "k")
+    _ = simulate(() => wedding.chip_in(cy, piano, 400))
+    expect wedding.chip_in(cy, piano, 400).text_at("status") == "spent"
+    gifts = wedding.couple.get("{wedding.path}/gifts")
+    expect gifts.int_at("gifts.size") == 1 and gifts.int_at("funds.size") == 0
+  })
+}

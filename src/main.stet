@@ -24,12 +24,17 @@ fn add_routes(edit router: http.Router<Text>) {
   accounts.add_routes(edit router)
   catalog.add_routes(edit router)
   registries.add_routes(edit router)
-  list.add_routes(edit router)
-  giving.add_routes(edit router)
-  reports.add_routes(edit router)
-  fulfillment.add_routes(edit router)
-  parcels.add_routes(edit router)
-  suggestions.add_routes(edit router)
+
+  // These load whole wishes, which for the largest registry comes close to the usual CPU limit.
+  router.with(http.Options { cpu: 2s }, group => {
+    list.add_routes(edit group)
+    giving.add_routes(edit group)
+    reports.add_routes(edit group)
+    fulfillment.add_routes(edit group)
+    parcels.add_routes(edit group)
+    suggestions.add_routes(edit group)
+  })
+
   router.health("/healthz", () => true)
 }
 

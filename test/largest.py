@@ -1,0 +1,76 @@
+#!/usr/bin/env python3
+"""Fills a registry to its limits, with every gift on one wish, and calls the routes that load it."""
+import os
+import subprocess
+import sys
+import time
+
+sys.dont_write_bytecode = True
+from service import ADMIN, Wedding, call, ok, server
+
+LONG = "語" * 200
+
+
+def sql(statements):
+    command = ["psql", "-q", "-v", "ON_ERROR_STOP=1", os.environ["DATABASE_URL"]]
+    subprocess.run(command, input=statements.encode(), check=True)
+
+
+def timed(method, path, token, body=None):
+    start = time.monotonic()
+    value = ok(method, path, token, body)
+    print(f"{time.monotonic() - start:5.2f} s  {method} {path.split('/')[-1]}", flush=True)
+    return value
+
+
+with server():
+    sql(f"insert into product select 'P' || n, '{LONG}', 1000 from generate_series(0, 2000) n")
+    wedding = Wedding()
+    path, couple, guest = wedding.path, wedding.couple, wedding.add_guest(LONG)
+    items = [{"sku": f"P{n}", "wanted": 1000, "is_group_gift": n == 1} for n in range(2000)]
+    wish, ids = wedding.wish_for([items[n:n + 20] for n in range(0, 100, 20)])
+    for n in range(100, 2000, 100):
+        wedding.wish_for([items[at:at + 20] for at in range(n, n + 100, 20)])
+    one_more = {"title": "More", "alternatives": [{"items": [{"sku": "P2000"}]}]}
+    assert call("POST", f"{path}/wishes", couple, one_more)[1]["code"] == "too_many_items"
+
+    # The routes would take minutes to add these: 1,000 reservations of one item, 8,996 gifts that
+    # have half arrived, and 4,999 parcels that nobody announced.
+    sql(f"""
+        insert into card (id, registry_id, giver_id, giver_name, note, is_surprise)
+        select -n, '{wedding.id}', 'guest ' || n % 2000, '{LONG}', repeat('語', 500), n % 9 = 0
+        from generate_series(1, 9996) n;
+        insert into gift (registry_id, wish_id, item_id, card_id, source, status, quantity, expires_at)
+        select '{wedding.id}', {wish}, {ids[0]}, -n, 'registry', 'reserved', 1, now() + '1 day'
+        from generate_series(1, 1000) n;
+        insert into gift (registry_id, wish_id, item_id, card_id, source, status, quantity, arrived)
+        select '{wedding.id}', {wish}, {ids[2]} + n % 17, -n, 'outside', 'bought', 2, 1
+        from generate_series(1001, 9996) n;
+        insert into gift (registry_id, wish_id, item_id, source, status, quantity, arrived)
+        select '{wedding.id}', {wish}, {ids[2]}, 'unannounced', 'bought', 1, 1
+        from generate_series(1, 4999);
+        insert into parcel (registry_id, sku, quantity, sender, unannounced)
+        select '{wedding.id}', 'P2', 1, '{LONG}', 1 from generate_series(1, 4999);
+        analyze
+        """)
+
+    order = timed("POST", f"{path}/purchases", guest, {"item_id": ids[19]})["id"]
+    timed("POST", f"{path}/reservations", guest, {"item_id": ids[19]})
+    timed("POST", f"{path}/contributions", guest, {"item_id": ids[1], "cents": 1000})
+    timed("POST", f"{path}/outside-purchases", guest, {"item_id": ids[0], "quantity": 1000})
+    assert call("POST", f"{path}/purchases", guest, {"item_id": ids[19]})[1]["code"] == "too_many_gifts"
+
+    timed("POST", f"/shop{path}/gifts/{order}/shipments", ADMIN, {"quantity": 1, "tracking": "T1"})
+    parcel = timed("POST", f"{path}/parcels", couple, {"sku": "P2", "quantity": 1000})["parcel"]
+    assert call("POST", f"{path}/parcels", couple, {"sku": "P2"})[1]["code"] == "too_many_parcels"
+    timed("DELETE", f"{path}/parcels/{parcel['id']}", couple)
+    timed("PATCH", f"{path}/items/{ids[2]}", couple, {"wanted": 0})
+
+    listed = timed("GET", f"{path}/wishes", guest)["items"]
+    assert listed[0]["alternatives"][0]["items"][0]["reserved"] == 0
+    assert timed("GET", f"{path}/suggestions", guest)["items"][0]["progress"] == "set_begun"
+    assert len(timed("GET", f"{path}/my-gifts", guest)["cards"]) == 4
+    assert len(timed("GET", f"{path}/gifts", couple)["gifts"]) == 8996 + 4999 + 3
+    assert len(timed("GET", f"/shop{path}/gifts", ADMIN)["gifts"]) == 8996 + 4999 + 3
+    assert len(timed("GET", f"{path}/never-arrived", couple)["gifts"]) == 8996 + 3
+    assert len(timed("GET", f"{path}/thank-you-list", couple)["givers"]) == 2000

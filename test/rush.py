@@ -1,0 +1,32 @@
+#!/usr/bin/env python3
+"""Forty guests rush at one list, through two copies of the server."""
+import sys
+from concurrent.futures import ThreadPoolExecutor
+
+sys.dont_write_bytecode = True
+from service import ADMIN, PORT, Wedding, call, ok, server
+
+with server(), server(PORT + 1):
+    for sku in ["CUP", "PIANO", "POT", "WOK"]:
+        ok("PUT", f"/shop/products/{sku}", ADMIN, {"name": sku, "price_cents": 1000})
+    wedding = Wedding()
+    _, [cup] = wedding.wish_for([[{"sku": "CUP", "wanted": 12}]])
+    _, [piano] = wedding.wish_for([[{"sku": "PIANO", "is_group_gift": True}]])
+    _, either = wedding.wish_for([[{"sku": "POT"}], [{"sku": "WOK"}]])
+    guests = [wedding.add_guest(f"Guest {n}") for n in range(40)]
+
+    def rush(request_of, accepted):
+        def send(n):
+            way, body = request_of(n)
+            return call("POST", f"{wedding.path}/{way}", guests[n], body, PORT + n % 2)[0]
+
+        with ThreadPoolExecutor(len(guests)) as pool:
+            statuses = sorted(pool.map(send, range(len(guests))))
+        assert statuses == [201] * accepted + [409] * (len(guests) - accepted), statuses
+
+    rush(lambda n: ("purchases" if n % 3 else "reservations", {"item_id": cup}), accepted=12)
+    rush(lambda n: ("contributions", {"item_id": piano, "cents": 100}), accepted=10)
+    rush(lambda n: ("purchases", {"item_id": either[n // 2 % 2]}), accepted=1)
+
+    orders = ok("GET", "/shop/orders", ADMIN)["items"]
+    assert [order["to_ship"] for order in orders if order["sku"] == "PIANO"] == [1], orders
