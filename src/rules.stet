@@ -5,9 +5,14 @@
 import maps
 import ./wishes { Gift, Wish }
 
+// What a change has to keep, if it's to be saved.
 pub spec fn are_kept(before: Wish, after: Wish) -> Bool {
-  if all_hold(before) { all_hold(after) and keeps_others_closed(before, after) }
+  stay_lapsed(before, after)
+    and if all_hold(before) { all_hold(after) and keeps_others_closed(before, after) }
 }
+
+// Each wish begins empty, so it has kept the rules from the start.
+pub proof fn hold_at_first() { claim all_hold(Wish {}) }
 
 pub spec fn all_hold(wish: Wish) -> Bool {
   is_sound(wish)
@@ -25,12 +30,16 @@ pub fn is_sound(wish: Wish) -> Bool {
 
 fn is_well_formed(wish: Wish) -> Bool {
   every _, gift in wish.gifts {
-    wish.items.has(gift.item_id) and (gift.status is not :reserved or gift.source is :registry)
+    wish.items.has(gift.item_id)
+      and (gift.status is not :reserved
+        or (gift.source is :registry and gift.expires_at is not none))
   }
     and every _, given in wish.contributions {
       wish.items.get(given.item_id) is some(item) and item.is_group_gift and match given.order_id {
-        some(id) =>
-          given.status is :spent and wish.gifts.get(id) is some(order) and order.source is :group
+        some(id) => given.status is :spent
+          and wish.gifts.get(id) is some(order)
+          and order.source is :group
+          and order.item_id == given.item_id
         none => given.status is not :spent
       }
     }
@@ -137,7 +146,9 @@ pub spec fn keeps_others_closed(before: Wish, after: Wish) -> Bool {
           and are_rivals(before, purchase.item_id, gift.item_id)
           and is_through_registry(gift)
           and standing(gift) > 0 {
-        before.gifts.get(id) is some(earlier) and earlier.status is :bought
+        before.gifts.get(id) is some(earlier)
+          and earlier.status is :bought
+          and standing(gift) <= standing(earlier)
       }
     }
   }

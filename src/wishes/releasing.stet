@@ -95,6 +95,7 @@ spec fn only_releases(before: Wish, after: Wish) -> Bool {
 spec fn is_cut_back(was: Gift, gift: Gift) -> Bool {
   was.status is :reserved
     and gift.status is :reserved | :released
+    and gift.quantity <= was.quantity
     and gift == Gift { ..was, status: gift.status, quantity: gift.quantity }
 }
 
