@@ -70,18 +70,8 @@ fn require_room_for(edit tx: Tx, couple: Couple, items: [Item]) {
   if skus.size > max_items_per_registry { fail error.conflict(code: "too_many_items") }
 }
 
-// Once a guest has chosen from a wish, it stays for their record, and the couple can only want
-// fewer.
 fn remove_wish(couple: Couple, edit tx: Tx, id: Int) {
-  _ = store.update(edit tx, couple.registry, id, (wish, _) => {
-    if wish.heading is none { fail error.not_found() }
-    if not wish.gifts.is_empty() or not wish.contributions.is_empty() {
-      fail error.conflict(code: "has_gifts")
-    }
-
-    wish.heading = none
-    wish.items.clear()
-  })
+  _ = store.update(edit tx, couple.registry, id, (wish, _) => wish.remove())
 }
 
 data ItemChange is Json { wanted: Count }

@@ -154,6 +154,23 @@ pub spec fn keeps_others_closed(before: Wish, after: Wish) -> Bool {
   }
 }
 
+// The items and the purchases are the same in both.
+pub spec fn have_same_purchases(one: Wish, other: Wish) -> Bool {
+  identical(one.items, other.items)
+    and every id, gift in one.gifts {
+      if gift.status is :bought { other.gifts.get(id) == gift }
+    }
+    and every id, gift in other.gifts {
+      if gift.status is :bought { one.gifts.get(id) == gift }
+    }
+}
+
+// Freeing reservations just before a change has no bearing on which alternatives are closed.
+pub proof fn lapses_reopen_nothing(before: Wish, freed: Wish, after: Wish) {
+  require have_same_purchases(before, freed)
+  claim if keeps_others_closed(freed, after) { keeps_others_closed(before, after) }
+}
+
 // ## Group gifts
 
 // The registry only orders a group gift one piece at a time, with exactly its price spent on it.

@@ -25,7 +25,13 @@ fn keep_rules<T: Owned>(
   claim if succeeds { rules.frees_lapsed(old wish, wish, now) }
 
   wish.free_lapsed(now)
-  change(edit wish, now)
+  spec freed = wish
+  outcome = change(edit wish, now)
+
+  // Each function that a change calls has this claim, and the rest follows from it.
+  prove rules.are_kept(freed, wish)
+  proof rules.lapses_reopen_nothing(old wish, freed, wish)
+  outcome
 }
 
 // Saves what `change` does to a wish, unless it fails. Returns its result, and the wish as it's now

@@ -85,6 +85,20 @@ pub fn Wish.start(edit self, title: Str, items: [Item]) {
   for item in items { maps.add(edit @items, item) }
 }
 
+// Once a guest has chosen from a wish, it stays for their record, and the couple can only want
+// fewer.
+pub fn Wish.remove(edit self) {
+  claim if succeeds { rules.are_kept(old self, self) }
+
+  if @heading is none { fail error.not_found() }
+  if not @gifts.is_empty() or not @contributions.is_empty() {
+    fail error.conflict(code: "has_gifts")
+  }
+
+  @heading = none
+  @items.clear()
+}
+
 // ## What's still wanted
 
 // How many pieces this gift takes off the list.

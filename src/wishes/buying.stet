@@ -47,6 +47,7 @@ pub fn Wish.cancel(edit self, id: Int) {
 // Every read and every change begins with this, so no job has to watch the clock.
 pub fn Wish.free_lapsed(edit self, now: Moment) {
   claim rules.frees_lapsed(old self, self, now)
+  claim rules.have_same_purchases(old self, self)
   claim if rules.all_hold(old self) { rules.all_hold(self) }
 
   for _, edit gift in @gifts {
