@@ -23,3 +23,46 @@ SPEC.md is a short brief. These are the choices that the owner is likeliest to w
 6. No piece is shipped, received or returned more often than it was bought.
 7. Only a registry's couple, its guests and the shop can see it, and a guest can't change another's
    gift.
+
+## Other rules
+
+### People
+- A couple is at most two accounts. Staff can't be in a registry, since they see every giver.
+- A registry has one invitation code for each role. A new one ends the last, and those who joined
+  stay. The couple can't list or remove guests, which could give a surprise away.
+- Guests never see each other's names, and the couple never sees who has reserved.
+
+### The list
+- A wish is for products in the catalog, at the name and price that they had when it was listed. A
+  product can be on a list only once.
+- Wanting fewer releases reservations and pledges, but can't go below what the shop has sold.
+- A wish can be removed only if nobody has ever given or reserved anything from it.
+- A set is begun once a piece is reserved or bought. Begun sets are suggested first, by fewest pieces
+  left, then part-funded group gifts, and then the rest in the list's order.
+
+### Giving
+- A reservation lasts 72 hours. Giving stays open after the wedding.
+- When reservations have to give way, the newest is cut back first. What's released doesn't come back.
+- If two alternatives are both bought, one of them elsewhere, both are closed.
+- A group gift is funded one piece at a time, and can't be reserved or bought in any other way,
+  except elsewhere. A contribution of more than is still needed is refused.
+- A pledge doesn't lapse, and can be withdrawn until the gift is ordered. A purchase can be canceled
+  until any piece has been shipped, has arrived or has been written off.
+
+### Parcels and returns
+- A parcel is matched to the gift that it names. Otherwise, if it has a tracking number, it's matched
+  to the shop's shipments of that product under that number, or else to outside purchases. With
+  neither, it's matched to the oldest gifts that are on the way. Its sender is never used.
+- Pieces that match nothing are unannounced. They count against the list as an outside purchase does.
+- A product can be recorded only once under each tracking number.
+- A piece that's returned or written off is wanted again. A return counts as having arrived, and a
+  write-off takes unshipped pieces first. A group gift's contributions stay spent on their order.
+- The thank-you list has what arrived, even if it was then returned. A piece that's written off stays
+  among those that never arrived, as do pledges toward a gift that wasn't fully funded.
+
+### Limits
+- A registry has up to 2,000 guests, 2,000 items, 5,000 parcels, and 10,000 gifts and contributions.
+  A guest can make 200 of those, counting any that lapsed or were canceled.
+- A wish has up to 5 alternatives of 20 items. A quantity is at most 1,000, and a price 100,000,000
+  cents.
+- An account can be in 200 registries, and one address can sign up 200 accounts in an hour.
