@@ -1,5 +1,6 @@
+import json
 import server/scenarios { Reply, TestClient, move_clock }
-import ./scene { Wedding, add_wedding, with_server }
+import ./scene { Wedding, add_wedding, admin, with_server }
 
 with scenarios
 
@@ -58,5 +59,68 @@ test "each share of a group gift has its own card" {
     gifts = wedding.couple.get("{wedding.path}/gifts")
     expect gifts.int_at("funds.size") == 0 and gifts.json_at("gifts.0.givers.0") == hidden
     expect gifts.text_at("gifts.0.givers.1.from.giver_name") == "cyril"
+  })
+}
+
+// Returns the note of each card whose giver the couple is shown.
+fn notes_shown(wedding: Wedding) -> List<Text> {
+  var notes = List<Text>()
+  received = json.parse(wedding.couple.get("{wedding.path}/gifts").body)
+  for kind in ["gifts", "funds"] {
+    for entry in received.at(kind).items() {
+      for share in entry.at("givers").items() {
+        if share.at("from").at("giver_name").opt_text() is not none {
+          notes.push(share.at("from").at("note").text())
+        }
+      }
+    }
+  }
+
+  notes
+}
+
+test "a surprise stays hidden when its reservation is bought, and whatever then becomes of it" {
+  way = each("purchase", "outside-purchase")
+  with_server(() => {
+    wedding = add_wedding("ann")
+    cup = wedding.wish_for([[("CUP", 9)]])[0]
+    bo = wedding.add_guest("boris")
+    body = "\{\"item_id\":{cup},\"quantity\":3,\"card\":\{\"is_surprise\":true,\"note\":\"Psst\"}}"
+    id = bo.post("{wedding.path}/reservations", body).int_at("id")
+    expect wedding.act(bo, id, way).status() == 200
+    expect notes_shown(wedding).is_empty()
+
+    is_from_shop = way == "purchase"
+    if is_from_shop { expect wedding.ship(id, 2, "T1").status() == 200 }
+    expect wedding.unpack(`{"sku":"CUP","sender":"boris"}`).int_at("matches.0.gift_id") == id
+    (keeper, prefix) = if is_from_shop { (admin(), "/shop") } else { (wedding.couple, "") }
+    for step in ["returns", "write-offs"] {
+      expect keeper.post("{prefix}{wedding.path}/gifts/{id}/{step}", `{"quantity":1}`).status()
+        == 200
+    }
+
+    // Nor does it end when its giver gives something else openly.
+    _ = buy_with(wedding, bo, cup, `{"note":"Hooray"}`)
+    expect notes_shown(wedding) == ["Hooray"]
+  })
+}
+
+test "revealing a card leaves its giver's other surprises as they were" {
+  with_server(() => {
+    wedding = add_wedding("ann")
+    cup = wedding.wish_for([[("CUP", 9)]])[0]
+    bo = wedding.add_guest("boris")
+    card_ids = [
+      `{"is_surprise":true,"note":"Before"}`,
+      `{"is_surprise":true,"note":"Chosen","reveal_at":"9999-12-31T23:59:59Z"}`,
+      `{"is_surprise":true,"note":"Timed","reveal_at":"2027-03-02T09:00:00Z"}`,
+      `{"is_surprise":true,"note":"After"}`,
+    ].map(card => buy_with(wedding, bo, cup, card).int_at("card_id"))
+    expect notes_shown(wedding).is_empty()
+
+    expect bo.post("{wedding.path}/cards/{card_ids[1]}/reveal", "").status() == 204
+    expect notes_shown(wedding) == ["Chosen"]
+    move_clock(24h)
+    expect notes_shown(wedding) == ["Chosen", "Timed"]
   })
 }

@@ -107,7 +107,11 @@ fn withdraw(guest: Guest, edit tx: Tx, id: Int) -> ContributionView {
   views.contribution_view(saved, id)
 }
 
-fn reveal_card(guest: Guest, edit tx: Tx, id: Int) { cards.end_surprise(edit tx, guest, id) }
+fn reveal_card(guest: Guest, edit tx: Tx, id: Int) {
+  claim before cards.end_surprise(_, _, card_id) { card_id == id }
+
+  cards.end_surprise(edit tx, guest, id)
+}
 
 data OwnGifts is Json {
   gifts: List<GiftView> = [],

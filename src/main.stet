@@ -10,6 +10,7 @@ import server/db { Db, Tx }
 import server/http
 import ./access { Role }
 import ./accounts
+import ./cards
 import ./catalog
 import ./database
 import ./fulfillment
@@ -18,7 +19,30 @@ import ./list
 import ./parcels
 import ./registries
 import ./reports
+import ./store
 import ./suggestions
+
+// Only these functions write to the database. So a card is written by the two in cards.stet, and a
+// wish by `store.update`.
+claim never uses Db.write except [
+  accounts.add_account,
+  accounts.add_customer,
+  accounts.replace_token,
+  cards.end_surprise,
+  cards.sign,
+  catalog.set_product,
+  fulfillment.ship,
+  parcels.add_parcel,
+  parcels.remove_parcel,
+  registries.add_registry,
+  registries.change_registry,
+  registries.invite,
+  registries.join,
+  store.update,
+]
+
+// Nothing ends a surprise but its giver's request to reveal it.
+claim never uses cards.end_surprise except [giving.reveal_card]
 
 fn add_routes(edit router: http.Router<Text>) {
   accounts.add_routes(edit router)
