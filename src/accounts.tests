@@ -31,3 +31,11 @@ test "only staff add staff" {
     expect sam.get("/me").text_at("role") == "staff"
   })
 }
+
+test "one address signs up at most 200 accounts in an hour" {
+  with_server(() => {
+    body = `{"name":"Ann"}`
+    for _ in 0..200 { expect anonymous().post("/sign-up", body).status() == 201 }
+    expect anonymous().post("/sign-up", body).status() == 429
+  })
+}

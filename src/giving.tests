@@ -1,6 +1,6 @@
 import tasks
 import server/scenarios { move_clock }
-import ./scene { add_wedding, with_server }
+import ./scene { add_wedding, join_with, with_server }
 
 with scenarios
 
@@ -208,5 +208,36 @@ test "whatever fails during the last contribution, the group gift is ordered onc
     expect wedding.chip_in(cy, piano, 400).text_at("status") == "spent"
     gifts = wedding.couple.get("{wedding.path}/gifts")
     expect gifts.int_at("gifts.size") == 1 and gifts.int_at("funds.size") == 0
+  })
+}
+
+test "a guest makes at most 200 gifts and contributions, counting those that ended" {
+  with_server(() => {
+    wedding = add_wedding("ann")
+    ids = wedding.wish_for([[("CUP", 1000), ("PIANO", 1)]])
+    (cup, piano, bo) = (ids[0], ids[1], wedding.add_guest("bo"))
+    _ = wedding.act(bo, wedding.give(bo, "purchases", cup, 1).int_at("id"), "cancel")
+    for _ in 0..99 {
+      expect wedding.give(bo, "reservations", cup, 1).status() == 201
+      expect wedding.chip_in(bo, piano, 1).status() == 201
+    }
+
+    // The reservations lapse, and a request that's refused doesn't count. That leaves room for one.
+    move_clock(72h)
+    expect wedding.give(bo, "purchases", piano, 1).text_at("code") == "group_gift"
+    statuses = tasks.map_index(3, _ => wedding.give(bo, "reservations", cup, 1).status())
+    expect statuses.sorted() == [201, 409, 409]
+
+    for way in ["reservations", "purchases", "outside-purchases"] {
+      expect wedding.give(bo, way, cup, 1).text_at("code") == "too_many_gifts"
+    }
+
+    expect wedding.chip_in(bo, piano, 1).text_at("code") == "too_many_gifts"
+
+    // The limit is for one guest in one registry.
+    expect wedding.give(wedding.add_guest("cy"), "purchases", cup, 1).status() == 201
+    other = add_wedding("di")
+    _ = join_with(bo, other.guest_code)
+    expect other.give(bo, "purchases", other.wish_for([[("CUP", 1)]])[0], 1).status() == 201
   })
 }

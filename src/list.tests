@@ -1,5 +1,5 @@
 import server/scenarios
-import ./scene { add_wedding, admin, with_server }
+import ./scene { add_product, add_wedding, admin, with_server }
 
 with scenarios
 
@@ -67,5 +67,40 @@ test "a wish can be removed until a guest has chosen from it" {
     expect wedding.couple.delete(paths[1]).status() == 204
     expect wedding.couple.delete(paths[1]).status() == 404
     expect wedding.still_wanted() == [3]
+  })
+}
+
+// `sizes` has the number of items in each alternative.
+fn wish_of(sizes: [Int], wanted: Int = 1) -> Text {
+  var alternatives = List<Text>()
+  for a, size in sizes {
+    items = List.filled_by(size, i => "\{\"sku\":\"P{a}-{i}\",\"wanted\":{wanted}}")
+    alternatives.push("\{\"items\":[{items.join(",")}]}")
+  }
+
+  "\{\"title\":\"Big\",\"alternatives\":[{alternatives.join(",")}]}"
+}
+
+test "a wish has at most 5 alternatives of 20 items, and wants 1 to 1,000 of each" {
+  with_server(() => {
+    wedding = add_wedding("ann")
+    largest = [20, 1, 1, 1, 1]
+    for a, size in largest {
+      for i in 0..size { add_product("P{a}-{i}") }
+    }
+
+    path = "{wedding.path}/wishes"
+    for body in [
+      wish_of([21]),
+      wish_of([0]),
+      wish_of([1; 6]),
+      wish_of([1], 0),
+      wish_of([1], 1001),
+    ] {
+      refusal = wedding.couple.post(path, body)
+      expect refusal.status() == 400 and not refusal.contains("unknown_product")
+    }
+
+    expect wedding.couple.post(path, wish_of(largest, 1000)).status() == 201
   })
 }

@@ -48,3 +48,15 @@ test "staff can't have a registry or join one" {
     expect join_with(admin(), add_wedding("ann").guest_code).status() == 403
   })
 }
+
+test "an account is in at most 200 registries, whether it started or joined them" {
+  with_server(() => {
+    (ann, bo) = (add_wedding("ann"), add_wedding("bo"))
+    cy = ann.add_guest("cy")
+    body = `{"title":"Mine","wedding_at":"2027-06-01T12:00:00Z","address":"Here"}`
+    for _ in 0..198 { expect cy.post("/registries", body).status() == 201 }
+    expect tasks.map_index(3, _ => cy.post("/registries", body).status()).sorted()
+      == [201, 409, 409]
+    expect join_with(cy, bo.guest_code).text_at("code") == "too_many_registries"
+  })
+}

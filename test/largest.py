@@ -34,6 +34,14 @@ with server():
     one_more = {"title": "More", "alternatives": [{"items": [{"sku": "P2000"}]}]}
     assert call("POST", f"{path}/wishes", couple, one_more)[1]["code"] == "too_many_items"
 
+    sql(f"""
+        insert into st_seat (tenant, who, role)
+        select '{wedding.id}', 'guest ' || n, 'guest' from generate_series(2, 1999) n
+        """)
+    wedding.add_guest("The 2,000th")
+    latecomer = ok("POST", "/sign-up", body={"name": "The 2,001st"})["token"]
+    assert call("POST", "/join", latecomer, {"code": wedding.code})[1]["code"] == "registry_full"
+
     # The routes would take minutes to add these: 1,000 reservations of one item, 8,996 gifts that
     # have half arrived, and 4,999 parcels that nobody announced.
     sql(f"""
