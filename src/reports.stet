@@ -4,14 +4,13 @@ import json { Json }
 import unicode
 import server/db { Tx }
 import server/http
-import server/owned { Tenant }
 import server/row
 import server/verbs { Verbs }
 import ./access { Couple, Shop }
 import ./cards { Signature }
+import ./credits { Received }
 import ./parcels { Parcel }
 import ./store
-import ./views { GiftView }
 
 pub fn add_routes(edit router: http.Router<Text>) {
   router.query("GET /registries/:registry/gifts", list_gifts)
@@ -20,65 +19,21 @@ pub fn add_routes(edit router: http.Router<Text>) {
   router.query("GET /shop/registries/:registry/gifts", list_for_shop)
 }
 
-// One person's part in a gift. It has `cents` if they chipped in, and the couple gets no `from`
-// while it's a surprise.
-data Share { from: Signature?, is_surprise: Bool, cents: Int? }
-
-data Credited { gift: GiftView, givers: List<Share> }
-
-// The pledges toward a group gift that isn't fully funded.
-data Fund { item_id: Int, name: Text, price_cents: Int, pledged_cents: Int, givers: List<Share> }
-
-data Received is Json { gifts: List<Credited> = [], funds: List<Fund> = [] }
-
 fn list_gifts(couple: Couple, edit tx: Tx) -> Received {
   revealed = cards.revealed(edit tx, couple)
-  gather(edit tx, couple.registry, (card_id, cents) => {
-    Share { from: revealed.get(card_id), is_surprise: not revealed.has(card_id), cents }
-  })
+  credits.gather(store.load_all(edit tx, couple.registry), id => read_as_couple(revealed, id))
+}
+
+fn read_as_couple(revealed: Map<Int, Signature>, card_id: Int) -> (Signature?, Bool) {
+  (revealed.get(card_id), not revealed.has(card_id))
 }
 
 fn list_for_shop(shop: Shop, edit tx: Tx) -> Received {
   signatures = cards.all_for_shop(edit tx, shop)
-  gather(edit tx, shop.registry, (card_id, cents) => {
-    (from, is_surprise) = signatures[card_id]
-    Share { from, is_surprise, cents }
+  credits.gather(store.load_all(edit tx, shop.registry), id => {
+    (from, is_surprise) = signatures[id]
+    (from, is_surprise)
   })
-}
-
-// Reservations are left out, since nothing has been given yet. `share_of` is given a card's id, and
-// the cents if it's a contribution's.
-fn gather(edit tx: Tx, registry: Tenant, share_of: fn(Int, Int?) -> Share) -> Received {
-  var received = Received {}
-  for _, wish in store.load_all(edit tx, registry) {
-    var by_order = Map<Int, List<Share>>(), by_item = Map<Int, List<Share>>()
-    for _, given in wish.contributions {
-      share = share_of(given.card_id, given.cents)
-      if given.order_id is some(id) { by_order.get_or_insert(id, []).push(share) }
-      if given.status is :pledged { by_item.get_or_insert(given.item_id, []).push(share) }
-    }
-
-    for id, gift in wish.gifts {
-      if gift.status is not :bought { continue }
-      var givers = by_order.swap_remove(id) else []
-      if gift.card_id is some(card_id) { givers.push(share_of(card_id, none)) }
-      received.gifts.push(Credited { gift: views.gift_view(wish, id), givers })
-    }
-
-    for item_id, givers in by_item {
-      item = wish.items[item_id]
-      pledged_cents = Int(wish.pledged(item_id))
-      received.funds.push(Fund {
-        item_id,
-        name: item.name,
-        price_cents: item.price_cents,
-        pledged_cents,
-        givers,
-      })
-    }
-  }
-
-  received
 }
 
 // ## After the wedding
@@ -133,10 +88,11 @@ fn list_thanks(couple: Couple, edit tx: Tx) -> ThankYouList {
   }
 }
 
-// The purchases with pieces that haven't come, and the group gifts that were never fully funded.
 fn list_never_arrived(couple: Couple, edit tx: Tx) -> Received {
   require_wedding_is_over(edit tx, couple)
-  var promised = list_gifts(couple, edit tx)
-  promised.gifts.retain(credited => credited.gift.arrived < credited.gift.quantity)
-  promised
+  revealed = cards.revealed(edit tx, couple)
+  credits.never_arrived(
+    store.load_all(edit tx, couple.registry),
+    id => read_as_couple(revealed, id),
+  )
 }

@@ -1,4 +1,4 @@
-import server/scenarios { move_clock }
+import server/scenarios { Reply, move_clock }
 import ./scene { add_wedding, admin, with_server }
 
 with scenarios
@@ -91,5 +91,67 @@ test "the shop sees whom to charge, and that it's a surprise" {
     expect gifts.json_at("gifts.0.givers.0.is_surprise") == "true"
     expect wedding.couple.get("/shop{wedding.path}/gifts").status() == 403
     expect admin().get("/shop/registries/nowhere/gifts").status() == 404
+  })
+}
+
+test "what never arrived has the pieces that were written off, and not those that were returned" {
+  with_server(() => {
+    wedding = add_wedding("ann")
+    cup = wedding.wish_for([[("CUP", 9)]])[0]
+    bo = wedding.add_guest("bo")
+    (half_lost, returned) = (
+      wedding.give(bo, "outside-purchases", cup, 2).int_at("id"),
+      wedding.give(bo, "outside-purchases", cup, 1).int_at("id"),
+    )
+    never_shipped = wedding.give(bo, "purchases", cup, 1).int_at("id")
+    one = `{"quantity":1}`
+    _ = wedding.unpack(`{"sku":"CUP"}`)
+    expect wedding.couple.post("{wedding.path}/gifts/{half_lost}/write-offs", one).status() == 200
+    expect wedding.couple.post("{wedding.path}/gifts/{returned}/returns", one).status() == 200
+    expect admin().post("/shop{wedding.path}/gifts/{never_shipped}/write-offs", one).status() == 200
+
+    pass_the_wedding()
+    missing = wedding.couple.get("{wedding.path}/never-arrived")
+    expect missing.int_at("gifts.size") == 2
+    expect [0, 1].map(i => missing.int_at("gifts.{i}.gift.id")) == [half_lost, never_shipped]
+  })
+}
+
+// Returns the name and the cents of each giver at this place in the reply.
+fn shares_at(reply: Reply, place: Str) -> List<Text> {
+  List.filled_by(reply.int_at("{place}.givers.size"), i => {
+    share = "{place}.givers.{i}"
+    "{reply.text_at("{share}.from.giver_name")} {reply.int_at("{share}.cents")}"
+  })
+}
+
+test "nobody is charged or thanked for a pledge that was withdrawn or released" {
+  with_server(() => {
+    wedding = add_wedding("ann")
+    piano = wedding.wish_for([[("PIANO", 1)]])[0]
+    (bo, cy, di) = (wedding.add_guest("bo"), wedding.add_guest("cy"), wedding.add_guest("di"))
+    readers = [(wedding.couple, "{wedding.path}/gifts"), (admin(), "/shop{wedding.path}/gifts")]
+
+    // Bo's pledge is released, and Cy withdraws hers.
+    _ = wedding.chip_in(bo, piano, 100)
+    for wanted in [0, 2] {
+      _ = wedding.couple.patch("{wedding.path}/items/{piano}", "\{\"wanted\":{wanted}}")
+    }
+
+    withdrawn = wedding.chip_in(cy, piano, 200).int_at("id")
+    _ = cy.post("{wedding.path}/contributions/{withdrawn}/withdraw", "")
+    for (reader, path) in readers { expect reader.get(path).int_at("funds.size") == 0 }
+
+    _ = wedding.chip_in(di, piano, 300)
+    for (reader, path) in readers { expect shares_at(reader.get(path), "funds.0") == ["di 300"] }
+
+    // The first piano is ordered, and a fund begins for the second.
+    _ = wedding.chip_in(cy, piano, 700)
+    _ = wedding.chip_in(bo, piano, 50)
+    for (reader, path) in readers {
+      received = reader.get(path)
+      expect shares_at(received, "gifts.0") == ["di 300", "cy 700"]
+      expect shares_at(received, "funds.0") == ["bo 50"]
+    }
   })
 }

@@ -1,0 +1,223 @@
+// Who is credited with each gift, and with how much. The shop charges by these lists, and the
+// couple thanks by them. Nothing here reads the database or the clock.
+import json { Json }
+import ./cards { Signature }
+import ./rules
+import ./views { GiftView }
+import ./wishes { Contribution, Gift, Wish }
+
+// One person's part in a gift. It has `cents` if they chipped in, and the couple gets no `from`
+// while it's a surprise.
+pub data Share { from: Signature?, is_surprise: Bool, cents: Int? }
+
+pub data Credited { gift: GiftView, givers: List<Share> }
+
+// The pledges toward a group gift that isn't fully funded.
+pub data Fund {
+  item_id: Int,
+  name: Text,
+  price_cents: Int,
+  pledged_cents: Int,
+  givers: List<Share>,
+}
+
+pub data Received { gifts: List<Credited> = [], funds: List<Fund> = [] }
+pub Received is Json
+
+// `read_card` is given a card's id. It returns the signature if the reader may see it, and whether
+// it's still a surprise.
+pub fn gather(wishes: Map<Int, Wish>, read_card: fn(Int) -> (Signature?, Bool)) -> Received {
+  // No purchase is left out.
+  claim every _, wish in wishes {
+    every id, gift in wish.gifts {
+      if gift.status is :bought { lists(result.gifts, id, gift) }
+    }
+  }
+
+  // Nobody is charged for a reservation or a canceled gift, or for more than a fund holds.
+  claim every credited in result.gifts { credited.gift.status is :bought }
+  claim every fund in result.funds { total(fund.givers) == fund.pledged_cents }
+
+  var received = Received {}
+  for _, wish in wishes {
+    received.gifts.append(purchases_of(wish, read_card))
+    received.funds.append(funds_of(wish, read_card))
+  }
+
+  received
+}
+
+spec fn lists(gifts: [Credited], id: Int, gift: Gift) -> Bool {
+  any credited in gifts {
+    credited.gift.id.value == id
+      and credited.gift.quantity == gift.quantity
+      and credited.gift.arrived == gift.arrived
+  }
+}
+
+spec fn total(givers: [Share]) -> Int { givers.sum(share => share.cents else 0) }
+
+// Whether there's one share for each contribution, with its own card and its own amount.
+spec fn are_shares_of(
+  givers: [Share],
+  contributions: [Contribution],
+  read_card: fn(Int) -> (Signature?, Bool),
+) -> Bool {
+  givers.size == contributions.size and every i, given in contributions {
+    (givers[i].from, givers[i].is_surprise) == read_card(given.card_id)
+      and givers[i].cents == given.cents
+  }
+}
+
+fn shares_of(
+  contributions: [Contribution],
+  read_card: fn(Int) -> (Signature?, Bool),
+) -> List<Share> {
+  claim are_shares_of(result, contributions, read_card)
+  claim total(result) == contributions.sum(given => given.cents)
+
+  contributions.map(given => {
+    (from, is_surprise) = read_card(given.card_id)
+    Share { from, is_surprise, cents: given.cents }
+  })
+}
+
+// ## Purchases
+
+fn purchases_of(wish: Wish, read_card: fn(Int) -> (Signature?, Bool)) -> List<Credited> {
+  claim every id, gift in wish.gifts {
+    if gift.status is :bought { lists(result, id, gift) }
+  }
+
+  claim every credited in result { credited.gift.status is :bought }
+  claim result.all_distinct(credited => credited.gift.id.value)
+  claim every credited in result {
+    id = credited.gift.id.value
+    wish.gifts.has(id)
+      and credited == credit(
+        wish,
+        id,
+        wish.contributions.values().filter(given => given.order_id == id),
+        read_card,
+      )
+  }
+
+  by_order = wish.contributions.values().group_by(given => given.order_id)
+  var purchases = List<Credited>()
+  for id, gift in wish.gifts {
+    invariant every credited in purchases { not _rest.has(credited.gift.id.value) }
+    invariant purchases.all_distinct(credited => credited.gift.id.value)
+
+    if gift.status is :bought {
+      purchases.push(credit(wish, id, by_order.get(id) else [], read_card))
+    }
+  }
+
+  purchases
+}
+
+fn credit(
+  wish: Wish,
+  id: Int,
+  spent: [Contribution],
+  read_card: fn(Int) -> (Signature?, Bool),
+) -> Credited {
+  proved require wish.gifts.has(id)
+  proved require spent == wish.contributions.values().filter(given => given.order_id == id)
+  spec gift = wish.gifts[id]
+
+  // The givers are those whose money was spent on it, and then whoever signed its card.
+  claim result.givers.size == spent.size + if gift.card_id is none { 0 } else { 1 }
+  claim are_shares_of(result.givers[..spent.size], spent, read_card)
+  claim if gift.card_id is some(card_id) {
+    result.givers.last() is some(share)
+      and (share.from, share.is_surprise) == read_card(card_id)
+      and share.cents is none
+  }
+
+  // A group gift's givers are charged its price, and no more.
+  claim if rules.orders_are_funded(wish)
+      and gift.source is :group
+      and wish.items.get(gift.item_id) is some(item)
+      and item.is_group_gift {
+    total(result.givers) == item.price_cents
+  }
+
+  var givers = shares_of(spent, read_card)
+  proof filter_sum(wish.contributions.values(), given => given.order_id == id, given => given.cents)
+  prove total(givers) == rules.spent_on(wish, id)
+  if wish.gifts[id].card_id is some(card_id) {
+    (from, is_surprise) = read_card(card_id)
+    givers.push(Share { from, is_surprise, cents: none })
+  }
+
+  Credited { gift: views.gift_view(wish, id), givers }
+}
+
+// ## Funds
+
+fn funds_of(wish: Wish, read_card: fn(Int) -> (Signature?, Bool)) -> List<Fund> {
+  // An item has one fund if any pledge toward it stands, and otherwise none.
+  claim every item_id: Int {
+    result.any(fund => fund.item_id == item_id) == any _, given in wish.contributions {
+      given.status is :pledged and given.item_id == item_id
+    }
+  }
+
+  claim result.all_distinct(fund => fund.item_id)
+  claim every fund in result { fund == fund_of(wish, fund.item_id, read_card) }
+  claim every fund in result { total(fund.givers) == fund.pledged_cents }
+
+  pledges = wish.contributions.values().filter(given => given.status is :pledged)
+  pledges.group_by(given => given.item_id).keys().map(item_id => fund_of(wish, item_id, read_card))
+}
+
+fn fund_of(wish: Wish, item_id: Int, read_card: fn(Int) -> (Signature?, Bool)) -> Fund {
+  claim result.item_id == item_id
+
+  // A pledge that was withdrawn, released or spent isn't listed, and every other is.
+  claim are_shares_of(
+    result.givers,
+    wish.contributions.values()
+      .filter(given => given.item_id == item_id and given.status is :pledged),
+    read_card,
+  )
+  claim total(result.givers) == result.pledged_cents
+
+  all = wish.contributions.values()
+  pledges = all.filter(given => given.item_id == item_id and given.status is :pledged)
+  proof filter_sum(
+    all,
+    given => given.item_id == item_id and given.status is :pledged,
+    given => given.cents,
+  )
+  item = wish.items[item_id]
+  Fund {
+    item_id,
+    name: item.name,
+    price_cents: item.price_cents,
+    pledged_cents: Int(wish.pledged(item_id)),
+    givers: shares_of(pledges, read_card),
+  }
+}
+
+// ## What never arrived
+
+// The purchases with pieces that haven't come, and the group gifts that were never fully funded.
+pub fn never_arrived(wishes: Map<Int, Wish>, read_card: fn(Int) -> (Signature?, Bool)) -> Received {
+  // A piece that's written off is listed, as is one that's still awaited.
+  claim every _, wish in wishes {
+    every id, gift in wish.gifts {
+      if rules.adds_up(gift) and (gift.awaited() > 0 or gift.written_off > 0) {
+        lists(result.gifts, id, gift)
+      }
+    }
+  }
+
+  claim every credited in result.gifts { credited.gift.arrived < credited.gift.quantity }
+  claim result.funds == gather(wishes, read_card).funds
+
+  var promised = gather(wishes, read_card)
+  promised.gifts.retain(credited => credited.gift.arrived < credited.gift.quantity)
+  promised
+}
