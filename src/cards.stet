@@ -61,7 +61,15 @@ data Card is Row { id: Int, signature: Signature, is_surprise: Bool, reveal_at: 
 
 // Returns the signatures that the couple may see, by their cards' ids.
 pub fn revealed(edit tx: Tx, couple: Couple) -> Map<Int, Signature> {
-  revealed_among(tx.all<Card>("select * from {access.all_cards(couple.registry)}"), Clock.now())
+  // Nothing is added to those that are picked out, and they're picked by the real time.
+  claim if succeeds {
+    any revealed_among(_, now) returned shown {
+      identical(result, shown) and Clock.now returned now
+    }
+  }
+
+  cards = tx.all<Card>("select * from {access.all_cards(couple.registry)} order by id")
+  revealed_among(cards, Clock.now())
 }
 
 fn revealed_among(cards: [Card], now: Moment) -> Map<Int, Signature> {
@@ -75,14 +83,23 @@ fn revealed_among(cards: [Card], now: Moment) -> Map<Int, Signature> {
   // No other is held back.
   claim every card in cards { is_secret(card, now) or result.has(card.id) }
 
-  var signatures = Map<Int, Signature>()
-  for card in cards {
-    if not card.is_surprise or (card.reveal_at is some(time) and time <= now) {
-      signatures[card.id] = card.signature
-    }
+  Map.of_pairs(cards.filter_map(card => card.entry_if_shown(now)))
+}
+
+fn Card.entry_if_shown(self, now: Moment) -> (Int, Signature)? {
+  is_shown = not @is_surprise or (@reveal_at is some(time) and time <= now)
+  if is_shown { (@id, @signature) } else { none }
+}
+
+// Who signed a surprise, what they wrote and when they'll reveal it make no difference to what the
+// couple is given, even to its order.
+pub proof fn secrets_make_no_difference(one: [Card], other: [Card], now: Moment) {
+  require one.size == other.size
+  require every i, card in one {
+    identical(card, other[i]) or (is_secret(card, now) and is_secret(other[i], now))
   }
 
-  signatures
+  claim identical(revealed_among(one, now), revealed_among(other, now))
 }
 
 spec fn is_secret(card: Card, now: Moment) -> Bool {

@@ -41,6 +41,10 @@ claim never uses Db.write except [
   store.update,
 ]
 
+// A couple can't be a Guest or the Shop, so `revealed` is the only one of these that their requests
+// can call.
+claim never uses access.all_cards except [cards.all_for_shop, cards.revealed, cards.sign]
+
 // Nothing ends a surprise but its giver's request to reveal it.
 claim never uses cards.end_surprise except [giving.reveal_card]
 

@@ -77,21 +77,32 @@ test "no series of requests gets a 500" (seed: request_search.Seed) {
   request_search.run(with_server, seed, set_up_registry, requests: 300)
 }
 
-// Gives a surprise in each way. Returns the reply to the last, which completes a group gift.
+// Gives a surprise in each way, and reserves a cup openly. Returns the reply to the contribution
+// that completes a group gift.
 fn spring_surprises(wedding: Wedding, guest: TestClient, cup: Int, piano: Int) -> Reply {
-  order = give_surprise(wedding, guest, "purchases", "\"item_id\":{cup}")
-  _ = give_surprise(wedding, guest, "outside-purchases", "\"item_id\":{cup}")
+  one_cup = "\"item_id\":{cup}"
+  order = give_surprise(wedding, guest, "purchases", one_cup)
+  _ = give_surprise(wedding, guest, "outside-purchases", one_cup)
   _ = wedding.ship(order.int_at("id"), 1, "T1")
-  give_surprise(wedding, guest, "contributions", "\"item_id\":{piano},\"cents\":1000")
+  for way in ["purchase", "outside-purchase"] {
+    reservation = give_surprise(wedding, guest, "reservations", one_cup).int_at("id")
+    expect wedding.act(guest, reservation, way).status() == 200
+  }
+
+  expect wedding.give(guest, "reservations", cup, 1).status() == 201
+  share = give_surprise(wedding, guest, "contributions", "\"item_id\":{piano},\"cents\":1000")
+  _ = give_surprise(wedding, guest, "contributions", "\"item_id\":{piano},\"cents\":400")
+  share
 }
 
-test "the couple can't tell which of two guests gave the surprises" {
+test "the couple can't tell which of two guests gave the surprises, or has reserved" {
   set_time_limit(10m)
   two_worlds.run(with_server, worlds => {
     wedding = add_wedding("ann")
     (bo, cy) = (wedding.add_guest("boris"), wedding.add_guest("cyril"))
-    ids = wedding.wish_for([[("CUP", 4), ("PIANO", 1)]])
+    ids = wedding.wish_for([[("CUP", 7), ("PIANO", 2)]])
     _ = wedding.give(bo, "outside-purchases", ids[0], 1)
+    for_later = give_surprise(wedding, bo, "purchases", "\"item_id\":{ids[0]}").int_at("card_id")
     share = worlds.secretly_either(
       owner: bo,
       outsiders: [wedding.couple],
@@ -99,6 +110,8 @@ test "the couple can't tell which of two guests gave the surprises" {
       () => spring_surprises(wedding, cy, ids[0], ids[1]),
     )
 
+    // This surprise is Boris's in both worlds.
+    expect bo.post("{wedding.path}/cards/{for_later}/reveal", "").status() == 204
     _ = wedding.ship(share.int_at("order_id"), 1, "T1")
     _ = wedding.unpack(`{"sku":"CUP","quantity":3,"sender":"boris"}`)
     _ = wedding.unpack(`{"sku":"PIANO"}`)
