@@ -101,7 +101,7 @@ fn match_to_gifts(
     tx.one<Listed>("select * from {access.items(registry)} where sku = {new.sku}") else return []
   origin = origin_of(edit tx, registry, item.id, new)
   (matches, _) = store.update(edit tx, registry, item.wish_id, (wish, _) => {
-    wish.receive(item.id, new.quantity, wish.candidates(item.id, origin), new_gift_id)
+    wish.receive(item.id, new.quantity, origin, new_gift_id)
   })
 
   matches

@@ -85,3 +85,33 @@ test "a parcel that was recorded by mistake can be removed, unless its pieces we
     expect refusal.text_at("code") == "already_returned"
   })
 }
+
+test "a tracking number accounts for just the pieces that were shipped under it" {
+  with_server(() => {
+    wedding = add_wedding("ann")
+    ids = wedding.wish_for([[("CUP", 9), ("MUG", 1)]])
+    bo = wedding.add_guest("bo")
+    cups = wedding.give(bo, "purchases", ids[0], 5).int_at("id")
+    mug = wedding.give(bo, "purchases", ids[1], 1).int_at("id")
+    _ = wedding.give(bo, "outside-purchases", ids[0], 1)
+    for (gift, quantity, tracking) in [
+      (cups, 1, "T1"),
+      (cups, 3, "T2"),
+      (cups, 1, "T1"),
+      (mug, 1, "T1"),
+    ] {
+      expect wedding.ship(gift, quantity, tracking).status() == 200
+    }
+
+    // Two of these four were shipped under T1.
+    expect wedding.unpack(`{"sku":"CUP","quantity":4,"tracking":"T1"}`).int_at("parcel.unannounced")
+      == 2
+    own = bo.get("{wedding.path}/my-gifts")
+    expect [0, 1, 2].map(i => own.int_at("gifts.{i}.arrived")) == [2, 0, 0]
+
+    // So the other parcel still finds its three.
+    expect wedding.unpack(`{"sku":"CUP","quantity":3,"tracking":"T2"}`).json_at("matches")
+      == "[\{\"gift_id\":{cups},\"quantity\":3}]"
+    expect wedding.unpack(`{"sku":"MUG","tracking":"T1"}`).int_at("matches.0.gift_id") == mug
+  })
+}

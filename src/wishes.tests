@@ -199,7 +199,7 @@ fn Wish.apply(edit self, step: Step, id: Int, target: Int, now: Moment) -> Bool 
       :ship(_, n) => @ship(target, n)
       :take_back(_, n) => @take_back(target, n)
       :write_off(_, n) => @write_off(target, n)
-      :unpack(thing, n) => _ = @receive(Int(thing), n, @candidates(Int(thing), :unknown), id)
+      :unpack(thing, n) => _ = @receive(Int(thing), n, :unknown, id)
       :want(thing, n) => @set_wanted(Int(thing), n)
       :two_days_pass => @free_lapsed(now + 48h)
     }

@@ -11,7 +11,15 @@ pub Portion is Row
 pub type Origin = gift(Int) | shipments(List<Portion>) | another_shop | unknown
 
 // Returns the most that each gift could account for, in the order to try them.
-pub fn Wish.candidates(self, item_id: Int, origin: Origin) -> List<Portion> {
+fn Wish.candidates(self, item_id: Int, origin: Origin) -> List<Portion> {
+  claim if origin is :shipments(shipped) {
+    result == shipped
+  } else {
+    every portion in result {
+      @gifts.get(portion.gift_id) is some(gift) and could_be_from(origin, portion.gift_id, gift)
+    }
+  }
+
   if origin is :shipments(shipped) { return shipped }
   var found = List<Portion>()
   for gift_id, gift in @gifts {
@@ -35,7 +43,7 @@ pub fn Wish.receive(
   edit self,
   item_id: Int,
   quantity: Quantity,
-  candidates: [Portion],
+  origin: Origin,
   new_id: Int,
 ) -> List<Portion> {
   claim if succeeds { rules.are_kept(old self, self) }
@@ -46,12 +54,37 @@ pub fn Wish.receive(
     arrived_of(self, item_id) == arrived_of(old self, item_id) + quantity
   }
 
+  // The result says what each gift got, so that `unreceive` can take just that away.
+  claim if succeeds {
+    every id, was in (old self).gifts {
+      @gifts.get(id) is some(gift) and gift.arrived == was.arrived + pieces_in(result, id)
+    }
+  }
+
+  // No gift is marked as arrived by a parcel that can't be its own, and a tracking number accounts
+  // for no more of a gift than was shipped under it.
+  claim if succeeds {
+    every id, was in (old self).gifts {
+      if origin is :shipments(shipped) {
+        pieces_in(result, id) <= pieces_in(shipped, id)
+      } else {
+        could_be_from(origin, id, was) or pieces_in(result, id) == 0
+      }
+    }
+  }
+
+  candidates = @candidates(item_id, origin)
   var portions = List<Portion>(), left: Count = quantity
-  for candidate in candidates {
+  for at, candidate in candidates {
     invariant only_arrivals(old self, self)
     invariant if rules.all_hold(old self) { rules.all_hold(self) }
     invariant portions.sum(portion => portion.quantity) + left == quantity
     invariant arrived_of(self, item_id) + left == arrived_of(old self, item_id) + quantity
+    invariant every id, was in (old self).gifts {
+      @gifts.get(id) is some(gift)
+        and gift.arrived == was.arrived + pieces_in(portions, id)
+        and pieces_in(portions, id) <= pieces_in(candidates[..at], id)
+    }
 
     edit gift = @gifts[candidate.gift_id]
     if gift.item_id != item_id { continue }
@@ -101,6 +134,18 @@ pub fn Wish.unreceive(edit self, portions: [Portion]) {
       _ = @gifts.swap_remove(portion.gift_id)
     }
   }
+}
+
+spec fn could_be_from(origin: Origin, id: Int, gift: Gift) -> Bool {
+  match origin {
+    :gift(named) => id == named
+    :another_shop => gift.source is :outside | :unannounced
+    :shipments(_) | :unknown => true
+  }
+}
+
+spec fn pieces_in(portions: [Portion], gift_id: Int) -> Int {
+  portions.sum(portion => if portion.gift_id == gift_id { portion.quantity } else { 0 })
 }
 
 spec fn arrived_of(wish: Wish, item_id: Int) -> Int {

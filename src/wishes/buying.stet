@@ -74,11 +74,24 @@ fn Wish.add_outside(edit self, id: Int, gift: Gift) {
     arrived_of(self, gift.item_id) == arrived_of(old self, gift.item_id) + gift.arrived
   }
 
+  claim if succeeds {
+    every other, was in (old self).gifts {
+      other != id and @gifts.get(other) is some(later) and later.arrived == was.arrived
+    }
+  }
+
   item = @items.get(gift.item_id) else fail error.not_found()
   @release_other_alternatives(item.alternative)
   @make_room(gift.item_id, down_to: item.wanted - gift.quantity)
+  prove only_releases(old self, self)
+  prove if rules.all_hold(old self) { rules.all_hold(self) }
   maps.insert(edit @gifts, id, gift)
 
-  // The rule about alternatives is slow to prove unless it's taken by itself.
+  // The rules are slow to prove unless each is taken by itself.
+  prove if rules.all_hold(old self) { rules.is_sound(self) }
+  prove if rules.all_hold(old self) { rules.promises_no_duplicate(self) }
+  prove if rules.all_hold(old self) { rules.keeps_to_one_alternative(self) }
+  prove if rules.all_hold(old self) { rules.pledges_have_no_rivals(self) }
+  prove if rules.all_hold(old self) { rules.orders_are_funded(self) }
   prove if rules.all_hold(old self) { rules.keeps_others_closed(old self, self) }
 }
