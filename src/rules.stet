@@ -3,7 +3,7 @@
 // They're written apart from wishes.stet, and call none of its functions, so that one slip can't
 // be in both.
 import maps
-import ./wishes { Gift, Wish }
+import ./wishes { Contribution, Gift, Wish }
 
 // What a change has to keep, if it's to be saved.
 pub spec fn are_kept(before: Wish, after: Wish) -> Bool {
@@ -195,6 +195,39 @@ pub spec fn full_funds_are_ordered(wish: Wish) -> Bool {
       if given.item_id == id and given.status is :pledged { given.cents } else { 0 }
     })
   }
+}
+
+// ## What a guest has given
+
+// No change rewrites what a guest gave, or makes them owe more than they chose to.
+pub spec fn keeps_record(before: Wish, after: Wish) -> Bool {
+  every id, was in before.gifts {
+    was.source is :unannounced or (after.gifts.get(id) is some(gift) and gift_may_become(was, gift))
+  }
+    and every id, was in before.contributions {
+      after.contributions.get(id) is some(given) and contribution_may_become(was, given)
+    }
+}
+
+// A gift stays its giver's, and never grows. A purchase can only be canceled, and what has ended
+// doesn't come back.
+spec fn gift_may_become(was: Gift, gift: Gift) -> Bool {
+  gift.card_id == was.card_id and gift.item_id == was.item_id and match was.status {
+    :reserved => gift.quantity <= was.quantity and gift.source is not :unannounced
+    :bought => gift.status is :bought | :canceled
+      and gift.quantity == was.quantity
+      and gift.source == was.source
+    :lapsed | :released | :canceled =>
+      gift.status == was.status and gift.quantity == was.quantity and gift.source == was.source
+  }
+}
+
+// A contribution keeps its giver, its item and its amount. One that was withdrawn or released is
+// never spent, and one that was spent stays on its order.
+spec fn contribution_may_become(was: Contribution, given: Contribution) -> Bool {
+  given == was
+    or (was.status is :pledged
+      and given == Contribution { ..was, status: given.status, order_id: given.order_id })
 }
 
 // ## Delivery

@@ -22,14 +22,16 @@ fn keep_rules<T: Owned>(
   change: pure fn(edit Wish, Moment) -> T fails error.Error,
 ) -> T {
   claim if succeeds { rules.are_kept(old wish, wish) }
+  claim if succeeds { rules.keeps_record(old wish, wish) }
   claim if succeeds { rules.frees_lapsed(old wish, wish, now) }
 
   wish.free_lapsed(now)
   spec freed = wish
   outcome = change(edit wish, now)
 
-  // Each function that a change calls has this claim, and the rest follows from it.
+  // Each function that a change calls has these two claims, and the rest follows from them.
   prove rules.are_kept(freed, wish)
+  prove rules.keeps_record(freed, wish)
   proof rules.lapses_reopen_nothing(old wish, freed, wish)
   outcome
 }

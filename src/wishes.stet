@@ -80,6 +80,7 @@ pub PledgeStatus is Row
 pub fn Wish.start(edit self, title: Str, items: [Item]) {
   require @gifts.is_empty() and @contributions.is_empty()
   claim rules.are_kept(old self, self)
+  claim rules.keeps_record(old self, self)
 
   @heading = Heading { title }
   for item in items { maps.add(edit @items, item) }
@@ -89,6 +90,7 @@ pub fn Wish.start(edit self, title: Str, items: [Item]) {
 // fewer.
 pub fn Wish.remove(edit self) {
   claim if succeeds { rules.are_kept(old self, self) }
+  claim if succeeds { rules.keeps_record(old self, self) }
 
   if @heading is none { fail error.not_found() }
   if not @gifts.is_empty() or not @contributions.is_empty() {

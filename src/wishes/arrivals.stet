@@ -47,6 +47,7 @@ pub fn Wish.receive(
   new_id: Int,
 ) -> List<Portion> {
   claim if succeeds { rules.are_kept(old self, self) }
+  claim if succeeds { rules.keeps_record(old self, self) }
 
   // Every piece is matched once.
   claim if succeeds { result.sum(portion => portion.quantity) == quantity }
@@ -113,6 +114,7 @@ pub fn Wish.receive(
 // Undoes `receive`, for a parcel that was recorded by mistake.
 pub fn Wish.unreceive(edit self, portions: [Portion]) {
   claim if succeeds { rules.are_kept(old self, self) }
+  claim if succeeds { rules.keeps_record(old self, self) }
 
   for portion in portions {
     invariant if rules.all_hold(old self) { rules.all_hold(self) }

@@ -12,6 +12,7 @@ fn Offer.gift(self, source: Source, status: Status) -> Gift {
 
 pub fn Wish.reserve(edit self, offer: Offer, now: Moment) {
   claim if succeeds { rules.are_kept(old self, self) }
+  claim if succeeds { rules.keeps_record(old self, self) }
 
   @require_wanted(offer.item_id, offer.quantity, as_group_gift: false)
   gift = Gift { ..offer.gift(:registry, :reserved), expires_at: now + reservation_time }
@@ -20,6 +21,7 @@ pub fn Wish.reserve(edit self, offer: Offer, now: Moment) {
 
 pub fn Wish.buy(edit self, offer: Offer) {
   claim if succeeds { rules.are_kept(old self, self) }
+  claim if succeeds { rules.keeps_record(old self, self) }
 
   @require_wanted(offer.item_id, offer.quantity, as_group_gift: false)
   maps.insert(edit @gifts, offer.id, offer.gift(:registry, :bought))
@@ -27,6 +29,7 @@ pub fn Wish.buy(edit self, offer: Offer) {
 
 pub fn Wish.buy_reserved(edit self, id: Int, is_elsewhere: Bool) {
   claim if succeeds { rules.are_kept(old self, self) }
+  claim if succeeds { rules.keeps_record(old self, self) }
 
   edit gift = @gifts.get(id) else fail error.not_found()
   if gift.status is not :reserved { fail error.conflict(code: "not_reserved") }
@@ -37,6 +40,7 @@ pub fn Wish.buy_reserved(edit self, id: Int, is_elsewhere: Bool) {
 
 pub fn Wish.cancel(edit self, id: Int) {
   claim if succeeds { rules.are_kept(old self, self) }
+  claim if succeeds { rules.keeps_record(old self, self) }
 
   edit gift = @gifts.get(id) else fail error.not_found()
   if gift.status is not :reserved | :bought { fail error.conflict(code: "already_ended") }
@@ -48,6 +52,7 @@ pub fn Wish.cancel(edit self, id: Int) {
 pub fn Wish.free_lapsed(edit self, now: Moment) {
   claim rules.frees_lapsed(old self, self, now)
   claim rules.have_same_purchases(old self, self)
+  claim rules.keeps_record(old self, self)
   claim if rules.all_hold(old self) { rules.all_hold(self) }
 
   for _, edit gift in @gifts {
@@ -62,6 +67,7 @@ pub fn Wish.free_lapsed(edit self, now: Moment) {
 // The purchase has already happened, so it's recorded whether or not it was wanted.
 pub fn Wish.report_outside(edit self, offer: Offer) {
   claim if succeeds { rules.are_kept(old self, self) }
+  claim if succeeds { rules.keeps_record(old self, self) }
 
   @add_outside(offer.id, offer.gift(:outside, :bought))
 }
@@ -70,6 +76,7 @@ fn Wish.add_outside(edit self, id: Int, gift: Gift) {
   proved require gift.source is :outside | :unannounced and gift.status is :bought
   proved require rules.adds_up(gift) and gift.returned == 0 and gift.written_off == 0
   claim if succeeds { rules.are_kept(old self, self) }
+  claim if succeeds { rules.keeps_record(old self, self) }
   claim if succeeds {
     arrived_of(self, gift.item_id) == arrived_of(old self, gift.item_id) + gift.arrived
   }
@@ -84,6 +91,7 @@ fn Wish.add_outside(edit self, id: Int, gift: Gift) {
   @release_other_alternatives(item.alternative)
   @make_room(gift.item_id, down_to: item.wanted - gift.quantity)
   prove only_releases(old self, self)
+  prove rules.keeps_record(old self, self)
   prove if rules.all_hold(old self) { rules.all_hold(self) }
   maps.insert(edit @gifts, id, gift)
 

@@ -16,6 +16,7 @@ pub fn Gift.on_the_way(self) -> Int {
 
 pub fn Wish.ship(edit self, id: Int, quantity: Quantity) {
   claim if succeeds { rules.are_kept(old self, self) }
+  claim if succeeds { rules.keeps_record(old self, self) }
 
   edit gift = @gifts.get(id) else fail error.not_found()
   if quantity > gift.awaited() - gift.on_the_way() { fail error.conflict(code: "nothing_to_ship") }
@@ -25,6 +26,7 @@ pub fn Wish.ship(edit self, id: Int, quantity: Quantity) {
 // A piece that's returned is wanted again. It must have arrived, even if nobody recorded that.
 pub fn Wish.take_back(edit self, id: Int, quantity: Quantity) {
   claim if succeeds { rules.are_kept(old self, self) }
+  claim if succeeds { rules.keeps_record(old self, self) }
 
   edit gift = @gifts.get(id) else fail error.not_found()
   if quantity > gift.arrived + gift.on_the_way() - gift.returned {
@@ -38,6 +40,7 @@ pub fn Wish.take_back(edit self, id: Int, quantity: Quantity) {
 // Gives up on pieces that won't arrive, so that they're wanted again.
 pub fn Wish.write_off(edit self, id: Int, quantity: Quantity) {
   claim if succeeds { rules.are_kept(old self, self) }
+  claim if succeeds { rules.keeps_record(old self, self) }
 
   edit gift = @gifts.get(id) else fail error.not_found()
   if quantity > gift.awaited() { fail error.conflict(code: "not_awaited") }

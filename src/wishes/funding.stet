@@ -13,6 +13,7 @@ pub data Pledge { id: Int, item_id: Int, cents: Cents, card_id: Int, order_id: I
 
 pub fn Wish.contribute(edit self, pledge: Pledge) {
   claim if succeeds { rules.are_kept(old self, self) }
+  claim if succeeds { rules.keeps_record(old self, self) }
 
   Pledge { id, item_id, cents, card_id, .. } = pledge
   @require_wanted(item_id, 1, as_group_gift: true)
@@ -28,6 +29,7 @@ pub fn Wish.contribute(edit self, pledge: Pledge) {
 // Orders a piece, and spends on it both the earlier pledges and this last one.
 fn Wish.order_group_gift(edit self, last: Pledge) {
   spec is_due = rules.all_hold(old self) and completes_price(old self, last)
+  claim if succeeds { rules.keeps_record(old self, self) }
   claim if succeeds and is_due { rules.is_sound(self) }
   claim if succeeds and is_due { rules.promises_no_duplicate(self) }
   claim if succeeds and is_due { rules.keeps_to_one_alternative(self) }
@@ -90,6 +92,7 @@ fn Wish.spend_pledges(edit self, item_id: Int, order_id: Int) {
 
 pub fn Wish.withdraw(edit self, id: Int) {
   claim if succeeds { rules.are_kept(old self, self) }
+  claim if succeeds { rules.keeps_record(old self, self) }
 
   edit given = @contributions.get(id) else fail error.not_found()
   if given.status is not :pledged { fail error.conflict(code: "not_pledged") }

@@ -4,6 +4,7 @@ part of wishes
 // The couple can lower the number past what's only promised, but not past what the shop has sold.
 pub fn Wish.set_wanted(edit self, item_id: Int, wanted: Count) {
   claim if succeeds { rules.are_kept(old self, self) }
+  claim if succeeds { rules.keeps_record(old self, self) }
 
   if not @items.has(item_id) { fail error.not_found() }
   @make_room(item_id, down_to: wanted)
@@ -86,9 +87,11 @@ spec fn only_releases(before: Wish, after: Wish) -> Bool {
     and every id, gift in after.gifts {
       before.gifts.get(id) is some(was) and (gift == was or is_cut_back(was, gift))
     }
+    and every id, _ in before.contributions { after.contributions.has(id) }
     and every id, given in after.contributions {
       before.contributions.get(id) is some(was)
-        and (given == was or given == Contribution { ..was, status: :released })
+        and (given == was
+          or (was.status is :pledged and given == Contribution { ..was, status: :released }))
     }
 }
 
