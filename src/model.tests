@@ -1,0 +1,243 @@
+// A plain model of one wish, which follows each piece by itself. It shares no code with the
+// service.
+import ./units { Count }
+
+// The wish is for cups and a piano, which is a group gift, or else for woks.
+pub table Thing | alternative: Int | wanted: Count {
+  cup           | 0                | 3
+  piano         | 0                | 1
+  wok           | 1                | 2
+}
+
+pub const price = 4
+
+pub type Few = Int where 1 <= it <= 3
+
+// One of the latest gifts, contributions or parcels, counting back.
+pub type Recent = Int where 0 <= it <= 2
+
+pub type Wanted = Int where 0 <= it <= 9
+
+// A tracking number, and what's known of a parcel.
+pub type Tracking = first | second
+pub type Label = blank | tracked(Tracking) | for_gift(Recent)
+
+pub type Step =
+  | reserve(Thing, Few)
+  | buy(Thing, Few)
+  | report(Thing, Few)
+  | buy_reserved(Recent, Bool)
+  | cancel(Recent)
+  | chip_in(Few)
+  | withdraw(Recent)
+  | ship(Recent, Few, Tracking)
+  | take_back(Recent, Few)
+  | write_off(Recent, Few)
+  | unpack(Thing, Few, Label)
+  | remove_parcel(Recent)
+  | want(Thing, Wanted)
+  | two_days_pass
+
+pub type Place = reserved | unshipped | on_the_way | arrived | returned | written_off
+
+pub data Piece { gift: Int, thing: Thing, is_from_shop: Bool, place: Place, day: Int }
+
+pub fn Piece.counts(self) -> Bool { @place is not :returned | :written_off }
+
+// One piece that the shop has sent.
+pub data Shipped { gift: Int, thing: Thing, tracking: Tracking }
+
+// `gifts` has the gift that each of its pieces was taken for.
+pub data Parcel { thing: Thing, label: Label, gifts: List<Int> }
+
+// A gift, a contribution or a parcel is known by the number of the step that added it.
+pub data Model {
+  wanted: List<Int> = Thing.all.map(thing => thing.wanted),
+  pieces: List<Piece> = [],
+  pledges: Map<Int, Int> = Map(),
+  shipped: List<Shipped> = [],
+  parcels: Map<Int, Parcel> = Map(),
+  gift_ids: List<Int> = [],
+  pledge_ids: List<Int> = [],
+  day: Int = 0,
+}
+
+fn Model.count(self, thing: Thing) -> Int {
+  @pieces.count(piece => piece.thing == thing and piece.counts())
+}
+
+pub fn Model.still_wanted(self, thing: Thing) -> Int {
+  if @pieces.any(piece => piece.counts() and piece.thing.alternative != thing.alternative) {
+    return 0
+  }
+
+  if thing is :wok and not @pledges.is_empty() { return 0 }
+  max(@wanted[Int(thing)] - @count(thing), 0)
+}
+
+fn Model.add(edit self, gift: Int, thing: Thing, n: Int, is_from_shop: Bool, place: Place) {
+  @gift_ids.push_unique(gift)
+  for _ in 0..n {
+    @pieces.push(Piece { gift, thing, is_from_shop, place, day: @day })
+  }
+}
+
+fn Model.sell(edit self, gift: Int, thing: Thing, n: Int, place: Place) -> Bool {
+  if thing is :piano or n > @still_wanted(thing) { return false }
+  @add(gift, thing, n, is_from_shop: true, place)
+  true
+}
+
+fn Model.drop_surplus(edit self, thing: Thing) {
+  while @count(thing) > @wanted[Int(thing)] {
+    _ = @pieces.remove(
+      @pieces.find_last_where(piece => piece.thing == thing and piece.place is :reserved) else break
+    )
+  }
+
+  if thing is :piano and @count(thing) >= @wanted[Int(thing)] { @pledges.clear() }
+}
+
+fn Model.add_from_elsewhere(edit self, gift: Int, thing: Thing, n: Int, place: Place) {
+  @add(gift, thing, n, is_from_shop: false, place)
+  @pieces.retain(
+    piece => piece.place is not :reserved or piece.thing.alternative == thing.alternative
+  )
+  if thing is :wok { @pledges.clear() }
+  @drop_surplus(thing)
+}
+
+// Moves `n` of a gift's pieces, from the earlier places first.
+fn Model.move(edit self, gift: Int, n: Int, from: [Place], to: Place) -> Bool {
+  for _ in 0..n {
+    found = from.filter_map(
+      place => @pieces.find_where(piece => piece.gift == gift and piece.place == place)
+    )
+    @pieces[found.first() else return false].place = to
+  }
+
+  true
+}
+
+// Returns the gifts that a parcel's pieces could be, once for each piece, in the order to try them.
+fn Model.candidates(self, thing: Thing, label: Label, named: Int) -> List<Int> {
+  coming = @pieces.filter(piece => piece.thing == thing and piece.place is :on_the_way)
+  match label {
+    :blank => coming.map(piece => piece.gift)
+    :for_gift(_) => coming.map(piece => piece.gift).filter(gift => gift == named)
+    :tracked(tracking) => {
+      sent = @shipped.filter(piece => piece.thing == thing and piece.tracking == tracking)
+      if not sent.is_empty() { return sent.map(piece => piece.gift) }
+      coming.filter(piece => not piece.is_from_shop).map(piece => piece.gift)
+    }
+  }
+}
+
+fn Model.unpack(edit self, id: Int, thing: Thing, n: Int, label: Label, named: Int) -> Bool {
+  is_repeat = @parcels.any((_, parcel) => parcel.thing == thing and parcel.label == label)
+  if label is :tracked(_) and is_repeat { return false }
+  var gifts = List<Int>()
+  for gift in @candidates(thing, label, named) {
+    if gifts.size < n and @move(gift, 1, [:on_the_way], :arrived) { gifts.push(gift) }
+  }
+
+  while gifts.size < n {
+    if label is :for_gift(_) { return false }
+    @add_from_elsewhere(id, thing, 1, :arrived)
+    gifts.push(id)
+  }
+
+  @parcels[id] = Parcel { thing, label, gifts }
+  true
+}
+
+fn Model.remove_parcel(edit self, id: Int) -> Bool {
+  parcel = @parcels.swap_remove(id) else return false
+  for gift in parcel.gifts {
+    if not @move(gift, 1, [:arrived], :on_the_way) { return false }
+  }
+
+  @pieces.retain(piece => piece.gift != id)
+  true
+}
+
+// Returns what the step acts on, or -1 if there's no such thing.
+pub fn Model.target_of(self, step: Step) -> Int {
+  target = match step {
+    :withdraw(back) => @pledge_ids.reversed().get(back)
+    :remove_parcel(back) => @parcels.keys().sorted().reversed().get(back)
+    :buy_reserved(back, _)
+      | :cancel(back)
+      | :ship(back, _, _)
+      | :take_back(back, _)
+      | :write_off(back, _)
+      | :unpack(_, _, :for_gift(back)) => @gift_ids.reversed().get(back)
+    else => none
+  }
+
+  target else -1
+}
+
+// Returns whether the step is allowed. `id` is for what it adds. A step that's refused may be left
+// half done.
+pub fn Model.apply(edit self, step: Step, id: Int) -> Bool {
+  target = @target_of(step)
+  own = @pieces.filter(piece => piece.gift == target)
+  match step {
+    :reserve(thing, n) => return @sell(id, thing, n, :reserved)
+    :buy(thing, n) => return @sell(id, thing, n, :unshipped)
+    :report(thing, n) => @add_from_elsewhere(id, thing, n, :on_the_way)
+    :buy_reserved(_, is_elsewhere) => {
+      if not own.any(piece => piece.place is :reserved) { return false }
+      for edit piece in @pieces {
+        if piece.gift != target { continue }
+        piece.is_from_shop = not is_elsewhere
+        piece.place = if is_elsewhere { :on_the_way } else { :unshipped }
+      }
+    }
+    :cancel(_) => {
+      is_untouched = own.all(piece => {
+        if piece.is_from_shop {
+          piece.place is :reserved | :unshipped
+        } else {
+          piece.place is :on_the_way
+        }
+      })
+
+      if own.is_empty() or not is_untouched { return false }
+      @pieces.retain(piece => piece.gift != target)
+    }
+    :chip_in(cents) => {
+      total = @pledges.values().sum() + cents
+      if @still_wanted(:piano) == 0 or total > price { return false }
+      @pledges[id] = cents
+      @pledge_ids.push(id)
+      if total == price {
+        @pledges.clear()
+        @add(id, :piano, 1, is_from_shop: true, :unshipped)
+      }
+    }
+    :withdraw(_) => return @pledges.swap_remove(target) is not none
+    :ship(_, n, tracking) => {
+      if not @move(target, n, [:unshipped], :on_the_way) { return false }
+      @shipped.grow_by(n, Shipped { gift: target, thing: own[0].thing, tracking })
+    }
+    :take_back(_, n) => return @move(target, n, [:arrived, :on_the_way], :returned)
+    :write_off(_, n) => return @move(target, n, [:unshipped, :on_the_way], :written_off)
+    :unpack(thing, n, label) => return @unpack(id, thing, n, label, target)
+    :remove_parcel(_) => return @remove_parcel(target)
+    :want(thing, n) => {
+      @wanted[Int(thing)] = n
+      @drop_surplus(thing)
+      return n
+        >= @pieces.count(piece => piece.thing == thing and piece.is_from_shop and piece.counts())
+    }
+    :two_days_pass => {
+      @day += 2
+      today = @day
+      @pieces.retain(piece => piece.place is not :reserved or today < piece.day + 3)
+    }
+  }
+
+  true
+}
