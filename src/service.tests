@@ -1,0 +1,321 @@
+// Compares the whole service with the model, through its routes. After each step that's allowed,
+// every list that the couple, the guests and the shop can read has to be just what's expected.
+import json
+import server/scenarios { Reply, TestClient, checkpoint, move_clock }
+import ./model { Label, Model, Step, Thing, price }
+import ./scene { Wedding, add_wedding, admin, with_server }
+
+with scenarios
+
+type Guest = boris | cyril
+type Secrecy = open | until_revealed | for_three_days
+
+// What `add_product` charges, for each cent in the model.
+const cents_each = 1000 / price
+
+// If the step adds a card, it's this guest's. Afterward, one of the latest cards may be revealed.
+data Turn { step: Step, guest: Guest, secrecy: Secrecy, then_reveal: CardsBack }
+type CardsBack = Int where 0 <= it <= 20
+
+// A card's note is the number of the step that added it. `id` is the service's.
+data Card { id: Int, guest: Guest, hidden_until_day: Int }
+
+// The model, and what it leaves out. Each Map's keys are the model's ids.
+data World {
+  wedding: Wedding,
+  guests: List<TestClient>,
+  item_ids: List<Int>,
+  model: Model = Model {},
+  cards: Map<Int, Card> = Map(),
+  spent: Map<Int, Map<Int, Int>> = Map(),  // each group gift's contributions
+  gift_ids: Map<Int, Int> = Map(),
+  pledge_ids: Map<Int, Int> = Map(),
+  parcel_ids: Map<Int, Int> = Map(),
+}
+
+fn sku_of(thing: Thing) -> Text { thing.name.upper_ascii() }
+
+// The wedding is over, so that every report can be read.
+fn new_world() -> World {
+  wedding = add_wedding("ann")
+  _ = wedding.couple.patch(wedding.path, `{"wedding_at":"2027-01-01T00:00:00Z"}`)
+  alternatives = Thing.all.group_by(thing => thing.alternative).values()
+  World {
+    guests: Guest.all.map(guest => wedding.add_guest(guest.name)),
+    item_ids: wedding.wish_for(
+      alternatives.map(things => things.map(thing => (sku_of(thing), Int(thing.wanted))))
+    ),
+    wedding,
+  }
+}
+
+// ## Taking a step
+
+fn World.give(self, turn: Turn, id: Int, way: Str, thing: Thing, field: Str, amount: Int) -> Reply {
+  var card = json.object().text("note", "{id}").put("is_surprise", turn.secrecy is not :open)
+  if turn.secrecy is :for_three_days {
+    card = card.text("reveal_at", "{Moment.from_ms(checkpoint().at) + 72h}")
+  }
+
+  body = json.object().int("item_id", @item_ids[Int(thing)]).int(field, amount).object("card", card)
+  @guests[Int(turn.guest)].post("{@wedding.path}/{way}", body.finish())
+}
+
+// The guest whose card it isn't tries first. If there's no card, both do.
+fn World.post_as_giver(self, card_id: Int, route: Str) -> Reply {
+  giver = @cards.get(card_id)?.guest else Guest.boris
+  path = "{@wedding.path}/{route}"
+  expect @guests[1 - Int(giver)].post(path, "").status() == 404
+  @guests[Int(giver)].post(path, "")
+}
+
+// The shop keeps track of its own orders, and the couple of the rest. The other tries first.
+fn World.post_as_keeper(self, gift: Int, route: Str, quantity: Int) -> Reply {
+  path = "{@wedding.path}/gifts/{@gift_ids.get(gift) else 0}/{route}"
+  body = json.object().int("quantity", quantity).finish()
+  callers = [(admin(), "/shop{path}"), (@wedding.couple, path)]
+  is_shops = @model.pieces.any(piece => piece.gift == gift and piece.is_from_shop)
+  (keeper, other) = if is_shops { (callers[0], callers[1]) } else { (callers[1], callers[0]) }
+  expect other.0.post(other.1, body).status() is 403 | 404 | 409
+  keeper.0.post(keeper.1, body)
+}
+
+fn World.send(self, turn: Turn, id: Int) -> Reply {
+  target = @model.target_of(turn.step)
+  gift_id = @gift_ids.get(target) else 0
+  match turn.step {
+    :reserve(thing, n) => @give(turn, id, "reservations", thing, "quantity", n)
+    :buy(thing, n) => @give(turn, id, "purchases", thing, "quantity", n)
+    :report(thing, n) => @give(turn, id, "outside-purchases", thing, "quantity", n)
+    :chip_in(cents) => @give(turn, id, "contributions", :piano, "cents", cents * cents_each)
+    :buy_reserved(_, false) => @post_as_giver(target, "gifts/{gift_id}/purchase")
+    :buy_reserved(_, true) => @post_as_giver(target, "gifts/{gift_id}/outside-purchase")
+    :cancel(_) => @post_as_giver(target, "gifts/{gift_id}/cancel")
+    :withdraw(_) =>
+      @post_as_giver(target, "contributions/{@pledge_ids.get(target) else 0}/withdraw")
+    :ship(_, n, tracking) => @wedding.ship(gift_id, n, tracking.name.upper_ascii())
+    :take_back(_, n) => @post_as_keeper(target, "returns", n)
+    :write_off(_, n) => @post_as_keeper(target, "write-offs", n)
+    :unpack(thing, n, label) => {
+      parcel = json.object().text("sku", sku_of(thing)).int("quantity", n)
+      @wedding.unpack(match label {
+        :blank => parcel.finish()
+        :tracked(tracking) => parcel.text("tracking", tracking.name.upper_ascii()).finish()
+        :for_gift(_) => parcel.int("gift_id", gift_id).finish()
+      })
+    }
+    :remove_parcel(_) =>
+      @wedding.couple.delete("{@wedding.path}/parcels/{@parcel_ids.get(target) else 0}")
+    :want(thing, n) => @wedding.couple.patch(
+      "{@wedding.path}/items/{@item_ids[Int(thing)]}",
+      json.object().int("wanted", n).finish(),
+    )
+    :two_days_pass => {
+      move_clock(48h)
+      @wedding.couple.get(@wedding.path)
+    }
+  }
+}
+
+// Keeps the ids that the service gave, and what `model` is about to forget.
+fn World.remember(edit self, turn: Turn, id: Int, reply: Reply, next: Model) {
+  match turn.step {
+    :reserve(_, _) | :buy(_, _) | :report(_, _) => @gift_ids[id] = reply.int_at("id")
+    :chip_in(cents) => {
+      @pledge_ids[id] = reply.int_at("id")
+      if next.gift_ids.has(id) {
+        @gift_ids[id] = reply.int_at("order_id")
+        @spent[id] = @model.pledges
+        @spent[id][id] = cents
+      }
+    }
+    :unpack(_, _, _) => {
+      @parcel_ids[id] = reply.int_at("parcel.id")
+      expect reply.int_at("parcel.unannounced") == next.parcels[id].gifts.count(gift => gift == id)
+      if next.gift_ids.has(id) {
+        @gift_ids[id] = reply.int_at("matches.{reply.int_at("matches.size") - 1}.gift_id")
+      }
+
+      return
+    }
+    else => return
+  }
+
+  hidden_until_day = match turn.secrecy {
+    :open => 0
+    :for_three_days => next.day + 3
+    :until_revealed => Int.max_value()
+  }
+
+  @cards[id] = Card { id: reply.int_at("card_id"), guest: turn.guest, hidden_until_day }
+}
+
+fn World.reveal_card(edit self, back: Int) {
+  id = @cards.keys().reversed().get(back) else return
+  expect @post_as_giver(id, "cards/{@cards[id].id}/reveal").status() == 204
+  @cards[id].hidden_until_day = 0
+}
+
+test "the service agrees with the model" (turns: [Turn; 60]) {
+  set_time_limit(10m)
+  with_server(() => {
+    var world = new_world()
+    for id, turn in turns {
+      var next = copy world.model
+      is_allowed = next.apply(turn.step, id)
+      reply = world.send(turn, id)
+      if not is_allowed {
+        expect reply.status() is 403 | 404 | 409
+        continue
+      }
+
+      expect reply.status() is 200 | 201 | 204
+      world.remember(turn, id, reply, next)
+      world.model = next
+      world.check_reports()
+      world.reveal_card(turn.then_reveal)
+    }
+
+    world.check_reports()
+  })
+}
+
+// ## The reports
+// Each is turned into lines, which are compared in any order.
+
+type Reader = couple | shop
+
+fn World.is_hidden(self, card_id: Int) -> Bool { @model.day < @cards[card_id].hidden_until_day }
+
+fn World.share_line(self, card_id: Int, cents: Int, reader: Reader) -> Text {
+  is_hidden = @is_hidden(card_id)
+  from = if is_hidden and reader is :couple {
+    " "
+  } else {
+    "{@cards[card_id].guest.name} {card_id}"
+  }
+
+  "from {from}, {cents * cents_each} cents, surprise: {is_hidden}"
+}
+
+// Returns the card and the cents of each of a gift's givers.
+fn World.givers_of(self, gift: Int) -> List<(Int, Int)> {
+  if @spent.get(gift) is some(shares) { return shares.map((card_id, cents) => (card_id, cents)) }
+  if @cards.has(gift) { [(gift, 0)] } else { [] }
+}
+
+// Returns how many pieces of each gift were bought, and how many of those have come.
+fn World.purchases(self) -> List<(Int, Int, Int)> {
+  bought = @model.pieces.filter(piece => piece.place is not :reserved)
+  bought.group_by(piece => piece.gift).map((gift, pieces) => {
+    (gift, pieces.size, pieces.count(piece => piece.place is :arrived | :returned))
+  })
+}
+
+fn World.expected_gifts(self, reader: Reader, only_if_short: Bool = false) -> List<Text> {
+  var lines = List<Text>()
+  for (gift, bought, arrived) in @purchases() {
+    if only_if_short and arrived == bought { continue }
+    heading = "gift {@gift_ids[gift]}, {arrived} of {bought}"
+    lines.push(heading)
+    for (card_id, cents) in @givers_of(gift) {
+      lines.push("{heading}, {@share_line(card_id, cents, reader)}")
+    }
+  }
+
+  heading = "fund of {@model.pledges.values().sum() * cents_each}"
+  if not @model.pledges.is_empty() { lines.push(heading) }
+  for card_id, cents in @model.pledges {
+    lines.push("{heading}, {@share_line(card_id, cents, reader)}")
+  }
+
+  lines.sorted()
+}
+
+fn gifts_in(reply: Reply) -> List<Text> {
+  var lines = List<Text>()
+  received = json.parse(reply.body)
+  for kind in ["gifts", "funds"] {
+    for entry in received.at(kind).items() {
+      gift = entry.at("gift")
+      heading = if kind == "funds" {
+        "fund of {entry.at("pledged_cents").int()}"
+      } else {
+        "gift {gift.at("id").int()}, {gift.at("arrived").int()} of {gift.at("quantity").int()}"
+      }
+
+      lines.push(heading)
+      for share in entry.at("givers").items() {
+        from = ["giver_name", "note"].map(field => share.at("from").at(field).opt_text() else "")
+        (cents, is_hidden) = (share.at("cents").opt_int() else 0, share.at("is_surprise").bool())
+        lines.push("{heading}, from {from.join(" ")}, {cents} cents, surprise: {is_hidden}")
+      }
+    }
+  }
+
+  lines.sorted()
+}
+
+fn World.expected_thanks(self) -> List<Text> {
+  var lines = List<Text>()
+  for (gift, _, arrived) in @purchases() {
+    if arrived == 0 { continue }
+    for (card_id, cents) in @givers_of(gift) {
+      from = if @is_hidden(card_id) { " " } else { "{@cards[card_id].guest.name} {card_id}" }
+      lines.push("{from}: {arrived} of gift {@gift_ids[gift]}, {cents * cents_each} cents")
+    }
+  }
+
+  for id, parcel in @model.parcels {
+    if parcel.gifts.has(id) { lines.push("parcel {@parcel_ids[id]}") }
+  }
+
+  lines.sorted()
+}
+
+fn thanks_line(name: Str, thanks: json.Node) -> Text {
+  (note, cents) = (thanks.at("note").opt_text() else "", thanks.at("cents").opt_int() else 0)
+  "{name} {note}: {thanks.at("quantity").int()} of gift {thanks.at("gift_id").int()}, {cents} cents"
+}
+
+fn thanks_in(reply: Reply) -> List<Text> {
+  var lines = List<Text>()
+  list = json.parse(reply.body)
+  for giver in list.at("givers").items() {
+    name = giver.at("giver_name").text()
+    for thanks in giver.at("gifts").items() { lines.push(thanks_line(name, thanks)) }
+  }
+
+  for thanks in list.at("surprises").items() { lines.push(thanks_line("", thanks)) }
+  for parcel in list.at("unannounced").items() { lines.push("parcel {parcel.at("id").int()}") }
+  lines.sorted()
+}
+
+// Returns one field of each entry in a list.
+fn column(reply: Reply, list: Str, field: Str) -> List<Int> {
+  json.parse(reply.body).at(list).list(f: entry => entry.at(field).int())
+}
+
+fn World.check_reports(self) {
+  (couple, path) = (@wedding.couple, @wedding.path)
+  expect @wedding.still_wanted() == Thing.all.map(thing => @model.still_wanted(thing))
+  expect gifts_in(couple.get("{path}/gifts")) == @expected_gifts(:couple)
+  expect gifts_in(admin().get("/shop{path}/gifts")) == @expected_gifts(:shop)
+  expect gifts_in(couple.get("{path}/never-arrived"))
+    == @expected_gifts(:couple, only_if_short: true)
+  expect thanks_in(couple.get("{path}/thank-you-list")) == @expected_thanks()
+
+  orders = admin().get("/shop/orders")
+  unshipped = @model.pieces.filter(piece => piece.place is :unshipped).group_by(piece => piece.gift)
+  expect column(orders, "items", "id") == unshipped.map((gift, _) => @gift_ids[gift])
+  expect column(orders, "items", "to_ship") == unshipped.map((_, pieces) => pieces.size)
+
+  for guest in Guest.all {
+    own = @guests[Int(guest)].get("{path}/my-gifts")
+    ids = @cards.filter_map((id, card) => if card.guest == guest { id } else { none })
+    expect column(own, "cards", "id") == ids.map(id => @cards[id].id)
+    expect column(own, "contributions", "id") == ids.filter_map(id => @pledge_ids.get(id))
+    expect column(own, "gifts", "id")
+      == ids.filter(id => not @pledge_ids.has(id)).map(id => @gift_ids[id])
+  }
+}
