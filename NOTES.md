@@ -46,8 +46,9 @@ SPEC.md is a short brief. These are the choices that the owner is likeliest to w
 - If two alternatives are both bought, one of them elsewhere, both are closed.
 - A group gift is funded one piece at a time, and can't be reserved or bought in any other way,
   except elsewhere. A contribution of more than is still needed is refused.
-- A pledge doesn't lapse, and can be withdrawn until the gift is ordered. A purchase can be canceled
-  until any piece has been shipped, has arrived or has been written off.
+- A pledge doesn't lapse, and can be withdrawn until the gift is ordered. That order can't be
+  canceled. Any other purchase can, until a piece has been shipped, has arrived or has been written
+  off.
 
 ### Parcels and returns
 - A parcel is matched to the gift that it names. Otherwise, if it has a tracking number, it's matched

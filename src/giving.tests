@@ -171,6 +171,17 @@ test "a group gift is ordered by the contribution that completes its price" {
   })
 }
 
+test "nobody can cancel a group gift's order, even the guest who paid for all of it" {
+  with_server(() => {
+    wedding = add_wedding("ann")
+    piano = wedding.wish_for([[("PIANO", 1)]])[0]
+    bo = wedding.add_guest("bo")
+    order = wedding.chip_in(bo, piano, 1000).int_at("order_id")
+    expect wedding.act(bo, order, "cancel").status() == 404
+    expect wedding.still_wanted() == [0]
+  })
+}
+
 test "guests who chip in at once never overshoot the price" {
   with_server(() => {
     wedding = add_wedding("ann")

@@ -204,7 +204,8 @@ pub fn Model.apply(edit self, step: Step, id: Int) -> Bool {
         }
       })
 
-      if own.is_empty() or not is_untouched { return false }
+      is_group_gift = own.any(piece => piece.thing is :piano and piece.is_from_shop)
+      if own.is_empty() or not is_untouched or is_group_gift { return false }
       @pieces.retain(piece => piece.gift != target)
     }
     :chip_in(cents) => {

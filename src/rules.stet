@@ -209,12 +209,12 @@ pub spec fn keeps_record(before: Wish, after: Wish) -> Bool {
     }
 }
 
-// A gift stays its giver's, and never grows. A purchase can only be canceled, and what has ended
-// doesn't come back.
+// A gift stays its giver's, and never grows. A purchase can only be canceled, and not if guests'
+// pledges were spent on it. What has ended doesn't come back.
 spec fn gift_may_become(was: Gift, gift: Gift) -> Bool {
   gift.card_id == was.card_id and gift.item_id == was.item_id and match was.status {
     :reserved => gift.quantity <= was.quantity and gift.source is not :unannounced
-    :bought => gift.status is :bought | :canceled
+    :bought => (gift.status is :bought or (gift.status is :canceled and was.source is not :group))
       and gift.quantity == was.quantity
       and gift.source == was.source
     :lapsed | :released | :canceled =>

@@ -80,7 +80,6 @@ pub PledgeStatus is Row
 pub fn Wish.start(edit self, title: Str, items: [Item]) {
   require @gifts.is_empty() and @contributions.is_empty()
   claim rules.are_kept(old self, self)
-  claim rules.keeps_record(old self, self)
 
   @heading = Heading { title }
   for item in items { maps.add(edit @items, item) }

@@ -43,6 +43,9 @@ pub fn Wish.cancel(edit self, id: Int) {
   claim if succeeds { rules.keeps_record(old self, self) }
 
   edit gift = @gifts.get(id) else fail error.not_found()
+
+  // A group gift's order is no one guest's to cancel.
+  if gift.source is :group { fail error.not_found() }
   if gift.status is not :reserved | :bought { fail error.conflict(code: "already_ended") }
   if gift.shipped + gift.arrived + gift.written_off > 0 { fail error.conflict(code: "too_late") }
   gift.status = :canceled
