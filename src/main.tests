@@ -23,10 +23,27 @@ fn give_surprise(wedding: Wedding, guest: TestClient, way: Str, fields: Str) -> 
   guest.post("{wedding.path}/{way}", "\{{fields},\"card\":{card}}")
 }
 
+// A guest is refused by any other of a registry's routes, including one that's added later.
+const guests_reads: List<Text> =
+  ["", "/wishes", "/suggestions", "/my-gifts"].map(end => "/registries/:registry{end}")
+
+const giving_routes: List<Text> = [
+  "reservations",
+  "purchases",
+  "outside-purchases",
+  "contributions",
+  "gifts/:id/purchase",
+  "gifts/:id/outside-purchase",
+  "gifts/:id/cancel",
+  "contributions/:id/withdraw",
+  "cards/:id/reveal",
+].map(end => "/registries/:registry/{end}")
+
 // A registry with a gift in each state.
 fn set_up_registry(name: Str) -> Customer {
   wedding = add_wedding(name)
-  guest = wedding.add_guest("{name}'s guest")
+  (guest, other_guest) = (wedding.add_guest("{name}'s guest"), wedding.add_guest("{name}'s cousin"))
+  guest_id = "{guest.get("/me").int_at("id")}"
   ids = wedding.wish_for([[("CUP", 1000), ("PIANO", 1)], [("MUG", 2)]])
   _ = wedding.wish_for([[("VASE", 1)]])
   (cup, piano, path) = (ids[0], ids[1], wedding.path)
@@ -53,18 +70,36 @@ fn set_up_registry(name: Str) -> Customer {
   )
   end_wedding(wedding)
 
+  registry_id = path.trim_prefix("/registries/")
   Customer {
-    people: [wedding.couple, guest],
+    people: [wedding.couple, guest, other_guest],
     staff: [admin()],
     staff_only: ["/shop/*"],
     never_changes: [
-      ([guest], "select * from item where registry_id = {path.trim_prefix("/registries/")}"),
+      ([guest], "select * from item where registry_id = {registry_id}"),
+      ([wedding.couple, other_guest], "select * from card where giver_id = {guest_id}"),
+      (
+        [other_guest],
+        """
+          select gift.* from gift join card on card.id = card_id
+          where giver_id = {guest_id} and status = 'bought'
+          """,
+      ),
     ],
-    never_sees: [([wedding.couple], "select note from card where is_surprise")],
+    never_sees: [
+      ([wedding.couple], "select note from card where is_surprise"),
+      ([other_guest], "select giver_name from card where giver_id = {guest_id}"),
+    ],
+    refused: [
+      (guest, "POST PUT PATCH DELETE /registries/:registry/* except {giving_routes.join(" ")}"),
+      (guest, "GET /registries/:registry/* except {guests_reads.join(" ")}"),
+      (wedding.couple, "POST {giving_routes.join(" ")}"),
+    ],
   }
 }
 
-test "each route keeps registries apart" {
+// It can't repeat the request that lists a wish, so list.tests has a guest try that.
+test "each route keeps registries apart, and each role to its own routes" {
   set_time_limit(10m)
   access_test.run(with_server, set_up_registry, read_rows: test_db.rows, [
     :shared("/products"),
