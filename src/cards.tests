@@ -124,3 +124,28 @@ test "revealing a card leaves its giver's other surprises as they were" {
     expect notes_shown(wedding) == ["Chosen", "Timed"]
   })
 }
+
+test "a card's time is kept for every way of giving, and the shop is told when it has come" {
+  (way, amount) = each(
+    ("reservations", "quantity"),
+    ("purchases", "quantity"),
+    ("outside-purchases", "quantity"),
+    ("contributions", "cents"),
+  )
+  with_server(() => {
+    wedding = add_wedding("ann")
+    ids = wedding.wish_for([[("CUP", 2), ("PIANO", 1)]])
+    (item_id, place) = if way == "contributions" { (ids[1], "funds") } else { (ids[0], "gifts") }
+    bo = wedding.add_guest("boris")
+    card = `{"is_surprise":true,"note":"Psst","reveal_at":"2027-03-02T09:00:00Z"}`
+    given =
+      bo.post("{wedding.path}/{way}", "\{\"item_id\":{item_id},\"{amount}\":1,\"card\":{card}}")
+    if way == "reservations" { _ = wedding.act(bo, given.int_at("id"), "purchase") }
+    expect notes_shown(wedding).is_empty()
+
+    move_clock(24h)
+    expect notes_shown(wedding) == ["Psst"]
+    expect admin().get("/shop{wedding.path}/gifts").json_at("{place}.0.givers.0.is_surprise")
+      == "false"
+  })
+}

@@ -77,3 +77,17 @@ test "pieces that are written off are wanted again, and aren't shipped" {
     expect admin().get("/shop/orders").int_at("items.size") == 0
   })
 }
+
+test "what's left to ship leaves out a canceled order, and the pieces that were written off" {
+  with_server(() => {
+    wedding = add_wedding("ann")
+    cup = wedding.wish_for([[("CUP", 9)]])[0]
+    bo = wedding.add_guest("bo")
+    _ = wedding.act(bo, wedding.give(bo, "purchases", cup, 1).int_at("id"), "cancel")
+    order = wedding.give(bo, "purchases", cup, 7).int_at("id")
+    _ = wedding.ship(order, 1, "T1")
+    _ = admin().post("/shop{wedding.path}/gifts/{order}/write-offs", `{"quantity":2}`)
+    orders = admin().get("/shop/orders")
+    expect orders.int_at("items.size") == 1 and orders.int_at("items.0.to_ship") == 4
+  })
+}

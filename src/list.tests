@@ -1,5 +1,5 @@
 import server/scenarios
-import ./scene { add_product, add_wedding, admin, with_server }
+import ./scene { Wedding, add_product, add_wedding, admin, with_server }
 
 with scenarios
 
@@ -26,6 +26,10 @@ test "a wish needs products from the catalog that aren't listed yet" {
     expect wedding.couple.post(path, body).text_at("code") == "already_listed"
     expect wedding.couple.post(path, body.replace("PLATE", "X")).text_at("code")
       == "unknown_product"
+    add_product("BOWL")
+    twice =
+      `{"title":"Twice","alternatives":[{"items":[{"sku":"BOWL"}]},{"items":[{"sku":"BOWL"}]}]}`
+    expect wedding.couple.post(path, twice).text_at("code") == "already_listed"
     expect wedding.couple.post(path, `{"title":"None","alternatives":[]}`).status() == 400
     expect wedding.add_guest("bo").post(path, body).status() == 403
     expect add_wedding("cy").wish_for([[("PLATE", 1)]]).size == 1
@@ -70,6 +74,20 @@ test "a wish can be removed until a guest has chosen from it" {
   })
 }
 
+test "a wish can't be removed once it has had a pledge, even one that was withdrawn" {
+  with_server(() => {
+    wedding = add_wedding("ann")
+    piano = wedding.wish_for([[("PIANO", 1)]])[0]
+    bo = wedding.add_guest("bo")
+    _ = bo.post(
+      "{wedding.path}/contributions/{wedding.chip_in(bo, piano, 1).int_at("id")}/withdraw",
+      "",
+    )
+    id = wedding.couple.get("{wedding.path}/wishes").int_at("items.0.id")
+    expect wedding.couple.delete("{wedding.path}/wishes/{id}").text_at("code") == "has_gifts"
+  })
+}
+
 // `sizes` has the number of items in each alternative.
 fn wish_of(sizes: [Int], wanted: Int = 1) -> Text {
   var alternatives = List<Text>()
@@ -102,5 +120,33 @@ test "a wish has at most 5 alternatives of 20 items, and wants 1 to 1,000 of eac
     }
 
     expect wedding.couple.post(path, wish_of(largest, 1000)).status() == 201
+  })
+}
+
+// Returns these fields of an alternative's items, after its availability.
+fn shown(wedding: Wedding, alternative: Int, fields: [Str]) -> Text {
+  listed = wedding.couple.get("{wedding.path}/wishes")
+  place = "items.0.alternatives.{alternative}"
+  values = fields.map(field => listed.json_at("{place}.items.{field}"))
+  "{listed.text_at("{place}.availability")} {values.join(" ")}"
+}
+
+test "the list shows what's reserved, bought and pledged, and which alternatives are left" {
+  with_server(() => {
+    wedding = add_wedding("ann")
+    ids = wedding.wish_for([[("CUP", 9), ("PIANO", 1)], [("WOK", 1)]])
+    bo = wedding.add_guest("bo")
+    counts: [Str; 4] = ["0.reserved", "0.bought", "0.still_wanted", "1.pledged_cents"]
+    expect shown(wedding, 1, ["0.still_wanted"]) == "open 1"
+
+    _ = wedding.give(bo, "reservations", ids[0], 1)
+    _ = wedding.chip_in(bo, ids[1], 250)
+    expect shown(wedding, 0, counts) == "open 1 0 8 250"
+    expect shown(wedding, 1, ["0.still_wanted"]) == "on_hold 0"
+
+    _ = wedding.give(bo, "purchases", ids[0], 2)
+    _ = wedding.give(bo, "outside-purchases", ids[0], 3)
+    expect shown(wedding, 0, counts) == "open 1 5 3 250"
+    expect shown(wedding, 1, ["0.still_wanted"]) == "closed 0"
   })
 }

@@ -115,3 +115,24 @@ test "a tracking number accounts for just the pieces that were shipped under it"
     expect wedding.unpack(`{"sku":"MUG","tracking":"T1"}`).int_at("matches.0.gift_id") == mug
   })
 }
+
+test "a named gift comes before a tracking number, whose shipments are tried in order" {
+  with_server(() => {
+    wedding = add_wedding("ann")
+    ids = wedding.wish_for([[("CUP", 9), ("MUG", 1)]])
+    bo = wedding.add_guest("bo")
+    orders = [0, 1, 2].map(_ => wedding.give(bo, "purchases", ids[0], 1).int_at("id"))
+    mug = wedding.give(bo, "outside-purchases", ids[1], 1).int_at("id")
+    for (at, tracking) in [(1, "T1"), (0, "T1"), (2, "T2")] {
+      _ = wedding.ship(orders[at], 1, tracking)
+    }
+
+    by_shop = admin().post("/shop{wedding.path}/parcels", `{"sku":"CUP","tracking":"T1"}`)
+    expect by_shop.int_at("matches.0.gift_id") == orders[1]
+    named = wedding.unpack("\{\"sku\":\"CUP\",\"tracking\":\"T2\",\"gift_id\":{orders[0]}}")
+    expect named.int_at("matches.0.gift_id") == orders[0]
+
+    // The shop sent no mug under this number.
+    expect wedding.unpack(`{"sku":"MUG","tracking":"T1"}`).int_at("matches.0.gift_id") == mug
+  })
+}

@@ -155,3 +155,35 @@ test "nobody is charged or thanked for a pledge that was withdrawn or released" 
     }
   })
 }
+
+test "the shop charges the price of one piece as it was listed, whatever the catalog now says" {
+  with_server(() => {
+    wedding = add_wedding("ann")
+    ids = wedding.wish_for([[("CUP", 9), ("PIANO", 1)]])
+    for sku in ["CUP", "PIANO"] {
+      _ = admin().put("/shop/products/{sku}", `{"name":"Dearer","price_cents":9999}`)
+    }
+
+    bo = wedding.add_guest("bo")
+    _ = wedding.give(bo, "purchases", ids[0], 3)
+    _ = wedding.give(bo, "outside-purchases", ids[0], 1)
+    _ = wedding.chip_in(bo, ids[1], 250)
+    owed = admin().get("/shop{wedding.path}/gifts")
+    expect ["quantity", "price_cents"].map(field => owed.int_at("gifts.0.gift.{field}"))
+      == [3, 1000]
+    expect [0, 1].map(i => owed.text_at("gifts.{i}.gift.source")) == ["registry", "outside"]
+    expect ["pledged_cents", "price_cents"].map(field => owed.int_at("funds.0.{field}"))
+      == [250, 1000]
+  })
+}
+
+test "the reports open at the time of the wedding" {
+  with_server(() => {
+    wedding = add_wedding("ann")
+    paths = ["thank-you-list", "never-arrived"].map(report => "{wedding.path}/{report}")
+    move_clock(24h * 92 + 3h - 1m)
+    expect paths.map(path => wedding.couple.get(path).status()) == [409, 409]
+    move_clock(1m)
+    expect paths.map(path => wedding.couple.get(path).status()) == [200, 200]
+  })
+}

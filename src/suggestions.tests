@@ -38,3 +38,12 @@ test "a budget leaves out costlier pieces, but not group gifts" {
     expect suggested(wedding, "?max_cents=1000") == ["VASE", "PIANO"]
   })
 }
+
+test "a set's pieces left include those that are over the budget" {
+  with_server(() => {
+    wedding = add_wedding("ann")
+    _ = wedding.wish_for([[("STOOL", 2), ("PIANO", 1)]])
+    reply = wedding.couple.get("{wedding.path}/suggestions?max_cents=999")
+    expect reply.int_at("items.0.items.size") == 1 and reply.int_at("items.0.pieces_left") == 3
+  })
+}
