@@ -108,6 +108,10 @@ pub check Shop { pub readonly registry: Tenant }
 pub Shop is verbs.Caller<Text> {
   checks = ["staff"]
   fn admit(take by: Staff<Text>, given: InRegistry, edit tx: Tx) -> Shop {
+    claim if succeeds {
+      any Tx.lock<auth.TenantMarker>(_, locked) returned _ { identical(locked, result.registry) }
+    }
+
     registry = error.found(owned.owner_by_row_in(edit tx, Registries.whole(), "id", given.registry))
     tx.lock(registry)
     Shop { registry }
@@ -123,6 +127,10 @@ pub fn found_registry(edit tx: Tx, founder: Customer) -> Couple {
 pub check Invited { pub readonly registry: Tenant, pub readonly seat: Seat }
 
 pub fn invited_by(edit tx: Tx, code: Str) -> Invited {
+  claim if succeeds {
+    any Tx.lock<auth.TenantMarker>(_, locked) returned _ { identical(locked, result.registry) }
+  }
+
   hash = sha256.sha256(code)
   registry = error.found(owned.owner_by_row_in(edit tx, Invitations.whole(), "code_hash", hash))
   tx.lock(registry)

@@ -1,3 +1,4 @@
+import tasks
 import server/scenarios
 import ./scene { add_wedding, admin, with_server }
 
@@ -89,5 +90,21 @@ test "what's left to ship leaves out a canceled order, and the pieces that were 
     _ = admin().post("/shop{wedding.path}/gifts/{order}/write-offs", `{"quantity":2}`)
     orders = admin().get("/shop/orders")
     expect orders.int_at("items.size") == 1 and orders.int_at("items.0.to_ship") == 4
+  })
+}
+
+test "when a guest cancels as the shop ships, just one of them succeeds" {
+  with_server(() => {
+    wedding = add_wedding("ann")
+    cup = wedding.wish_for([[("CUP", 1)]])[0]
+    bo = wedding.add_guest("bo")
+    order = wedding.give(bo, "purchases", cup, 1).int_at("id")
+    statuses = simulate(only: [], () => tasks.map_index(2, i => {
+      reply = if i == 0 { wedding.act(bo, order, "cancel") } else { wedding.ship(order, 1, "T1") }
+      reply.status()
+    }))
+
+    expect statuses.sorted() == [200, 409]
+    expect wedding.still_wanted() == [if statuses[0] == 200 { 1 } else { 0 }]
   })
 }

@@ -1,3 +1,4 @@
+import tasks
 import server/scenarios
 import ./scene { add_wedding, admin, with_server }
 
@@ -134,5 +135,29 @@ test "a named gift comes before a tracking number, whose shipments are tried in 
 
     // The shop sent no mug under this number.
     expect wedding.unpack(`{"sku":"MUG","tracking":"T1"}`).int_at("matches.0.gift_id") == mug
+  })
+}
+
+test "when the couple and the shop record one parcel at once, it's counted once" {
+  with_server(() => {
+    wedding = add_wedding("ann")
+    cup = wedding.wish_for([[("CUP", 3)]])[0]
+    _ = wedding.ship(
+      wedding.give(wedding.add_guest("bo"), "purchases", cup, 1).int_at("id"),
+      1,
+      "T1",
+    )
+    body = `{"sku":"CUP","tracking":"T1"}`
+    statuses = simulate(only: [], () => tasks.map_index(2, i => {
+      reply = if i == 0 {
+        wedding.unpack(body)
+      } else {
+        admin().post("/shop{wedding.path}/parcels", body)
+      }
+
+      reply.status()
+    }))
+
+    expect statuses.sorted() == [201, 409] and wedding.still_wanted() == [2]
   })
 }

@@ -37,7 +37,9 @@ test "when several people use the partner's invitation at once, one joins" {
     wedding = add_wedding("ann")
     code = invite_as(wedding.couple, wedding.path, "couple")
     people = [sign_up("bo"), sign_up("cy"), sign_up("di")]
-    expect tasks.map_index(3, i => join_with(people[i], code).status()).sorted() == [201, 409, 409]
+    statuses =
+      simulate(only: [], () => tasks.map_index(3, i => join_with(people[i], code).status()))
+    expect statuses.sorted() == [201, 409, 409]
   })
 }
 

@@ -30,3 +30,11 @@ with server(), server(PORT + 1):
 
     orders = ok("GET", "/shop/orders", ADMIN)["items"]
     assert [order["to_ship"] for order in orders if order["sku"] == "PIANO"] == [1], orders
+
+    # Only one of those who have the partner's invitation gets in.
+    code = ok("POST", f"{wedding.path}/invitations", wedding.couple, {"role": "couple"})["code"]
+    suitors = [ok("POST", "/sign-up", body={"name": f"Suitor {n}"})["token"] for n in range(20)]
+    with ThreadPoolExecutor(len(suitors)) as pool:
+        statuses = pool.map(lambda n: call("POST", "/join", suitors[n], {"code": code}, PORT + n % 2)[0],
+                            range(len(suitors)))
+    assert sorted(statuses) == [201] + [409] * 19
