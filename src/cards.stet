@@ -68,6 +68,9 @@ pub fn revealed(edit tx: Tx, couple: Couple) -> Map<Int, Signature> {
     }
   }
 
+  // Only the database can make it fail, so no refusal depends on what's on a card.
+  claim if fails { Tx.all failed _ }
+
   cards = tx.all<Card>("select * from {access.all_cards(couple.registry)} order by id")
   revealed_among(cards, Clock.now())
 }
