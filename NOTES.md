@@ -23,6 +23,7 @@ SPEC.md is a short brief. These are the choices that the owner is likeliest to w
 6. No piece is shipped, received or returned more often than it was bought.
 7. Only a registry's couple, its guests and the shop can see it, and a guest can't change another's
    gift.
+8. Nobody is charged or thanked for a pledge that was withdrawn or released.
 
 ## Other rules
 
@@ -30,6 +31,8 @@ SPEC.md is a short brief. These are the choices that the owner is likeliest to w
 - A couple is at most two accounts. Staff can't be in a registry, since they see every giver.
 - A registry has one invitation code for each role. A new one ends the last, and those who joined
   stay. The couple can't list or remove guests, which could give a surprise away.
+- Each gift or contribution has its own card, and revealing one reveals no other. A reservation's
+  card goes with it when it's bought, so a surprise stays one.
 - Guests never see each other's names, and the couple never sees who has reserved.
 
 ### The list
