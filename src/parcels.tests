@@ -138,6 +138,45 @@ test "a named gift comes before a tracking number, whose shipments are tried in 
   })
 }
 
+test "a piece that was returned before its parcel was recorded isn't taken for another gift" {
+  with_server(() => {
+    wedding = add_wedding("ann")
+    cup = wedding.wish_for([[("CUP", 8)]])[0]
+    (bo, cy) = (wedding.add_guest("bo"), wedding.add_guest("cy"))
+    order = wedding.give(bo, "purchases", cup, 8).int_at("id")
+    _ = wedding.ship(order, 8, "T1")
+    _ = admin().post("/shop{wedding.path}/gifts/{order}/returns", `{"quantity":1}`)
+    _ = wedding.give(cy, "reservations", cup, 1)
+
+    all_eight = wedding.unpack(`{"sku":"CUP","quantity":8,"tracking":"T1"}`)
+    expect cy.get("{wedding.path}/my-gifts").text_at("gifts.0.status") == "reserved"
+    expect all_eight.text_at("code") == "already_arrived"
+    expect wedding.unpack(`{"sku":"CUP","quantity":7,"tracking":"T1"}`).json_at("matches")
+      == "[\{\"gift_id\":{order},\"quantity\":7}]"
+  })
+}
+
+test "nor is one that an earlier parcel was mistaken for" {
+  with_server(() => {
+    wedding = add_wedding("ann")
+    cup = wedding.wish_for([[("CUP", 3)]])[0]
+    order = wedding.give(wedding.add_guest("bo"), "purchases", cup, 1).int_at("id")
+    _ = wedding.ship(order, 1, "T1")
+    by_hand = wedding.give(wedding.add_guest("cy"), "outside-purchases", cup, 1).int_at("id")
+
+    // Cy's cup comes first, and is matched to the oldest gift.
+    (blank, tracked) = (`{"sku":"CUP"}`, `{"sku":"CUP","tracking":"T1"}`)
+    mistake = wedding.unpack(blank).int_at("parcel.id")
+    refusal = wedding.unpack(tracked)
+    expect wedding.still_wanted() == [1]
+    expect refusal.text_at("code") == "already_arrived"
+
+    _ = wedding.couple.delete("{wedding.path}/parcels/{mistake}")
+    expect wedding.unpack(tracked).int_at("matches.0.gift_id") == order
+    expect wedding.unpack(blank).int_at("matches.0.gift_id") == by_hand
+  })
+}
+
 test "when the couple and the shop record one parcel at once, it's counted once" {
   with_server(() => {
     wedding = add_wedding("ann")
