@@ -133,16 +133,35 @@ fn Model.candidates(self, thing: Thing, label: Label, named: Int) -> List<Int> {
   }
 }
 
+pub fn Model.is_repeat(self, thing: Thing, label: Label) -> Bool {
+  label is :tracked(_)
+    and @parcels.any((_, parcel) => parcel.thing == thing and parcel.label == label)
+}
+
+// Whether more of some gift has come than the shop's other parcels can explain.
+fn Model.has_come_under(self, thing: Thing, tracking: Tracking) -> Bool {
+  @shipped.any(sent => {
+    come = @pieces.count(piece => piece.gift == sent.gift and piece.place is :arrived | :returned)
+    in_others = @shipped.count(other => other.gift == sent.gift and other.tracking != tracking)
+    sent.thing == thing and sent.tracking == tracking and come > in_others
+  })
+}
+
 fn Model.unpack(edit self, id: Int, thing: Thing, n: Int, label: Label, named: Int) -> Bool {
-  is_repeat = @parcels.any((_, parcel) => parcel.thing == thing and parcel.label == label)
-  if label is :tracked(_) and is_repeat { return false }
+  if @is_repeat(thing, label) { return false }
+  may_be_unannounced = match label {
+    :blank => true
+    :for_gift(_) => false
+    :tracked(tracking) => not @has_come_under(thing, tracking)
+  }
+
   var gifts = List<Int>()
   for gift in @candidates(thing, label, named) {
     if gifts.size < n and @move(gift, 1, [:on_the_way], :arrived) { gifts.push(gift) }
   }
 
   while gifts.size < n {
-    if label is :for_gift(_) { return false }
+    if not may_be_unannounced { return false }
     @add_from_elsewhere(id, thing, 1, :arrived)
     gifts.push(id)
   }

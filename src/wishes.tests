@@ -80,7 +80,10 @@ test "a wish agrees with the model" (steps: List<Step>) {
     is_allowed = next_model.apply(step, id)
 
     // A repeated parcel, or one that doesn't fit its gift, is refused by the route.
-    if step is :unpack(_, _, :tracked(_) | :for_gift(_)) and not is_allowed { continue }
+    if step is :unpack(thing, _, label) and not is_allowed {
+      if label is :for_gift(_) or model.is_repeat(thing, label) { continue }
+    }
+
     expect next_wish.apply(step, id, model) == is_allowed
 
     // A step that's refused is rolled back.

@@ -74,6 +74,16 @@ pub fn Wish.receive(
     }
   }
 
+  // The shop's pieces aren't counted twice. A parcel only adds a gift if every piece that was
+  // shipped under its number is either matched now, or had been given up for lost.
+  claim if succeeds and origin is :shipments(shipped) and has_new_gift(old self, self) {
+    every id, was in (old self).gifts {
+      if was.item_id == item_id and rules.adds_up(was) {
+        pieces_in(shipped, id) <= pieces_in(result, id) + lost_on_the_way(was)
+      }
+    }
+  }
+
   candidates = @candidates(item_id, origin)
   var portions = List<Portion>(), left: Count = quantity
   for at, candidate in candidates {
@@ -148,6 +158,15 @@ spec fn could_be_from(origin: Origin, id: Int, gift: Gift) -> Bool {
 
 spec fn pieces_in(portions: [Portion], gift_id: Int) -> Int {
   portions.sum(portion => if portion.gift_id == gift_id { portion.quantity } else { 0 })
+}
+
+spec fn has_new_gift(before: Wish, after: Wish) -> Bool {
+  any id, _ in after.gifts { not before.gifts.has(id) }
+}
+
+// A write-off takes unshipped pieces first, so these are the rest.
+spec fn lost_on_the_way(gift: Gift) -> Int {
+  max(gift.written_off - (gift.quantity - gift.shipped), 0)
 }
 
 spec fn arrived_of(wish: Wish, item_id: Int) -> Int {
