@@ -58,6 +58,9 @@ SPEC.md is a short brief. These are the choices that the owner is likeliest to w
   to the shop's shipments of that product under that number, or else to outside purchases. With
   neither, it's matched to the oldest gifts that are on the way. Its sender is never used.
 - Pieces that match nothing are unannounced. They count against the list as an outside purchase does.
+- A piece that the shop shipped under a parcel's number isn't counted twice. If it already counts as
+  arrived, by a return or by another parcel, a parcel with pieces left over is refused as
+  `already_arrived`. Leave that piece out, or remove the other parcel and record it afterward.
 - A product can be recorded only once under each tracking number.
 - A piece that's returned or written off is wanted again. A return counts as having arrived, and a
   write-off takes unshipped pieces first. A group gift's contributions stay spent on their order.

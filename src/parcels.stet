@@ -64,6 +64,12 @@ fn add_parcel(edit tx: Tx, registry: Tenant, new: NewParcel, sender: Name?) -> R
     fail error.conflict(code: "too_many_parcels")
   }
 
+  // A repeat's pieces have already arrived, so this comes first, to give the plainer reason.
+  is_repeat = new.tracking is some(tracking)
+    and tx.one<Int>("select id from {parcels} where tracking = {tracking} and sku = {new.sku}")
+      is not none
+  if is_repeat { fail error.conflict(code: "already_recorded") }
+
   new_gift_id = db_group.next_id(edit tx, "gift (id)")
   matches = match_to_gifts(edit tx, registry, new, new_gift_id)
   unannounced = new.quantity
@@ -71,12 +77,10 @@ fn add_parcel(edit tx: Tx, registry: Tenant, new: NewParcel, sender: Name?) -> R
 
   // Pieces that don't fit the gift that was named are likelier a slip than another gift.
   if new.gift_id is not none and unannounced > 0 { fail error.conflict(code: "not_on_the_way") }
-  parcel = tx.execute_one<Parcel>("""
+  parcel = row.required(tx.execute_one<Parcel>("""
     insert into {parcels} (sku, quantity, tracking, sender, unannounced)
-    values ({new.sku}, {new.quantity}, {new.tracking}, {sender}, {unannounced})
-    on conflict (registry_id, tracking, sku) do nothing returning *
-    """)
-    else fail error.conflict(code: "already_recorded")
+    values ({new.sku}, {new.quantity}, {new.tracking}, {sender}, {unannounced}) returning *
+    """))
 
   for found in matches {
     tx.execute("""

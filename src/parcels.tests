@@ -177,6 +177,19 @@ test "nor is one that an earlier parcel was mistaken for" {
   })
 }
 
+test "a piece that turns up after it was written off is still recorded, as unannounced" {
+  with_server(() => {
+    wedding = add_wedding("ann")
+    cup = wedding.wish_for([[("CUP", 3)]])[0]
+    order = wedding.give(wedding.add_guest("bo"), "purchases", cup, 2).int_at("id")
+    for tracking in ["T1", "T2"] { _ = wedding.ship(order, 1, tracking) }
+    _ = wedding.unpack(`{"sku":"CUP","tracking":"T2"}`)
+    _ = admin().post("/shop{wedding.path}/gifts/{order}/write-offs", `{"quantity":1}`)
+    expect wedding.unpack(`{"sku":"CUP","tracking":"T1"}`).int_at("parcel.unannounced") == 1
+    expect wedding.still_wanted() == [1]
+  })
+}
+
 test "when the couple and the shop record one parcel at once, it's counted once" {
   with_server(() => {
     wedding = add_wedding("ann")

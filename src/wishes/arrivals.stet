@@ -37,6 +37,16 @@ fn Wish.candidates(self, item_id: Int, origin: Origin) -> List<Portion> {
   found
 }
 
+// Whether some of these shipped pieces must already count as arrived, by a return or by another
+// parcel, since their gift has fewer left to come.
+fn Wish.has_counted(self, shipped: [Portion]) -> Bool {
+  shipped.any(one => {
+    gift = @gifts[one.gift_id]
+    sent = shipped.sum(other => if other.gift_id == one.gift_id { other.quantity } else { 0 })
+    sent > gift.shipped - gift.arrived
+  })
+}
+
 // Records that pieces of an item have arrived, and returns which gifts they were. Any that no
 // candidate accounts for become a gift of their own, whose id is `new_id`.
 pub fn Wish.receive(
@@ -84,6 +94,7 @@ pub fn Wish.receive(
     }
   }
 
+  may_be_counted = origin is :shipments(shipped) and @has_counted(shipped)
   candidates = @candidates(item_id, origin)
   var portions = List<Portion>(), left: Count = quantity
   for at, candidate in candidates {
@@ -97,6 +108,12 @@ pub fn Wish.receive(
         and pieces_in(portions, id) <= pieces_in(candidates[..at], id)
     }
 
+    invariant every id, gift in @gifts {
+      if left > 0 and gift.item_id == item_id and gift.on_the_way() > 0 {
+        pieces_in(portions, id) == pieces_in(candidates[..at], id)
+      }
+    }
+
     edit gift = @gifts[candidate.gift_id]
     if gift.item_id != item_id { continue }
     matched = Quantity.of(min(min(left, candidate.quantity), gift.on_the_way())) else continue
@@ -106,6 +123,13 @@ pub fn Wish.receive(
   }
 
   if Quantity.of(left) is some(rest) {
+    if may_be_counted {
+      fail error.conflict(
+        "some pieces shipped under this number were already returned, or matched to another parcel",
+        code: "already_arrived",
+      )
+    }
+
     @add_outside(new_id, Gift {
       item_id,
       card_id: none,
