@@ -1,5 +1,6 @@
+import sql { Sql }
 import server/scenarios { anonymous }
-import ./scene { admin, sign_up, with_server, with_token }
+import ./scene { admin, sign_up, with_server, with_server_after, with_token }
 
 with scenarios
 
@@ -19,6 +20,24 @@ test "only staff replace a token, and a new token ends the last one" {
     token = admin().post(path, "").text_at("token")
     expect ann.get("/me").status() == 401
     expect with_token("ann", token).get("/me").text_at("name") == "ann"
+  })
+}
+
+test "the admin's token can't be replaced by a request, since it's a setting" {
+  with_server(() => {
+    refusal = admin().post("/shop/accounts/1/token", "")
+    expect refusal.status() == 409 and refusal.text_at("code") == "admin_token"
+  })
+}
+
+test "a token that an earlier version stored for the admin signs nobody in" {
+  stored: List<Sql> = [
+    "update account set token_hash = sha256('admins-token') where id = 1",
+    "insert into account (name, role, token_hash) values ('Sam', 'staff', sha256('sams-token'))",
+  ]
+  with_server_after(stored, () => {
+    expect with_token("sam", "sams-token").get("/me").status() == 200
+    expect with_token("admin", "admins-token").get("/me").status() == 401
   })
 }
 
