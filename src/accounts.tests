@@ -1,5 +1,5 @@
 import sql { Sql }
-import server/scenarios { anonymous }
+import server/scenarios { TestClient, anonymous, start }
 import ./scene { admin, sign_up, with_server, with_server_after, with_token }
 
 with scenarios
@@ -38,6 +38,43 @@ test "a token that an earlier version stored for the admin signs nobody in" {
   with_server_after(stored, () => {
     expect with_token("sam", "sams-token").get("/me").status() == 200
     expect with_token("admin", "admins-token").get("/me").status() == 401
+  })
+}
+
+type Holder = admin | staff | customer
+type TokenChange = replace(Holder) | new_setting
+
+test "however tokens are changed, only each account's latest signs in" (changes: [TokenChange; 6]) {
+  with_server(() => {
+    ann = sign_up("ann")
+    sam_id = admin().post("/shop/accounts", `{"name":"Sam","role":"staff"}`).int_at("id")
+    sam = with_token("sam", admin().post("/shop/accounts/{sam_id}/token", "").text_at("token"))
+
+    // Both are in the order of Holder's cases. Each account has a client for every token it has
+    // had.
+    ids = [1, sam_id, ann.get("/me").int_at("id")]
+    var clients: List<List<TestClient>> = [[admin()], [sam], [ann]]
+    for step, change in changes {
+      match change {
+        :replace(holder) => {
+          by = clients[Int(Holder.staff)].last() else panic("Sam has a token")
+          reply = by.post("/shop/accounts/{ids[Int(holder)]}/token", "")
+          if holder is not :admin or reply.status() == 201 {
+            clients[Int(holder)].push(with_token("token {step}", reply.text_at("token")))
+          }
+        }
+        :new_setting => {
+          token = "the admin's token after step {step}"
+          start(["ADMIN_TOKEN={token}"])
+          clients[Int(Holder.admin)].push(with_token("token {step}", token))
+        }
+      }
+
+      for at, held in clients {
+        for earlier in held[..held.size - 1] { expect earlier.get("/me").status() == 401 }
+        expect held[held.size - 1].get("/me").int_at("id") == ids[at]
+      }
+    }
   })
 }
 
