@@ -1,5 +1,6 @@
 // Couples and guests sign themselves up, and get the token that they sign in with. Staff add
 // other staff, and replace a token that's been lost.
+import error
 import json { Json }
 import sql { Row }
 import server/auth
@@ -53,6 +54,10 @@ fn add_account(staff: Staff<Text>, edit tx: Tx, new: NewAccount) -> Created<Adde
 
 // The account's last token stops working.
 fn replace_token(staff: Staff<Text>, edit tx: Tx, id: Int) -> http.Response {
+  if id == access.admin_id {
+    fail error.conflict("the admin's token is the setting ADMIN_TOKEN", code: "admin_token")
+  }
+
   token = auth.new_token()
   tx.must_change(
     "update {access.accounts_for_staff(staff)} set token_hash = {token.hash} where id = {id}"
