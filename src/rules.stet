@@ -3,7 +3,7 @@
 // They're written apart from wishes.stet, and call none of its functions, so that one slip can't
 // be in both.
 import maps
-import ./wishes { Contribution, Gift, Wish }
+import ./wishes { Contribution, Gift, Item, Wish }
 
 // What a change has to keep, if it's to be saved.
 pub spec fn are_kept(before: Wish, after: Wish) -> Bool {
@@ -207,6 +207,14 @@ pub spec fn keeps_record(before: Wish, after: Wish) -> Bool {
     and every id, was in before.contributions {
       after.contributions.get(id) is some(given) and contribution_may_become(was, given)
     }
+    and every id, was in before.items {
+      if after.items.get(id) is some(item) { item_may_become(was, item) }
+    }
+}
+
+// An item keeps the product, the price and the alternative that it was listed with.
+spec fn item_may_become(was: Item, item: Item) -> Bool {
+  item == Item { ..was, wanted: item.wanted }
 }
 
 // A gift stays its giver's, and never grows. A purchase can only be canceled, and not if guests'

@@ -80,9 +80,14 @@ pub PledgeStatus is Row
 pub fn Wish.start(edit self, title: Str, items: [Item]) {
   require @gifts.is_empty() and @contributions.is_empty()
   claim rules.are_kept(old self, self)
+  claim rules.keeps_record(old self, self)
 
   @heading = Heading { title }
-  for item in items { maps.add(edit @items, item) }
+  for item in items {
+    invariant every id, was in (old self).items { @items.get(id) == was }
+
+    maps.add(edit @items, item)
+  }
 }
 
 // Once a guest has chosen from a wish, it stays for their record, and the couple can only want
