@@ -13,6 +13,26 @@ SPEC.md is a short brief. These are the choices that the owner is likeliest to w
   pledge stands, so that whoever made it can go on to buy.
 - **What if an outside purchase is more than was wanted?** It has already happened, so it's recorded.
   Reservations and pledges that it makes needless are released.
+- **Should canceling an outside purchase bring back what it released?** It doesn't. So a guest who
+  reports one and cancels it ends other guests' reservations and pledges, and the couple isn't shown
+  who did. The alternative is to restore them, or to have the couple confirm such a report.
+- **Whose is a piece that turns up after it was written off?** It's unannounced, even under its own
+  tracking number, so its giver isn't thanked and stays among those that never arrived. Undoing the
+  write-off could pass the number wanted, if a replacement has been bought.
+- **Which piece does a write-off take?** An unshipped one first. So if part of an order is lost
+  before the rest is sent, the rest is never sent. The alternative is for staff to say which they
+  mean.
+- **Should a parcel be matched again when more is known?** It isn't. One that's recorded before its
+  shipment or outside purchase is, or after its return with no number that the shop knows, counts as
+  a second gift until the couple removes it. Where a tracking number shows that a piece was already
+  counted, the parcel is refused. The alternative is to redo the earlier matches.
+- **Is a lapsed reservation a gift that was promised?** No. Only purchases and pledges are listed as
+  never arrived.
+- **How does the shop learn of a refund?** It isn't told. A canceled purchase just leaves its list
+  of whom to charge.
+- **How is someone shut out?** Only by staff replacing their token. Staff can add staff and sign in
+  as any customer, and nothing lists the accounts. And with a guest's code, 50 accounts can use up a
+  registry's 10,000 gifts for good. The alternative is routes to list and remove people.
 
 ## Rules that must always hold
 1. Guests never reserve or buy more of an item through the registry than the couple wants.
@@ -29,6 +49,7 @@ SPEC.md is a short brief. These are the choices that the owner is likeliest to w
 
 ### People
 - A couple is at most two accounts. Staff can't be in a registry, since they see every giver.
+- Only ADMIN_TOKEN signs the admin in. Asking for a new token for that account is refused.
 - A registry has one invitation code for each role. A new one ends the last, and those who joined
   stay. The couple can't list or remove guests, which could give a surprise away.
 - Each gift or contribution has its own card, and revealing one reveals no other. A reservation's
