@@ -1,6 +1,6 @@
 import tasks
 import server/scenarios
-import ./scene { add_wedding, admin, with_server }
+import ./scene { add_past_wedding, add_wedding, admin, to_ship, with_server }
 
 with scenarios
 
@@ -90,6 +90,41 @@ test "what's left to ship leaves out a canceled order, and the pieces that were 
     _ = admin().post("/shop{wedding.path}/gifts/{order}/write-offs", `{"quantity":2}`)
     orders = admin().get("/shop/orders")
     expect orders.int_at("items.size") == 1 and orders.int_at("items.0.to_ship") == 4
+  })
+}
+
+test "writing off a lost shipment leaves the rest of its order to be sent" {
+  with_server(() => {
+    wedding = add_past_wedding("ann")
+    cup = wedding.wish_for([[("CUP", 4)]])[0]
+    order = wedding.give(wedding.add_guest("bo"), "purchases", cup, 4).int_at("id")
+    _ = wedding.ship(order, 2, "T1")
+    unclear = wedding.write_off(order, `{"quantity":2}`)
+    expect to_ship() == [2]
+    expect unclear.text_at("code") == "which_pieces"
+    expect wedding.write_off(order, `{"quantity":3,"shipped":true}`).text_at("code")
+      == "not_awaited"
+    expect wedding.write_off(order, `{"quantity":2,"shipped":true}`).int_at("written_off") == 2
+    expect wedding.still_wanted() == [2] and to_ship() == [2]
+
+    expect wedding.ship(order, 2, "T2").status() == 200
+    _ = wedding.unpack(`{"sku":"CUP","quantity":2,"tracking":"T2"}`)
+    expect wedding.thanked() == ["bo 2"] and wedding.never_arrived() == [order]
+  })
+}
+
+test "writing off the unsent pieces leaves the others on the way" {
+  with_server(() => {
+    wedding = add_wedding("ann")
+    cup = wedding.wish_for([[("CUP", 4)]])[0]
+    order = wedding.give(wedding.add_guest("bo"), "purchases", cup, 4).int_at("id")
+    _ = wedding.ship(order, 2, "T1")
+    expect wedding.write_off(order, `{"quantity":3,"shipped":false}`).text_at("code")
+      == "not_awaited"
+    expect wedding.write_off(order, `{"quantity":2,"shipped":false}`).status() == 200
+    expect to_ship().is_empty()
+    expect wedding.unpack(`{"sku":"CUP","quantity":2,"tracking":"T1"}`).json_at("matches")
+      == "[\{\"gift_id\":{order},\"quantity\":2}]"
   })
 }
 

@@ -49,6 +49,13 @@ pub fn add_wedding(name: Str) -> Wedding {
   Wedding { couple, path, guest_code: invite_as(couple, path, "guest") }
 }
 
+// The wedding is over, so that every report can be read.
+pub fn add_past_wedding(name: Str) -> Wedding {
+  wedding = add_wedding(name)
+  _ = wedding.couple.patch(wedding.path, `{"wedding_at":"2027-01-01T00:00:00Z"}`)
+  wedding
+}
+
 // Returns the invitation's code.
 pub fn invite_as(couple: TestClient, path: Str, role: Str) -> Text {
   couple.post("{path}/invitations", json.object().text("role", role).finish()).text_at("code")
@@ -117,6 +124,10 @@ pub fn Wedding.ship(self, gift_id: Int, quantity: Int, tracking: Str) -> Reply {
   admin().post("/shop{@path}/gifts/{gift_id}/shipments", body)
 }
 
+pub fn Wedding.write_off(self, order_id: Int, body: Str) -> Reply {
+  admin().post("/shop{@path}/gifts/{order_id}/write-offs", body)
+}
+
 pub fn Wedding.unpack(self, parcel: Str) -> Reply { @couple.post("{@path}/parcels", parcel) }
 
 // Returns that number for every item, in the list's order.
@@ -130,4 +141,28 @@ pub fn Wedding.still_wanted(self) -> List<Int> {
   }
 
   numbers
+}
+
+// Returns the number that's left to ship of each order.
+pub fn to_ship() -> List<Int> {
+  json.parse(admin().get("/shop/orders").body).at("items").list(f: one => one.at("to_ship").int())
+}
+
+// Returns a line such as "bo 2" for each gift whose giver is thanked.
+pub fn Wedding.thanked(self) -> List<Text> {
+  var lines = List<Text>()
+  list = json.parse(@couple.get("{@path}/thank-you-list").body)
+  for giver in list.at("givers").items() {
+    for thanks in giver.at("gifts").items() {
+      lines.push("{giver.at("giver_name").text()} {thanks.at("quantity").int()}")
+    }
+  }
+
+  lines
+}
+
+// Returns the gifts' ids.
+pub fn Wedding.never_arrived(self) -> List<Int> {
+  missing = json.parse(@couple.get("{@path}/never-arrived").body)
+  missing.at("gifts").list(f: credited => credited.at("gift").at("id").int())
 }

@@ -3,7 +3,7 @@
 import json
 import server/scenarios { Reply, TestClient, checkpoint, move_clock }
 import ./model { Label, Model, Step, Thing, price }
-import ./scene { Wedding, add_wedding, admin, with_server }
+import ./scene { Wedding, add_past_wedding, admin, with_server }
 
 with scenarios
 
@@ -35,10 +35,8 @@ data World {
 
 fn sku_of(thing: Thing) -> Text { thing.name.upper_ascii() }
 
-// The wedding is over, so that every report can be read.
 fn new_world() -> World {
-  wedding = add_wedding("ann")
-  _ = wedding.couple.patch(wedding.path, `{"wedding_at":"2027-01-01T00:00:00Z"}`)
+  wedding = add_past_wedding("ann")
   alternatives = Thing.all.group_by(thing => thing.alternative).values()
   World {
     guests: Guest.all.map(guest => wedding.add_guest(guest.name)),
