@@ -22,6 +22,9 @@ pub type Wanted = Int where 0 <= it <= 9
 pub type Tracking = first | second
 pub type Label = blank | tracked(Tracking) | for_gift(Recent)
 
+// Which pieces staff say that they're writing off.
+pub type Which = unsaid | sent | unsent
+
 pub type Step =
   | reserve(Thing, Few)
   | buy(Thing, Few)
@@ -32,11 +35,39 @@ pub type Step =
   | withdraw(Recent)
   | ship(Recent, Few, Tracking)
   | take_back(Recent, Few)
-  | write_off(Recent, Few)
+  | write_off(Recent, Few, Which)
   | unpack(Thing, Few, Label)
   | remove_parcel(Recent)
   | want(Thing, Wanted)
   | two_days_pass
+
+// Few runs of any steps take a piece far. So others begin with three gifts of cups, and then draw
+// from these.
+pub type Delivery =
+  | reserve(Few)
+  | buy(Few)
+  | ship(Recent, Few, Tracking)
+  | take_back(Recent, Few)
+  | write_off(Recent, Few, Which)
+  | unpack(Few, Label)
+  | remove_parcel(Recent)
+
+pub fn steps_of(deliveries: [Delivery]) -> List<Step> {
+  start: List<Step> = [:want(:cup, 9), :report(:cup, 2), :buy(:cup, 3), :buy(:cup, 3)]
+  start + deliveries.map(delivery => delivery.step())
+}
+
+fn Delivery.step(self) -> Step {
+  match self {
+    :reserve(n) => :reserve(:cup, n)
+    :buy(n) => :buy(:cup, n)
+    :ship(back, n, tracking) => :ship(back, n, tracking)
+    :take_back(back, n) => :take_back(back, n)
+    :write_off(back, n, which) => :write_off(back, n, which)
+    :unpack(n, label) => :unpack(:cup, n, label)
+    :remove_parcel(back) => :remove_parcel(back)
+  }
+}
 
 pub type Place = reserved | unshipped | on_the_way | arrived | returned | written_off
 
@@ -119,6 +150,24 @@ fn Model.move(edit self, gift: Int, n: Int, from: [Place], to: Place) -> Bool {
   true
 }
 
+pub fn Model.is_shop_order(self, gift: Int) -> Bool {
+  @pieces.any(piece => piece.gift == gift and piece.is_from_shop)
+}
+
+fn Model.write_off(edit self, gift: Int, n: Int, which: Which) -> Bool {
+  awaited = @pieces.filter(piece => piece.gift == gift and piece.place is :unshipped | :on_the_way)
+  from: List<Place> = match if @is_shop_order(gift) { which } else { Which.unsaid } {
+    :sent => [:on_the_way]
+    :unsent => [:unshipped]
+    :unsaid => {
+      if n < awaited.size and awaited.any(piece => piece.place != awaited[0].place) { return false }
+      [:unshipped, :on_the_way]
+    }
+  }
+
+  @move(gift, n, from, :written_off)
+}
+
 // Returns the gifts that a parcel's pieces could be, once for each piece, in the order to try them.
 fn Model.candidates(self, thing: Thing, label: Label, named: Int) -> List<Int> {
   coming = @pieces.filter(piece => piece.thing == thing and piece.place is :on_the_way)
@@ -189,7 +238,7 @@ pub fn Model.target_of(self, step: Step) -> Int {
       | :cancel(back)
       | :ship(back, _, _)
       | :take_back(back, _)
-      | :write_off(back, _)
+      | :write_off(back, _, _)
       | :unpack(_, _, :for_gift(back)) => @gift_ids.reversed().get(back)
     else => none
   }
@@ -243,7 +292,7 @@ pub fn Model.apply(edit self, step: Step, id: Int) -> Bool {
       @shipped.grow_by(n, Shipped { gift: target, thing: own[0].thing, tracking })
     }
     :take_back(_, n) => return @move(target, n, [:arrived, :on_the_way], :returned)
-    :write_off(_, n) => return @move(target, n, [:unshipped, :on_the_way], :written_off)
+    :write_off(_, n, which) => return @write_off(target, n, which)
     :unpack(thing, n, label) => return @unpack(id, thing, n, label, target)
     :remove_parcel(_) => return @remove_parcel(target)
     :want(thing, n) => {

@@ -251,3 +251,12 @@ pub fn adds_up(gift: Gift) -> Bool {
       gift.shipped == 0
     }
 }
+
+// The pieces that the shop has sold, and has neither shipped nor written off unsent.
+pub spec fn left_to_ship(gift: Gift) -> Int {
+  if gift.status is :bought and is_through_registry(gift) {
+    max(gift.quantity - gift.shipped - gift.written_off, 0)
+  } else {
+    0
+  }
+}

@@ -2,7 +2,7 @@
 // every list that the couple, the guests and the shop can read has to be just what's expected.
 import json
 import server/scenarios { Reply, TestClient, checkpoint, move_clock }
-import ./model { Label, Model, Step, Thing, price }
+import ./model { Delivery, Label, Model, Step, Thing, Which, price, steps_of }
 import ./scene { Wedding, add_past_wedding, admin, with_server }
 
 with scenarios
@@ -68,14 +68,22 @@ fn World.post_as_giver(self, card_id: Int, route: Str) -> Reply {
 }
 
 // The shop keeps track of its own orders, and the couple of the rest. The other tries first.
-fn World.post_as_keeper(self, gift: Int, route: Str, quantity: Int) -> Reply {
+fn World.post_as_keeper(
+  self,
+  gift: Int,
+  route: Str,
+  quantity: Int,
+  which: Which = :unsaid,
+) -> Reply {
   path = "{@wedding.path}/gifts/{@gift_ids.get(gift) else 0}/{route}"
   body = json.object().int("quantity", quantity).finish()
-  callers = [(admin(), "/shop{path}"), (@wedding.couple, path)]
-  is_shops = @model.pieces.any(piece => piece.gift == gift and piece.is_from_shop)
+  var shops_body = json.object().int("quantity", quantity)
+  if which is not :unsaid { shops_body = shops_body.put("shipped", which is :sent) }
+  callers = [(admin(), "/shop{path}", shops_body.finish()), (@wedding.couple, path, body)]
+  is_shops = @model.is_shop_order(gift)
   (keeper, other) = if is_shops { (callers[0], callers[1]) } else { (callers[1], callers[0]) }
-  expect other.0.post(other.1, body).status() is 403 | 404 | 409
-  keeper.0.post(keeper.1, body)
+  expect other.0.post(other.1, other.2).status() is 403 | 404 | 409
+  keeper.0.post(keeper.1, keeper.2)
 }
 
 fn World.send(self, turn: Turn, id: Int) -> Reply {
@@ -93,7 +101,7 @@ fn World.send(self, turn: Turn, id: Int) -> Reply {
       @post_as_giver(target, "contributions/{@pledge_ids.get(target) else 0}/withdraw")
     :ship(_, n, tracking) => @wedding.ship(gift_id, n, tracking.name.upper_ascii())
     :take_back(_, n) => @post_as_keeper(target, "returns", n)
-    :write_off(_, n) => @post_as_keeper(target, "write-offs", n)
+    :write_off(_, n, which) => @post_as_keeper(target, "write-offs", n, which)
     :unpack(thing, n, label) => {
       parcel = json.object().text("sku", sku_of(thing)).int("quantity", n)
       @wedding.unpack(match label {
@@ -156,6 +164,18 @@ fn World.reveal_card(edit self, back: Int) {
 
 test "the service agrees with the model" (turns: [Turn; 60]) {
   set_time_limit(10m)
+  compare(turns)
+}
+
+test "the service's deliveries agree with the model" (
+  deliveries: [Delivery; 50],
+  secrecy: Secrecy,
+) {
+  set_time_limit(10m)
+  compare(steps_of(deliveries).map(step => Turn { step, guest: :boris, secrecy, then_reveal: 20 }))
+}
+
+fn compare(turns: [Turn]) {
   with_server(() => {
     var world = new_world()
     for id, turn in turns {

@@ -1,6 +1,6 @@
 // Compares a wish with the model. The proofs show that nothing forbidden is accepted, and this that
 // nothing fair is refused.
-import ./model { Few, Label, Model, Step, Thing, price }
+import ./model { Delivery, Few, Label, Model, Step, Thing, price, steps_of }
 
 fn new_wish() -> Wish {
   var wish = Wish {}
@@ -54,7 +54,7 @@ fn Wish.apply(edit self, step: Step, id: Int, model: Model) -> Bool {
       :withdraw(_) => @withdraw(target)
       :ship(_, n, _) => @ship(target, n)
       :take_back(_, n) => @take_back(target, n)
-      :write_off(_, n) => @write_off(target, n)
+      :write_off(_, n, _) => @write_off(target, n)
       :unpack(thing, n, label) =>
         _ = @receive(Int(thing), n, origin_of(model, thing, label, target), id)
       :remove_parcel(_) => {
@@ -73,7 +73,13 @@ fn Wish.apply(edit self, step: Step, id: Int, model: Model) -> Bool {
   true
 }
 
-test "a wish agrees with the model" (steps: List<Step>) {
+test "a wish agrees with the model" (steps: List<Step>) { compare(steps) }
+
+test "a wish's deliveries agree with the model" (deliveries: List<Delivery>) {
+  compare(steps_of(deliveries))
+}
+
+fn compare(steps: [Step]) {
   var wish = new_wish(), model = Model {}
   for id, step in steps {
     var next_wish = copy wish, next_model = copy model

@@ -18,6 +18,11 @@ pub fn Wish.ship(edit self, id: Int, quantity: Quantity) {
   claim if succeeds { rules.are_kept(old self, self) }
   claim if succeeds { rules.keeps_record(old self, self) }
 
+  // Every piece that's left to ship can be shipped, and no other.
+  claim if (old self).gifts.get(id) is some(was) and rules.adds_up(was) {
+    succeeds == (quantity <= rules.left_to_ship(was))
+  }
+
   edit gift = @gifts.get(id) else fail error.not_found()
   if quantity > gift.awaited() - gift.on_the_way() { fail error.conflict(code: "nothing_to_ship") }
   gift.shipped += quantity
@@ -41,6 +46,11 @@ pub fn Wish.take_back(edit self, id: Int, quantity: Quantity) {
 pub fn Wish.write_off(edit self, id: Int, quantity: Quantity) {
   claim if succeeds { rules.are_kept(old self, self) }
   claim if succeeds { rules.keeps_record(old self, self) }
+
+  // It never guesses. A piece that could be sent isn't given up while another is on the way.
+  claim if succeeds and (old self).gifts.get(id) is some(was) and rules.adds_up(was) {
+    rules.left_to_ship(@gifts[id]) == rules.left_to_ship(was) or @gifts[id].on_the_way() == 0
+  }
 
   edit gift = @gifts.get(id) else fail error.not_found()
   if quantity > gift.awaited() { fail error.conflict(code: "not_awaited") }
