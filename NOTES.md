@@ -19,9 +19,9 @@ SPEC.md is a short brief. These are the choices that the owner is likeliest to w
 - **Whose is a piece that turns up after it was written off?** It's unannounced, even under its own
   tracking number, so its giver isn't thanked and stays among those that never arrived. Undoing the
   write-off could pass the number wanted, if a replacement has been bought.
-- **Which piece does a write-off take?** An unshipped one first. So if part of an order is lost
-  before the rest is sent, the rest is never sent. The alternative is for staff to say which they
-  mean.
+- **Which pieces did an old write-off take?** One from before staff could say is taken to have been
+  of unsent pieces first, as it was then. If it was meant for a lost shipment, the rest of that order
+  still can't be sent. The alternative is a way to undo a write-off.
 - **Should a parcel be matched again when more is known?** It isn't. One that's recorded before its
   shipment or outside purchase is, or after its return with no number that the shop knows, counts as
   a second gift until the couple removes it. Where a tracking number shows that a piece was already
@@ -44,6 +44,8 @@ SPEC.md is a short brief. These are the choices that the owner is likeliest to w
 7. Only a registry's couple, its guests and the shop can see it, and a guest can't change another's
    gift.
 8. Nobody is charged or thanked for a pledge that was withdrawn or released.
+9. Every piece that a guest bought from the shop can be shipped, unless it was canceled, has been
+   shipped, or was written off unsent.
 
 ## Other rules
 
@@ -83,8 +85,11 @@ SPEC.md is a short brief. These are the choices that the owner is likeliest to w
   arrived, by a return or by another parcel, a parcel with pieces left over is refused as
   `already_arrived`. Leave that piece out, or remove the other parcel and record it afterward.
 - A product can be recorded only once under each tracking number.
-- A piece that's returned or written off is wanted again. A return counts as having arrived, and a
-  write-off takes unshipped pieces first. A group gift's contributions stay spent on their order.
+- A piece that's returned or written off is wanted again. A return counts as having arrived. A group
+  gift's contributions stay spent on their order.
+- The shop's write-off is of pieces on the way if `shipped` is true, and of unsent ones if it's false.
+  Too few of that kind is `not_awaited`. Without `shipped`, it's refused as `which_pieces` if both
+  kinds are awaited and it would leave some.
 - The thank-you list has what arrived, even if it was then returned. A piece that's written off stays
   among those that never arrived, as do pledges toward a gift that wasn't fully funded.
 

@@ -91,7 +91,7 @@ test "a surprise stays hidden when its reservation is bought, and whatever then 
     expect notes_shown(wedding).is_empty()
 
     is_from_shop = way == "purchase"
-    if is_from_shop { expect wedding.ship(id, 2, "T1").status() == 200 }
+    if is_from_shop { expect wedding.ship(id, 3, "T1").status() == 200 }
     expect wedding.unpack(`{"sku":"CUP","sender":"boris"}`).int_at("matches.0.gift_id") == id
     (keeper, prefix) = if is_from_shop { (admin(), "/shop") } else { (wedding.couple, "") }
     for step in ["returns", "write-offs"] {

@@ -172,5 +172,18 @@ pub Migrations is db.Schema {
         create index on parcel_match (registry_id, gift_id)
         """,
     ),
+    // Until this step, a write-off took unsent pieces first. An older build can't keep the count.
+    db.step(
+      "add_written_off_unsent",
+      """
+        alter table gift add written_off_unsent bigint not null default 0;
+        update gift set written_off_unsent = least(written_off, quantity - shipped)
+          where written_off > 0 and source in ('registry', 'group');
+        drop index gift_to_ship;
+        create index gift_to_ship on gift (id)
+          where status = 'bought' and source in ('registry', 'group')
+            and quantity > shipped + written_off_unsent
+        """,
+    ).block_rollback(),
   ]
 }

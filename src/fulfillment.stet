@@ -28,11 +28,12 @@ data Order is Json, Row { id: Int, registry_id: Text, address: Text, sku: Text, 
 fn list_orders(staff: Staff<Text>, paging: owned.Wanted<100>) -> Page<Order> {
   orders: sql.Rows<Order> = """
     select gift.id, gift.registry_id, registry.address, item.sku,
-      quantity - shipped - written_off as to_ship
+      quantity - shipped - written_off_unsent as to_ship
     from {access.gifts_for_staff(staff)}
     join {access.items_for_staff(staff)} on item.id = gift.item_id
     join {access.registries_for_staff(staff)} on registry.id = gift.registry_id
-    where status = 'bought' and source in ('registry', 'group') and quantity > shipped + written_off
+    where status = 'bought' and source in ('registry', 'group')
+      and quantity > shipped + written_off_unsent
     """
   db.page<Order>(orders, "id", paging.page())
 }
@@ -54,8 +55,12 @@ fn return_order(shop: Shop, edit tx: Tx, id: Int, sent: Pieces) -> GiftView {
   change_gift(edit tx, shop.registry, id, by_shop: true, wish => wish.take_back(id, sent.quantity))
 }
 
-fn write_off_order(shop: Shop, edit tx: Tx, id: Int, sent: Pieces) -> GiftView {
-  change_gift(edit tx, shop.registry, id, by_shop: true, wish => wish.write_off(id, sent.quantity))
+data WriteOff is Json { quantity: Quantity, shipped: Bool? = none }
+
+fn write_off_order(shop: Shop, edit tx: Tx, id: Int, sent: WriteOff) -> GiftView {
+  change_gift(edit tx, shop.registry, id, by_shop: true, wish => {
+    wish.write_off(id, sent.quantity, sent.shipped)
+  })
 }
 
 fn return_outside(couple: Couple, edit tx: Tx, id: Int, sent: Pieces) -> GiftView {
@@ -74,7 +79,7 @@ fn write_off_outside(couple: Couple, edit tx: Tx, id: Int, sent: Pieces) -> Gift
     couple.registry,
     id,
     by_shop: false,
-    wish => wish.write_off(id, sent.quantity),
+    wish => wish.write_off(id, sent.quantity, shipped: none),
   )
 }
 

@@ -87,7 +87,7 @@ test "what's left to ship leaves out a canceled order, and the pieces that were 
     _ = wedding.act(bo, wedding.give(bo, "purchases", cup, 1).int_at("id"), "cancel")
     order = wedding.give(bo, "purchases", cup, 7).int_at("id")
     _ = wedding.ship(order, 1, "T1")
-    _ = admin().post("/shop{wedding.path}/gifts/{order}/write-offs", `{"quantity":2}`)
+    _ = wedding.write_off(order, `{"quantity":2,"shipped":false}`)
     orders = admin().get("/shop/orders")
     expect orders.int_at("items.size") == 1 and orders.int_at("items.0.to_ship") == 4
   })

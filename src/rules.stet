@@ -245,17 +245,18 @@ pub fn adds_up(gift: Gift) -> Bool {
   bought = if gift.status is :bought { gift.quantity } else { 0 }
   gift.returned <= gift.arrived
     and gift.arrived + gift.written_off <= bought
+    and gift.written_off_unsent <= gift.written_off
     and if is_through_registry(gift) {
-      gift.arrived <= gift.shipped <= bought
+      gift.arrived + gift.written_off <= gift.shipped + gift.written_off_unsent <= bought
     } else {
-      gift.shipped == 0
+      gift.shipped == 0 and gift.written_off_unsent == 0
     }
 }
 
 // The pieces that the shop has sold, and has neither shipped nor written off unsent.
 pub spec fn left_to_ship(gift: Gift) -> Int {
   if gift.status is :bought and is_through_registry(gift) {
-    max(gift.quantity - gift.shipped - gift.written_off, 0)
+    gift.quantity - gift.shipped - gift.written_off_unsent
   } else {
     0
   }

@@ -12,11 +12,15 @@ const admin_token: Str = "the admin's token for tests"
 
 pub fn with_server(scene: fn()) { with_server_after([], scene) }
 
-// The statements run before the server starts.
-pub fn with_server_after(inserts: [Sql], scene: fn()) {
+// The statements run before the server starts, on a database that has had these migrations.
+pub fn with_server_after(
+  inserts: [Sql],
+  migrations: [db.Step] = database.Migrations.steps,
+  scene: fn(),
+) {
   test_db.run(
     main.main,
-    database.Migrations.steps,
+    migrations,
     settings: ["ADMIN_TOKEN={admin_token}"],
     inserts: inserts,
     scene,

@@ -47,6 +47,7 @@ pub data Gift {
   arrived: Count = 0,
   returned: Count = 0,
   written_off: Count = 0,
+  written_off_unsent: Count = 0,  // those of `written_off` that never left the shop
 }
 
 pub Gift is Row

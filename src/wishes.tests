@@ -54,7 +54,10 @@ fn Wish.apply(edit self, step: Step, id: Int, model: Model) -> Bool {
       :withdraw(_) => @withdraw(target)
       :ship(_, n, _) => @ship(target, n)
       :take_back(_, n) => @take_back(target, n)
-      :write_off(_, n, _) => @write_off(target, n)
+      :write_off(_, n, which) => {
+        is_said = which is not :unsaid and model.is_shop_order(target)
+        @write_off(target, n, if is_said { which is :sent } else { none })
+      }
       :unpack(thing, n, label) =>
         _ = @receive(Int(thing), n, origin_of(model, thing, label, target), id)
       :remove_parcel(_) => {
@@ -106,6 +109,7 @@ fn compare(steps: [Step]) {
     for gift_id, gift in wish.gifts {
       pieces = model.pieces.filter(piece => piece.gift == gift_id)
       expect gift.pieces() == pieces.count(piece => piece.counts())
+      expect gift.unsent() == pieces.count(piece => piece.place is :unshipped)
       expect gift.on_the_way() == pieces.count(piece => piece.place is :on_the_way)
       expect gift.arrived == pieces.count(piece => piece.place is :arrived | :returned)
     }

@@ -188,10 +188,7 @@ spec fn has_new_gift(before: Wish, after: Wish) -> Bool {
   any id, _ in after.gifts { not before.gifts.has(id) }
 }
 
-// A write-off takes unshipped pieces first, so these are the rest.
-spec fn lost_on_the_way(gift: Gift) -> Int {
-  max(gift.written_off - (gift.quantity - gift.shipped), 0)
-}
+spec fn lost_on_the_way(gift: Gift) -> Int { gift.written_off - gift.written_off_unsent }
 
 spec fn arrived_of(wish: Wish, item_id: Int) -> Int {
   maps.sum(wish.gifts, gift => if gift.item_id == item_id { gift.arrived } else { 0 })

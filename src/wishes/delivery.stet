@@ -9,10 +9,17 @@ pub fn Gift.awaited(self) -> Int {
   if @status is :bought { @quantity - @arrived - @written_off } else { 0 }
 }
 
-// The awaited pieces that have left their shop, as far as anyone knows.
-pub fn Gift.on_the_way(self) -> Int {
-  if @is_shop_order() { min(@shipped - @arrived, @awaited()) } else { @awaited() }
+// The awaited pieces that the shop has yet to send.
+fn Gift.unsent(self) -> Int {
+  if @status is :bought and @is_shop_order() {
+    @quantity - @shipped - @written_off_unsent
+  } else {
+    0
+  }
 }
+
+// The awaited pieces that have left their shop, as far as anyone knows.
+pub fn Gift.on_the_way(self) -> Int { @awaited() - @unsent() }
 
 pub fn Wish.ship(edit self, id: Int, quantity: Quantity) {
   claim if succeeds { rules.are_kept(old self, self) }
@@ -24,7 +31,7 @@ pub fn Wish.ship(edit self, id: Int, quantity: Quantity) {
   }
 
   edit gift = @gifts.get(id) else fail error.not_found()
-  if quantity > gift.awaited() - gift.on_the_way() { fail error.conflict(code: "nothing_to_ship") }
+  if quantity > gift.unsent() { fail error.conflict(code: "nothing_to_ship") }
   gift.shipped += quantity
 }
 
@@ -42,17 +49,37 @@ pub fn Wish.take_back(edit self, id: Int, quantity: Quantity) {
   gift.arrived = max(gift.arrived, gift.returned)
 }
 
-// Gives up on pieces that won't arrive, so that they're wanted again.
-pub fn Wish.write_off(edit self, id: Int, quantity: Quantity) {
+// Gives up on pieces that won't arrive, so that they're wanted again. `shipped` says whether
+// they're on the way or unsent, and is only needed if they could be either.
+pub fn Wish.write_off(edit self, id: Int, quantity: Quantity, shipped: Bool?) {
   claim if succeeds { rules.are_kept(old self, self) }
   claim if succeeds { rules.keeps_record(old self, self) }
 
-  // It never guesses. A piece that could be sent isn't given up while another is on the way.
+  // It takes the kind that it's told to, and never guesses.
   claim if succeeds and (old self).gifts.get(id) is some(was) and rules.adds_up(was) {
-    rules.left_to_ship(@gifts[id]) == rules.left_to_ship(was) or @gifts[id].on_the_way() == 0
+    given_up = rules.left_to_ship(was) - rules.left_to_ship(@gifts[id])
+    match shipped {
+      some(true) => given_up == 0
+      some(false) => given_up == quantity
+      none => given_up == 0 or @gifts[id].on_the_way() == 0
+    }
   }
 
   edit gift = @gifts.get(id) else fail error.not_found()
-  if quantity > gift.awaited() { fail error.conflict(code: "not_awaited") }
+  if shipped is none and gift.unsent() > 0 and gift.on_the_way() > 0 and quantity < gift.awaited() {
+    fail error.conflict("say whether these pieces were shipped", code: "which_pieces")
+  }
+
+  unsent = match shipped {
+    some(true) => 0
+    some(false) => quantity
+    none => min(quantity, gift.unsent())
+  }
+
+  if unsent > gift.unsent() or quantity - unsent > gift.on_the_way() {
+    fail error.conflict(code: "not_awaited")
+  }
+
   gift.written_off += quantity
+  gift.written_off_unsent += unsent
 }

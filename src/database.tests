@@ -1,0 +1,45 @@
+// Rows that an earlier build wrote.
+import sql { Sql }
+import server/scenarios
+import ./scene { Wedding, admin, to_ship, with_server_after, with_token }
+
+with scenarios
+
+// Ann wants 20 cups. This runs on the tables as they were after "create_parcel".
+fn with_old_rows(rows: Sql, scene: fn(Wedding)) {
+  registry: Sql = """
+    insert into account (name, role, token_hash) values ('Ann', 'customer', sha256('anns-token'));
+    insert into registry values ('tenant:old', 'Ann and Al', '2027-01-01', 'Here');
+    insert into st_seat (tenant, who, role) values ('tenant:old', '2', 'couple');
+    insert into wish (registry_id, title) values ('tenant:old', 'Cups');
+    insert into item (registry_id, wish_id, alternative, sku, name, price_cents, wanted)
+      values ('tenant:old', 1, 0, 'CUP', 'cup', 1000, 20)
+    """
+  with_server_after([registry, rows], migrations: Migrations.steps[..14], () => {
+    scene(Wedding {
+      couple: with_token("ann", "anns-token"),
+      path: "/registries/tenant:old",
+      guest_code: "",
+    })
+  })
+}
+
+test "an old write-off is taken to have been of unsent pieces first" {
+  rows: Sql = """
+    insert into gift (registry_id, wish_id, item_id, source, status, quantity, shipped, written_off)
+    values ('tenant:old', 1, 1, 'registry', 'bought', 5, 2, 1),
+      ('tenant:old', 1, 1, 'registry', 'bought', 4, 3, 2),
+      ('tenant:old', 1, 1, 'outside', 'bought', 2, 0, 1)
+    """
+  with_old_rows(rows, wedding => {
+    expect to_ship() == [2] and wedding.still_wanted() == [13]
+
+    // These are the pieces that are on the way.
+    for (order, n) in [(1, 2), (2, 2)] {
+      expect wedding.write_off(order, "\{\"quantity\":{n + 1},\"shipped\":true}").status() == 409
+      expect wedding.write_off(order, "\{\"quantity\":{n},\"shipped\":true}").status() == 200
+    }
+
+    expect wedding.ship(1, 2, "T1").status() == 200
+  })
+}
