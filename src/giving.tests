@@ -1,6 +1,6 @@
 import tasks
 import server/scenarios { move_clock }
-import ./scene { add_wedding, join_with, with_server }
+import ./scene { add_wedding, admin, join_with, with_server }
 
 with scenarios
 
@@ -206,6 +206,57 @@ test "pledges hold the other alternatives, until an outside purchase releases th
     _ = wedding.give(cy, "outside-purchases", ids[bought_elsewhere], 1)
     expect bo.get("{wedding.path}/my-gifts").text_at("contributions.0.status") == "released"
     expect wedding.still_wanted() == [0, 0]
+  })
+}
+
+test "a slip doesn't end a group gift's pledges, unless it's confirmed" {
+  with_server(() => {
+    wedding = add_wedding("ann")
+    _ = admin().put("/shop/products/SOFA", `{"name":"Sofa","price_cents":120000}`)
+    wish = `{"title":"Sofa","alternatives":[{"items":[{"sku":"SOFA","is_group_gift":true}]}]}`
+    sofa = wedding.couple.post("{wedding.path}/wishes", wish).int_at("alternatives.0.items.0.id")
+    (bo, cy) = (wedding.add_guest("boris"), wedding.add_guest("cyril"))
+    _ = wedding.chip_in(bo, sofa, 110_000)
+
+    refusals = [
+      wedding.give(cy, "outside-purchases", sofa, 1),
+      wedding.unpack(`{"sku":"SOFA"}`),
+      admin().post("/shop{wedding.path}/parcels", `{"sku":"SOFA","confirm":false}`),
+    ]
+    my_gifts = "{wedding.path}/my-gifts"
+    expect bo.get(my_gifts).text_at("contributions.0.status") == "pledged"
+    for refusal in refusals {
+      expect refusal.status() == 409 and refusal.text_at("code") == "would_release"
+      expect not refusal.contains("boris")
+    }
+
+    expect cy.get(my_gifts).int_at("cards.size") == 0
+    expect wedding.couple.get("{wedding.path}/gifts").int_at("gifts.size") == 0
+    expect wedding.couple.get("{wedding.path}/parcels").int_at("items.size") == 0
+
+    gift = wedding.confirm_outside(cy, sofa, 1).int_at("id")
+    expect bo.get(my_gifts).text_at("contributions.0.status") == "released"
+    expect wedding.act(cy, gift, "cancel").status() == 200
+    expect bo.get(my_gifts).text_at("contributions.0.status") == "released"
+  })
+}
+
+test "even the caller's own reservation isn't cut back unless they confirm, or it has lapsed" {
+  with_server(() => {
+    wedding = add_wedding("ann")
+    cup = wedding.wish_for([[("CUP", 4)]])[0]
+    bo = wedding.add_guest("bo")
+    _ = wedding.give(bo, "reservations", cup, 2)
+    expect wedding.give(bo, "outside-purchases", cup, 1).status() == 201
+    slip = wedding.give(bo, "outside-purchases", cup, 2)
+    expect bo.get("{wedding.path}/my-gifts").int_at("gifts.0.quantity") == 2
+    expect slip.text_at("code") == "would_release"
+
+    // Nothing has to give way to this one.
+    expect wedding.confirm_outside(bo, cup, 1).status() == 201
+    expect bo.get("{wedding.path}/my-gifts").int_at("gifts.0.quantity") == 2
+    move_clock(72h)
+    expect wedding.give(bo, "outside-purchases", cup, 2).status() == 201
   })
 }
 

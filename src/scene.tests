@@ -114,6 +114,12 @@ pub fn Wedding.give(self, guest: TestClient, way: Str, item_id: Int, quantity: I
   guest.post("{@path}/{way}", body)
 }
 
+// Reports an outside purchase, whatever it releases.
+pub fn Wedding.confirm_outside(self, guest: TestClient, item_id: Int, quantity: Int) -> Reply {
+  body = json.object().int("item_id", item_id).int("quantity", quantity).put("confirm", true)
+  guest.post("{@path}/outside-purchases", body.finish())
+}
+
 pub fn Wedding.chip_in(self, guest: TestClient, item_id: Int, cents: Int) -> Reply {
   body = json.object().int("item_id", item_id).int("cents", cents).finish()
   guest.post("{@path}/contributions", body)
