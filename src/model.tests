@@ -25,10 +25,11 @@ pub type Label = blank | tracked(Tracking) | for_gift(Recent)
 // Which pieces staff say that they're writing off.
 pub type Which = unsaid | sent | unsent
 
+// The Bool of a report or a parcel says whether it's confirmed.
 pub type Step =
   | reserve(Thing, Few)
   | buy(Thing, Few)
-  | report(Thing, Few)
+  | report(Thing, Few, Bool)
   | buy_reserved(Recent, Bool)
   | cancel(Recent)
   | chip_in(Few)
@@ -36,7 +37,7 @@ pub type Step =
   | ship(Recent, Few, Tracking)
   | take_back(Recent, Few)
   | write_off(Recent, Few, Which)
-  | unpack(Thing, Few, Label)
+  | unpack(Thing, Few, Label, Bool)
   | remove_parcel(Recent)
   | want(Thing, Wanted)
   | two_days_pass
@@ -49,11 +50,11 @@ pub type Delivery =
   | ship(Recent, Few, Tracking)
   | take_back(Recent, Few)
   | write_off(Recent, Few, Which)
-  | unpack(Few, Label)
+  | unpack(Few, Label, Bool)
   | remove_parcel(Recent)
 
 pub fn steps_of(deliveries: [Delivery]) -> List<Step> {
-  start: List<Step> = [:want(:cup, 9), :report(:cup, 2), :buy(:cup, 3), :buy(:cup, 3)]
+  start: List<Step> = [:want(:cup, 9), :report(:cup, 2, false), :buy(:cup, 3), :buy(:cup, 3)]
   start + deliveries.map(delivery => delivery.step())
 }
 
@@ -64,7 +65,7 @@ fn Delivery.step(self) -> Step {
     :ship(back, n, tracking) => :ship(back, n, tracking)
     :take_back(back, n) => :take_back(back, n)
     :write_off(back, n, which) => :write_off(back, n, which)
-    :unpack(n, label) => :unpack(:cup, n, label)
+    :unpack(n, label, is_confirmed) => :unpack(:cup, n, label, is_confirmed)
     :remove_parcel(back) => :remove_parcel(back)
   }
 }
@@ -105,6 +106,8 @@ pub fn Model.still_wanted(self, thing: Thing) -> Int {
   if thing is :wok and not @pledges.is_empty() { return 0 }
   max(@wanted[Int(thing)] - @count(thing), 0)
 }
+
+fn Model.promises(self) -> Int { @pledges.size + @pieces.count(piece => piece.place is :reserved) }
 
 fn Model.add(edit self, gift: Int, thing: Thing, n: Int, is_from_shop: Bool, place: Place) {
   @gift_ids.push_unique(gift)
@@ -239,7 +242,7 @@ pub fn Model.target_of(self, step: Step) -> Int {
       | :ship(back, _, _)
       | :take_back(back, _)
       | :write_off(back, _, _)
-      | :unpack(_, _, :for_gift(back)) => @gift_ids.reversed().get(back)
+      | :unpack(_, _, :for_gift(back), _) => @gift_ids.reversed().get(back)
     else => none
   }
 
@@ -251,10 +254,14 @@ pub fn Model.target_of(self, step: Step) -> Int {
 pub fn Model.apply(edit self, step: Step, id: Int) -> Bool {
   target = @target_of(step)
   own = @pieces.filter(piece => piece.gift == target)
+  promises = @promises()
   match step {
     :reserve(thing, n) => return @sell(id, thing, n, :reserved)
     :buy(thing, n) => return @sell(id, thing, n, :unshipped)
-    :report(thing, n) => @add_from_elsewhere(id, thing, n, :on_the_way)
+    :report(thing, n, is_confirmed) => {
+      @add_from_elsewhere(id, thing, n, :on_the_way)
+      return is_confirmed or @promises() == promises
+    }
     :buy_reserved(_, is_elsewhere) => {
       if not own.any(piece => piece.place is :reserved) { return false }
       for edit piece in @pieces {
@@ -293,7 +300,8 @@ pub fn Model.apply(edit self, step: Step, id: Int) -> Bool {
     }
     :take_back(_, n) => return @move(target, n, [:arrived, :on_the_way], :returned)
     :write_off(_, n, which) => return @write_off(target, n, which)
-    :unpack(thing, n, label) => return @unpack(id, thing, n, label, target)
+    :unpack(thing, n, label, is_confirmed) =>
+      return @unpack(id, thing, n, label, target) and (is_confirmed or @promises() == promises)
     :remove_parcel(_) => return @remove_parcel(target)
     :want(thing, n) => {
       @wanted[Int(thing)] = n

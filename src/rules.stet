@@ -238,6 +238,20 @@ spec fn contribution_may_become(was: Contribution, given: Contribution) -> Bool 
       and given == Contribution { ..was, status: given.status, order_id: given.order_id })
 }
 
+// Nobody loses a pledge, or any piece of a reservation.
+pub spec fn releases_nothing(before: Wish, after: Wish) -> Bool {
+  every id, was in before.gifts {
+    if was.status is :reserved {
+      after.gifts.get(id) is some(gift)
+        and gift.status is :reserved | :bought
+        and gift.quantity == was.quantity
+    }
+  }
+    and every id, was in before.contributions {
+      if was.status is :pledged { after.contributions.get(id) == was }
+    }
+}
+
 // ## Delivery
 
 // No piece is shipped, received, returned or written off unless it was bought, and none is twice.

@@ -55,7 +55,8 @@ fn World.give(self, turn: Turn, id: Int, way: Str, thing: Thing, field: Str, amo
     card = card.text("reveal_at", "{Moment.from_ms(checkpoint().at) + 72h}")
   }
 
-  body = json.object().int("item_id", @item_ids[Int(thing)]).int(field, amount).object("card", card)
+  var body = json.object().int("item_id", @item_ids[Int(thing)]).int(field, amount).object("card", card)
+  if turn.step is :report(_, _, true) { body = body.put("confirm", true) }
   @guests[Int(turn.guest)].post("{@wedding.path}/{way}", body.finish())
 }
 
@@ -92,7 +93,7 @@ fn World.send(self, turn: Turn, id: Int) -> Reply {
   match turn.step {
     :reserve(thing, n) => @give(turn, id, "reservations", thing, "quantity", n)
     :buy(thing, n) => @give(turn, id, "purchases", thing, "quantity", n)
-    :report(thing, n) => @give(turn, id, "outside-purchases", thing, "quantity", n)
+    :report(thing, n, _) => @give(turn, id, "outside-purchases", thing, "quantity", n)
     :chip_in(cents) => @give(turn, id, "contributions", :piano, "cents", cents * cents_each)
     :buy_reserved(_, false) => @post_as_giver(target, "gifts/{gift_id}/purchase")
     :buy_reserved(_, true) => @post_as_giver(target, "gifts/{gift_id}/outside-purchase")
@@ -102,8 +103,9 @@ fn World.send(self, turn: Turn, id: Int) -> Reply {
     :ship(_, n, tracking) => @wedding.ship(gift_id, n, tracking.name.upper_ascii())
     :take_back(_, n) => @post_as_keeper(target, "returns", n)
     :write_off(_, n, which) => @post_as_keeper(target, "write-offs", n, which)
-    :unpack(thing, n, label) => {
-      parcel = json.object().text("sku", sku_of(thing)).int("quantity", n)
+    :unpack(thing, n, label, is_confirmed) => {
+      var parcel = json.object().text("sku", sku_of(thing)).int("quantity", n)
+      if is_confirmed { parcel = parcel.put("confirm", true) }
       @wedding.unpack(match label {
         :blank => parcel.finish()
         :tracked(tracking) => parcel.text("tracking", tracking.name.upper_ascii()).finish()
@@ -126,7 +128,7 @@ fn World.send(self, turn: Turn, id: Int) -> Reply {
 // Keeps the ids that the service gave, and what `model` is about to forget.
 fn World.remember(edit self, turn: Turn, id: Int, reply: Reply, next: Model) {
   match turn.step {
-    :reserve(_, _) | :buy(_, _) | :report(_, _) => @gift_ids[id] = reply.int_at("id")
+    :reserve(_, _) | :buy(_, _) | :report(_, _, _) => @gift_ids[id] = reply.int_at("id")
     :chip_in(cents) => {
       @pledge_ids[id] = reply.int_at("id")
       if next.gift_ids.has(id) {
@@ -135,7 +137,7 @@ fn World.remember(edit self, turn: Turn, id: Int, reply: Reply, next: Model) {
         @spent[id][id] = cents
       }
     }
-    :unpack(_, _, _) => {
+    :unpack(_, _, _, _) => {
       @parcel_ids[id] = reply.int_at("parcel.id")
       expect reply.int_at("parcel.unannounced") == next.parcels[id].gifts.count(gift => gift == id)
       if next.gift_ids.has(id) {

@@ -46,7 +46,7 @@ fn Wish.apply(edit self, step: Step, id: Int, model: Model) -> Bool {
     match step {
       :reserve(thing, n) => @reserve(offer_of(id, thing, n), now)
       :buy(thing, n) => @buy(offer_of(id, thing, n))
-      :report(thing, n) => @report_outside(offer_of(id, thing, n))
+      :report(thing, n, _) => @report_outside(offer_of(id, thing, n))
       :buy_reserved(_, is_elsewhere) => @buy_reserved(target, is_elsewhere)
       :cancel(_) => @cancel(target)
       :chip_in(cents) =>
@@ -58,7 +58,7 @@ fn Wish.apply(edit self, step: Step, id: Int, model: Model) -> Bool {
         is_said = which is not :unsaid and model.is_shop_order(target)
         @write_off(target, n, if is_said { which is :sent } else { none })
       }
-      :unpack(thing, n, label) =>
+      :unpack(thing, n, label, _) =>
         _ = @receive(Int(thing), n, origin_of(model, thing, label, target), id)
       :remove_parcel(_) => {
         @unreceive(portions_of((model.parcels.get(target) else return false).gifts))
@@ -89,7 +89,7 @@ fn compare(steps: [Step]) {
     is_allowed = next_model.apply(step, id)
 
     // A repeated parcel, or one that doesn't fit its gift, is refused by the route.
-    if step is :unpack(thing, _, label) and not is_allowed {
+    if step is :unpack(thing, _, label, _) and not is_allowed {
       if label is :for_gift(_) or model.is_repeat(thing, label) { continue }
     }
 

@@ -58,6 +58,7 @@ pub fn Wish.receive(
 ) -> List<Portion> {
   claim if succeeds { rules.are_kept(old self, self) }
   claim if succeeds { rules.keeps_record(old self, self) }
+  claim if succeeds { rules.releases_nothing(old self, self) }
 
   // Every piece is matched once.
   claim if succeeds { result.sum(portion => portion.quantity) == quantity }
@@ -149,6 +150,7 @@ pub fn Wish.receive(
 pub fn Wish.unreceive(edit self, portions: [Portion]) {
   claim if succeeds { rules.are_kept(old self, self) }
   claim if succeeds { rules.keeps_record(old self, self) }
+  claim if succeeds { rules.releases_nothing(old self, self) }
 
   for portion in portions {
     invariant if rules.all_hold(old self) { rules.all_hold(self) }

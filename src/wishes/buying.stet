@@ -30,6 +30,7 @@ pub fn Wish.buy(edit self, offer: Offer) {
 pub fn Wish.buy_reserved(edit self, id: Int, is_elsewhere: Bool) {
   claim if succeeds { rules.are_kept(old self, self) }
   claim if succeeds { rules.keeps_record(old self, self) }
+  claim if succeeds { rules.releases_nothing(old self, self) }
 
   edit gift = @gifts.get(id) else fail error.not_found()
   if gift.status is not :reserved { fail error.conflict(code: "not_reserved") }
@@ -71,6 +72,7 @@ pub fn Wish.free_lapsed(edit self, now: Moment) {
 pub fn Wish.report_outside(edit self, offer: Offer) {
   claim if succeeds { rules.are_kept(old self, self) }
   claim if succeeds { rules.keeps_record(old self, self) }
+  claim if succeeds { rules.releases_nothing(old self, self) }
 
   @add_outside(offer.id, offer.gift(:outside, :bought))
 }

@@ -24,6 +24,7 @@ pub fn Gift.on_the_way(self) -> Int { @awaited() - @unsent() }
 pub fn Wish.ship(edit self, id: Int, quantity: Quantity) {
   claim if succeeds { rules.are_kept(old self, self) }
   claim if succeeds { rules.keeps_record(old self, self) }
+  claim if succeeds { rules.releases_nothing(old self, self) }
 
   // Every piece that's left to ship can be shipped, and no other.
   claim if (old self).gifts.get(id) is some(was) and rules.adds_up(was) {
