@@ -12,10 +12,7 @@ SPEC.md is a short brief. These are the choices that the owner is likeliest to w
 - **Does reserving one alternative block the others?** Yes, for as long as the reservation or a
   pledge stands, so that whoever made it can go on to buy.
 - **What if an outside purchase is more than was wanted?** It has already happened, so it's recorded.
-  Reservations and pledges that it makes needless are released.
-- **Should canceling an outside purchase bring back what it released?** It doesn't. So a guest who
-  reports one and cancels it ends other guests' reservations and pledges, and the couple isn't shown
-  who did. The alternative is to restore them, or to have the couple confirm such a report.
+  Reservations and pledges that it makes needless are released, if it's confirmed.
 - **Whose is a piece that turns up after it was written off?** It's unannounced, even under its own
   tracking number, so its giver isn't thanked and stays among those that never arrived. Undoing the
   write-off could pass the number wanted, if a replacement has been bought.
@@ -46,6 +43,7 @@ SPEC.md is a short brief. These are the choices that the owner is likeliest to w
 8. Nobody is charged or thanked for a pledge that was withdrawn or released.
 9. Every piece that a guest bought from the shop can be shipped, unless it was canceled, has been
    shipped, or was written off unsent.
+10. No parcel or outside purchase releases anything unless it's confirmed, and no shipment ever does.
 
 ## Other rules
 
@@ -69,6 +67,9 @@ SPEC.md is a short brief. These are the choices that the owner is likeliest to w
 ### Giving
 - A reservation lasts 72 hours. Giving stays open after the wedding.
 - When reservations have to give way, the newest is cut back first. What's released doesn't come back.
+- An outside purchase or a parcel that would release or cut back a reservation or a pledge, even the
+  caller's own, is refused as `would_release` unless it has `confirm`. That names nobody, and any
+  other refusal comes first.
 - If two alternatives are both bought, one of them elsewhere, both are closed.
 - A group gift is funded one piece at a time, and can't be reserved or bought in any other way,
   except elsewhere. A contribution of more than is still needed is refused.

@@ -1,5 +1,6 @@
 // The routes by which a guest gives.
 import error
+import format
 import json { Json }
 import server/db { Tx }
 import server/db_group
@@ -35,8 +36,15 @@ fn buy(guest: Guest, edit tx: Tx, new: NewGift) -> Created<GiftView> {
   add_gift(edit tx, guest, new, (wish, offer, _) => wish.buy(offer))
 }
 
-fn report_outside(guest: Guest, edit tx: Tx, new: NewGift) -> Created<GiftView> {
-  add_gift(edit tx, guest, new, (wish, offer, _) => wish.report_outside(offer))
+data Report is Json { gift: format.Flat<NewGift>, confirm: Bool = false }
+
+fn report_outside(guest: Guest, edit tx: Tx, new: Report) -> Created<GiftView> {
+  add_gift(
+    edit tx,
+    guest,
+    new.gift.value,
+    (wish, offer, _) => wish.report_outside(offer, new.confirm),
+  )
 }
 
 fn add_gift(

@@ -111,7 +111,7 @@ test "an outside purchase cuts back the newest reservations that it makes needle
     cup = wedding.wish_for([[("CUP", 6)]])[0]
     (bo, cy) = (wedding.add_guest("bo"), wedding.add_guest("cy"))
     for quantity in [1, 3, 1] { _ = wedding.give(bo, "reservations", cup, quantity) }
-    expect wedding.give(cy, "outside-purchases", cup, 4).text_at("source") == "outside"
+    expect wedding.confirm_outside(cy, cup, 4).text_at("source") == "outside"
 
     own = bo.get("{wedding.path}/my-gifts")
     expect own.text_at("gifts.0.status") == "reserved" and own.int_at("gifts.0.quantity") == 1
@@ -119,7 +119,7 @@ test "an outside purchase cuts back the newest reservations that it makes needle
     expect own.text_at("gifts.2.status") == "released"
 
     // More than is wanted is still recorded, since it has been bought.
-    expect wedding.give(cy, "outside-purchases", cup, 9).status() == 201
+    expect wedding.confirm_outside(cy, cup, 9).status() == 201
     expect wedding.still_wanted() == [0]
   })
 }
@@ -130,7 +130,7 @@ test "an outside purchase closes the other alternatives, and releases their rese
     ids = wedding.wish_for([[("POT", 1)], [("WOK", 2)]])
     (bo, cy) = (wedding.add_guest("bo"), wedding.add_guest("cy"))
     id = wedding.give(bo, "reservations", ids[0], 1).int_at("id")
-    _ = wedding.give(cy, "outside-purchases", ids[1], 1)
+    _ = wedding.confirm_outside(cy, ids[1], 1)
     expect wedding.act(bo, id, "purchase").text_at("code") == "not_reserved"
     expect wedding.give(bo, "purchases", ids[0], 1).text_at("code") == "alternative_closed"
     expect wedding.still_wanted() == [0, 1]
@@ -203,7 +203,7 @@ test "pledges hold the other alternatives, until an outside purchase releases th
     (bo, cy) = (wedding.add_guest("bo"), wedding.add_guest("cy"))
     _ = wedding.chip_in(bo, ids[0], 600)
     expect wedding.give(cy, "purchases", ids[1], 1).text_at("code") == "alternative_on_hold"
-    _ = wedding.give(cy, "outside-purchases", ids[bought_elsewhere], 1)
+    _ = wedding.confirm_outside(cy, ids[bought_elsewhere], 1)
     expect bo.get("{wedding.path}/my-gifts").text_at("contributions.0.status") == "released"
     expect wedding.still_wanted() == [0, 0]
   })
@@ -257,6 +257,21 @@ test "even the caller's own reservation isn't cut back unless they confirm, or i
     expect bo.get("{wedding.path}/my-gifts").int_at("gifts.0.quantity") == 2
     move_clock(72h)
     expect wedding.give(bo, "outside-purchases", cup, 2).status() == 201
+  })
+}
+
+test "when a reservation and an unconfirmed report race for the last piece, neither is lost" {
+  with_server(() => {
+    wedding = add_wedding("ann")
+    cup = wedding.wish_for([[("CUP", 1)]])[0]
+    (bo, cy) = (wedding.add_guest("bo"), wedding.add_guest("cy"))
+    statuses = simulate(only: [], () => tasks.map_index(2, i => {
+      (guest, way) = if i == 0 { (bo, "reservations") } else { (cy, "outside-purchases") }
+      wedding.give(guest, way, cup, 1).status()
+    }))
+
+    expect statuses.sorted() == [201, 409]
+    expect not bo.get("{wedding.path}/my-gifts").contains("released")
   })
 }
 

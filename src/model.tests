@@ -107,7 +107,9 @@ pub fn Model.still_wanted(self, thing: Thing) -> Int {
   max(@wanted[Int(thing)] - @count(thing), 0)
 }
 
-fn Model.promises(self) -> Int { @pledges.size + @pieces.count(piece => piece.place is :reserved) }
+fn Model.promises(self) -> Int {
+  @pledges.size + @pieces.count(piece => piece.place is :reserved)
+}
 
 fn Model.add(edit self, gift: Int, thing: Thing, n: Int, is_from_shop: Bool, place: Place) {
   @gift_ids.push_unique(gift)

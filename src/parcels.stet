@@ -29,6 +29,7 @@ data NewParcel is Json {
   quantity: Quantity = 1,
   tracking: Tracking? = none,
   gift_id: Int? = none,
+  confirm: Bool = false,
 }
 
 // The couple is shown the sender, so a name that staff copied from a label could spoil a surprise.
@@ -75,8 +76,6 @@ fn add_parcel(edit tx: Tx, registry: Tenant, new: NewParcel, sender: Name?) -> R
   unannounced = new.quantity
     - matches.sum(found => if found.gift_id == new_gift_id { 0 } else { found.quantity })
 
-  // Pieces that don't fit the gift that was named are likelier a slip than another gift.
-  if new.gift_id is not none and unannounced > 0 { fail error.conflict(code: "not_on_the_way") }
   parcel = row.required(tx.execute_one<Parcel>("""
     insert into {parcels} (sku, quantity, tracking, sender, unannounced)
     values ({new.sku}, {new.quantity}, {new.tracking}, {sender}, {unannounced}) returning *
@@ -101,11 +100,14 @@ fn match_to_gifts(
   new: NewParcel,
   new_gift_id: Int,
 ) -> List<Portion> {
-  item =
-    tx.one<Listed>("select * from {access.items(registry)} where sku = {new.sku}") else return []
+  item = tx.one<Listed>("select * from {access.items(registry)} where sku = {new.sku}") else {
+    if new.gift_id is not none { fail error.conflict(code: "not_on_the_way") }
+    return []
+  }
+
   origin = origin_of(edit tx, registry, item.id, new)
   (matches, _) = store.update(edit tx, registry, item.wish_id, (wish, _) => {
-    wish.receive(item.id, new.quantity, origin, new_gift_id)
+    wish.receive(item.id, new.quantity, origin, new_gift_id, new.confirm)
   })
 
   matches

@@ -34,7 +34,7 @@ test "other pieces go to the oldest gifts on the way, and any left over count ag
     _ = wedding.give(bo, "reservations", cup, 2)
 
     expect wedding.unpack(`{"sku":"CUP"}`).int_at("matches.0.gift_id") == gifts[0]
-    parcel = wedding.unpack(`{"sku":"CUP","quantity":3}`)
+    parcel = wedding.unpack(`{"sku":"CUP","quantity":3,"confirm":true}`)
     expect [0, 1].map(i => parcel.int_at("matches.{i}.gift_id")) == gifts
     expect parcel.int_at("parcel.unannounced") == 1
     expect bo.get("{wedding.path}/my-gifts").int_at("gifts.3.quantity") == 1
@@ -49,9 +49,13 @@ test "a parcel that names its gift has to fit it" {
     gifts =
       [2, 1].map(quantity => wedding.give(bo, "outside-purchases", cup, quantity).int_at("id"))
     body = "\{\"sku\":\"CUP\",\"gift_id\":{gifts[1]}}"
+
+    // A piece too many would also cut this back, but that refusal comes last.
+    reservation = wedding.give(bo, "reservations", cup, 3).int_at("id")
     expect wedding.unpack(body.replace("CUP", "MUG")).text_at("code") == "not_on_the_way"
     expect wedding.unpack(body).int_at("matches.0.gift_id") == gifts[1]
     expect wedding.unpack(body).text_at("code") == "not_on_the_way"
+    _ = wedding.act(bo, reservation, "cancel")
     expect wedding.still_wanted() == [3]
   })
 }

@@ -55,7 +55,8 @@ fn World.give(self, turn: Turn, id: Int, way: Str, thing: Thing, field: Str, amo
     card = card.text("reveal_at", "{Moment.from_ms(checkpoint().at) + 72h}")
   }
 
-  var body = json.object().int("item_id", @item_ids[Int(thing)]).int(field, amount).object("card", card)
+  var body =
+    json.object().int("item_id", @item_ids[Int(thing)]).int(field, amount).object("card", card)
   if turn.step is :report(_, _, true) { body = body.put("confirm", true) }
   @guests[Int(turn.guest)].post("{@wedding.path}/{way}", body.finish())
 }

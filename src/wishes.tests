@@ -46,7 +46,7 @@ fn Wish.apply(edit self, step: Step, id: Int, model: Model) -> Bool {
     match step {
       :reserve(thing, n) => @reserve(offer_of(id, thing, n), now)
       :buy(thing, n) => @buy(offer_of(id, thing, n))
-      :report(thing, n, _) => @report_outside(offer_of(id, thing, n))
+      :report(thing, n, is_confirmed) => @report_outside(offer_of(id, thing, n), is_confirmed)
       :buy_reserved(_, is_elsewhere) => @buy_reserved(target, is_elsewhere)
       :cancel(_) => @cancel(target)
       :chip_in(cents) =>
@@ -58,8 +58,8 @@ fn Wish.apply(edit self, step: Step, id: Int, model: Model) -> Bool {
         is_said = which is not :unsaid and model.is_shop_order(target)
         @write_off(target, n, if is_said { which is :sent } else { none })
       }
-      :unpack(thing, n, label, _) =>
-        _ = @receive(Int(thing), n, origin_of(model, thing, label, target), id)
+      :unpack(thing, n, label, is_confirmed) =>
+        _ = @receive(Int(thing), n, origin_of(model, thing, label, target), id, is_confirmed)
       :remove_parcel(_) => {
         @unreceive(portions_of((model.parcels.get(target) else return false).gifts))
 
@@ -85,14 +85,11 @@ test "a wish's deliveries agree with the model" (deliveries: List<Delivery>) {
 fn compare(steps: [Step]) {
   var wish = new_wish(), model = Model {}
   for id, step in steps {
+    // A repeated parcel is refused by the route.
+    if step is :unpack(thing, _, label, _) and model.is_repeat(thing, label) { continue }
+
     var next_wish = copy wish, next_model = copy model
     is_allowed = next_model.apply(step, id)
-
-    // A repeated parcel, or one that doesn't fit its gift, is refused by the route.
-    if step is :unpack(thing, _, label, _) and not is_allowed {
-      if label is :for_gift(_) or model.is_repeat(thing, label) { continue }
-    }
-
     expect next_wish.apply(step, id, model) == is_allowed
 
     // A step that's refused is rolled back.

@@ -65,7 +65,9 @@ with server():
     order = timed("POST", f"{path}/purchases", guest, {"item_id": ids[19]})["id"]
     timed("POST", f"{path}/reservations", guest, {"item_id": ids[19]})
     timed("POST", f"{path}/contributions", guest, {"item_id": ids[1], "cents": 1000})
-    timed("POST", f"{path}/outside-purchases", guest, {"item_id": ids[0], "quantity": 1000})
+    report = {"item_id": ids[0], "quantity": 1000}
+    assert call("POST", f"{path}/outside-purchases", guest, report)[1]["code"] == "would_release"
+    timed("POST", f"{path}/outside-purchases", guest, {**report, "confirm": True})
     assert call("POST", f"{path}/purchases", guest, {"item_id": ids[19]})[1]["code"] == "too_many_gifts"
 
     timed("POST", f"/shop{path}/gifts/{order}/shipments", ADMIN, {"quantity": 1, "tracking": "T1"})

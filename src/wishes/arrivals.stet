@@ -55,10 +55,11 @@ pub fn Wish.receive(
   quantity: Quantity,
   origin: Origin,
   new_id: Int,
+  is_confirmed: Bool,
 ) -> List<Portion> {
   claim if succeeds { rules.are_kept(old self, self) }
   claim if succeeds { rules.keeps_record(old self, self) }
-  claim if succeeds { rules.releases_nothing(old self, self) }
+  claim if succeeds and not is_confirmed { rules.releases_nothing(old self, self) }
 
   // Every piece is matched once.
   claim if succeeds { result.sum(portion => portion.quantity) == quantity }
@@ -124,6 +125,8 @@ pub fn Wish.receive(
   }
 
   if Quantity.of(left) is some(rest) {
+    // Pieces that don't fit the gift that was named are likelier a slip than another gift.
+    if origin is :gift(_) { fail error.conflict(code: "not_on_the_way") }
     if may_be_counted {
       fail error.conflict(
         "some pieces shipped under this number were already returned, or matched to another parcel",
@@ -131,15 +134,16 @@ pub fn Wish.receive(
       )
     }
 
-    @add_outside(new_id, Gift {
+    gift = Gift {
       item_id,
       card_id: none,
       source: :unannounced,
       status: :bought,
       quantity: rest,
       arrived: rest,
-    })
+    }
 
+    @add_outside(new_id, gift, is_confirmed)
     portions.push(Portion { gift_id: new_id, quantity: rest })
   }
 

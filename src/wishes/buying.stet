@@ -68,20 +68,22 @@ pub fn Wish.free_lapsed(edit self, now: Moment) {
 
 // ## Outside purchases
 
-// The purchase has already happened, so it's recorded whether or not it was wanted.
-pub fn Wish.report_outside(edit self, offer: Offer) {
+// The purchase has already happened, so it's recorded whether or not it was wanted. But it could be
+// a slip, so it has to be confirmed if it would release anything.
+pub fn Wish.report_outside(edit self, offer: Offer, is_confirmed: Bool) {
   claim if succeeds { rules.are_kept(old self, self) }
   claim if succeeds { rules.keeps_record(old self, self) }
-  claim if succeeds { rules.releases_nothing(old self, self) }
+  claim if succeeds and not is_confirmed { rules.releases_nothing(old self, self) }
 
-  @add_outside(offer.id, offer.gift(:outside, :bought))
+  @add_outside(offer.id, offer.gift(:outside, :bought), is_confirmed)
 }
 
-fn Wish.add_outside(edit self, id: Int, gift: Gift) {
+fn Wish.add_outside(edit self, id: Int, gift: Gift, is_confirmed: Bool) {
   proved require gift.source is :outside | :unannounced and gift.status is :bought
   proved require rules.adds_up(gift) and gift.returned == 0 and gift.written_off == 0
   claim if succeeds { rules.are_kept(old self, self) }
   claim if succeeds { rules.keeps_record(old self, self) }
+  claim if succeeds and not is_confirmed { rules.releases_nothing(old self, self) }
   claim if succeeds {
     arrived_of(self, gift.item_id) == arrived_of(old self, gift.item_id) + gift.arrived
   }
@@ -93,8 +95,13 @@ fn Wish.add_outside(edit self, id: Int, gift: Gift) {
   }
 
   item = @items.get(gift.item_id) else fail error.not_found()
+  before = copy self
   @release_other_alternatives(item.alternative)
   @make_room(gift.item_id, down_to: item.wanted - gift.quantity)
+  if not is_confirmed and self != before {
+    fail error.conflict("this would release a reservation or a pledge", code: "would_release")
+  }
+
   prove only_releases(old self, self)
   prove rules.keeps_record(old self, self)
   prove if rules.all_hold(old self) { rules.all_hold(self) }
