@@ -1,6 +1,6 @@
 import tasks
 import server/scenarios
-import ./scene { add_wedding, admin, with_server }
+import ./scene { add_past_wedding, add_wedding, admin, to_ship, with_server }
 
 with scenarios
 
@@ -181,16 +181,109 @@ test "nor is one that an earlier parcel was mistaken for" {
   })
 }
 
-test "a piece that turns up after it was written off is still recorded, as unannounced" {
+test "a written-off order that turns up under its number is its giver's, and undoes no purchase" {
   with_server(() => {
-    wedding = add_wedding("ann")
-    cup = wedding.wish_for([[("CUP", 3)]])[0]
+    wedding = add_past_wedding("ann")
+    pan = wedding.wish_for([[("PAN", 1)]])[0]
+    bos = wedding.give(wedding.add_guest("bo"), "purchases", pan, 1).int_at("id")
+    _ = wedding.ship(bos, 1, "T1")
+    _ = wedding.write_off(bos, `{"quantity":1}`)
+    cys = wedding.give(wedding.add_guest("cy"), "purchases", pan, 1).int_at("id")
+
+    parcel = wedding.unpack(`{"sku":"PAN","tracking":"T1"}`)
+    expect wedding.thanked() == ["bo 1"] and wedding.never_arrived() == [cys]
+    expect parcel.int_at("matches.0.gift_id") == bos and parcel.int_at("parcel.unannounced") == 0
+    expect wedding.bought() == 2 and wedding.still_wanted() == [0] and to_ship() == [1]
+
+    // The shop has only sold one of the two.
+    item = "{wedding.path}/items/{pan}"
+    expect wedding.couple.patch(item, `{"wanted":1}`).status() == 200
+    expect wedding.couple.patch(item, `{"wanted":0}`).text_at("code") == "already_bought"
+
+    expect wedding.remove_parcel(parcel).status() == 204
+    expect wedding.never_arrived() == [bos, cys] and wedding.bought() == 1
+    expect wedding.unpack(`{"sku":"PAN"}`).int_at("parcel.unannounced") == 1
+  })
+}
+
+test "a written-off gift that a parcel names counts as a piece from elsewhere, and can be returned" {
+  with_server(() => {
+    wedding = add_past_wedding("ann")
+    pan = wedding.wish_for([[("PAN", 1)]])[0]
+    (bo, cy) = (wedding.add_guest("bo"), wedding.add_guest("cy"))
+    gift = wedding.give(bo, "outside-purchases", pan, 1).int_at("id")
+    _ = wedding.couple.post("{wedding.path}/gifts/{gift}/write-offs", `{"quantity":1}`)
+    _ = wedding.give(cy, "reservations", pan, 1)
+
+    named = "\"sku\":\"PAN\",\"gift_id\":{gift}"
+    expect wedding.unpack("\{{named}}").text_at("code") == "would_release"
+    expect wedding.unpack("\{{named},\"quantity\":2}").text_at("code") == "not_on_the_way"
+    expect wedding.unpack("\{{named},\"confirm\":true}").status() == 201
+    expect wedding.thanked() == ["bo 1"]
+    expect cy.get("{wedding.path}/my-gifts").text_at("gifts.0.status") == "released"
+
+    _ = wedding.couple.post("{wedding.path}/gifts/{gift}/returns", `{"quantity":1}`)
+    expect wedding.still_wanted() == [1] and wedding.thanked() == ["bo 1"]
+  })
+}
+
+test "a parcel takes the pieces on the way before the lost ones, and never an unsent one" {
+  with_server(() => {
+    wedding = add_past_wedding("ann")
+    cup = wedding.wish_for([[("CUP", 9)]])[0]
+    (bo, cy) = (wedding.add_guest("bo"), wedding.add_guest("cy"))
+    (bos, cys) = (
+      wedding.give(bo, "purchases", cup, 3).int_at("id"),
+      wedding.give(cy, "purchases", cup, 1).int_at("id"),
+    )
+    _ = wedding.ship(bos, 2, "T1")
+    _ = wedding.ship(cys, 1, "T1")
+    for shipped in [true, false] {
+      _ = wedding.write_off(bos, "\{\"quantity\":1,\"shipped\":{shipped}}")
+    }
+
+    short = wedding.unpack(`{"sku":"CUP","quantity":2,"tracking":"T1"}`)
+    expect wedding.thanked() == ["bo 1", "cy 1"]
+    _ = wedding.remove_parcel(short)
+
+    named = "\{\"sku\":\"CUP\",\"gift_id\":{bos},\"quantity\":3}"
+    expect wedding.unpack(named).text_at("code") == "not_on_the_way"
+    expect wedding.unpack(named.replace(":3}", ":2}")).json_at("matches")
+      == "[\{\"gift_id\":{bos},\"quantity\":2}]"
+  })
+}
+
+test "a group gift that turns up thanks its givers, beside the alternative that replaced it" {
+  with_server(() => {
+    wedding = add_past_wedding("ann")
+    ids = wedding.wish_for([[("PIANO", 1)], [("DRUM", 2)]])
+    (bo, cy) = (wedding.add_guest("bo"), wedding.add_guest("cy"))
+    order = wedding.chip_in(bo, ids[0], 1000).int_at("order_id")
+    _ = wedding.ship(order, 1, "T1")
+    _ = wedding.write_off(order, `{"quantity":1}`)
+    for way in ["purchases", "reservations"] { _ = wedding.give(cy, way, ids[1], 1) }
+
+    expect wedding.unpack(`{"sku":"PIANO","tracking":"T1"}`).text_at("code") == "would_release"
+    _ = wedding.unpack(`{"sku":"PIANO","tracking":"T1","confirm":true}`)
+    expect wedding.thanked() == ["bo 1"]
+    expect wedding.still_wanted() == [0, 0] and to_ship() == [1]
+  })
+}
+
+test "a piece that turns up doesn't stand in for one that was returned before it came" {
+  with_server(() => {
+    wedding = add_past_wedding("ann")
+    cup = wedding.wish_for([[("CUP", 2)]])[0]
     order = wedding.give(wedding.add_guest("bo"), "purchases", cup, 2).int_at("id")
     for tracking in ["T1", "T2"] { _ = wedding.ship(order, 1, tracking) }
-    _ = wedding.unpack(`{"sku":"CUP","tracking":"T2"}`)
-    _ = admin().post("/shop{wedding.path}/gifts/{order}/write-offs", `{"quantity":1}`)
-    expect wedding.unpack(`{"sku":"CUP","tracking":"T1"}`).int_at("parcel.unannounced") == 1
-    expect wedding.still_wanted() == [1]
+    first = wedding.unpack(`{"sku":"CUP","tracking":"T2"}`)
+    _ = admin().post("/shop{wedding.path}/gifts/{order}/returns", `{"quantity":1}`)
+    _ = wedding.write_off(order, `{"quantity":1}`)
+    _ = wedding.give(wedding.add_guest("cy"), "purchases", cup, 2)
+    expect wedding.unpack(`{"sku":"CUP","tracking":"T1"}`).int_at("matches.0.gift_id") == order
+
+    // That would leave three of the shop's cups on order, where two are wanted.
+    expect wedding.remove_parcel(first).text_at("code") == "already_returned"
   })
 }
 

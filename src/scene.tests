@@ -140,6 +140,16 @@ pub fn Wedding.write_off(self, order_id: Int, body: Str) -> Reply {
 
 pub fn Wedding.unpack(self, parcel: Str) -> Reply { @couple.post("{@path}/parcels", parcel) }
 
+// `recorded` is the reply that added it.
+pub fn Wedding.remove_parcel(self, recorded: Reply) -> Reply {
+  @couple.delete("{@path}/parcels/{recorded.int_at("parcel.id")}")
+}
+
+// Returns that number for the list's first item.
+pub fn Wedding.bought(self) -> Int {
+  @couple.get("{@path}/wishes").int_at("items.0.alternatives.0.items.0.bought")
+}
+
 // Returns that number for every item, in the list's order.
 pub fn Wedding.still_wanted(self) -> List<Int> {
   var numbers = List<Int>()
