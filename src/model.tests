@@ -70,17 +70,20 @@ fn Delivery.step(self) -> Step {
   }
 }
 
-pub type Place = reserved | unshipped | on_the_way | arrived | returned | written_off
+// A piece that's written off is `lost` if it was on the way, and otherwise `dropped`.
+pub type Place = reserved | unshipped | on_the_way | arrived | returned | lost | dropped | turned_up
 
 pub data Piece { gift: Int, thing: Thing, is_from_shop: Bool, place: Place, day: Int }
 
-pub fn Piece.counts(self) -> Bool { @place is not :returned | :written_off }
+pub fn Piece.counts(self) -> Bool { @place is not :returned | :lost | :dropped }
+
+pub fn Piece.has_come(self) -> Bool { @place is :arrived | :returned | :turned_up }
 
 // One piece that the shop has sent.
 pub data Shipped { gift: Int, thing: Thing, tracking: Tracking }
 
-// `gifts` has the gift that each of its pieces was taken for.
-pub data Parcel { thing: Thing, label: Label, gifts: List<Int> }
+// `found` has the gift of each piece that had been lost, and `gifts` that of each other piece.
+pub data Parcel { thing: Thing, label: Label, gifts: List<Int>, found: List<Int> }
 
 // A gift, a contribution or a parcel is known by the number of the step that added it.
 pub data Model {
@@ -136,6 +139,10 @@ fn Model.drop_surplus(edit self, thing: Thing) {
 
 fn Model.add_from_elsewhere(edit self, gift: Int, thing: Thing, n: Int, place: Place) {
   @add(gift, thing, n, is_from_shop: false, place)
+  @drop_needless(thing)
+}
+
+fn Model.drop_needless(edit self, thing: Thing) {
   @pieces.retain(
     piece => piece.place is not :reserved or piece.thing.alternative == thing.alternative
   )
@@ -170,19 +177,27 @@ fn Model.write_off(edit self, gift: Int, n: Int, which: Which) -> Bool {
     }
   }
 
-  @move(gift, n, from, :written_off)
+  for _ in 0..n {
+    is_dropped = from.has(:unshipped) and @move(gift, 1, [:unshipped], :dropped)
+    if not is_dropped and not (from.has(:on_the_way) and @move(gift, 1, [:on_the_way], :lost)) {
+      return false
+    }
+  }
+
+  true
 }
 
-// Returns the gifts that a parcel's pieces could be, once for each piece, in the order to try them.
-fn Model.candidates(self, thing: Thing, label: Label, named: Int) -> List<Int> {
-  coming = @pieces.filter(piece => piece.thing == thing and piece.place is :on_the_way)
+// Returns the gifts that a parcel's pieces could be, once for each piece, in the order to try them,
+// and whether they could be lost ones.
+fn Model.candidates(self, thing: Thing, label: Label, named: Int) -> (List<Int>, Bool) {
+  pieces = @pieces.filter(piece => piece.thing == thing)
   match label {
-    :blank => coming.map(piece => piece.gift)
-    :for_gift(_) => coming.map(piece => piece.gift).filter(gift => gift == named)
+    :blank => (pieces.map(piece => piece.gift), false)
+    :for_gift(_) => (pieces.map(piece => piece.gift).filter(gift => gift == named), true)
     :tracked(tracking) => {
       sent = @shipped.filter(piece => piece.thing == thing and piece.tracking == tracking)
-      if not sent.is_empty() { return sent.map(piece => piece.gift) }
-      coming.filter(piece => not piece.is_from_shop).map(piece => piece.gift)
+      if not sent.is_empty() { return (sent.map(piece => piece.gift), true) }
+      (pieces.filter(piece => not piece.is_from_shop).map(piece => piece.gift), false)
     }
   }
 }
@@ -195,7 +210,7 @@ pub fn Model.is_repeat(self, thing: Thing, label: Label) -> Bool {
 // Whether more of some gift has come than the shop's other parcels can explain.
 fn Model.has_come_under(self, thing: Thing, tracking: Tracking) -> Bool {
   @shipped.any(sent => {
-    come = @pieces.count(piece => piece.gift == sent.gift and piece.place is :arrived | :returned)
+    come = @pieces.count(piece => piece.gift == sent.gift and piece.has_come())
     in_others = @shipped.count(other => other.gift == sent.gift and other.tracking != tracking)
     sent.thing == thing and sent.tracking == tracking and come > in_others
   })
@@ -209,18 +224,27 @@ fn Model.unpack(edit self, id: Int, thing: Thing, n: Int, label: Label, named: I
     :tracked(tracking) => not @has_come_under(thing, tracking)
   }
 
-  var gifts = List<Int>()
-  for gift in @candidates(thing, label, named) {
-    if gifts.size < n and @move(gift, 1, [:on_the_way], :arrived) { gifts.push(gift) }
+  (candidates, may_be_lost) = @candidates(thing, label, named)
+  var gifts = List<Int>(), passed_over = List<Int>(), found = List<Int>()
+  for gift in candidates {
+    is_match = gifts.size < n and @move(gift, 1, [:on_the_way], :arrived)
+    if is_match { gifts.push(gift) } else { passed_over.push(gift) }
   }
 
-  while gifts.size < n {
+  for gift in passed_over {
+    if may_be_lost and gifts.size + found.size < n and @move(gift, 1, [:lost], :turned_up) {
+      found.push(gift)
+      @drop_needless(thing)
+    }
+  }
+
+  while gifts.size + found.size < n {
     if not may_be_unannounced { return false }
     @add_from_elsewhere(id, thing, 1, :arrived)
     gifts.push(id)
   }
 
-  @parcels[id] = Parcel { thing, label, gifts }
+  @parcels[id] = Parcel { thing, label, gifts, found }
   true
 }
 
@@ -228,6 +252,10 @@ fn Model.remove_parcel(edit self, id: Int) -> Bool {
   parcel = @parcels.swap_remove(id) else return false
   for gift in parcel.gifts {
     if not @move(gift, 1, [:arrived], :on_the_way) { return false }
+  }
+
+  for gift in parcel.found {
+    if not @move(gift, 1, [:turned_up, :arrived], :lost) { return false }
   }
 
   @pieces.retain(piece => piece.gift != id)
@@ -300,7 +328,7 @@ pub fn Model.apply(edit self, step: Step, id: Int) -> Bool {
       if not @move(target, n, [:unshipped], :on_the_way) { return false }
       @shipped.grow_by(n, Shipped { gift: target, thing: own[0].thing, tracking })
     }
-    :take_back(_, n) => return @move(target, n, [:arrived, :on_the_way], :returned)
+    :take_back(_, n) => return @move(target, n, [:turned_up, :arrived, :on_the_way], :returned)
     :write_off(_, n, which) => return @write_off(target, n, which)
     :unpack(thing, n, label, is_confirmed) =>
       return @unpack(id, thing, n, label, target) and (is_confirmed or @promises() == promises)
@@ -308,8 +336,8 @@ pub fn Model.apply(edit self, step: Step, id: Int) -> Bool {
     :want(thing, n) => {
       @wanted[Int(thing)] = n
       @drop_surplus(thing)
-      return n
-        >= @pieces.count(piece => piece.thing == thing and piece.is_from_shop and piece.counts())
+      sold = @pieces.filter(piece => piece.is_from_shop and piece.place is not :turned_up)
+      return n >= sold.count(piece => piece.thing == thing and piece.counts())
     }
     :two_days_pass => {
       @day += 2

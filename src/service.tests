@@ -229,7 +229,7 @@ fn World.givers_of(self, gift: Int) -> List<(Int, Int)> {
 fn World.purchases(self) -> List<(Int, Int, Int)> {
   bought = @model.pieces.filter(piece => piece.place is not :reserved)
   bought.group_by(piece => piece.gift).map((gift, pieces) => {
-    (gift, pieces.size, pieces.count(piece => piece.place is :arrived | :returned))
+    (gift, pieces.size, pieces.count(piece => piece.has_come()))
   })
 }
 

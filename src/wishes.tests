@@ -61,7 +61,8 @@ fn Wish.apply(edit self, step: Step, id: Int, model: Model) -> Bool {
       :unpack(thing, n, label, is_confirmed) =>
         _ = @receive(Int(thing), n, origin_of(model, thing, label, target), id, is_confirmed)
       :remove_parcel(_) => {
-        @unreceive(portions_of((model.parcels.get(target) else return false).gifts))
+        parcel = model.parcels.get(target) else return false
+        @unreceive(portions_of(parcel.gifts + parcel.found))
 
         // They're loaded in this order.
         @gifts = Map.of(@gifts.keys().sorted(), gift_id => (gift_id, @gifts[gift_id]))
@@ -108,7 +109,7 @@ fn compare(steps: [Step]) {
       expect gift.pieces() == pieces.count(piece => piece.counts())
       expect gift.unsent() == pieces.count(piece => piece.place is :unshipped)
       expect gift.on_the_way() == pieces.count(piece => piece.place is :on_the_way)
-      expect gift.arrived == pieces.count(piece => piece.place is :arrived | :returned)
+      expect gift.arrived == pieces.count(piece => piece.has_come())
     }
   }
 }

@@ -87,11 +87,11 @@ pub fn Wish.receive(
   }
 
   // The shop's pieces aren't counted twice. A parcel only adds a gift if every piece that was
-  // shipped under its number is either matched now, or had been given up for lost.
+  // shipped under its number is matched now, even one that had been written off.
   claim if succeeds and origin is :shipments(shipped) and has_new_gift(old self, self) {
     every id, was in (old self).gifts {
       if was.item_id == item_id and rules.adds_up(was) {
-        pieces_in(shipped, id) <= pieces_in(result, id) + lost_on_the_way(was)
+        pieces_in(shipped, id) <= pieces_in(result, id)
       }
     }
   }
@@ -193,8 +193,6 @@ spec fn pieces_in(portions: [Portion], gift_id: Int) -> Int {
 spec fn has_new_gift(before: Wish, after: Wish) -> Bool {
   any id, _ in after.gifts { not before.gifts.has(id) }
 }
-
-spec fn lost_on_the_way(gift: Gift) -> Int { gift.written_off - gift.written_off_unsent }
 
 spec fn arrived_of(wish: Wish, item_id: Int) -> Int {
   maps.sum(wish.gifts, gift => if gift.item_id == item_id { gift.arrived } else { 0 })
