@@ -13,9 +13,6 @@ SPEC.md is a short brief. These are the choices that the owner is likeliest to w
   pledge stands, so that whoever made it can go on to buy.
 - **What if an outside purchase is more than was wanted?** It has already happened, so it's recorded.
   Reservations and pledges that it makes needless are released, if it's confirmed.
-- **Whose is a piece that turns up after it was written off?** It's unannounced, even under its own
-  tracking number, so its giver isn't thanked and stays among those that never arrived. Undoing the
-  write-off could pass the number wanted, if a replacement has been bought.
 - **Which pieces did an old write-off take?** One from before staff could say is taken to have been
   of unsent pieces first, as it was then. If it was meant for a lost shipment, the rest of that order
   still can't be sent. The alternative is a way to undo a write-off.
@@ -32,7 +29,8 @@ SPEC.md is a short brief. These are the choices that the owner is likeliest to w
   registry's 10,000 gifts for good. The alternative is routes to list and remove people.
 
 ## Rules that must always hold
-1. Guests never reserve or buy more of an item through the registry than the couple wants.
+1. Guests never reserve or buy more of an item through the registry than the couple wants. A piece
+   that turns up after it was written off counts as one from elsewhere.
 2. Once one alternative is bought, nobody can reserve, buy or chip in for another.
 3. A group gift is ordered only when it's fully funded, and guests never give more than it costs.
 4. The couple can't see who gave a surprise until it's revealed.
@@ -81,6 +79,12 @@ SPEC.md is a short brief. These are the choices that the owner is likeliest to w
 - A parcel is matched to the gift that it names. Otherwise, if it has a tracking number, it's matched
   to the shop's shipments of that product under that number, or else to outside purchases. With
   neither, it's matched to the oldest gifts that are on the way. Its sender is never used.
+- A parcel that names a gift, or has a number that it was shipped under, goes to the pieces on the way
+  first, and then to written-off ones (of a shop order, only those that were shipped). No other parcel
+  matches those. Such a piece counts against the list as one from elsewhere does, so it may pass the
+  number wanted, and undoes no purchase. Removing the parcel writes it off again.
+- A return is taken to be of a piece that turned up, if its gift has one. A parcel can't be removed
+  once its pieces have been returned, which is `already_returned`.
 - Pieces that match nothing are unannounced. They count against the list as an outside purchase does.
 - A piece that the shop shipped under a parcel's number isn't counted twice. If it already counts as
   arrived, by a return or by another parcel, a parcel with pieces left over is refused as
@@ -92,7 +96,8 @@ SPEC.md is a short brief. These are the choices that the owner is likeliest to w
   Too few of that kind is `not_awaited`. Without `shipped`, it's refused as `which_pieces` if both
   kinds are awaited and it would leave some.
 - The thank-you list has what arrived, even if it was then returned. A piece that's written off stays
-  among those that never arrived, as do pledges toward a gift that wasn't fully funded.
+  among those that never arrived until it turns up. Pledges toward a gift that wasn't fully funded
+  are there too.
 
 ### Limits
 - A registry has up to 2,000 guests, 2,000 items, 5,000 parcels, and 10,000 gifts and contributions.

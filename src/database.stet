@@ -185,5 +185,13 @@ pub Migrations is db.Schema {
             and quantity > shipped + written_off_unsent
         """,
     ).block_rollback(),
+    // An older build would count a piece that turned up as sold, and wouldn't write it off again.
+    db.step(
+      "add_turned_up",
+      """
+        alter table gift add turned_up bigint not null default 0;
+        alter table parcel_match add was_lost boolean not null default false
+        """,
+    ).block_rollback(),
   ]
 }

@@ -13,7 +13,7 @@ import server/verbs { Verbs }
 import ./access { Couple, Parcels, Shop }
 import ./store
 import ./units { Name, Quantity, Sku, Tracking }
-import ./wishes { Origin, Portion }
+import ./wishes { Match, Origin, Portion }
 
 pub fn add_routes(edit router: http.Router<Text>) {
   router.change("POST /registries/:registry/parcels", add_for_couple)
@@ -83,23 +83,32 @@ fn add_parcel(edit tx: Tx, registry: Tenant, new: NewParcel, sender: Name?) -> R
 
   for found in matches {
     tx.execute("""
-      insert into {access.parcel_matches(registry)} (parcel_id, gift_id, quantity)
-      values ({parcel.id}, {found.gift_id}, {found.quantity})
+      insert into {access.parcel_matches(registry)} (parcel_id, gift_id, quantity, was_lost)
+      values ({parcel.id}, {found.gift_id}, {found.quantity}, {found.was_lost})
       """)
   }
 
-  Recorded { parcel, matches }
+  Recorded { parcel, matches: portions_of(matches) }
+}
+
+// A gift's lost pieces are shown with its others.
+fn portions_of(matches: [Match]) -> List<Portion> {
+  var portions = List<Portion>()
+  for found in matches {
+    if found.was_lost and portions.find_where(one => one.gift_id == found.gift_id) is some(at) {
+      portions[at].quantity += found.quantity
+    } else {
+      portions.push(Portion { gift_id: found.gift_id, quantity: found.quantity })
+    }
+  }
+
+  portions
 }
 
 data Listed is Row { id: Int, wish_id: Int }
 
 // A product that isn't on the list matches nothing.
-fn match_to_gifts(
-  edit tx: Tx,
-  registry: Tenant,
-  new: NewParcel,
-  new_gift_id: Int,
-) -> List<Portion> {
+fn match_to_gifts(edit tx: Tx, registry: Tenant, new: NewParcel, new_gift_id: Int) -> List<Match> {
   item = tx.one<Listed>("select * from {access.items(registry)} where sku = {new.sku}") else {
     if new.gift_id is not none { fail error.conflict(code: "not_on_the_way") }
     return []
@@ -129,11 +138,11 @@ fn list_parcels(couple: Couple, edit tx: Tx, paging: owned.Wanted<100>) -> Page<
   tx.page<Parcel>(access.parcels(couple.registry), "id", paging.page())
 }
 
-// For a parcel that was recorded by mistake. What it matched is awaited again.
+// For a parcel that was recorded by mistake. What it matched is awaited, or written off, again.
 fn remove_parcel(couple: Couple, edit tx: Tx, id: Int) {
   registry = couple.registry
-  matches = tx.execute_all<Portion>(
-    "delete from {access.parcel_matches(registry)} where parcel_id = {id} returning gift_id, quantity"
+  matches = tx.execute_all<Match>(
+    "delete from {access.parcel_matches(registry)} where parcel_id = {id} returning *"
   )
   tx.must_change("delete from {access.parcels(registry)} where id = {id}")
   first = matches.first() else return

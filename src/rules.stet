@@ -58,12 +58,17 @@ fn standing(gift: Gift) -> Int {
 
 fn is_through_registry(gift: Gift) -> Bool { gift.source is :registry | :group }
 
+// How many of those count as the registry's. One that turned up after it was written off may have
+// been replaced, so it counts as a piece from elsewhere.
+fn through_registry(gift: Gift) -> Int {
+  if is_through_registry(gift) { standing(gift) - gift.turned_up } else { 0 }
+}
+
 // Reservations and purchases through the registry never exceed the number wanted.
 fn is_within_wanted(wish: Wish) -> Bool {
   every id, item in wish.items {
-    item.wanted >= maps.sum(wish.gifts, gift => {
-      if gift.item_id == id and is_through_registry(gift) { standing(gift) } else { 0 }
-    })
+    item.wanted
+      >= maps.sum(wish.gifts, gift => if gift.item_id == id { through_registry(gift) } else { 0 })
   }
 }
 
@@ -117,7 +122,7 @@ pub spec fn keeps_to_one_alternative(wish: Wish) -> Bool {
       if standing(one) > 0
           and standing(other) > 0
           and are_rivals(wish, one.item_id, other.item_id) {
-        one.status is :bought and not (is_through_registry(one) and is_through_registry(other))
+        one.status is :bought and (through_registry(one) == 0 or through_registry(other) == 0)
       }
     }
   }
@@ -144,11 +149,10 @@ pub spec fn keeps_others_closed(before: Wish, after: Wish) -> Bool {
       if purchase.status is :bought
           and standing(purchase) > 0
           and are_rivals(before, purchase.item_id, gift.item_id)
-          and is_through_registry(gift)
-          and standing(gift) > 0 {
+          and through_registry(gift) > 0 {
         before.gifts.get(id) is some(earlier)
           and earlier.status is :bought
-          and standing(gift) <= standing(earlier)
+          and through_registry(gift) <= through_registry(earlier)
       }
     }
   }
@@ -202,7 +206,10 @@ pub spec fn full_funds_are_ordered(wish: Wish) -> Bool {
 // No change rewrites what a guest gave, or makes them owe more than they chose to.
 pub spec fn keeps_record(before: Wish, after: Wish) -> Bool {
   every id, was in before.gifts {
-    was.source is :unannounced or (after.gifts.get(id) is some(gift) and gift_may_become(was, gift))
+    was.source is :unannounced
+      or (after.gifts.get(id) is some(gift)
+        and gift_may_become(was, gift)
+        and only_lost_turn_up(was, gift))
   }
     and every id, was in before.contributions {
       after.contributions.get(id) is some(given) and contribution_may_become(was, given)
@@ -228,6 +235,11 @@ spec fn gift_may_become(was: Gift, gift: Gift) -> Bool {
     :lapsed | :released | :canceled =>
       gift.status == was.status and gift.quantity == was.quantity and gift.source == was.source
   }
+}
+
+// A piece only counts as having turned up if it had been written off.
+spec fn only_lost_turn_up(was: Gift, gift: Gift) -> Bool {
+  gift.turned_up - was.turned_up <= max(was.written_off - gift.written_off, 0)
 }
 
 // A contribution keeps its giver, its item and its amount. One that was withdrawn or released is
@@ -257,7 +269,7 @@ pub spec fn releases_nothing(before: Wish, after: Wish) -> Bool {
 // No piece is shipped, received, returned or written off unless it was bought, and none is twice.
 pub fn adds_up(gift: Gift) -> Bool {
   bought = if gift.status is :bought { gift.quantity } else { 0 }
-  gift.returned <= gift.arrived
+  gift.returned + gift.turned_up <= gift.arrived
     and gift.arrived + gift.written_off <= bought
     and gift.written_off_unsent <= gift.written_off
     and if is_through_registry(gift) {

@@ -228,9 +228,9 @@ fn World.givers_of(self, gift: Int) -> List<(Int, Int)> {
 // Returns how many pieces of each gift were bought, and how many of those have come.
 fn World.purchases(self) -> List<(Int, Int, Int)> {
   bought = @model.pieces.filter(piece => piece.place is not :reserved)
-  bought.group_by(piece => piece.gift).map((gift, pieces) => {
-    (gift, pieces.size, pieces.count(piece => piece.has_come()))
-  })
+  bought
+    .group_by(piece => piece.gift)
+    .map((gift, pieces) => { (gift, pieces.size, pieces.count(piece => piece.has_come())) })
 }
 
 fn World.expected_gifts(self, reader: Reader, only_if_short: Bool = false) -> List<Text> {

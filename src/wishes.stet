@@ -48,6 +48,7 @@ pub data Gift {
   returned: Count = 0,
   written_off: Count = 0,
   written_off_unsent: Count = 0,  // those of `written_off` that never left the shop
+  turned_up: Count = 0,  // those of `arrived` that had been written off, and haven't been returned
 }
 
 pub Gift is Row

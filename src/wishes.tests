@@ -22,7 +22,7 @@ fn offer_of(id: Int, thing: Thing, quantity: Few) -> Offer {
   Offer { id, item_id: Int(thing), quantity, card_id: id }
 }
 
-// These two stand in for the tables of shipments and of parcels' matches.
+// These stand in for the tables of shipments and of parcels' matches.
 fn origin_of(model: Model, thing: Thing, label: Label, target: Int) -> Origin {
   match label {
     :blank => :unknown
@@ -37,6 +37,10 @@ fn origin_of(model: Model, thing: Thing, label: Label, target: Int) -> Origin {
 
 fn portions_of(gifts: [Int]) -> List<Portion> {
   gifts.chunks_by(gift => gift).map(run => Portion { gift_id: run[0], quantity: run.size })
+}
+
+fn matches_of(gifts: [Int], was_lost: Bool) -> List<Match> {
+  portions_of(gifts).map(one => Match { gift_id: one.gift_id, quantity: one.quantity, was_lost })
 }
 
 // `model` is as it was before the step.
@@ -62,7 +66,9 @@ fn Wish.apply(edit self, step: Step, id: Int, model: Model) -> Bool {
         _ = @receive(Int(thing), n, origin_of(model, thing, label, target), id, is_confirmed)
       :remove_parcel(_) => {
         parcel = model.parcels.get(target) else return false
-        @unreceive(portions_of(parcel.gifts + parcel.found))
+        @unreceive(
+          matches_of(parcel.gifts, was_lost: false) + matches_of(parcel.found, was_lost: true)
+        )
 
         // They're loaded in this order.
         @gifts = Map.of(@gifts.keys().sorted(), gift_id => (gift_id, @gifts[gift_id]))
@@ -110,6 +116,7 @@ fn compare(steps: [Step]) {
       expect gift.unsent() == pieces.count(piece => piece.place is :unshipped)
       expect gift.on_the_way() == pieces.count(piece => piece.place is :on_the_way)
       expect gift.arrived == pieces.count(piece => piece.has_come())
+      expect gift.lost() == pieces.count(piece => piece.place is :lost)
     }
   }
 }

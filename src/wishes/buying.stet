@@ -75,43 +75,33 @@ pub fn Wish.report_outside(edit self, offer: Offer, is_confirmed: Bool) {
   claim if succeeds { rules.keeps_record(old self, self) }
   claim if succeeds and not is_confirmed { rules.releases_nothing(old self, self) }
 
-  @add_outside(offer.id, offer.gift(:outside, :bought), is_confirmed)
+  if @make_way(offer.item_id, offer.quantity) and not is_confirmed { fail would_release() }
+  @add_outside(offer.id, offer.gift(:outside, :bought))
 }
 
-fn Wish.add_outside(edit self, id: Int, gift: Gift, is_confirmed: Bool) {
+// `make_way` comes first.
+fn Wish.add_outside(edit self, id: Int, gift: Gift) {
   proved require gift.source is :outside | :unannounced and gift.status is :bought
   proved require rules.adds_up(gift) and gift.returned == 0 and gift.written_off == 0
-  claim if succeeds { rules.are_kept(old self, self) }
-  claim if succeeds { rules.keeps_record(old self, self) }
-  claim if succeeds and not is_confirmed { rules.releases_nothing(old self, self) }
+  spec is_ready = rules.all_hold(old self) and has_room(old self, gift.item_id, gift.quantity)
+
+  claim if succeeds {
+    every other, was in (old self).gifts { other != id and @gifts.get(other) == was }
+      and every other, later in @gifts {
+        if other == id { later == gift } else { (old self).gifts.get(other) == later }
+      }
+  }
+
+  // The rules are slow to prove unless each is taken by itself.
+  claim if succeeds and is_ready { rules.is_sound(self) }
+  claim if succeeds and is_ready { rules.promises_no_duplicate(self) }
+  claim if succeeds and is_ready { rules.keeps_to_one_alternative(self) }
+  claim if succeeds and is_ready { rules.pledges_have_no_rivals(self) }
+  claim if succeeds and is_ready { rules.orders_are_funded(self) }
+  claim if succeeds and is_ready { rules.full_funds_are_ordered(self) }
   claim if succeeds {
     arrived_of(self, gift.item_id) == arrived_of(old self, gift.item_id) + gift.arrived
   }
 
-  claim if succeeds {
-    every other, was in (old self).gifts {
-      other != id and @gifts.get(other) is some(later) and later.arrived == was.arrived
-    }
-  }
-
-  item = @items.get(gift.item_id) else fail error.not_found()
-  before = copy self
-  @release_other_alternatives(item.alternative)
-  @make_room(gift.item_id, down_to: item.wanted - gift.quantity)
-  if not is_confirmed and self != before {
-    fail error.conflict("this would release a reservation or a pledge", code: "would_release")
-  }
-
-  prove only_releases(old self, self)
-  prove rules.keeps_record(old self, self)
-  prove if rules.all_hold(old self) { rules.all_hold(self) }
   maps.insert(edit @gifts, id, gift)
-
-  // The rules are slow to prove unless each is taken by itself.
-  prove if rules.all_hold(old self) { rules.is_sound(self) }
-  prove if rules.all_hold(old self) { rules.promises_no_duplicate(self) }
-  prove if rules.all_hold(old self) { rules.keeps_to_one_alternative(self) }
-  prove if rules.all_hold(old self) { rules.pledges_have_no_rivals(self) }
-  prove if rules.all_hold(old self) { rules.orders_are_funded(self) }
-  prove if rules.all_hold(old self) { rules.keeps_others_closed(old self, self) }
 }

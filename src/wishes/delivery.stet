@@ -21,6 +21,9 @@ fn Gift.unsent(self) -> Int {
 // The awaited pieces that have left their shop, as far as anyone knows.
 pub fn Gift.on_the_way(self) -> Int { @awaited() - @unsent() }
 
+// The pieces that were on the way when they were written off.
+fn Gift.lost(self) -> Int { @written_off - @written_off_unsent }
+
 pub fn Wish.ship(edit self, id: Int, quantity: Quantity) {
   claim if succeeds { rules.are_kept(old self, self) }
   claim if succeeds { rules.keeps_record(old self, self) }
@@ -47,6 +50,7 @@ pub fn Wish.take_back(edit self, id: Int, quantity: Quantity) {
   }
 
   gift.returned += quantity
+  gift.turned_up = max(gift.turned_up - quantity, 0)
   gift.arrived = max(gift.arrived, gift.returned)
 }
 

@@ -9,11 +9,53 @@ pub fn Wish.set_wanted(edit self, item_id: Int, wanted: Count) {
   if not @items.has(item_id) { fail error.not_found() }
   @make_room(item_id, down_to: wanted)
   sold = maps.sum(@gifts, gift => {
-    if gift.item_id == item_id and gift.is_shop_order() { gift.pieces() } else { 0 }
+    if gift.item_id == item_id and gift.is_shop_order() {
+      gift.pieces() - gift.turned_up
+    } else {
+      0
+    }
   })
 
   if sold > wanted { fail error.conflict(code: "already_bought") }
   @items[item_id].wanted = wanted
+}
+
+// Releases the reservations and pledges that this many pieces from elsewhere would make needless.
+// Returns whether there were any.
+fn Wish.make_way(edit self, item_id: Int, quantity: Quantity) -> Bool {
+  claim if succeeds {
+    only_releases(old self, self) and has_room(self, item_id, quantity)
+  }
+
+  claim if succeeds and rules.all_hold(old self) { rules.all_hold(self) }
+  claim if succeeds and not result { rules.releases_nothing(old self, self) }
+
+  item = @items.get(item_id) else fail error.not_found()
+  before = copy self
+  @release_other_alternatives(item.alternative)
+  @make_room(item_id, down_to: item.wanted - quantity)
+  self != before
+}
+
+fn would_release() -> error.Error {
+  error.conflict("this would release a reservation or a pledge", code: "would_release")
+}
+
+// Every reservation and pledge would still be wanted after this many more pieces of the item.
+spec fn has_room(wish: Wish, item_id: Int, quantity: Int) -> Bool {
+  wish.items.get(item_id) is some(item)
+    and every _, gift in wish.gifts {
+      if gift.status is :reserved {
+        not rules.are_rivals(wish, item_id, gift.item_id)
+          and if gift.item_id == item_id { wish.taken(item_id) + quantity <= item.wanted }
+      }
+    }
+    and every _, given in wish.contributions {
+      if given.status is :pledged {
+        not rules.are_rivals(wish, item_id, given.item_id)
+          and if given.item_id == item_id { wish.taken(item_id) + quantity < item.wanted }
+      }
+    }
 }
 
 fn Wish.release_other_alternatives(edit self, chosen: Int) {
