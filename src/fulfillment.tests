@@ -1,6 +1,7 @@
+import json
 import tasks
 import server/scenarios
-import ./scene { add_past_wedding, add_wedding, admin, to_ship, with_server }
+import ./scene { Wedding, add_past_wedding, add_wedding, admin, to_ship, with_server }
 
 with scenarios
 
@@ -141,5 +142,140 @@ test "when a guest cancels as the shop ships, just one of them succeeds" {
 
     expect statuses.sorted() == [200, 409]
     expect wedding.still_wanted() == [if statuses[0] == 200 { 1 } else { 0 }]
+  })
+}
+
+// ## Parcels that beat their shipments
+
+// Returns a line such as "1 from Bo, 2 unannounced" for each parcel.
+fn parcels_of(wedding: Wedding) -> List<Text> {
+  json.parse(wedding.couple.get("{wedding.path}/parcels").body).at("items").list(f: parcel => {
+    sender = parcel.at("sender").opt_text() else "nobody"
+    "{parcel.at("id").int()} from {sender}, {parcel.at("unannounced").int()} unannounced"
+  })
+}
+
+test "a parcel that was taken for another guest's goes to its own shipment" {
+  with_server(() => {
+    wedding = add_past_wedding("ann")
+    cup = wedding.wish_for([[("CUP", 4)]])[0]
+    bos = wedding.give(wedding.add_guest("bo"), "purchases", cup, 2).int_at("id")
+    cys = wedding.give(wedding.add_guest("cy"), "outside-purchases", cup, 2).int_at("id")
+    parcel = wedding.unpack(`{"sku":"CUP","quantity":2,"tracking":"T1","sender":"Bo"}`)
+    expect parcel.int_at("matches.0.gift_id") == cys
+
+    expect wedding.ship(bos, 2, "T1").int_at("arrived") == 2
+    expect wedding.thanked() == ["bo 2"] and wedding.never_arrived() == [cys]
+    expect wedding.bought() == 4
+    expect parcels_of(wedding) == ["{parcel.int_at("parcel.id")} from Bo, 0 unannounced"]
+
+    expect wedding.remove_parcel(parcel).status() == 204
+    expect wedding.thanked() == [] and wedding.never_arrived() == [bos, cys]
+  })
+}
+
+test "a parcel that named a gift stays that gift's" {
+  with_server(() => {
+    wedding = add_past_wedding("ann")
+    cup = wedding.wish_for([[("CUP", 4)]])[0]
+    bos = wedding.give(wedding.add_guest("bo"), "purchases", cup, 2).int_at("id")
+    cys = wedding.give(wedding.add_guest("cy"), "outside-purchases", cup, 2).int_at("id")
+    _ = wedding.unpack("\{\"sku\":\"CUP\",\"quantity\":2,\"tracking\":\"T1\",\"gift_id\":{cys}}")
+    expect wedding.ship(bos, 2, "T1").int_at("shipped") == 2
+    expect wedding.thanked() == ["cy 2"] and wedding.never_arrived() == [bos]
+  })
+}
+
+test "each shipment takes its share of an early parcel, and a surprise stays one" {
+  with_server(() => {
+    wedding = add_past_wedding("ann")
+    cup = wedding.wish_for([[("CUP", 8)]])[0]
+    surprise = "\{\"item_id\":{cup},\"quantity\":2,\"card\":\{\"is_surprise\":true}}"
+    bos = wedding.add_guest("bo").post("{wedding.path}/purchases", surprise).int_at("id")
+    cys = wedding.give(wedding.add_guest("cy"), "purchases", cup, 1).int_at("id")
+    id = wedding.unpack(`{"sku":"CUP","quantity":3,"tracking":"T1"}`).int_at("parcel.id")
+    expect wedding.bought() == 6
+
+    _ = wedding.ship(bos, 2, "T1")
+    expect parcels_of(wedding) == ["{id} from nobody, 1 unannounced"] and wedding.bought() == 4
+    _ = wedding.ship(cys, 1, "T1")
+    expect parcels_of(wedding) == ["{id} from nobody, 0 unannounced"] and wedding.bought() == 3
+
+    expect wedding.thanked() == ["cy 1"]
+    thanks = wedding.couple.get("{wedding.path}/thank-you-list")
+    expect thanks.int_at("surprises.size") == 1 and thanks.int_at("surprises.0.quantity") == 2
+    expect thanks.int_at("unannounced.size") == 0
+  })
+}
+
+test "a parcel that couldn't be removed stays as it is, and its shipment is recorded" {
+  with_server(() => {
+    wedding = add_past_wedding("ann")
+    cup = wedding.wish_for([[("CUP", 4)]])[0]
+    bos = wedding.give(wedding.add_guest("bo"), "purchases", cup, 2).int_at("id")
+    parcel = wedding.unpack(`{"sku":"CUP","quantity":2,"tracking":"T1"}`)
+    extra = parcel.int_at("matches.0.gift_id")
+    _ = wedding.couple.post("{wedding.path}/gifts/{extra}/returns", `{"quantity":1}`)
+
+    expect wedding.ship(bos, 2, "T1").status() == 200 and to_ship() == []
+    expect parcels_of(wedding) == ["{parcel.int_at("parcel.id")} from nobody, 2 unannounced"]
+    expect wedding.bought() == 3
+  })
+}
+
+test "a parcel stays as it is if matching it afresh would release a reservation" {
+  with_server(() => {
+    wedding = add_past_wedding("ann")
+    cup = wedding.wish_for([[("CUP", 4)]])[0]
+    (bo, cy) = (wedding.add_guest("bo"), wedding.add_guest("cy"))
+    bos = wedding.give(bo, "purchases", cup, 1).int_at("id")
+    _ = wedding.give(cy, "outside-purchases", cup, 2)
+    _ = wedding.give(bo, "reservations", cup, 1)
+    parcel = wedding.unpack(`{"sku":"CUP","quantity":2,"tracking":"T1","confirm":true}`)
+
+    // One of its two cups would be unannounced.
+    expect wedding.ship(bos, 1, "T1").int_at("arrived") == 0 and to_ship() == []
+    expect wedding.thanked() == ["cy 2"]
+    expect bo.get("{wedding.path}/my-gifts").text_at("gifts.1.status") == "reserved"
+    expect wedding.remove_parcel(parcel).status() == 204 and wedding.thanked() == []
+  })
+}
+
+test "a parcel from before its product was listed is matched, and no other product's" {
+  with_server(() => {
+    wedding = add_past_wedding("ann")
+    ids = ["CUP", "MUG"].map(sku => {
+      wedding.unpack("\{\"sku\":\"{sku}\",\"tracking\":\"T1\"}").int_at("parcel.id")
+    })
+
+    items = wedding.wish_for([[("CUP", 2), ("MUG", 2)]])
+    _ = wedding.ship(
+      wedding.give(wedding.add_guest("bo"), "purchases", items[0], 1).int_at("id"),
+      1,
+      "T1",
+    )
+    expect wedding.thanked() == ["bo 1"] and wedding.still_wanted() == [1, 2]
+    expect parcels_of(wedding)
+      == ["{ids[0]} from nobody, 0 unannounced", "{ids[1]} from nobody, 1 unannounced"]
+  })
+}
+
+test "a parcel and its shipment that are recorded at once count once, whichever is first" {
+  with_server(() => {
+    wedding = add_past_wedding("ann")
+    cup = wedding.wish_for([[("CUP", 4)]])[0]
+    order = wedding.give(wedding.add_guest("bo"), "purchases", cup, 2).int_at("id")
+    statuses = simulate(only: [], () => tasks.map_index(3, i => {
+      reply = if i == 0 {
+        wedding.unpack(`{"sku":"CUP","quantity":2,"tracking":"T1"}`)
+      } else {
+        wedding.ship(order, 1, "T1")
+      }
+
+      reply.status()
+    }))
+
+    expect statuses == [201, 200, 200]
+    expect wedding.thanked() == ["bo 2"] and wedding.bought() == 2
   })
 }
