@@ -1,6 +1,7 @@
 import json
 import tasks
 import server/scenarios
+import ./model { Few }
 import ./scene { Wedding, add_past_wedding, add_wedding, admin, to_ship, with_server }
 
 with scenarios
@@ -277,5 +278,39 @@ test "a parcel and its shipment that are recorded at once count once, whichever 
 
     expect statuses == [201, 200, 200]
     expect wedding.thanked() == ["bo 2"] and wedding.bought() == 2
+  })
+}
+
+// Each order is shipped whole, under one number. Returns what the couple is told afterward.
+fn outcome_of(name: Str, orders: [Few], outside: Few?, pieces: Int, parcel_before: Int) -> Text {
+  wedding = add_past_wedding(name)
+  cup = wedding.wish_for([[("CUP", 9)]])[0]
+  (bo, cy) = (wedding.add_guest("{name}'s bo"), wedding.add_guest("{name}'s cy"))
+  ids = orders.map(n => wedding.give(bo, "purchases", cup, n).int_at("id"))
+  if outside is some(n) { _ = wedding.give(cy, "outside-purchases", cup, n) }
+  for at in 0..=orders.size {
+    if at == parcel_before {
+      _ = wedding.unpack("\{\"sku\":\"CUP\",\"quantity\":{pieces},\"tracking\":\"T1\"}")
+    }
+
+    if at < orders.size { _ = wedding.ship(ids[at], orders[at], "T1") }
+  }
+
+  thanked = wedding.thanked().map(line => line.replace(name, ""))
+  "{wedding.bought()} bought, {wedding.never_arrived().size} missing, {thanked.join(", ")}"
+}
+
+type Position = Int where 0 <= it <= 2
+type InParcel = Int where 1 <= it <= 10
+
+test "it makes no difference which of its shipments a parcel beats" (
+  orders: [Few; 3],
+  outside: Few?,
+  pieces: InParcel,
+  early: Position,
+) {
+  with_server(() => {
+    expect outcome_of("ann", orders, outside, pieces, parcel_before: early)
+      == outcome_of("eve", orders, outside, pieces, parcel_before: 3)
   })
 }

@@ -20,7 +20,15 @@ pub type Wanted = Int where 0 <= it <= 9
 
 // A tracking number, and what's known of a parcel.
 pub type Tracking = first | second
-pub type Label = blank | tracked(Tracking) | for_gift(Recent)
+pub type Label = blank | tracked(Tracking) | for_gift(Recent, Tracking?)
+
+pub fn Label.tracking(self) -> Tracking? {
+  match self {
+    :blank => none
+    :tracked(tracking) => tracking
+    :for_gift(_, tracking) => tracking
+  }
+}
 
 // Which pieces staff say that they're writing off.
 pub type Which = unsaid | sent | unsent
@@ -82,8 +90,9 @@ pub fn Piece.has_come(self) -> Bool { @place is :arrived | :returned | :turned_u
 // One piece that the shop has sent.
 pub data Shipped { gift: Int, thing: Thing, tracking: Tracking }
 
-// `found` has the gift of each piece that had been lost, and `gifts` that of each other piece.
-pub data Parcel { thing: Thing, label: Label, gifts: List<Int>, found: List<Int> }
+// `found` has the gift of each piece that had been lost, and `gifts` that of each other piece. Any
+// that are unannounced are the gift `extra`.
+pub data Parcel { thing: Thing, label: Label, gifts: List<Int>, found: List<Int>, extra: Int }
 
 // A gift, a contribution or a parcel is known by the number of the step that added it.
 pub data Model {
@@ -193,7 +202,7 @@ fn Model.candidates(self, thing: Thing, label: Label, named: Int) -> (List<Int>,
   pieces = @pieces.filter(piece => piece.thing == thing)
   match label {
     :blank => (pieces.map(piece => piece.gift), false)
-    :for_gift(_) => (pieces.map(piece => piece.gift).filter(gift => gift == named), true)
+    :for_gift(_, _) => (pieces.map(piece => piece.gift).filter(gift => gift == named), true)
     :tracked(tracking) => {
       sent = @shipped.filter(piece => piece.thing == thing and piece.tracking == tracking)
       if not sent.is_empty() { return (sent.map(piece => piece.gift), true) }
@@ -203,8 +212,8 @@ fn Model.candidates(self, thing: Thing, label: Label, named: Int) -> (List<Int>,
 }
 
 pub fn Model.is_repeat(self, thing: Thing, label: Label) -> Bool {
-  label is :tracked(_)
-    and @parcels.any((_, parcel) => parcel.thing == thing and parcel.label == label)
+  label.tracking() is some(tracking)
+    and @parcels.any((_, parcel) => parcel.thing == thing and parcel.label.tracking() == tracking)
 }
 
 // Whether more of some gift has come than the shop's other parcels can explain.
@@ -220,7 +229,7 @@ fn Model.unpack(edit self, id: Int, thing: Thing, n: Int, label: Label, named: I
   if @is_repeat(thing, label) { return false }
   may_be_unannounced = match label {
     :blank => true
-    :for_gift(_) => false
+    :for_gift(_, _) => false
     :tracked(tracking) => not @has_come_under(thing, tracking)
   }
 
@@ -244,7 +253,7 @@ fn Model.unpack(edit self, id: Int, thing: Thing, n: Int, label: Label, named: I
     gifts.push(id)
   }
 
-  @parcels[id] = Parcel { thing, label, gifts, found }
+  @parcels[id] = Parcel { thing, label, gifts, found, extra: id }
   true
 }
 
@@ -258,8 +267,21 @@ fn Model.remove_parcel(edit self, id: Int) -> Bool {
     if not @move(gift, 1, [:turned_up, :arrived], :lost) { return false }
   }
 
-  @pieces.retain(piece => piece.gift != id)
+  @pieces.retain(piece => piece.gift != parcel.extra)
   true
+}
+
+// After a shipment, the service removes its parcel and records it again, if it can do both.
+pub fn Model.rematch(edit self, tracking: Tracking, id: Int) {
+  thing = (@shipped.last() else return).thing
+  for parcel_id, parcel in copy @parcels {
+    if parcel.thing != thing or parcel.label != :tracked(tracking) { continue }
+    var again = copy self
+    step = Step.unpack(thing, parcel.gifts.size + parcel.found.size, parcel.label, false)
+    if not again.remove_parcel(parcel_id) or not again.apply(step, id) { return }
+    again.parcels[parcel_id] = again.parcels.swap_remove(id) else panic("it was just added")
+    self = again
+  }
 }
 
 // Returns what the step acts on, or -1 if there's no such thing.
@@ -272,7 +294,7 @@ pub fn Model.target_of(self, step: Step) -> Int {
       | :ship(back, _, _)
       | :take_back(back, _)
       | :write_off(back, _, _)
-      | :unpack(_, _, :for_gift(back), _) => @gift_ids.reversed().get(back)
+      | :unpack(_, _, :for_gift(back, _), _) => @gift_ids.reversed().get(back)
     else => none
   }
 

@@ -107,11 +107,12 @@ fn World.send(self, turn: Turn, id: Int) -> Reply {
     :unpack(thing, n, label, is_confirmed) => {
       var parcel = json.object().text("sku", sku_of(thing)).int("quantity", n)
       if is_confirmed { parcel = parcel.put("confirm", true) }
-      @wedding.unpack(match label {
-        :blank => parcel.finish()
-        :tracked(tracking) => parcel.text("tracking", tracking.name.upper_ascii()).finish()
-        :for_gift(_) => parcel.int("gift_id", gift_id).finish()
-      })
+      if label.tracking() is some(tracking) {
+        parcel = parcel.text("tracking", tracking.name.upper_ascii())
+      }
+
+      if label is :for_gift(_, _) { parcel = parcel.int("gift_id", gift_id) }
+      @wedding.unpack(parcel.finish())
     }
     :remove_parcel(_) =>
       @wedding.couple.delete("{@wedding.path}/parcels/{@parcel_ids.get(target) else 0}")
@@ -143,6 +144,15 @@ fn World.remember(edit self, turn: Turn, id: Int, reply: Reply, next: Model) {
       expect reply.int_at("parcel.unannounced") == next.parcels[id].gifts.count(gift => gift == id)
       if next.gift_ids.has(id) {
         @gift_ids[id] = reply.int_at("matches.{reply.int_at("matches.size") - 1}.gift_id")
+      }
+
+      return
+    }
+    :ship(_, _, _) => {
+      // What's still unannounced of a parcel that was matched afresh is the newest gift.
+      if next.gift_ids.has(id) {
+        gifts = json.parse(@wedding.couple.get("{@wedding.path}/gifts").body).at("gifts")
+        @gift_ids[id] = gifts.list(f: entry => entry.at("gift").at("id").int()).max() else 0
       }
 
       return
@@ -191,6 +201,7 @@ fn compare(turns: [Turn]) {
       }
 
       expect reply.status() is 200 | 201 | 204
+      if turn.step is :ship(_, _, tracking) { next.rematch(tracking, id) }
       world.remember(turn, id, reply, next)
       world.model = next
       world.check_reports()
@@ -288,7 +299,7 @@ fn World.expected_thanks(self) -> List<Text> {
   }
 
   for id, parcel in @model.parcels {
-    if parcel.gifts.has(id) { lines.push("parcel {@parcel_ids[id]}") }
+    if parcel.gifts.has(parcel.extra) { lines.push("parcel {@parcel_ids[id]}") }
   }
 
   lines.sorted()
@@ -325,6 +336,13 @@ fn World.check_reports(self) {
   expect gifts_in(couple.get("{path}/never-arrived"))
     == @expected_gifts(:couple, only_if_short: true)
   expect thanks_in(couple.get("{path}/thank-you-list")) == @expected_thanks()
+
+  parcels = couple.get("{path}/parcels")
+  recorded = @model.parcels.keys().sorted()
+  expect column(parcels, "items", "id") == recorded.map(id => @parcel_ids[id])
+  expect column(parcels, "items", "unannounced") == recorded.map(id => {
+    @model.parcels[id].gifts.count(gift => gift == @model.parcels[id].extra)
+  })
 
   orders = admin().get("/shop/orders")
   unshipped = @model.pieces.filter(piece => piece.place is :unshipped).group_by(piece => piece.gift)

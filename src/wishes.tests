@@ -26,7 +26,7 @@ fn offer_of(id: Int, thing: Thing, quantity: Few) -> Offer {
 fn origin_of(model: Model, thing: Thing, label: Label, target: Int) -> Origin {
   match label {
     :blank => :unknown
-    :for_gift(_) => :gift(target)
+    :for_gift(_, _) => :gift(target)
     :tracked(tracking) => {
       sent = model.shipped.filter(piece => piece.thing == thing and piece.tracking == tracking)
       if sent.is_empty() { return :another_shop }
