@@ -16,10 +16,9 @@ SPEC.md is a short brief. These are the choices that the owner is likeliest to w
 - **Which pieces did an old write-off take?** One from before staff could say is taken to have been
   of unsent pieces first, as it was then. If it was meant for a lost shipment, the rest of that order
   still can't be sent. The alternative is a way to undo a write-off.
-- **Should a parcel be matched again when more is known?** It isn't. One that's recorded before its
-  shipment or outside purchase is, or after its return with no number that the shop knows, counts as
-  a second gift until the couple removes it. Where a tracking number shows that a piece was already
-  counted, the parcel is refused. The alternative is to redo the earlier matches.
+- **Did an old parcel name its gift?** That wasn't recorded before shipments rematched parcels. One
+  that matched just one gift, with nothing unannounced, is taken to have named it, so its shipment
+  leaves it alone. The couple can remove it and record it again.
 - **Is a lapsed reservation a gift that was promised?** No. Only purchases and pledges are listed as
   never arrived.
 - **How does the shop learn of a refund?** It isn't told. A canceled purchase just leaves its list
@@ -89,6 +88,9 @@ SPEC.md is a short brief. These are the choices that the owner is likeliest to w
 - A piece that the shop shipped under a parcel's number isn't counted twice. If it already counts as
   arrived, by a return or by another parcel, a parcel with pieces left over is refused as
   `already_arrived`. Leave that piece out, or remove the other parcel and record it afterward.
+- Recording a shipment matches afresh any parcel of that product and number, as if the couple removed
+  it and recorded it again without `confirm`. It keeps its id and sender. If it named a gift, or
+  either step would be refused, it stays as it is, and the shipment is still recorded.
 - A product can be recorded only once under each tracking number.
 - A piece that's returned or written off is wanted again. A return counts as having arrived. A group
   gift's contributions stay spent on their order.

@@ -193,5 +193,15 @@ pub Migrations is db.Schema {
         alter table parcel_match add was_lost boolean not null default false
         """,
     ).block_rollback(),
+    // Older parcels don't say whether they named a gift, so any that could have is taken to have.
+    db.step(
+      "add_names_gift",
+      """
+        alter table parcel add names_gift boolean not null default true;
+        update parcel set names_gift = false
+          where unannounced > 0
+            or id in (select parcel_id from parcel_match group by parcel_id having count(*) > 1)
+        """,
+    ),
   ]
 }

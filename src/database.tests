@@ -43,3 +43,25 @@ test "an old write-off is taken to have been of unsent pieces first" {
     expect wedding.ship(1, 2, "T1").status() == 200
   })
 }
+
+test "an old parcel is matched afresh by its shipment, unless it could have named a gift" {
+  rows: Sql = """
+    insert into gift (registry_id, wish_id, item_id, source, status, quantity, arrived)
+    values ('tenant:old', 1, 1, 'registry', 'bought', 9, 0),
+      ('tenant:old', 1, 1, 'unannounced', 'bought', 1, 1),
+      ('tenant:old', 1, 1, 'outside', 'bought', 3, 3),
+      ('tenant:old', 1, 1, 'outside', 'bought', 1, 1);
+    insert into parcel (registry_id, sku, quantity, tracking, unannounced)
+    values ('tenant:old', 'CUP', 1, 'T1', 1), ('tenant:old', 'CUP', 2, 'T2', 0),
+      ('tenant:old', 'CUP', 2, 'T3', 0);
+    insert into parcel_match (registry_id, parcel_id, gift_id, quantity)
+    values ('tenant:old', 1, 2, 1), ('tenant:old', 2, 3, 2), ('tenant:old', 3, 3, 1),
+      ('tenant:old', 3, 4, 1)
+    """
+  with_old_rows(rows, wedding => {
+    expect wedding.ship(1, 1, "T1").int_at("arrived") == 1
+    expect wedding.ship(1, 2, "T2").int_at("arrived") == 1
+    expect wedding.ship(1, 2, "T3").int_at("arrived") == 3
+    expect wedding.bought() == 13 and wedding.never_arrived() == [1, 3, 4]
+  })
+}

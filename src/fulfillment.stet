@@ -8,6 +8,7 @@ import server/http { Staff }
 import server/owned { Tenant }
 import server/verbs { Verbs }
 import ./access { Couple, Shop }
+import ./parcels
 import ./store
 import ./units { Quantity, Tracking }
 import ./views { GiftView }
@@ -46,7 +47,9 @@ fn ship(shop: Shop, edit tx: Tx, id: Int, new: Shipment) -> GiftView {
     insert into {shop.shipments()} (gift_id, quantity, tracking)
     values ({id}, {new.quantity}, {new.tracking})
     """)
-  view
+
+  rematched = parcels.rematch(edit tx, shop, view.item_id, new.tracking) else return view
+  views.gift_view(rematched, id)
 }
 
 data Pieces is Json { quantity: Quantity }

@@ -33,6 +33,7 @@ claim never uses Db.write except [
   catalog.set_product,
   fulfillment.ship,
   parcels.add_parcel,
+  parcels.rematch,
   parcels.remove_parcel,
   registries.add_registry,
   registries.change_registry,

@@ -119,7 +119,10 @@ fn spring_surprises(wedding: Wedding, guest: TestClient, cup: Int, piano: Int) -
   one_cup = "\"item_id\":{cup}"
   order = give_surprise(wedding, guest, "purchases", one_cup)
   _ = give_surprise(wedding, guest, "outside-purchases", one_cup)
-  _ = wedding.ship(order.int_at("id"), 1, "T1")
+
+  // Its parcel comes early, and is matched afresh.
+  _ = admin().post("/shop{wedding.path}/parcels", `{"sku":"CUP","tracking":"T1"}`)
+  expect wedding.ship(order.int_at("id"), 1, "T1").int_at("arrived") == 1
   for way in ["purchase", "outside-purchase"] {
     reservation = give_surprise(wedding, guest, "reservations", one_cup).int_at("id")
     expect wedding.act(guest, reservation, way).status() == 200
@@ -149,8 +152,10 @@ test "the couple can't tell which of two guests gave the surprises, or has reser
     // This surprise is Boris's in both worlds.
     expect bo.post("{wedding.path}/cards/{for_later}/reveal", "").status() == 204
     _ = wedding.ship(share.int_at("order_id"), 1, "T1")
-    _ = wedding.unpack(`{"sku":"CUP","quantity":3,"sender":"boris"}`)
-    _ = wedding.unpack(`{"sku":"PIANO"}`)
+    _ = wedding.write_off(share.int_at("order_id"), `{"quantity":1}`)
+    _ = wedding.unpack(`{"sku":"CUP","quantity":2,"sender":"boris"}`)
+    expect wedding.unpack(`{"sku":"CUP","quantity":3}`).text_at("code") == "would_release"
+    _ = wedding.unpack(`{"sku":"PIANO","tracking":"T1"}`)
     _ = wedding.couple.post("{wedding.path}/contributions/{share.int_at("id")}/withdraw", "")
     wish_id = wedding.couple.get("{wedding.path}/wishes").int_at("items.0.id")
     _ = wedding.couple.delete("{wedding.path}/wishes/{wish_id}")

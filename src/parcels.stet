@@ -13,7 +13,7 @@ import server/verbs { Verbs }
 import ./access { Couple, Parcels, Shop }
 import ./store
 import ./units { Name, Quantity, Sku, Tracking }
-import ./wishes { Match, Origin, Portion }
+import ./wishes { Match, Origin, Portion, Wish }
 
 pub fn add_routes(edit router: http.Router<Text>) {
   router.change("POST /registries/:registry/parcels", add_for_couple)
@@ -71,24 +71,25 @@ fn add_parcel(edit tx: Tx, registry: Tenant, new: NewParcel, sender: Name?) -> R
       is not none
   if is_repeat { fail error.conflict(code: "already_recorded") }
 
-  new_gift_id = db_group.next_id(edit tx, "gift (id)")
-  matches = match_to_gifts(edit tx, registry, new, new_gift_id)
-  unannounced = new.quantity
-    - matches.sum(found => if found.gift_id == new_gift_id { 0 } else { found.quantity })
-
+  Matched { matches, unannounced, .. } = match_to_gifts(edit tx, registry, new)
   parcel = row.required(tx.execute_one<Parcel>("""
-    insert into {parcels} (sku, quantity, tracking, sender, unannounced)
-    values ({new.sku}, {new.quantity}, {new.tracking}, {sender}, {unannounced}) returning *
+    insert into {parcels} (sku, quantity, tracking, sender, unannounced, names_gift)
+    values ({new.sku}, {new.quantity}, {new.tracking}, {sender}, {unannounced},
+      {new.gift_id is not none})
+    returning *
     """))
 
+  save_matches(edit tx, registry, parcel.id.value, matches)
+  Recorded { parcel, matches: portions_of(matches) }
+}
+
+fn save_matches(edit tx: Tx, registry: Tenant, parcel_id: Int, matches: [Match]) {
   for found in matches {
     tx.execute("""
       insert into {access.parcel_matches(registry)} (parcel_id, gift_id, quantity, was_lost)
-      values ({parcel.id}, {found.gift_id}, {found.quantity}, {found.was_lost})
+      values ({parcel_id}, {found.gift_id}, {found.quantity}, {found.was_lost})
       """)
   }
-
-  Recorded { parcel, matches: portions_of(matches) }
 }
 
 // A gift's lost pieces are shown with its others.
@@ -107,19 +108,24 @@ fn portions_of(matches: [Match]) -> List<Portion> {
 
 data Listed is Row { id: Int, wish_id: Int }
 
+// `wish` is as it's now stored.
+data Matched { matches: List<Match>, unannounced: Int, wish: Wish? }
+
 // A product that isn't on the list matches nothing.
-fn match_to_gifts(edit tx: Tx, registry: Tenant, new: NewParcel, new_gift_id: Int) -> List<Match> {
+fn match_to_gifts(edit tx: Tx, registry: Tenant, new: NewParcel) -> Matched {
   item = tx.one<Listed>("select * from {access.items(registry)} where sku = {new.sku}") else {
     if new.gift_id is not none { fail error.conflict(code: "not_on_the_way") }
-    return []
+    return Matched { matches: [], unannounced: new.quantity, wish: none }
   }
 
+  new_gift_id = db_group.next_id(edit tx, "gift (id)")
   origin = origin_of(edit tx, registry, item.id, new)
-  (matches, _) = store.update(edit tx, registry, item.wish_id, (wish, _) => {
+  (matches, saved) = store.update(edit tx, registry, item.wish_id, (wish, _) => {
     wish.receive(item.id, new.quantity, origin, new_gift_id, new.confirm)
   })
 
-  matches
+  unannounced = matches.sum(found => if found.gift_id == new_gift_id { found.quantity } else { 0 })
+  Matched { matches, unannounced, wish: saved }
 }
 
 fn origin_of(edit tx: Tx, registry: Tenant, item_id: Int, new: NewParcel) -> Origin {
@@ -140,12 +146,43 @@ fn list_parcels(couple: Couple, edit tx: Tx, paging: owned.Wanted<100>) -> Page<
 
 // For a parcel that was recorded by mistake. What it matched is awaited, or written off, again.
 fn remove_parcel(couple: Couple, edit tx: Tx, id: Int) {
-  registry = couple.registry
+  undo_matches(edit tx, couple.registry, id)
+  tx.must_change("delete from {access.parcels(couple.registry)} where id = {id}")
+}
+
+fn undo_matches(edit tx: Tx, registry: Tenant, parcel_id: Int) {
   matches = tx.execute_all<Match>(
-    "delete from {access.parcel_matches(registry)} where parcel_id = {id} returning *"
+    "delete from {access.parcel_matches(registry)} where parcel_id = {parcel_id} returning *"
   )
-  tx.must_change("delete from {access.parcels(registry)} where id = {id}")
   first = matches.first() else return
   wish_id = store.wish_of_gift(edit tx, registry, first.gift_id)
   _ = store.update(edit tx, registry, wish_id, (wish, _) => wish.unreceive(matches))
+}
+
+data Early is Row { id: Int, sku: Sku, quantity: Quantity }
+
+// Matches afresh the parcel, if any, that came before this shipment was recorded. That's as if the
+// couple removed it and recorded it again, unconfirmed, so it stays as it is if either would be
+// refused. Returns the wish if it has changed.
+pub fn rematch(edit tx: Tx, shop: Shop, item_id: Int, tracking: Tracking) -> Wish? {
+  registry = shop.registry
+  parcel = tx.one<Early>("""
+    select * from {access.parcels(registry)}
+    where tracking = {tracking} and not names_gift
+      and sku = (select sku from {access.items(registry)} where id = {item_id})
+    """)
+    else return none
+
+  again = NewParcel { sku: parcel.sku, quantity: parcel.quantity, tracking, confirm: false }
+  tx.savepoint(nested => {
+    undo_matches(edit nested, registry, parcel.id)
+    Matched { matches, unannounced, wish } = match_to_gifts(edit nested, registry, again)
+    save_matches(edit nested, registry, parcel.id, matches)
+    nested.must_change(
+      "update {access.parcels(registry)} set unannounced = {unannounced} where id = {parcel.id}"
+    )
+    wish
+  }) catch error.Error { status: 409, .. } {
+    none
+  }
 }

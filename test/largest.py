@@ -43,7 +43,7 @@ with server():
     assert call("POST", "/join", latecomer, {"code": wedding.code})[1]["code"] == "registry_full"
 
     # The routes would take minutes to add these: 1,000 reservations of one item, 8,996 gifts that
-    # have half arrived, and 4,999 parcels that nobody announced.
+    # have half arrived, an order of 1,000 pieces, and 4,999 parcels that nobody announced.
     sql(f"""
         insert into card (id, registry_id, giver_id, giver_name, note, is_surprise)
         select -n, '{wedding.id}', 'guest ' || n % 2000, '{LONG}', repeat('語', 500), n % 9 = 0
@@ -57,6 +57,8 @@ with server():
         insert into gift (registry_id, wish_id, item_id, source, status, quantity, arrived)
         select '{wedding.id}', {wish}, {ids[2]}, 'unannounced', 'bought', 1, 1
         from generate_series(1, 4999);
+        insert into gift (id, registry_id, wish_id, item_id, source, status, quantity)
+        values (-1, '{wedding.id}', {wish}, {ids[3]}, 'registry', 'bought', 1000);
         insert into parcel (registry_id, sku, quantity, sender, unannounced)
         select '{wedding.id}', 'P2', 1, '{LONG}', 1 from generate_series(1, 4999);
         analyze
@@ -74,13 +76,23 @@ with server():
     parcel = timed("POST", f"{path}/parcels", couple, {"sku": "P2", "quantity": 1000})["parcel"]
     assert call("POST", f"{path}/parcels", couple, {"sku": "P2"})[1]["code"] == "too_many_parcels"
     timed("DELETE", f"{path}/parcels/{parcel['id']}", couple)
+
+    # This parcel is first taken for hundreds of outside purchases. Later it's lost, and turns up.
+    early, large = {"sku": "P3", "quantity": 1000, "tracking": "T2"}, f"/shop{path}/gifts/-1"
+    parcel = timed("POST", f"{path}/parcels", couple, early)["parcel"]
+    assert timed("POST", f"{large}/shipments", ADMIN, {"quantity": 999, "tracking": "T2"})["arrived"] == 999
+    timed("DELETE", f"{path}/parcels/{parcel['id']}", couple)
+    timed("POST", f"{large}/write-offs", ADMIN, {"quantity": 999, "shipped": True})
+    parcel = timed("POST", f"{path}/parcels", couple, early)["parcel"]
+    assert parcel["unannounced"] == 1
+    timed("DELETE", f"{path}/parcels/{parcel['id']}", couple)
     timed("PATCH", f"{path}/items/{ids[2]}", couple, {"wanted": 0})
 
     listed = timed("GET", f"{path}/wishes", guest)["items"]
     assert listed[0]["alternatives"][0]["items"][0]["reserved"] == 0
     assert timed("GET", f"{path}/suggestions", guest)["items"][0]["progress"] == "set_begun"
     assert len(timed("GET", f"{path}/my-gifts", guest)["cards"]) == 4
-    assert len(timed("GET", f"{path}/gifts", couple)["gifts"]) == 8996 + 4999 + 3
-    assert len(timed("GET", f"/shop{path}/gifts", ADMIN)["gifts"]) == 8996 + 4999 + 3
-    assert len(timed("GET", f"{path}/never-arrived", couple)["gifts"]) == 8996 + 3
+    assert len(timed("GET", f"{path}/gifts", couple)["gifts"]) == 8996 + 4999 + 4
+    assert len(timed("GET", f"/shop{path}/gifts", ADMIN)["gifts"]) == 8996 + 4999 + 4
+    assert len(timed("GET", f"{path}/never-arrived", couple)["gifts"]) == 8996 + 4
     assert len(timed("GET", f"{path}/thank-you-list", couple)["givers"]) == 2000
