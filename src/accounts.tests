@@ -88,6 +88,33 @@ test "only staff add staff" {
   })
 }
 
+// Returns the account's id, and a client that's signed in to it.
+fn add_staff(name: Str) -> (Int, TestClient) {
+  id = admin().post("/shop/accounts", "\{\"name\":\"{name}\",\"role\":\"staff\"}").int_at("id")
+  (id, with_token(name, admin().post("/shop/accounts/{id}/token", "").text_at("token")))
+}
+
+test "other staff can't add staff or replace their tokens, so the admin can shut them out" {
+  with_server(() => {
+    ((sam_id, sam), (tia_id, tia)) = (add_staff("sam"), add_staff("tia"))
+    expect sam.post("/shop/accounts", `{"name":"Sam again","role":"staff"}`).status() == 403
+    for id in [tia_id, sam_id] {
+      expect sam.post("/shop/accounts/{id}/token", "").status() == 403
+    }
+
+    expect sam.get("/me").status() == 200 and tia.get("/me").status() == 200
+    expect sam.post("/shop/accounts/1/token", "").text_at("code") == "admin_token"
+    expect sam.post("/shop/accounts/999/token", "").status() == 404
+
+    id = sam.post("/shop/accounts", `{"name":"Ann","role":"customer"}`).int_at("id")
+    ann = with_token("ann", sam.post("/shop/accounts/{id}/token", "").text_at("token"))
+    expect ann.get("/me").text_at("role") == "customer"
+
+    expect admin().post("/shop/accounts/{sam_id}/token", "").status() == 201
+    expect sam.get("/me").status() == 401
+  })
+}
+
 test "one address signs up at most 200 accounts in an hour" {
   with_server(() => {
     body = `{"name":"Ann"}`
