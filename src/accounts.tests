@@ -1,5 +1,6 @@
 import sql { Sql }
 import server/scenarios { TestClient, anonymous, start }
+import ./model { Few }
 import ./scene { admin, sign_up, with_server, with_server_after, with_token }
 
 with scenarios
@@ -112,6 +113,37 @@ test "other staff can't add staff or replace their tokens, so the admin can shut
 
     expect admin().post("/shop/accounts/{sam_id}/token", "").status() == 201
     expect sam.get("/me").status() == 401
+  })
+}
+
+// A token is taken for one of the latest three accounts.
+type Attempt = add(Role) | take_token(Few)
+
+test "whatever Sam tries, he's no longer staff once the admin replaces his token" (
+  attempts: [Attempt; 8],
+) {
+  with_server(() => {
+    ((sam_id, sam), (tia_id, tia)) = (add_staff("sam"), add_staff("tia"))
+    var ids: List<Int> = [1, tia_id, sam_id], held: List<TestClient> = [sam]
+    for step, attempt in attempts {
+      // He tries with every token that he has got.
+      for client in copy held {
+        match attempt {
+          :add(role) => {
+            reply = client.post("/shop/accounts", "\{\"name\":\"Sam\",\"role\":\"{role.name}\"}")
+            if reply.status() == 201 { ids.push(reply.int_at("id")) }
+          }
+          :take_token(back) => {
+            reply = client.post("/shop/accounts/{ids[ids.size - back]}/token", "")
+            if reply.status() == 201 { held.push(with_token("sam {step}", reply.text_at("token"))) }
+          }
+        }
+      }
+    }
+
+    _ = admin().post("/shop/accounts/{sam_id}/token", "")
+    for client in held { expect client.get("/shop/orders").status() is 401 | 403 }
+    expect tia.get("/shop/orders").status() == 200
   })
 }
 
