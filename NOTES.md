@@ -23,8 +23,9 @@ SPEC.md is a short brief. These are the choices that the owner is likeliest to w
   never arrived.
 - **How does the shop learn of a refund?** It isn't told. A canceled purchase just leaves its list
   of whom to charge.
-- **How is someone shut out?** Only by staff replacing their token. Staff can add staff and sign in
-  as any customer, and nothing lists the accounts. And with a guest's code, 50 accounts can use up a
+- **How is someone shut out?** Only by having their token replaced. Staff can sign in as any customer,
+  and nothing lists the accounts, so any staff accounts that other staff added, while they still
+  could, have to be looked for in the database. And with a guest's code, 50 accounts can use up a
   registry's 10,000 gifts for good. The alternative is routes to list and remove people.
 
 ## Rules that must always hold
@@ -47,6 +48,8 @@ SPEC.md is a short brief. These are the choices that the owner is likeliest to w
 ### People
 - A couple is at most two accounts. Staff can't be in a registry, since they see every giver.
 - Only ADMIN_TOKEN signs the admin in. Asking for a new token for that account is refused.
+- Only the admin adds staff or replaces a staff account's token. Other staff get 403, even for their
+  own.
 - A registry has one invitation code for each role. A new one ends the last, and those who joined
   stay. The couple can't list or remove guests, which could give a surprise away.
 - Each gift or contribution has its own card, and revealing one reveals no other. A reservation's

@@ -163,8 +163,13 @@ pub fn own_account(caller: SignedIn<Text>) -> sql.Rows<Accounts> {
 
 pub fn Guest.account(self) -> sql.Rows<Accounts> { Accounts.readable(@me) }
 
+// Only the admin can add or change a staff account, so that other staff can be shut out. They get
+// 403 if they try.
 pub fn accounts_for_staff(staff: Staff<Text>) -> sql.Writable<Accounts, sql.Everyone> {
-  Accounts.whole().for_staff(staff)
+  is_admin = staff.id == "{admin_id}"
+  Accounts.whole()
+    .for_staff(staff)
+    .restrict_to("true", after_write: "{is_admin} or role = {Role.customer}")
 }
 
 pub type Products {}

@@ -1,5 +1,5 @@
 // Couples and guests sign themselves up, and get the token that they sign in with. Staff add
-// other staff, and replace a token that's been lost.
+// customers and replace their lost tokens, and the admin does the same for staff.
 import error
 import json { Json }
 import sql { Row }

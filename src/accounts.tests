@@ -58,7 +58,8 @@ test "however tokens are changed, only each account's latest signs in" (changes:
     for step, change in changes {
       match change {
         :replace(holder) => {
-          by = clients[Int(Holder.staff)].last() else panic("Sam has a token")
+          held = clients[Int(if holder is :staff { Holder.admin } else { Holder.staff })]
+          by = held.last() else panic("each account has a token")
           reply = by.post("/shop/accounts/{ids[Int(holder)]}/token", "")
           if holder is not :admin or reply.status() == 201 {
             clients[Int(holder)].push(with_token("token {step}", reply.text_at("token")))
@@ -79,7 +80,7 @@ test "however tokens are changed, only each account's latest signs in" (changes:
   })
 }
 
-test "only staff add staff" {
+test "the admin adds staff, and a customer can't" {
   with_server(() => {
     body = `{"name":"Sam","role":"staff"}`
     expect sign_up("ann").post("/shop/accounts", body).status() == 403
