@@ -14,8 +14,8 @@ SPEC.md is a short brief. These are the choices that the owner is likeliest to w
 - **What if an outside purchase is more than was wanted?** It has already happened, so it's recorded.
   Reservations and pledges that it makes needless are released, if it's confirmed.
 - **Which pieces did an old write-off take?** One from before staff could say is taken to have been
-  of unsent pieces first, as it was then. If it was meant for a lost shipment, the rest of that order
-  still can't be sent. The alternative is a way to undo a write-off.
+  of unsent pieces first, as it was then. If it was meant for a lost shipment, the rest of that
+  order still can't be sent. The alternative is a way to undo a write-off.
 - **Did an old parcel name its gift?** That wasn't recorded before shipments rematched parcels. One
   that matched just one gift, with nothing unannounced, is taken to have named it, so its shipment
   leaves it alone. The couple can remove it and record it again.
@@ -23,10 +23,10 @@ SPEC.md is a short brief. These are the choices that the owner is likeliest to w
   never arrived.
 - **How does the shop learn of a refund?** It isn't told. A canceled purchase just leaves its list
   of whom to charge.
-- **How is someone shut out?** Only by having their token replaced. Staff can sign in as any customer,
-  and nothing lists the accounts, so any staff accounts that other staff added, while they still
-  could, have to be looked for in the database. And with a guest's code, 50 accounts can use up a
-  registry's 10,000 gifts for good. The alternative is routes to list and remove people.
+- **How is someone shut out?** Only by having their token replaced. Staff can sign in as any
+  customer, and nothing lists the accounts, so any staff accounts that other staff added, while they
+  still could, have to be looked for in the database. And with a guest's code, 50 accounts can use
+  up a registry's 10,000 gifts for good. The alternative is routes to list and remove people.
 
 ## Rules that must always hold
 1. Guests never reserve or buy more of an item through the registry than the couple wants. A piece
@@ -41,7 +41,8 @@ SPEC.md is a short brief. These are the choices that the owner is likeliest to w
 8. Nobody is charged or thanked for a pledge that was withdrawn or released.
 9. Every piece that a guest bought from the shop can be shipped, unless it was canceled, has been
    shipped, or was written off unsent.
-10. No parcel or outside purchase releases anything unless it's confirmed, and no shipment ever does.
+10. No parcel or outside purchase releases anything unless it's confirmed, and no shipment ever
+    does.
 
 ## Other rules
 
@@ -81,25 +82,27 @@ SPEC.md is a short brief. These are the choices that the owner is likeliest to w
 - A parcel is matched to the gift that it names. Otherwise, if it has a tracking number, it's matched
   to the shop's shipments of that product under that number, or else to outside purchases. With
   neither, it's matched to the oldest gifts that are on the way. Its sender is never used.
-- A parcel that names a gift, or has a number that it was shipped under, goes to the pieces on the way
-  first, and then to written-off ones (of a shop order, only those that were shipped). No other parcel
-  matches those. Such a piece counts against the list as one from elsewhere does, so it may pass the
-  number wanted, and undoes no purchase. Removing the parcel writes it off again.
+- A parcel that names a gift, or has a number that it was shipped under, goes to the pieces on the
+  way first, and then to written-off ones (of a shop order, only those that were shipped). No other
+  parcel matches those. Such a piece counts against the list as one from elsewhere does, so it may
+  pass the number wanted, and undoes no purchase. Removing the parcel writes it off again.
 - A return is taken to be of a piece that turned up, if its gift has one. A parcel can't be removed
   once its pieces have been returned, which is `already_returned`.
 - Pieces that match nothing are unannounced. They count against the list as an outside purchase does.
 - A piece that the shop shipped under a parcel's number isn't counted twice. If it already counts as
   arrived, by a return or by another parcel, a parcel with pieces left over is refused as
   `already_arrived`. Leave that piece out, or remove the other parcel and record it afterward.
-- Recording a shipment matches afresh any parcel of that product and number, as if the couple removed
-  it and recorded it again without `confirm`. It keeps its id and sender. If it named a gift, or
-  either step would be refused, it stays as it is, and the shipment is still recorded.
+- Recording a shipment matches afresh any parcel of that product and number, as if the couple
+  removed it and recorded it again without `confirm`. It keeps its id and sender. If it named a
+  gift, or either step would be refused, it stays as it is, and the shipment is still recorded.
+- A parcel that's recorded after its return, with no number that the shop knows, counts as a second
+  gift until the couple removes it.
 - A product can be recorded only once under each tracking number.
 - A piece that's returned or written off is wanted again. A return counts as having arrived. A group
   gift's contributions stay spent on their order.
-- The shop's write-off is of pieces on the way if `shipped` is true, and of unsent ones if it's false.
-  Too few of that kind is `not_awaited`. Without `shipped`, it's refused as `which_pieces` if both
-  kinds are awaited and it would leave some.
+- The shop's write-off is of pieces on the way if `shipped` is true, and of unsent ones if it's
+  false. Too few of that kind is `not_awaited`. Without `shipped`, it's refused as `which_pieces` if
+  both kinds are awaited and it would leave some.
 - The thank-you list has what arrived, even if it was then returned. A piece that's written off stays
   among those that never arrived until it turns up. Pledges toward a gift that wasn't fully funded
   are there too.
