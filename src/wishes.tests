@@ -117,6 +117,7 @@ fn compare(steps: [Step]) {
       expect gift.on_the_way() == pieces.count(piece => piece.place is :on_the_way)
       expect gift.arrived == pieces.count(piece => piece.has_come())
       expect gift.lost() == pieces.count(piece => piece.place is :lost)
+      expect gift.turned_up == pieces.count(piece => piece.place is :turned_up)
     }
   }
 }
