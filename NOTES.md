@@ -8,7 +8,12 @@ SPEC.md is a short brief. These are the choices that the owner is likeliest to w
 - **How much of a surprise is hidden?** Its giver and their note. The couple still sees that the
   item was bought.
 - **Who takes the money?** The shop, outside this service. A purchase is an order and a contribution
-  is a pledge. Nothing is charged or refunded here.
+  is a pledge. Nothing is charged or refunded here, and credit is only a balance to order with.
+- **Which pieces have earned credit?** Only their number is kept, and a gift can be settled while
+  that stays within the pieces that stand returned or written off. So a settled piece that turns up
+  keeps another of its gift from being settled. But if another was returned or written off without
+  `settle`, the credit is taken to be for that one, and the piece that turned up can be settled.
+- **Can a fund be closed early?** Yes, by moving the wedding's date, which the couple is free to do.
 - **Does reserving one alternative block the others?** Yes, for as long as the reservation or a
   pledge stands, so that whoever made it can go on to buy.
 - **What if an outside purchase is more than was wanted?** It has already happened, so it's recorded.
@@ -21,28 +26,33 @@ SPEC.md is a short brief. These are the choices that the owner is likeliest to w
   leaves it alone. The couple can remove it and record it again.
 - **Is a lapsed reservation a gift that was promised?** No. Only purchases and pledges are listed as
   never arrived.
-- **How does the shop learn of a refund?** It isn't told. A canceled purchase just leaves its list
-  of whom to charge.
+- **How does the shop learn of a refund?** It isn't told. A canceled purchase or couple's
+  order just leaves its list of whom to charge.
 - **How is someone shut out?** Only by having their token replaced. Staff can sign in as any
   customer, and nothing lists the accounts, so any staff accounts that other staff added, while they
   still could, have to be looked for in the database. And with a guest's code, 50 accounts can use
   up a registry's 10,000 gifts for good. The alternative is routes to list and remove people.
 
 ## Rules that must always hold
-1. Guests never reserve or buy more of an item through the registry than the couple wants. A piece
-   that turns up after it was written off counts as one from elsewhere.
-2. Once one alternative is bought, nobody can reserve, buy or chip in for another.
-3. A group gift is ordered only when it's fully funded, and guests never give more than it costs.
-4. The couple can't see who gave a surprise until it's revealed.
+1. Nobody reserves, buys or orders more of an item through the registry than the couple wants. A
+   piece that turns up after it was written off counts as one from elsewhere.
+2. Once one alternative is bought, nobody can reserve, buy, order or chip in for another.
+3. A group gift is ordered only when it's fully funded, by guests or with the couple's help, and
+   guests never give more than it costs.
+4. The couple can't see who gave a surprise until it's revealed, whatever becomes of the gift.
 5. A reservation that has lapsed holds nothing, and can't be bought.
 6. No piece is shipped, received or returned more often than it was bought.
 7. Only a registry's couple, its guests and the shop can see it, and a guest can't change another's
    gift.
 8. Nobody is charged or thanked for a pledge that was withdrawn or released.
-9. Every piece that a guest bought from the shop can be shipped, unless it was canceled, has been
+9. Every piece that was bought from the shop can be shipped, unless it was canceled, has been
    shipped, or was written off unsent.
 10. No parcel or outside purchase releases anything unless it's confirmed, and no shipment ever
     does.
+11. No piece or pledge earns credit twice, and gifts from elsewhere earn none.
+12. The balance is the sum of the statement's entries, and never goes below 0.
+13. A couple's order is paid for exactly, by pledges, credit and their charge.
+14. Nobody is thanked twice for a piece, and the couple is never thanked.
 
 ## Other rules
 
@@ -73,10 +83,10 @@ SPEC.md is a short brief. These are the choices that the owner is likeliest to w
   other refusal comes first.
 - If two alternatives are both bought, one of them elsewhere, both are closed.
 - A group gift is funded one piece at a time, and can't be reserved or bought in any other way,
-  except elsewhere. A contribution of more than is still needed is refused.
-- A pledge doesn't lapse, and can be withdrawn until the gift is ordered. That order can't be
-  canceled. Any other purchase can, until a piece has been shipped, has arrived or has been written
-  off.
+  except elsewhere or by the couple's order. A contribution of more than is still needed is refused.
+- A pledge doesn't lapse, and can be withdrawn until the gift is ordered or its fund is closed. That
+  order can't be canceled. Any other purchase can, until a piece has been shipped, has arrived or
+  has been written off.
 
 ### Parcels and returns
 - A parcel is matched to the gift that it names. Otherwise, if it has a tracking number, it's matched
@@ -103,13 +113,27 @@ SPEC.md is a short brief. These are the choices that the owner is likeliest to w
 - The shop's write-off is of pieces on the way if `shipped` is true, and of unsent ones if it's
   false. Too few of that kind is `not_awaited`. Without `shipped`, it's refused as `which_pieces` if
   both kinds are awaited and it would leave some.
-- The thank-you list has what arrived, even if it was then returned. A piece that's written off stays
-  among those that never arrived until it turns up. Pledges toward a gift that wasn't fully funded
-  are there too.
+- The thank-you list has what arrived, even if it was then returned, and what was written off with
+  `settle`. Any other piece that's written off stays among those that never arrived until it turns
+  up. Standing pledges toward a gift that wasn't fully funded are there too, as are the couple's own
+  orders.
+
+### Credit
+- A return or a write-off is refused for its own reasons first, then as `already_credited`, and then
+  as its replacement would be. Its reply is the gift that was settled, and not the replacement.
+- A gift's unsettled lost pieces are taken to turn up first. So removing a parcel writes a settled
+  piece off again first, and it's still settled. A piece that was never sent can't turn up.
+- A couple's order is refused as `too_many_gifts`, then `one_at_a_time`, then as a guest's purchase
+  would be, and last as `not_enough_credit`.
+- A couple's order has the `source` that a guest's would, and is told apart by its `credit_cents`.
+  A replacement is one too, so they can cancel it for its credit.
+- Canceling a guest's gift as an order is 404, but any group gift's order is `too_late`.
+- Guests can pledge again after a fund is closed. `closed_funds` has one entry for each item, with
+  all of its credited pledges, oldest first. Their thanks have no `gift_id`.
 
 ### Limits
-- A registry has up to 2,000 guests, 2,000 items, 5,000 parcels, and 10,000 gifts and contributions.
-  A guest can make 200 of those, counting any that lapsed or were canceled.
+- A registry has up to 2,000 guests, 2,000 items, 5,000 parcels, and 10,000 gifts, contributions
+  and couple's orders, counting any that lapsed or were canceled. A guest can make 200 of those.
 - A wish has up to 5 alternatives of 20 items. A quantity is at most 1,000, and a price 100,000,000
   cents.
 - An account can be in 200 registries, and one address can sign up 200 accounts in an hour.
