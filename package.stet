@@ -11,6 +11,9 @@ limits src/main.stet
   // Every change to a wish goes through one function.
   only src/store may use src/access.wish_key
 
+  // One module keeps the couple's credit.
+  only src/ledger may use src/access.credit_entries
+
   // One module can find out who gave what.
   only src/cards may use src/access.all_cards, src/access.Guest.own_cards
 

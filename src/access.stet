@@ -254,6 +254,18 @@ pub fn parcel_matches(registry: Tenant) -> sql.Writable<ParcelMatches> {
   ParcelMatches.writable(registry)
 }
 
+pub type CreditEntries {}
+
+CreditEntries is OfTenant {
+  name = "credit_entry"
+  tenant_column = "registry_id"
+}
+
+// package.stet lets only ledger.stet call this.
+pub fn credit_entries(registry: Tenant) -> sql.Writable<CreditEntries> {
+  CreditEntries.writable(registry)
+}
+
 // ## Cards
 // package.stet lets only cards.stet call these.
 

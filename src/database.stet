@@ -203,5 +203,22 @@ pub Migrations is db.Schema {
             or id in (select parcel_id from parcel_match group by parcel_id having count(*) > 1)
         """,
     ),
+    db.step(
+      "create_credit_entry",
+      """
+        alter table gift add credited bigint not null default 0;
+        alter table item add unique (registry_id, id);
+        create table credit_entry (
+          id bigserial primary key,
+          registry_id text not null references registry,
+          kind text not null,
+          cents bigint not null check (cents <> 0),
+          item_id bigint not null,
+          gift_id bigint,
+          foreign key (registry_id, item_id) references item (registry_id, id),
+          foreign key (registry_id, gift_id) references gift (registry_id, id));
+        create index on credit_entry (registry_id, gift_id)
+        """,
+    ),
   ]
 }

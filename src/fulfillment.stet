@@ -8,6 +8,7 @@ import server/http { Staff }
 import server/owned { Tenant }
 import server/verbs { Verbs }
 import ./access { Couple, Shop }
+import ./ledger { Entry, Kind }
 import ./parcels
 import ./store
 import ./units { Quantity, Tracking }
@@ -52,10 +53,24 @@ fn ship(shop: Shop, edit tx: Tx, id: Int, new: Shipment) -> GiftView {
   views.gift_view(rematched, id)
 }
 
-data Pieces is Json { quantity: Quantity }
+// How the shop makes good the pieces that were returned or written off.
+type Settlement = credit
 
-fn return_order(shop: Shop, edit tx: Tx, id: Int, sent: Pieces) -> GiftView {
-  change_gift(edit tx, shop.registry, id, by_shop: true, wish => wish.take_back(id, sent.quantity))
+data Return is Json { quantity: Quantity, settle: Settlement? = none }
+
+fn return_order(shop: Shop, edit tx: Tx, id: Int, sent: Return) -> GiftView {
+  gift = change_gift(edit tx, shop.registry, id, by_shop: true, wish => {
+    wish.take_back(id, sent.quantity, is_settled: sent.settle is not none)
+  })
+
+  if sent.settle is not none { settle(edit tx, shop, :returned, gift, sent.quantity) }
+  gift
+}
+
+fn settle(edit tx: Tx, shop: Shop, kind: Kind, gift: GiftView, quantity: Quantity) {
+  cents = gift.price_cents * quantity
+  entry = Entry { kind, cents, item_id: gift.item_id, gift_id: gift.id.value }
+  ledger.add(edit tx, shop.registry, entry)
 }
 
 data WriteOff is Json { quantity: Quantity, shipped: Bool? = none }
@@ -65,6 +80,8 @@ fn write_off_order(shop: Shop, edit tx: Tx, id: Int, sent: WriteOff) -> GiftView
     wish.write_off(id, sent.quantity, sent.shipped)
   })
 }
+
+data Pieces is Json { quantity: Quantity }
 
 fn return_outside(couple: Couple, edit tx: Tx, id: Int, sent: Pieces) -> GiftView {
   change_gift(

@@ -15,6 +15,7 @@ import ./catalog
 import ./database
 import ./fulfillment
 import ./giving
+import ./ledger
 import ./list
 import ./parcels
 import ./registries
@@ -32,6 +33,7 @@ claim never uses Db.write except [
   cards.sign,
   catalog.set_product,
   fulfillment.ship,
+  ledger.add,
   parcels.add_parcel,
   parcels.rematch,
   parcels.remove_parcel,
@@ -60,6 +62,7 @@ fn add_routes(edit router: http.Router<Text>) {
     giving.add_routes(edit group)
     reports.add_routes(edit group)
     fulfillment.add_routes(edit group)
+    ledger.add_routes(edit group)
     parcels.add_routes(edit group)
     suggestions.add_routes(edit group)
   })

@@ -58,7 +58,8 @@ fn set_up_registry(name: Str) -> Customer {
   outside = give_surprise(wedding, guest, "outside-purchases", many_cups).int_at("id")
   _ = wedding.ship(order, 1, "T1")
   _ = wedding.ship(order, 29, "T2")
-  _ = admin().post("/shop{path}/gifts/{order}/returns", `{"quantity":1}`)
+  _ = wedding.take_back(order, `{"quantity":1}`)
+  _ = wedding.take_back(order, `{"quantity":9,"settle":"credit"}`)
   _ = wedding.write_off(order, `{"quantity":1,"shipped":false}`)
   for step in ["returns", "write-offs"] {
     _ = wedding.couple.post("{path}/gifts/{outside}/{step}", `{"quantity":1}`)

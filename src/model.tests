@@ -33,6 +33,9 @@ pub fn Label.tracking(self) -> Tracking? {
 // Which pieces staff say that they're writing off.
 pub type Which = unsaid | sent | unsent
 
+// How staff settle a return or a write-off.
+pub type Settle = unsettled | credit
+
 // The Bool of a report or a parcel says whether it's confirmed.
 pub type Step =
   | reserve(Thing, Few)
@@ -43,7 +46,7 @@ pub type Step =
   | chip_in(Few)
   | withdraw(Recent)
   | ship(Recent, Few, Tracking)
-  | take_back(Recent, Few)
+  | take_back(Recent, Few, Settle)
   | write_off(Recent, Few, Which)
   | unpack(Thing, Few, Label, Bool)
   | remove_parcel(Recent)
@@ -56,7 +59,7 @@ pub type Delivery =
   | reserve(Few)
   | buy(Few)
   | ship(Recent, Few, Tracking)
-  | take_back(Recent, Few)
+  | take_back(Recent, Few, Settle)
   | write_off(Recent, Few, Which)
   | unpack(Few, Label, Bool)
   | remove_parcel(Recent)
@@ -71,7 +74,7 @@ fn Delivery.step(self) -> Step {
     :reserve(n) => :reserve(:cup, n)
     :buy(n) => :buy(:cup, n)
     :ship(back, n, tracking) => :ship(back, n, tracking)
-    :take_back(back, n) => :take_back(back, n)
+    :take_back(back, n, settle) => :take_back(back, n, settle)
     :write_off(back, n, which) => :write_off(back, n, which)
     :unpack(n, label, is_confirmed) => :unpack(:cup, n, label, is_confirmed)
     :remove_parcel(back) => :remove_parcel(back)
@@ -94,6 +97,9 @@ pub data Shipped { gift: Int, thing: Thing, tracking: Tracking }
 // that are unannounced are the gift `extra`.
 pub data Parcel { thing: Thing, label: Label, gifts: List<Int>, found: List<Int>, extra: Int }
 
+// One line of the statement.
+pub data Entry { kind: Text, cents: Int, thing: Thing, gift: Int? }
+
 // A gift, a contribution or a parcel is known by the number of the step that added it.
 pub data Model {
   wanted: List<Int> = Thing.all.map(thing => thing.wanted),
@@ -101,6 +107,7 @@ pub data Model {
   pledges: Map<Int, Int> = Map(),
   shipped: List<Shipped> = [],
   parcels: Map<Int, Parcel> = Map(),
+  entries: List<Entry> = [],
   gift_ids: List<Int> = [],
   pledge_ids: List<Int> = [],
   day: Int = 0,
@@ -194,6 +201,23 @@ fn Model.write_off(edit self, gift: Int, n: Int, which: Which) -> Bool {
   }
 
   true
+}
+
+pub fn Model.balance(self) -> Int { @entries.sum(entry => entry.cents) }
+
+// The credit that a gift's pieces have earned.
+pub fn Model.earned_by(self, gift: Int) -> Int {
+  @entries
+    .filter(entry => entry.gift == gift and entry.kind is "return" | "write_off")
+    .sum(entry => entry.cents)
+}
+
+// This follows the return or the write-off of `n` pieces. Only staff are asked how to settle.
+fn Model.settle(edit self, kind: Str, gift: Int, n: Int, how: Settle) -> Bool {
+  if how is :unsettled or not @is_shop_order(gift) { return true }
+  own = @pieces.filter(piece => piece.gift == gift)
+  @entries.push(Entry { kind, cents: n * price, thing: own[0].thing, gift })
+  @earned_by(gift) <= own.count(piece => not piece.counts()) * price
 }
 
 // Returns the gifts that a parcel's pieces could be, once for each piece, in the order to try them,
@@ -292,7 +316,7 @@ pub fn Model.target_of(self, step: Step) -> Int {
     :buy_reserved(back, _)
       | :cancel(back)
       | :ship(back, _, _)
-      | :take_back(back, _)
+      | :take_back(back, _, _)
       | :write_off(back, _, _)
       | :unpack(_, _, :for_gift(back, _), _) => @gift_ids.reversed().get(back)
     else => none
@@ -350,7 +374,10 @@ pub fn Model.apply(edit self, step: Step, id: Int) -> Bool {
       if not @move(target, n, [:unshipped], :on_the_way) { return false }
       @shipped.grow_by(n, Shipped { gift: target, thing: own[0].thing, tracking })
     }
-    :take_back(_, n) => return @move(target, n, [:turned_up, :arrived, :on_the_way], :returned)
+    :take_back(_, n, how) => {
+      return @move(target, n, [:turned_up, :arrived, :on_the_way], :returned)
+        and @settle("return", target, n, how)
+    }
     :write_off(_, n, which) => return @write_off(target, n, which)
     :unpack(thing, n, label, is_confirmed) =>
       return @unpack(id, thing, n, label, target) and (is_confirmed or @promises() == promises)

@@ -209,7 +209,8 @@ pub spec fn keeps_record(before: Wish, after: Wish) -> Bool {
     was.source is :unannounced
       or (after.gifts.get(id) is some(gift)
         and gift_may_become(was, gift)
-        and only_lost_turn_up(was, gift))
+        and only_lost_turn_up(was, gift)
+        and earns_credit_once(was, gift))
   }
     and every id, was in before.contributions {
       after.contributions.get(id) is some(given) and contribution_may_become(was, given)
@@ -242,6 +243,14 @@ spec fn only_lost_turn_up(was: Gift, gift: Gift) -> Bool {
   gift.turned_up - was.turned_up <= max(was.written_off - gift.written_off, 0)
 }
 
+// Credit is only earned by pieces as they're returned or written off, and is never taken back.
+spec fn earns_credit_once(was: Gift, gift: Gift) -> Bool {
+  given_up = gift.returned + gift.written_off
+  gift.credited == was.credited
+    or (0 < gift.credited - was.credited <= given_up - was.returned - was.written_off
+      and gift.credited <= given_up)
+}
+
 // A contribution keeps its giver, its item and its amount. One that was withdrawn or released is
 // never spent, and one that was spent stays on its order.
 spec fn contribution_may_become(was: Contribution, given: Contribution) -> Bool {
@@ -267,6 +276,7 @@ pub spec fn releases_nothing(before: Wish, after: Wish) -> Bool {
 // ## Delivery
 
 // No piece is shipped, received, returned or written off unless it was bought, and none is twice.
+// Only the shop's pieces earn credit, and no more of them than it has shipped or given up on.
 pub fn adds_up(gift: Gift) -> Bool {
   bought = if gift.status is :bought { gift.quantity } else { 0 }
   gift.returned + gift.turned_up <= gift.arrived
@@ -274,8 +284,9 @@ pub fn adds_up(gift: Gift) -> Bool {
     and gift.written_off_unsent <= gift.written_off
     and if is_through_registry(gift) {
       gift.arrived + gift.written_off <= gift.shipped + gift.written_off_unsent <= bought
+        and gift.credited <= gift.shipped + gift.written_off_unsent
     } else {
-      gift.shipped == 0 and gift.written_off_unsent == 0
+      gift.shipped == 0 and gift.written_off_unsent == 0 and gift.credited == 0
     }
 }
 

@@ -80,16 +80,21 @@ data WantedItems { items: List<WantedItem> }
 data WishBody is Json { title: Text, alternatives: List<WantedItems> }
 
 // Lists a wish, whose alternatives are given as codes and numbers wanted. Each product is put in
-// the catalog at 1,000 cents, and a PIANO is a group gift. Returns the items' ids.
-pub fn Wedding.wish_for(self, alternatives: [List<(Text, Int)>]) -> List<Int> {
+// the catalog at 1,000 cents unless it has a price, and a PIANO or a SOFA is a group gift. Returns
+// the items' ids.
+pub fn Wedding.wish_for(
+  self,
+  alternatives: [List<(Text, Int)>],
+  prices: Map<Text, Int> = Map(),
+) -> List<Int> {
   var body = WishBody { title: "For {@couple.name}", alternatives: [] }
   for items in alternatives {
-    for (sku, _) in items { add_product(sku) }
+    for (sku, _) in items { add_product(sku, prices.get(sku) else 1000) }
     body.alternatives.push(WantedItems {
       items: items.map(((sku, wanted)) => WantedItem {
         sku,
         wanted,
-        is_group_gift: sku == "PIANO",
+        is_group_gift: sku == "PIANO" or sku == "SOFA",
       }),
     })
   }
@@ -103,8 +108,8 @@ pub fn Wedding.wish_for(self, alternatives: [List<(Text, Int)>]) -> List<Int> {
   ids
 }
 
-pub fn add_product(sku: Str) {
-  body = json.object().text("name", sku.lower_ascii()).int("price_cents", 1000).finish()
+pub fn add_product(sku: Str, price_cents: Int = 1000) {
+  body = json.object().text("name", sku.lower_ascii()).int("price_cents", price_cents).finish()
   expect admin().put("/shop/products/{sku}", body).status() == 204
 }
 
@@ -136,6 +141,10 @@ pub fn Wedding.ship(self, gift_id: Int, quantity: Int, tracking: Str) -> Reply {
 
 pub fn Wedding.write_off(self, order_id: Int, body: Str) -> Reply {
   admin().post("/shop{@path}/gifts/{order_id}/write-offs", body)
+}
+
+pub fn Wedding.take_back(self, order_id: Int, body: Str) -> Reply {
+  admin().post("/shop{@path}/gifts/{order_id}/returns", body)
 }
 
 pub fn Wedding.unpack(self, parcel: Str) -> Reply { @couple.post("{@path}/parcels", parcel) }
@@ -185,4 +194,29 @@ pub fn Wedding.thanked(self) -> List<Text> {
 pub fn Wedding.never_arrived(self) -> List<Int> {
   missing = json.parse(@couple.get("{@path}/never-arrived").body)
   missing.at("gifts").list(f: credited => credited.at("gift").at("id").int())
+}
+
+// ## Credit
+
+const usual_prices: Map<Text, Int> =
+  Map.of_pairs([("CUP", 900), ("PAN", 6000), ("WOK", 5000), ("SOFA", 120_000)])
+
+pub fn Wedding.priced_wish(self, alternatives: [List<(Text, Int)>]) -> List<Int> {
+  @wish_for(alternatives, usual_prices)
+}
+
+// Returns the id of a purchase that has been shipped under T1.
+pub fn Wedding.buy_and_ship(self, guest: TestClient, item_id: Int, quantity: Int) -> Int {
+  order = @give(guest, "purchases", item_id, quantity).int_at("id")
+  expect @ship(order, quantity, "T1").status() == 200
+  order
+}
+
+pub fn Wedding.balance(self) -> Int { @couple.get("{@path}/credit").int_at("balance_cents") }
+
+// Returns a line such as "return 900" for each of the statement's entries.
+pub fn Wedding.entries(self) -> List<Text> {
+  json.parse(@couple.get("{@path}/credit").body)
+    .at("entries")
+    .list(f: entry => { "{entry.at("kind").text()} {entry.at("cents").int()}" })
 }

@@ -2,7 +2,7 @@
 // every list that the couple, the guests and the shop can read has to be just what's expected.
 import json
 import server/scenarios { Reply, TestClient, checkpoint, move_clock }
-import ./model { Delivery, Label, Model, Step, Thing, Which, price, steps_of }
+import ./model { Delivery, Label, Model, Settle, Step, Thing, Which, price, steps_of }
 import ./scene { Wedding, add_past_wedding, admin, with_server }
 
 with scenarios
@@ -75,12 +75,14 @@ fn World.post_as_keeper(
   gift: Int,
   route: Str,
   quantity: Int,
+  how: Settle,
   which: Which = :unsaid,
 ) -> Reply {
   path = "{@wedding.path}/gifts/{@gift_ids.get(gift) else 0}/{route}"
   body = json.object().int("quantity", quantity).finish()
   var shops_body = json.object().int("quantity", quantity)
   if which is not :unsaid { shops_body = shops_body.put("shipped", which is :sent) }
+  if how is not :unsettled { shops_body = shops_body.text("settle", how.name) }
   callers = [(admin(), "/shop{path}", shops_body.finish()), (@wedding.couple, path, body)]
   is_shops = @model.is_shop_order(gift)
   (keeper, other) = if is_shops { (callers[0], callers[1]) } else { (callers[1], callers[0]) }
@@ -102,8 +104,8 @@ fn World.send(self, turn: Turn, id: Int) -> Reply {
     :withdraw(_) =>
       @post_as_giver(target, "contributions/{@pledge_ids.get(target) else 0}/withdraw")
     :ship(_, n, tracking) => @wedding.ship(gift_id, n, tracking.name.upper_ascii())
-    :take_back(_, n) => @post_as_keeper(target, "returns", n)
-    :write_off(_, n, which) => @post_as_keeper(target, "write-offs", n, which)
+    :take_back(_, n, how) => @post_as_keeper(target, "returns", n, how)
+    :write_off(_, n, which) => @post_as_keeper(target, "write-offs", n, :unsettled, which)
     :unpack(thing, n, label, is_confirmed) => {
       var parcel = json.object().text("sku", sku_of(thing)).int("quantity", n)
       if is_confirmed { parcel = parcel.put("confirm", true) }
@@ -323,6 +325,20 @@ fn thanks_in(reply: Reply) -> List<Text> {
   lines.sorted()
 }
 
+fn World.expected_entries(self) -> List<Text> {
+  @model.entries.map(entry => {
+    gift_id = entry.gift.map(gift => @gift_ids[gift]) else 0
+    "{entry.kind} {entry.cents * cents_each}, item {@item_ids[Int(entry.thing)]}, gift {gift_id}"
+  })
+}
+
+fn entries_in(reply: Reply) -> List<Text> {
+  json.parse(reply.body).at("entries").list(f: entry => {
+    (item_id, gift_id) = (entry.at("item_id").int(), entry.at("gift_id").opt_int() else 0)
+    "{entry.at("kind").text()} {entry.at("cents").int()}, item {item_id}, gift {gift_id}"
+  })
+}
+
 // Returns one field of each entry in a list.
 fn column(reply: Reply, list: Str, field: Str) -> List<Int> {
   json.parse(reply.body).at(list).list(f: entry => entry.at(field).int())
@@ -336,6 +352,10 @@ fn World.check_reports(self) {
   expect gifts_in(couple.get("{path}/never-arrived"))
     == @expected_gifts(:couple, only_if_short: true)
   expect thanks_in(couple.get("{path}/thank-you-list")) == @expected_thanks()
+
+  statement = couple.get("{path}/credit")
+  expect entries_in(statement) == @expected_entries()
+  expect statement.int_at("balance_cents") == @model.balance() * cents_each
 
   parcels = couple.get("{path}/parcels")
   recorded = @model.parcels.keys().sorted()

@@ -49,6 +49,7 @@ pub data Gift {
   written_off: Count = 0,
   written_off_unsent: Count = 0,  // those of `written_off` that never left the shop
   turned_up: Count = 0,  // those of `arrived` that had been written off, and haven't been returned
+  credited: Count = 0,  // how many pieces have earned the couple credit
 }
 
 pub Gift is Row

@@ -57,7 +57,8 @@ fn Wish.apply(edit self, step: Step, id: Int, model: Model) -> Bool {
         @contribute(Pledge { id, item_id: Int(Thing.piano), cents, card_id: id, order_id: id })
       :withdraw(_) => @withdraw(target)
       :ship(_, n, _) => @ship(target, n)
-      :take_back(_, n) => @take_back(target, n)
+      :take_back(_, n, how) =>
+        @take_back(target, n, is_settled: how is not :unsettled and model.is_shop_order(target))
       :write_off(_, n, which) => {
         is_said = which is not :unsaid and model.is_shop_order(target)
         @write_off(target, n, if is_said { which is :sent } else { none })
@@ -118,6 +119,7 @@ fn compare(steps: [Step]) {
       expect gift.arrived == pieces.count(piece => piece.has_come())
       expect gift.lost() == pieces.count(piece => piece.place is :lost)
       expect gift.turned_up == pieces.count(piece => piece.place is :turned_up)
+      expect gift.credited * price == model.earned_by(gift_id)
     }
   }
 }

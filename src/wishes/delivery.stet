@@ -40,7 +40,7 @@ pub fn Wish.ship(edit self, id: Int, quantity: Quantity) {
 }
 
 // A piece that's returned is wanted again. It must have arrived, even if nobody recorded that.
-pub fn Wish.take_back(edit self, id: Int, quantity: Quantity) {
+pub fn Wish.take_back(edit self, id: Int, quantity: Quantity, is_settled: Bool = false) {
   claim if succeeds { rules.are_kept(old self, self) }
   claim if succeeds { rules.keeps_record(old self, self) }
 
@@ -52,6 +52,20 @@ pub fn Wish.take_back(edit self, id: Int, quantity: Quantity) {
   gift.returned += quantity
   gift.turned_up = max(gift.turned_up - quantity, 0)
   gift.arrived = max(gift.arrived, gift.returned)
+  if is_settled { gift.earn_credit(quantity) }
+}
+
+// For pieces that have just been returned or written off.
+fn Gift.earn_credit(edit self, quantity: Quantity) {
+  if not @is_shop_order() {
+    fail error.forbidden("a gift from elsewhere earns no credit")
+  }
+
+  if quantity > @returned + @written_off - @credited {
+    fail error.conflict(code: "already_credited")
+  }
+
+  @credited += quantity
 }
 
 // Gives up on pieces that won't arrive, so that they're wanted again. `shipped` says whether
