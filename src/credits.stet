@@ -10,7 +10,11 @@ import ./wishes { Contribution, Gift, Wish }
 // while it's a surprise.
 pub data Share { from: Signature?, is_surprise: Bool, cents: Int? }
 
-pub data Credited { gift: GiftView, givers: List<Share> }
+// `settled` counts the written-off pieces that the shop has made good, if there are any.
+pub data Credited { gift: GiftView, givers: List<Share>, settled: Int? }
+
+// The pieces that its givers are thanked for.
+pub fn Credited.honored(self) -> Int { @gift.arrived + (@settled else 0) }
 
 // The pledges toward a group gift that isn't fully funded.
 pub data Fund {
@@ -52,6 +56,7 @@ spec fn lists(gifts: [Credited], id: Int, gift: Gift) -> Bool {
     credited.gift.id.value == id
       and credited.gift.quantity == gift.quantity
       and credited.gift.arrived == gift.arrived
+      and (credited.settled else 0) == gift.settled_unsent + gift.settled_lost
   }
 }
 
@@ -151,7 +156,12 @@ fn credit(
     givers.push(Share { from, is_surprise, cents: none })
   }
 
-  Credited { gift: views.gift_view(wish, id), givers }
+  settled = wish.gifts[id].settled()
+  Credited {
+    gift: views.gift_view(wish, id),
+    givers,
+    settled: if settled > 0 { settled } else { none },
+  }
 }
 
 // ## Funds
@@ -203,21 +213,26 @@ fn fund_of(wish: Wish, item_id: Int, read_card: fn(Int) -> (Signature?, Bool)) -
 
 // ## What never arrived
 
-// The purchases with pieces that haven't come, and the group gifts that were never fully funded.
+// The purchases with pieces that have neither come nor been settled, and the group gifts that were
+// never fully funded.
 pub fn never_arrived(wishes: Map<Int, Wish>, read_card: fn(Int) -> (Signature?, Bool)) -> Received {
-  // A piece that's written off is listed, as is one that's still awaited.
+  // A piece that's written off is listed unless it's settled, as is one that's still awaited.
   claim every _, wish in wishes {
     every id, gift in wish.gifts {
-      if rules.adds_up(gift) and (gift.awaited() > 0 or gift.written_off > 0) {
+      if rules.adds_up(gift)
+          and (gift.awaited() > 0 or gift.written_off > gift.settled_unsent + gift.settled_lost) {
         lists(result.gifts, id, gift)
       }
     }
   }
 
-  claim every credited in result.gifts { credited.gift.arrived < credited.gift.quantity }
+  claim every credited in result.gifts {
+    credited.gift.arrived + (credited.settled else 0) < credited.gift.quantity
+  }
+
   claim result.funds == gather(wishes, read_card).funds
 
   var promised = gather(wishes, read_card)
-  promised.gifts.retain(credited => credited.gift.arrived < credited.gift.quantity)
+  promised.gifts.retain(credited => credited.honored() < credited.gift.quantity)
   promised
 }

@@ -220,5 +220,15 @@ pub Migrations is db.Schema {
         create index on credit_entry (registry_id, gift_id)
         """,
     ),
+    // An older build would leave a settled piece written off when it turned up.
+    db.step(
+      "add_settled_write_offs",
+      """
+        alter table gift
+          add settled_unsent bigint not null default 0,
+          add settled_lost bigint not null default 0,
+          add settled_found bigint not null default 0
+        """,
+    ).block_rollback(),
   ]
 }

@@ -73,12 +73,15 @@ fn settle(edit tx: Tx, shop: Shop, kind: Kind, gift: GiftView, quantity: Quantit
   ledger.add(edit tx, shop.registry, entry)
 }
 
-data WriteOff is Json { quantity: Quantity, shipped: Bool? = none }
+data WriteOff is Json { quantity: Quantity, shipped: Bool? = none, settle: Settlement? = none }
 
 fn write_off_order(shop: Shop, edit tx: Tx, id: Int, sent: WriteOff) -> GiftView {
-  change_gift(edit tx, shop.registry, id, by_shop: true, wish => {
-    wish.write_off(id, sent.quantity, sent.shipped)
+  gift = change_gift(edit tx, shop.registry, id, by_shop: true, wish => {
+    wish.write_off(id, sent.quantity, sent.shipped, is_settled: sent.settle is not none)
   })
+
+  if sent.settle is not none { settle(edit tx, shop, :write_off, gift, sent.quantity) }
+  gift
 }
 
 data Pieces is Json { quantity: Quantity }

@@ -12,7 +12,7 @@ pub fn add_routes(edit router: http.Router<Text>) {
   router.query("GET /shop/registries/:registry/credit", show_to_shop)
 }
 
-pub type Kind = returned
+pub type Kind = returned | write_off
 pub Kind is Json { returned as "return" }
 pub Kind is Row { returned as "return" }
 

@@ -41,6 +41,71 @@ test "a gift from elsewhere earns nothing" {
     }
 
     expect wedding.take_back(gift, one_for_credit).status() == 403
+    expect wedding.write_off(gift, one_for_credit).status() == 403
     expect wedding.entries() == []
+  })
+}
+
+// ## Write-offs
+
+test "a settled piece that turns up keeps its credit, and earns no more" {
+  with_server(() => {
+    wedding = add_past_wedding("ann")
+    pan = wedding.priced_wish([[("PAN", 1)]])[0]
+    order = wedding.buy_and_ship(wedding.add_guest("bo"), pan, 1)
+    expect wedding.write_off(order, one_for_credit).status() == 200
+    expect wedding.balance() == 6000 and wedding.still_wanted() == [1]
+    expect wedding.thanked() == ["bo 1"] and wedding.never_arrived() == []
+
+    expect wedding.unpack(`{"sku":"PAN","tracking":"T1"}`).int_at("matches.0.gift_id") == order
+    expect wedding.balance() == 6000 and wedding.thanked() == ["bo 1"]
+    again = wedding.take_back(order, one_for_credit)
+    expect again.status() == 409 and again.text_at("code") == "already_credited"
+    expect wedding.take_back(order, one).status() == 200
+    expect wedding.entries() == ["write_off 6000"] and wedding.thanked() == ["bo 1"]
+  })
+}
+
+test "unsettled pieces turn up first, whichever parcel is then removed" {
+  removed = each(0, 1)
+  with_server(() => {
+    wedding = add_past_wedding("ann")
+    cup = wedding.priced_wish([[("CUP", 2)]])[0]
+    order = wedding.buy_and_ship(wedding.add_guest("bo"), cup, 2)
+    for body in [one_for_credit, one] { _ = wedding.write_off(order, body) }
+    expect wedding.thanked() == ["bo 1"] and wedding.never_arrived() == [order]
+    expect wedding.couple.get("{wedding.path}/never-arrived").int_at("gifts.0.settled") == 1
+
+    parcels = List.filled_by(2, _ => {
+      parcel = wedding.unpack("\{\"sku\":\"CUP\",\"gift_id\":{order}}")
+      expect wedding.thanked() == ["bo 2"] and wedding.never_arrived() == []
+      parcel
+    })
+
+    expect wedding.remove_parcel(parcels[removed]).status() == 204
+    expect wedding.thanked() == ["bo 2"] and wedding.never_arrived() == []
+    expect wedding.remove_parcel(parcels[1 - removed]).status() == 204
+    expect wedding.thanked() == ["bo 1"] and wedding.never_arrived() == [order]
+    expect wedding.balance() == 900
+  })
+}
+
+test "a settled piece that turns up isn't taken for one that's unsent, or written off later" {
+  is_unsent = each(true, false)
+  with_server(() => {
+    wedding = add_past_wedding("ann")
+    cup = wedding.priced_wish([[("CUP", 2)]])[0]
+    order = wedding.give(wedding.add_guest("bo"), "purchases", cup, 2).int_at("id")
+    _ = wedding.ship(order, 1, "T1")
+    _ = wedding.write_off(order, `{"quantity":1,"shipped":true,"settle":"credit"}`)
+    if is_unsent { expect wedding.write_off(order, one).status() == 200 }
+    _ = wedding.unpack(`{"sku":"CUP","tracking":"T1"}`)
+    if not is_unsent {
+      _ = wedding.ship(order, 1, "T2")
+      expect wedding.write_off(order, one_for_credit).text_at("code") == "already_credited"
+      expect wedding.write_off(order, one).status() == 200
+    }
+
+    expect wedding.thanked() == ["bo 1"] and wedding.never_arrived() == [order]
   })
 }

@@ -61,6 +61,7 @@ fn set_up_registry(name: Str) -> Customer {
   _ = wedding.take_back(order, `{"quantity":1}`)
   _ = wedding.take_back(order, `{"quantity":9,"settle":"credit"}`)
   _ = wedding.write_off(order, `{"quantity":1,"shipped":false}`)
+  _ = wedding.write_off(order, `{"quantity":1,"shipped":true,"settle":"credit"}`)
   for step in ["returns", "write-offs"] {
     _ = wedding.couple.post("{path}/gifts/{outside}/{step}", `{"quantity":1}`)
   }

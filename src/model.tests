@@ -47,7 +47,7 @@ pub type Step =
   | withdraw(Recent)
   | ship(Recent, Few, Tracking)
   | take_back(Recent, Few, Settle)
-  | write_off(Recent, Few, Which)
+  | write_off(Recent, Few, Which, Settle)
   | unpack(Thing, Few, Label, Bool)
   | remove_parcel(Recent)
   | want(Thing, Wanted)
@@ -60,7 +60,7 @@ pub type Delivery =
   | buy(Few)
   | ship(Recent, Few, Tracking)
   | take_back(Recent, Few, Settle)
-  | write_off(Recent, Few, Which)
+  | write_off(Recent, Few, Which, Settle)
   | unpack(Few, Label, Bool)
   | remove_parcel(Recent)
 
@@ -75,7 +75,7 @@ fn Delivery.step(self) -> Step {
     :buy(n) => :buy(:cup, n)
     :ship(back, n, tracking) => :ship(back, n, tracking)
     :take_back(back, n, settle) => :take_back(back, n, settle)
-    :write_off(back, n, which) => :write_off(back, n, which)
+    :write_off(back, n, which, settle) => :write_off(back, n, which, settle)
     :unpack(n, label, is_confirmed) => :unpack(:cup, n, label, is_confirmed)
     :remove_parcel(back) => :remove_parcel(back)
   }
@@ -84,11 +84,21 @@ fn Delivery.step(self) -> Step {
 // A piece that's written off is `lost` if it was on the way, and otherwise `dropped`.
 pub type Place = reserved | unshipped | on_the_way | arrived | returned | lost | dropped | turned_up
 
-pub data Piece { gift: Int, thing: Thing, is_from_shop: Bool, place: Place, day: Int }
+// `is_settled` says that it was written off with `settle`.
+pub data Piece {
+  gift: Int,
+  thing: Thing,
+  is_from_shop: Bool,
+  place: Place,
+  day: Int,
+  is_settled: Bool = false,
+}
 
 pub fn Piece.counts(self) -> Bool { @place is not :returned | :lost | :dropped }
 
 pub fn Piece.has_come(self) -> Bool { @place is :arrived | :returned | :turned_up }
+
+pub fn Piece.is_thanked(self) -> Bool { @has_come() or @is_settled }
 
 // One piece that the shop has sent.
 pub data Shipped { gift: Int, thing: Thing, tracking: Tracking }
@@ -166,13 +176,26 @@ fn Model.drop_needless(edit self, thing: Thing) {
   @drop_surplus(thing)
 }
 
-// Moves `n` of a gift's pieces, from the earlier places first.
+// Returns the position of one of a gift's pieces, from the earlier places first, and within a
+// place the unsettled ones first.
+fn Model.pick(self, gift: Int, from: [Place]) -> Int? {
+  for place in from {
+    for is_settled in [false, true] {
+      found = @pieces.find_where(piece => {
+        piece.gift == gift and piece.place == place and piece.is_settled == is_settled
+      })
+
+      if found is not none { return found }
+    }
+  }
+
+  none
+}
+
 fn Model.move(edit self, gift: Int, n: Int, from: [Place], to: Place) -> Bool {
   for _ in 0..n {
-    found = from.filter_map(
-      place => @pieces.find_where(piece => piece.gift == gift and piece.place == place)
-    )
-    @pieces[found.first() else return false].place = to
+    at = @pick(gift, from) else return false
+    @pieces[at].place = to
   }
 
   true
@@ -182,7 +205,7 @@ pub fn Model.is_shop_order(self, gift: Int) -> Bool {
   @pieces.any(piece => piece.gift == gift and piece.is_from_shop)
 }
 
-fn Model.write_off(edit self, gift: Int, n: Int, which: Which) -> Bool {
+fn Model.write_off(edit self, gift: Int, n: Int, which: Which, how: Settle) -> Bool {
   awaited = @pieces.filter(piece => piece.gift == gift and piece.place is :unshipped | :on_the_way)
   from: List<Place> = match if @is_shop_order(gift) { which } else { Which.unsaid } {
     :sent => [:on_the_way]
@@ -194,10 +217,10 @@ fn Model.write_off(edit self, gift: Int, n: Int, which: Which) -> Bool {
   }
 
   for _ in 0..n {
-    is_dropped = from.has(:unshipped) and @move(gift, 1, [:unshipped], :dropped)
-    if not is_dropped and not (from.has(:on_the_way) and @move(gift, 1, [:on_the_way], :lost)) {
-      return false
-    }
+    at = @pick(gift, from) else return false
+    edit piece = @pieces[at]
+    piece.place = if piece.place is :unshipped { :dropped } else { :lost }
+    piece.is_settled = piece.is_from_shop and how is not :unsettled
   }
 
   true
@@ -288,7 +311,17 @@ fn Model.remove_parcel(edit self, id: Int) -> Bool {
   }
 
   for gift in parcel.found {
-    if not @move(gift, 1, [:turned_up, :arrived], :lost) { return false }
+    at = @pick(gift, [:turned_up, :arrived]) else return false
+
+    // If a settled piece has turned up, that's the one that is lost again.
+    settled =
+      @pieces.find_where(piece => piece.gift == gift and piece.has_come() and piece.is_settled)
+    if settled is some(other) {
+      @pieces[other].is_settled = false
+      @pieces[at].is_settled = true
+    }
+
+    @pieces[at].place = :lost
   }
 
   @pieces.retain(piece => piece.gift != parcel.extra)
@@ -317,7 +350,7 @@ pub fn Model.target_of(self, step: Step) -> Int {
       | :cancel(back)
       | :ship(back, _, _)
       | :take_back(back, _, _)
-      | :write_off(back, _, _)
+      | :write_off(back, _, _, _)
       | :unpack(_, _, :for_gift(back, _), _) => @gift_ids.reversed().get(back)
     else => none
   }
@@ -378,7 +411,8 @@ pub fn Model.apply(edit self, step: Step, id: Int) -> Bool {
       return @move(target, n, [:turned_up, :arrived, :on_the_way], :returned)
         and @settle("return", target, n, how)
     }
-    :write_off(_, n, which) => return @write_off(target, n, which)
+    :write_off(_, n, which, how) =>
+      return @write_off(target, n, which, how) and @settle("write_off", target, n, how)
     :unpack(thing, n, label, is_confirmed) =>
       return @unpack(id, thing, n, label, target) and (is_confirmed or @promises() == promises)
     :remove_parcel(_) => return @remove_parcel(target)

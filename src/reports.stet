@@ -44,7 +44,7 @@ fn require_wedding_is_over(edit tx: Tx, couple: Couple) {
 }
 
 // Something to say thank you for. `quantity` is how many pieces arrived, even if they were then
-// returned, and `cents` is a share of a group gift.
+// returned, or were written off and settled. `cents` is a share of a group gift.
 data Thanks { gift_id: Int, name: Text, quantity: Int, cents: Int?, note: Text? }
 
 data Giver { giver_id: Text, giver_name: Text, gifts: List<Thanks> = [] }
@@ -60,12 +60,12 @@ fn list_thanks(couple: Couple, edit tx: Tx) -> ThankYouList {
   var by_id = Map<Text, Giver>(), surprises = List<Thanks>()
   for credited in list_gifts(couple, edit tx).gifts {
     gift = credited.gift
-    if gift.arrived == 0 { continue }
+    if credited.honored() == 0 { continue }
     for share in credited.givers {
       thanks = Thanks {
         gift_id: gift.id.value,
         name: gift.name,
-        quantity: gift.arrived,
+        quantity: credited.honored(),
         cents: share.cents,
         note: share.from?.note,
       }

@@ -282,12 +282,20 @@ pub fn adds_up(gift: Gift) -> Bool {
   gift.returned + gift.turned_up <= gift.arrived
     and gift.arrived + gift.written_off <= bought
     and gift.written_off_unsent <= gift.written_off
+    and settled_add_up(gift)
     and if is_through_registry(gift) {
       gift.arrived + gift.written_off <= gift.shipped + gift.written_off_unsent <= bought
         and gift.credited <= gift.shipped + gift.written_off_unsent
     } else {
       gift.shipped == 0 and gift.written_off_unsent == 0 and gift.credited == 0
     }
+}
+
+// A piece only counts as settled while it stands written off, and only if it earned credit.
+fn settled_add_up(gift: Gift) -> Bool {
+  gift.settled_unsent <= gift.written_off_unsent
+    and gift.settled_lost <= gift.written_off - gift.written_off_unsent
+    and gift.settled_unsent + gift.settled_lost + gift.settled_found <= gift.credited
 }
 
 // The pieces that the shop has sold, and has neither shipped nor written off unsent.

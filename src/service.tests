@@ -105,7 +105,7 @@ fn World.send(self, turn: Turn, id: Int) -> Reply {
       @post_as_giver(target, "contributions/{@pledge_ids.get(target) else 0}/withdraw")
     :ship(_, n, tracking) => @wedding.ship(gift_id, n, tracking.name.upper_ascii())
     :take_back(_, n, how) => @post_as_keeper(target, "returns", n, how)
-    :write_off(_, n, which) => @post_as_keeper(target, "write-offs", n, :unsettled, which)
+    :write_off(_, n, which, how) => @post_as_keeper(target, "write-offs", n, how, which)
     :unpack(thing, n, label, is_confirmed) => {
       var parcel = json.object().text("sku", sku_of(thing)).int("quantity", n)
       if is_confirmed { parcel = parcel.put("confirm", true) }
@@ -246,10 +246,14 @@ fn World.purchases(self) -> List<(Int, Int, Int)> {
     .map((gift, pieces) => { (gift, pieces.size, pieces.count(piece => piece.has_come())) })
 }
 
+fn World.thanked_for(self, gift: Int) -> Int {
+  @model.pieces.count(piece => piece.gift == gift and piece.is_thanked())
+}
+
 fn World.expected_gifts(self, reader: Reader, only_if_short: Bool = false) -> List<Text> {
   var lines = List<Text>()
   for (gift, bought, arrived) in @purchases() {
-    if only_if_short and arrived == bought { continue }
+    if only_if_short and @thanked_for(gift) == bought { continue }
     heading = "gift {@gift_ids[gift]}, {arrived} of {bought}"
     lines.push(heading)
     for (card_id, cents) in @givers_of(gift) {
@@ -292,11 +296,12 @@ fn gifts_in(reply: Reply) -> List<Text> {
 
 fn World.expected_thanks(self) -> List<Text> {
   var lines = List<Text>()
-  for (gift, _, arrived) in @purchases() {
-    if arrived == 0 { continue }
+  for (gift, _, _) in @purchases() {
+    pieces = @thanked_for(gift)
+    if pieces == 0 { continue }
     for (card_id, cents) in @givers_of(gift) {
       from = if @is_hidden(card_id) { " " } else { "{@cards[card_id].guest.name} {card_id}" }
-      lines.push("{from}: {arrived} of gift {@gift_ids[gift]}, {cents * cents_each} cents")
+      lines.push("{from}: {pieces} of gift {@gift_ids[gift]}, {cents * cents_each} cents")
     }
   }
 

@@ -50,6 +50,11 @@ pub data Gift {
   written_off_unsent: Count = 0,  // those of `written_off` that never left the shop
   turned_up: Count = 0,  // those of `arrived` that had been written off, and haven't been returned
   credited: Count = 0,  // how many pieces have earned the couple credit
+
+  // Those of `credited` that were written off: unsent, still lost, or lost until they turned up.
+  settled_unsent: Count = 0,
+  settled_lost: Count = 0,
+  settled_found: Count = 0,
 }
 
 pub Gift is Row

@@ -59,9 +59,10 @@ fn Wish.apply(edit self, step: Step, id: Int, model: Model) -> Bool {
       :ship(_, n, _) => @ship(target, n)
       :take_back(_, n, how) =>
         @take_back(target, n, is_settled: how is not :unsettled and model.is_shop_order(target))
-      :write_off(_, n, which) => {
+      :write_off(_, n, which, how) => {
         is_said = which is not :unsaid and model.is_shop_order(target)
-        @write_off(target, n, if is_said { which is :sent } else { none })
+        is_settled = how is not :unsettled and model.is_shop_order(target)
+        @write_off(target, n, if is_said { which is :sent } else { none }, is_settled)
       }
       :unpack(thing, n, label, is_confirmed) =>
         _ = @receive(Int(thing), n, origin_of(model, thing, label, target), id, is_confirmed)
@@ -120,6 +121,7 @@ fn compare(steps: [Step]) {
       expect gift.lost() == pieces.count(piece => piece.place is :lost)
       expect gift.turned_up == pieces.count(piece => piece.place is :turned_up)
       expect gift.credited * price == model.earned_by(gift_id)
+      expect gift.arrived + gift.settled() == pieces.count(piece => piece.is_thanked())
     }
   }
 }

@@ -257,6 +257,11 @@ fn Wish.match_lost(
     gift.written_off -= quantity
     gift.arrived += quantity
     gift.turned_up += quantity
+
+    // The unsettled pieces are taken to turn up first.
+    settled = max(gift.settled_lost - gift.lost(), 0)
+    gift.settled_lost -= settled
+    gift.settled_found += settled
     left -= quantity
     matches.push(Match { gift_id, quantity, was_lost: true })
   }
@@ -279,6 +284,8 @@ pub fn Wish.unreceive(edit self, matches: [Match]) {
           arrived: gift.arrived,
           written_off: gift.written_off,
           turned_up: gift.turned_up,
+          settled_lost: gift.settled_lost,
+          settled_found: gift.settled_found,
         }
         and gift.turned_up <= was.turned_up
         and gift.written_off + gift.turned_up >= was.written_off + was.turned_up
@@ -294,6 +301,11 @@ pub fn Wish.unreceive(edit self, matches: [Match]) {
     if one.was_lost {
       gift.written_off += one.quantity
       gift.turned_up = max(gift.turned_up - one.quantity, 0)
+
+      // The settled pieces were the last to turn up.
+      settled = min(one.quantity, gift.settled_found)
+      gift.settled_found -= settled
+      gift.settled_lost += settled
     }
 
     // Nobody had promised this gift, so nothing is left of it.
@@ -347,6 +359,8 @@ spec fn only_finds(before: Wish, after: Wish, item_id: Int) -> Bool {
           arrived: gift.arrived,
           written_off: gift.written_off,
           turned_up: gift.turned_up,
+          settled_lost: gift.settled_lost,
+          settled_found: gift.settled_found,
         }
         and gift.arrived - was.arrived == was.written_off - gift.written_off
         and gift.arrived - was.arrived == gift.turned_up - was.turned_up

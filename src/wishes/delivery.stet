@@ -24,6 +24,9 @@ pub fn Gift.on_the_way(self) -> Int { @awaited() - @unsent() }
 // The pieces that were on the way when they were written off.
 fn Gift.lost(self) -> Int { @written_off - @written_off_unsent }
 
+// The pieces that stand written off, and that the shop has made good.
+pub fn Gift.settled(self) -> Int { @settled_unsent + @settled_lost }
+
 pub fn Wish.ship(edit self, id: Int, quantity: Quantity) {
   claim if succeeds { rules.are_kept(old self, self) }
   claim if succeeds { rules.keeps_record(old self, self) }
@@ -70,7 +73,13 @@ fn Gift.earn_credit(edit self, quantity: Quantity) {
 
 // Gives up on pieces that won't arrive, so that they're wanted again. `shipped` says whether
 // they're on the way or unsent, and is only needed if they could be either.
-pub fn Wish.write_off(edit self, id: Int, quantity: Quantity, shipped: Bool?) {
+pub fn Wish.write_off(
+  edit self,
+  id: Int,
+  quantity: Quantity,
+  shipped: Bool?,
+  is_settled: Bool = false,
+) {
   claim if succeeds { rules.are_kept(old self, self) }
   claim if succeeds { rules.keeps_record(old self, self) }
 
@@ -101,4 +110,9 @@ pub fn Wish.write_off(edit self, id: Int, quantity: Quantity, shipped: Bool?) {
 
   gift.written_off += quantity
   gift.written_off_unsent += unsent
+  if is_settled {
+    gift.earn_credit(quantity)
+    gift.settled_unsent += unsent
+    gift.settled_lost += quantity - unsent
+  }
 }
