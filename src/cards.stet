@@ -6,12 +6,12 @@ import sql { Row }
 import server/db { Tx }
 import server/row
 import ./access { Couple, Guest, Shop }
+import ./store
 import ./units { Paragraph }
 
 // ## For guests
 
 const max_cards_per_guest = 200
-const max_cards_per_registry = 10_000
 
 // A surprise stays hidden until its giver reveals it, or until `reveal_at` if it has one.
 pub data NewCard { note: Paragraph? = none, is_surprise: Bool = false, reveal_at: Moment? = none }
@@ -21,10 +21,8 @@ pub NewCard is Json { null_is_none = false }
 pub fn sign(edit tx: Tx, guest: Guest, new: NewCard) -> Int {
   error.check(new.is_surprise or new.reveal_at is none, "only a surprise has a reveal_at")
   mine = row.required(tx.one<Int>("select count(*) from {guest.own_cards()}"))
-  all = row.required(tx.one<Int>("select count(*) from {access.all_cards(guest.registry)}"))
-  if mine >= max_cards_per_guest or all >= max_cards_per_registry {
-    fail error.conflict(code: "too_many_gifts")
-  }
+  if mine >= max_cards_per_guest { fail error.conflict(code: "too_many_gifts") }
+  store.require_room_for_gift(edit tx, guest.registry)
 
   name = row.required(tx.one<Text>("select name from {guest.account()}"))
   row.required(tx.execute_one<Int>("""

@@ -1,6 +1,7 @@
 // The tables. Every statement in the program is checked against them.
 import server/db
 import server/db_group
+import server/db_rules
 import server/idempotency_sql
 import server/owned
 
@@ -230,5 +231,20 @@ pub Migrations is db.Schema {
           add settled_found bigint not null default 0
         """,
     ).block_rollback(),
+    // An older build wouldn't tell the shop what to charge the couple.
+    db.step(
+      "add_payment",
+      """
+        alter table gift
+          add credit_cents bigint,
+          add charged_cents bigint,
+          add check ((credit_cents is null) = (charged_cents is null))
+        """,
+    ).block_rollback(),
+    db_rules.always(
+      "credit_is_never_overdrawn",
+      "registry",
+      "0 <= (select coalesce(sum(cents), 0) from credit_entry where registry_id = registry.id)",
+    ),
   ]
 }

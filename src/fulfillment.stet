@@ -24,13 +24,21 @@ pub fn add_routes(edit router: http.Router<Text>) {
   router.change("POST /registries/:registry/gifts/:id/write-offs", write_off_outside)
 }
 
-data Order is Json, Row { id: Int, registry_id: Text, address: Text, sku: Text, to_ship: Int }
+data Order is Json, Row {
+  id: Int,
+  registry_id: Text,
+  address: Text,
+  sku: Text,
+  to_ship: Int,
+  credit_cents: Int?,
+  charged_cents: Int?,
+}
 
 // The orders that have pieces left to ship, in every registry.
 fn list_orders(staff: Staff<Text>, paging: owned.Wanted<100>) -> Page<Order> {
   orders: sql.Rows<Order> = """
     select gift.id, gift.registry_id, registry.address, item.sku,
-      quantity - shipped - written_off_unsent as to_ship
+      quantity - shipped - written_off_unsent as to_ship, credit_cents, charged_cents
     from {access.gifts_for_staff(staff)}
     join {access.items_for_staff(staff)} on item.id = gift.item_id
     join {access.registries_for_staff(staff)} on registry.id = gift.registry_id

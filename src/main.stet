@@ -17,6 +17,7 @@ import ./fulfillment
 import ./giving
 import ./ledger
 import ./list
+import ./orders
 import ./parcels
 import ./registries
 import ./reports
@@ -44,9 +45,8 @@ claim never uses Db.write except [
   store.update,
 ]
 
-// A couple can't be a Guest or the Shop, so `revealed` is the only one of these that their requests
-// can call.
-claim never uses access.all_cards except [cards.all_for_shop, cards.revealed, cards.sign]
+// A couple can't be the Shop, so `revealed` is the only one of these that their requests can call.
+claim never uses access.all_cards except [cards.all_for_shop, cards.revealed]
 
 // Nothing ends a surprise but its giver's request to reveal it.
 claim never uses cards.end_surprise except [giving.reveal_card]
@@ -63,6 +63,7 @@ fn add_routes(edit router: http.Router<Text>) {
     reports.add_routes(edit group)
     fulfillment.add_routes(edit group)
     ledger.add_routes(edit group)
+    orders.add_routes(edit group)
     parcels.add_routes(edit group)
     suggestions.add_routes(edit group)
   })

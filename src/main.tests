@@ -62,6 +62,8 @@ fn set_up_registry(name: Str) -> Customer {
   _ = wedding.take_back(order, `{"quantity":9,"settle":"credit"}`)
   _ = wedding.write_off(order, `{"quantity":1,"shipped":false}`)
   _ = wedding.write_off(order, `{"quantity":1,"shipped":true,"settle":"credit"}`)
+  _ = wedding.cancel_order(wedding.order(cup, 1).int_at("id"))
+  _ = wedding.order(cup, 1, 1000)
   for step in ["returns", "write-offs"] {
     _ = wedding.couple.post("{path}/gifts/{outside}/{step}", `{"quantity":1}`)
   }

@@ -36,6 +36,9 @@ pub type Which = unsaid | sent | unsent
 // How staff settle a return or a write-off.
 pub type Settle = unsettled | credit
 
+// The most that the couple will be charged.
+pub type Charge = Int where 0 <= it <= 12
+
 // The Bool of a report or a parcel says whether it's confirmed.
 pub type Step =
   | reserve(Thing, Few)
@@ -43,6 +46,8 @@ pub type Step =
   | report(Thing, Few, Bool)
   | buy_reserved(Recent, Bool)
   | cancel(Recent)
+  | order(Thing, Few, Charge)
+  | cancel_order(Recent)
   | chip_in(Few)
   | withdraw(Recent)
   | ship(Recent, Few, Tracking)
@@ -58,6 +63,8 @@ pub type Step =
 pub type Delivery =
   | reserve(Few)
   | buy(Few)
+  | order(Few, Charge)
+  | cancel_order(Recent)
   | ship(Recent, Few, Tracking)
   | take_back(Recent, Few, Settle)
   | write_off(Recent, Few, Which, Settle)
@@ -73,6 +80,8 @@ fn Delivery.step(self) -> Step {
   match self {
     :reserve(n) => :reserve(:cup, n)
     :buy(n) => :buy(:cup, n)
+    :order(n, most) => :order(:cup, n, most)
+    :cancel_order(back) => :cancel_order(back)
     :ship(back, n, tracking) => :ship(back, n, tracking)
     :take_back(back, n, settle) => :take_back(back, n, settle)
     :write_off(back, n, which, settle) => :write_off(back, n, which, settle)
@@ -118,6 +127,7 @@ pub data Model {
   shipped: List<Shipped> = [],
   parcels: Map<Int, Parcel> = Map(),
   entries: List<Entry> = [],
+  payments: Map<Int, (Int, Int)> = Map(),  // the credit and the charge of each couple's order
   gift_ids: List<Int> = [],
   pledge_ids: List<Int> = [],
   day: Int = 0,
@@ -227,6 +237,18 @@ fn Model.write_off(edit self, gift: Int, n: Int, which: Which, how: Settle) -> B
 }
 
 pub fn Model.balance(self) -> Int { @entries.sum(entry => entry.cents) }
+
+fn Model.order(edit self, gift: Int, thing: Thing, n: Int, most: Charge) -> Bool {
+  if not @sell(gift, thing, n, :unshipped) { return false }
+  owed = n * price
+  credit = min(owed, @balance())
+  @payments[gift] = (credit, owed - credit)
+  if credit > 0 {
+    @entries.push(Entry { kind: "order", cents: -credit, thing, gift })
+  }
+
+  owed - credit <= most
+}
 
 // The credit that a gift's pieces have earned.
 pub fn Model.earned_by(self, gift: Int) -> Int {
@@ -348,6 +370,7 @@ pub fn Model.target_of(self, step: Step) -> Int {
     :remove_parcel(back) => @parcels.keys().sorted().reversed().get(back)
     :buy_reserved(back, _)
       | :cancel(back)
+      | :cancel_order(back)
       | :ship(back, _, _)
       | :take_back(back, _, _)
       | :write_off(back, _, _, _)
@@ -379,7 +402,9 @@ pub fn Model.apply(edit self, step: Step, id: Int) -> Bool {
         piece.place = if is_elsewhere { :on_the_way } else { :unshipped }
       }
     }
-    :cancel(_) => {
+    :order(thing, n, most) => return @order(id, thing, n, most)
+    :cancel(_) | :cancel_order(_) => {
+      if @payments.has(target) != (step is :cancel_order(_)) { return false }
       is_untouched = own.all(piece => {
         if piece.is_from_shop {
           piece.place is :reserved | :unshipped
@@ -391,6 +416,9 @@ pub fn Model.apply(edit self, step: Step, id: Int) -> Bool {
       is_group_gift = own.any(piece => piece.thing is :piano and piece.is_from_shop)
       if own.is_empty() or not is_untouched or is_group_gift { return false }
       @pieces.retain(piece => piece.gift != target)
+      if @payments.get(target) is some((cents, _)) and cents > 0 {
+        @entries.push(Entry { kind: "cancel", cents, thing: own[0].thing, gift: target })
+      }
     }
     :chip_in(cents) => {
       total = @pledges.values().sum() + cents

@@ -20,6 +20,7 @@ pub spec fn all_hold(wish: Wish) -> Bool {
     and keeps_to_one_alternative(wish)
     and pledges_have_no_rivals(wish)
     and orders_are_funded(wish)
+    and couple_pays_exactly(wish)
     and full_funds_are_ordered(wish)
 }
 
@@ -33,6 +34,11 @@ fn is_well_formed(wish: Wish) -> Bool {
     wish.items.has(gift.item_id)
       and (gift.status is not :reserved
         or (gift.source is :registry and gift.expires_at is not none))
+      and (gift.credit_cents is none) == (gift.charged_cents is none)
+      and (gift.credit_cents is none
+        or (is_through_registry(gift)
+          and gift.card_id is none
+          and gift.status is :bought | :canceled))
   }
     and every _, given in wish.contributions {
       wish.items.get(given.item_id) is some(item) and item.is_group_gift and match given.order_id {
@@ -201,6 +207,21 @@ pub spec fn full_funds_are_ordered(wish: Wish) -> Bool {
   }
 }
 
+// ## The couple's orders
+
+spec fn paid_by_couple(gift: Gift) -> Int {
+  (gift.credit_cents else 0) + (gift.charged_cents else 0)
+}
+
+// Their credit and their charge add up to the listed price.
+pub spec fn couple_pays_exactly(wish: Wish) -> Bool {
+  every _, gift in wish.gifts {
+    if gift.credit_cents is not none and wish.items.get(gift.item_id) is some(item) {
+      paid_by_couple(gift) == item.price_cents * gift.quantity
+    }
+  }
+}
+
 // ## What a guest has given
 
 // No change rewrites what a guest gave, or makes them owe more than they chose to.
@@ -225,17 +246,21 @@ spec fn item_may_become(was: Item, item: Item) -> Bool {
   item == Item { ..was, wanted: item.wanted }
 }
 
-// A gift stays its giver's, and never grows. A purchase can only be canceled, and not if guests'
-// pledges were spent on it. What has ended doesn't come back.
+// A gift keeps its giver or its payment, and never grows. A purchase can only be canceled, and not
+// if it's a group gift's. What has ended doesn't come back.
 spec fn gift_may_become(was: Gift, gift: Gift) -> Bool {
-  gift.card_id == was.card_id and gift.item_id == was.item_id and match was.status {
-    :reserved => gift.quantity <= was.quantity and gift.source is not :unannounced
-    :bought => (gift.status is :bought or (gift.status is :canceled and was.source is not :group))
-      and gift.quantity == was.quantity
-      and gift.source == was.source
-    :lapsed | :released | :canceled =>
-      gift.status == was.status and gift.quantity == was.quantity and gift.source == was.source
-  }
+  gift.card_id == was.card_id
+    and gift.credit_cents == was.credit_cents
+    and gift.charged_cents == was.charged_cents
+    and gift.item_id == was.item_id
+    and match was.status {
+      :reserved => gift.quantity <= was.quantity and gift.source is not :unannounced
+      :bought => (gift.status is :bought or (gift.status is :canceled and was.source is not :group))
+        and gift.quantity == was.quantity
+        and gift.source == was.source
+      :lapsed | :released | :canceled =>
+        gift.status == was.status and gift.quantity == was.quantity and gift.source == was.source
+    }
 }
 
 // A piece only counts as having turned up if it had been written off.

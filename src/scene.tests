@@ -212,6 +212,21 @@ pub fn Wedding.buy_and_ship(self, guest: TestClient, item_id: Int, quantity: Int
   order
 }
 
+pub fn Wedding.order(self, item_id: Int, quantity: Int, max_charge_cents: Int? = none) -> Reply {
+  var body = json.object().int("item_id", item_id).int("quantity", quantity)
+  if max_charge_cents is some(cents) { body = body.int("max_charge_cents", cents) }
+  @couple.post("{@path}/orders", body.finish())
+}
+
+pub fn Wedding.cancel_order(self, id: Int) -> Reply {
+  @couple.post("{@path}/orders/{id}/cancel", "")
+}
+
+// Returns the credit and the charge of the order whose fields begin with `prefix`.
+pub fn payment_in(reply: Reply, prefix: Str = "") -> (Int, Int) {
+  (reply.int_at("{prefix}credit_cents"), reply.int_at("{prefix}charged_cents"))
+}
+
 pub fn Wedding.balance(self) -> Int { @couple.get("{@path}/credit").int_at("balance_cents") }
 
 // Returns a line such as "return 900" for each of the statement's entries.

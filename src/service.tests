@@ -101,6 +101,8 @@ fn World.send(self, turn: Turn, id: Int) -> Reply {
     :buy_reserved(_, false) => @post_as_giver(target, "gifts/{gift_id}/purchase")
     :buy_reserved(_, true) => @post_as_giver(target, "gifts/{gift_id}/outside-purchase")
     :cancel(_) => @post_as_giver(target, "gifts/{gift_id}/cancel")
+    :order(thing, n, most) => @wedding.order(@item_ids[Int(thing)], n, most * cents_each)
+    :cancel_order(_) => @wedding.cancel_order(gift_id)
     :withdraw(_) =>
       @post_as_giver(target, "contributions/{@pledge_ids.get(target) else 0}/withdraw")
     :ship(_, n, tracking) => @wedding.ship(gift_id, n, tracking.name.upper_ascii())
@@ -140,6 +142,10 @@ fn World.remember(edit self, turn: Turn, id: Int, reply: Reply, next: Model) {
         @spent[id] = @model.pledges
         @spent[id][id] = cents
       }
+    }
+    :order(_, _, _) => {
+      @gift_ids[id] = reply.int_at("id")
+      return
     }
     :unpack(_, _, _, _) => {
       @parcel_ids[id] = reply.int_at("parcel.id")
@@ -256,6 +262,10 @@ fn World.expected_gifts(self, reader: Reader, only_if_short: Bool = false) -> Li
     if only_if_short and @thanked_for(gift) == bought { continue }
     heading = "gift {@gift_ids[gift]}, {arrived} of {bought}"
     lines.push(heading)
+    if @model.payments.get(gift) is some((credit, charge)) {
+      lines.push("{heading}, {credit * cents_each} credit, {charge * cents_each} charged")
+    }
+
     for (card_id, cents) in @givers_of(gift) {
       lines.push("{heading}, {@share_line(card_id, cents, reader)}")
     }
@@ -283,6 +293,10 @@ fn gifts_in(reply: Reply) -> List<Text> {
       }
 
       lines.push(heading)
+      if gift.at("credit_cents").opt_int() is some(credit) {
+        lines.push("{heading}, {credit} credit, {gift.at("charged_cents").int()} charged")
+      }
+
       for share in entry.at("givers").items() {
         from = ["giver_name", "note"].map(field => share.at("from").at(field).opt_text() else "")
         (cents, is_hidden) = (share.at("cents").opt_int() else 0, share.at("is_surprise").bool())

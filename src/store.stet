@@ -4,6 +4,7 @@ import sql { Row }
 import server/db { Tx }
 import server/db_group
 import server/owned { Tenant }
+import server/row
 import ./access
 import ./rules
 import ./wishes { Contribution, Gift, Heading, Item, Wish }
@@ -57,6 +58,18 @@ pub fn wish_of_item(edit tx: Tx, registry: Tenant, item_id: Int) -> Int {
 
 pub fn wish_of_gift(edit tx: Tx, registry: Tenant, gift_id: Int) -> Int {
   error.found(tx.one<Int>("select wish_id from {access.gifts(registry)} where id = {gift_id}"))
+}
+
+const max_gifts_per_registry = 10_000
+
+// This counts what guests have signed a card for, and what the couple has ordered.
+pub fn require_room_for_gift(edit tx: Tx, registry: Tenant) {
+  gifts = row.required(tx.one<Int>("""
+    select count(*) from {access.gifts(registry)}
+    where card_id is not null or credit_cents is not null
+    """))
+  contributions = row.required(tx.one<Int>("select count(*) from {access.contributions(registry)}"))
+  if gifts + contributions >= max_gifts_per_registry { fail error.conflict(code: "too_many_gifts") }
 }
 
 data HeadingRow is Row { id: Int, heading: Heading }

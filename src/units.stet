@@ -19,6 +19,9 @@ fn is_code(text: Str) -> Bool {
 // An amount of money, in cents.
 pub type Cents = Int where 1 <= it <= 100_000_000
 
+// A total in cents, which can be nothing, or many times a price.
+pub type Amount = Int where it >= 0
+
 // A number of pieces. A Quantity is at least one.
 pub type Count = Int where 0 <= it <= 1000
 pub type Quantity = Count where it >= 1

@@ -73,6 +73,8 @@ pub data GiftView {
   arrived: Int,
   returned: Int,
   written_off: Int,
+  credit_cents: Int?,  // these two only for the couple's order
+  charged_cents: Int?,
 }
 
 pub GiftView is Json
@@ -93,6 +95,8 @@ pub fn gift_view(wish: Wish, id: Int) -> GiftView {
     arrived: gift.arrived,
     returned: gift.returned,
     written_off: gift.written_off,
+    credit_cents: gift.credit_cents,
+    charged_cents: gift.charged_cents,
   }
 }
 

@@ -3,14 +3,19 @@
 //
 // A wish has one or more alternatives, and each of those has one or more items. So a set is an
 // alternative with several pieces, and an either-or wish has several alternatives.
-part wishes/arrivals, wishes/buying, wishes/delivery, wishes/funding, wishes/releasing
+part wishes/arrivals
+part wishes/buying
+part wishes/delivery
+part wishes/funding
+part wishes/ordering
+part wishes/releasing
 
 import error
 import json { Json }
 import maps
 import sql { Row }
 import ./rules
-import ./units { Cents, Count, Quantity }
+import ./units { Amount, Cents, Count, Quantity }
 
 // The keys of each Map are its rows' ids.
 pub data Wish {
@@ -38,7 +43,7 @@ pub Item is Row
 // Some pieces of one item. Only its card says who it's from.
 pub data Gift {
   item_id: Int,
-  card_id: Int?,  // none for a group gift, whose contributions have the cards
+  card_id: Int?,  // none for the couple's order, or a group gift, whose contributions have them
   source: Source,
   status: Status,
   quantity: Quantity,
@@ -55,6 +60,10 @@ pub data Gift {
   settled_unsent: Count = 0,
   settled_lost: Count = 0,
   settled_found: Count = 0,
+
+  // The couple's part of the price, if they ordered it.
+  credit_cents: Amount? = none,
+  charged_cents: Amount? = none,
 }
 
 pub Gift is Row

@@ -53,6 +53,11 @@ fn Wish.apply(edit self, step: Step, id: Int, model: Model) -> Bool {
       :report(thing, n, is_confirmed) => @report_outside(offer_of(id, thing, n), is_confirmed)
       :buy_reserved(_, is_elsewhere) => @buy_reserved(target, is_elsewhere)
       :cancel(_) => @cancel(target)
+      :order(thing, quantity, max_charge_cents) => {
+        means = Means { balance_cents: model.balance(), max_charge_cents }
+        _ = @place_order(Order { id, item_id: Int(thing), quantity }, means)
+      }
+      :cancel_order(_) => _ = @cancel_order(target)
       :chip_in(cents) =>
         @contribute(Pledge { id, item_id: Int(Thing.piano), cents, card_id: id, order_id: id })
       :withdraw(_) => @withdraw(target)
@@ -94,7 +99,8 @@ test "a wish's deliveries agree with the model" (deliveries: List<Delivery>) {
 fn compare(steps: [Step]) {
   var wish = new_wish(), model = Model {}
   for id, step in steps {
-    // A repeated parcel is refused by the route.
+    // The routes refuse a repeated parcel, and a guest who cancels the couple's order.
+    if step is :cancel(_) and model.payments.has(model.target_of(step)) { continue }
     if step is :unpack(thing, _, label, _) and model.is_repeat(thing, label) { continue }
 
     var next_wish = copy wish, next_model = copy model
@@ -121,6 +127,8 @@ fn compare(steps: [Step]) {
       expect gift.lost() == pieces.count(piece => piece.place is :lost)
       expect gift.turned_up == pieces.count(piece => piece.place is :turned_up)
       expect gift.credited * price == model.earned_by(gift_id)
+      expect gift.credit_cents == model.payments.get(gift_id).map(paid => paid.0)
+      expect gift.charged_cents == model.payments.get(gift_id).map(paid => paid.1)
       expect gift.arrived + gift.settled() == pieces.count(piece => piece.is_thanked())
     }
   }

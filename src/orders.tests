@@ -1,0 +1,100 @@
+import tasks
+import server/scenarios { TestClient }
+import ./scene { Wedding, add_past_wedding, add_wedding, admin, payment_in, to_ship, with_server }
+
+with scenarios
+
+// Earns 6,000 from a pan, which is then wanted again. Returns its item's id.
+fn return_a_pan(wedding: Wedding, guest: TestClient) -> Int {
+  pan = wedding.priced_wish([[("PAN", 1)]])[0]
+  _ = wedding.take_back(wedding.buy_and_ship(guest, pan, 1), `{"quantity":1,"settle":"credit"}`)
+  pan
+}
+
+test "credit pays first, and comes back once when the order is canceled" {
+  with_server(() => {
+    wedding = add_past_wedding("ann")
+    pan = return_a_pan(wedding, wedding.add_guest("bo"))
+    cup = wedding.priced_wish([[("CUP", 8)]])[0]
+    _ = wedding.give(wedding.add_guest("cy"), "reservations", cup, 1)
+    expect wedding.order(cup, 8).text_at("code") == "not_wanted"
+    expect wedding.order(cup, 7).text_at("code") == "not_enough_credit"
+    expect wedding.order(cup, 7, 299).text_at("code") == "not_enough_credit"
+    expect wedding.order(cup, 7, -1).status() == 400
+
+    order = wedding.order(cup, 7, 1000)
+    expect order.status() == 201 and payment_in(order) == (6000, 300)
+    expect payment_in(admin().get("/shop/orders"), "items.0.") == (6000, 300)
+    expect payment_in(admin().get("/shop{wedding.path}/gifts"), "gifts.1.gift.") == (6000, 300)
+    expect wedding.balance() == 0 and wedding.still_wanted() == [1, 0]
+
+    expect wedding.cancel_order(order.int_at("id")).text_at("status") == "canceled"
+    expect wedding.balance() == 6000 and wedding.still_wanted() == [1, 7] and to_ship() == []
+    expect wedding.cancel_order(order.int_at("id")).status() == 409
+    expect wedding.entries() == ["return 6000", "order -6000", "cancel 6000"]
+
+    replies = simulate(only: [], () => tasks.map_index(2, i => wedding.order([pan, cup][i], 1)))
+    expect replies.map(reply => reply.status()).sorted() == [201, 409]
+    refused = if replies[0].status() == 201 { 1 } else { 0 }
+    expect replies[refused].text_at("code") == "not_enough_credit"
+    expect wedding.balance() == if refused == 1 { 0 } else { 5100 }
+  })
+}
+
+test "an order before the wedding, with no credit, is a purchase like any other" {
+  with_server(() => {
+    wedding = add_wedding("ann")
+    ids = wedding.priced_wish([[("CUP", 2)], [("WOK", 1)]])
+    bo = wedding.add_guest("bo")
+    unused = wedding.order(ids[0], 1, 900).int_at("id")
+    expect wedding.cancel_order(unused).status() == 200
+
+    order = wedding.order(ids[0], 2, 1800)
+    expect payment_in(order) == (0, 1800) and wedding.entries() == []
+    expect wedding.give(bo, "purchases", ids[0], 1).text_at("code") == "not_wanted"
+    expect wedding.give(bo, "purchases", ids[1], 1).text_at("code") == "alternative_closed"
+
+    id = order.int_at("id")
+    _ = wedding.ship(id, 1, "T1")
+    expect wedding.cancel_order(id).text_at("code") == "too_late"
+    _ = wedding.take_back(id, `{"quantity":1,"settle":"credit"}`)
+    expect wedding.balance() == 900
+  })
+}
+
+test "the couple and the guests can't cancel each other's purchases" {
+  with_server(() => {
+    wedding = add_wedding("ann")
+    cup = wedding.priced_wish([[("CUP", 2)]])[0]
+    bo = wedding.add_guest("bo")
+    bos = wedding.give(bo, "purchases", cup, 1).int_at("id")
+    theirs = wedding.order(cup, 1, 900).int_at("id")
+    expect wedding.cancel_order(bos).status() == 404
+    expect wedding.act(bo, theirs, "cancel").status() == 404
+    expect bo.post("{wedding.path}/orders/{theirs}/cancel", "").status() == 403
+    expect wedding.give(bo, "orders", cup, 1).status() == 403
+  })
+}
+
+test "whatever fails during an order, its credit is spent once" {
+  with_server(() => {
+    wedding = add_wedding("ann")
+    _ = return_a_pan(wedding, wedding.add_guest("bo"))
+    cup = wedding.priced_wish([[("CUP", 8)]])[0]
+    couple = wedding.couple.with_header("idempotency-key", "k")
+    _ = simulate(() => wedding.give(couple, "orders", cup, 2))
+    expect payment_in(wedding.give(couple, "orders", cup, 2)) == (1800, 0)
+    expect wedding.entries() == ["return 6000", "order -1800"] and to_ship() == [2]
+  })
+}
+
+test "the largest order can be charged for, and returned for credit" {
+  with_server(() => {
+    wedding = add_wedding("ann")
+    gem = wedding.wish_for([[("GEM", 1000)]], Map.of_pairs([("GEM", 100_000_000)]))[0]
+    order = wedding.order(gem, 1000, Int.max_value())
+    expect payment_in(order) == (0, 100_000_000_000)
+    _ = wedding.write_off(order.int_at("id"), `{"quantity":1000,"settle":"credit"}`)
+    expect payment_in(wedding.order(gem, 1000)) == (100_000_000_000, 0)
+  })
+}

@@ -1,0 +1,66 @@
+// The couple's own orders, which their credit pays for as far as it goes.
+part of wishes
+
+// What the couple asks for. `id` is for the new gift.
+pub data Order { id: Int, item_id: Int, quantity: Quantity }
+
+// What they have to pay with.
+pub data Means { balance_cents: Amount, max_charge_cents: Amount }
+
+// Returns the credit and the charge.
+fn Means.pay(self, owed: Amount) -> (Amount, Amount) {
+  credit_cents = min(owed, @balance_cents)
+  charged_cents = owed - credit_cents
+  if charged_cents > @max_charge_cents { fail error.conflict(code: "not_enough_credit") }
+  (credit_cents, charged_cents)
+}
+
+// Returns the credit that it spends.
+pub fn Wish.place_order(edit self, order: Order, means: Means) -> Amount {
+  claim if succeeds { rules.are_kept(old self, self) }
+  claim if succeeds { rules.keeps_record(old self, self) }
+
+  // It never overdraws, and only charges the couple what they allowed, once their credit is gone.
+  claim if succeeds {
+    @gifts.get(order.id) is some(gift)
+      and gift.credit_cents == result
+      and gift.charged_cents is some(charged)
+      and result <= means.balance_cents
+      and charged <= means.max_charge_cents
+      and (charged == 0 or result == means.balance_cents)
+  }
+
+  Order { id, item_id, quantity } = order
+  @require_wanted(item_id, quantity, as_group_gift: false)
+  (credit_cents, charged_cents) = means.pay(@items[item_id].price_cents * quantity)
+  gift = Gift {
+    item_id,
+    card_id: none,
+    source: :registry,
+    status: :bought,
+    quantity,
+    credit_cents,
+    charged_cents,
+  }
+
+  maps.insert(edit @gifts, id, gift)
+  credit_cents
+}
+
+// Returns the credit to give back.
+pub fn Wish.cancel_order(edit self, id: Int) -> Amount {
+  claim if succeeds { rules.are_kept(old self, self) }
+  claim if succeeds { rules.keeps_record(old self, self) }
+
+  // It's just what the order took, and only once.
+  claim if succeeds {
+    (old self).gifts.get(id) is some(was)
+      and was.credit_cents == result
+      and was.status is not :canceled
+      and @gifts[id].status is :canceled
+  }
+
+  credit_cents = @gifts.get(id)?.credit_cents else fail error.not_found()
+  @cancel(id)
+  credit_cents
+}
