@@ -140,12 +140,12 @@ fn credit(
       and share.cents is none
   }
 
-  // A group gift's givers are charged its price, and no more.
+  // A group gift's givers are charged what the couple didn't pay of its price, and no more.
   claim if rules.orders_are_funded(wish)
       and gift.source is :group
       and wish.items.get(gift.item_id) is some(item)
       and item.is_group_gift {
-    total(result.givers) == item.price_cents
+    total(result.givers) + rules.paid_by_couple(gift) == item.price_cents
   }
 
   var givers = shares_of(spent, read_card)

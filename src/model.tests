@@ -239,8 +239,14 @@ fn Model.write_off(edit self, gift: Int, n: Int, which: Which, how: Settle) -> B
 pub fn Model.balance(self) -> Int { @entries.sum(entry => entry.cents) }
 
 fn Model.order(edit self, gift: Int, thing: Thing, n: Int, most: Charge) -> Bool {
-  if not @sell(gift, thing, n, :unshipped) { return false }
-  owed = n * price
+  if n > @still_wanted(thing) or (thing is :piano and n > 1) { return false }
+  @add(gift, thing, n, is_from_shop: true, :unshipped)
+  var owed = n * price
+  if thing is :piano {
+    owed -= @pledges.values().sum()
+    @pledges.clear()
+  }
+
   credit = min(owed, @balance())
   @payments[gift] = (credit, owed - credit)
   if credit > 0 {

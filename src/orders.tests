@@ -98,3 +98,63 @@ test "the largest order can be charged for, and returned for credit" {
     expect payment_in(wedding.order(gem, 1000)) == (100_000_000_000, 0)
   })
 }
+
+// ## Group gifts
+
+test "the couple pays what's missing of a group gift, and its surprise stays one" {
+  with_server(() => {
+    wedding = add_past_wedding("ann")
+    _ = return_a_pan(wedding, wedding.add_guest("cyril"))
+    sofa = wedding.priced_wish([[("SOFA", 1)]])[0]
+    bo = wedding.add_guest("boris")
+    pledge = wedding.chip_in_secretly(bo, sofa, 110_000).int_at("id")
+    order = wedding.order(sofa, 1, 4000)
+    expect payment_in(order) == (6000, 4000) and wedding.balance() == 0
+    expect wedding.withdraw(bo, pledge).text_at("code") == "not_pledged"
+    expect wedding.cancel_order(order.int_at("id")).text_at("code") == "too_late"
+
+    _ = wedding.ship(order.int_at("id"), 1, "T2")
+    _ = wedding.unpack(`{"sku":"SOFA","tracking":"T2"}`)
+    thanks = wedding.couple.get("{wedding.path}/thank-you-list")
+    expect thanks.int_at("surprises.0.cents") == 110_000 and not thanks.contains("boris")
+    expect admin().get("/shop{wedding.path}/gifts").text_at("gifts.1.givers.0.from.giver_name")
+      == "boris"
+  })
+}
+
+test "a pledge that's withdrawn as the couple orders is either spent or missing" {
+  is_race = each(false, true)
+  with_server(() => {
+    wedding = add_past_wedding("ann")
+    bo = wedding.add_guest("bo")
+    _ = return_a_pan(wedding, bo)
+    sofa = wedding.priced_wish([[("SOFA", 1)]])[0]
+    pledge = wedding.chip_in_secretly(bo, sofa, 110_000).int_at("id")
+    replies = if is_race {
+      simulate(only: [], () => tasks.map_index(2, i => {
+        if i == 0 { wedding.withdraw(bo, pledge) } else { wedding.order(sofa, 1, 4000) }
+      }))
+    } else {
+      [wedding.withdraw(bo, pledge), wedding.order(sofa, 1, 4000)]
+    }
+
+    if is_race and replies[1].status() == 201 {
+      expect replies[0].text_at("code") == "not_pledged" and wedding.balance() == 0
+    } else {
+      expect replies[0].status() == 200 and replies[1].text_at("code") == "not_enough_credit"
+      expect wedding.balance() == 6000
+    }
+  })
+}
+
+test "group gifts are ordered one at a time, and need no pledges" {
+  with_server(() => {
+    wedding = add_wedding("ann")
+    sofa = wedding.priced_wish([[("SOFA", 2)]])[0]
+    _ = wedding.chip_in(wedding.add_guest("bo"), sofa, 100)
+    expect wedding.order(sofa, 2).text_at("code") == "one_at_a_time"
+    expect payment_in(wedding.order(sofa, 1, 120_000)) == (0, 119_900)
+    expect payment_in(wedding.order(sofa, 1, 120_000)) == (0, 120_000)
+    expect wedding.order(sofa, 1, 120_000).text_at("code") == "not_wanted"
+  })
+}

@@ -183,13 +183,16 @@ pub proof fn lapses_reopen_nothing(before: Wish, freed: Wish, after: Wish) {
 
 // ## Group gifts
 
-// The registry only orders a group gift one piece at a time, with exactly its price spent on it.
+// The registry only orders a group gift one piece at a time, with exactly its price paid by
+// pledges and by the couple.
 pub spec fn orders_are_funded(wish: Wish) -> Bool {
   every id, gift in wish.gifts {
     if wish.items.get(gift.item_id) is some(item)
         and item.is_group_gift
         and is_through_registry(gift) {
-      gift.source is :group and gift.quantity == 1 and spent_on(wish, id) == item.price_cents
+      gift.source is :group
+        and gift.quantity == 1
+        and spent_on(wish, id) + paid_by_couple(gift) == item.price_cents
     }
   }
 }
@@ -209,14 +212,16 @@ pub spec fn full_funds_are_ordered(wish: Wish) -> Bool {
 
 // ## The couple's orders
 
-spec fn paid_by_couple(gift: Gift) -> Int {
+pub spec fn paid_by_couple(gift: Gift) -> Int {
   (gift.credit_cents else 0) + (gift.charged_cents else 0)
 }
 
-// Their credit and their charge add up to the listed price.
+// For any other item, their credit and their charge add up to the listed price.
 pub spec fn couple_pays_exactly(wish: Wish) -> Bool {
   every _, gift in wish.gifts {
-    if gift.credit_cents is not none and wish.items.get(gift.item_id) is some(item) {
+    if gift.credit_cents is not none
+        and wish.items.get(gift.item_id) is some(item)
+        and not item.is_group_gift {
       paid_by_couple(gift) == item.price_cents * gift.quantity
     }
   }

@@ -130,6 +130,16 @@ pub fn Wedding.chip_in(self, guest: TestClient, item_id: Int, cents: Int) -> Rep
   guest.post("{@path}/contributions", body)
 }
 
+pub fn Wedding.chip_in_secretly(self, guest: TestClient, item_id: Int, cents: Int) -> Reply {
+  body = json.object().int("item_id", item_id).int("cents", cents)
+  card = json.object().put("is_surprise", true)
+  guest.post("{@path}/contributions", body.object("card", card).finish())
+}
+
+pub fn Wedding.withdraw(self, guest: TestClient, pledge_id: Int) -> Reply {
+  guest.post("{@path}/contributions/{pledge_id}/withdraw", "")
+}
+
 pub fn Wedding.act(self, client: TestClient, gift_id: Int, action: Str) -> Reply {
   client.post("{@path}/gifts/{gift_id}/{action}", "")
 }

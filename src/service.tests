@@ -143,8 +143,9 @@ fn World.remember(edit self, turn: Turn, id: Int, reply: Reply, next: Model) {
         @spent[id][id] = cents
       }
     }
-    :order(_, _, _) => {
+    :order(thing, _, _) => {
       @gift_ids[id] = reply.int_at("id")
+      if thing is :piano { @spent[id] = @model.pledges }
       return
     }
     :unpack(_, _, _, _) => {

@@ -4,6 +4,18 @@ part of wishes
 // What the couple asks for. `id` is for the new gift.
 pub data Order { id: Int, item_id: Int, quantity: Quantity }
 
+fn Order.gift(self, item: Item, credit_cents: Amount, charged_cents: Amount) -> Gift {
+  Gift {
+    item_id: @item_id,
+    card_id: none,
+    source: if item.is_group_gift { :group } else { :registry },
+    status: :bought,
+    quantity: @quantity,
+    credit_cents,
+    charged_cents,
+  }
+}
+
 // What they have to pay with.
 pub data Means { balance_cents: Amount, max_charge_cents: Amount }
 
@@ -15,7 +27,7 @@ fn Means.pay(self, owed: Amount) -> (Amount, Amount) {
   (credit_cents, charged_cents)
 }
 
-// Returns the credit that it spends.
+// Any standing pledges go toward it. Returns the credit that it spends.
 pub fn Wish.place_order(edit self, order: Order, means: Means) -> Amount {
   claim if succeeds { rules.are_kept(old self, self) }
   claim if succeeds { rules.keeps_record(old self, self) }
@@ -30,20 +42,13 @@ pub fn Wish.place_order(edit self, order: Order, means: Means) -> Amount {
       and (charged == 0 or result == means.balance_cents)
   }
 
-  Order { id, item_id, quantity } = order
-  @require_wanted(item_id, quantity, as_group_gift: false)
-  (credit_cents, charged_cents) = means.pay(@items[item_id].price_cents * quantity)
-  gift = Gift {
-    item_id,
-    card_id: none,
-    source: :registry,
-    status: :bought,
-    quantity,
-    credit_cents,
-    charged_cents,
-  }
-
-  maps.insert(edit @gifts, id, gift)
+  item = @items.get(order.item_id) else fail error.not_found()
+  if item.is_group_gift and order.quantity > 1 { fail error.conflict(code: "one_at_a_time") }
+  @require_wanted(order.item_id, order.quantity, as_group_gift: item.is_group_gift)
+  missing = item.price_cents * order.quantity - Int(@pledged(order.item_id))
+  (credit_cents, charged_cents) = means.pay(missing)
+  @spend_pledges(order.item_id, order.id)
+  maps.insert(edit @gifts, order.id, order.gift(item, credit_cents, charged_cents))
   credit_cents
 }
 
@@ -60,7 +65,9 @@ pub fn Wish.cancel_order(edit self, id: Int) -> Amount {
       and @gifts[id].status is :canceled
   }
 
-  credit_cents = @gifts.get(id)?.credit_cents else fail error.not_found()
+  gift = @gifts.get(id) else fail error.not_found()
+  if gift.source is :group { fail error.conflict(code: "too_late") }
+  credit_cents = gift.credit_cents else fail error.not_found()
   @cancel(id)
   credit_cents
 }
