@@ -9,6 +9,7 @@ import server/owned { Tenant }
 import server/verbs { Verbs }
 import ./access { Couple, Shop }
 import ./ledger { Entry, Kind }
+import ./orders
 import ./parcels
 import ./store
 import ./units { Quantity, Tracking }
@@ -36,7 +37,7 @@ data Order is Json, Row {
 
 // The orders that have pieces left to ship, in every registry.
 fn list_orders(staff: Staff<Text>, paging: owned.Wanted<100>) -> Page<Order> {
-  orders: sql.Rows<Order> = """
+  unsent: sql.Rows<Order> = """
     select gift.id, gift.registry_id, registry.address, item.sku,
       quantity - shipped - written_off_unsent as to_ship, credit_cents, charged_cents
     from {access.gifts_for_staff(staff)}
@@ -45,7 +46,7 @@ fn list_orders(staff: Staff<Text>, paging: owned.Wanted<100>) -> Page<Order> {
     where status = 'bought' and source in ('registry', 'group')
       and quantity > shipped + written_off_unsent
     """
-  db.page<Order>(orders, "id", paging.page())
+  db.page<Order>(unsent, "id", paging.page())
 }
 
 data Shipment is Json { quantity: Quantity, tracking: Tracking }
@@ -62,7 +63,7 @@ fn ship(shop: Shop, edit tx: Tx, id: Int, new: Shipment) -> GiftView {
 }
 
 // How the shop makes good the pieces that were returned or written off.
-type Settlement = credit
+type Settlement = credit | replace
 
 data Return is Json { quantity: Quantity, settle: Settlement? = none }
 
@@ -71,14 +72,25 @@ fn return_order(shop: Shop, edit tx: Tx, id: Int, sent: Return) -> GiftView {
     wish.take_back(id, sent.quantity, is_settled: sent.settle is not none)
   })
 
-  if sent.settle is not none { settle(edit tx, shop, :returned, gift, sent.quantity) }
+  if sent.settle is some(how) { settle(edit tx, shop, how, :returned, gift, sent.quantity) }
   gift
 }
 
-fn settle(edit tx: Tx, shop: Shop, kind: Kind, gift: GiftView, quantity: Quantity) {
+// If the replacement is refused, the whole request is rolled back.
+fn settle(
+  edit tx: Tx,
+  shop: Shop,
+  how: Settlement,
+  kind: Kind,
+  gift: GiftView,
+  quantity: Quantity,
+) {
   cents = gift.price_cents * quantity
   entry = Entry { kind, cents, item_id: gift.item_id, gift_id: gift.id.value }
   ledger.add(edit tx, shop.registry, entry)
+  if how is :replace {
+    orders.add_replacement(edit tx, shop, gift.item_id, quantity)
+  }
 }
 
 data WriteOff is Json { quantity: Quantity, shipped: Bool? = none, settle: Settlement? = none }
@@ -88,7 +100,7 @@ fn write_off_order(shop: Shop, edit tx: Tx, id: Int, sent: WriteOff) -> GiftView
     wish.write_off(id, sent.quantity, sent.shipped, is_settled: sent.settle is not none)
   })
 
-  if sent.settle is not none { settle(edit tx, shop, :write_off, gift, sent.quantity) }
+  if sent.settle is some(how) { settle(edit tx, shop, how, :write_off, gift, sent.quantity) }
   gift
 }
 

@@ -61,6 +61,8 @@ test "a settled piece that turns up keeps its credit, and earns no more" {
     expect wedding.balance() == 6000 and wedding.thanked() == ["bo 1"]
     again = wedding.take_back(order, one_for_credit)
     expect again.status() == 409 and again.text_at("code") == "already_credited"
+    expect wedding.take_back(order, `{"quantity":1,"settle":"replace"}`).text_at("code")
+      == "already_credited"
     expect wedding.take_back(order, one).status() == 200
     expect wedding.entries() == ["write_off 6000"] and wedding.thanked() == ["bo 1"]
   })

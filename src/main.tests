@@ -59,6 +59,7 @@ fn set_up_registry(name: Str) -> Customer {
   _ = wedding.ship(order, 1, "T1")
   _ = wedding.ship(order, 29, "T2")
   _ = wedding.take_back(order, `{"quantity":1}`)
+  _ = wedding.take_back(order, `{"quantity":1,"settle":"replace"}`)
   _ = wedding.take_back(order, `{"quantity":9,"settle":"credit"}`)
   _ = wedding.write_off(order, `{"quantity":1,"shipped":false}`)
   _ = wedding.write_off(order, `{"quantity":1,"shipped":true,"settle":"credit"}`)

@@ -34,7 +34,7 @@ pub fn Label.tracking(self) -> Tracking? {
 pub type Which = unsaid | sent | unsent
 
 // How staff settle a return or a write-off.
-pub type Settle = unsettled | credit
+pub type Settle = unsettled | credit | replace
 
 // The most that the couple will be charged.
 pub type Charge = Int where 0 <= it <= 12
@@ -263,12 +263,20 @@ pub fn Model.earned_by(self, gift: Int) -> Int {
     .sum(entry => entry.cents)
 }
 
-// This follows the return or the write-off of `n` pieces. Only staff are asked how to settle.
-fn Model.settle(edit self, kind: Str, gift: Int, n: Int, how: Settle) -> Bool {
+// This follows the return or the write-off of `n` pieces. Only staff are asked how to settle. `id`
+// is for a replacement.
+fn Model.settle(edit self, kind: Str, gift: Int, n: Int, how: Settle, id: Int) -> Bool {
   if how is :unsettled or not @is_shop_order(gift) { return true }
   own = @pieces.filter(piece => piece.gift == gift)
-  @entries.push(Entry { kind, cents: n * price, thing: own[0].thing, gift })
-  @earned_by(gift) <= own.count(piece => not piece.counts()) * price
+  (thing, cents) = (own[0].thing, n * price)
+  @entries.push(Entry { kind, cents, thing, gift })
+  if @earned_by(gift) > own.count(piece => not piece.counts()) * price { return false }
+  if how is :credit { return true }
+  if n > @still_wanted(thing) { return false }
+  @add(id, thing, n, is_from_shop: true, :unshipped)
+  @payments[id] = (cents, 0)
+  @entries.push(Entry { kind: "order", cents: -cents, thing, gift: id })
+  true
 }
 
 // Returns the gifts that a parcel's pieces could be, once for each piece, in the order to try them,
@@ -443,10 +451,10 @@ pub fn Model.apply(edit self, step: Step, id: Int) -> Bool {
     }
     :take_back(_, n, how) => {
       return @move(target, n, [:turned_up, :arrived, :on_the_way], :returned)
-        and @settle("return", target, n, how)
+        and @settle("return", target, n, how, id)
     }
     :write_off(_, n, which, how) =>
-      return @write_off(target, n, which, how) and @settle("write_off", target, n, how)
+      return @write_off(target, n, which, how) and @settle("write_off", target, n, how, id)
     :unpack(thing, n, label, is_confirmed) =>
       return @unpack(id, thing, n, label, target) and (is_confirmed or @promises() == promises)
     :remove_parcel(_) => return @remove_parcel(target)

@@ -1,15 +1,17 @@
-// The routes by which the couple orders from their own list.
+// The couple's orders from their own list, including those that replace a piece.
+import error
 import json { Json }
 import server/db { Tx }
 import server/db_group
 import server/http { Created }
+import server/owned { Tenant }
 import server/verbs { Verbs }
-import ./access { Couple }
+import ./access { Couple, Shop }
 import ./ledger { Entry }
 import ./store
 import ./units { Amount, Quantity }
 import ./views { GiftView }
-import ./wishes { Means, Order }
+import ./wishes { Means, Order, Wish }
 
 pub fn add_routes(edit router: http.Router<Text>) {
   router.change("POST /registries/:registry/orders", add_order)
@@ -19,16 +21,38 @@ pub fn add_routes(edit router: http.Router<Text>) {
 data NewOrder is Json { item_id: Int, quantity: Quantity = 1, max_charge_cents: Amount = 0 }
 
 fn add_order(couple: Couple, edit tx: Tx, new: NewOrder) -> Created<GiftView> {
-  NewOrder { item_id, quantity, max_charge_cents } = new
-  registry = couple.registry
+  balance_cents = ledger.balance(edit tx, couple.registry)
+  means = Means { balance_cents, max_charge_cents: new.max_charge_cents }
+  Created(place(edit tx, couple.registry, new.item_id, new.quantity, (wish, order) => {
+    wish.place_order(order, means)
+  }))
+}
+
+// Spends the credit that these pieces have just earned on the same again.
+pub fn add_replacement(edit tx: Tx, shop: Shop, item_id: Int, quantity: Quantity) {
+  _ = place(
+    edit tx,
+    shop.registry,
+    item_id,
+    quantity,
+    (wish, order) => wish.order_replacement(order),
+  )
+}
+
+// `add` returns the credit that it spends.
+fn place(
+  edit tx: Tx,
+  registry: Tenant,
+  item_id: Int,
+  quantity: Quantity,
+  add: pure fn(edit Wish, Order) -> Amount fails error.Error,
+) -> GiftView {
   wish_id = store.wish_of_item(edit tx, registry, item_id)
   store.require_room_for_gift(edit tx, registry)
   order = Order { id: db_group.next_id(edit tx, "gift (id)"), item_id, quantity }
-  means = Means { balance_cents: ledger.balance(edit tx, registry), max_charge_cents }
-  (spent, saved) =
-    store.update(edit tx, registry, wish_id, (wish, _) => wish.place_order(order, means))
+  (spent, saved) = store.update(edit tx, registry, wish_id, (wish, _) => add(edit wish, order))
   ledger.add(edit tx, registry, Entry { kind: :order, cents: -spent, item_id, gift_id: order.id })
-  Created(views.gift_view(saved, order.id))
+  views.gift_view(saved, order.id)
 }
 
 fn cancel_order(couple: Couple, edit tx: Tx, id: Int) -> GiftView {

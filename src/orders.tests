@@ -158,3 +158,92 @@ test "group gifts are ordered one at a time, and need no pledges" {
     expect wedding.order(sofa, 1, 120_000).text_at("code") == "not_wanted"
   })
 }
+
+// ## Replacements
+
+const replace_one: Str = `{"quantity":1,"settle":"replace"}`
+
+test "a returned piece is replaced, and its giver is thanked once" {
+  with_server(() => {
+    wedding = add_past_wedding("ann")
+    cup = wedding.priced_wish([[("CUP", 4)]])[0]
+    bos = wedding.buy_and_ship(wedding.add_guest("bo"), cup, 4)
+    _ = wedding.unpack(`{"sku":"CUP","quantity":4,"tracking":"T1"}`)
+    expect wedding.take_back(bos, replace_one).int_at("returned") == 1
+    expect wedding.bought() == 4 and wedding.still_wanted() == [0]
+    expect wedding.balance() == 0 and wedding.entries() == ["return 900", "order -900"]
+    orders = admin().get("/shop/orders")
+    expect to_ship() == [1] and payment_in(orders, "items.0.") == (900, 0)
+
+    new = orders.int_at("items.0.id")
+    _ = wedding.ship(new, 1, "T2")
+    expect wedding.unpack(`{"sku":"CUP","tracking":"T2"}`).int_at("matches.0.gift_id") == new
+    expect wedding.thanked() == ["bo 4"] and wedding.never_arrived() == []
+    expect wedding.take_back(bos, `{"quantity":1}`).status() == 200
+    expect wedding.balance() == 0 and wedding.still_wanted() == [1]
+  })
+}
+
+test "a lost group gift is replaced, and the pledges toward the next are left alone" {
+  with_server(() => {
+    wedding = add_past_wedding("ann")
+    sofa = wedding.priced_wish([[("SOFA", 2)]])[0]
+    (bo, cy) = (wedding.add_guest("bo"), wedding.add_guest("cy"))
+    _ = wedding.chip_in(bo, sofa, 110_000)
+    first = wedding.chip_in(cy, sofa, 10_000).int_at("order_id")
+    _ = wedding.chip_in(cy, sofa, 5000)
+    _ = wedding.ship(first, 1, "T1")
+    expect wedding.write_off(first, replace_one).status() == 200
+    orders = admin().get("/shop/orders")
+    expect payment_in(orders, "items.0.") == (120_000, 0) and wedding.balance() == 0
+    expect cy.get("{wedding.path}/my-gifts").text_at("contributions.1.status") == "pledged"
+
+    new = orders.int_at("items.0.id")
+    thanks = wedding.couple.get("{wedding.path}/thank-you-list")
+    expect wedding.thanked() == ["bo 1", "cy 1"]
+    expect [0, 1].map(i => thanks.int_at("givers.{i}.gifts.0.cents")) == [110_000, 10_000]
+    expect wedding.never_arrived() == [new]
+    expect wedding.couple.get("{wedding.path}/never-arrived").int_at("funds.0.pledged_cents")
+      == 5000
+
+    _ = wedding.ship(new, 1, "T2")
+    _ = wedding.unpack(`{"sku":"SOFA","tracking":"T2"}`)
+    expect wedding.never_arrived() == []
+    expect wedding.couple.get("{wedding.path}/thank-you-list").body == thanks.body
+  })
+}
+
+test "a replacement that can't be ordered records nothing" {
+  with_server(() => {
+    wedding = add_past_wedding("ann")
+    ids = wedding.priced_wish([[("PAN", 1)], [("WOK", 1)]])
+    pan = wedding.buy_and_ship(wedding.add_guest("bo"), ids[0], 1)
+    _ = wedding.give(wedding.add_guest("cy"), "outside-purchases", ids[1], 1)
+    expect wedding.take_back(pan, replace_one).text_at("code") == "alternative_closed"
+    expect wedding.couple.get("{wedding.path}/gifts").int_at("gifts.0.gift.returned") == 0
+    expect wedding.entries() == []
+
+    expect wedding.take_back(pan, `{"quantity":1,"settle":"credit"}`).status() == 200
+    expect wedding.balance() == 6000
+  })
+}
+
+test "a piece that two of the staff settle at once earns credit once" {
+  with_server(() => {
+    wedding = add_wedding("ann")
+    cup = wedding.priced_wish([[("CUP", 2)]])[0]
+    order = wedding.buy_and_ship(wedding.add_guest("bo"), cup, 1)
+    statuses = simulate(only: [], () => tasks.map_index(2, i => {
+      reply = if i == 0 {
+        wedding.take_back(order, replace_one)
+      } else {
+        wedding.write_off(order, replace_one)
+      }
+
+      reply.status()
+    }))
+
+    expect statuses.sorted() == [200, 409]
+    expect wedding.entries().size == 2 and to_ship() == [1]
+  })
+}

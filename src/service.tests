@@ -157,8 +157,8 @@ fn World.remember(edit self, turn: Turn, id: Int, reply: Reply, next: Model) {
 
       return
     }
-    :ship(_, _, _) => {
-      // What's still unannounced of a parcel that was matched afresh is the newest gift.
+    :ship(_, _, _) | :take_back(_, _, _) | :write_off(_, _, _, _) => {
+      // The newest gift is a replacement, or what's still unannounced of a rematched parcel.
       if next.gift_ids.has(id) {
         gifts = json.parse(@wedding.couple.get("{@wedding.path}/gifts").body).at("gifts")
         @gift_ids[id] = gifts.list(f: entry => entry.at("gift").at("id").int()).max() else 0

@@ -83,6 +83,11 @@ fn Wish.apply(edit self, step: Step, id: Int, model: Model) -> Bool {
       :want(thing, n) => @set_wanted(Int(thing), n)
       :two_days_pass => @free_lapsed(now + 48h)
     }
+
+    if step is :take_back(_, n, :replace) | :write_off(_, n, _, :replace)
+        and model.is_shop_order(target) {
+      _ = @order_replacement(Order { id, item_id: @gifts[target].item_id, quantity: n })
+    }
   } catch _ {
     return false
   }

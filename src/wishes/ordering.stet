@@ -42,14 +42,42 @@ pub fn Wish.place_order(edit self, order: Order, means: Means) -> Amount {
       and (charged == 0 or result == means.balance_cents)
   }
 
-  item = @items.get(order.item_id) else fail error.not_found()
-  if item.is_group_gift and order.quantity > 1 { fail error.conflict(code: "one_at_a_time") }
-  @require_wanted(order.item_id, order.quantity, as_group_gift: item.is_group_gift)
+  item = @require_orderable(order)
   missing = item.price_cents * order.quantity - Int(@pledged(order.item_id))
   (credit_cents, charged_cents) = means.pay(missing)
   @spend_pledges(order.item_id, order.id)
   maps.insert(edit @gifts, order.id, order.gift(item, credit_cents, charged_cents))
   credit_cents
+}
+
+// Orders pieces in place of some that have just been settled. Returns the credit that it spends.
+pub fn Wish.order_replacement(edit self, order: Order) -> Amount {
+  claim if succeeds { rules.are_kept(old self, self) }
+  claim if succeeds { rules.keeps_record(old self, self) }
+  claim if succeeds { rules.releases_nothing(old self, self) }
+
+  // It costs the couple just the credit that those pieces earned.
+  claim if succeeds {
+    @gifts.get(order.id) is some(gift)
+      and gift.credit_cents == result
+      and gift.charged_cents == 0
+      and result == @items[order.item_id].price_cents * order.quantity
+  }
+
+  item = @require_orderable(order)
+
+  // Any pledges are left for a piece of their own, as they were before the settlement.
+  if @pledged(order.item_id) > 0 { @require_wanted(order.item_id, 2, as_group_gift: true) }
+  credit_cents = item.price_cents * order.quantity
+  maps.insert(edit @gifts, order.id, order.gift(item, credit_cents, charged_cents: 0))
+  credit_cents
+}
+
+fn Wish.require_orderable(self, order: Order) -> Item {
+  item = @items.get(order.item_id) else fail error.not_found()
+  if item.is_group_gift and order.quantity > 1 { fail error.conflict(code: "one_at_a_time") }
+  @require_wanted(order.item_id, order.quantity, as_group_gift: item.is_group_gift)
+  item
 }
 
 // Returns the credit to give back.
