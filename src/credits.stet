@@ -4,7 +4,7 @@ import json { Json }
 import ./cards { Signature }
 import ./rules
 import ./views { GiftView }
-import ./wishes { Contribution, Gift, Wish }
+import ./wishes { Contribution, Gift, PledgeStatus, Wish }
 
 // One person's part in a gift. It has `cents` if they chipped in, and the couple gets no `from`
 // while it's a surprise.
@@ -16,7 +16,7 @@ pub data Credited { gift: GiftView, givers: List<Share>, settled: Int? }
 // The pieces that its givers are thanked for.
 pub fn Credited.honored(self) -> Int { @gift.arrived + (@settled else 0) }
 
-// The pledges toward a group gift that isn't fully funded.
+// The pledges toward a group gift that isn't fully funded, or those that became credit.
 pub data Fund {
   item_id: Int,
   name: Text,
@@ -25,7 +25,12 @@ pub data Fund {
   givers: List<Share>,
 }
 
-pub data Received { gifts: List<Credited> = [], funds: List<Fund> = [] }
+pub data Received {
+  gifts: List<Credited> = [],
+  funds: List<Fund> = [],
+  closed_funds: List<Fund> = [],
+}
+
 pub Received is Json
 
 // `read_card` is given a card's id. It returns the signature if the reader may see it, and whether
@@ -41,11 +46,13 @@ pub fn gather(wishes: Map<Int, Wish>, read_card: fn(Int) -> (Signature?, Bool)) 
   // Nobody is charged for a reservation or a canceled gift, or for more than a fund holds.
   claim every credited in result.gifts { credited.gift.status is :bought }
   claim every fund in result.funds { total(fund.givers) == fund.pledged_cents }
+  claim every fund in result.closed_funds { total(fund.givers) == fund.pledged_cents }
 
   var received = Received {}
   for _, wish in wishes {
     received.gifts.append(purchases_of(wish, read_card))
-    received.funds.append(funds_of(wish, read_card))
+    received.funds.append(funds_of(wish, :pledged, read_card))
+    received.closed_funds.append(funds_of(wish, :credited, read_card))
   }
 
   received
@@ -166,39 +173,50 @@ fn credit(
 
 // ## Funds
 
-fn funds_of(wish: Wish, read_card: fn(Int) -> (Signature?, Bool)) -> List<Fund> {
-  // An item has one fund if any pledge toward it stands, and otherwise none.
+fn funds_of(
+  wish: Wish,
+  status: PledgeStatus,
+  read_card: fn(Int) -> (Signature?, Bool),
+) -> List<Fund> {
+  // An item has one fund if any pledge toward it has this status, and otherwise none.
   claim every item_id: Int {
-    result.any(fund => fund.item_id == item_id) == any _, given in wish.contributions {
-      given.status is :pledged and given.item_id == item_id
-    }
+    result.any(fund => fund.item_id == item_id)
+      == any _, given in wish.contributions { given.status == status and given.item_id == item_id }
   }
 
   claim result.all_distinct(fund => fund.item_id)
-  claim every fund in result { fund == fund_of(wish, fund.item_id, read_card) }
+  claim every fund in result { fund == fund_of(wish, fund.item_id, status, read_card) }
   claim every fund in result { total(fund.givers) == fund.pledged_cents }
 
-  pledges = wish.contributions.values().filter(given => given.status is :pledged)
-  pledges.group_by(given => given.item_id).keys().map(item_id => fund_of(wish, item_id, read_card))
+  pledges = wish.contributions.values().filter(given => given.status == status)
+  pledges
+    .group_by(given => given.item_id)
+    .keys()
+    .map(item_id => fund_of(wish, item_id, status, read_card))
 }
 
-fn fund_of(wish: Wish, item_id: Int, read_card: fn(Int) -> (Signature?, Bool)) -> Fund {
+fn fund_of(
+  wish: Wish,
+  item_id: Int,
+  status: PledgeStatus,
+  read_card: fn(Int) -> (Signature?, Bool),
+) -> Fund {
   claim result.item_id == item_id
 
-  // A pledge that was withdrawn, released or spent isn't listed, and every other is.
+  // Each pledge that has this status is listed, and no other.
   claim are_shares_of(
     result.givers,
     wish.contributions.values()
-      .filter(given => given.item_id == item_id and given.status is :pledged),
+      .filter(given => given.item_id == item_id and given.status == status),
     read_card,
   )
   claim total(result.givers) == result.pledged_cents
 
   all = wish.contributions.values()
-  pledges = all.filter(given => given.item_id == item_id and given.status is :pledged)
+  pledges = all.filter(given => given.item_id == item_id and given.status == status)
   proof filter_sum(
     all,
-    given => given.item_id == item_id and given.status is :pledged,
+    given => given.item_id == item_id and given.status == status,
     given => given.cents,
   )
   item = wish.items[item_id]
@@ -206,16 +224,19 @@ fn fund_of(wish: Wish, item_id: Int, read_card: fn(Int) -> (Signature?, Bool)) -
     item_id,
     name: item.name,
     price_cents: item.price_cents,
-    pledged_cents: Int(wish.pledged(item_id)),
+    pledged_cents: Int(wish.contributed(item_id, status)),
     givers: shares_of(pledges, read_card),
   }
 }
 
 // ## What never arrived
 
+pub data Missing { gifts: List<Credited>, funds: List<Fund> }
+pub Missing is Json
+
 // The purchases with pieces that have neither come nor been settled, and the group gifts that were
 // never fully funded.
-pub fn never_arrived(wishes: Map<Int, Wish>, read_card: fn(Int) -> (Signature?, Bool)) -> Received {
+pub fn never_arrived(wishes: Map<Int, Wish>, read_card: fn(Int) -> (Signature?, Bool)) -> Missing {
   // A piece that's written off is listed unless it's settled, as is one that's still awaited.
   claim every _, wish in wishes {
     every id, gift in wish.gifts {
@@ -234,5 +255,5 @@ pub fn never_arrived(wishes: Map<Int, Wish>, read_card: fn(Int) -> (Signature?, 
 
   var promised = gather(wishes, read_card)
   promised.gifts.retain(credited => credited.honored() < credited.gift.quantity)
-  promised
+  Missing { gifts: promised.gifts, funds: promised.funds }
 }

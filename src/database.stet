@@ -246,5 +246,10 @@ pub Migrations is db.Schema {
       "registry",
       "0 <= (select coalesce(sum(cents), 0) from credit_entry where registry_id = registry.id)",
     ),
+    // An older build couldn't read a pledge whose status is `credited`.
+    db.step(
+      "add_closed_funds",
+      "alter table credit_entry add check ((kind = 'fund') = (gift_id is null))",
+    ).block_rollback(),
   ]
 }

@@ -1,5 +1,6 @@
+import tasks
 import server/scenarios
-import ./scene { add_past_wedding, admin, with_server }
+import ./scene { add_past_wedding, add_wedding, admin, with_server }
 
 with scenarios
 
@@ -109,5 +110,69 @@ test "a settled piece that turns up isn't taken for one that's unsent, or writte
     }
 
     expect wedding.thanked() == ["bo 1"] and wedding.never_arrived() == [order]
+  })
+}
+
+// ## Closing a fund
+
+test "a closed fund's pledges become credit, and their givers are charged and thanked" {
+  with_server(() => {
+    wedding = add_past_wedding("ann")
+    ids = wedding.priced_wish([[("SOFA", 1)], [("PAN", 1)]])
+    (sofa, path) = (ids[0], wedding.path)
+    (bo, cy) = (wedding.add_guest("boris"), wedding.add_guest("cyril"))
+    _ = wedding.chip_in_secretly(bo, sofa, 30_000)
+    _ = wedding.withdraw(cy, wedding.chip_in(cy, sofa, 1000).int_at("id"))
+    pledge = wedding.chip_in(cy, sofa, 20_000).int_at("id")
+    expect bo.post("{path}/items/{sofa}/close-fund", "").status() == 403
+    expect wedding.close_fund(sofa).int_at("alternatives.0.items.0.pledged_cents") == 0
+    expect wedding.couple.get("{path}/credit").json_at("entries")
+      == "[\{\"kind\":\"fund\",\"cents\":50000,\"item_id\":{sofa}}]"
+
+    thanks = wedding.couple.get("{path}/thank-you-list")
+    expect wedding.thanked() == ["cyril 0"] and thanks.int_at("givers.0.gifts.0.cents") == 20_000
+    expect thanks.json_at("surprises") == `[{"name":"sofa","quantity":0,"cents":30000}]`
+    (shops, couples) = (admin().get("/shop{path}/gifts"), wedding.couple.get("{path}/gifts"))
+    expect [0, 1].map(i => shops.text_at("closed_funds.0.givers.{i}.from.giver_name"))
+      == ["boris", "cyril"]
+    expect couples.text_at("closed_funds.0.givers.1.from.giver_name") == "cyril"
+    expect not couples.contains("boris")
+    expect wedding.couple.get("{path}/never-arrived").body == `{"gifts":[],"funds":[]}`
+    expect wedding.still_wanted() == [1, 1]
+
+    expect wedding.close_fund(sofa).text_at("code") == "no_pledges"
+    expect wedding.withdraw(cy, pledge).text_at("code") == "not_pledged"
+    expect wedding.order(ids[1], 1).status() == 201 and wedding.balance() == 44_000
+    expect wedding.chip_in(cy, sofa, 1).text_at("code") == "alternative_closed"
+
+    // What would release a pledge leaves this one alone.
+    _ = wedding.couple.patch("{path}/items/{sofa}", `{"wanted":0}`)
+    expect cy.get("{path}/my-gifts").text_at("contributions.1.status") == "credited"
+  })
+}
+
+test "a fund can't be closed before the wedding" {
+  with_server(() => {
+    wedding = add_wedding("ann")
+    sofa = wedding.priced_wish([[("SOFA", 2)]])[0]
+    _ = wedding.chip_in(wedding.add_guest("bo"), sofa, 100)
+    expect wedding.close_fund(sofa).text_at("code") == "before_the_wedding"
+    expect wedding.close_fund(sofa + 1).status() == 404
+  })
+}
+
+test "a pledge that's withdrawn as its fund is closed twice is credited once or not at all" {
+  with_server(() => {
+    wedding = add_past_wedding("ann")
+    sofa = wedding.priced_wish([[("SOFA", 1)]])[0]
+    bo = wedding.add_guest("bo")
+    pledge = wedding.chip_in(bo, sofa, 100).int_at("id")
+    statuses = simulate(only: [], () => tasks.map_index(3, i => {
+      reply = if i == 0 { wedding.withdraw(bo, pledge) } else { wedding.close_fund(sofa) }
+      reply.status()
+    }))
+
+    expect statuses.sorted() == [200, 409, 409]
+    expect wedding.balance() == if statuses[0] == 200 { 0 } else { 100 }
   })
 }

@@ -75,6 +75,8 @@ fn set_up_registry(name: Str) -> Customer {
     "{path}/parcels?after={wedding.couple.get("{path}/parcels?limit=1").text_at("next")}"
   )
   end_wedding(wedding)
+  _ = wedding.close_fund(piano)
+  _ = give_surprise(wedding, guest, "contributions", "\"item_id\":{piano},\"cents\":300")
 
   registry_id = path.trim_prefix("/registries/")
   Customer {

@@ -50,6 +50,7 @@ pub type Step =
   | cancel_order(Recent)
   | chip_in(Few)
   | withdraw(Recent)
+  | close_fund
   | ship(Recent, Few, Tracking)
   | take_back(Recent, Few, Settle)
   | write_off(Recent, Few, Which, Settle)
@@ -124,6 +125,7 @@ pub data Model {
   wanted: List<Int> = Thing.all.map(thing => thing.wanted),
   pieces: List<Piece> = [],
   pledges: Map<Int, Int> = Map(),
+  credited_pledges: Map<Int, Int> = Map(),
   shipped: List<Shipped> = [],
   parcels: Map<Int, Parcel> = Map(),
   entries: List<Entry> = [],
@@ -445,6 +447,18 @@ pub fn Model.apply(edit self, step: Step, id: Int) -> Bool {
       }
     }
     :withdraw(_) => return @pledges.swap_remove(target) is not none
+    :close_fund => {
+      if @pledges.is_empty() { return false }
+      @entries.push(Entry {
+        kind: "fund",
+        cents: @pledges.values().sum(),
+        thing: :piano,
+        gift: none,
+      })
+
+      for pledge, cents in @pledges { @credited_pledges[pledge] = cents }
+      @pledges.clear()
+    }
     :ship(_, n, tracking) => {
       if not @move(target, n, [:unshipped], :on_the_way) { return false }
       @shipped.grow_by(n, Shipped { gift: target, thing: own[0].thing, tracking })

@@ -60,6 +60,11 @@ fn change_registry(couple: Couple, edit tx: Tx, patch: http.Patch<Details>) -> R
     """))
 }
 
+pub fn require_wedding_is_over(edit tx: Tx, couple: Couple) {
+  wedding_at = row.required(tx.one<Moment>("select wedding_at from {couple.details()}"))
+  if Clock.now() < wedding_at { fail error.conflict(code: "before_the_wedding") }
+}
+
 data NewInvitation is Json { role: Seat }
 
 // A registry has one code for each role, so a new one ends the last.

@@ -1,15 +1,14 @@
 // What the couple and the shop are told about the gifts, and who gave them.
-import error
 import json { Json }
 import unicode
 import server/db { Tx }
 import server/http
-import server/row
 import server/verbs { Verbs }
 import ./access { Couple, Shop }
 import ./cards { Signature }
-import ./credits { Received }
+import ./credits { Missing, Received, Share }
 import ./parcels { Parcel }
+import ./registries
 import ./store
 
 pub fn add_routes(edit router: http.Router<Text>) {
@@ -38,14 +37,10 @@ fn list_for_shop(shop: Shop, edit tx: Tx) -> Received {
 
 // ## After the wedding
 
-fn require_wedding_is_over(edit tx: Tx, couple: Couple) {
-  wedding_at = row.required(tx.one<Moment>("select wedding_at from {couple.details()}"))
-  if Clock.now() < wedding_at { fail error.conflict(code: "before_the_wedding") }
-}
-
 // Something to say thank you for. `quantity` is how many pieces arrived, even if they were then
-// returned, or were written off and settled. `cents` is a share of a group gift.
-data Thanks { gift_id: Int, name: Text, quantity: Int, cents: Int?, note: Text? }
+// returned, or were written off and settled. `cents` is a share of a group gift, or a pledge that
+// became credit, which has no gift and no pieces.
+data Thanks { gift_id: Int?, name: Text, quantity: Int, cents: Int?, note: Text? }
 
 data Giver { giver_id: Text, giver_name: Text, gifts: List<Thanks> = [] }
 
@@ -56,26 +51,14 @@ data ThankYouList is Json {
 }
 
 fn list_thanks(couple: Couple, edit tx: Tx) -> ThankYouList {
-  require_wedding_is_over(edit tx, couple)
+  registries.require_wedding_is_over(edit tx, couple)
   var by_id = Map<Text, Giver>(), surprises = List<Thanks>()
-  for credited in list_gifts(couple, edit tx).gifts {
-    gift = credited.gift
-    if credited.honored() == 0 { continue }
-    for share in credited.givers {
-      thanks = Thanks {
-        gift_id: gift.id.value,
-        name: gift.name,
-        quantity: credited.honored(),
-        cents: share.cents,
-        note: share.from?.note,
-      }
-
-      if share.from is some(from) {
-        giver = Giver { giver_id: from.giver_id, giver_name: from.giver_name }
-        by_id.get_or_insert(from.giver_id, giver).gifts.push(thanks)
-      } else {
-        surprises.push(thanks)
-      }
+  for (share, thanks) in thanks_for(list_gifts(couple, edit tx)) {
+    if share.from is some(from) {
+      giver = Giver { giver_id: from.giver_id, giver_name: from.giver_name }
+      by_id.get_or_insert(from.giver_id, giver).gifts.push(thanks)
+    } else {
+      surprises.push(thanks)
     }
   }
 
@@ -88,8 +71,31 @@ fn list_thanks(couple: Couple, edit tx: Tx) -> ThankYouList {
   }
 }
 
-fn list_never_arrived(couple: Couple, edit tx: Tx) -> Received {
-  require_wedding_is_over(edit tx, couple)
+fn thanks_for(received: Received) -> List<(Share, Thanks)> {
+  var all = List<(Share, Thanks)>()
+  for credited in received.gifts {
+    (gift, quantity) = (credited.gift, credited.honored())
+    if quantity == 0 { continue }
+    for share in credited.givers {
+      all.push((share, thanks_to(share, gift.id.value, gift.name, quantity)))
+    }
+  }
+
+  for fund in received.closed_funds {
+    for share in fund.givers {
+      all.push((share, thanks_to(share, none, fund.name, quantity: 0)))
+    }
+  }
+
+  all
+}
+
+fn thanks_to(share: Share, gift_id: Int?, name: Str, quantity: Int) -> Thanks {
+  Thanks { gift_id, name, quantity, cents: share.cents, note: share.from?.note }
+}
+
+fn list_never_arrived(couple: Couple, edit tx: Tx) -> Missing {
+  registries.require_wedding_is_over(edit tx, couple)
   revealed = cards.revealed(edit tx, couple)
   credits.never_arrived(
     store.load_all(edit tx, couple.registry),

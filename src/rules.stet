@@ -201,6 +201,10 @@ pub spec fn spent_on(wish: Wish, order_id: Int) -> Int {
   maps.sum(wish.contributions, given => if given.order_id == order_id { given.cents } else { 0 })
 }
 
+pub spec fn credited_pledges(wish: Wish) -> Int {
+  maps.sum(wish.contributions, given => if given.status is :credited { given.cents } else { 0 })
+}
+
 // Pledges never wait at the full price, or go past it.
 pub spec fn full_funds_are_ordered(wish: Wish) -> Bool {
   every id, item in wish.items {
@@ -281,8 +285,8 @@ spec fn earns_credit_once(was: Gift, gift: Gift) -> Bool {
       and gift.credited <= given_up)
 }
 
-// A contribution keeps its giver, its item and its amount. One that was withdrawn or released is
-// never spent, and one that was spent stays on its order.
+// A contribution keeps its giver, its item and its amount. One that was withdrawn, released or
+// credited stays so, and one that was spent stays on its order.
 spec fn contribution_may_become(was: Contribution, given: Contribution) -> Bool {
   given == was
     or (was.status is :pledged

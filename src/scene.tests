@@ -232,6 +232,10 @@ pub fn Wedding.cancel_order(self, id: Int) -> Reply {
   @couple.post("{@path}/orders/{id}/cancel", "")
 }
 
+pub fn Wedding.close_fund(self, item_id: Int) -> Reply {
+  @couple.post("{@path}/items/{item_id}/close-fund", "")
+}
+
 // Returns the credit and the charge of the order whose fields begin with `prefix`.
 pub fn payment_in(reply: Reply, prefix: Str = "") -> (Int, Int) {
   (reply.int_at("{prefix}credit_cents"), reply.int_at("{prefix}charged_cents"))

@@ -105,6 +105,7 @@ fn World.send(self, turn: Turn, id: Int) -> Reply {
     :cancel_order(_) => @wedding.cancel_order(gift_id)
     :withdraw(_) =>
       @post_as_giver(target, "contributions/{@pledge_ids.get(target) else 0}/withdraw")
+    :close_fund => @wedding.close_fund(@item_ids[Int(Thing.piano)])
     :ship(_, n, tracking) => @wedding.ship(gift_id, n, tracking.name.upper_ascii())
     :take_back(_, n, how) => @post_as_keeper(target, "returns", n, how)
     :write_off(_, n, which, how) => @post_as_keeper(target, "write-offs", n, how, which)
@@ -272,23 +273,29 @@ fn World.expected_gifts(self, reader: Reader, only_if_short: Bool = false) -> Li
     }
   }
 
-  heading = "fund of {@model.pledges.values().sum() * cents_each}"
-  if not @model.pledges.is_empty() { lines.push(heading) }
-  for card_id, cents in @model.pledges {
-    lines.push("{heading}, {@share_line(card_id, cents, reader)}")
+  lines.append(@fund_lines("funds", @model.pledges, reader))
+  if not only_if_short {
+    lines.append(@fund_lines("closed_funds", @model.credited_pledges, reader))
   }
 
   lines.sorted()
 }
 
+fn World.fund_lines(self, kind: Str, pledges: Map<Int, Int>, reader: Reader) -> List<Text> {
+  if pledges.is_empty() { return [] }
+  heading = "{kind} of {pledges.values().sum() * cents_each}"
+  [heading] + pledges.map((card_id, cents) => "{heading}, {@share_line(card_id, cents, reader)}")
+}
+
 fn gifts_in(reply: Reply) -> List<Text> {
   var lines = List<Text>()
   received = json.parse(reply.body)
-  for kind in ["gifts", "funds"] {
-    for entry in received.at(kind).items() {
+  for list in received.root().entries() {
+    kind = list.name
+    for entry in list.value.items() {
       gift = entry.at("gift")
-      heading = if kind == "funds" {
-        "fund of {entry.at("pledged_cents").int()}"
+      heading = if kind != "gifts" {
+        "{kind} of {entry.at("pledged_cents").int()}"
       } else {
         "gift {gift.at("id").int()}, {gift.at("arrived").int()} of {gift.at("quantity").int()}"
       }
@@ -315,9 +322,12 @@ fn World.expected_thanks(self) -> List<Text> {
     pieces = @thanked_for(gift)
     if pieces == 0 { continue }
     for (card_id, cents) in @givers_of(gift) {
-      from = if @is_hidden(card_id) { " " } else { "{@cards[card_id].guest.name} {card_id}" }
-      lines.push("{from}: {pieces} of gift {@gift_ids[gift]}, {cents * cents_each} cents")
+      lines.push(@expected_thanks_line(card_id, pieces, @gift_ids[gift], cents))
     }
+  }
+
+  for card_id, cents in @model.credited_pledges {
+    lines.push(@expected_thanks_line(card_id, pieces: 0, gift_id: 0, cents))
   }
 
   for id, parcel in @model.parcels {
@@ -327,9 +337,15 @@ fn World.expected_thanks(self) -> List<Text> {
   lines.sorted()
 }
 
+fn World.expected_thanks_line(self, card_id: Int, pieces: Int, gift_id: Int, cents: Int) -> Text {
+  from = if @is_hidden(card_id) { " " } else { "{@cards[card_id].guest.name} {card_id}" }
+  "{from}: {pieces} of gift {gift_id}, {cents * cents_each} cents"
+}
+
 fn thanks_line(name: Str, thanks: json.Node) -> Text {
   (note, cents) = (thanks.at("note").opt_text() else "", thanks.at("cents").opt_int() else 0)
-  "{name} {note}: {thanks.at("quantity").int()} of gift {thanks.at("gift_id").int()}, {cents} cents"
+  gift_id = thanks.at("gift_id").opt_int() else 0
+  "{name} {note}: {thanks.at("quantity").int()} of gift {gift_id}, {cents} cents"
 }
 
 fn thanks_in(reply: Reply) -> List<Text> {

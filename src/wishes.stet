@@ -89,7 +89,8 @@ pub data Contribution {
 
 pub Contribution is Row
 
-pub type PledgeStatus = pledged | spent | released | withdrawn
+// A pledge is credited when the couple closes its fund.
+pub type PledgeStatus = pledged | spent | released | withdrawn | credited
 pub PledgeStatus is Json
 pub PledgeStatus is Row
 

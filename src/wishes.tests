@@ -61,6 +61,7 @@ fn Wish.apply(edit self, step: Step, id: Int, model: Model) -> Bool {
       :chip_in(cents) =>
         @contribute(Pledge { id, item_id: Int(Thing.piano), cents, card_id: id, order_id: id })
       :withdraw(_) => @withdraw(target)
+      :close_fund => _ = @close_fund(Int(Thing.piano))
       :ship(_, n, _) => @ship(target, n)
       :take_back(_, n, how) =>
         @take_back(target, n, is_settled: how is not :unsettled and model.is_shop_order(target))

@@ -1,9 +1,11 @@
 // Group gifts, which guests fund together.
 part of wishes
 
-pub fn Wish.pledged(self, item_id: Int) -> i128 {
+pub fn Wish.pledged(self, item_id: Int) -> i128 { @contributed(item_id, :pledged) }
+
+pub fn Wish.contributed(self, item_id: Int, status: PledgeStatus) -> i128 {
   maps.sum(@contributions, given => {
-    if given.item_id == item_id and given.status is :pledged { given.cents } else { 0 }
+    if given.item_id == item_id and given.status == status { given.cents } else { 0 }
   })
 }
 
@@ -97,4 +99,26 @@ pub fn Wish.withdraw(edit self, id: Int) {
   edit given = @contributions.get(id) else fail error.not_found()
   if given.status is not :pledged { fail error.conflict(code: "not_pledged") }
   given.status = :withdrawn
+}
+
+// Turns an item's standing pledges into credit, and returns how much.
+pub fn Wish.close_fund(edit self, item_id: Int) -> Int {
+  claim if succeeds { rules.are_kept(old self, self) }
+  claim if succeeds { rules.keeps_record(old self, self) }
+
+  // The credit is just what the shop is newly told to charge, and nothing is left pledged.
+  claim if succeeds {
+    result == rules.credited_pledges(self) - rules.credited_pledges(old self)
+      and every _, given in @contributions {
+        given.item_id != item_id or given.status is not :pledged
+      }
+  }
+
+  cents = Int(@pledged(item_id))
+  if cents == 0 { fail error.conflict(code: "no_pledges") }
+  for _, edit given in @contributions {
+    if given.item_id == item_id and given.status is :pledged { given.status = :credited }
+  }
+
+  cents
 }
