@@ -1,6 +1,7 @@
 // Rows that an earlier build wrote.
 import sql { Sql }
 import server/scenarios
+import server/test_db
 import ./scene { Wedding, admin, to_ship, with_server_after, with_token }
 
 with scenarios
@@ -42,6 +43,46 @@ test "an old write-off is taken to have been of unsent pieces first" {
 
     expect wedding.ship(1, 2, "T1").status() == 200
   })
+}
+
+test "old returns and write-offs earn nothing, and the rest of their gift can be settled" {
+  rows: Sql = """
+    insert into gift
+      (registry_id, wish_id, item_id, source, status, quantity, shipped, arrived, returned, written_off)
+    values ('tenant:old', 1, 1, 'registry', 'bought', 3, 3, 1, 1, 1)
+    """
+  with_old_rows(rows, wedding => {
+    expect wedding.entries() == [] and wedding.never_arrived() == [1]
+    expect wedding.write_off(1, `{"quantity":1,"settle":"credit"}`).status() == 200
+    expect wedding.entries() == ["write_off 1000"] and wedding.never_arrived() == [1]
+  })
+}
+
+test "the database itself refuses to overdraw the credit" {
+  with_old_rows("select 1", wedding => {
+    _ = wedding.write_off(
+      wedding.order(1, 1, 1000).int_at("id"),
+      `{"quantity":1,"settle":"credit"}`,
+    )
+    with db.Pool = db.new_pool(), db.Db = test_db.of_scene() {
+      expect not is_accepted(cents: -1001)
+      expect is_accepted(cents: -1000)
+    }
+
+    expect wedding.balance() == 0
+  })
+}
+
+fn is_accepted(cents: Int) -> Bool {
+  db.transaction(tx => {
+    tx.execute("""
+      insert into credit_entry (registry_id, kind, cents, item_id, gift_id)
+      values ('tenant:old', 'order', {cents}, 1, 1)
+      """)
+    true
+  }) catch _ {
+    false
+  }
 }
 
 test "an old parcel is matched afresh by its shipment, unless it could have named a gift" {

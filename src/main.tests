@@ -159,7 +159,7 @@ test "the couple can't tell which of two guests gave the surprises, or has reser
     // This surprise is Boris's in both worlds.
     expect bo.post("{wedding.path}/cards/{for_later}/reveal", "").status() == 204
     _ = wedding.ship(share.int_at("order_id"), 1, "T1")
-    _ = wedding.write_off(share.int_at("order_id"), `{"quantity":1}`)
+    _ = wedding.write_off(share.int_at("order_id"), `{"quantity":1,"settle":"credit"}`)
     _ = wedding.unpack(`{"sku":"CUP","quantity":2,"sender":"boris"}`)
     expect wedding.unpack(`{"sku":"CUP","quantity":3}`).text_at("code") == "would_release"
     _ = wedding.unpack(`{"sku":"PIANO","tracking":"T1"}`)
@@ -168,5 +168,19 @@ test "the couple can't tell which of two guests gave the surprises, or has reser
     _ = wedding.couple.delete("{wedding.path}/wishes/{wish_id}")
     end_wedding(wedding)
     expect wedding.couple.get("{wedding.path}/thank-you-list").int_at("surprises.size") == 3
+
+    // One secret pledge becomes credit, and the couple spends another.
+    expect wedding.close_fund(ids[1]).status() == 200
+    _ = worlds.secretly_either(
+      owner: bo,
+      outsiders: [wedding.couple],
+      () => wedding.chip_in_secretly(bo, ids[1], 300),
+      () => wedding.chip_in_secretly(cy, ids[1], 300),
+    )
+
+    order = wedding.order(ids[1], 1).int_at("id")
+    expect wedding.cancel_order(order).text_at("code") == "too_late"
+    _ = wedding.write_off(order, `{"quantity":1,"settle":"replace"}`)
+    expect wedding.couple.get("{wedding.path}/thank-you-list").int_at("surprises.size") == 5
   })
 }

@@ -42,18 +42,19 @@ with server():
     latecomer = ok("POST", "/sign-up", body={"name": "The 2,001st"})["token"]
     assert call("POST", "/join", latecomer, {"code": wedding.code})[1]["code"] == "registry_full"
 
-    # The routes would take minutes to add these: 1,000 reservations of one item, 8,996 gifts that
-    # have half arrived, an order of 1,000 pieces, and 4,999 parcels that nobody announced.
+    # The routes would take minutes to add these: 1,000 reservations of one item, 8,990 gifts that
+    # have half arrived, an order of 1,000 pieces, 4,999 parcels that nobody announced, and
+    # 50,000 entries of credit, which nothing limits.
     sql(f"""
         insert into card (id, registry_id, giver_id, giver_name, note, is_surprise)
         select -n, '{wedding.id}', 'guest ' || n % 2000, '{LONG}', repeat('語', 500), n % 9 = 0
-        from generate_series(1, 9996) n;
+        from generate_series(1, 9990) n;
         insert into gift (registry_id, wish_id, item_id, card_id, source, status, quantity, expires_at)
         select '{wedding.id}', {wish}, {ids[0]}, -n, 'registry', 'reserved', 1, now() + '1 day'
         from generate_series(1, 1000) n;
         insert into gift (registry_id, wish_id, item_id, card_id, source, status, quantity, arrived)
         select '{wedding.id}', {wish}, {ids[2]} + n % 17, -n, 'outside', 'bought', 2, 1
-        from generate_series(1001, 9996) n;
+        from generate_series(1001, 9990) n;
         insert into gift (registry_id, wish_id, item_id, source, status, quantity, arrived)
         select '{wedding.id}', {wish}, {ids[2]}, 'unannounced', 'bought', 1, 1
         from generate_series(1, 4999);
@@ -61,16 +62,35 @@ with server():
         values (-1, '{wedding.id}', {wish}, {ids[3]}, 'registry', 'bought', 1000);
         insert into parcel (registry_id, sku, quantity, sender, unannounced)
         select '{wedding.id}', 'P2', 1, '{LONG}', 1 from generate_series(1, 4999);
+        insert into credit_entry (registry_id, kind, cents, item_id, gift_id)
+        select '{wedding.id}', kind, cents, {ids[3]}, -1
+        from generate_series(1, 25000), (values ('return', 1000), ('order', -1000)) pair (kind, cents);
         analyze
         """)
 
     order = timed("POST", f"{path}/purchases", guest, {"item_id": ids[19]})["id"]
     timed("POST", f"{path}/reservations", guest, {"item_id": ids[19]})
     timed("POST", f"{path}/contributions", guest, {"item_id": ids[1], "cents": 1000})
+
+    # These are six of the registry's gifts: two pledges and four orders.
+    timed("POST", f"{path}/contributions", guest, {"item_id": ids[1], "cents": 900})
+    timed("POST", f"{path}/items/{ids[1]}/close-fund", couple)
+    timed("POST", f"{path}/contributions", guest, {"item_id": ids[1], "cents": 400})
+    assert timed("POST", f"{path}/orders", couple, {"item_id": ids[1]})["credit_cents"] == 600
+    most = {"item_id": ids[19], "quantity": 998, "max_charge_cents": 998_000}
+    timed("POST", f"{path}/orders/{timed('POST', f'{path}/orders', couple, most)['id']}/cancel", couple)
+    own = f"/shop{path}/gifts/{timed('POST', f'{path}/orders', couple, most)['id']}"
+    timed("POST", f"{own}/shipments", ADMIN, {"quantity": 998, "tracking": "T0"})
+    timed("POST", f"{own}/returns", ADMIN, {"quantity": 997, "settle": "replace"})
+
     report = {"item_id": ids[0], "quantity": 1000}
     assert call("POST", f"{path}/outside-purchases", guest, report)[1]["code"] == "would_release"
     timed("POST", f"{path}/outside-purchases", guest, {**report, "confirm": True})
     assert call("POST", f"{path}/purchases", guest, {"item_id": ids[19]})[1]["code"] == "too_many_gifts"
+    assert call("POST", f"{path}/orders", couple, {"item_id": ids[18]})[1]["code"] == "too_many_gifts"
+    last = {"quantity": 1, "settle": "replace"}
+    assert call("POST", f"{own}/write-offs", ADMIN, last)[1]["code"] == "too_many_gifts"
+    timed("POST", f"{own}/write-offs", ADMIN, {**last, "settle": "credit"})
 
     timed("POST", f"/shop{path}/gifts/{order}/shipments", ADMIN, {"quantity": 1, "tracking": "T1"})
     parcel = timed("POST", f"{path}/parcels", couple, {"sku": "P2", "quantity": 1000})["parcel"]
@@ -91,8 +111,10 @@ with server():
     listed = timed("GET", f"{path}/wishes", guest)["items"]
     assert listed[0]["alternatives"][0]["items"][0]["reserved"] == 0
     assert timed("GET", f"{path}/suggestions", guest)["items"][0]["progress"] == "set_begun"
-    assert len(timed("GET", f"{path}/my-gifts", guest)["cards"]) == 4
-    assert len(timed("GET", f"{path}/gifts", couple)["gifts"]) == 8996 + 4999 + 4
-    assert len(timed("GET", f"/shop{path}/gifts", ADMIN)["gifts"]) == 8996 + 4999 + 4
-    assert len(timed("GET", f"{path}/never-arrived", couple)["gifts"]) == 8996 + 4
-    assert len(timed("GET", f"{path}/thank-you-list", couple)["givers"]) == 2000
+    assert len(timed("GET", f"{path}/my-gifts", guest)["cards"]) == 6
+    assert len(timed("GET", f"{path}/gifts", couple)["gifts"]) == 8990 + 4999 + 7
+    assert len(timed("GET", f"/shop{path}/gifts", ADMIN)["gifts"]) == 8990 + 4999 + 7
+    assert len(timed("GET", f"{path}/never-arrived", couple)["gifts"]) == 8990 + 6
+    assert len(timed("GET", f"{path}/thank-you-list", couple)["givers"]) == 2001
+    assert len(timed("GET", f"{path}/credit", couple)["entries"]) == 50_000 + 8
+    assert timed("GET", f"/shop{path}/credit", ADMIN)["balance_cents"] == 1000

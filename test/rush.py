@@ -31,6 +31,21 @@ with server(), server(PORT + 1):
     orders = ok("GET", "/shop/orders", ADMIN)["items"]
     assert [order["to_ship"] for order in orders if order["sku"] == "PIANO"] == [1], orders
 
+    # The piano's credit pays for one of twenty orders, each for a wish of its own.
+    piano_order = next(order["id"] for order in orders if order["sku"] == "PIANO")
+    ok("POST", f"/shop{wedding.path}/gifts/{piano_order}/write-offs", ADMIN, {"quantity": 1, "settle": "credit"})
+    vases = []
+    for n in range(20):
+        ok("PUT", f"/shop/products/VASE-{n}", ADMIN, {"name": "Vase", "price_cents": 600})
+        vases += wedding.wish_for([[{"sku": f"VASE-{n}"}]])[1]
+
+    def order(n):
+        return call("POST", f"{wedding.path}/orders", wedding.couple, {"item_id": vases[n]}, PORT + n % 2)[0]
+
+    with ThreadPoolExecutor(len(vases)) as pool:
+        assert sorted(pool.map(order, range(len(vases)))) == [201] + [409] * 19
+    assert ok("GET", f"{wedding.path}/credit", wedding.couple)["balance_cents"] == 400
+
     # Only one of those who have the partner's invitation gets in.
     code = ok("POST", f"{wedding.path}/invitations", wedding.couple, {"role": "couple"})["code"]
     suitors = [ok("POST", "/sign-up", body={"name": f"Suitor {n}"})["token"] for n in range(20)]
