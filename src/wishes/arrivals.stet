@@ -220,6 +220,7 @@ fn Wish.match_lost(
   claim if is_ready { rules.keeps_to_one_alternative(self) }
   claim if is_ready { rules.pledges_have_no_rivals(self) }
   claim if is_ready { rules.orders_are_funded(self) }
+  claim if is_ready { rules.couple_pays_exactly(self) }
   claim if is_ready { rules.full_funds_are_ordered(self) }
   claim accounts_for(old self, self, item_id, old matches, matches, old left - left)
   claim every id, gift in @gifts {

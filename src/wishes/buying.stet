@@ -60,10 +60,12 @@ pub fn Wish.free_lapsed(edit self, now: Moment) {
   claim if rules.all_hold(old self) { rules.all_hold(self) }
 
   for _, edit gift in @gifts {
-    if gift.status is :reserved and gift.expires_at is some(end) and end <= now {
-      gift.status = :lapsed
-    }
+    if gift.has_expired(now) { gift.status = :lapsed }
   }
+}
+
+fn Gift.has_expired(self, now: Moment) -> Bool {
+  @status is :reserved and @expires_at is some(end) and end <= now
 }
 
 // ## Outside purchases
@@ -83,6 +85,7 @@ pub fn Wish.report_outside(edit self, offer: Offer, is_confirmed: Bool) {
 fn Wish.add_outside(edit self, id: Int, gift: Gift) {
   proved require gift.source is :outside | :unannounced and gift.status is :bought
   proved require rules.adds_up(gift) and gift.returned == 0 and gift.written_off == 0
+  proved require gift.credit_cents is none and gift.charged_cents is none
   spec is_ready = rules.all_hold(old self) and has_room(old self, gift.item_id, gift.quantity)
 
   claim if succeeds {
@@ -98,6 +101,7 @@ fn Wish.add_outside(edit self, id: Int, gift: Gift) {
   claim if succeeds and is_ready { rules.keeps_to_one_alternative(self) }
   claim if succeeds and is_ready { rules.pledges_have_no_rivals(self) }
   claim if succeeds and is_ready { rules.orders_are_funded(self) }
+  claim if succeeds and is_ready { rules.couple_pays_exactly(self) }
   claim if succeeds and is_ready { rules.full_funds_are_ordered(self) }
   claim if succeeds {
     arrived_of(self, gift.item_id) == arrived_of(old self, gift.item_id) + gift.arrived

@@ -47,6 +47,11 @@ pub fn Wish.take_back(edit self, id: Int, quantity: Quantity, is_settled: Bool =
   claim if succeeds { rules.are_kept(old self, self) }
   claim if succeeds { rules.keeps_record(old self, self) }
 
+  // Just these pieces earn credit, and only if they're settled.
+  claim if succeeds and (old self).gifts.get(id) is some(was) {
+    @gifts[id].credited == was.credited + if is_settled { quantity } else { 0 }
+  }
+
   edit gift = @gifts.get(id) else fail error.not_found()
   if quantity > gift.arrived + gift.on_the_way() - gift.returned {
     fail error.conflict(code: "nothing_to_return")
@@ -82,6 +87,11 @@ pub fn Wish.write_off(
 ) {
   claim if succeeds { rules.are_kept(old self, self) }
   claim if succeeds { rules.keeps_record(old self, self) }
+
+  // Just these pieces earn credit, and only if they're settled.
+  claim if succeeds and (old self).gifts.get(id) is some(was) {
+    @gifts[id].credited == was.credited + if is_settled { quantity } else { 0 }
+  }
 
   // It takes the kind that it's told to, and never guesses.
   claim if succeeds and (old self).gifts.get(id) is some(was) and rules.adds_up(was) {

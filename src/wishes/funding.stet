@@ -37,6 +37,7 @@ fn Wish.order_group_gift(edit self, last: Pledge) {
   claim if succeeds and is_due { rules.keeps_to_one_alternative(self) }
   claim if succeeds and is_due { rules.pledges_have_no_rivals(self) }
   claim if succeeds and is_due { rules.orders_are_funded(self) }
+  claim if succeeds and is_due { rules.couple_pays_exactly(self) }
   claim if succeeds and is_due { rules.full_funds_are_ordered(self) }
   claim if succeeds and is_due { rules.keeps_others_closed(old self, self) }
 
@@ -61,14 +62,19 @@ fn Wish.order_group_gift(edit self, last: Pledge) {
 spec fn completes_price(wish: Wish, last: Pledge) -> Bool {
   wish.items.get(last.item_id) is some(item)
     and item.is_group_gift
-    and every _, gift in wish.gifts {
-      if gift.pieces() > 0 { not rules.are_rivals(wish, last.item_id, gift.item_id) }
-    }
-    and every _, given in wish.contributions {
-      if given.status is :pledged { not rules.are_rivals(wish, last.item_id, given.item_id) }
-    }
+    and is_open(wish, last.item_id)
     and wish.taken(last.item_id) < item.wanted
     and wish.pledged(last.item_id) + last.cents == item.price_cents
+}
+
+// No other alternative has a gift or a pledge.
+spec fn is_open(wish: Wish, item_id: Int) -> Bool {
+  every _, gift in wish.gifts {
+    if gift.pieces() > 0 { not rules.are_rivals(wish, item_id, gift.item_id) }
+  }
+    and every _, given in wish.contributions {
+      if given.status is :pledged { not rules.are_rivals(wish, item_id, given.item_id) }
+    }
 }
 
 fn Wish.spend_pledges(edit self, item_id: Int, order_id: Int) {
