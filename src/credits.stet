@@ -48,6 +48,15 @@ pub fn gather(wishes: Map<Int, Wish>, read_card: fn(Int) -> (Signature?, Bool)) 
   claim every fund in result.funds { total(fund.givers) == fund.pledged_cents }
   claim every fund in result.closed_funds { total(fund.givers) == fund.pledged_cents }
 
+  // A fund's pledges stand, and a closed fund's became credit.
+  claim every fund in result.funds {
+    any _, wish in wishes { funds_of(wish, :pledged, read_card).has(fund) }
+  }
+
+  claim every fund in result.closed_funds {
+    any _, wish in wishes { funds_of(wish, :credited, read_card).has(fund) }
+  }
+
   var received = Received {}
   for _, wish in wishes {
     received.gifts.append(purchases_of(wish, read_card))
