@@ -3,17 +3,20 @@
 ## Open questions
 SPEC.md is a short brief. These are the choices that the owner is likeliest to want changed.
 
+- **Does a thank-you note cover a hidden surprise?** No. A note was asked to cover everything that's
+  due thanks, but rule 4 comes first: the couple could tick a guest off and see which surprise
+  changed. So until it's revealed, its line isn't `thanked`, it doesn't count in `notes_left` or its
+  giver's `thanked`, and a guest with nothing else due thanks is 404. Then they're owed a note for
+  it. So `notes_left` can be 0 while `surprises` isn't empty.
+- **Can the notes to a guest who's off the thank-you list be forgotten?** No. With nothing due
+  thanks, as when their only parcel was removed, `DELETE` is 404 too. Their notes are kept, and
+  count again when they're back on the list.
 - **When is a surprise revealed?** When its giver says so, or at a time that they chose. The wedding
   doesn't reveal it, because the couple can move that date.
 - **How much of a surprise is hidden?** Its giver and their note. The couple still sees that the
   item was bought.
 - **Who takes the money?** The shop, outside this service. A purchase is an order and a contribution
   is a pledge. Nothing is charged or refunded here, and credit is only a balance to order with.
-- **Which pieces have earned credit?** Only their number is kept, and a gift can be settled while
-  that stays within the pieces that stand returned or written off. So a settled piece that turns up
-  keeps another of its gift from being settled. But if another was returned or written off without
-  `settle`, the credit is taken to be for that one, and the piece that turned up can be settled.
-- **Can a fund be closed early?** Yes, by moving the wedding's date, which the couple is free to do.
 - **Does reserving one alternative block the others?** Yes, for as long as the reservation or a
   pledge stands, so that whoever made it can go on to buy.
 - **What if an outside purchase is more than was wanted?** It has already happened, so it's recorded.
@@ -53,6 +56,9 @@ SPEC.md is a short brief. These are the choices that the owner is likeliest to w
 12. The balance is the sum of the statement's entries, and never goes below 0.
 13. A couple's order is paid for exactly, by pledges, credit and their charge.
 14. Nobody is thanked twice for a piece, and the couple is never thanked.
+15. A guest who gives more after their thank-you note is owed another, once it's due thanks and
+    isn't a hidden surprise.
+16. A note to one guest never ticks off another's gift, or anything in another registry.
 
 ## Other rules
 
@@ -119,6 +125,10 @@ SPEC.md is a short brief. These are the choices that the owner is likeliest to w
   orders.
 
 ### Credit
+- Only the number of a gift's pieces that earned credit is kept, and it can be settled while that
+  stays within the pieces that stand returned or written off. So a settled piece that turns up keeps
+  another of its gift from being settled. But if another was returned or written off without
+  `settle`, the credit is taken to be for that one, and the piece that turned up can be settled.
 - A return or a write-off is refused for its own reasons first, then as `already_credited`, and then
   as its replacement would be. Its reply is the gift that was settled, and not the replacement.
 - A gift's unsettled lost pieces are taken to turn up first. So removing a parcel writes a settled
@@ -128,6 +138,7 @@ SPEC.md is a short brief. These are the choices that the owner is likeliest to w
 - A couple's order has the `source` that a guest's would, and is told apart by its `credit_cents`.
   A replacement is one too, so they can cancel it for its credit.
 - Canceling a guest's gift as an order is 404, but any group gift's order is `too_late`.
+- The couple can close a fund early by moving the wedding's date, which they're free to do.
 - Guests can pledge again after a fund is closed. `closed_funds` has one entry for each item, with
   all of its credited pledges, oldest first. Their thanks have no `gift_id`.
 
