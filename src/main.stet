@@ -23,6 +23,7 @@ import ./registries
 import ./reports
 import ./store
 import ./suggestions
+import ./thanks
 
 // Only these functions write to the database. So a card is written by the two in cards.stet, and a
 // wish by `store.update`.
@@ -66,6 +67,7 @@ fn add_routes(edit router: http.Router<Text>) {
     orders.add_routes(edit group)
     parcels.add_routes(edit group)
     suggestions.add_routes(edit group)
+    thanks.add_routes(edit group)
   })
 
   router.health("/healthz", () => true)
