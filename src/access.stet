@@ -266,6 +266,15 @@ pub fn credit_entries(registry: Tenant) -> sql.Writable<CreditEntries> {
   CreditEntries.writable(registry)
 }
 
+pub type ThankedCards {}
+
+ThankedCards is OfTenant {
+  name = "thanked_card"
+  tenant_column = "registry_id"
+}
+
+pub fn Couple.thanked_cards(self) -> sql.Writable<ThankedCards> { ThankedCards.writable(@registry) }
+
 // ## Cards
 // package.stet lets only cards.stet call these.
 

@@ -8,7 +8,8 @@ import ./wishes { Contribution, Gift, PledgeStatus, Wish }
 
 // One person's part in a gift. It has `cents` if they chipped in, and the couple gets no `from`
 // while it's a surprise.
-pub data Share { from: Signature?, is_surprise: Bool, cents: Int? }
+pub data Share { card_id: Int = 0, from: Signature?, is_surprise: Bool, cents: Int? }
+pub Share is Json { skip card_id }  // A field that's skipped has to have a default.
 
 // `settled` counts the written-off pieces that the shop has made good, if there are any.
 pub data Credited { gift: GiftView, givers: List<Share>, settled: Int? }
@@ -99,7 +100,7 @@ fn shares_of(
 
   contributions.map(given => {
     (from, is_surprise) = read_card(given.card_id)
-    Share { from, is_surprise, cents: given.cents }
+    Share { card_id: given.card_id, from, is_surprise, cents: given.cents }
   })
 }
 
@@ -169,7 +170,7 @@ fn credit(
   prove total(givers) == rules.spent_on(wish, id)
   if wish.gifts[id].card_id is some(card_id) {
     (from, is_surprise) = read_card(card_id)
-    givers.push(Share { from, is_surprise, cents: none })
+    givers.push(Share { card_id, from, is_surprise, cents: none })
   }
 
   settled = wish.gifts[id].settled()

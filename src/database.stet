@@ -251,5 +251,16 @@ pub Migrations is db.Schema {
       "add_closed_funds",
       "alter table credit_entry add check ((kind = 'fund') = (gift_id is null))",
     ).block_rollback(),
+    db.step(
+      "create_thanked_card",
+      """
+        create table thanked_card (
+          registry_id text not null,
+          card_id bigint not null,
+          quantity bigint not null,
+          primary key (registry_id, card_id),
+          foreign key (registry_id, card_id) references card (registry_id, id))
+        """,
+    ),
   ]
 }

@@ -131,7 +131,8 @@ test "a closed fund's pledges become credit, and their givers are charged and th
 
     thanks = wedding.couple.get("{path}/thank-you-list")
     expect wedding.thanked() == ["cyril 0"] and thanks.int_at("givers.0.gifts.0.cents") == 20_000
-    expect thanks.json_at("surprises") == `[{"name":"sofa","quantity":0,"cents":30000}]`
+    expect thanks.json_at("surprises")
+      == `[{"name":"sofa","quantity":0,"cents":30000,"thanked":false}]`
     (shops, couples) = (admin().get("/shop{path}/gifts"), wedding.couple.get("{path}/gifts"))
     expect [0, 1].map(i => shops.text_at("closed_funds.0.givers.{i}.from.giver_name"))
       == ["boris", "cyril"]

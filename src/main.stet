@@ -44,6 +44,7 @@ claim never uses Db.write except [
   registries.invite,
   registries.join,
   store.update,
+  thanks.add_note,
 ]
 
 // A couple can't be the Shop, so `revealed` is the only one of these that their requests can call.

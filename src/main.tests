@@ -76,6 +76,7 @@ fn set_up_registry(name: Str) -> Customer {
   )
   end_wedding(wedding)
   _ = wedding.close_fund(piano)
+  _ = wedding.tick_off(guest)
   _ = give_surprise(wedding, guest, "contributions", "\"item_id\":{piano},\"cents\":300")
 
   registry_id = path.trim_prefix("/registries/")
@@ -85,6 +86,7 @@ fn set_up_registry(name: Str) -> Customer {
     staff_only: ["/shop/*"],
     never_changes: [
       ([guest], "select * from item where registry_id = {registry_id}"),
+      ([guest], "select * from thanked_card where registry_id = {registry_id}"),
       ([wedding.couple, other_guest], "select * from card where giver_id = {guest_id}"),
       (
         [other_guest],

@@ -30,7 +30,7 @@ test "the thank-you list has what arrived, by giver" {
     expect [0, 1, 2].map(i => thanks.int_at("givers.{i}.gifts.size")) == [1, 1, 2]
     expect thanks.int_at("givers.1.gifts.0.cents") == 300
     expect thanks.json_at("givers.2.gifts.0")
-      == "\{\"gift_id\":{cups},\"name\":\"cup\",\"quantity\":2}"
+      == "\{\"gift_id\":{cups},\"name\":\"cup\",\"quantity\":2,\"thanked\":false}"
     expect thanks.int_at("givers.2.gifts.1.cents") == 700
     expect thanks.text_at("unannounced.0.sender") == "Aunt Em"
     expect bo.get(path).status() == 403

@@ -200,6 +200,13 @@ pub fn Wedding.thanked(self) -> List<Text> {
   lines
 }
 
+// The path of the couple's notes to this guest.
+pub fn Wedding.notes_to(self, guest: TestClient) -> Text {
+  "{@path}/givers/{guest.get("/me").int_at("id")}/thanked"
+}
+
+pub fn Wedding.tick_off(self, guest: TestClient) -> Reply { @couple.post(@notes_to(guest), "") }
+
 // Returns the gifts' ids.
 pub fn Wedding.never_arrived(self) -> List<Int> {
   missing = json.parse(@couple.get("{@path}/never-arrived").body)

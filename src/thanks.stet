@@ -1,5 +1,7 @@
-// The couple's thank-you list.
+// The couple's thank-you list, and the notes that they've ticked off it.
+import error
 import json { Json }
+import sql { Row }
 import unicode
 import server/db { Tx }
 import server/http
@@ -12,61 +14,119 @@ import ./reports
 
 pub fn add_routes(edit router: http.Router<Text>) {
   router.query("GET /registries/:registry/thank-you-list", list_thanks)
+  router.change("POST /registries/:registry/givers/:giver_id/thanked", add_note)
 }
+
+// ## The list
 
 // Something to say thank you for. `quantity` is how many pieces arrived, even if they were then
 // returned, or were written off and settled. `cents` is a share of a group gift, or a pledge that
 // became credit, which has no gift and no pieces.
-data Thanks { gift_id: Int?, name: Text, quantity: Int, cents: Int?, note: Text? }
+data Thanks { gift_id: Int?, name: Text, quantity: Int, cents: Int?, note: Text?, thanked: Bool }
 
-data Giver { giver_id: Text, giver_name: Text, gifts: List<Thanks> = [] }
+data Giver { giver_id: Text, giver_name: Text, gifts: List<Thanks> = [], thanked: Bool = true }
 
 data ThankYouList is Json {
+  notes_left: Int,
   givers: List<Giver>,
   surprises: List<Thanks>,  // in the list's order, which says nothing of who gave them
   unannounced: List<Parcel>,
 }
 
 fn list_thanks(couple: Couple, edit tx: Tx) -> ThankYouList {
-  registries.require_wedding_is_over(edit tx, couple)
+  due = load_due(edit tx, couple)
+  unannounced = tx.all<Parcel>(
+    "select * from {access.parcels(couple.registry)} where unannounced > 0 order by id"
+  )
+
+  by_giver(due, unannounced)
+}
+
+fn by_giver(due: [(Share, Thanks)], take unannounced: List<Parcel>) -> ThankYouList {
   var by_id = Map<Text, Giver>(), surprises = List<Thanks>()
-  for (share, thanks) in thanks_for(reports.list_gifts(couple, edit tx)) {
+  for (share, thanks) in due {
     if share.from is some(from) {
-      giver = Giver { giver_id: from.giver_id, giver_name: from.giver_name }
-      by_id.get_or_insert(from.giver_id, giver).gifts.push(thanks)
+      new = Giver { giver_id: from.giver_id, giver_name: from.giver_name }
+      edit giver = by_id.get_or_insert(from.giver_id, new)
+      giver.gifts.push(thanks)
+      if not thanks.thanked { giver.thanked = false }
     } else {
       surprises.push(thanks)
     }
   }
 
+  givers = by_id.values().sorted_by(giver => unicode.name_key(giver.giver_name))
   ThankYouList {
-    givers: by_id.values().sorted_by(giver => unicode.name_key(giver.giver_name)),
+    notes_left: givers.count(giver => not giver.thanked),
+    givers,
     surprises,
-    unannounced: tx.all<Parcel>(
-      "select * from {access.parcels(couple.registry)} where unannounced > 0 order by id"
-    ),
+    unannounced,
   }
 }
 
-fn thanks_for(received: Received) -> List<(Share, Thanks)> {
+// Returns all that's due thanks, as the couple may see it. So a hidden surprise is nobody's, and no
+// note can give its giver away.
+fn load_due(edit tx: Tx, couple: Couple) -> List<(Share, Thanks)> {
+  registries.require_wedding_is_over(edit tx, couple)
+  rows = tx.all<ThankedCard>("select * from {couple.thanked_cards()}")
+  covered = Map.of(rows, row => (row.card_id, row.quantity))
+  thanks_for(reports.list_gifts(couple, edit tx), covered)
+}
+
+// `covered` has the most pieces that any note covered, by their card's id.
+fn thanks_for(received: Received, covered: Map<Int, Int>) -> List<(Share, Thanks)> {
   var all = List<(Share, Thanks)>()
   for credited in received.gifts {
     (gift, quantity) = (credited.gift, credited.honored())
     if quantity == 0 { continue }
     for share in credited.givers {
-      all.push((share, thanks_to(share, gift.id.value, gift.name, quantity)))
+      all.push((share, thanks_to(share, gift.id.value, gift.name, quantity, covered)))
     }
   }
 
   for fund in received.closed_funds {
     for share in fund.givers {
-      all.push((share, thanks_to(share, none, fund.name, quantity: 0)))
+      all.push((share, thanks_to(share, none, fund.name, quantity: 0, covered)))
     }
   }
 
   all
 }
 
-fn thanks_to(share: Share, gift_id: Int?, name: Str, quantity: Int) -> Thanks {
-  Thanks { gift_id, name, quantity, cents: share.cents, note: share.from?.note }
+fn thanks_to(
+  share: Share,
+  gift_id: Int?,
+  name: Str,
+  quantity: Int,
+  covered: Map<Int, Int>,
+) -> Thanks {
+  thanked = covered.get(share.card_id) is some(most) and quantity <= most
+  Thanks { gift_id, name, quantity, cents: share.cents, note: share.from?.note, thanked }
+}
+
+// ## Notes
+
+// A line that a note covered. It's known by its card, since each gift and pledge has its own.
+data ThankedCard is Row { card_id: Int, quantity: Int }
+
+fn add_note(couple: Couple, edit tx: Tx, giver_id: Str) {
+  note = note_to(giver_id, load_due(edit tx, couple))
+
+  // An earlier note may have covered more, if a parcel has since been removed.
+  _ = tx.insert_all(couple.thanked_cards(), note, on_conflict: """
+    (card_id) do update set quantity = greatest(thanked_card.quantity, excluded.quantity)
+    """)
+}
+
+// Returns what a note to this guest would cover, or fails with 404 if that's nothing.
+fn note_to(giver_id: Str, due: [(Share, Thanks)]) -> List<ThankedCard> {
+  var note = List<ThankedCard>()
+  for (share, thanks) in due {
+    if share.from?.giver_id == giver_id {
+      note.push(ThankedCard { card_id: share.card_id, quantity: thanks.quantity })
+    }
+  }
+
+  if note.is_empty() { fail error.not_found() }
+  note
 }
