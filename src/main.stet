@@ -45,6 +45,7 @@ claim never uses Db.write except [
   registries.join,
   store.update,
   thanks.add_note,
+  thanks.forget_notes,
 ]
 
 // A couple can't be the Shop, so `revealed` is the only one of these that their requests can call.

@@ -77,6 +77,8 @@ fn set_up_registry(name: Str) -> Customer {
   end_wedding(wedding)
   _ = wedding.close_fund(piano)
   _ = wedding.tick_off(guest)
+  _ = wedding.forget_notes(guest)
+  _ = wedding.tick_off(guest)
   _ = give_surprise(wedding, guest, "contributions", "\"item_id\":{piano},\"cents\":300")
 
   registry_id = path.trim_prefix("/registries/")

@@ -207,6 +207,8 @@ pub fn Wedding.notes_to(self, guest: TestClient) -> Text {
 
 pub fn Wedding.tick_off(self, guest: TestClient) -> Reply { @couple.post(@notes_to(guest), "") }
 
+pub fn Wedding.forget_notes(self, guest: TestClient) -> Reply { @couple.delete(@notes_to(guest)) }
+
 // Returns the gifts' ids.
 pub fn Wedding.never_arrived(self) -> List<Int> {
   missing = json.parse(@couple.get("{@path}/never-arrived").body)

@@ -7,6 +7,7 @@ import server/db { Tx }
 import server/http
 import server/verbs { Verbs }
 import ./access { Couple }
+import ./cards
 import ./credits { Received, Share }
 import ./parcels { Parcel }
 import ./registries
@@ -15,6 +16,7 @@ import ./reports
 pub fn add_routes(edit router: http.Router<Text>) {
   router.query("GET /registries/:registry/thank-you-list", list_thanks)
   router.change("POST /registries/:registry/givers/:giver_id/thanked", add_note)
+  router.change("DELETE /registries/:registry/givers/:giver_id/thanked", forget_notes)
 }
 
 // ## The list
@@ -116,6 +118,14 @@ fn add_note(couple: Couple, edit tx: Tx, giver_id: Str) {
   _ = tx.insert_all(couple.thanked_cards(), note, on_conflict: """
     (card_id) do update set quantity = greatest(thanked_card.quantity, excluded.quantity)
     """)
+}
+
+fn forget_notes(couple: Couple, edit tx: Tx, giver_id: Str) {
+  _ = note_to(giver_id, load_due(edit tx, couple))  // It's refused whenever a note would be.
+
+  // A note may have covered a line that has since left the list, so this takes all of their cards.
+  theirs = cards.revealed(edit tx, couple).filter((_, from) => from.giver_id == giver_id).keys()
+  tx.execute("delete from {couple.thanked_cards()} where card_id = any({theirs})")
 }
 
 // Returns what a note to this guest would cover, or fails with 404 if that's nothing.

@@ -1,6 +1,6 @@
 import json
 import server/scenarios { Reply, TestClient, move_clock }
-import ./scene { Wedding, add_past_wedding, invite_as, join_with, sign_up, with_server }
+import ./scene { Wedding, add_past_wedding, admin, invite_as, join_with, sign_up, with_server }
 
 with scenarios
 
@@ -49,7 +49,15 @@ fn lines_in(lines: json.Node) -> Text {
     .join(", ")
 }
 
-test "either partner ticks off all that one guest gave, and can do so again" {
+fn Wedding.notes_to_nobody(self) -> List<Text> {
+  ["999", "nobody"].map(id => "{@path}/givers/{id}/thanked")
+}
+
+fn call_both(client: TestClient, path: Str) -> List<Reply> {
+  [client.post(path, ""), client.delete(path)]
+}
+
+test "either partner ticks off all that one guest gave, or forgets that, and can do so again" {
   with_server(() => {
     Party { wedding, bo, cy, cup, pan, .. } = add_party()
     partners = Wedding { ..wedding, couple: sign_up("al") }
@@ -65,6 +73,11 @@ test "either partner ticks off all that one guest gave, and can do so again" {
       for reader in [wedding, partners] {
         expect reader.ticks() == "1 left; [x] bo: [x] 2 cup, [x] 1 pan; [ ] cy: [ ] 1 cup"
       }
+    }
+
+    for _ in 0..2 {
+      expect wedding.forget_notes(bo).status() == 204
+      expect wedding.ticks() == untouched
     }
   })
 }
@@ -97,7 +110,7 @@ test "a note outlasts its parcel, and a later note for fewer pieces" {
     _ = wedding.tick_off(bo)
     _ = wedding.remove_parcel(parcel)
     expect wedding.ticks() == "0 left"
-    expect wedding.tick_off(bo).status() == 404
+    expect wedding.tick_off(bo).status() == 404 and wedding.forget_notes(bo).status() == 404
 
     _ = wedding.receive("CUP", 3)
     expect wedding.ticks() == "0 left; [x] bo: [x] 3 cup"
@@ -133,9 +146,8 @@ test "only a guest who is due thanks can be ticked off, or counts as owed a note
   with_server(() => {
     Party { wedding, bo, cy, pan, .. } = add_party()
     order = wedding.buy_and_ship(bo, pan, 1)
-    nobodys = ["999", "nobody"].map(id => "{wedding.path}/givers/{id}/thanked")
-    for path in nobodys + [wedding.notes_to(bo), wedding.notes_to(cy)] {
-      expect wedding.couple.post(path, "").status() == 404
+    for path in wedding.notes_to_nobody() + [wedding.notes_to(bo), wedding.notes_to(cy)] {
+      for reply in call_both(wedding.couple, path) { expect reply.status() == 404 }
     }
 
     expect wedding.ticks() == "0 left"
@@ -145,6 +157,53 @@ test "only a guest who is due thanks can be ticked off, or counts as owed a note
     expect wedding.ticks() == "0 left; [x] bo: [x] 1 pan"
     expect wedding.unpack(`{"sku":"VASE","sender":"Bo"}`).int_at("parcel.unannounced") == 1
     expect wedding.ticks() == "0 left; [x] bo: [x] 1 pan"
+  })
+}
+
+test "notes in one registry change nothing in another" {
+  with_server(() => {
+    (one, other) = (add_party("ann"), add_party("eve"))
+    bo = one.bo
+    _ = join_with(bo, other.wedding.guest_code)
+    for party in [one, other] { _ = party.wedding.deliver(bo, party.cup, "CUP", 1) }
+    _ = one.wedding.tick_off(bo)
+    expect other.wedding.ticks() == "1 left; [ ] bo: [ ] 1 cup"
+    expect other.wedding.forget_notes(bo).status() == 204
+    expect one.wedding.ticks() == "0 left; [x] bo: [x] 1 cup"
+  })
+}
+
+test "only the couple keeps the notes, and only after the wedding" {
+  with_server(() => {
+    Party { wedding, bo, cy, cup, .. } = add_party()
+    _ = wedding.deliver(bo, cup, "CUP", 1)
+    for (caller, status) in [(bo, 403), (cy, 403), (admin(), 404)] {
+      for reply in call_both(caller, wedding.notes_to(bo)) { expect reply.status() == status }
+    }
+
+    _ = wedding.tick_off(bo)
+    _ = wedding.couple.patch(wedding.path, `{"wedding_at":"2028-06-01T00:00:00Z"}`)
+    for path in wedding.notes_to_nobody() + [wedding.notes_to(bo)] {
+      for reply in call_both(wedding.couple, path) {
+        expect reply.status() == 409 and reply.text_at("code") == "before_the_wedding"
+      }
+    }
+
+    _ = wedding.couple.patch(wedding.path, `{"wedding_at":"2027-01-01T00:00:00Z"}`)
+    expect wedding.ticks() == "0 left; [x] bo: [x] 1 cup"
+  })
+}
+
+test "forgetting takes all of one guest's notes, even for a line that has left the list" {
+  with_server(() => {
+    Party { wedding, bo, cy, cup, pan, .. } = add_party()
+    for guest in [bo, cy] { _ = wedding.deliver(guest, cup, "CUP", 1) }
+    parcel = wedding.deliver(bo, pan, "PAN", 1)
+    for guest in [bo, cy] { _ = wedding.tick_off(guest) }
+    _ = wedding.remove_parcel(parcel)
+    expect wedding.forget_notes(bo).status() == 204
+    _ = wedding.receive("PAN", 1)
+    expect wedding.ticks() == "1 left; [ ] bo: [ ] 1 cup, [ ] 1 pan; [x] cy: [x] 1 cup"
   })
 }
 
@@ -158,6 +217,7 @@ test "no note covers a surprise until it's revealed, and then its giver is owed 
     _ = cy.post("{wedding.path}/outside-purchases", surprise)
     _ = wedding.receive("CUP", 2)
     expect wedding.tick_off(bo).status() == 204 and wedding.tick_off(cy).status() == 404
+    expect wedding.forget_notes(cy).status() == 404
     expect wedding.ticks() == "0 left; [x] bo: [x] 1 pan; surprises: [ ] 1 cup, [ ] 1 cup"
 
     _ = bo.post("{wedding.path}/cards/{bos}/reveal", "")
