@@ -58,6 +58,21 @@ test "old returns and write-offs earn nothing, and the rest of their gift can be
   })
 }
 
+test "an old gift starts with no note, and can be ticked off" {
+  rows: Sql = """
+    insert into card (registry_id, giver_id, giver_name, is_surprise)
+    values ('tenant:old', '3', 'Bo', false);
+    insert into gift (registry_id, wish_id, item_id, card_id, source, status, quantity, arrived)
+    values ('tenant:old', 1, 1, 1, 'outside', 'bought', 1, 1)
+    """
+  with_old_rows(rows, wedding => {
+    (couple, path) = (wedding.couple, wedding.path)
+    expect couple.get("{path}/thank-you-list").int_at("notes_left") == 1
+    expect couple.post("{path}/givers/3/thanked", "").status() == 204
+    expect couple.get("{path}/thank-you-list").int_at("notes_left") == 0
+  })
+}
+
 test "the database itself refuses to overdraw the credit" {
   with_old_rows("select 1", wedding => {
     _ = wedding.write_off(

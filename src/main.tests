@@ -186,5 +186,11 @@ test "the couple can't tell which of two guests gave the surprises, or has reser
     expect wedding.cancel_order(order).text_at("code") == "too_late"
     _ = wedding.write_off(order, `{"quantity":1,"settle":"replace"}`)
     expect wedding.couple.get("{wedding.path}/thank-you-list").int_at("surprises.size") == 5
+
+    // Only Boris has given anything openly.
+    for (guest, status) in [(cy, 404), (bo, 204)] {
+      expect wedding.forget_notes(guest).status() == status
+      expect wedding.tick_off(guest).status() == status
+    }
   })
 }

@@ -14,8 +14,9 @@ type Secrecy = open | until_revealed | for_three_days
 const cents_each = 1000 / price
 
 // If the step adds a card, it's this guest's. Afterward, one of the latest cards may be revealed.
-data Turn { step: Step, guest: Guest, secrecy: Secrecy, then_reveal: CardsBack }
+data Turn { first: Note?, step: Step, guest: Guest, secrecy: Secrecy, then_reveal: CardsBack }
 type CardsBack = Int where 0 <= it <= 20
+type Note = thank(Guest) | forget(Guest)
 
 // A card's note is the number of the step that added it. `id` is the service's.
 data Card { id: Int, guest: Guest, hidden_until_day: Int }
@@ -31,6 +32,7 @@ data World {
   gift_ids: Map<Int, Int> = Map(),
   pledge_ids: Map<Int, Int> = Map(),
   parcel_ids: Map<Int, Int> = Map(),
+  notes: List<(Guest, List<Due>)> = [],  // each thank-you note, and what it covered
 }
 
 fn sku_of(thing: Thing) -> Text { thing.name.upper_ascii() }
@@ -185,6 +187,22 @@ fn World.reveal_card(edit self, back: Int) {
   @cards[id].hidden_until_day = 0
 }
 
+fn World.keep_note(edit self, note: Note) {
+  guest = match note {
+    :thank(to) | :forget(to) => to
+  }
+
+  theirs = @due().filter(due => @cards[due.card_id].guest == guest and not @is_hidden(due.card_id))
+  status = if theirs.is_empty() { 404 } else { 204 }
+  if note is :thank(_) {
+    expect @wedding.tick_off(@guests[Int(guest)]).status() == status
+    @notes.push((guest, theirs))
+  } else {
+    expect @wedding.forget_notes(@guests[Int(guest)]).status() == status
+    if status == 204 { @notes.retain(((to, _)) => to != guest) }
+  }
+}
+
 test "the service agrees with the model" (turns: [Turn; 60]) {
   set_time_limit(10m)
   compare(turns)
@@ -193,15 +211,20 @@ test "the service agrees with the model" (turns: [Turn; 60]) {
 test "the service's deliveries agree with the model" (
   deliveries: [Delivery; 50],
   secrecy: Secrecy,
+  notes: [Note?; 50],
 ) {
   set_time_limit(10m)
-  compare(steps_of(deliveries).map(step => Turn { step, guest: :boris, secrecy, then_reveal: 20 }))
+  steps = steps_of(deliveries)
+  compare(List.filled_by(steps.size, i => {
+    Turn { first: notes[i % notes.size], step: steps[i], guest: :boris, secrecy, then_reveal: 20 }
+  }))
 }
 
 fn compare(turns: [Turn]) {
   with_server(() => {
     var world = new_world()
     for id, turn in turns {
+      if turn.first is some(note) { world.keep_note(note) }
       var next = copy world.model
       is_allowed = next.apply(turn.step, id)
       reply = world.send(turn, id)
@@ -316,20 +339,43 @@ fn gifts_in(reply: Reply) -> List<Text> {
   lines.sorted()
 }
 
-fn World.expected_thanks(self) -> List<Text> {
-  var lines = List<Text>()
+// Something that's due thanks. `gift_id` is the service's, or 0 for a credited pledge.
+data Due { card_id: Int, pieces: Int, gift_id: Int, cents: Int }
+
+fn World.due(self) -> List<Due> {
+  var all = List<Due>()
   for (gift, _, _) in @purchases() {
     pieces = @thanked_for(gift)
     if pieces == 0 { continue }
     for (card_id, cents) in @givers_of(gift) {
-      lines.push(@expected_thanks_line(card_id, pieces, @gift_ids[gift], cents))
+      all.push(Due { card_id, pieces, gift_id: @gift_ids[gift], cents })
     }
   }
 
   for card_id, cents in @model.credited_pledges {
-    lines.push(@expected_thanks_line(card_id, pieces: 0, gift_id: 0, cents))
+    all.push(Due { card_id, pieces: 0, gift_id: 0, cents })
   }
 
+  all
+}
+
+fn World.is_covered(self, due: Due) -> Bool {
+  @notes.any(((_, covered)) => {
+    covered.any(then => then.card_id == due.card_id and then.pieces >= due.pieces)
+  })
+}
+
+fn World.expected_thanks(self) -> List<Text> {
+  var lines = List<Text>(), owed = Set<Text>()
+  for due in @due() {
+    lines.push(@expected_thanks_line(due))
+    if not @is_hidden(due.card_id) and not @is_covered(due) {
+      owed.add(@cards[due.card_id].guest.name)
+    }
+  }
+
+  for name in owed { lines.push("{name} is owed a note") }
+  lines.push("{owed.size} notes left")
   for id, parcel in @model.parcels {
     if parcel.gifts.has(parcel.extra) { lines.push("parcel {@parcel_ids[id]}") }
   }
@@ -337,22 +383,26 @@ fn World.expected_thanks(self) -> List<Text> {
   lines.sorted()
 }
 
-fn World.expected_thanks_line(self, card_id: Int, pieces: Int, gift_id: Int, cents: Int) -> Text {
+fn World.expected_thanks_line(self, due: Due) -> Text {
+  Due { card_id, pieces, gift_id, cents } = due
   from = if @is_hidden(card_id) { " " } else { "{@cards[card_id].guest.name} {card_id}" }
-  "{from}: {pieces} of gift {gift_id}, {cents * cents_each} cents"
+  "{from}: {pieces} of gift {gift_id}, {cents * cents_each} cents, thanked: {@is_covered(due)}"
 }
 
 fn thanks_line(name: Str, thanks: json.Node) -> Text {
   (note, cents) = (thanks.at("note").opt_text() else "", thanks.at("cents").opt_int() else 0)
   gift_id = thanks.at("gift_id").opt_int() else 0
-  "{name} {note}: {thanks.at("quantity").int()} of gift {gift_id}, {cents} cents"
+  (pieces, is_thanked) = (thanks.at("quantity").int(), thanks.at("thanked").bool())
+  "{name} {note}: {pieces} of gift {gift_id}, {cents} cents, thanked: {is_thanked}"
 }
 
 fn thanks_in(reply: Reply) -> List<Text> {
   var lines = List<Text>()
   list = json.parse(reply.body)
+  lines.push("{list.at("notes_left").int()} notes left")
   for giver in list.at("givers").items() {
     name = giver.at("giver_name").text()
+    if not giver.at("thanked").bool() { lines.push("{name} is owed a note") }
     for thanks in giver.at("gifts").items() { lines.push(thanks_line(name, thanks)) }
   }
 

@@ -1,4 +1,5 @@
 import json
+import tasks
 import server/scenarios { Reply, TestClient, move_clock }
 import ./scene { Wedding, add_past_wedding, admin, invite_as, join_with, sign_up, with_server }
 
@@ -12,6 +13,13 @@ fn add_party(name: Str = "ann") -> Party {
   ids = wedding.priced_wish([[("CUP", 8), ("PAN", 1), ("SOFA", 2)]])
   (bo, cy) = (wedding.add_guest("bo"), wedding.add_guest("cy"))
   Party { wedding, bo, cy, cup: ids[0], pan: ids[1], sofa: ids[2] }
+}
+
+// Returns the same registry, as its second partner uses it.
+fn Wedding.add_partner(self) -> Wedding {
+  partner = sign_up("al")
+  expect join_with(partner, invite_as(@couple, @path, "couple")).status() == 201
+  Wedding { ..self, couple: partner }
 }
 
 fn Wedding.receive(self, sku: Str, quantity: Int) -> Reply {
@@ -60,8 +68,7 @@ fn call_both(client: TestClient, path: Str) -> List<Reply> {
 test "either partner ticks off all that one guest gave, or forgets that, and can do so again" {
   with_server(() => {
     Party { wedding, bo, cy, cup, pan, .. } = add_party()
-    partners = Wedding { ..wedding, couple: sign_up("al") }
-    _ = join_with(partners.couple, invite_as(wedding.couple, wedding.path, "couple"))
+    partners = wedding.add_partner()
     _ = wedding.deliver(bo, cup, "CUP", 2)
     _ = wedding.deliver(bo, pan, "PAN", 1)
     _ = wedding.deliver(cy, cup, "CUP", 1)
@@ -226,5 +233,33 @@ test "no note covers a surprise until it's revealed, and then its giver is owed 
     expect wedding.ticks() == "2 left; [ ] bo: [x] 1 pan, [ ] 1 cup; [ ] cy: [ ] 1 cup"
     _ = wedding.tick_off(cy)
     expect wedding.ticks() == "1 left; [ ] bo: [x] 1 pan, [ ] 1 cup; [x] cy: [x] 1 cup"
+  })
+}
+
+test "both partners tick a guest off while a parcel is recorded" {
+  with_server(() => {
+    Party { wedding, bo, cy, cup, pan, .. } = add_party()
+    writers = [wedding, wedding.add_partner()]
+    _ = wedding.deliver(bo, pan, "PAN", 1)
+    _ = wedding.buy_and_ship(cy, cup, 1)
+    path = wedding.notes_to(bo)
+    replies = simulate(only: [], () => tasks.map_index(3, i => {
+      if i < 2 { writers[i].couple.post(path, "") } else { wedding.unpack(`{"sku":"CUP"}`) }
+    }))
+
+    expect replies.map(reply => reply.status()) == [204, 204, 201]
+    expect wedding.ticks() == "1 left; [x] bo: [x] 1 pan; [ ] cy: [ ] 1 cup"
+  })
+}
+
+test "a note that's retried with its key doesn't cover what has arrived since" {
+  with_server(() => {
+    Party { wedding, bo, cup, pan, .. } = add_party()
+    couple = wedding.couple.with_header("idempotency-key", "the-first-note")
+    _ = wedding.deliver(bo, pan, "PAN", 1)
+    expect couple.post(wedding.notes_to(bo), "").status() == 204
+    _ = wedding.deliver(bo, cup, "CUP", 1)
+    expect couple.post(wedding.notes_to(bo), "").status() == 204
+    expect wedding.ticks() == "1 left; [ ] bo: [x] 1 pan, [ ] 1 cup"
   })
 }

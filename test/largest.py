@@ -116,5 +116,16 @@ with server():
     assert len(timed("GET", f"/shop{path}/gifts", ADMIN)["gifts"]) == 8990 + 4999 + 7
     assert len(timed("GET", f"{path}/never-arrived", couple)["gifts"]) == 8990 + 6
     assert len(timed("GET", f"{path}/thank-you-list", couple)["givers"]) == 2001
+
+    # One guest has 200 cards, and notes have covered every other card that's shown.
+    sql("""
+        update card set giver_id = 'busiest', is_surprise = false where -id between 1001 and 1200;
+        insert into thanked_card
+        select registry_id, id, 2 from card where giver_id <> 'busiest' and not is_surprise
+        """)
+    for method, notes_left in [("POST", 0), ("DELETE", 1)]:
+        timed(method, f"{path}/givers/busiest/thanked", couple)
+        assert timed("GET", f"{path}/thank-you-list", couple)["notes_left"] == notes_left
+
     assert len(timed("GET", f"{path}/credit", couple)["entries"]) == 50_000 + 8
     assert timed("GET", f"/shop{path}/credit", ADMIN)["balance_cents"] == 1000
