@@ -87,6 +87,7 @@ spec fn are_shares_of(
 ) -> Bool {
   givers.size == contributions.size and every i, given in contributions {
     (givers[i].from, givers[i].is_surprise) == read_card(given.card_id)
+      and givers[i].card_id == given.card_id
       and givers[i].cents == given.cents
   }
 }
@@ -154,6 +155,7 @@ fn credit(
   claim if gift.card_id is some(card_id) {
     result.givers.last() is some(share)
       and (share.from, share.is_surprise) == read_card(card_id)
+      and share.card_id == card_id
       and share.cents is none
   }
 

@@ -45,8 +45,29 @@ fn list_thanks(couple: Couple, edit tx: Tx) -> ThankYouList {
 }
 
 fn by_giver(due: [(Share, Thanks)], take unannounced: List<Parcel>) -> ThankYouList {
+  // Whoever has a line that no note covered is owed one, and nobody else is.
+  claim every (share, _) in due {
+    if share.from is some(from) {
+      any giver in result.givers { giver.giver_id == from.giver_id }
+    }
+  }
+
+  claim every giver in result.givers { giver.thanked != is_owed(giver.giver_id, due) }
+
+  // Each of them is counted once.
+  claim result.givers.all_distinct(giver => giver.giver_id)
+  claim result.notes_left == result.givers.count(giver => not giver.thanked)
+
   var by_id = Map<Text, Giver>(), surprises = List<Thanks>()
-  for (share, thanks) in due {
+  for at, (share, thanks) in due {
+    invariant every id, giver in by_id {
+      giver.giver_id == id and giver.thanked != is_owed(id, due[..at])
+    }
+
+    invariant every (earlier, _) in due[..at] {
+      if earlier.from is some(from) { by_id.has(from.giver_id) }
+    }
+
     if share.from is some(from) {
       new = Giver { giver_id: from.giver_id, giver_name: from.giver_name }
       edit giver = by_id.get_or_insert(from.giver_id, new)
@@ -66,6 +87,15 @@ fn by_giver(due: [(Share, Thanks)], take unannounced: List<Parcel>) -> ThankYouL
   }
 }
 
+// A hidden surprise is from nobody.
+spec fn is_from(share: Share, giver_id: Str) -> Bool {
+  share.from is some(from) and from.giver_id == giver_id
+}
+
+spec fn is_owed(giver_id: Str, due: [(Share, Thanks)]) -> Bool {
+  any (share, thanks) in due { is_from(share, giver_id) and not thanks.thanked }
+}
+
 // Returns all that's due thanks, as the couple may see it. So a hidden surprise is nobody's, and no
 // note can give its giver away.
 fn load_due(edit tx: Tx, couple: Couple) -> List<(Share, Thanks)> {
@@ -77,6 +107,11 @@ fn load_due(edit tx: Tx, couple: Couple) -> List<(Share, Thanks)> {
 
 // `covered` has the most pieces that any note covered, by their card's id.
 fn thanks_for(received: Received, covered: Map<Int, Int>) -> List<(Share, Thanks)> {
+  // No line is ticked off by another's note, or for more pieces than its own covered.
+  claim every (share, thanks) in result {
+    thanks.thanked == (covered.has(share.card_id) and covered[share.card_id] >= thanks.quantity)
+  }
+
   var all = List<(Share, Thanks)>()
   for credited in received.gifts {
     (gift, quantity) = (credited.gift, credited.honored())
@@ -130,6 +165,28 @@ fn forget_notes(couple: Couple, edit tx: Tx, giver_id: Str) {
 
 // Returns what a note to this guest would cover, or fails with 404 if that's nothing.
 fn note_to(giver_id: Str, due: [(Share, Thanks)]) -> List<ThankedCard> {
+  // It covers nobody else's line, no hidden surprise, and no piece that's still to come.
+  claim if succeeds {
+    every card in result {
+      any (share, thanks) in due {
+        is_from(share, giver_id)
+          and card.card_id == share.card_id
+          and card.quantity == thanks.quantity
+      }
+    }
+  }
+
+  // It leaves out none of theirs, and is only refused if they have none.
+  claim if succeeds {
+    every (share, thanks) in due {
+      if is_from(share, giver_id) {
+        result.has(ThankedCard { card_id: share.card_id, quantity: thanks.quantity })
+      }
+    }
+  }
+
+  claim succeeds == any (share, _) in due { is_from(share, giver_id) }
+
   var note = List<ThankedCard>()
   for (share, thanks) in due {
     if share.from?.giver_id == giver_id {
