@@ -1,0 +1,82 @@
+# Reviews
+
+## 2027-01-08, at 620ef96
+
+Two bugs, both in what becomes of a parcel. Neither loses money or gives a surprise away. Each case
+begins with a new registry whose wedding is past, with guests Bo and Cy. A cup is 900 cents.
+
+### 1. A guest whose parcel came is listed as never arrived, and can't be thanked
+
+6 cups are wanted.
+
+1. Bo buys 2, and Cy reports 2 from elsewhere.
+2. The couple records Bo's parcel, `{"sku": "CUP", "quantity": 2, "tracking": "T1"}`, before staff
+   have recorded its shipment. It's taken for Cy's.
+3. They record Cy's, the same under `X9`. It's unannounced. (Naming her gift is `not_on_the_way`.)
+4. Staff ship Bo's 2 under `T1`.
+
+**Right:** Bo and Cy are each due thanks for 2, `notes_left` is 2, nothing is unannounced or never
+arrived, and 4 are bought, with 2 still wanted. README.md lists when a parcel counts as a second
+gift, and Cy's fits none of those cases: it came after her report. It also says that nothing else
+rematches a parcel, so the owner may choose to accept this, and add it to that list.
+
+**Seen:** only Bo is due thanks, and `notes_left` is 1. Cy is under never arrived, ticking her off is
+404, and `X9` is still unannounced. 6 are bought and 0 still wanted, so buying a cup is `not_wanted`.
+Nothing tells the couple that her gift was taken back. Removing `X9` and recording it again mends it.
+
+### 2. Recording a parcel and removing it settles a piece that the shop never settled
+
+2 cups are wanted, and Bo buys both.
+
+1. Staff ship 1 under `T1`, and write it off with `"shipped": true, "settle": "credit"`.
+2. It turns up in a parcel under `T1`, and staff return it, with no `settle`.
+3. They ship the other under `T2`, and write it off, with no `settle`. The couple ticks Bo off. His
+   line is of 1, `notes_left` is 0, and his gift is under never arrived.
+4. The couple records a parcel of 1 under `T2` by mistake, and removes it.
+
+**Right:** all is as after step 3. NOTES.md says that a piece written off without `settle` "stays
+among those that never arrived until it turns up". It also says that removing a parcel writes a
+settled piece off again first, but the only settled piece here has gone back to the shop.
+
+**Seen:** the gift has `settled: 1`, and never arrived is empty, so nothing there shows the lost cup.
+Bo's line is of 2 and isn't thanked, and `notes_left` is 1, so he gets a second note for nothing new.
+The balance stays 900.
+
+### For the owner to decide
+
+These follow README.md or NOTES.md, but could hurt someone. Each was tried.
+
+- **Staff can keep a way in.** Sam, on the staff, replaces the token of a couple with one account,
+  invites a partner, and joins with a customer's account of his own. After his token and theirs are
+  replaced, he still changes their address and orders a 120,000-cent sofa at their charge. Nobody can
+  remove him.
+- **One piece can earn credit twice,** though rule 11 says that none does. Of 2 cups, one is written
+  off unsent, with no `settle`. The other is lost, credited, turns up, and is returned with `credit`.
+  The balance is 1,800. The last ticket let this count stand, so rule 11 says too much.
+- **A parcel that goes back to the shop unopened is taken for one that came.** 4 cups are shipped, 2
+  under `T1` and 2 under `T2`. `T1` arrives, and staff return `T2`'s with `credit`. 2 cups still show
+  as never arrived, and writing those off with `credit` makes the balance 3,600, with 2 cups kept.
+- **A forgotten `settle` can't be mended.** The couple pays 6,000 of credit for a pan, and staff write
+  it off unsent without `settle`. Settling it is then `not_awaited`, and canceling is `too_late`.
+- **A note for a wrong match can't be forgotten while it's wrong.** Cy is ticked off for a parcel that
+  its shipment then gives to Bo. `DELETE` is 404, and her own cups are thanked as soon as they arrive.
+- **Wanting fewer needs no `confirm`.** Setting a sofa's `wanted` to 0 and back releases 110,000 cents
+  of pledges for good.
+- **A parcel from before its product was listed doesn't count against the list,** so a guest can buy
+  the one vase that the couple already has.
+- **`notes_left` is 0 while a hidden surprise is unthanked,** and stays so if it's never revealed.
+- **A canceled purchase just leaves the shop's list,** with nothing to say that a refund is due.
+
+### Tried, with no fault found
+
+- 15,000 random requests on 100 registries. After each, the notes were compared with a model written
+  from the ticket, and the balance with what was settled, closed and ordered.
+- 13,500 more from 18 callers at once, among them notes, reports and removing wishes. None got a 5xx,
+  and the balance added up.
+- A second server, killed during 400 settled returns with keys, then restarted and sent them again.
+  Each counted once, and an earlier note still stood.
+- Strangers, guests and staff on the note routes, odd ids, and a key reused for another request.
+- Dates from year 0 to 10000, NUL and half surrogates, nulls, and misspelled or misplaced fields.
+- A surprise that's revealed by its time after a note, and a reservation whose time was set to be up.
+- 2,000 guests, with 9,990 credited pledges and the longest notes, or with names that are slow to sort.
+  The thank-you list took at most 0.34 s, and a note 0.07 s.
