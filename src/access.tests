@@ -1,0 +1,52 @@
+import server/scenarios
+import ./scene { add_past_wedding, to_ship, with_server }
+
+with scenarios
+
+test "a reservation isn't bought or canceled by a request that asks for something else" {
+  with_server(() => {
+    wedding = add_past_wedding("ann")
+    cup = wedding.priced_wish([[("CUP", 8)]])[0]
+    (bo, path) = (wedding.add_guest("bo"), wedding.path)
+    gift = "{path}/gifts/{wedding.give(bo, "reservations", cup, 4).int_at("id")}"
+    for way in ["purchase", "outside-purchase"] {
+      refusal = bo.post("{gift}/{way}", `{"quantity":1,"card":{"is_surprise":true}}`)
+      expect refusal.status() == 400 and refusal.text_at("code") == "unknown_name"
+    }
+
+    expect bo.get("{path}/wishes").int_at("items.0.alternatives.0.items.0.reserved") == 4
+    expect wedding.couple.get("{path}/gifts").int_at("gifts.size") == 0
+    expect bo.post("{gift}/purchase", `{}`).status() == 200 and wedding.bought() == 4
+
+    for body in [`{"quantity":1}`, "[1]"] { expect bo.post("{gift}/cancel", body).status() == 400 }
+    expect wedding.bought() == 4
+    expect bo.post("{gift}/cancel", "").status() == 200 and wedding.still_wanted() == [8]
+  })
+}
+
+test "nor is a pledge, a surprise, an order or a parcel ended by one" {
+  with_server(() => {
+    wedding = add_past_wedding("ann")
+    ids = wedding.priced_wish([[("CUP", 8), ("SOFA", 1)]])
+    (couple, bo, path) = (wedding.couple, wedding.add_guest("boris"), wedding.path)
+    pledge = wedding.chip_in_secretly(bo, ids[1], 50_000)
+    order = wedding.order(ids[0], 2, 1800).int_at("id")
+    parcel = wedding.unpack(`{"sku":"CUP"}`).int_at("parcel.id")
+    (cents, one) = (`{"cents":1000}`, `{"quantity":1}`)
+    later = `{"reveal_at":"2030-01-01T00:00:00Z"}`
+    for refusal in [
+      bo.post("{path}/contributions/{pledge.int_at("id")}/withdraw", cents),
+      couple.post("{path}/items/{ids[1]}/close-fund", cents),
+      bo.post("{path}/cards/{pledge.int_at("card_id")}/reveal", later),
+      couple.post("{path}/orders/{order}/cancel", one),
+      couple.call("DELETE", "{path}/parcels/{parcel}", one),
+    ] {
+      expect refusal.status() == 400 and refusal.text_at("code") == "unknown_name"
+    }
+
+    gifts = couple.get("{path}/gifts")
+    expect gifts.int_at("funds.0.pledged_cents") == 50_000 and not gifts.contains("boris")
+    expect to_ship() == [2] and couple.get("{path}/parcels").int_at("items.0.unannounced") == 1
+    expect wedding.balance() == 0
+  })
+}
