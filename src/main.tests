@@ -2,7 +2,7 @@
 import json
 import server/access_test { Customer }
 import server/request_search
-import server/scenarios { Reply, TestClient }
+import server/scenarios { Reply, TestClient, fill_in_path, served_routes }
 import server/test_db
 import server/two_worlds
 import ./scene { Wedding, add_wedding, admin, with_server }
@@ -122,6 +122,28 @@ test "each route keeps registries apart, and each role to its own routes" {
 test "no series of requests gets a 500" (seed: request_search.Seed) {
   set_time_limit(10m)
   request_search.run(with_server, seed, set_up_registry, requests: 300)
+}
+
+test "every write refuses a field that it doesn't know, and any body but an object" {
+  with_server(() => {
+    wedding = add_wedding("ann")
+    callers = [wedding.couple, wedding.add_guest("bo"), admin()]
+    for (method, pattern) in served_routes() {
+      if method == "GET" { continue }
+      path = fill_in_path(pattern.replace("/registries/:registry", wedding.path), ["1"])[0]
+      for body in [`{"color":"red"}`, `{"color":null}`, "[]", "null", "1", `"red"`, "color=red"] {
+        replies = callers.map(caller => caller.call(method, path, body))
+
+        // Those who may not use the route are turned away first.
+        refusals = replies.filter(reply => reply.status() is not 403 | 404)
+        expect not refusals.is_empty()
+        for refusal in refusals {
+          expect refusal.status() == 400
+          if body.starts_with("\{") { expect refusal.text_at("code") == "unknown_name" }
+        }
+      }
+    }
+  })
 }
 
 // Gives a surprise in each way, and reserves a cup openly. Returns the reply to the contribution
