@@ -59,6 +59,7 @@ SPEC.md is a short brief. These are the choices that the owner is likeliest to w
 15. A guest who gives more after their thank-you note is owed another, once it's due thanks and
     isn't a hidden surprise.
 16. A note to one guest never ticks off another's gift, or anything in another registry.
+17. No write succeeds with a field in its body that it doesn't know.
 
 ## Other rules
 

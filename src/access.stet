@@ -145,6 +145,24 @@ pub fn invited_by(edit tx: Tx, code: Str) -> Invited {
 
 pub fn Invited.seats(self) -> sql.Writable<Members> { Members.writable(@registry) }
 
+// ## Writes that take no body
+// The library ignores a body that a handler doesn't read, so each such write takes a NoBody. It's
+// here because reading an input by hand is an opt-out.
+
+// Nothing, or `{}`. Anything else is refused as it would be by a route that has fields.
+pub type NoBody {}
+
+data NoFields is Json {}
+
+pub NoBody is http.Input {
+  source = :body
+  fn read(request: http.Request, _name: Str) -> NoBody {
+    sent = request.any_sent()
+    if not sent.body().is_empty() { _ = sent.read<NoFields>() }
+    NoBody {}
+  }
+}
+
 // ## Tables
 
 pub type Accounts {}

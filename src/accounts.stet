@@ -9,7 +9,7 @@ import server/http { Anyone, Created, SignedIn, Staff }
 import server/rate
 import server/row
 import server/verbs { Verbs }
-import ./access { Role }
+import ./access { NoBody, Role }
 import ./units { Name }
 
 pub fn add_routes(edit router: http.Router<Text>) {
@@ -53,7 +53,7 @@ fn add_account(staff: Staff<Text>, edit tx: Tx, new: NewAccount) -> Created<Adde
 }
 
 // The account's last token stops working.
-fn replace_token(staff: Staff<Text>, edit tx: Tx, id: Int) -> http.Response {
+fn replace_token(staff: Staff<Text>, edit tx: Tx, id: Int, _: NoBody) -> http.Response {
   if id == access.admin_id {
     fail error.conflict("the admin's token is the setting ADMIN_TOKEN", code: "admin_token")
   }

@@ -6,7 +6,7 @@ import server/db { Tx }
 import server/db_group
 import server/http { Created }
 import server/verbs { Verbs }
-import ./access { Guest }
+import ./access { Guest, NoBody }
 import ./cards { NewCard, OwnCard }
 import ./store
 import ./units { Cents, Quantity }
@@ -62,15 +62,15 @@ fn add_gift(
   Created(views.gift_view(saved, id))
 }
 
-fn buy_reserved(guest: Guest, edit tx: Tx, id: Int) -> GiftView {
+fn buy_reserved(guest: Guest, edit tx: Tx, id: Int, _: NoBody) -> GiftView {
   change_own_gift(edit tx, guest, id, wish => wish.buy_reserved(id, is_elsewhere: false))
 }
 
-fn buy_reserved_elsewhere(guest: Guest, edit tx: Tx, id: Int) -> GiftView {
+fn buy_reserved_elsewhere(guest: Guest, edit tx: Tx, id: Int, _: NoBody) -> GiftView {
   change_own_gift(edit tx, guest, id, wish => wish.buy_reserved(id, is_elsewhere: true))
 }
 
-fn cancel_gift(guest: Guest, edit tx: Tx, id: Int) -> GiftView {
+fn cancel_gift(guest: Guest, edit tx: Tx, id: Int, _: NoBody) -> GiftView {
   change_own_gift(edit tx, guest, id, wish => wish.cancel(id))
 }
 
@@ -105,7 +105,7 @@ fn contribute(guest: Guest, edit tx: Tx, new: NewContribution) -> Created<Contri
   Created(views.contribution_view(saved, pledge.id))
 }
 
-fn withdraw(guest: Guest, edit tx: Tx, id: Int) -> ContributionView {
+fn withdraw(guest: Guest, edit tx: Tx, id: Int, _: NoBody) -> ContributionView {
   mine = cards.ids_of(edit tx, guest)
   wish_id = error.found(tx.one<Int>("""
     select wish_id from {access.contributions(guest.registry)}
@@ -115,7 +115,7 @@ fn withdraw(guest: Guest, edit tx: Tx, id: Int) -> ContributionView {
   views.contribution_view(saved, id)
 }
 
-fn reveal_card(guest: Guest, edit tx: Tx, id: Int) {
+fn reveal_card(guest: Guest, edit tx: Tx, id: Int, _: NoBody) {
   claim before cards.end_surprise(_, _, card_id) { card_id == id }
 
   cards.end_surprise(edit tx, guest, id)

@@ -6,7 +6,7 @@ import server/http
 import server/owned { Tenant }
 import server/row
 import server/verbs { Verbs }
-import ./access { Couple, Shop }
+import ./access { Couple, NoBody, Shop }
 import ./registries
 import ./store
 import ./units { Amount }
@@ -38,7 +38,7 @@ pub fn balance(edit tx: Tx, registry: Tenant) -> Amount {
   row.required(tx.one<Amount>("select coalesce(sum(cents), 0)::bigint from {entries}"))
 }
 
-fn close_fund(couple: Couple, edit tx: Tx, id: Int) -> WishView {
+fn close_fund(couple: Couple, edit tx: Tx, id: Int, _: NoBody) -> WishView {
   wish_id = store.wish_of_item(edit tx, couple.registry, id)
   registries.require_wedding_is_over(edit tx, couple)
   (cents, saved) = store.update(edit tx, couple.registry, wish_id, (wish, _) => wish.close_fund(id))

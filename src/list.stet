@@ -5,7 +5,7 @@ import server/db { Tx }
 import server/db_group
 import server/http { Created }
 import server/verbs { Verbs }
-import ./access { Couple, Member, Product }
+import ./access { Couple, Member, NoBody, Product }
 import ./store
 import ./units { Count, Name, Quantity, Sku }
 import ./views { WishView }
@@ -70,7 +70,7 @@ fn require_room_for(edit tx: Tx, couple: Couple, items: [Item]) {
   if skus.size > max_items_per_registry { fail error.conflict(code: "too_many_items") }
 }
 
-fn remove_wish(couple: Couple, edit tx: Tx, id: Int) {
+fn remove_wish(couple: Couple, edit tx: Tx, id: Int, _: NoBody) {
   _ = store.update(edit tx, couple.registry, id, (wish, _) => wish.remove())
 }
 

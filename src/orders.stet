@@ -6,7 +6,7 @@ import server/db_group
 import server/http { Created }
 import server/owned { Tenant }
 import server/verbs { Verbs }
-import ./access { Couple, Shop }
+import ./access { Couple, NoBody, Shop }
 import ./ledger { Entry }
 import ./store
 import ./units { Amount, Quantity }
@@ -55,7 +55,7 @@ fn place(
   views.gift_view(saved, order.id)
 }
 
-fn cancel_order(couple: Couple, edit tx: Tx, id: Int) -> GiftView {
+fn cancel_order(couple: Couple, edit tx: Tx, id: Int, _: NoBody) -> GiftView {
   registry = couple.registry
   wish_id = store.wish_of_gift(edit tx, registry, id)
   (cents, saved) = store.update(edit tx, registry, wish_id, (wish, _) => wish.cancel_order(id))

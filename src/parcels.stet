@@ -10,7 +10,7 @@ import server/owned { Tenant }
 import server/row
 import server/row_ids { Id }
 import server/verbs { Verbs }
-import ./access { Couple, Parcels, Shop }
+import ./access { Couple, NoBody, Parcels, Shop }
 import ./store
 import ./units { Name, Quantity, Sku, Tracking }
 import ./wishes { Match, Origin, Portion, Wish }
@@ -145,7 +145,7 @@ fn list_parcels(couple: Couple, edit tx: Tx, paging: owned.Wanted<100>) -> Page<
 }
 
 // For a parcel that was recorded by mistake. What it matched is awaited, or written off, again.
-fn remove_parcel(couple: Couple, edit tx: Tx, id: Int) {
+fn remove_parcel(couple: Couple, edit tx: Tx, id: Int, _: NoBody) {
   undo_matches(edit tx, couple.registry, id)
   tx.must_change("delete from {access.parcels(couple.registry)} where id = {id}")
 }

@@ -6,7 +6,7 @@ import unicode
 import server/db { Tx }
 import server/http
 import server/verbs { Verbs }
-import ./access { Couple }
+import ./access { Couple, NoBody }
 import ./cards
 import ./credits { Received, Share }
 import ./parcels { Parcel }
@@ -146,7 +146,7 @@ fn thanks_to(
 // A line that a note covered. It's known by its card, since each gift and pledge has its own.
 data ThankedCard is Row { card_id: Int, quantity: Int }
 
-fn add_note(couple: Couple, edit tx: Tx, giver_id: Str) {
+fn add_note(couple: Couple, edit tx: Tx, giver_id: Str, _: NoBody) {
   note = note_to(giver_id, load_due(edit tx, couple))
 
   // An earlier note may have covered more, if a parcel has since been removed.
@@ -155,7 +155,7 @@ fn add_note(couple: Couple, edit tx: Tx, giver_id: Str) {
     """)
 }
 
-fn forget_notes(couple: Couple, edit tx: Tx, giver_id: Str) {
+fn forget_notes(couple: Couple, edit tx: Tx, giver_id: Str, _: NoBody) {
   _ = note_to(giver_id, load_due(edit tx, couple))  // It's refused whenever a note would be.
 
   // A note may have covered a line that has since left the list, so this takes all of their cards.
