@@ -65,11 +65,11 @@ fn ship(shop: Shop, edit tx: Tx, id: Int, new: Shipment) -> GiftView {
 // How the shop makes good the pieces that were returned or written off.
 type Settlement = credit | replace
 
-data Return is Json { quantity: Quantity, settle: Settlement? = none }
+data Return is Json { quantity: Quantity, arrived: Bool? = none, settle: Settlement? = none }
 
 fn return_order(shop: Shop, edit tx: Tx, id: Int, sent: Return) -> GiftView {
   gift = change_gift(edit tx, shop.registry, id, by_shop: true, wish => {
-    wish.take_back(id, sent.quantity, is_settled: sent.settle is not none)
+    wish.take_back(id, sent.quantity, sent.arrived, is_settled: sent.settle is not none)
   })
 
   if sent.settle is some(how) { settle(edit tx, shop, how, :returned, gift, sent.quantity) }
@@ -112,7 +112,7 @@ fn return_outside(couple: Couple, edit tx: Tx, id: Int, sent: Pieces) -> GiftVie
     couple.registry,
     id,
     by_shop: false,
-    wish => wish.take_back(id, sent.quantity),
+    wish => wish.take_back(id, sent.quantity, arrived: none),
   )
 }
 

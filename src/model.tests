@@ -33,6 +33,9 @@ pub fn Label.tracking(self) -> Tracking? {
 // Which pieces staff say that they're writing off.
 pub type Which = unsaid | sent | unsent
 
+// Which pieces staff say that they're taking back.
+pub type Whence = unsaid | came | on_the_way
+
 // How staff settle a return or a write-off.
 pub type Settle = unsettled | credit | replace
 
@@ -52,7 +55,7 @@ pub type Step =
   | withdraw(Recent)
   | close_fund
   | ship(Recent, Few, Tracking)
-  | take_back(Recent, Few, Settle)
+  | take_back(Recent, Few, Whence, Settle)
   | write_off(Recent, Few, Which, Settle)
   | unpack(Thing, Few, Label, Bool)
   | remove_parcel(Recent)
@@ -67,7 +70,7 @@ pub type Delivery =
   | order(Few, Charge)
   | cancel_order(Recent)
   | ship(Recent, Few, Tracking)
-  | take_back(Recent, Few, Settle)
+  | take_back(Recent, Few, Whence, Settle)
   | write_off(Recent, Few, Which, Settle)
   | unpack(Few, Label, Bool)
   | remove_parcel(Recent)
@@ -84,7 +87,7 @@ fn Delivery.step(self) -> Step {
     :order(n, most) => :order(:cup, n, most)
     :cancel_order(back) => :cancel_order(back)
     :ship(back, n, tracking) => :ship(back, n, tracking)
-    :take_back(back, n, settle) => :take_back(back, n, settle)
+    :take_back(back, n, whence, settle) => :take_back(back, n, whence, settle)
     :write_off(back, n, which, settle) => :write_off(back, n, which, settle)
     :unpack(n, label, is_confirmed) => :unpack(:cup, n, label, is_confirmed)
     :remove_parcel(back) => :remove_parcel(back)
@@ -215,6 +218,16 @@ fn Model.move(edit self, gift: Int, n: Int, from: [Place], to: Place) -> Bool {
 
 pub fn Model.is_shop_order(self, gift: Int) -> Bool {
   @pieces.any(piece => piece.gift == gift and piece.is_from_shop)
+}
+
+fn Model.take_back(edit self, gift: Int, n: Int, whence: Whence) -> Bool {
+  from: List<Place> = match if @is_shop_order(gift) { whence } else { Whence.unsaid } {
+    :came => [:turned_up, :arrived]
+    :on_the_way => [:on_the_way]
+    :unsaid => [:turned_up, :arrived, :on_the_way]
+  }
+
+  @move(gift, n, from, :returned)
 }
 
 fn Model.write_off(edit self, gift: Int, n: Int, which: Which, how: Settle) -> Bool {
@@ -388,7 +401,7 @@ pub fn Model.target_of(self, step: Step) -> Int {
       | :cancel(back)
       | :cancel_order(back)
       | :ship(back, _, _)
-      | :take_back(back, _, _)
+      | :take_back(back, _, _, _)
       | :write_off(back, _, _, _)
       | :unpack(_, _, :for_gift(back, _), _) => @gift_ids.reversed().get(back)
     else => none
@@ -463,10 +476,8 @@ pub fn Model.apply(edit self, step: Step, id: Int) -> Bool {
       if not @move(target, n, [:unshipped], :on_the_way) { return false }
       @shipped.grow_by(n, Shipped { gift: target, thing: own[0].thing, tracking })
     }
-    :take_back(_, n, how) => {
-      return @move(target, n, [:turned_up, :arrived, :on_the_way], :returned)
-        and @settle("return", target, n, how, id)
-    }
+    :take_back(_, n, whence, how) =>
+      return @take_back(target, n, whence) and @settle("return", target, n, how, id)
     :write_off(_, n, which, how) =>
       return @write_off(target, n, which, how) and @settle("write_off", target, n, how, id)
     :unpack(thing, n, label, is_confirmed) =>

@@ -340,3 +340,12 @@ pub spec fn left_to_ship(gift: Gift) -> Int {
     0
   }
 }
+
+// The pieces that have been sent, and have neither arrived nor been written off.
+pub spec fn with_carrier(gift: Gift) -> Int {
+  bought = if gift.status is :bought { gift.quantity } else { 0 }
+  bought - left_to_ship(gift) - gift.arrived - gift.written_off
+}
+
+// The pieces that have arrived, and haven't gone back.
+pub spec fn with_couple(gift: Gift) -> Int { gift.arrived - gift.returned }

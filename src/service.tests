@@ -2,7 +2,7 @@
 // every list that the couple, the guests and the shop can read has to be just what's expected.
 import json
 import server/scenarios { Reply, TestClient, checkpoint, move_clock }
-import ./model { Delivery, Label, Model, Settle, Step, Thing, Which, price, steps_of }
+import ./model { Delivery, Label, Model, Settle, Step, Thing, Whence, Which, price, steps_of }
 import ./scene { Wedding, add_past_wedding, admin, with_server }
 
 with scenarios
@@ -79,11 +79,13 @@ fn World.post_as_keeper(
   quantity: Int,
   how: Settle,
   which: Which = :unsaid,
+  whence: Whence = :unsaid,
 ) -> Reply {
   path = "{@wedding.path}/gifts/{@gift_ids.get(gift) else 0}/{route}"
   body = json.object().int("quantity", quantity).finish()
   var shops_body = json.object().int("quantity", quantity)
   if which is not :unsaid { shops_body = shops_body.put("shipped", which is :sent) }
+  if whence is not :unsaid { shops_body = shops_body.put("arrived", whence is :came) }
   if how is not :unsettled { shops_body = shops_body.text("settle", how.name) }
   callers = [(admin(), "/shop{path}", shops_body.finish()), (@wedding.couple, path, body)]
   is_shops = @model.is_shop_order(gift)
@@ -109,7 +111,7 @@ fn World.send(self, turn: Turn, id: Int) -> Reply {
       @post_as_giver(target, "contributions/{@pledge_ids.get(target) else 0}/withdraw")
     :close_fund => @wedding.close_fund(@item_ids[Int(Thing.piano)])
     :ship(_, n, tracking) => @wedding.ship(gift_id, n, tracking.name.upper_ascii())
-    :take_back(_, n, how) => @post_as_keeper(target, "returns", n, how)
+    :take_back(_, n, whence, how) => @post_as_keeper(target, "returns", n, how, whence: whence)
     :write_off(_, n, which, how) => @post_as_keeper(target, "write-offs", n, how, which)
     :unpack(thing, n, label, is_confirmed) => {
       var parcel = json.object().text("sku", sku_of(thing)).int("quantity", n)
@@ -160,7 +162,7 @@ fn World.remember(edit self, turn: Turn, id: Int, reply: Reply, next: Model) {
 
       return
     }
-    :ship(_, _, _) | :take_back(_, _, _) | :write_off(_, _, _, _) => {
+    :ship(_, _, _) | :take_back(_, _, _, _) | :write_off(_, _, _, _) => {
       // The newest gift is a replacement, or what's still unannounced of a rematched parcel.
       if next.gift_ids.has(id) {
         gifts = json.parse(@wedding.couple.get("{@wedding.path}/gifts").body).at("gifts")

@@ -63,8 +63,11 @@ fn Wish.apply(edit self, step: Step, id: Int, model: Model) -> Bool {
       :withdraw(_) => @withdraw(target)
       :close_fund => _ = @close_fund(Int(Thing.piano))
       :ship(_, n, _) => @ship(target, n)
-      :take_back(_, n, how) =>
-        @take_back(target, n, is_settled: how is not :unsettled and model.is_shop_order(target))
+      :take_back(_, n, whence, how) => {
+        is_said = whence is not :unsaid and model.is_shop_order(target)
+        is_settled = how is not :unsettled and model.is_shop_order(target)
+        @take_back(target, n, if is_said { whence is :came } else { none }, is_settled)
+      }
       :write_off(_, n, which, how) => {
         is_said = which is not :unsaid and model.is_shop_order(target)
         is_settled = how is not :unsettled and model.is_shop_order(target)
@@ -85,7 +88,7 @@ fn Wish.apply(edit self, step: Step, id: Int, model: Model) -> Bool {
       :two_days_pass => @free_lapsed(now + 48h)
     }
 
-    if step is :take_back(_, n, :replace) | :write_off(_, n, _, :replace)
+    if step is :take_back(_, n, _, :replace) | :write_off(_, n, _, :replace)
         and model.is_shop_order(target) {
       _ = @order_replacement(Order { id, item_id: @gifts[target].item_id, quantity: n })
     }

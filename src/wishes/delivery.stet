@@ -42,14 +42,32 @@ pub fn Wish.ship(edit self, id: Int, quantity: Quantity) {
   gift.shipped += quantity
 }
 
-// A piece that's returned is wanted again. It must have arrived, even if nobody recorded that.
-pub fn Wish.take_back(edit self, id: Int, quantity: Quantity, is_settled: Bool = false) {
+// A piece that's returned is wanted again, and counts as having arrived. `arrived` says whether
+// these had come or were on the way. Without it, those that had come go first.
+pub fn Wish.take_back(
+  edit self,
+  id: Int,
+  quantity: Quantity,
+  arrived: Bool?,
+  is_settled: Bool = false,
+) {
   claim if succeeds { rules.are_kept(old self, self) }
   claim if succeeds { rules.keeps_record(old self, self) }
 
   // Just these pieces earn credit, and only if they're settled.
   claim if succeeds and (old self).gifts.get(id) is some(was) {
     @gifts[id].credited == was.credited + if is_settled { quantity } else { 0 }
+  }
+
+  // It takes the kind that it's told to, so a piece that went back unopened can't be written off.
+  claim if succeeds and (old self).gifts.get(id) is some(was) and rules.adds_up(was) {
+    from_couple = rules.with_couple(was) - rules.with_couple(@gifts[id])
+    from_carrier = rules.with_carrier(was) - rules.with_carrier(@gifts[id])
+    from_couple + from_carrier == quantity and match arrived {
+      some(true) => from_carrier == 0
+      some(false) => from_couple == 0 and @gifts[id].turned_up == was.turned_up
+      none => from_carrier == 0 or rules.with_couple(@gifts[id]) == 0
+    }
   }
 
   edit gift = @gifts.get(id) else fail error.not_found()
