@@ -103,8 +103,10 @@ SPEC.md is a short brief. These are the choices that the owner is likeliest to w
   way first, and then to written-off ones (of a shop order, only those that were shipped). No other
   parcel matches those. Such a piece counts against the list as one from elsewhere does, so it may
   pass the number wanted, and undoes no purchase. Removing the parcel writes it off again.
-- A return is taken to be of a piece that turned up, if its gift has one. A parcel can't be removed
-  once its pieces have been returned, which is `already_returned`.
+- The shop's return is of pieces that came if `arrived` is true, and of those on the way if it's
+  false. Too few of that kind is `nothing_to_return`. Any other return takes those that came first.
+  Among those that came, one that turned up goes first.
+- A parcel can't be removed once its pieces have been returned, which is `already_returned`.
 - Pieces that match nothing are unannounced. They count against the list as an outside purchase does.
 - A piece that the shop shipped under a parcel's number isn't counted twice. If it already counts as
   arrived, by a return or by another parcel, a parcel with pieces left over is refused as

@@ -95,6 +95,25 @@ test "returning the pieces that came, which go first unless it's said, leaves th
   })
 }
 
+test "a piece that goes back unopened isn't taken for one that turned up" {
+  with_server(() => {
+    wedding = add_past_wedding("ann")
+    cup = wedding.priced_wish([[("CUP", 2)]])[0]
+    order = wedding.give(wedding.add_guest("bo"), "purchases", cup, 2).int_at("id")
+    _ = wedding.ship(order, 1, "T1")
+    _ = wedding.write_off(order, `{"quantity":1,"shipped":true}`)
+    found = wedding.unpack(`{"sku":"CUP","tracking":"T1"}`)
+    unopened = `{"quantity":1,"arrived":false}`
+    expect wedding.take_back(order, unopened).text_at("code") == "nothing_to_return"
+    _ = wedding.ship(order, 1, "T2")
+    expect wedding.take_back(order, unopened).status() == 200
+
+    // The cup that's left still counts as one from elsewhere, and hasn't been returned.
+    expect wedding.couple.patch("{wedding.path}/items/{cup}", `{"wanted":0}`).status() == 200
+    expect wedding.remove_parcel(found).status() == 204
+  })
+}
+
 // ## Write-offs
 
 test "a settled piece that turns up keeps its credit, and earns no more" {

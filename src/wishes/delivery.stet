@@ -71,13 +71,20 @@ pub fn Wish.take_back(
   }
 
   edit gift = @gifts.get(id) else fail error.not_found()
-  if quantity > gift.arrived + gift.on_the_way() - gift.returned {
+  kept: Count = gift.arrived - gift.returned
+  came = match arrived {
+    some(true) => quantity
+    some(false) => 0
+    none => min(quantity, kept)
+  }
+
+  if came > kept or quantity - came > gift.on_the_way() {
     fail error.conflict(code: "nothing_to_return")
   }
 
   gift.returned += quantity
-  gift.turned_up = max(gift.turned_up - quantity, 0)
-  gift.arrived = max(gift.arrived, gift.returned)
+  gift.turned_up = max(gift.turned_up - came, 0)
+  gift.arrived += quantity - came
   if is_settled { gift.earn_credit(quantity) }
 }
 
