@@ -1,4 +1,5 @@
-import server/scenarios
+import tasks
+import server/scenarios { move_clock }
 import ./scene { Wedding, add_product, add_wedding, admin, with_server }
 
 with scenarios
@@ -56,6 +57,63 @@ test "wanting fewer releases reservations and pledges, but can't undo a purchase
 
     expect wedding.couple.patch(cup, `{"wanted":8}`).status() == 200
     expect wedding.still_wanted() == [5, 0]
+  })
+}
+
+test "a fund is only released by a change that's confirmed" {
+  with_server(() => {
+    wedding = add_wedding("ann")
+    sofa = wedding.priced_wish([[("SOFA", 1)]])[0]
+    (bo, own) = (wedding.add_guest("boris"), "{wedding.path}/my-gifts")
+    _ = wedding.chip_in(bo, sofa, 110_000)
+    refusal = wedding.want(sofa, 0)
+    expect refusal.status() == 409 and refusal.text_at("code") == "would_release"
+    expect not refusal.contains("boris") and wedding.still_wanted() == [1]
+
+    for wanted in [2, 1] { expect wedding.want(sofa, wanted).status() == 200 }
+    expect bo.get(own).text_at("contributions.0.status") == "pledged"
+    expect wedding.want(sofa, 0, is_confirmed: true).status() == 200
+    expect bo.get(own).text_at("contributions.0.status") == "released"
+  })
+}
+
+test "so is any part of a reservation, and any other refusal comes first" {
+  with_server(() => {
+    wedding = add_wedding("ann")
+    cup = wedding.priced_wish([[("CUP", 8)]])[0]
+    (bo, cy, own) = (wedding.add_guest("bo"), wedding.add_guest("cy"), "{wedding.path}/my-gifts")
+    _ = wedding.give(bo, "purchases", cup, 2)
+    for guest in [bo, cy] { _ = wedding.give(guest, "reservations", cup, 2) }
+    expect wedding.want(cup, 6).status() == 200
+    for is_confirmed in [false, true] {
+      expect wedding.want(cup, 1, is_confirmed).text_at("code") == "already_bought"
+    }
+
+    for wanted in [5, 3] {
+      expect wedding.want(cup, wanted).text_at("code") == "would_release"
+    }
+
+    expect wedding.want(cup, 3, is_confirmed: true).status() == 200
+    expect cy.get(own).text_at("gifts.0.status") == "released"
+    expect bo.get(own).int_at("gifts.1.quantity") == 1
+
+    // One that has lapsed holds nothing to release.
+    move_clock(72h)
+    expect wedding.want(cup, 2).status() == 200
+  })
+}
+
+test "when a guest pledges as the couple stops wanting it, just one of them succeeds" {
+  with_server(() => {
+    wedding = add_wedding("ann")
+    sofa = wedding.priced_wish([[("SOFA", 1)]])[0]
+    bo = wedding.add_guest("bo")
+    statuses = simulate(only: [], () => tasks.map_index(2, i => {
+      reply = if i == 0 { wedding.chip_in(bo, sofa, 100) } else { wedding.want(sofa, 0) }
+      reply.status()
+    }))
+
+    expect statuses == [201, 409] or statuses == [409, 200]
   })
 }
 

@@ -108,6 +108,12 @@ pub fn Wedding.wish_for(
   ids
 }
 
+pub fn Wedding.want(self, item_id: Int, wanted: Int, is_confirmed: Bool = false) -> Reply {
+  var body = json.object().int("wanted", wanted)
+  if is_confirmed { body = body.put("confirm", true) }
+  @couple.patch("{@path}/items/{item_id}", body.finish())
+}
+
 pub fn add_product(sku: Str, price_cents: Int = 1000) {
   body = json.object().text("name", sku.lower_ascii()).int("price_cents", price_cents).finish()
   expect admin().put("/shop/products/{sku}", body).status() == 204
