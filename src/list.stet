@@ -74,12 +74,12 @@ fn remove_wish(couple: Couple, edit tx: Tx, id: Int, _: NoBody) {
   _ = store.update(edit tx, couple.registry, id, (wish, _) => wish.remove())
 }
 
-data ItemChange is Json { wanted: Count }
+data ItemChange is Json { wanted: Count, confirm: Bool = false }
 
 fn change_item(couple: Couple, edit tx: Tx, id: Int, change: ItemChange) -> WishView {
   wish_id = store.wish_of_item(edit tx, couple.registry, id)
   (_, saved) = store.update(edit tx, couple.registry, wish_id, (wish, _) => {
-    wish.set_wanted(id, change.wanted)
+    wish.set_wanted(id, change.wanted, change.confirm)
   })
 
   views.wish_view(wish_id, saved)

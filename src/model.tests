@@ -42,7 +42,7 @@ pub type Settle = unsettled | credit | replace
 // The most that the couple will be charged.
 pub type Charge = Int where 0 <= it <= 12
 
-// The Bool of a report or a parcel says whether it's confirmed.
+// The Bool of a report, a parcel or a number wanted says whether it's confirmed.
 pub type Step =
   | reserve(Thing, Few)
   | buy(Thing, Few)
@@ -59,7 +59,7 @@ pub type Step =
   | write_off(Recent, Few, Which, Settle)
   | unpack(Thing, Few, Label, Bool)
   | remove_parcel(Recent)
-  | want(Thing, Wanted)
+  | want(Thing, Wanted, Bool)
   | two_days_pass
 
 // Few runs of any steps take a piece far. So others begin with three gifts of cups, and then draw
@@ -76,7 +76,7 @@ pub type Delivery =
   | remove_parcel(Recent)
 
 pub fn steps_of(deliveries: [Delivery]) -> List<Step> {
-  start: List<Step> = [:want(:cup, 9), :report(:cup, 2, false), :buy(:cup, 3), :buy(:cup, 3)]
+  start: List<Step> = [:want(:cup, 9, false), :report(:cup, 2, false), :buy(:cup, 3), :buy(:cup, 3)]
   start + deliveries.map(delivery => delivery.step())
 }
 
@@ -483,11 +483,12 @@ pub fn Model.apply(edit self, step: Step, id: Int) -> Bool {
     :unpack(thing, n, label, is_confirmed) =>
       return @unpack(id, thing, n, label, target) and (is_confirmed or @promises() == promises)
     :remove_parcel(_) => return @remove_parcel(target)
-    :want(thing, n) => {
+    :want(thing, n, is_confirmed) => {
       @wanted[Int(thing)] = n
       @drop_surplus(thing)
       sold = @pieces.filter(piece => piece.is_from_shop and piece.place is not :turned_up)
       return n >= sold.count(piece => piece.thing == thing and piece.counts())
+        and (is_confirmed or @promises() == promises)
     }
     :two_days_pass => {
       @day += 2

@@ -125,10 +125,7 @@ fn World.send(self, turn: Turn, id: Int) -> Reply {
     }
     :remove_parcel(_) =>
       @wedding.couple.delete("{@wedding.path}/parcels/{@parcel_ids.get(target) else 0}")
-    :want(thing, n) => @wedding.couple.patch(
-      "{@wedding.path}/items/{@item_ids[Int(thing)]}",
-      json.object().int("wanted", n).finish(),
-    )
+    :want(thing, n, is_confirmed) => @wedding.want(@item_ids[Int(thing)], n, is_confirmed)
     :two_days_pass => {
       move_clock(48h)
       @wedding.couple.get(@wedding.path)

@@ -84,7 +84,7 @@ fn Wish.apply(edit self, step: Step, id: Int, model: Model) -> Bool {
         // They're loaded in this order.
         @gifts = Map.of(@gifts.keys().sorted(), gift_id => (gift_id, @gifts[gift_id]))
       }
-      :want(thing, n) => @set_wanted(Int(thing), n)
+      :want(thing, n, is_confirmed) => @set_wanted(Int(thing), n, is_confirmed)
       :two_days_pass => @free_lapsed(now + 48h)
     }
 
@@ -105,6 +105,16 @@ test "a wish's deliveries agree with the model" (deliveries: List<Delivery>) {
   compare(steps_of(deliveries))
 }
 
+fn has_released(before: Wish, after: Wish) -> Bool {
+  before.gifts.any((id, was) => {
+    was.status is :reserved
+      and (after.gifts[id].status is :released or after.gifts[id].quantity < was.quantity)
+  })
+    or before.contributions.any((id, was) => {
+      was.status is :pledged and after.contributions[id].status is :released
+    })
+}
+
 fn compare(steps: [Step]) {
   var wish = new_wish(), model = Model {}
   for id, step in steps {
@@ -118,6 +128,8 @@ fn compare(steps: [Step]) {
 
     // A step that's refused is rolled back.
     if is_allowed {
+      is_confirmed = step is :report(_, _, true) | :unpack(_, _, _, true) | :want(_, _, true)
+      expect is_confirmed or not has_released(wish, next_wish)
       wish = next_wish
       model = next_model
     }

@@ -2,9 +2,10 @@
 part of wishes
 
 // The couple can lower the number past what's only promised, but not past what the shop has sold.
-pub fn Wish.set_wanted(edit self, item_id: Int, wanted: Count) {
+pub fn Wish.set_wanted(edit self, item_id: Int, wanted: Count, is_confirmed: Bool) {
   claim if succeeds { rules.are_kept(old self, self) }
   claim if succeeds { rules.keeps_record(old self, self) }
+  claim if succeeds and not is_confirmed { rules.releases_nothing(old self, self) }
 
   if not @items.has(item_id) { fail error.not_found() }
   @make_room(item_id, down_to: wanted)
