@@ -50,8 +50,8 @@ SPEC.md is a short brief. These are the choices that the owner is likeliest to w
 8. Nobody is charged or thanked for a pledge that was withdrawn or released.
 9. Every piece that was bought from the shop can be shipped, unless it was canceled, has been
    shipped, or was written off unsent.
-10. No parcel or outside purchase releases anything unless it's confirmed, and no shipment ever
-    does.
+10. No parcel, outside purchase or change of the number wanted releases anything unless it's
+    confirmed, and no shipment ever does.
 11. No piece or pledge earns credit twice, and gifts from elsewhere earn none.
 12. The balance is the sum of the statement's entries, and never goes below 0.
 13. A couple's order is paid for exactly, by pledges, credit and their charge.
@@ -77,7 +77,8 @@ SPEC.md is a short brief. These are the choices that the owner is likeliest to w
 ### The list
 - A wish is for products in the catalog, at the name and price that they had when it was listed. A
   product can be on a list only once.
-- Wanting fewer releases reservations and pledges, but can't go below what the shop has sold.
+- Wanting fewer releases reservations and pledges, if it's confirmed, but can't go below what the
+  shop has sold.
 - A wish can be removed only if nobody has ever given or reserved anything from it.
 - A set is begun once a piece is reserved or bought. Begun sets are suggested first, by fewest pieces
   left, then part-funded group gifts, and then the rest in the list's order.
@@ -85,9 +86,9 @@ SPEC.md is a short brief. These are the choices that the owner is likeliest to w
 ### Giving
 - A reservation lasts 72 hours. Giving stays open after the wedding.
 - When reservations have to give way, the newest is cut back first. What's released doesn't come back.
-- An outside purchase or a parcel that would release or cut back a reservation or a pledge, even the
-  caller's own, is refused as `would_release` unless it has `confirm`. That names nobody, and any
-  other refusal comes first.
+- An outside purchase, a parcel or a change of `wanted` that would release or cut back a reservation
+  or a pledge, even the caller's own, is refused as `would_release` unless it has `confirm`. That
+  names nobody, and any other refusal comes first.
 - If two alternatives are both bought, one of them elsewhere, both are closed.
 - A group gift is funded one piece at a time, and can't be reserved or bought in any other way,
   except elsewhere or by the couple's order. A contribution of more than is still needed is refused.

@@ -49,8 +49,8 @@ test "wanting fewer releases reservations and pledges, but can't undo a purchase
 
     expect bo.patch(cup, `{"wanted":9}`).status() == 403
     expect wedding.couple.patch(cup, `{"wanted":1}`).text_at("code") == "already_bought"
-    expect wedding.couple.patch(cup, `{"wanted":3}`).status() == 200
-    expect wedding.couple.patch(piano, `{"wanted":0}`).status() == 200
+    expect wedding.couple.patch(cup, `{"wanted":3,"confirm":true}`).status() == 200
+    expect wedding.couple.patch(piano, `{"wanted":0,"confirm":true}`).status() == 200
     own = bo.get("{wedding.path}/my-gifts")
     expect own.text_at("gifts.1.status") == "reserved" and own.int_at("gifts.1.quantity") == 1
     expect own.text_at("contributions.0.status") == "released"

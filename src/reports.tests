@@ -134,9 +134,7 @@ test "nobody is charged or thanked for a pledge that was withdrawn or released" 
 
     // Bo's pledge is released, and Cy withdraws hers.
     _ = wedding.chip_in(bo, piano, 100)
-    for wanted in [0, 2] {
-      _ = wedding.couple.patch("{wedding.path}/items/{piano}", "\{\"wanted\":{wanted}}")
-    }
+    for wanted in [0, 2] { _ = wedding.want(piano, wanted, is_confirmed: true) }
 
     withdrawn = wedding.chip_in(cy, piano, 200).int_at("id")
     _ = cy.post("{wedding.path}/contributions/{withdrawn}/withdraw", "")

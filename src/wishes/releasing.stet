@@ -8,6 +8,7 @@ pub fn Wish.set_wanted(edit self, item_id: Int, wanted: Count, is_confirmed: Boo
   claim if succeeds and not is_confirmed { rules.releases_nothing(old self, self) }
 
   if not @items.has(item_id) { fail error.not_found() }
+  before = copy self
   @make_room(item_id, down_to: wanted)
   sold = maps.sum(@gifts, gift => {
     if gift.item_id == item_id and gift.is_shop_order() {
@@ -18,6 +19,7 @@ pub fn Wish.set_wanted(edit self, item_id: Int, wanted: Count, is_confirmed: Boo
   })
 
   if sold > wanted { fail error.conflict(code: "already_bought") }
+  if self != before and not is_confirmed { fail would_release() }
   @items[item_id].wanted = wanted
 }
 
