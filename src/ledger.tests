@@ -180,6 +180,34 @@ test "a settled piece that turns up isn't taken for one that's unsent, or writte
   })
 }
 
+test "removing a mistaken parcel doesn't settle a piece that the shop never did" {
+  is_returned = each(true, false)
+  with_server(() => {
+    wedding = add_past_wedding("ann")
+    cup = wedding.priced_wish([[("CUP", 8)]])[0]
+    (couple, bo, path) = (wedding.couple, wedding.add_guest("bo"), wedding.path)
+    order = wedding.give(bo, "purchases", cup, 2).int_at("id")
+    _ = wedding.ship(order, 1, "T1")
+    _ = wedding.write_off(order, `{"quantity":1,"shipped":true,"settle":"credit"}`)
+    found = wedding.unpack(`{"sku":"CUP","tracking":"T1"}`)
+    if is_returned { expect wedding.take_back(order, one).status() == 200 }
+    _ = wedding.ship(order, 1, "T2")
+    _ = wedding.write_off(order, one)
+    _ = wedding.tick_off(bo)
+
+    expect wedding.remove_parcel(wedding.unpack(`{"sku":"CUP","tracking":"T2"}`)).status() == 204
+    expect not couple.get("{path}/gifts").contains("settled")
+    expect wedding.never_arrived() == [order] and wedding.thanked() == ["bo 1"]
+    expect couple.get("{path}/thank-you-list").int_at("notes_left") == 0
+    expect wedding.balance() == 900
+    if is_returned { return }
+
+    expect wedding.remove_parcel(found).status() == 204
+    gifts = couple.get("{path}/gifts")
+    expect gifts.int_at("gifts.0.gift.written_off") == 2 and gifts.int_at("gifts.0.settled") == 1
+  })
+}
+
 // ## Closing a fund
 
 test "a closed fund's pledges become credit, and their givers are charged and thanked" {
