@@ -97,7 +97,7 @@ fn Delivery.step(self) -> Step {
 // A piece that's written off is `lost` if it was on the way, and otherwise `dropped`.
 pub type Place = reserved | unshipped | on_the_way | arrived | returned | lost | dropped | turned_up
 
-// `is_settled` says that it was written off with `settle`.
+// `is_settled` says that it stands written off with `settle`.
 pub data Piece {
   gift: Int,
   thing: Thing,
@@ -116,9 +116,9 @@ pub fn Piece.is_thanked(self) -> Bool { @has_come() or @is_settled }
 // One piece that the shop has sent.
 pub data Shipped { gift: Int, thing: Thing, tracking: Tracking }
 
-// `found` has the gift of each piece that had been lost, and `gifts` that of each other piece. Any
-// that are unannounced are the gift `extra`.
-pub data Parcel { thing: Thing, label: Label, gifts: List<Int>, found: List<Int>, extra: Int }
+// `found` has each piece that had been lost, as it was then, and `gifts` the gift of each other
+// piece. Any that are unannounced are the gift `extra`.
+pub data Parcel { thing: Thing, label: Label, gifts: List<Int>, found: List<Piece>, extra: Int }
 
 // One line of the statement.
 pub data Entry { kind: Text, cents: Int, thing: Thing, gift: Int? }
@@ -332,15 +332,16 @@ fn Model.unpack(edit self, id: Int, thing: Thing, n: Int, label: Label, named: I
   }
 
   (candidates, may_be_lost) = @candidates(thing, label, named)
-  var gifts = List<Int>(), passed_over = List<Int>(), found = List<Int>()
+  var gifts = List<Int>(), passed_over = List<Int>(), found = List<Piece>()
   for gift in candidates {
     is_match = gifts.size < n and @move(gift, 1, [:on_the_way], :arrived)
     if is_match { gifts.push(gift) } else { passed_over.push(gift) }
   }
 
   for gift in passed_over {
-    if may_be_lost and gifts.size + found.size < n and @move(gift, 1, [:lost], :turned_up) {
-      found.push(gift)
+    if may_be_lost and gifts.size + found.size < n and @pick(gift, [:lost]) is some(at) {
+      found.push(@pieces[at])
+      @pieces[at] = Piece { ..@pieces[at], place: :turned_up, is_settled: false }
       @drop_needless(thing)
     }
   }
@@ -361,18 +362,9 @@ fn Model.remove_parcel(edit self, id: Int) -> Bool {
     if not @move(gift, 1, [:arrived], :on_the_way) { return false }
   }
 
-  for gift in parcel.found {
-    at = @pick(gift, [:turned_up, :arrived]) else return false
-
-    // If a settled piece has turned up, that's the one that is lost again.
-    settled =
-      @pieces.find_where(piece => piece.gift == gift and piece.has_come() and piece.is_settled)
-    if settled is some(other) {
-      @pieces[other].is_settled = false
-      @pieces[at].is_settled = true
-    }
-
-    @pieces[at].place = :lost
+  for was in parcel.found {
+    at = @pick(was.gift, [:turned_up, :arrived]) else return false
+    @pieces[at] = was
   }
 
   @pieces.retain(piece => piece.gift != parcel.extra)

@@ -1,6 +1,6 @@
 // Compares a wish with the model. The proofs show that nothing forbidden is accepted, and this that
 // nothing fair is refused.
-import ./model { Delivery, Few, Label, Model, Step, Thing, price, steps_of }
+import ./model { Delivery, Few, Label, Model, Parcel, Settle, Step, Thing, price, steps_of }
 
 fn new_wish() -> Wish {
   var wish = Wish {}
@@ -39,8 +39,13 @@ fn portions_of(gifts: [Int]) -> List<Portion> {
   gifts.chunks_by(gift => gift).map(run => Portion { gift_id: run[0], quantity: run.size })
 }
 
-fn matches_of(gifts: [Int], was_lost: Bool) -> List<Match> {
-  portions_of(gifts).map(one => Match { gift_id: one.gift_id, quantity: one.quantity, was_lost })
+fn matches_of(parcel: Parcel) -> List<Match> {
+  found = parcel.found.chunks_by(piece => piece.gift).map(run => {
+    Match { gift_id: run[0].gift, quantity: run.size, was_lost: true }
+  })
+
+  portions_of(parcel.gifts).map(one => Match { gift_id: one.gift_id, quantity: one.quantity })
+    + found
 }
 
 // `model` is as it was before the step.
@@ -76,10 +81,7 @@ fn Wish.apply(edit self, step: Step, id: Int, model: Model) -> Bool {
       :unpack(thing, n, label, is_confirmed) =>
         _ = @receive(Int(thing), n, origin_of(model, thing, label, target), id, is_confirmed)
       :remove_parcel(_) => {
-        parcel = model.parcels.get(target) else return false
-        @unreceive(
-          matches_of(parcel.gifts, was_lost: false) + matches_of(parcel.found, was_lost: true)
-        )
+        @unreceive(matches_of(model.parcels.get(target) else return false))
 
         // They're loaded in this order.
         @gifts = Map.of(@gifts.keys().sorted(), gift_id => (gift_id, @gifts[gift_id]))
@@ -122,6 +124,10 @@ fn compare(steps: [Step]) {
     if step is :cancel(_) and model.payments.has(model.target_of(step)) { continue }
     if step is :unpack(thing, _, label, _) and model.is_repeat(thing, label) { continue }
 
+    if step is :unpack(thing, n, label, _) {
+      record_and_remove(wish, thing, n, origin_of(model, thing, label, model.target_of(step)))
+    }
+
     var next_wish = copy wish, next_model = copy model
     is_allowed = next_model.apply(step, id)
     expect next_wish.apply(step, id, model) == is_allowed
@@ -151,6 +157,56 @@ fn compare(steps: [Step]) {
       expect gift.credit_cents == model.payments.get(gift_id).map(paid => paid.0)
       expect gift.charged_cents == model.payments.get(gift_id).map(paid => paid.1)
       expect gift.arrived + gift.settled() == pieces.count(piece => piece.is_thanked())
+    }
+  }
+}
+
+// That has to change nothing but what the parcel released.
+fn record_and_remove(wish: Wish, thing: Thing, n: Few, origin: Origin) {
+  var after = copy wish
+  matches = after.receive(Int(thing), n, origin, new_id: -2, is_confirmed: true) catch _ { return }
+  after.unreceive(matches)
+  expect purchases_in(after) == purchases_in(wish)
+  expect after == wish or has_released(wish, after)
+}
+
+fn purchases_in(wish: Wish) -> Map<Int, Gift> {
+  wish.gifts.filter((_, gift) => gift.status is :bought)
+}
+
+// Returns every state that the pieces of this step's gift can reach, one piece at a time.
+fn every_fate_of(gift: Step) -> List<Wish> {
+  var first = new_wish(), model = Model {}
+  expect first.apply(gift, 0, model) and model.apply(gift, 0)
+  var steps: List<Step> = [:ship(0, 1, :first), :unpack(:cup, 1, :for_gift(0, none), false)]
+  for how in [Settle.unsettled, :credit] {
+    steps.append([:write_off(0, 1, :sent, how), :write_off(0, 1, :unsent, how)])
+    steps.append([:take_back(0, 1, :came, how), :take_back(0, 1, :on_the_way, how)])
+  }
+
+  var all: List<Wish> = [first], at = 0
+  while at < all.size {
+    for step in steps {
+      var next = copy all[at]
+      if next.apply(step, 1, model) { all.push_unique(next) }
+    }
+
+    at += 1
+  }
+
+  all
+}
+
+test "whatever has become of a gift, recording a parcel and removing it changes nothing" {
+  origins: List<Origin> = [
+    :gift(0),
+    :shipments(portions_of([0]) + portions_of([0, 0])),
+    :another_shop,
+    :unknown,
+  ]
+  for wish in every_fate_of(:buy(:cup, 3)) + every_fate_of(:report(:cup, 3, false)) {
+    for origin in origins {
+      for n in 1..=3 { record_and_remove(wish, :cup, n, origin) }
     }
   }
 }
