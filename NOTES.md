@@ -60,6 +60,8 @@ SPEC.md is a short brief. These are the choices that the owner is likeliest to w
     isn't a hidden surprise.
 16. A note to one guest never ticks off another's gift, or anything in another registry.
 17. No write succeeds with a field in its body that it doesn't know.
+18. Recording a parcel and at once removing it leaves every list and the balance as they were,
+    except for what it was confirmed to release.
 
 ## Other rules
 
@@ -135,8 +137,10 @@ SPEC.md is a short brief. These are the choices that the owner is likeliest to w
   `settle`, the credit is taken to be for that one, and the piece that turned up can be settled.
 - A return or a write-off is refused for its own reasons first, then as `already_credited`, and then
   as its replacement would be. Its reply is the gift that was settled, and not the replacement.
-- A gift's unsettled lost pieces are taken to turn up first. So removing a parcel writes a settled
-  piece off again first, and it's still settled. A piece that was never sent can't turn up.
+- A gift's unsettled lost pieces are taken to turn up first. A piece that was never sent can't turn
+  up.
+- A removed parcel's piece is settled again only if it was settled when that parcel found it. A parcel
+  from before that was recorded writes off any settled piece of its gift that has turned up first.
 - A couple's order is refused as `too_many_gifts`, then `one_at_a_time`, then as a guest's purchase
   would be, and last as `not_enough_credit`.
 - A couple's order has the `source` that a guest's would, and is told apart by its `credit_cents`.

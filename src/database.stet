@@ -262,5 +262,7 @@ pub Migrations is db.Schema {
           foreign key (registry_id, card_id) references card (registry_id, id))
         """,
     ),
+    // It's null for older parcels.
+    db.step("add_match_settled", "alter table parcel_match add settled bigint"),
   ]
 }

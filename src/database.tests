@@ -6,8 +6,8 @@ import ./scene { Wedding, admin, to_ship, with_server_after, with_token }
 
 with scenarios
 
-// Ann wants 20 cups. This runs on the tables as they were after "create_parcel".
-fn with_old_rows(rows: Sql, scene: fn(Wedding)) {
+// Ann wants 20 cups. The rows go in after this many migrations, and the 14th is "create_parcel".
+fn with_old_rows(rows: Sql, migrations: Int = 14, scene: fn(Wedding)) {
   registry: Sql = """
     insert into account (name, role, token_hash) values ('Ann', 'customer', sha256('anns-token'));
     insert into registry values ('tenant:old', 'Ann and Al', '2027-01-01', 'Here');
@@ -16,7 +16,7 @@ fn with_old_rows(rows: Sql, scene: fn(Wedding)) {
     insert into item (registry_id, wish_id, alternative, sku, name, price_cents, wanted)
       values ('tenant:old', 1, 0, 'CUP', 'cup', 1000, 20)
     """
-  with_server_after([registry, rows], migrations: Migrations.steps[..14], () => {
+  with_server_after([registry, rows], migrations: Migrations.steps[..migrations], () => {
     scene(Wedding {
       couple: with_token("ann", "anns-token"),
       path: "/registries/tenant:old",
@@ -119,5 +119,27 @@ test "an old parcel is matched afresh by its shipment, unless it could have name
     expect wedding.ship(1, 2, "T2").int_at("arrived") == 1
     expect wedding.ship(1, 2, "T3").int_at("arrived") == 3
     expect wedding.bought() == 13 and wedding.never_arrived() == [1, 3, 4]
+  })
+}
+
+test "removing an old parcel writes a settled piece off again first, and only once" {
+  // Of three lost cups, the settled one and another have turned up.
+  rows: Sql = """
+    insert into gift (registry_id, wish_id, item_id, source, status, quantity, shipped, arrived,
+      written_off, turned_up, credited, settled_found)
+    values ('tenant:old', 1, 1, 'registry', 'bought', 3, 3, 2, 1, 2, 1, 1);
+    insert into parcel (registry_id, sku, quantity, unannounced)
+    values ('tenant:old', 'CUP', 1, 0), ('tenant:old', 'CUP', 1, 0);
+    insert into parcel_match (registry_id, parcel_id, gift_id, quantity, was_lost)
+    values ('tenant:old', 1, 1, 1, true), ('tenant:old', 2, 1, 1, true)
+    """
+  with_old_rows(rows, migrations: 23, wedding => {
+    (couple, path) = (wedding.couple, wedding.path)
+    expect wedding.remove_parcel(wedding.unpack(`{"sku":"CUP","gift_id":1}`)).status() == 204
+    expect not couple.get("{path}/gifts").contains("settled")
+    for parcel in [1, 2] {
+      expect couple.delete("{path}/parcels/{parcel}").status() == 204
+      expect couple.get("{path}/gifts").int_at("gifts.0.settled") == 1
+    }
   })
 }

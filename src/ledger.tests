@@ -136,7 +136,7 @@ test "a settled piece that turns up keeps its credit, and earns no more" {
   })
 }
 
-test "unsettled pieces turn up first, whichever parcel is then removed" {
+test "unsettled pieces turn up first, and removing a parcel gives back the kind that it found" {
   removed = each(0, 1)
   with_server(() => {
     wedding = add_past_wedding("ann")
@@ -153,7 +153,12 @@ test "unsettled pieces turn up first, whichever parcel is then removed" {
     })
 
     expect wedding.remove_parcel(parcels[removed]).status() == 204
-    expect wedding.thanked() == ["bo 2"] and wedding.never_arrived() == []
+    if removed == 0 {
+      expect wedding.thanked() == ["bo 1"] and wedding.never_arrived() == [order]
+    } else {
+      expect wedding.thanked() == ["bo 2"] and wedding.never_arrived() == []
+    }
+
     expect wedding.remove_parcel(parcels[1 - removed]).status() == 204
     expect wedding.thanked() == ["bo 1"] and wedding.never_arrived() == [order]
     expect wedding.balance() == 900

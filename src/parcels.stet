@@ -86,8 +86,8 @@ fn add_parcel(edit tx: Tx, registry: Tenant, new: NewParcel, sender: Name?) -> R
 fn save_matches(edit tx: Tx, registry: Tenant, parcel_id: Int, matches: [Match]) {
   for found in matches {
     tx.execute("""
-      insert into {access.parcel_matches(registry)} (parcel_id, gift_id, quantity, was_lost)
-      values ({parcel_id}, {found.gift_id}, {found.quantity}, {found.was_lost})
+      insert into {access.parcel_matches(registry)} (parcel_id, gift_id, quantity, was_lost, settled)
+      values ({parcel_id}, {found.gift_id}, {found.quantity}, {found.was_lost}, {found.settled})
       """)
   }
 }

@@ -41,7 +41,8 @@ fn portions_of(gifts: [Int]) -> List<Portion> {
 
 fn matches_of(parcel: Parcel) -> List<Match> {
   found = parcel.found.chunks_by(piece => piece.gift).map(run => {
-    Match { gift_id: run[0].gift, quantity: run.size, was_lost: true }
+    settled = run.count(piece => piece.is_settled)
+    Match { gift_id: run[0].gift, quantity: run.size, was_lost: true, settled }
   })
 
   portions_of(parcel.gifts).map(one => Match { gift_id: one.gift_id, quantity: one.quantity })

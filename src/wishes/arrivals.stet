@@ -7,7 +7,13 @@ pub Portion is Json
 pub Portion is Row
 
 // Some of a parcel's pieces, and the gift that they were taken for.
-pub data Match { gift_id: Int, quantity: Quantity, was_lost: Bool = false }
+pub data Match {
+  gift_id: Int,
+  quantity: Quantity,
+  was_lost: Bool = false,
+  settled: Count? = 0,  // how many of them stood settled, or none if an old parcel didn't say
+}
+
 pub Match is Row
 
 // What's known about where a parcel came from. It never includes who sent it, or the couple could
@@ -264,7 +270,7 @@ fn Wish.match_lost(
     gift.settled_lost -= settled
     gift.settled_found += settled
     left -= quantity
-    matches.push(Match { gift_id, quantity, was_lost: true })
+    matches.push(Match { gift_id, quantity, was_lost: true, settled })
   }
 }
 
@@ -303,8 +309,9 @@ pub fn Wish.unreceive(edit self, matches: [Match]) {
       gift.written_off += one.quantity
       gift.turned_up = max(gift.turned_up - one.quantity, 0)
 
-      // The settled pieces were the last to turn up.
-      settled = min(one.quantity, gift.settled_found)
+      // An old parcel takes any settled pieces that have turned up, even if another found them.
+      var settled = min(one.quantity, gift.settled_found)
+      if one.settled is some(own) { settled = min(settled, own) }
       gift.settled_found -= settled
       gift.settled_lost += settled
     }
