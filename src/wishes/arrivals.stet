@@ -81,7 +81,9 @@ pub fn Wish.receive(
   // The result says what each gift got, so that `unreceive` can take just that away.
   claim if succeeds {
     every id, was in (old self).gifts {
-      @gifts.get(id) is some(gift) and gift.arrived == was.arrived + matched_to(result, id)
+      @gifts.get(id) is some(gift)
+        and gift.arrived == was.arrived + matched_to(result, id)
+        and gift.settled_lost == was.settled_lost - settled_in(result, id)
     }
   }
 
@@ -280,7 +282,11 @@ pub fn Wish.unreceive(edit self, matches: [Match]) {
   claim if succeeds { rules.keeps_record(old self, self) }
   claim if succeeds { rules.releases_nothing(old self, self) }
 
-  for one in matches {
+  // No more of a gift's pieces become settled than the parcel found settled.
+  claim if succeeds { settles_at_most(old self, self, matches) }
+
+  for at, one in matches {
+    invariant settles_at_most(old self, self, matches[..at])
     invariant if rules.all_hold(old self) { rules.all_hold(self) }
     invariant rules.stay_lapsed(old self, self)
     invariant identical(@items, (old self).items)
@@ -339,6 +345,19 @@ spec fn matched_to(matches: [Match], gift_id: Int) -> Int {
   matches.sum(one => if one.gift_id == gift_id { one.quantity } else { 0 })
 }
 
+// Any piece that an old parcel found could have been settled.
+spec fn settled_in(matches: [Match], gift_id: Int) -> Int {
+  matches.sum(one => if one.gift_id == gift_id { one.settled else one.quantity } else { 0 })
+}
+
+spec fn settles_at_most(before: Wish, after: Wish, matches: [Match]) -> Bool {
+  every id, gift in after.gifts {
+    before.gifts.get(id) is some(was)
+      and gift.settled_unsent == was.settled_unsent
+      and gift.settled_lost <= was.settled_lost + settled_in(matches, id)
+  }
+}
+
 spec fn has_new_gift(before: Wish, after: Wish) -> Bool {
   any id, _ in after.gifts { not before.gifts.has(id) }
 }
@@ -391,5 +410,7 @@ spec fn accounts_for(
     and every id, was in before.gifts {
       after.gifts.get(id) is some(gift)
         and gift.arrived - was.arrived == matched_to(matches, id) - matched_to(earlier, id)
+        and was.settled_lost - gift.settled_lost
+          == settled_in(matches, id) - settled_in(earlier, id)
     }
 }
