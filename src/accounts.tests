@@ -117,6 +117,20 @@ test "other staff can't add staff or replace their tokens, so the admin can shut
   })
 }
 
+test "staff who try are told that only the admin can" {
+  with_server(() => {
+    (sam_id, sam) = add_staff("sam")
+    for refusal in [
+      sam.post("/shop/accounts", `{"name":"Tia","role":"staff"}`),
+      sam.post("/shop/accounts/{sam_id}/token", ""),
+    ] {
+      expect refusal.status() == 403 and refusal.text_at("error").contains("only the admin")
+    }
+
+    expect sam.post("/shop/accounts", `{"name":"Ann","role":"customer"}`).status() == 201
+  })
+}
+
 // A token is taken for one of the latest three accounts.
 type Attempt = add(Role) | take_token(Few)
 
