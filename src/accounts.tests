@@ -162,6 +162,33 @@ test "whatever Sam tries, he's no longer staff once the admin replaces his token
   })
 }
 
+test "whatever Sam is refused and the admin isn't, he's told that only the admin can" (
+  attempts: [Attempt; 8],
+) {
+  with_server(() => {
+    ((sam_id, sam), (tia_id, _)) = (add_staff("sam"), add_staff("tia"))
+    var ids: List<Int> = [1, tia_id, sam_id], client = sam
+    for attempt in attempts {
+      (path, body) = match attempt {
+        :add(role) => ("/shop/accounts", "\{\"name\":\"Uma\",\"role\":\"{role.name}\"}")
+        :take_token(back) => ("/shop/accounts/{ids[ids.size - back]}/token", "")
+      }
+
+      (his, admins) = (client.post(path, body), admin().post(path, body))
+      if his.status() != admins.status() {
+        expect his.status() == 403 and his.text_at("error").contains("only the admin")
+      }
+
+      match attempt {
+        :add(_) => ids.push(admins.int_at("id"))
+        :take_token(back) => if ids[ids.size - back] == sam_id {
+          client = with_token("sam", admins.text_at("token"))
+        }
+      }
+    }
+  })
+}
+
 test "one address signs up at most 200 accounts in an hour" {
   with_server(() => {
     body = `{"name":"Ann"}`
