@@ -68,8 +68,8 @@ SPEC.md is a short brief. These are the choices that the owner is likeliest to w
 ### People
 - A couple is at most two accounts. Staff can't be in a registry, since they see every giver.
 - Only ADMIN_TOKEN signs the admin in. Asking for a new token for that account is refused.
-- Only the admin adds staff or replaces a staff account's token. Other staff get 403, even for their
-  own.
+- Only the admin adds staff or replaces a staff account's token. Other staff get a 403 that says
+  so, even for their own.
 - A registry has one invitation code for each role. A new one ends the last, and those who joined
   stay. The couple can't list or remove guests, which could give a surprise away.
 - Each gift or contribution has its own card, and revealing one reveals no other. A reservation's

@@ -181,13 +181,20 @@ pub fn own_account(caller: SignedIn<Text>) -> sql.Rows<Accounts> {
 
 pub fn Guest.account(self) -> sql.Rows<Accounts> { Accounts.readable(@me) }
 
-// Only the admin can add or change a staff account, so that other staff can be shut out. They get
-// 403 if they try.
+fn is_admin(staff: Staff<Text>) -> Bool { staff.id == "{admin_id}" }
+
+// Only the admin can add or change a staff account, so that other staff can be shut out.
+pub fn require_may_manage(staff: Staff<Text>, role: Role) {
+  if role is :staff and not is_admin(staff) {
+    fail error.forbidden("only the admin can add staff or replace their tokens")
+  }
+}
+
+// This refuses a write that skipped `require_may_manage`, but can't say why.
 pub fn accounts_for_staff(staff: Staff<Text>) -> sql.Writable<Accounts, sql.Everyone> {
-  is_admin = staff.id == "{admin_id}"
   Accounts.whole()
     .for_staff(staff)
-    .restrict_to("true", after_write: "{is_admin} or role = {Role.customer}")
+    .restrict_to("true", after_write: "{is_admin(staff)} or role = {Role.customer}")
 }
 
 pub type Products {}

@@ -46,6 +46,7 @@ data NewAccount is Json { name: Name, role: Role }
 data Added is Json, Row { id: Int }
 
 fn add_account(staff: Staff<Text>, edit tx: Tx, new: NewAccount) -> Created<Added> {
+  access.require_may_manage(staff, new.role)
   Created(row.required(tx.execute_one<Added>("""
     insert into {access.accounts_for_staff(staff)} (name, role) values ({new.name}, {new.role})
     returning *
@@ -58,9 +59,11 @@ fn replace_token(staff: Staff<Text>, edit tx: Tx, id: Int, _: NoBody) -> http.Re
     fail error.conflict("the admin's token is the setting ADMIN_TOKEN", code: "admin_token")
   }
 
+  accounts = access.accounts_for_staff(staff)
+  role = error.found(tx.one<Role>("select role from {accounts} where id = {id}"))
+  access.require_may_manage(staff, role)
+
   token = auth.new_token()
-  tx.must_change(
-    "update {access.accounts_for_staff(staff)} set token_hash = {token.hash} where id = {id}"
-  )
+  tx.must_change("update {accounts} set token_hash = {token.hash} where id = {id}")
   http.json_with_token(201, "token", token)
 }
