@@ -3,14 +3,8 @@
 ## Open questions
 SPEC.md is a short brief. These are the choices that the owner is likeliest to want changed.
 
-- **Does a thank-you note cover a hidden surprise?** No. A note was asked to cover everything that's
-  due thanks, but rule 4 comes first: the couple could tick a guest off and see which surprise
-  changed. So until it's revealed, its line isn't `thanked`, it doesn't count in `notes_left` or its
-  giver's `thanked`, and a guest with nothing else due thanks is 404. Then they're owed a note for
-  it. So `notes_left` can be 0 while `surprises` isn't empty.
-- **Can the notes to a guest who's off the thank-you list be forgotten?** No. With nothing due
-  thanks, as when their only parcel was removed, `DELETE` is 404 too. Their notes are kept, and
-  count again when they're back on the list.
+- **Is a query string part of a write's fields?** No. Only the body is checked, so `?quantity=1` on a
+  write is ignored. The alternative is to refuse any query on a write.
 - **When is a surprise revealed?** When its giver says so, or at a time that they chose. The wedding
   doesn't reveal it, because the couple can move that date.
 - **How much of a surprise is hidden?** Its giver and their note. The couple still sees that the
@@ -52,7 +46,8 @@ SPEC.md is a short brief. These are the choices that the owner is likeliest to w
    shipped, or was written off unsent.
 10. No parcel, outside purchase or change of the number wanted releases anything unless it's
     confirmed, and no shipment ever does.
-11. No piece or pledge earns credit twice, and gifts from elsewhere earn none.
+11. A gift only earns credit if it would then have earned it for no more pieces than stand returned
+    or written off. No pledge earns credit twice, and gifts from elsewhere earn none.
 12. The balance is the sum of the statement's entries, and never goes below 0.
 13. A couple's order is paid for exactly, by pledges, credit and their charge.
 14. Nobody is thanked twice for a piece, and the couple is never thanked.
@@ -107,9 +102,11 @@ SPEC.md is a short brief. These are the choices that the owner is likeliest to w
   parcel matches those. Such a piece counts against the list as one from elsewhere does, so it may
   pass the number wanted, and undoes no purchase. Removing the parcel writes it off again.
 - The shop's return is of pieces that came if `arrived` is true, and of those on the way if it's
-  false. Too few of that kind is `nothing_to_return`. Any other return takes those that came first.
-  Among those that came, one that turned up goes first.
-- A parcel can't be removed once its pieces have been returned, which is `already_returned`.
+  false. Too few of that kind is `nothing_to_return`. In any other return, those that came go first.
+  A piece that came is taken to be one that turned up, if its gift has one.
+- Removing a parcel is `already_returned` if it would leave a gift with fewer pieces arrived than
+  returned. So it is if the parcel matched more of a gift's pieces on the way than the couple still
+  has of that gift, leaving out any that turned up. Which parcel a returned piece came in isn't kept.
 - Pieces that match nothing are unannounced. They count against the list as an outside purchase does.
 - A piece that the shop shipped under a parcel's number isn't counted twice. If it already counts as
   arrived, by a return or by another parcel, a parcel with pieces left over is refused as
@@ -139,8 +136,8 @@ SPEC.md is a short brief. These are the choices that the owner is likeliest to w
   as its replacement would be. Its reply is the gift that was settled, and not the replacement.
 - A gift's unsettled lost pieces are taken to turn up first. A piece that was never sent can't turn
   up.
-- A removed parcel's piece is settled again only if it was settled when that parcel found it. A parcel
-  from before that was recorded writes off any settled piece of its gift that has turned up first.
+- A removed parcel's piece is settled again only if it was settled when that parcel found it. Older
+  parcels don't say, so removing one takes first any of its gift's settled pieces that turned up.
 - A couple's order is refused as `too_many_gifts`, then `one_at_a_time`, then as a guest's purchase
   would be, and last as `not_enough_credit`.
 - A couple's order has the `source` that a guest's would, and is told apart by its `credit_cents`.
@@ -149,6 +146,14 @@ SPEC.md is a short brief. These are the choices that the owner is likeliest to w
 - The couple can close a fund early by moving the wedding's date, which they're free to do.
 - Guests can pledge again after a fund is closed. `closed_funds` has one entry for each item, with
   all of its credited pledges, oldest first. Their thanks have no `gift_id`.
+
+### Thank-you notes
+- A note doesn't cover a hidden surprise, or the couple could tick a guest off and see which surprise
+  changed. Until it's revealed, its line isn't `thanked`, it doesn't count in `notes_left` or its
+  giver's `thanked`, and a guest with nothing else due thanks is 404. Then they're owed a note for
+  it. So `notes_left` can be 0 while `surprises` isn't empty.
+- Notes to a guest with nothing due thanks, as when their only parcel was removed, can't be
+  forgotten, and `DELETE` is 404. They're kept, and count again when the guest is back on the list.
 
 ### Limits
 - A registry has up to 2,000 guests, 2,000 items, 5,000 parcels, and 10,000 gifts, contributions

@@ -318,3 +318,21 @@ test "a guest makes at most 200 gifts and contributions, counting those that end
     expect other.give(bo, "purchases", other.wish_for([[("CUP", 1)]])[0], 1).status() == 201
   })
 }
+
+test "a new outside purchase releases the newest reservation, and one through its own releases none" {
+  is_new = each(true, false)
+  with_server(() => {
+    wedding = add_wedding("ann")
+    cup = wedding.wish_for([[("CUP", 4)]])[0]
+    guests = [wedding.add_guest("bo"), wedding.add_guest("cy")]
+    held = guests.map(guest => wedding.give(guest, "reservations", cup, 2).int_at("id"))
+    _ = if is_new {
+      wedding.confirm_outside(guests[0], cup, 2)
+    } else {
+      wedding.act(guests[0], held[0], "outside-purchase")
+    }
+
+    statuses = guests.map(guest => guest.get("{wedding.path}/my-gifts").text_at("gifts.0.status"))
+    expect statuses.join(" ") == if is_new { "reserved released" } else { "bought reserved" }
+  })
+}

@@ -310,3 +310,55 @@ test "when the couple and the shop record one parcel at once, it's counted once"
     expect statuses.sorted() == [201, 409] and wedding.still_wanted() == [2]
   })
 }
+
+// ## The limits in README.md, and their ways out
+
+test "a parcel stays unannounced when a shipment frees its gift, until it's recorded again" {
+  with_server(() => {
+    wedding = add_past_wedding("ann")
+    cup = wedding.wish_for([[("CUP", 6)]])[0]
+    bos = wedding.give(wedding.add_guest("bo"), "purchases", cup, 2).int_at("id")
+    cys = wedding.give(wedding.add_guest("cy"), "outside-purchases", cup, 2).int_at("id")
+    from_cy = `{"sku":"CUP","quantity":2,"tracking":"X9"}`
+    _ = wedding.unpack(from_cy.replace("X9", "T1"))
+    parcel = wedding.unpack(from_cy)
+    _ = wedding.ship(bos, 2, "T1")
+    expect wedding.never_arrived() == [cys] and wedding.bought() == 6
+
+    _ = wedding.remove_parcel(parcel)
+    _ = wedding.unpack(from_cy)
+    expect wedding.thanked() == ["bo 2", "cy 2"] and wedding.bought() == 4
+  })
+}
+
+test "a lost piece that another was taken for can be written off once that parcel is removed" {
+  with_server(() => {
+    wedding = add_past_wedding("ann")
+    cup = wedding.wish_for([[("CUP", 2)]])[0]
+    order = wedding.give(wedding.add_guest("bo"), "purchases", cup, 2).int_at("id")
+    for tracking in ["T1", "T2"] { _ = wedding.ship(order, 1, tracking) }
+    (first, for_credit) = (`{"sku":"CUP","tracking":"T1"}`, `{"quantity":1,"settle":"credit"}`)
+    _ = wedding.write_off(order, `{"quantity":1}`)
+    parcel = wedding.unpack(first)
+    expect wedding.write_off(order, for_credit).text_at("code") == "not_awaited"
+
+    _ = wedding.remove_parcel(parcel)
+    expect wedding.write_off(order, for_credit).status() == 200
+    expect wedding.unpack(first).int_at("matches.0.gift_id") == order
+    expect wedding.balance() == 1000 and wedding.bought() == 1 and wedding.never_arrived() == []
+  })
+}
+
+test "once a piece is returned, either of its gift's two parcels can be removed, but not both" {
+  first = each(0, 1)
+  with_server(() => {
+    wedding = add_wedding("ann")
+    cup = wedding.wish_for([[("CUP", 2)]])[0]
+    order = wedding.buy_and_ship(wedding.add_guest("bo"), cup, 2)
+    returned = wedding.unpack(`{"sku":"CUP"}`)
+    _ = wedding.take_back(order, `{"quantity":1}`)
+    parcels = [returned, wedding.unpack(`{"sku":"CUP"}`)]
+    expect wedding.remove_parcel(parcels[first]).status() == 204
+    expect wedding.remove_parcel(parcels[1 - first]).text_at("code") == "already_returned"
+  })
+}
