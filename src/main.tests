@@ -59,6 +59,7 @@ fn set_up_registry(name: Str) -> Customer {
   _ = wedding.ship(order, 1, "T1")
   _ = wedding.ship(order, 29, "T2")
   _ = wedding.take_back(order, `{"quantity":1}`)
+  _ = wedding.take_back(order, `{"quantity":1,"arrived":false}`)
   _ = wedding.take_back(order, `{"quantity":1,"settle":"replace"}`)
   _ = wedding.take_back(order, `{"quantity":9,"settle":"credit"}`)
   _ = wedding.write_off(order, `{"quantity":1,"shipped":false}`)
@@ -188,6 +189,7 @@ test "the couple can't tell which of two guests gave the surprises, or has reser
     _ = wedding.write_off(share.int_at("order_id"), `{"quantity":1,"settle":"credit"}`)
     _ = wedding.unpack(`{"sku":"CUP","quantity":2,"sender":"boris"}`)
     expect wedding.unpack(`{"sku":"CUP","quantity":3}`).text_at("code") == "would_release"
+    expect wedding.want(ids[0], 6).text_at("code") == "would_release"
     _ = wedding.unpack(`{"sku":"PIANO","tracking":"T1"}`)
     _ = wedding.couple.post("{wedding.path}/contributions/{share.int_at("id")}/withdraw", "")
     wish_id = wedding.couple.get("{wedding.path}/wishes").int_at("items.0.id")

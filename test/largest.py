@@ -81,7 +81,14 @@ with server():
     timed("POST", f"{path}/orders/{timed('POST', f'{path}/orders', couple, most)['id']}/cancel", couple)
     own = f"/shop{path}/gifts/{timed('POST', f'{path}/orders', couple, most)['id']}"
     timed("POST", f"{own}/shipments", ADMIN, {"quantity": 998, "tracking": "T0"})
-    timed("POST", f"{own}/returns", ADMIN, {"quantity": 997, "settle": "replace"})
+    timed("POST", f"{own}/returns", ADMIN, {"quantity": 997, "arrived": False, "settle": "replace"})
+
+    # This releases 1,000 reservations, which are then put back for the report to release.
+    reserved = f"{path}/items/{ids[0]}"
+    assert call("PATCH", reserved, couple, {"wanted": 0})[1]["code"] == "would_release"
+    timed("PATCH", reserved, couple, {"wanted": 0, "confirm": True})
+    timed("PATCH", reserved, couple, {"wanted": 1000})
+    sql("update gift set status = 'reserved' where status = 'released'")
 
     report = {"item_id": ids[0], "quantity": 1000}
     assert call("POST", f"{path}/outside-purchases", guest, report)[1]["code"] == "would_release"
@@ -102,7 +109,7 @@ with server():
     parcel = timed("POST", f"{path}/parcels", couple, early)["parcel"]
     assert timed("POST", f"{large}/shipments", ADMIN, {"quantity": 999, "tracking": "T2"})["arrived"] == 999
     timed("DELETE", f"{path}/parcels/{parcel['id']}", couple)
-    timed("POST", f"{large}/write-offs", ADMIN, {"quantity": 999, "shipped": True})
+    timed("POST", f"{large}/write-offs", ADMIN, {"quantity": 999, "shipped": True, "settle": "credit"})
     parcel = timed("POST", f"{path}/parcels", couple, early)["parcel"]
     assert parcel["unannounced"] == 1
     timed("DELETE", f"{path}/parcels/{parcel['id']}", couple)
@@ -127,5 +134,5 @@ with server():
         timed(method, f"{path}/givers/busiest/thanked", couple)
         assert timed("GET", f"{path}/thank-you-list", couple)["notes_left"] == notes_left
 
-    assert len(timed("GET", f"{path}/credit", couple)["entries"]) == 50_000 + 8
-    assert timed("GET", f"/shop{path}/credit", ADMIN)["balance_cents"] == 1000
+    assert len(timed("GET", f"{path}/credit", couple)["entries"]) == 50_000 + 9
+    assert timed("GET", f"/shop{path}/credit", ADMIN)["balance_cents"] == 1000 + 999_000
