@@ -1,5 +1,5 @@
 import server/scenarios
-import ./scene { add_past_wedding, to_ship, with_server }
+import ./scene { Party, add_party, add_past_wedding, to_ship, with_server }
 
 with scenarios
 
@@ -48,5 +48,14 @@ test "nor is a pledge, a surprise, an order or a parcel ended by one" {
     expect gifts.int_at("funds.0.pledged_cents") == 50_000 and not gifts.contains("boris")
     expect to_ship() == [2] and couple.get("{path}/parcels").int_at("items.0.unannounced") == 1
     expect wedding.balance() == 0
+  })
+}
+
+test "a query string on a write is ignored" {
+  with_server(() => {
+    Party { wedding, bo, cup, .. } = add_party()
+    id = wedding.give(bo, "reservations", cup, 4).int_at("id")
+    expect wedding.act(bo, id, "purchase?quantity=1").int_at("quantity") == 4
+    expect wedding.bought() == 4 and wedding.still_wanted() == [4, 1, 1]
   })
 }

@@ -2,7 +2,9 @@ import json
 import tasks
 import server/scenarios
 import ./model { Few }
-import ./scene { Wedding, add_past_wedding, add_wedding, admin, to_ship, with_server }
+import ./scene {
+  Party, Wedding, add_party, add_past_wedding, add_wedding, admin, to_ship, with_server,
+}
 
 with scenarios
 
@@ -60,6 +62,25 @@ test "a group gift that's returned has to be funded afresh" {
     _ = admin().post("/shop{wedding.path}/gifts/{order}/returns", `{"quantity":1}`)
     expect wedding.chip_in(bo, piano, 999).text_at("status") == "pledged"
     expect wedding.chip_in(bo, piano, 1).int_at("order_id") != order
+  })
+}
+
+test "the couple can't say which pieces go back, and those that came go first" {
+  with_server(() => {
+    Party { wedding, bo, cup, .. } = add_party()
+    id = wedding.give(bo, "outside-purchases", cup, 3).int_at("id")
+    _ = wedding.unpack(`{"sku":"CUP"}`)
+    for refusal in [
+      wedding.take_back_outside(id, `{"quantity":1,"arrived":false}`),
+      wedding.write_off_outside(id, `{"quantity":1,"shipped":true}`),
+    ] {
+      expect refusal.status() == 400 and refusal.text_at("code") == "unknown_name"
+    }
+
+    gift = wedding.take_back_outside(id, `{"quantity":2}`)
+    expect gift.int_at("arrived") == 2 and gift.int_at("returned") == 2
+    expect wedding.never_arrived() == [id]
+    expect wedding.still_wanted() == [7, 1, 1] and wedding.entries() == []
   })
 }
 

@@ -1,6 +1,8 @@
 import tasks
 import server/scenarios
-import ./scene { Wedding, add_past_wedding, add_wedding, admin, with_server }
+import ./scene {
+  Party, Wedding, add_party, add_past_wedding, add_wedding, admin, shares_at, with_server,
+}
 
 with scenarios
 
@@ -249,6 +251,22 @@ test "a closed fund's pledges become credit, and their givers are charged and th
     // What would release a pledge leaves this one alone.
     _ = wedding.couple.patch("{path}/items/{sofa}", `{"wanted":0}`)
     expect cy.get("{path}/my-gifts").text_at("contributions.1.status") == "credited"
+  })
+}
+
+test "a fund that's closed twice is listed once, and has an entry in the statement for each time" {
+  with_server(() => {
+    Party { wedding, bo, cy, sofa, .. } = add_party()
+    for (guest, cents) in [(cy, 20_000), (bo, 30_000)] {
+      _ = wedding.chip_in(guest, sofa, cents)
+      expect wedding.close_fund(sofa).status() == 200
+    }
+
+    gifts = wedding.couple.get("{wedding.path}/gifts")
+    expect gifts.int_at("closed_funds.size") == 1
+    expect gifts.int_at("closed_funds.0.pledged_cents") == 50_000
+    expect shares_at(gifts, "closed_funds.0") == ["cy 20000", "bo 30000"]
+    expect wedding.entries() == ["fund 20000", "fund 30000"]
   })
 }
 

@@ -1,6 +1,8 @@
 import tasks
 import server/scenarios { TestClient }
-import ./scene { Wedding, add_past_wedding, add_wedding, admin, payment_in, to_ship, with_server }
+import ./scene {
+  Party, Wedding, add_party, add_past_wedding, add_wedding, admin, payment_in, to_ship, with_server,
+}
 
 with scenarios
 
@@ -159,6 +161,22 @@ test "group gifts are ordered one at a time, and need no pledges" {
   })
 }
 
+test "an order is refused for its quantity, then for another alternative, and last for credit" {
+  with_server(() => {
+    Party { wedding, bo, sofa, pan, .. } = add_party()
+    id = wedding.give(bo, "reservations", pan, 1).int_at("id")
+    expect wedding.order(sofa, 2).text_at("code") == "one_at_a_time"
+    expect wedding.order(sofa, 1).text_at("code") == "alternative_on_hold"
+
+    _ = wedding.act(bo, id, "purchase")
+    expect wedding.order(sofa, 2).text_at("code") == "one_at_a_time"
+    expect wedding.order(sofa, 1).text_at("code") == "alternative_closed"
+
+    _ = wedding.act(bo, id, "cancel")
+    expect wedding.order(sofa, 1).text_at("code") == "not_enough_credit"
+  })
+}
+
 // ## Replacements
 
 const replace_one: Str = `{"quantity":1,"settle":"replace"}`
@@ -210,6 +228,23 @@ test "a lost group gift is replaced, and the pledges toward the next are left al
     _ = wedding.unpack(`{"sku":"SOFA","tracking":"T2"}`)
     expect wedding.never_arrived() == []
     expect wedding.couple.get("{wedding.path}/thank-you-list").body == thanks.body
+  })
+}
+
+test "the couple can cancel a replacement for its credit, and the first giver is still thanked" {
+  with_server(() => {
+    Party { wedding, bo, cup, .. } = add_party()
+    bos = wedding.give(bo, "purchases", cup, 2).int_at("id")
+    _ = wedding.ship(bos, 1, "T1")
+    expect wedding.write_off(bos, `{"quantity":2,"settle":"replace"}`).status() == 200
+    replacement = admin().get("/shop/orders").int_at("items.0.id")
+    expect wedding.thanked() == ["bo 2"] and wedding.never_arrived() == [replacement]
+    expect replacement != bos and wedding.still_wanted() == [6, 1, 1]
+
+    expect wedding.cancel_order(replacement).status() == 200
+    expect wedding.entries() == ["write_off 1800", "order -1800", "cancel 1800"]
+    expect wedding.still_wanted() == [8, 1, 1]
+    expect wedding.thanked() == ["bo 2"] and wedding.never_arrived() == []
   })
 }
 

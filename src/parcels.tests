@@ -1,6 +1,6 @@
 import tasks
 import server/scenarios
-import ./scene { add_past_wedding, add_wedding, admin, to_ship, with_server }
+import ./scene { Party, add_party, add_past_wedding, add_wedding, admin, to_ship, with_server }
 
 with scenarios
 
@@ -360,5 +360,55 @@ test "once a piece is returned, either of its gift's two parcels can be removed,
     parcels = [returned, wedding.unpack(`{"sku":"CUP"}`)]
     expect wedding.remove_parcel(parcels[first]).status() == 204
     expect wedding.remove_parcel(parcels[1 - first]).text_at("code") == "already_returned"
+  })
+}
+
+test "a parcel from before its product was listed only counts once it's recorded again" {
+  with_server(() => {
+    wedding = add_party().wedding
+    thanks = "{wedding.path}/thank-you-list"
+    parcel = wedding.unpack(`{"sku":"WOK"}`)
+    expect parcel.int_at("parcel.unannounced") == 1 and parcel.json_at("matches") == "[]"
+    _ = wedding.priced_wish([[("WOK", 1)]])
+    expect wedding.still_wanted() == [8, 1, 1, 1]
+
+    expect wedding.remove_parcel(parcel).status() == 204
+    expect wedding.couple.get(thanks).int_at("unannounced.size") == 0
+    expect wedding.still_wanted() == [8, 1, 1, 1]
+    _ = wedding.unpack(`{"sku":"WOK"}`)
+    expect wedding.still_wanted() == [8, 1, 1, 0]
+  })
+}
+
+test "a purchase whose parcel has come can still be canceled, until its shipment is recorded" {
+  with_server(() => {
+    Party { wedding, bo, pan, .. } = add_party()
+    order = wedding.give(bo, "purchases", pan, 1).int_at("id")
+    expect wedding.unpack(`{"sku":"PAN","tracking":"T1"}`).int_at("parcel.unannounced") == 1
+    expect wedding.act(bo, order, "cancel").status() == 200
+
+    listed = admin().get("/shop{wedding.path}/gifts")
+    expect listed.int_at("gifts.size") == 1
+    expect listed.text_at("gifts.0.gift.source") == "unannounced"
+    expect wedding.ship(order, 1, "T1").text_at("code") == "nothing_to_ship"
+    expect wedding.couple.get("{wedding.path}/parcels").int_at("items.0.unannounced") == 1
+    expect wedding.still_wanted() == [8, 0, 0]
+  })
+}
+
+test "a reservation that was cut back is reported at its new size, and the rest by itself" {
+  with_server(() => {
+    Party { wedding, bo, cup, .. } = add_party()
+    id = wedding.give(bo, "reservations", cup, 4).int_at("id")
+    _ = wedding.want(cup, 1, is_confirmed: true)
+    expect wedding.act(bo, id, "outside-purchase").int_at("quantity") == 1
+    four = `{"sku":"CUP","quantity":4}`
+    parcel = wedding.unpack(four)
+    expect parcel.int_at("parcel.unannounced") == 3 and wedding.thanked() == ["bo 1"]
+
+    _ = wedding.remove_parcel(parcel)
+    _ = wedding.give(bo, "outside-purchases", cup, 3)
+    expect wedding.unpack(four).int_at("parcel.unannounced") == 0
+    expect wedding.thanked() == ["bo 1", "bo 3"]
   })
 }

@@ -1,5 +1,5 @@
 import server/scenarios { Reply, move_clock }
-import ./scene { add_wedding, admin, with_server }
+import ./scene { add_wedding, admin, shares_at, with_server }
 
 with scenarios
 
@@ -114,14 +114,6 @@ test "what never arrived has the pieces that were written off, and not those tha
     missing = wedding.couple.get("{wedding.path}/never-arrived")
     expect missing.int_at("gifts.size") == 2
     expect [0, 1].map(i => missing.int_at("gifts.{i}.gift.id")) == [half_lost, never_shipped]
-  })
-}
-
-// Returns the name and the cents of each giver at this place in the reply.
-fn shares_at(reply: Reply, place: Str) -> List<Text> {
-  List.filled_by(reply.int_at("{place}.givers.size"), i => {
-    share = "{place}.givers.{i}"
-    "{reply.text_at("{share}.from.giver_name")} {reply.int_at("{share}.cents")}"
   })
 }
 

@@ -163,6 +163,15 @@ pub fn Wedding.take_back(self, order_id: Int, body: Str) -> Reply {
   admin().post("/shop{@path}/gifts/{order_id}/returns", body)
 }
 
+// These two are the couple's, for a gift from elsewhere.
+pub fn Wedding.write_off_outside(self, gift_id: Int, body: Str) -> Reply {
+  @couple.post("{@path}/gifts/{gift_id}/write-offs", body)
+}
+
+pub fn Wedding.take_back_outside(self, gift_id: Int, body: Str) -> Reply {
+  @couple.post("{@path}/gifts/{gift_id}/returns", body)
+}
+
 pub fn Wedding.unpack(self, parcel: Str) -> Reply { @couple.post("{@path}/parcels", parcel) }
 
 // `recorded` is the reply that added it.
@@ -221,6 +230,14 @@ pub fn Wedding.never_arrived(self) -> List<Int> {
   missing.at("gifts").list(f: credited => credited.at("gift").at("id").int())
 }
 
+// Returns the name and the cents of each giver at this place in the reply.
+pub fn shares_at(reply: Reply, place: Str) -> List<Text> {
+  List.filled_by(reply.int_at("{place}.givers.size"), i => {
+    share = "{place}.givers.{i}"
+    "{reply.text_at("{share}.from.giver_name")} {reply.int_at("{share}.cents")}"
+  })
+}
+
 // ## Credit
 
 const usual_prices: Map<Text, Int> =
@@ -228,6 +245,20 @@ const usual_prices: Map<Text, Int> =
 
 pub fn Wedding.priced_wish(self, alternatives: [List<(Text, Int)>]) -> List<Int> {
   @wish_for(alternatives, usual_prices)
+}
+
+// A registry, with its guests and its items' ids.
+pub data Party { wedding: Wedding, bo: TestClient, cy: TestClient, cup: Int, sofa: Int, pan: Int }
+
+// The wedding is past. One wish is for 8 cups, and another for either a sofa or a pan. A wok is in
+// the catalog, and not on the list.
+pub fn add_party() -> Party {
+  wedding = add_past_wedding("ann")
+  cup = wedding.priced_wish([[("CUP", 8)]])[0]
+  either = wedding.priced_wish([[("SOFA", 1)], [("PAN", 1)]])
+  add_product("WOK", 5000)
+  (bo, cy) = (wedding.add_guest("bo"), wedding.add_guest("cy"))
+  Party { wedding, bo, cy, cup, sofa: either[0], pan: either[1] }
 }
 
 // Returns the id of a purchase that has been shipped under T1.

@@ -1,14 +1,14 @@
 import json
 import tasks
 import server/scenarios { Reply, TestClient, move_clock }
-import ./scene { Wedding, add_past_wedding, admin, invite_as, join_with, sign_up, with_server }
+import ./scene {
+  Party, Wedding, add_past_wedding, admin, invite_as, join_with, sign_up, with_server,
+}
 
 with scenarios
 
-// A registry whose wedding is past, with its guests and its items' ids.
-data Party { wedding: Wedding, bo: TestClient, cy: TestClient, cup: Int, pan: Int, sofa: Int }
-
-fn add_party(name: Str = "ann") -> Party {
+// The cups, the pan and two sofas are all wanted together.
+fn add_party_for_set(name: Str = "ann") -> Party {
   wedding = add_past_wedding(name)
   ids = wedding.priced_wish([[("CUP", 8), ("PAN", 1), ("SOFA", 2)]])
   (bo, cy) = (wedding.add_guest("bo"), wedding.add_guest("cy"))
@@ -67,7 +67,7 @@ fn call_both(client: TestClient, path: Str) -> List<Reply> {
 
 test "either partner ticks off all that one guest gave, or forgets that, and can do so again" {
   with_server(() => {
-    Party { wedding, bo, cy, cup, pan, .. } = add_party()
+    Party { wedding, bo, cy, cup, pan, .. } = add_party_for_set()
     partners = wedding.add_partner()
     _ = wedding.deliver(bo, cup, "CUP", 2)
     _ = wedding.deliver(bo, pan, "PAN", 1)
@@ -91,7 +91,7 @@ test "either partner ticks off all that one guest gave, or forgets that, and can
 
 test "more pieces are owed another note, and a replacement isn't" {
   with_server(() => {
-    Party { wedding, bo, cup, pan, .. } = add_party()
+    Party { wedding, bo, cup, pan, .. } = add_party_for_set()
     cups = wedding.buy_and_ship(bo, cup, 4)
     _ = wedding.deliver(bo, pan, "PAN", 1)
     _ = wedding.receive("CUP", 2)
@@ -112,7 +112,7 @@ test "more pieces are owed another note, and a replacement isn't" {
 
 test "a note outlasts its parcel, and a later note for fewer pieces" {
   with_server(() => {
-    Party { wedding, bo, cup, .. } = add_party()
+    Party { wedding, bo, cup, .. } = add_party_for_set()
     parcel = wedding.deliver(bo, cup, "CUP", 4)
     _ = wedding.tick_off(bo)
     _ = wedding.remove_parcel(parcel)
@@ -129,7 +129,7 @@ test "a note outlasts its parcel, and a later note for fewer pieces" {
 
 test "each share of a group gift, and each credited pledge, is ticked off by itself" {
   with_server(() => {
-    Party { wedding, bo, cy, sofa, .. } = add_party()
+    Party { wedding, bo, cy, sofa, .. } = add_party_for_set()
     _ = wedding.chip_in(bo, sofa, 100_000)
     _ = wedding.ship(wedding.chip_in(cy, sofa, 20_000).int_at("order_id"), 1, "T1")
     _ = wedding.receive("SOFA", 1)
@@ -151,7 +151,7 @@ test "each share of a group gift, and each credited pledge, is ticked off by its
 
 test "only a guest who is due thanks can be ticked off, or counts as owed a note" {
   with_server(() => {
-    Party { wedding, bo, cy, pan, .. } = add_party()
+    Party { wedding, bo, cy, pan, .. } = add_party_for_set()
     order = wedding.buy_and_ship(bo, pan, 1)
     for path in wedding.notes_to_nobody() + [wedding.notes_to(bo), wedding.notes_to(cy)] {
       for reply in call_both(wedding.couple, path) { expect reply.status() == 404 }
@@ -169,7 +169,7 @@ test "only a guest who is due thanks can be ticked off, or counts as owed a note
 
 test "notes in one registry change nothing in another" {
   with_server(() => {
-    (one, other) = (add_party("ann"), add_party("eve"))
+    (one, other) = (add_party_for_set("ann"), add_party_for_set("eve"))
     bo = one.bo
     _ = join_with(bo, other.wedding.guest_code)
     for party in [one, other] { _ = party.wedding.deliver(bo, party.cup, "CUP", 1) }
@@ -182,7 +182,7 @@ test "notes in one registry change nothing in another" {
 
 test "only the couple keeps the notes, and only after the wedding" {
   with_server(() => {
-    Party { wedding, bo, cy, cup, .. } = add_party()
+    Party { wedding, bo, cy, cup, .. } = add_party_for_set()
     _ = wedding.deliver(bo, cup, "CUP", 1)
     for (caller, status) in [(bo, 403), (cy, 403), (admin(), 404)] {
       for reply in call_both(caller, wedding.notes_to(bo)) { expect reply.status() == status }
@@ -203,7 +203,7 @@ test "only the couple keeps the notes, and only after the wedding" {
 
 test "forgetting takes all of one guest's notes, even for a line that has left the list" {
   with_server(() => {
-    Party { wedding, bo, cy, cup, pan, .. } = add_party()
+    Party { wedding, bo, cy, cup, pan, .. } = add_party_for_set()
     for guest in [bo, cy] { _ = wedding.deliver(guest, cup, "CUP", 1) }
     parcel = wedding.deliver(bo, pan, "PAN", 1)
     for guest in [bo, cy] { _ = wedding.tick_off(guest) }
@@ -216,7 +216,7 @@ test "forgetting takes all of one guest's notes, even for a line that has left t
 
 test "no note covers a surprise until it's revealed, and then its giver is owed one" {
   with_server(() => {
-    Party { wedding, bo, cy, cup, pan, .. } = add_party()
+    Party { wedding, bo, cy, cup, pan, .. } = add_party_for_set()
     _ = wedding.deliver(bo, pan, "PAN", 1)
     card = json.object().put("is_surprise", true).text("reveal_at", "2027-03-02T09:00:00Z")
     surprise = json.object().int("item_id", cup).object("card", card).finish()
@@ -238,7 +238,7 @@ test "no note covers a surprise until it's revealed, and then its giver is owed 
 
 test "both partners tick a guest off while a parcel is recorded" {
   with_server(() => {
-    Party { wedding, bo, cy, cup, pan, .. } = add_party()
+    Party { wedding, bo, cy, cup, pan, .. } = add_party_for_set()
     writers = [wedding, wedding.add_partner()]
     _ = wedding.deliver(bo, pan, "PAN", 1)
     _ = wedding.buy_and_ship(cy, cup, 1)
@@ -254,7 +254,7 @@ test "both partners tick a guest off while a parcel is recorded" {
 
 test "a note that's retried with its key doesn't cover what has arrived since" {
   with_server(() => {
-    Party { wedding, bo, cup, pan, .. } = add_party()
+    Party { wedding, bo, cup, pan, .. } = add_party_for_set()
     couple = wedding.couple.with_header("idempotency-key", "the-first-note")
     _ = wedding.deliver(bo, pan, "PAN", 1)
     expect couple.post(wedding.notes_to(bo), "").status() == 204
