@@ -48,16 +48,6 @@ fn Wish.candidates(self, item_id: Int, origin: Origin) -> List<Portion> {
   found
 }
 
-// Whether some of these shipped pieces must already count as arrived, by a return or by another
-// parcel, since their gift has fewer left to come.
-fn Wish.has_counted(self, shipped: [Portion]) -> Bool {
-  shipped.any(one => {
-    gift = @gifts[one.gift_id]
-    sent = shipped.sum(other => if other.gift_id == one.gift_id { other.quantity } else { 0 })
-    sent > gift.shipped - gift.arrived
-  })
-}
-
 // Records that pieces of an item have arrived, and returns which gifts they were. Any that no
 // candidate accounts for become a gift of their own, whose id is `new_id`.
 pub fn Wish.receive(
@@ -109,66 +99,96 @@ pub fn Wish.receive(
     }
   }
 
-  may_be_counted = origin is :shipments(shipped) and @has_counted(shipped)
-  candidates = @candidates(item_id, origin)
-  var matches = List<Match>(), left: Count = quantity
-  passed_over = @match_on_the_way(item_id, candidates, edit left, edit matches)
-  unexpected = Quantity.of(left) else return matches
-  spec is_all_due = origin is :shipments(_) and not may_be_counted
-  prove every id, was in (old self).gifts {
-    if is_all_due and was.item_id == item_id and rules.adds_up(was) {
-      pieces_in(passed_over, id) <= was.lost()
-    }
+  var matching = @match_candidates(item_id, quantity, origin)
+  if Quantity.of(matching.left_over) is some(extra) {
+    require_may_be_unannounced(origin, matching.passed_over)
+    matching.matches.push(@add_unannounced(new_id, item_id, extra))
   }
 
-  // The list has done without the rest, whether they were lost or never announced.
-  has_released = @make_way(item_id, unexpected)
-  if origin is :gift(_) | :shipments(_) {
-    @match_lost(item_id, passed_over, edit left, edit matches)
-  }
-
-  prove rules.stay_lapsed(old self, self)
-  prove rules.keeps_record(old self, self)
-  prove if rules.all_hold(old self) { rules.all_hold(self) and has_room(self, item_id, left) }
-  prove if rules.all_hold(old self) { rules.keeps_others_closed(old self, self) }
-  prove if not has_released { rules.releases_nothing(old self, self) }
-  prove accounts_for(old self, self, item_id, [], matches, quantity - left)
-  prove every id, _ in (old self).gifts { matched_to(matches, id) <= pieces_in(candidates, id) }
-  prove every id, was in (old self).gifts {
-    if left > 0 and is_all_due and was.item_id == item_id and rules.adds_up(was) {
-      pieces_in(candidates, id) <= matched_to(matches, id)
-    }
-  }
-
-  if Quantity.of(left) is some(rest) {
-    // Pieces that don't fit the gift that was named are likelier a slip than another gift.
-    if origin is :gift(_) { fail error.conflict(code: "not_on_the_way") }
-    if may_be_counted {
-      fail error.conflict(
-        "some pieces shipped under this number were already returned, or matched to another parcel",
-        code: "already_arrived",
-      )
-    }
-
-    gift = Gift {
-      item_id,
-      card_id: none,
-      source: :unannounced,
-      status: :bought,
-      quantity: rest,
-      arrived: rest,
-    }
-
-    @add_outside(new_id, gift)
-    matches.push(Match { gift_id: new_id, quantity: rest })
-  }
-
-  if has_released and not is_confirmed { fail would_release() }
-  matches
+  // This comes last, so that nobody confirms a parcel that would be refused anyway.
+  if matching.has_released and not is_confirmed { fail would_release() }
+  matching.matches
 }
 
-// These two take pieces from `left`, and add them to `matches`. This returns what's left of the
-// candidates.
+// How a parcel's pieces compare with the gifts that they could be from.
+data Matching {
+  matches: List<Match>,
+  left_over: Count,            // the parcel's pieces that matched no gift
+  passed_over: List<Portion>,  // the candidates' pieces that it didn't match
+  has_released: Bool,
+}
+
+// Matches the pieces on the way first, and then the lost ones. It leaves room on the list for any
+// that are left over.
+fn Wish.match_candidates(edit self, item_id: Int, quantity: Quantity, origin: Origin) -> Matching {
+  claim if succeeds { rules.are_kept(old self, self) }
+  claim if succeeds { rules.keeps_record(old self, self) }
+  claim if succeeds and not result.has_released { rules.releases_nothing(old self, self) }
+  claim if succeeds and rules.all_hold(old self) and result.left_over > 0 {
+    has_room(self, item_id, result.left_over)
+  }
+
+  claim if succeeds { not has_new_gift(old self, self) }
+  claim if succeeds {
+    accounts_for(old self, self, item_id, [], result.matches, quantity - result.left_over)
+  }
+
+  claim if succeeds {
+    every id, was in (old self).gifts {
+      matched = matched_to(result.matches, id)
+      if origin is :shipments(shipped) {
+        matched + pieces_in(result.passed_over, id)
+          == if was.item_id == item_id { pieces_in(shipped, id) } else { 0 }
+      } else {
+        could_be_from(origin, id, was) or matched == 0
+      }
+    }
+  }
+
+  var matches = List<Match>(), left: Count = quantity, has_released = false
+  candidates = @candidates(item_id, origin)
+  var passed_over = @match_on_the_way(item_id, candidates, edit left, edit matches)
+
+  // The list has done without the rest, whether they were lost or never announced.
+  if Quantity.of(left) is some(unexpected) {
+    has_released = @make_way(item_id, unexpected)
+    if origin is :gift(_) | :shipments(_) {
+      passed_over = @match_lost(item_id, passed_over, edit left, edit matches)
+    }
+  }
+
+  Matching { matches, left_over: left, passed_over, has_released }
+}
+
+// Refuses a parcel's leftover pieces if they're likelier a slip than a gift that nobody announced.
+fn require_may_be_unannounced(origin: Origin, passed_over: [Portion]) {
+  if origin is :gift(_) { fail error.conflict(code: "not_on_the_way") }
+
+  // With pieces to spare, a shipped one is only passed over if it already counts as arrived.
+  if origin is :shipments(_) and not passed_over.is_empty() {
+    fail error.conflict(
+      "some pieces shipped under this number were already returned, or matched to another parcel",
+      code: "already_arrived",
+    )
+  }
+}
+
+fn Wish.add_unannounced(edit self, id: Int, item_id: Int, quantity: Quantity) -> Match {
+  gift = Gift {
+    item_id,
+    card_id: none,
+    source: :unannounced,
+    status: :bought,
+    quantity,
+    arrived: quantity,
+  }
+
+  @add_outside(id, gift)
+  Match { gift_id: id, quantity }
+}
+
+// This and `match_lost` take pieces from `left`, and add them to `matches`. They return what's left
+// of the candidates.
 fn Wish.match_on_the_way(
   edit self,
   item_id: Int,
@@ -219,7 +239,7 @@ fn Wish.match_lost(
   candidates: [Portion],
   edit left: Count,
   edit matches: List<Match>,
-) {
+) -> List<Portion> {
   spec is_ready = rules.all_hold(old self) and has_room(old self, item_id, old left)
   claim only_finds(old self, self, item_id)
   claim if is_ready { has_room(self, item_id, left) }
@@ -233,12 +253,12 @@ fn Wish.match_lost(
   claim accounts_for(old self, self, item_id, old matches, matches, old left - left)
   claim every id, gift in @gifts {
     found = matched_to(matches, id) - matched_to(old matches, id)
-    found <= pieces_in(candidates, id)
-      and if left > 0 and gift.item_id == item_id and gift.lost() > 0 {
-        found == pieces_in(candidates, id)
-      }
+    found + pieces_in(result, id)
+        == if gift.item_id == item_id { pieces_in(candidates, id) } else { 0 }
+      and if left > 0 and gift.lost() > 0 { pieces_in(result, id) == 0 }
   }
 
+  var passed_over = List<Portion>()
   for at, candidate in candidates {
     invariant only_finds(old self, self, item_id)
     invariant if is_ready {
@@ -253,27 +273,37 @@ fn Wish.match_lost(
     invariant accounts_for(old self, self, item_id, old matches, matches, old left - left)
     invariant every id, gift in @gifts {
       found = matched_to(matches, id) - matched_to(old matches, id)
-      found <= pieces_in(candidates[..at], id)
-        and if left > 0 and gift.item_id == item_id and gift.lost() > 0 {
-          found == pieces_in(candidates[..at], id)
-        }
+      found + pieces_in(passed_over, id)
+          == if gift.item_id == item_id { pieces_in(candidates[..at], id) } else { 0 }
+        and if left > 0 and gift.lost() > 0 { pieces_in(passed_over, id) == 0 }
     }
 
     gift_id = candidate.gift_id
     edit gift = @gifts[gift_id]
     if gift.item_id != item_id { continue }
-    quantity = Quantity.of(min(min(left, candidate.quantity), gift.lost())) else continue
-    gift.written_off -= quantity
-    gift.arrived += quantity
-    gift.turned_up += quantity
+    var rest: Count = candidate.quantity
+    if Quantity.of(min(min(left, rest), gift.lost())) is some(quantity) {
+      settled = gift.turn_up(quantity)
+      left -= quantity
+      rest -= quantity
+      matches.push(Match { gift_id, quantity, was_lost: true, settled })
+    }
 
-    // The unsettled pieces are taken to turn up first.
-    settled = max(gift.settled_lost - gift.lost(), 0)
-    gift.settled_lost -= settled
-    gift.settled_found += settled
-    left -= quantity
-    matches.push(Match { gift_id, quantity, was_lost: true, settled })
+    if Quantity.of(rest) is some(quantity) { passed_over.push(Portion { gift_id, quantity }) }
   }
+
+  passed_over
+}
+
+// Returns how many of these lost pieces stood settled. The unsettled ones are taken to come first.
+fn Gift.turn_up(edit self, quantity: Quantity) -> Count {
+  @written_off -= quantity
+  @arrived += quantity
+  @turned_up += quantity
+  settled = max(@settled_lost - @lost(), 0)
+  @settled_lost -= settled
+  @settled_found += settled
+  settled
 }
 
 // Undoes `receive`, for a parcel that was recorded by mistake.
