@@ -56,9 +56,13 @@ pub data Gift {
   turned_up: Count = 0,  // those of `arrived` that had been written off, and haven't been returned
   credited: Count = 0,  // how many pieces have earned the couple credit
 
-  // Those of `credited` that were written off: unsent, still lost, or lost until they turned up.
+  // Those of `credited` that stand written off, either unsent or lost.
   settled_unsent: Count = 0,
   settled_lost: Count = 0,
+
+  // Those of `credited` that were lost until they turned up, in any parcel. `Match.settled` has
+  // one parcel's share, but old parcels have none. This total keeps their removal from settling a
+  // piece that never was, and any later removal from settling the same piece again.
   settled_found: Count = 0,
 
   // The couple's part of the price, if they ordered it.

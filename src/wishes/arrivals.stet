@@ -341,21 +341,29 @@ pub fn Wish.unreceive(edit self, matches: [Match]) {
     kept = gift.arrived - gift.returned - if one.was_lost { 0 } else { gift.turned_up }
     if kept < one.quantity { fail error.conflict(code: "already_returned") }
     gift.arrived -= one.quantity
-    if one.was_lost {
-      gift.written_off += one.quantity
-      gift.turned_up = max(gift.turned_up - one.quantity, 0)
-
-      // An old parcel takes any settled pieces that have turned up, even if another found them.
-      var settled = min(one.quantity, gift.settled_found)
-      if one.settled is some(own) { settled = min(settled, own) }
-      gift.settled_found -= settled
-      gift.settled_lost += settled
-    }
+    if one.was_lost { gift.lose_again(one) }
 
     // Nobody had promised this gift, so nothing is left of it.
     if gift.source is :unannounced and gift.status is :bought {
       _ = @gifts.swap_remove(one.gift_id)
     }
+  }
+}
+
+// Writes off again the pieces that a parcel found. Those that stood settled are settled again,
+// unless an old parcel's removal has already done that.
+fn Gift.lose_again(edit self, found: Match) {
+  @written_off += found.quantity
+  @turned_up = max(@turned_up - found.quantity, 0)
+  settled = min(found.most_settled(), @settled_found)
+  @settled_found -= settled
+  @settled_lost += settled
+}
+
+fn Match.most_settled(self) -> Count {
+  match @settled {
+    some(settled) => min(settled, @quantity)
+    none => @quantity  // An old parcel didn't say, so any of its pieces could have been.
   }
 }
 
