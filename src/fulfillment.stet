@@ -25,7 +25,7 @@ pub fn add_routes(edit router: http.Router<Text>) {
   router.change("POST /registries/:registry/gifts/:id/write-offs", write_off_outside)
 }
 
-data Order is Json, Row {
+data OrderToShip is Json, Row {
   id: Int,
   registry_id: Text,
   address: Text,
@@ -36,8 +36,8 @@ data Order is Json, Row {
 }
 
 // The orders that have pieces left to ship, in every registry.
-fn list_orders(staff: Staff<Text>, paging: owned.Wanted<100>) -> Page<Order> {
-  unsent: sql.Rows<Order> = """
+fn list_orders(staff: Staff<Text>, paging: owned.Wanted<100>) -> Page<OrderToShip> {
+  unsent: sql.Rows<OrderToShip> = """
     select gift.id, gift.registry_id, registry.address, item.sku,
       quantity - shipped - written_off_unsent as to_ship, credit_cents, charged_cents
     from {access.gifts_for_staff(staff)}
@@ -46,7 +46,7 @@ fn list_orders(staff: Staff<Text>, paging: owned.Wanted<100>) -> Page<Order> {
     where status = 'bought' and source in ('registry', 'group')
       and quantity > shipped + written_off_unsent
     """
-  db.page<Order>(unsent, "id", paging.page())
+  db.page<OrderToShip>(unsent, "id", paging.page())
 }
 
 data Shipment is Json { quantity: Quantity, tracking: Tracking }

@@ -11,7 +11,7 @@ import ./cards { NewCard, OwnCard }
 import ./store
 import ./units { Cents, Quantity }
 import ./views { ContributionView, GiftView }
-import ./wishes { Offer, Pledge, Wish }
+import ./wishes { Offer, ContributionRequest, Wish }
 
 pub fn add_routes(edit router: http.Router<Text>) {
   router.change("POST /registries/:registry/reservations", reserve)
@@ -93,7 +93,7 @@ data NewContribution is Json { item_id: Int, cents: Cents, card: NewCard = NewCa
 
 fn contribute(guest: Guest, edit tx: Tx, new: NewContribution) -> Created<ContributionView> {
   wish_id = store.wish_of_item(edit tx, guest.registry, new.item_id)
-  pledge = Pledge {
+  request = ContributionRequest {
     id: db_group.next_id(edit tx, "contribution (id)"),
     item_id: new.item_id,
     cents: new.cents,
@@ -101,8 +101,8 @@ fn contribute(guest: Guest, edit tx: Tx, new: NewContribution) -> Created<Contri
     order_id: db_group.next_id(edit tx, "gift (id)"),
   }
 
-  (_, saved) = store.update(edit tx, guest.registry, wish_id, (wish, _) => wish.contribute(pledge))
-  Created(views.contribution_view(saved, pledge.id))
+  (_, saved) = store.update(edit tx, guest.registry, wish_id, (wish, _) => wish.contribute(request))
+  Created(views.contribution_view(saved, request.id))
 }
 
 fn withdraw(guest: Guest, edit tx: Tx, id: Int, _: NoBody) -> ContributionView {

@@ -11,7 +11,7 @@ import ./ledger { Entry }
 import ./store
 import ./units { Amount, Quantity }
 import ./views { GiftView }
-import ./wishes { Means, Order, Wish }
+import ./wishes { Means, OrderRequest, Wish }
 
 pub fn add_routes(edit router: http.Router<Text>) {
   router.change("POST /registries/:registry/orders", add_order)
@@ -23,8 +23,8 @@ data NewOrder is Json { item_id: Int, quantity: Quantity = 1, max_charge_cents: 
 fn add_order(couple: Couple, edit tx: Tx, new: NewOrder) -> Created<GiftView> {
   balance_cents = ledger.balance(edit tx, couple.registry)
   means = Means { balance_cents, max_charge_cents: new.max_charge_cents }
-  Created(place(edit tx, couple.registry, new.item_id, new.quantity, (wish, order) => {
-    wish.place_order(order, means)
+  Created(place(edit tx, couple.registry, new.item_id, new.quantity, (wish, request) => {
+    wish.place_order(request, means)
   }))
 }
 
@@ -35,7 +35,7 @@ pub fn add_replacement(edit tx: Tx, shop: Shop, item_id: Int, quantity: Quantity
     shop.registry,
     item_id,
     quantity,
-    (wish, order) => wish.order_replacement(order),
+    (wish, request) => wish.order_replacement(request),
   )
 }
 
@@ -45,14 +45,14 @@ fn place(
   registry: Tenant,
   item_id: Int,
   quantity: Quantity,
-  add: pure fn(edit Wish, Order) -> Amount fails error.Error,
+  add: pure fn(edit Wish, OrderRequest) -> Amount fails error.Error,
 ) -> GiftView {
   wish_id = store.wish_of_item(edit tx, registry, item_id)
   store.require_room_for_gift(edit tx, registry)
-  order = Order { id: db_group.next_id(edit tx, "gift (id)"), item_id, quantity }
-  (spent, saved) = store.update(edit tx, registry, wish_id, (wish, _) => add(edit wish, order))
-  ledger.add(edit tx, registry, Entry { kind: :order, cents: -spent, item_id, gift_id: order.id })
-  views.gift_view(saved, order.id)
+  request = OrderRequest { id: db_group.next_id(edit tx, "gift (id)"), item_id, quantity }
+  (spent, saved) = store.update(edit tx, registry, wish_id, (wish, _) => add(edit wish, request))
+  ledger.add(edit tx, registry, Entry { kind: :order, cents: -spent, item_id, gift_id: request.id })
+  views.gift_view(saved, request.id)
 }
 
 fn cancel_order(couple: Couple, edit tx: Tx, id: Int, _: NoBody) -> GiftView {

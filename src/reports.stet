@@ -4,7 +4,7 @@ import server/http
 import server/verbs { Verbs }
 import ./access { Couple, Shop }
 import ./cards { Signature }
-import ./credits { Missing, Received }
+import ./attribution { Missing, Received }
 import ./registries
 import ./store
 
@@ -16,7 +16,7 @@ pub fn add_routes(edit router: http.Router<Text>) {
 
 pub fn list_gifts(couple: Couple, edit tx: Tx) -> Received {
   revealed = cards.revealed(edit tx, couple)
-  credits.gather(store.load_all(edit tx, couple.registry), id => read_as_couple(revealed, id))
+  attribution.gather(store.load_all(edit tx, couple.registry), id => read_as_couple(revealed, id))
 }
 
 fn read_as_couple(revealed: Map<Int, Signature>, card_id: Int) -> (Signature?, Bool) {
@@ -25,7 +25,7 @@ fn read_as_couple(revealed: Map<Int, Signature>, card_id: Int) -> (Signature?, B
 
 fn list_for_shop(shop: Shop, edit tx: Tx) -> Received {
   signatures = cards.all_for_shop(edit tx, shop)
-  credits.gather(store.load_all(edit tx, shop.registry), id => {
+  attribution.gather(store.load_all(edit tx, shop.registry), id => {
     (from, is_surprise) = signatures[id]
     (from, is_surprise)
   })
@@ -34,7 +34,7 @@ fn list_for_shop(shop: Shop, edit tx: Tx) -> Received {
 fn list_never_arrived(couple: Couple, edit tx: Tx) -> Missing {
   registries.require_wedding_is_over(edit tx, couple)
   revealed = cards.revealed(edit tx, couple)
-  credits.never_arrived(
+  attribution.never_arrived(
     store.load_all(edit tx, couple.registry),
     id => read_as_couple(revealed, id),
   )

@@ -227,7 +227,7 @@ pub fn Wedding.forget_notes(self, guest: TestClient) -> Reply { @couple.delete(@
 // Returns the gifts' ids.
 pub fn Wedding.never_arrived(self) -> List<Int> {
   missing = json.parse(@couple.get("{@path}/never-arrived").body)
-  missing.at("gifts").list(f: credited => credited.at("gift").at("id").int())
+  missing.at("gifts").list(f: listed => listed.at("gift").at("id").int())
 }
 
 // Returns the name and the cents of each giver at this place in the reply.

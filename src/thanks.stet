@@ -8,7 +8,7 @@ import server/http
 import server/verbs { Verbs }
 import ./access { Couple, NoBody }
 import ./cards
-import ./credits { Received, Share }
+import ./attribution { Received, Share }
 import ./parcels { Parcel }
 import ./registries
 import ./reports
@@ -113,10 +113,10 @@ fn thanks_for(received: Received, covered: Map<Int, Int>) -> List<(Share, Thanks
   }
 
   var all = List<(Share, Thanks)>()
-  for credited in received.gifts {
-    (gift, quantity) = (credited.gift, credited.honored())
+  for listed in received.gifts {
+    (gift, quantity) = (listed.gift, listed.honored())
     if quantity == 0 { continue }
-    for share in credited.givers {
+    for share in listed.givers {
       all.push((share, thanks_to(share, gift.id.value, gift.name, quantity, covered)))
     }
   }

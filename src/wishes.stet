@@ -82,7 +82,7 @@ pub type Status = reserved | bought | lapsed | released | canceled
 pub Status is Json
 pub Status is Row
 
-// Money toward one piece of a group gift.
+// A pledge of money toward one piece of a group gift. It stays on record whatever becomes of it.
 pub data Contribution {
   item_id: Int,
   card_id: Int,

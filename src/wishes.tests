@@ -61,11 +61,16 @@ fn Wish.apply(edit self, step: Step, id: Int, model: Model) -> Bool {
       :cancel(_) => @cancel(target)
       :order(thing, quantity, max_charge_cents) => {
         means = Means { balance_cents: model.balance(), max_charge_cents }
-        _ = @place_order(Order { id, item_id: Int(thing), quantity }, means)
+        _ = @place_order(OrderRequest { id, item_id: Int(thing), quantity }, means)
       }
       :cancel_order(_) => _ = @cancel_order(target)
-      :chip_in(cents) =>
-        @contribute(Pledge { id, item_id: Int(Thing.piano), cents, card_id: id, order_id: id })
+      :chip_in(cents) => @contribute(ContributionRequest {
+        id,
+        item_id: Int(Thing.piano),
+        cents,
+        card_id: id,
+        order_id: id,
+      })
       :withdraw(_) => @withdraw(target)
       :close_fund => _ = @close_fund(Int(Thing.piano))
       :ship(_, n, _) => @ship(target, n)
@@ -93,7 +98,7 @@ fn Wish.apply(edit self, step: Step, id: Int, model: Model) -> Bool {
 
     if step is :take_back(_, n, _, :replace) | :write_off(_, n, _, :replace)
         and model.is_shop_order(target) {
-      _ = @order_replacement(Order { id, item_id: @gifts[target].item_id, quantity: n })
+      _ = @order_replacement(OrderRequest { id, item_id: @gifts[target].item_id, quantity: n })
     }
   } catch _ {
     return false

@@ -11,25 +11,25 @@ pub fn Wish.contributed(self, item_id: Int, status: PledgeStatus) -> i128 {
 
 // What a guest asks to chip in. `id` is for the new contribution, and `order_id` is for the gift
 // that's ordered if this completes its price.
-pub data Pledge { id: Int, item_id: Int, cents: Cents, card_id: Int, order_id: Int }
+pub data ContributionRequest { id: Int, item_id: Int, cents: Cents, card_id: Int, order_id: Int }
 
-pub fn Wish.contribute(edit self, pledge: Pledge) {
+pub fn Wish.contribute(edit self, request: ContributionRequest) {
   claim if succeeds { rules.are_kept(old self, self) }
   claim if succeeds { rules.keeps_record(old self, self) }
 
-  Pledge { id, item_id, cents, card_id, .. } = pledge
+  ContributionRequest { id, item_id, cents, card_id, .. } = request
   @require_wanted(item_id, 1, as_group_gift: true)
   needed = @items[item_id].price_cents - @pledged(item_id)
   if cents > needed { fail error.conflict(code: "more_than_needed") }
   if cents < needed {
     maps.insert(edit @contributions, id, Contribution { item_id, card_id, cents })
   } else {
-    @order_group_gift(pledge)
+    @order_group_gift(request)
   }
 }
 
 // Orders a piece, and spends on it both the earlier pledges and this last one.
-fn Wish.order_group_gift(edit self, last: Pledge) {
+fn Wish.order_group_gift(edit self, last: ContributionRequest) {
   spec is_due = rules.all_hold(old self) and completes_price(old self, last)
   claim if succeeds { rules.keeps_record(old self, self) }
   claim if succeeds and is_due { rules.is_sound(self) }
@@ -41,7 +41,7 @@ fn Wish.order_group_gift(edit self, last: Pledge) {
   claim if succeeds and is_due { rules.full_funds_are_ordered(self) }
   claim if succeeds and is_due { rules.keeps_others_closed(old self, self) }
 
-  Pledge { id, item_id, cents, card_id, order_id } = last
+  ContributionRequest { id, item_id, cents, card_id, order_id } = last
   @spend_pledges(item_id, order_id)
   order = Gift { item_id, card_id: none, source: :group, status: :bought, quantity: 1 }
   maps.insert(edit @gifts, order_id, order)
@@ -59,7 +59,7 @@ fn Wish.order_group_gift(edit self, last: Pledge) {
   })
 }
 
-spec fn completes_price(wish: Wish, last: Pledge) -> Bool {
+spec fn completes_price(wish: Wish, last: ContributionRequest) -> Bool {
   wish.items.get(last.item_id) is some(item)
     and item.is_group_gift
     and is_open(wish, last.item_id)

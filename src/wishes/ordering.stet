@@ -2,9 +2,9 @@
 part of wishes
 
 // What the couple asks for. `id` is for the new gift.
-pub data Order { id: Int, item_id: Int, quantity: Quantity }
+pub data OrderRequest { id: Int, item_id: Int, quantity: Quantity }
 
-fn Order.gift(self, item: Item, credit_cents: Amount, charged_cents: Amount) -> Gift {
+fn OrderRequest.gift(self, item: Item, credit_cents: Amount, charged_cents: Amount) -> Gift {
   Gift {
     item_id: @item_id,
     card_id: none,
@@ -28,13 +28,13 @@ fn Means.pay(self, owed: Amount) -> (Amount, Amount) {
 }
 
 // Any standing pledges go toward it. Returns the credit that it spends.
-pub fn Wish.place_order(edit self, order: Order, means: Means) -> Amount {
+pub fn Wish.place_order(edit self, request: OrderRequest, means: Means) -> Amount {
   claim if succeeds { rules.are_kept(old self, self) }
   claim if succeeds { rules.keeps_record(old self, self) }
 
   // It never overdraws, and only charges the couple what they allowed, once their credit is gone.
   claim if succeeds {
-    @gifts.get(order.id) is some(gift)
+    @gifts.get(request.id) is some(gift)
       and gift.credit_cents == result
       and gift.charged_cents is some(charged)
       and result <= means.balance_cents
@@ -42,10 +42,10 @@ pub fn Wish.place_order(edit self, order: Order, means: Means) -> Amount {
       and (charged == 0 or result == means.balance_cents)
   }
 
-  item = @require_orderable(order)
-  missing = item.price_cents * order.quantity - Int(@pledged(order.item_id))
+  item = @require_orderable(request)
+  missing = item.price_cents * request.quantity - Int(@pledged(request.item_id))
   (credit_cents, charged_cents) = means.pay(missing)
-  @add_with_pledges(order.id, order.gift(item, credit_cents, charged_cents))
+  @add_with_pledges(request.id, request.gift(item, credit_cents, charged_cents))
   credit_cents
 }
 
@@ -77,8 +77,9 @@ spec fn is_fair_order(wish: Wish, gift: Gift) -> Bool {
   wish.items.get(gift.item_id) is some(item)
     and gift.credit_cents is some(credit)
     and gift.charged_cents is some(charged)
-    and gift
-      == Order { id: 0, item_id: gift.item_id, quantity: gift.quantity }.gift(item, credit, charged)
+    and gift == OrderRequest { id: 0, item_id: gift.item_id, quantity: gift.quantity }.gift(
+      item, credit, charged,
+    )
     and (gift.quantity == 1 or not item.is_group_gift)
     and is_open(wish, gift.item_id)
     and wish.taken(gift.item_id) + gift.quantity <= item.wanted
@@ -86,32 +87,32 @@ spec fn is_fair_order(wish: Wish, gift: Gift) -> Bool {
 }
 
 // Orders pieces in place of some that have just been settled. Returns the credit that it spends.
-pub fn Wish.order_replacement(edit self, order: Order) -> Amount {
+pub fn Wish.order_replacement(edit self, request: OrderRequest) -> Amount {
   claim if succeeds { rules.are_kept(old self, self) }
   claim if succeeds { rules.keeps_record(old self, self) }
   claim if succeeds { rules.releases_nothing(old self, self) }
 
   // It costs the couple just the credit that those pieces earned.
   claim if succeeds {
-    @gifts.get(order.id) is some(gift)
+    @gifts.get(request.id) is some(gift)
       and gift.credit_cents == result
       and gift.charged_cents == 0
-      and result == @items[order.item_id].price_cents * order.quantity
+      and result == @items[request.item_id].price_cents * request.quantity
   }
 
-  item = @require_orderable(order)
+  item = @require_orderable(request)
 
   // Any pledges are left for a piece of their own, as they were before the settlement.
-  if @pledged(order.item_id) > 0 { @require_wanted(order.item_id, 2, as_group_gift: true) }
-  credit_cents = item.price_cents * order.quantity
-  maps.insert(edit @gifts, order.id, order.gift(item, credit_cents, charged_cents: 0))
+  if @pledged(request.item_id) > 0 { @require_wanted(request.item_id, 2, as_group_gift: true) }
+  credit_cents = item.price_cents * request.quantity
+  maps.insert(edit @gifts, request.id, request.gift(item, credit_cents, charged_cents: 0))
   credit_cents
 }
 
-fn Wish.require_orderable(self, order: Order) -> Item {
-  item = @items.get(order.item_id) else fail error.not_found()
-  if item.is_group_gift and order.quantity > 1 { fail error.conflict(code: "one_at_a_time") }
-  @require_wanted(order.item_id, order.quantity, as_group_gift: item.is_group_gift)
+fn Wish.require_orderable(self, request: OrderRequest) -> Item {
+  item = @items.get(request.item_id) else fail error.not_found()
+  if item.is_group_gift and request.quantity > 1 { fail error.conflict(code: "one_at_a_time") }
+  @require_wanted(request.item_id, request.quantity, as_group_gift: item.is_group_gift)
   item
 }
 

@@ -1,5 +1,5 @@
-// Who is credited with each gift, and with how much. The shop charges by these lists, and the
-// couple thanks by them. Nothing here reads the database or the clock.
+// Who gave each gift, and how much. The shop charges by these lists, and the couple thanks by them.
+// Nothing here reads the database or the clock.
 import json { Json }
 import ./cards { Signature }
 import ./rules
@@ -12,10 +12,10 @@ pub data Share { card_id: Int = 0, from: Signature?, is_surprise: Bool, cents: I
 pub Share is Json { skip card_id }  // A field that's skipped has to have a default.
 
 // `settled` counts the written-off pieces that the shop has made good, if there are any.
-pub data Credited { gift: GiftView, givers: List<Share>, settled: Int? }
+pub data AttributedGift { gift: GiftView, givers: List<Share>, settled: Int? }
 
 // The pieces that its givers are thanked for.
-pub fn Credited.honored(self) -> Int { @gift.arrived + (@settled else 0) }
+pub fn AttributedGift.honored(self) -> Int { @gift.arrived + (@settled else 0) }
 
 // The pledges toward a group gift that isn't fully funded, or those that became credit.
 pub data Fund {
@@ -27,7 +27,7 @@ pub data Fund {
 }
 
 pub data Received {
-  gifts: List<Credited> = [],
+  gifts: List<AttributedGift> = [],
   funds: List<Fund> = [],
   closed_funds: List<Fund> = [],
 }
@@ -45,7 +45,7 @@ pub fn gather(wishes: Map<Int, Wish>, read_card: fn(Int) -> (Signature?, Bool)) 
   }
 
   // Nobody is charged for a reservation or a canceled gift, or for more than a fund holds.
-  claim every credited in result.gifts { credited.gift.status is :bought }
+  claim every listed in result.gifts { listed.gift.status is :bought }
   claim every fund in result.funds { total(fund.givers) == fund.pledged_cents }
   claim every fund in result.closed_funds { total(fund.givers) == fund.pledged_cents }
 
@@ -68,12 +68,12 @@ pub fn gather(wishes: Map<Int, Wish>, read_card: fn(Int) -> (Signature?, Bool)) 
   received
 }
 
-spec fn lists(gifts: [Credited], id: Int, gift: Gift) -> Bool {
-  any credited in gifts {
-    credited.gift.id.value == id
-      and credited.gift.quantity == gift.quantity
-      and credited.gift.arrived == gift.arrived
-      and (credited.settled else 0) == gift.settled_unsent + gift.settled_lost
+spec fn lists(gifts: [AttributedGift], id: Int, gift: Gift) -> Bool {
+  any listed in gifts {
+    listed.gift.id.value == id
+      and listed.gift.quantity == gift.quantity
+      and listed.gift.arrived == gift.arrived
+      and (listed.settled else 0) == gift.settled_unsent + gift.settled_lost
   }
 }
 
@@ -107,17 +107,17 @@ fn shares_of(
 
 // ## Purchases
 
-fn purchases_of(wish: Wish, read_card: fn(Int) -> (Signature?, Bool)) -> List<Credited> {
+fn purchases_of(wish: Wish, read_card: fn(Int) -> (Signature?, Bool)) -> List<AttributedGift> {
   claim every id, gift in wish.gifts {
     if gift.status is :bought { lists(result, id, gift) }
   }
 
-  claim every credited in result { credited.gift.status is :bought }
-  claim result.all_distinct(credited => credited.gift.id.value)
-  claim every credited in result {
-    id = credited.gift.id.value
+  claim every listed in result { listed.gift.status is :bought }
+  claim result.all_distinct(listed => listed.gift.id.value)
+  claim every listed in result {
+    id = listed.gift.id.value
     wish.gifts.has(id)
-      and credited == credit(
+      and listed == attribute(
         wish,
         id,
         wish.contributions.values().filter(given => given.order_id == id),
@@ -126,25 +126,25 @@ fn purchases_of(wish: Wish, read_card: fn(Int) -> (Signature?, Bool)) -> List<Cr
   }
 
   by_order = wish.contributions.values().group_by(given => given.order_id)
-  var purchases = List<Credited>()
+  var purchases = List<AttributedGift>()
   for id, gift in wish.gifts {
-    invariant every credited in purchases { not _rest.has(credited.gift.id.value) }
-    invariant purchases.all_distinct(credited => credited.gift.id.value)
+    invariant every listed in purchases { not _rest.has(listed.gift.id.value) }
+    invariant purchases.all_distinct(listed => listed.gift.id.value)
 
     if gift.status is :bought {
-      purchases.push(credit(wish, id, by_order.get(id) else [], read_card))
+      purchases.push(attribute(wish, id, by_order.get(id) else [], read_card))
     }
   }
 
   purchases
 }
 
-fn credit(
+fn attribute(
   wish: Wish,
   id: Int,
   spent: [Contribution],
   read_card: fn(Int) -> (Signature?, Bool),
-) -> Credited {
+) -> AttributedGift {
   proved require wish.gifts.has(id)
   proved require spent == wish.contributions.values().filter(given => given.order_id == id)
   spec gift = wish.gifts[id]
@@ -176,7 +176,7 @@ fn credit(
   }
 
   settled = wish.gifts[id].settled()
-  Credited {
+  AttributedGift {
     gift: views.gift_view(wish, id),
     givers,
     settled: if settled > 0 { settled } else { none },
@@ -243,7 +243,7 @@ fn fund_of(
 
 // ## What never arrived
 
-pub data Missing { gifts: List<Credited>, funds: List<Fund> }
+pub data Missing { gifts: List<AttributedGift>, funds: List<Fund> }
 pub Missing is Json
 
 // The purchases with pieces that have neither come nor been settled, and the group gifts that were
@@ -259,13 +259,13 @@ pub fn never_arrived(wishes: Map<Int, Wish>, read_card: fn(Int) -> (Signature?, 
     }
   }
 
-  claim every credited in result.gifts {
-    credited.gift.arrived + (credited.settled else 0) < credited.gift.quantity
+  claim every listed in result.gifts {
+    listed.gift.arrived + (listed.settled else 0) < listed.gift.quantity
   }
 
   claim result.funds == gather(wishes, read_card).funds
 
   var promised = gather(wishes, read_card)
-  promised.gifts.retain(credited => credited.honored() < credited.gift.quantity)
+  promised.gifts.retain(listed => listed.honored() < listed.gift.quantity)
   Missing { gifts: promised.gifts, funds: promised.funds }
 }
