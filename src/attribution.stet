@@ -1,7 +1,7 @@
 // Who gave each gift, and how much. The shop charges by these lists, and the couple thanks by them.
 // Nothing here reads the database or the clock.
 import json { Json }
-import ./cards { Signature }
+import ./cards { ShownCard, Signature }
 import ./rules
 import ./views { GiftView }
 import ./wishes { Contribution, Gift, PledgeStatus, Wish }
@@ -34,9 +34,8 @@ pub data Received {
 
 pub Received is Json
 
-// `read_card` is given a card's id. It returns the signature if the reader may see it, and whether
-// it's still a surprise.
-pub fn gather(wishes: Map<Int, Wish>, read_card: fn(Int) -> (Signature?, Bool)) -> Received {
+// `read_card` is given a card's id, and returns as much of it as the reader may see.
+pub fn gather(wishes: Map<Int, Wish>, read_card: fn(Int) -> ShownCard) -> Received {
   // No purchase is left out.
   claim every _, wish in wishes {
     every id, gift in wish.gifts {
@@ -79,35 +78,36 @@ spec fn lists(gifts: [AttributedGift], id: Int, gift: Gift) -> Bool {
 
 spec fn total(givers: [Share]) -> Int { givers.sum(share => share.cents else 0) }
 
+spec fn shows(share: Share, card: ShownCard) -> Bool {
+  share.from == card.from and share.is_surprise == card.is_surprise
+}
+
 // Whether there's one share for each contribution, with its own card and its own amount.
 spec fn are_shares_of(
   givers: [Share],
   contributions: [Contribution],
-  read_card: fn(Int) -> (Signature?, Bool),
+  read_card: fn(Int) -> ShownCard,
 ) -> Bool {
   givers.size == contributions.size and every i, given in contributions {
-    (givers[i].from, givers[i].is_surprise) == read_card(given.card_id)
+    shows(givers[i], read_card(given.card_id))
       and givers[i].card_id == given.card_id
       and givers[i].cents == given.cents
   }
 }
 
-fn shares_of(
-  contributions: [Contribution],
-  read_card: fn(Int) -> (Signature?, Bool),
-) -> List<Share> {
+fn shares_of(contributions: [Contribution], read_card: fn(Int) -> ShownCard) -> List<Share> {
   claim are_shares_of(result, contributions, read_card)
   claim total(result) == contributions.sum(given => given.cents)
 
   contributions.map(given => {
-    (from, is_surprise) = read_card(given.card_id)
+    ShownCard { from, is_surprise } = read_card(given.card_id)
     Share { card_id: given.card_id, from, is_surprise, cents: given.cents }
   })
 }
 
 // ## Purchases
 
-fn purchases_of(wish: Wish, read_card: fn(Int) -> (Signature?, Bool)) -> List<AttributedGift> {
+fn purchases_of(wish: Wish, read_card: fn(Int) -> ShownCard) -> List<AttributedGift> {
   claim every id, gift in wish.gifts {
     if gift.status is :bought { lists(result, id, gift) }
   }
@@ -143,7 +143,7 @@ fn attribute(
   wish: Wish,
   id: Int,
   spent: [Contribution],
-  read_card: fn(Int) -> (Signature?, Bool),
+  read_card: fn(Int) -> ShownCard,
 ) -> AttributedGift {
   proved require wish.gifts.has(id)
   proved require spent == wish.contributions.values().filter(given => given.order_id == id)
@@ -154,7 +154,7 @@ fn attribute(
   claim are_shares_of(result.givers[..spent.size], spent, read_card)
   claim if gift.card_id is some(card_id) {
     result.givers.last() is some(share)
-      and (share.from, share.is_surprise) == read_card(card_id)
+      and shows(share, read_card(card_id))
       and share.card_id == card_id
       and share.cents is none
   }
@@ -171,7 +171,7 @@ fn attribute(
   proof filter_sum(wish.contributions.values(), given => given.order_id == id, given => given.cents)
   prove total(givers) == rules.spent_on(wish, id)
   if wish.gifts[id].card_id is some(card_id) {
-    (from, is_surprise) = read_card(card_id)
+    ShownCard { from, is_surprise } = read_card(card_id)
     givers.push(Share { card_id, from, is_surprise, cents: none })
   }
 
@@ -185,11 +185,7 @@ fn attribute(
 
 // ## Funds
 
-fn funds_of(
-  wish: Wish,
-  status: PledgeStatus,
-  read_card: fn(Int) -> (Signature?, Bool),
-) -> List<Fund> {
+fn funds_of(wish: Wish, status: PledgeStatus, read_card: fn(Int) -> ShownCard) -> List<Fund> {
   // An item has one fund if any pledge toward it has this status, and otherwise none.
   claim every item_id: Int {
     result.any(fund => fund.item_id == item_id)
@@ -211,7 +207,7 @@ fn fund_of(
   wish: Wish,
   item_id: Int,
   status: PledgeStatus,
-  read_card: fn(Int) -> (Signature?, Bool),
+  read_card: fn(Int) -> ShownCard,
 ) -> Fund {
   claim result.item_id == item_id
 
@@ -248,7 +244,7 @@ pub Missing is Json
 
 // The purchases with pieces that have neither come nor been settled, and the group gifts that were
 // never fully funded.
-pub fn never_arrived(wishes: Map<Int, Wish>, read_card: fn(Int) -> (Signature?, Bool)) -> Missing {
+pub fn never_arrived(wishes: Map<Int, Wish>, read_card: fn(Int) -> ShownCard) -> Missing {
   // A piece that's written off is listed unless it's settled, as is one that's still awaited.
   claim every _, wish in wishes {
     every id, gift in wish.gifts {

@@ -55,6 +55,9 @@ pub data Signature { giver_id: Text, giver_name: Text, note: Text? }
 pub Signature is Json
 pub Signature is Row
 
+// A card as one reader may see it. While it's a surprise, only the shop is told whom it's from.
+pub data ShownCard { from: Signature?, is_surprise: Bool }
+
 data Card is Row { id: Int, signature: Signature, is_surprise: Bool, reveal_at: Moment? }
 
 // Returns the signatures that the couple may see, by their cards' ids.
@@ -114,8 +117,10 @@ spec fn is_secret(card: Card, now: Moment) -> Bool {
 
 // Returns every signature, since the shop has to know whom to charge, and whether it's still a
 // surprise that the shop must keep.
-pub fn all_for_shop(edit tx: Tx, shop: Shop) -> Map<Int, (Signature, Bool)> {
+pub fn all_for_shop(edit tx: Tx, shop: Shop) -> Map<Int, ShownCard> {
   cards = tx.all<Card>("select * from {access.all_cards(shop.registry)}")
   shown = revealed_among(cards, Clock.now())
-  Map.of(cards, card => (card.id, (card.signature, not shown.has(card.id))))
+  Map.of(cards, card => {
+    (card.id, ShownCard { from: card.signature, is_surprise: not shown.has(card.id) })
+  })
 }

@@ -3,8 +3,8 @@ import server/db { Tx }
 import server/http
 import server/verbs { Verbs }
 import ./access { Couple, Shop }
-import ./cards { Signature }
 import ./attribution { Missing, Received }
+import ./cards { ShownCard, Signature }
 import ./registries
 import ./store
 
@@ -19,16 +19,13 @@ pub fn list_gifts(couple: Couple, edit tx: Tx) -> Received {
   attribution.gather(store.load_all(edit tx, couple.registry), id => read_as_couple(revealed, id))
 }
 
-fn read_as_couple(revealed: Map<Int, Signature>, card_id: Int) -> (Signature?, Bool) {
-  (revealed.get(card_id), not revealed.has(card_id))
+fn read_as_couple(revealed: Map<Int, Signature>, card_id: Int) -> ShownCard {
+  ShownCard { from: revealed.get(card_id), is_surprise: not revealed.has(card_id) }
 }
 
 fn list_for_shop(shop: Shop, edit tx: Tx) -> Received {
-  signatures = cards.all_for_shop(edit tx, shop)
-  attribution.gather(store.load_all(edit tx, shop.registry), id => {
-    (from, is_surprise) = signatures[id]
-    (from, is_surprise)
-  })
+  shown = cards.all_for_shop(edit tx, shop)
+  attribution.gather(store.load_all(edit tx, shop.registry), id => shown[id])
 }
 
 fn list_never_arrived(couple: Couple, edit tx: Tx) -> Missing {

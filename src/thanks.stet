@@ -7,8 +7,8 @@ import server/db { Tx }
 import server/http
 import server/verbs { Verbs }
 import ./access { Couple, NoBody }
-import ./cards
 import ./attribution { Received, Share }
+import ./cards
 import ./parcels { Parcel }
 import ./registries
 import ./reports
