@@ -17,20 +17,24 @@ pub fn Wish.contribute(edit self, request: ContributionRequest) {
   claim if succeeds { rules.are_kept(old self, self) }
   claim if succeeds { rules.keeps_record(old self, self) }
 
-  ContributionRequest { id, item_id, cents, card_id, .. } = request
+  ContributionRequest { id, item_id, cents, card_id, order_id } = request
   @require_wanted(item_id, 1, as_group_gift: true)
   needed = @items[item_id].price_cents - @pledged(item_id)
   if cents > needed { fail error.conflict(code: "more_than_needed") }
   if cents < needed {
     maps.insert(edit @contributions, id, Contribution { item_id, card_id, cents })
   } else {
-    @order_group_gift(request)
+    order = Gift { item_id, card_id: none, source: :group, status: :bought, quantity: 1 }
+    @add_with_pledges(order_id, order, last: request)
   }
 }
 
-// Orders a piece, and spends on it both the earlier pledges and this last one.
-fn Wish.order_group_gift(edit self, last: ContributionRequest) {
-  spec is_due = rules.all_hold(old self) and completes_price(old self, last)
+// Adds an order, and spends its item's standing pledges on it. `last` is the contribution that
+// completes the price, or none if the couple pays the rest.
+fn Wish.add_with_pledges(edit self, id: Int, order: Gift, last: ContributionRequest?) {
+  spec is_due = rules.all_hold(old self) and is_fair_order(old self, order, last)
+  claim if succeeds { @gifts.get(id) == order }
+  claim if succeeds { rules.stay_lapsed(old self, self) }
   claim if succeeds { rules.keeps_record(old self, self) }
   claim if succeeds and is_due { rules.is_sound(self) }
   claim if succeeds and is_due { rules.promises_no_duplicate(self) }
@@ -41,30 +45,43 @@ fn Wish.order_group_gift(edit self, last: ContributionRequest) {
   claim if succeeds and is_due { rules.full_funds_are_ordered(self) }
   claim if succeeds and is_due { rules.keeps_others_closed(old self, self) }
 
-  ContributionRequest { id, item_id, cents, card_id, order_id } = last
-  @spend_pledges(item_id, order_id)
-  order = Gift { item_id, card_id: none, source: :group, status: :bought, quantity: 1 }
-  maps.insert(edit @gifts, order_id, order)
+  @spend_pledges(order.item_id, id)
+  maps.insert(edit @gifts, id, order)
   prove if is_due {
-    every _, given in (old self).contributions { given.order_id != order_id }
+    every _, given in (old self).contributions { given.order_id != id }
   }
 
-  prove if is_due { rules.spent_on(old self, order_id) == 0 }
-  maps.insert(edit @contributions, id, Contribution {
-    item_id,
-    card_id,
-    cents,
-    status: :spent,
-    order_id,
-  })
+  prove if is_due { rules.spent_on(old self, id) == 0 }
+  if last is some(request) {
+    maps.insert(edit @contributions, request.id, Contribution {
+      item_id: order.item_id,
+      card_id: request.card_id,
+      cents: request.cents,
+      status: :spent,
+      order_id: id,
+    })
+  }
 }
 
-spec fn completes_price(wish: Wish, last: ContributionRequest) -> Bool {
-  wish.items.get(last.item_id) is some(item)
-    and item.is_group_gift
-    and is_open(wish, last.item_id)
-    and wish.taken(last.item_id) < item.wanted
-    and wish.pledged(last.item_id) + last.cents == item.price_cents
+// It's a new order of pieces that are wanted. With the pledges, it's paid for either by a last
+// contribution or by the couple.
+spec fn is_fair_order(wish: Wish, order: Gift, last: ContributionRequest?) -> Bool {
+  wish.items.get(order.item_id) is some(item)
+    and order == Gift {
+      item_id: order.item_id,
+      card_id: none,
+      source: if item.is_group_gift { :group } else { :registry },
+      status: :bought,
+      quantity: order.quantity,
+      credit_cents: order.credit_cents,
+      charged_cents: order.charged_cents,
+    }
+    and (order.credit_cents is none) == (order.charged_cents is none)
+    and if item.is_group_gift { order.quantity == 1 } else { last is none }
+    and is_open(wish, order.item_id)
+    and wish.taken(order.item_id) + order.quantity <= item.wanted
+    and wish.pledged(order.item_id) + (last?.cents else 0) + rules.paid_by_couple(order)
+      == item.price_cents * order.quantity
 }
 
 // No other alternative has a gift or a pledge.

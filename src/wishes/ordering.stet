@@ -45,45 +45,8 @@ pub fn Wish.place_order(edit self, request: OrderRequest, means: Means) -> Amoun
   item = @require_orderable(request)
   missing = item.price_cents * request.quantity - Int(@pledged(request.item_id))
   (credit_cents, charged_cents) = means.pay(missing)
-  @add_with_pledges(request.id, request.gift(item, credit_cents, charged_cents))
+  @add_with_pledges(request.id, request.gift(item, credit_cents, charged_cents), last: none)
   credit_cents
-}
-
-fn Wish.add_with_pledges(edit self, id: Int, gift: Gift) {
-  spec is_due = rules.all_hold(old self) and is_fair_order(old self, gift)
-  claim if succeeds { @gifts.get(id) == gift }
-  claim if succeeds { rules.stay_lapsed(old self, self) }
-  claim if succeeds { rules.keeps_record(old self, self) }
-  claim if succeeds and is_due { rules.is_sound(self) }
-  claim if succeeds and is_due { rules.promises_no_duplicate(self) }
-  claim if succeeds and is_due { rules.keeps_to_one_alternative(self) }
-  claim if succeeds and is_due { rules.pledges_have_no_rivals(self) }
-  claim if succeeds and is_due { rules.orders_are_funded(self) }
-  claim if succeeds and is_due { rules.couple_pays_exactly(self) }
-  claim if succeeds and is_due { rules.full_funds_are_ordered(self) }
-  claim if succeeds and is_due { rules.keeps_others_closed(old self, self) }
-
-  @spend_pledges(gift.item_id, id)
-  maps.insert(edit @gifts, id, gift)
-  prove if is_due {
-    every _, given in (old self).contributions { given.order_id != id }
-  }
-
-  prove if is_due { rules.spent_on(old self, id) == 0 }
-}
-
-// It's a new order of pieces that are wanted, and with the pledges it's paid for.
-spec fn is_fair_order(wish: Wish, gift: Gift) -> Bool {
-  wish.items.get(gift.item_id) is some(item)
-    and gift.credit_cents is some(credit)
-    and gift.charged_cents is some(charged)
-    and gift == OrderRequest { id: 0, item_id: gift.item_id, quantity: gift.quantity }.gift(
-      item, credit, charged,
-    )
-    and (gift.quantity == 1 or not item.is_group_gift)
-    and is_open(wish, gift.item_id)
-    and wish.taken(gift.item_id) + gift.quantity <= item.wanted
-    and wish.pledged(gift.item_id) + credit + charged == item.price_cents * gift.quantity
 }
 
 // Orders pieces in place of some that have just been settled. Returns the credit that it spends.
