@@ -157,6 +157,7 @@ fn Wish.match_candidates(edit self, item_id: Int, quantity: Quantity, origin: Or
     }
   }
 
+  prove every id, _ in (old self).gifts { matched_to(matches, id) <= pieces_in(candidates, id) }
   Matching { matches, left_over: left, passed_over, has_released }
 }
 
@@ -243,13 +244,7 @@ fn Wish.match_lost(
   spec is_ready = rules.all_hold(old self) and has_room(old self, item_id, old left)
   claim only_finds(old self, self, item_id)
   claim if is_ready { has_room(self, item_id, left) }
-  claim if is_ready { rules.is_sound(self) }
-  claim if is_ready { rules.promises_no_duplicate(self) }
-  claim if is_ready { rules.keeps_to_one_alternative(self) }
-  claim if is_ready { rules.pledges_have_no_rivals(self) }
-  claim if is_ready { rules.orders_are_funded(self) }
-  claim if is_ready { rules.couple_pays_exactly(self) }
-  claim if is_ready { rules.full_funds_are_ordered(self) }
+  claim if is_ready { rules.all_hold(self) }
   claim accounts_for(old self, self, item_id, old matches, matches, old left - left)
   claim every id, gift in @gifts {
     found = matched_to(matches, id) - matched_to(old matches, id)

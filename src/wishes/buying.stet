@@ -95,14 +95,7 @@ fn Wish.add_outside(edit self, id: Int, gift: Gift) {
       }
   }
 
-  // The rules are slow to prove unless each is taken by itself.
-  claim if succeeds and is_ready { rules.is_sound(self) }
-  claim if succeeds and is_ready { rules.promises_no_duplicate(self) }
-  claim if succeeds and is_ready { rules.keeps_to_one_alternative(self) }
-  claim if succeeds and is_ready { rules.pledges_have_no_rivals(self) }
-  claim if succeeds and is_ready { rules.orders_are_funded(self) }
-  claim if succeeds and is_ready { rules.couple_pays_exactly(self) }
-  claim if succeeds and is_ready { rules.full_funds_are_ordered(self) }
+  claim if succeeds and is_ready { rules.all_hold(self) }
   claim if succeeds {
     arrived_of(self, gift.item_id) == arrived_of(old self, gift.item_id) + gift.arrived
   }

@@ -36,13 +36,7 @@ fn Wish.add_with_pledges(edit self, id: Int, order: Gift, last: ContributionRequ
   claim if succeeds { @gifts.get(id) == order }
   claim if succeeds { rules.stay_lapsed(old self, self) }
   claim if succeeds { rules.keeps_record(old self, self) }
-  claim if succeeds and is_due { rules.is_sound(self) }
-  claim if succeeds and is_due { rules.promises_no_duplicate(self) }
-  claim if succeeds and is_due { rules.keeps_to_one_alternative(self) }
-  claim if succeeds and is_due { rules.pledges_have_no_rivals(self) }
-  claim if succeeds and is_due { rules.orders_are_funded(self) }
-  claim if succeeds and is_due { rules.couple_pays_exactly(self) }
-  claim if succeeds and is_due { rules.full_funds_are_ordered(self) }
+  claim if succeeds and is_due { rules.all_hold(self) }
   claim if succeeds and is_due { rules.keeps_others_closed(old self, self) }
 
   @spend_pledges(order.item_id, id)
