@@ -8,8 +8,7 @@ pub fn Wish.set_wanted(edit self, item_id: Int, wanted: Count, is_confirmed: Boo
   claim if succeeds and not is_confirmed { rules.releases_nothing(old self, self) }
 
   if not @items.has(item_id) { fail error.not_found() }
-  before = copy self
-  @make_room(item_id, down_to: wanted)
+  has_released = @detect_release(wish => wish.make_room(item_id, down_to: wanted))
   sold = maps.sum(@gifts, gift => {
     if gift.item_id == item_id and gift.is_shop_order() {
       gift.pieces() - gift.turned_up
@@ -19,7 +18,7 @@ pub fn Wish.set_wanted(edit self, item_id: Int, wanted: Count, is_confirmed: Boo
   })
 
   if sold > wanted { fail error.conflict(code: "already_bought") }
-  if self != before and not is_confirmed { fail would_release() }
+  if has_released and not is_confirmed { fail would_release() }
   @items[item_id].wanted = wanted
 }
 
@@ -34,9 +33,17 @@ fn Wish.make_way(edit self, item_id: Int, quantity: Quantity) -> Bool {
   claim if succeeds and not result { rules.releases_nothing(old self, self) }
 
   item = @items.get(item_id) else fail error.not_found()
+  @detect_release(wish => {
+    wish.release_other_alternatives(item.alternative)
+    wish.make_room(item_id, down_to: item.wanted - quantity)
+  })
+}
+
+// Calls `release`, and returns whether it released anything. Comparing with a copy catches every
+// way of releasing, even one that's added later, so none can go ahead unconfirmed.
+fn Wish.detect_release(edit self, release: fn(edit Wish)) -> Bool {
   before = copy self
-  @release_other_alternatives(item.alternative)
-  @make_room(item_id, down_to: item.wanted - quantity)
+  release(edit self)
   self != before
 }
 
