@@ -12,7 +12,7 @@ import ./ledger { Entry, Kind }
 import ./orders
 import ./parcels
 import ./store
-import ./units { Quantity, Tracking }
+import ./units { Amount, Quantity, Tracking }
 import ./views { GiftView }
 import ./wishes { Wish }
 
@@ -52,7 +52,8 @@ fn list_orders(staff: Staff<Text>, paging: owned.Wanted<100>) -> Page<OrderToShi
 data Shipment is Json { quantity: Quantity, tracking: Tracking }
 
 fn ship(shop: Shop, edit tx: Tx, id: Int, new: Shipment) -> GiftView {
-  view = change_gift(edit tx, shop.registry, id, by_shop: true, wish => wish.ship(id, new.quantity))
+  (_, view) =
+    change_gift(edit tx, shop.registry, id, by_shop: true, wish => wish.ship(id, new.quantity))
   tx.execute("""
     insert into {shop.shipments()} (gift_id, quantity, tracking)
     values ({id}, {new.quantity}, {new.tracking})
@@ -65,76 +66,75 @@ fn ship(shop: Shop, edit tx: Tx, id: Int, new: Shipment) -> GiftView {
 // How the shop makes good the pieces that were returned or written off.
 type Settlement = credit | replace
 
+// What became of some pieces, with what staff said of which ones they were.
+type Fate = returned(arrived: Bool?) | written_off(shipped: Bool?)
+
 data Return is Json { quantity: Quantity, arrived: Bool? = none, settle: Settlement? = none }
 
 fn return_order(shop: Shop, edit tx: Tx, id: Int, sent: Return) -> GiftView {
-  gift = change_gift(edit tx, shop.registry, id, by_shop: true, wish => {
-    wish.take_back(id, sent.quantity, sent.arrived, is_settled: sent.settle is not none)
-  })
-
-  if sent.settle is some(how) { settle(edit tx, shop, how, :returned, gift, sent.quantity) }
-  gift
-}
-
-// If the replacement is refused, the whole request is rolled back.
-fn settle(
-  edit tx: Tx,
-  shop: Shop,
-  how: Settlement,
-  kind: Kind,
-  gift: GiftView,
-  quantity: Quantity,
-) {
-  cents = gift.price_cents * quantity
-  entry = Entry { kind, cents, item_id: gift.item_id, gift_id: gift.id.value }
-  ledger.add(edit tx, shop.registry, entry)
-  if how is :replace {
-    orders.add_replacement(edit tx, shop, gift.item_id, quantity)
-  }
+  record_fate(edit tx, shop, id, sent.quantity, :returned(sent.arrived), sent.settle)
 }
 
 data WriteOff is Json { quantity: Quantity, shipped: Bool? = none, settle: Settlement? = none }
 
 fn write_off_order(shop: Shop, edit tx: Tx, id: Int, sent: WriteOff) -> GiftView {
-  gift = change_gift(edit tx, shop.registry, id, by_shop: true, wish => {
-    wish.write_off(id, sent.quantity, sent.shipped, is_settled: sent.settle is not none)
+  record_fate(edit tx, shop, id, sent.quantity, :written_off(sent.shipped), sent.settle)
+}
+
+// If the pieces' replacement is refused, the whole request is rolled back.
+fn record_fate(
+  edit tx: Tx,
+  shop: Shop,
+  id: Int,
+  quantity: Quantity,
+  fate: Fate,
+  settle: Settlement?,
+) -> GiftView {
+  is_settled = settle is not none
+  (cents, gift) = change_gift(edit tx, shop.registry, id, by_shop: true, wish => {
+    match fate {
+      :returned(arrived) => wish.take_back(id, quantity, arrived, is_settled)
+      :written_off(shipped) => wish.write_off(id, quantity, shipped, is_settled)
+    }
   })
 
-  if sent.settle is some(how) { settle(edit tx, shop, how, :write_off, gift, sent.quantity) }
+  kind: Kind = if fate is :returned(_) { :returned } else { :write_off }
+  ledger.add(edit tx, shop.registry, Entry { kind, cents, item_id: gift.item_id, gift_id: id })
+  if settle == :replace {
+    orders.add_replacement(edit tx, shop, gift.item_id, quantity)
+  }
+
   gift
 }
 
 data Pieces is Json { quantity: Quantity }
 
 fn return_outside(couple: Couple, edit tx: Tx, id: Int, sent: Pieces) -> GiftView {
-  change_gift(
-    edit tx,
-    couple.registry,
-    id,
-    by_shop: false,
-    wish => wish.take_back(id, sent.quantity, arrived: none),
-  )
+  (_, gift) = change_gift(edit tx, couple.registry, id, by_shop: false, wish => {
+    wish.take_back(id, sent.quantity, arrived: none)
+  })
+
+  gift
 }
 
 fn write_off_outside(couple: Couple, edit tx: Tx, id: Int, sent: Pieces) -> GiftView {
-  change_gift(
-    edit tx,
-    couple.registry,
-    id,
-    by_shop: false,
-    wish => wish.write_off(id, sent.quantity, shipped: none),
-  )
+  (_, gift) = change_gift(edit tx, couple.registry, id, by_shop: false, wish => {
+    wish.write_off(id, sent.quantity, shipped: none)
+  })
+
+  gift
 }
 
-fn change_gift(
+// Returns the result of `change`, and the gift as it's now stored.
+fn change_gift<T: Owned>(
   edit tx: Tx,
   registry: Tenant,
   id: Int,
   by_shop: Bool,
-  change: pure fn(edit Wish) fails error.Error,
-) -> GiftView {
+  change: pure fn(edit Wish) -> T fails error.Error,
+) -> (T, GiftView) {
   wish_id = store.wish_of_gift(edit tx, registry, id)
-  (_, saved) = store.update(edit tx, registry, wish_id, (wish, _) => {
+  (outcome, saved) = store.update(edit tx, registry, wish_id, (wish, _) => {
     if wish.gifts[id].is_shop_order() != by_shop {
       fail error.forbidden("the shop keeps track of its own orders, and the couple of the rest")
     }
@@ -142,5 +142,5 @@ fn change_gift(
     change(edit wish)
   })
 
-  views.gift_view(saved, id)
+  (outcome, views.gift_view(saved, id))
 }

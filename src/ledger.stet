@@ -27,7 +27,8 @@ pub data Entry { kind: Kind, cents: Int, item_id: Int, gift_id: Int? }
 pub Entry is Json
 pub Entry is Row
 
-// An order that used no credit has no entry, and nor has its cancellation.
+// No entry is of 0 cents, so there's none for an unsettled return or write-off, or for an order
+// that used no credit.
 pub fn add(edit tx: Tx, registry: Tenant, entry: Entry) {
   if entry.cents != 0 { tx.insert(access.credit_entries(registry), entry) }
 }

@@ -77,12 +77,12 @@ fn Wish.apply(edit self, step: Step, id: Int, model: Model) -> Bool {
       :take_back(_, n, whence, how) => {
         is_said = whence is not :unsaid and model.is_shop_order(target)
         is_settled = how is not :unsettled and model.is_shop_order(target)
-        @take_back(target, n, if is_said { whence is :came } else { none }, is_settled)
+        _ = @take_back(target, n, if is_said { whence is :came } else { none }, is_settled)
       }
       :write_off(_, n, which, how) => {
         is_said = which is not :unsaid and model.is_shop_order(target)
         is_settled = how is not :unsettled and model.is_shop_order(target)
-        @write_off(target, n, if is_said { which is :sent } else { none }, is_settled)
+        _ = @write_off(target, n, if is_said { which is :sent } else { none }, is_settled)
       }
       :unpack(thing, n, label, is_confirmed) =>
         _ = @receive(Int(thing), n, origin_of(model, thing, label, target), id, is_confirmed)

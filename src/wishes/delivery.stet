@@ -43,20 +43,21 @@ pub fn Wish.ship(edit self, id: Int, quantity: Quantity) {
 }
 
 // A piece that's returned is wanted again, and counts as having arrived. `arrived` says whether
-// these had come or were on the way. Without it, those that had come go first.
+// these had come or were on the way. Without it, those that had come go first. Returns the credit
+// that they earn.
 pub fn Wish.take_back(
   edit self,
   id: Int,
   quantity: Quantity,
   arrived: Bool?,
   is_settled: Bool = false,
-) {
+) -> Amount {
   claim if succeeds { rules.are_kept(old self, self) }
   claim if succeeds { rules.keeps_record(old self, self) }
 
   // Just these pieces earn credit, and only if they're settled.
-  claim if succeeds and (old self).gifts.get(id) is some(was) {
-    @gifts[id].credited == was.credited + if is_settled { quantity } else { 0 }
+  claim if succeeds {
+    earns(old self, self, id, if is_settled { quantity } else { 0 }, result)
   }
 
   // It takes the kind that it's told to, so a piece that went back unopened can't be written off.
@@ -85,37 +86,48 @@ pub fn Wish.take_back(
   gift.returned += quantity
   gift.turned_up = max(gift.turned_up - came, 0)
   gift.arrived += quantity - came
-  if is_settled { gift.earn_credit(quantity) }
+  if is_settled { @earn_credit(id, quantity) } else { 0 }
 }
 
-// For pieces that have just been returned or written off.
-fn Gift.earn_credit(edit self, quantity: Quantity) {
-  if not @is_shop_order() {
+// For pieces that have just been returned or written off. Returns their listed price.
+fn Wish.earn_credit(edit self, id: Int, quantity: Quantity) -> Amount {
+  edit gift = @gifts[id]
+  if not gift.is_shop_order() {
     fail error.forbidden("a gift from elsewhere earns no credit")
   }
 
-  if quantity > @returned + @written_off - @credited {
+  if quantity > gift.returned + gift.written_off - gift.credited {
     fail error.conflict(code: "already_credited")
   }
 
-  @credited += quantity
+  gift.credited += quantity
+  @items[gift.item_id].price_cents * quantity
+}
+
+// This many more of the gift's pieces have earned credit, and `cents` is their listed price.
+spec fn earns(before: Wish, after: Wish, id: Int, pieces: Int, cents: Int) -> Bool {
+  before.gifts.get(id) is some(was)
+    and after.gifts.get(id) is some(gift)
+    and gift.credited == was.credited + pieces
+    and if before.items.get(was.item_id) is some(item) { cents == item.price_cents * pieces }
 }
 
 // Gives up on pieces that won't arrive, so that they're wanted again. `shipped` says whether
-// they're on the way or unsent, and is only needed if they could be either.
+// they're on the way or unsent, and is only needed if they could be either. Returns the credit that
+// they earn.
 pub fn Wish.write_off(
   edit self,
   id: Int,
   quantity: Quantity,
   shipped: Bool?,
   is_settled: Bool = false,
-) {
+) -> Amount {
   claim if succeeds { rules.are_kept(old self, self) }
   claim if succeeds { rules.keeps_record(old self, self) }
 
   // Just these pieces earn credit, and only if they're settled.
-  claim if succeeds and (old self).gifts.get(id) is some(was) {
-    @gifts[id].credited == was.credited + if is_settled { quantity } else { 0 }
+  claim if succeeds {
+    earns(old self, self, id, if is_settled { quantity } else { 0 }, result)
   }
 
   // It takes the kind that it's told to, and never guesses.
@@ -145,9 +157,8 @@ pub fn Wish.write_off(
 
   gift.written_off += quantity
   gift.written_off_unsent += unsent
-  if is_settled {
-    gift.earn_credit(quantity)
-    gift.settled_unsent += unsent
-    gift.settled_lost += quantity - unsent
-  }
+  if not is_settled { return 0 }
+  gift.settled_unsent += unsent
+  gift.settled_lost += quantity - unsent
+  @earn_credit(id, quantity)
 }
