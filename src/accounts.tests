@@ -1,9 +1,21 @@
 import sql { Sql }
-import server/scenarios { TestClient, anonymous, start }
+import server/scenarios { Reply, TestClient, anonymous, start }
 import ./model { Few }
 import ./scene { admin, sign_up, with_server, with_server_after, with_token }
 
 with scenarios
+
+fn ask_for_account(by: TestClient, name: Str, role: Role) -> Reply {
+  by.post("/shop/accounts", json.object().text("name", name).text("role", role.name).finish())
+}
+
+fn ask_for_token(by: TestClient, id: Int) -> Reply { by.post("/shop/accounts/{id}/token", "") }
+
+// Returns the account's id, and a client that's signed in to it.
+fn add_staff(name: Str) -> (Int, TestClient) {
+  id = ask_for_account(admin(), name, :staff).int_at("id")
+  (id, with_token(name, ask_for_token(admin(), id).text_at("token")))
+}
 
 test "anyone with a name can sign up, but not as staff" {
   with_server(() => {
@@ -16,9 +28,9 @@ test "anyone with a name can sign up, but not as staff" {
 test "only staff replace a token, and a new token ends the last one" {
   with_server(() => {
     ann = sign_up("ann")
-    path = "/shop/accounts/{ann.get("/me").int_at("id")}/token"
-    expect ann.post(path, "").status() == 403
-    token = admin().post(path, "").text_at("token")
+    id = ann.get("/me").int_at("id")
+    expect ask_for_token(ann, id).status() == 403
+    token = ask_for_token(admin(), id).text_at("token")
     expect ann.get("/me").status() == 401
     expect with_token("ann", token).get("/me").text_at("name") == "ann"
   })
@@ -26,7 +38,7 @@ test "only staff replace a token, and a new token ends the last one" {
 
 test "the admin's token can't be replaced by a request, since it's a setting" {
   with_server(() => {
-    refusal = admin().post("/shop/accounts/1/token", "")
+    refusal = ask_for_token(admin(), 1)
     expect refusal.status() == 409 and refusal.text_at("code") == "admin_token"
   })
 }
@@ -48,8 +60,7 @@ type TokenChange = replace(Holder) | new_setting
 test "however tokens are changed, only each account's latest signs in" (changes: [TokenChange; 6]) {
   with_server(() => {
     ann = sign_up("ann")
-    sam_id = admin().post("/shop/accounts", `{"name":"Sam","role":"staff"}`).int_at("id")
-    sam = with_token("sam", admin().post("/shop/accounts/{sam_id}/token", "").text_at("token"))
+    (sam_id, sam) = add_staff("sam")
 
     // Both are in the order of Holder's cases. Each account has a client for every token it has
     // had.
@@ -60,7 +71,7 @@ test "however tokens are changed, only each account's latest signs in" (changes:
         :replace(holder) => {
           held = clients[Int(if holder is :staff { Holder.admin } else { Holder.staff })]
           by = held.last() else panic("each account has a token")
-          reply = by.post("/shop/accounts/{ids[Int(holder)]}/token", "")
+          reply = ask_for_token(by, ids[Int(holder)])
           if holder is not :admin or reply.status() == 201 {
             clients[Int(holder)].push(with_token("token {step}", reply.text_at("token")))
           }
@@ -82,37 +93,27 @@ test "however tokens are changed, only each account's latest signs in" (changes:
 
 test "the admin adds staff, and a customer can't" {
   with_server(() => {
-    body = `{"name":"Sam","role":"staff"}`
-    expect sign_up("ann").post("/shop/accounts", body).status() == 403
-    id = admin().post("/shop/accounts", body).int_at("id")
-    sam = with_token("sam", admin().post("/shop/accounts/{id}/token", "").text_at("token"))
+    expect ask_for_account(sign_up("ann"), "Sam", :staff).status() == 403
+    (_, sam) = add_staff("sam")
     expect sam.get("/me").text_at("role") == "staff"
   })
-}
-
-// Returns the account's id, and a client that's signed in to it.
-fn add_staff(name: Str) -> (Int, TestClient) {
-  id = admin().post("/shop/accounts", "\{\"name\":\"{name}\",\"role\":\"staff\"}").int_at("id")
-  (id, with_token(name, admin().post("/shop/accounts/{id}/token", "").text_at("token")))
 }
 
 test "other staff can't add staff or replace their tokens, so the admin can shut them out" {
   with_server(() => {
     ((sam_id, sam), (tia_id, tia)) = (add_staff("sam"), add_staff("tia"))
-    expect sam.post("/shop/accounts", `{"name":"Sam again","role":"staff"}`).status() == 403
-    for id in [tia_id, sam_id] {
-      expect sam.post("/shop/accounts/{id}/token", "").status() == 403
-    }
+    expect ask_for_account(sam, "Sam again", :staff).status() == 403
+    for id in [tia_id, sam_id] { expect ask_for_token(sam, id).status() == 403 }
 
     expect sam.get("/me").status() == 200 and tia.get("/me").status() == 200
-    expect sam.post("/shop/accounts/1/token", "").text_at("code") == "admin_token"
-    expect sam.post("/shop/accounts/999/token", "").status() == 404
+    expect ask_for_token(sam, 1).text_at("code") == "admin_token"
+    expect ask_for_token(sam, 999).status() == 404
 
-    id = sam.post("/shop/accounts", `{"name":"Ann","role":"customer"}`).int_at("id")
-    ann = with_token("ann", sam.post("/shop/accounts/{id}/token", "").text_at("token"))
+    id = ask_for_account(sam, "Ann", :customer).int_at("id")
+    ann = with_token("ann", ask_for_token(sam, id).text_at("token"))
     expect ann.get("/me").text_at("role") == "customer"
 
-    expect admin().post("/shop/accounts/{sam_id}/token", "").status() == 201
+    expect ask_for_token(admin(), sam_id).status() == 201
     expect sam.get("/me").status() == 401
   })
 }
@@ -120,14 +121,11 @@ test "other staff can't add staff or replace their tokens, so the admin can shut
 test "staff who try are told that only the admin can" {
   with_server(() => {
     (sam_id, sam) = add_staff("sam")
-    for refusal in [
-      sam.post("/shop/accounts", `{"name":"Tia","role":"staff"}`),
-      sam.post("/shop/accounts/{sam_id}/token", ""),
-    ] {
+    for refusal in [ask_for_account(sam, "Tia", :staff), ask_for_token(sam, sam_id)] {
       expect refusal.status() == 403 and refusal.text_at("error").contains("only the admin")
     }
 
-    expect sam.post("/shop/accounts", `{"name":"Ann","role":"customer"}`).status() == 201
+    expect ask_for_account(sam, "Ann", :customer).status() == 201
   })
 }
 
@@ -145,18 +143,18 @@ test "whatever Sam tries, he's no longer staff once the admin replaces his token
       for client in copy held {
         match attempt {
           :add(role) => {
-            reply = client.post("/shop/accounts", "\{\"name\":\"Sam\",\"role\":\"{role.name}\"}")
+            reply = ask_for_account(client, "Sam", role)
             if reply.status() == 201 { ids.push(reply.int_at("id")) }
           }
           :take_token(back) => {
-            reply = client.post("/shop/accounts/{ids[ids.size - back]}/token", "")
+            reply = ask_for_token(client, ids[ids.size - back])
             if reply.status() == 201 { held.push(with_token("sam {step}", reply.text_at("token"))) }
           }
         }
       }
     }
 
-    _ = admin().post("/shop/accounts/{sam_id}/token", "")
+    _ = ask_for_token(admin(), sam_id)
     for client in held { expect client.get("/shop/orders").status() is 401 | 403 }
     expect tia.get("/shop/orders").status() == 200
   })
@@ -169,12 +167,14 @@ test "whatever Sam is refused and the admin isn't, he's told that only the admin
     ((sam_id, sam), (tia_id, _)) = (add_staff("sam"), add_staff("tia"))
     var ids: List<Int> = [1, tia_id, sam_id], client = sam
     for attempt in attempts {
-      (path, body) = match attempt {
-        :add(role) => ("/shop/accounts", "\{\"name\":\"Uma\",\"role\":\"{role.name}\"}")
-        :take_token(back) => ("/shop/accounts/{ids[ids.size - back]}/token", "")
-      }
+      replies = [client, admin()].map(by => {
+        match attempt {
+          :add(role) => ask_for_account(by, "Uma", role)
+          :take_token(back) => ask_for_token(by, ids[ids.size - back])
+        }
+      })
 
-      (his, admins) = (client.post(path, body), admin().post(path, body))
+      (his, admins) = (replies[0], replies[1])
       if his.status() != admins.status() {
         expect his.status() == 403 and his.text_at("error").contains("only the admin")
       }

@@ -23,10 +23,9 @@ test "a surprise is hidden until its giver reveals it, even after the wedding" {
     expect gifts.text_at("gifts.1.givers.0.from.note") == "Hooray"
     expect cy.get("{wedding.path}/gifts").status() == 403
 
-    reveal_path = "{wedding.path}/cards/{card_id}/reveal"
-    expect wedding.couple.post(reveal_path, "").status() == 403
-    expect cy.post(reveal_path, "").status() == 404
-    expect bo.post(reveal_path, "").status() == 204
+    expect wedding.reveal_card(wedding.couple, card_id).status() == 403
+    expect wedding.reveal_card(cy, card_id).status() == 404
+    expect wedding.reveal_card(bo, card_id).status() == 204
     expect wedding.couple.get("{wedding.path}/gifts").text_at("gifts.0.givers.0.from.note")
       == "Psst"
   })
@@ -93,11 +92,14 @@ test "a surprise stays hidden when its reservation is bought, and whatever then 
     is_from_shop = way == "purchase"
     if is_from_shop { expect wedding.ship(id, 3, "T1").status() == 200 }
     expect wedding.unpack(`{"sku":"CUP","sender":"boris"}`).int_at("matches.0.gift_id") == id
-    (keeper, prefix) = if is_from_shop { (admin(), "/shop") } else { (wedding.couple, "") }
-    for step in ["returns", "write-offs"] {
-      expect keeper.post("{prefix}{wedding.path}/gifts/{id}/{step}", `{"quantity":1}`).status()
-        == 200
+    one = `{"quantity":1}`
+    replies = if is_from_shop {
+      [wedding.take_back(id, one), wedding.write_off(id, one)]
+    } else {
+      [wedding.take_back_outside(id, one), wedding.write_off_outside(id, one)]
     }
+
+    expect replies.map(reply => reply.status()) == [200, 200]
 
     // Nor does it end when its giver gives something else openly.
     _ = buy_with(wedding, bo, cup, `{"note":"Hooray"}`)
@@ -118,7 +120,7 @@ test "revealing a card leaves its giver's other surprises as they were" {
     ].map(card => buy_with(wedding, bo, cup, card).int_at("card_id"))
     expect notes_shown(wedding).is_empty()
 
-    expect bo.post("{wedding.path}/cards/{card_ids[1]}/reveal", "").status() == 204
+    expect wedding.reveal_card(bo, card_ids[1]).status() == 204
     expect notes_shown(wedding) == ["Chosen"]
     move_clock(24h)
     expect notes_shown(wedding) == ["Chosen", "Timed"]

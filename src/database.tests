@@ -138,7 +138,7 @@ test "removing an old parcel writes a settled piece off again first, and only on
     expect wedding.remove_parcel(wedding.unpack(`{"sku":"CUP","gift_id":1}`)).status() == 204
     expect not couple.get("{path}/gifts").contains("settled")
     for parcel in [1, 2] {
-      expect couple.delete("{path}/parcels/{parcel}").status() == 204
+      expect wedding.remove_parcel_by_id(parcel).status() == 204
       expect couple.get("{path}/gifts").int_at("gifts.0.settled") == 1
     }
   })

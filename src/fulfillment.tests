@@ -39,16 +39,15 @@ test "a return is wanted again, and opens the other alternatives once nothing is
     wedding = add_wedding("ann")
     ids = wedding.wish_for([[("POT", 2)], [("WOK", 1)]])
     order = wedding.give(wedding.add_guest("bo"), "purchases", ids[0], 2).int_at("id")
-    returns = "/shop{wedding.path}/gifts/{order}/returns"
     one = `{"quantity":1}`
-    expect admin().post(returns, one).text_at("code") == "nothing_to_return"
+    expect wedding.take_back(order, one).text_at("code") == "nothing_to_return"
     _ = wedding.ship(order, 2, "T1")
-    expect wedding.couple.post("{wedding.path}/gifts/{order}/returns", one).status() == 403
-    expect admin().post(returns, one).int_at("returned") == 1
+    expect wedding.take_back_outside(order, one).status() == 403
+    expect wedding.take_back(order, one).int_at("returned") == 1
     expect wedding.still_wanted() == [1, 0]
-    expect admin().post(returns, one).int_at("arrived") == 2
+    expect wedding.take_back(order, one).int_at("arrived") == 2
     expect wedding.still_wanted() == [2, 1]
-    expect admin().post(returns, one).text_at("code") == "nothing_to_return"
+    expect wedding.take_back(order, one).text_at("code") == "nothing_to_return"
   })
 }
 
@@ -59,7 +58,7 @@ test "a group gift that's returned has to be funded afresh" {
     bo = wedding.add_guest("bo")
     order = wedding.chip_in(bo, piano, 1000).int_at("order_id")
     _ = wedding.ship(order, 1, "T1")
-    _ = admin().post("/shop{wedding.path}/gifts/{order}/returns", `{"quantity":1}`)
+    _ = wedding.take_back(order, `{"quantity":1}`)
     expect wedding.chip_in(bo, piano, 999).text_at("status") == "pledged"
     expect wedding.chip_in(bo, piano, 1).int_at("order_id") != order
   })
@@ -92,10 +91,9 @@ test "pieces that are written off are wanted again, and aren't shipped" {
     order = wedding.give(bo, "purchases", cup, 2).int_at("id")
     outside = wedding.give(bo, "outside-purchases", cup, 2).int_at("id")
     (one, two) = (`{"quantity":1}`, `{"quantity":2}`)
-    write_offs = "{wedding.path}/gifts/{outside}/write-offs"
-    expect wedding.couple.post(write_offs, one).int_at("written_off") == 1
-    expect wedding.couple.post(write_offs, two).text_at("code") == "not_awaited"
-    expect admin().post("/shop{wedding.path}/gifts/{order}/write-offs", two).status() == 200
+    expect wedding.write_off_outside(outside, one).int_at("written_off") == 1
+    expect wedding.write_off_outside(outside, two).text_at("code") == "not_awaited"
+    expect wedding.write_off(order, two).status() == 200
     expect wedding.still_wanted() == [3]
     expect wedding.ship(order, 1, "T1").text_at("code") == "nothing_to_ship"
     expect admin().get("/shop/orders").int_at("items.size") == 0
@@ -237,7 +235,7 @@ test "a parcel that couldn't be removed stays as it is, and its shipment is reco
     bos = wedding.give(wedding.add_guest("bo"), "purchases", cup, 2).int_at("id")
     parcel = wedding.unpack(`{"sku":"CUP","quantity":2,"tracking":"T1"}`)
     extra = parcel.int_at("matches.0.gift_id")
-    _ = wedding.couple.post("{wedding.path}/gifts/{extra}/returns", `{"quantity":1}`)
+    _ = wedding.take_back_outside(extra, `{"quantity":1}`)
 
     expect wedding.ship(bos, 2, "T1").status() == 200 and to_ship() == []
     expect parcels_of(wedding) == ["{parcel.int_at("parcel.id")} from nobody, 2 unannounced"]

@@ -157,16 +157,16 @@ test "a group gift is ordered by the contribution that completes its price" {
     expect wedding.give(bo, "purchases", piano, 1).text_at("code") == "group_gift"
     expect wedding.chip_in(bo, ids[1], 100).text_at("code") == "not_a_group_gift"
 
-    first = "{wedding.path}/contributions/{wedding.chip_in(bo, piano, 600).int_at("id")}/withdraw"
-    second = "{wedding.path}/contributions/{wedding.chip_in(bo, piano, 399).int_at("id")}/withdraw"
+    first = wedding.chip_in(bo, piano, 600).int_at("id")
+    second = wedding.chip_in(bo, piano, 399).int_at("id")
     expect wedding.chip_in(cy, piano, 2).text_at("code") == "more_than_needed"
     expect wedding.still_wanted() == [1, 1]
-    expect cy.post(second, "").status() == 404
-    expect bo.post(second, "").text_at("status") == "withdrawn"
+    expect wedding.withdraw(cy, second).status() == 404
+    expect wedding.withdraw(bo, second).text_at("status") == "withdrawn"
 
     expect wedding.chip_in(cy, piano, 400).text_at("status") == "spent"
     expect wedding.still_wanted() == [0, 1]
-    expect bo.post(first, "").text_at("code") == "not_pledged"
+    expect wedding.withdraw(bo, first).text_at("code") == "not_pledged"
     expect wedding.chip_in(cy, piano, 1).text_at("code") == "not_wanted"
   })
 }
@@ -221,7 +221,7 @@ test "a slip doesn't end a group gift's pledges, unless it's confirmed" {
     refusals = [
       wedding.give(cy, "outside-purchases", sofa, 1),
       wedding.unpack(`{"sku":"SOFA"}`),
-      admin().post("/shop{wedding.path}/parcels", `{"sku":"SOFA","confirm":false}`),
+      wedding.unpack_at_shop(`{"sku":"SOFA","confirm":false}`),
     ]
     my_gifts = "{wedding.path}/my-gifts"
     expect bo.get(my_gifts).text_at("contributions.0.status") == "pledged"

@@ -38,11 +38,8 @@ test "a gift from elsewhere earns nothing" {
     wedding = add_past_wedding("ann")
     wok = wedding.priced_wish([[("WOK", 1)]])[0]
     gift = wedding.give(wedding.add_guest("cy"), "outside-purchases", wok, 1).int_at("id")
-    for route in ["returns", "write-offs"] {
-      path = "{wedding.path}/gifts/{gift}/{route}"
-      expect wedding.couple.post(path, one_for_credit).status() == 400
-    }
-
+    expect wedding.take_back_outside(gift, one_for_credit).status() == 400
+    expect wedding.write_off_outside(gift, one_for_credit).status() == 400
     expect wedding.take_back(gift, one_for_credit).status() == 403
     expect wedding.write_off(gift, one_for_credit).status() == 403
     expect wedding.entries() == []
@@ -111,7 +108,7 @@ test "a piece that goes back unopened isn't taken for one that turned up" {
     expect wedding.take_back(order, unopened).status() == 200
 
     // The cup that's left still counts as one from elsewhere, and hasn't been returned.
-    expect wedding.couple.patch("{wedding.path}/items/{cup}", `{"wanted":0}`).status() == 200
+    expect wedding.want(cup, 0).status() == 200
     expect wedding.remove_parcel(found).status() == 204
   })
 }
@@ -202,7 +199,8 @@ test "removing a mistaken parcel doesn't settle a piece that the shop never did"
     _ = wedding.write_off(order, one)
     _ = wedding.tick_off(bo)
 
-    expect wedding.remove_parcel(wedding.unpack(`{"sku":"CUP","tracking":"T2"}`)).status() == 204
+    mistake = wedding.unpack(`{"sku":"CUP","tracking":"T2"}`)
+    expect wedding.remove_parcel(mistake).status() == 204
     expect not couple.get("{path}/gifts").contains("settled")
     expect wedding.never_arrived() == [order] and wedding.thanked() == ["bo 1"]
     expect couple.get("{path}/thank-you-list").int_at("notes_left") == 0
@@ -249,7 +247,7 @@ test "a closed fund's pledges become credit, and their givers are charged and th
     expect wedding.chip_in(cy, sofa, 1).text_at("code") == "alternative_closed"
 
     // What would release a pledge leaves this one alone.
-    _ = wedding.couple.patch("{path}/items/{sofa}", `{"wanted":0}`)
+    _ = wedding.want(sofa, 0)
     expect cy.get("{path}/my-gifts").text_at("contributions.1.status") == "credited"
   })
 }

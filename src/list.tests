@@ -41,21 +41,20 @@ test "wanting fewer releases reservations and pledges, but can't undo a purchase
   with_server(() => {
     wedding = add_wedding("ann")
     ids = wedding.wish_for([[("CUP", 4), ("PIANO", 1)]])
-    (cup, piano) = ("{wedding.path}/items/{ids[0]}", "{wedding.path}/items/{ids[1]}")
-    bo = wedding.add_guest("bo")
-    _ = wedding.give(bo, "purchases", ids[0], 2)
-    _ = wedding.give(bo, "reservations", ids[0], 2)
-    _ = wedding.chip_in(bo, ids[1], 500)
+    (cup, piano, bo) = (ids[0], ids[1], wedding.add_guest("bo"))
+    _ = wedding.give(bo, "purchases", cup, 2)
+    _ = wedding.give(bo, "reservations", cup, 2)
+    _ = wedding.chip_in(bo, piano, 500)
 
-    expect bo.patch(cup, `{"wanted":9}`).status() == 403
-    expect wedding.couple.patch(cup, `{"wanted":1}`).text_at("code") == "already_bought"
-    expect wedding.couple.patch(cup, `{"wanted":3,"confirm":true}`).status() == 200
-    expect wedding.couple.patch(piano, `{"wanted":0,"confirm":true}`).status() == 200
+    expect bo.patch("{wedding.path}/items/{cup}", `{"wanted":9}`).status() == 403
+    expect wedding.want(cup, 1).text_at("code") == "already_bought"
+    expect wedding.want(cup, 3, is_confirmed: true).status() == 200
+    expect wedding.want(piano, 0, is_confirmed: true).status() == 200
     own = bo.get("{wedding.path}/my-gifts")
     expect own.text_at("gifts.1.status") == "reserved" and own.int_at("gifts.1.quantity") == 1
     expect own.text_at("contributions.0.status") == "released"
 
-    expect wedding.couple.patch(cup, `{"wanted":8}`).status() == 200
+    expect wedding.want(cup, 8).status() == 200
     expect wedding.still_wanted() == [5, 0]
   })
 }
@@ -137,10 +136,7 @@ test "a wish can't be removed once it has had a pledge, even one that was withdr
     wedding = add_wedding("ann")
     piano = wedding.wish_for([[("PIANO", 1)]])[0]
     bo = wedding.add_guest("bo")
-    _ = bo.post(
-      "{wedding.path}/contributions/{wedding.chip_in(bo, piano, 1).int_at("id")}/withdraw",
-      "",
-    )
+    _ = wedding.withdraw(bo, wedding.chip_in(bo, piano, 1).int_at("id"))
     id = wedding.couple.get("{wedding.path}/wishes").int_at("items.0.id")
     expect wedding.couple.delete("{wedding.path}/wishes/{id}").text_at("code") == "has_gifts"
   })

@@ -9,10 +9,6 @@ import ./scene { Wedding, add_wedding, admin, with_server }
 
 with scenarios
 
-fn end_wedding(wedding: Wedding) {
-  expect wedding.couple.patch(wedding.path, `{"wedding_at":"2027-01-01T00:00:00Z"}`).status() == 200
-}
-
 // `fields` is the rest of the body.
 fn give_surprise(wedding: Wedding, guest: TestClient, way: Str, fields: Str) -> Reply {
   card = json.object()
@@ -66,16 +62,14 @@ fn set_up_registry(name: Str) -> Customer {
   _ = wedding.write_off(order, `{"quantity":1,"shipped":true,"settle":"credit"}`)
   _ = wedding.cancel_order(wedding.order(cup, 1).int_at("id"))
   _ = wedding.order(cup, 1, 1000)
-  for step in ["returns", "write-offs"] {
-    _ = wedding.couple.post("{path}/gifts/{outside}/{step}", `{"quantity":1}`)
-  }
-
+  _ = wedding.take_back_outside(outside, `{"quantity":1}`)
+  _ = wedding.write_off_outside(outside, `{"quantity":1}`)
   _ = wedding.unpack(json.object().text("sku", "CUP").text("sender", "{name}'s aunt").finish())
-  _ = admin().post("/shop{path}/parcels", "\{\"sku\":\"CUP\",\"gift_id\":{order}}")
+  _ = wedding.unpack_at_shop("\{\"sku\":\"CUP\",\"gift_id\":{order}}")
   _ = wedding.couple.get(
     "{path}/parcels?after={wedding.couple.get("{path}/parcels?limit=1").text_at("next")}"
   )
-  end_wedding(wedding)
+  wedding.move_to_past()
   _ = wedding.close_fund(piano)
   _ = wedding.tick_off(guest)
   _ = wedding.forget_notes(guest)
@@ -155,7 +149,7 @@ fn spring_surprises(wedding: Wedding, guest: TestClient, cup: Int, piano: Int) -
   _ = give_surprise(wedding, guest, "outside-purchases", one_cup)
 
   // Its parcel comes early, and is matched afresh.
-  _ = admin().post("/shop{wedding.path}/parcels", `{"sku":"CUP","tracking":"T1"}`)
+  _ = wedding.unpack_at_shop(`{"sku":"CUP","tracking":"T1"}`)
   expect wedding.ship(order.int_at("id"), 1, "T1").int_at("arrived") == 1
   for way in ["purchase", "outside-purchase"] {
     reservation = give_surprise(wedding, guest, "reservations", one_cup).int_at("id")
@@ -184,17 +178,17 @@ test "the couple can't tell which of two guests gave the surprises, or has reser
     )
 
     // This surprise is Boris's in both worlds.
-    expect bo.post("{wedding.path}/cards/{for_later}/reveal", "").status() == 204
+    expect wedding.reveal_card(bo, for_later).status() == 204
     _ = wedding.ship(share.int_at("order_id"), 1, "T1")
     _ = wedding.write_off(share.int_at("order_id"), `{"quantity":1,"settle":"credit"}`)
     _ = wedding.unpack(`{"sku":"CUP","quantity":2,"sender":"boris"}`)
     expect wedding.unpack(`{"sku":"CUP","quantity":3}`).text_at("code") == "would_release"
     expect wedding.want(ids[0], 6).text_at("code") == "would_release"
     _ = wedding.unpack(`{"sku":"PIANO","tracking":"T1"}`)
-    _ = wedding.couple.post("{wedding.path}/contributions/{share.int_at("id")}/withdraw", "")
+    _ = wedding.withdraw(wedding.couple, share.int_at("id"))
     wish_id = wedding.couple.get("{wedding.path}/wishes").int_at("items.0.id")
     _ = wedding.couple.delete("{wedding.path}/wishes/{wish_id}")
-    end_wedding(wedding)
+    wedding.move_to_past()
     expect wedding.couple.get("{wedding.path}/thank-you-list").int_at("surprises.size") == 3
 
     // One secret pledge becomes credit, and the couple spends another.

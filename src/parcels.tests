@@ -64,8 +64,8 @@ test "something that isn't on the list is recorded, and only the couple can name
   with_server(() => {
     wedding = add_wedding("ann")
     body = `{"sku":"GNOME","sender":"Aunt Em"}`
-    expect admin().post("/shop{wedding.path}/parcels", body).status() == 400
-    expect admin().post("/shop{wedding.path}/parcels", `{"sku":"GNOME"}`).status() == 201
+    expect wedding.unpack_at_shop(body).status() == 400
+    expect wedding.unpack_at_shop(`{"sku":"GNOME"}`).status() == 201
     expect wedding.add_guest("bo").post("{wedding.path}/parcels", body).status() == 403
     expect wedding.unpack(body).int_at("parcel.unannounced") == 1
     expect wedding.couple.get("{wedding.path}/parcels").text_at("items.1.sender") == "Aunt Em"
@@ -77,16 +77,16 @@ test "a parcel that was recorded by mistake can be removed, unless its pieces we
     wedding = add_wedding("ann")
     cup = wedding.wish_for([[("CUP", 6)]])[0]
     gift = wedding.give(wedding.add_guest("bo"), "outside-purchases", cup, 2).int_at("id")
-    mistake = wedding.unpack(`{"sku":"CUP","quantity":20}`).int_at("parcel.id")
+    mistake = wedding.unpack(`{"sku":"CUP","quantity":20}`)
     expect wedding.still_wanted() == [0]
-    expect wedding.couple.delete("{wedding.path}/parcels/{mistake}").status() == 204
-    expect wedding.couple.delete("{wedding.path}/parcels/{mistake}").status() == 404
+    expect wedding.remove_parcel(mistake).status() == 204
+    expect wedding.remove_parcel(mistake).status() == 404
     expect wedding.still_wanted() == [4]
 
     parcel = wedding.unpack(`{"sku":"CUP","quantity":2}`)
     expect parcel.int_at("parcel.unannounced") == 0
-    _ = wedding.couple.post("{wedding.path}/gifts/{gift}/returns", `{"quantity":1}`)
-    refusal = wedding.couple.delete("{wedding.path}/parcels/{parcel.int_at("parcel.id")}")
+    _ = wedding.take_back_outside(gift, `{"quantity":1}`)
+    refusal = wedding.remove_parcel(parcel)
     expect refusal.text_at("code") == "already_returned"
   })
 }
@@ -132,7 +132,7 @@ test "a named gift comes before a tracking number, whose shipments are tried in 
       _ = wedding.ship(orders[at], 1, tracking)
     }
 
-    by_shop = admin().post("/shop{wedding.path}/parcels", `{"sku":"CUP","tracking":"T1"}`)
+    by_shop = wedding.unpack_at_shop(`{"sku":"CUP","tracking":"T1"}`)
     expect by_shop.int_at("matches.0.gift_id") == orders[1]
     named = wedding.unpack("\{\"sku\":\"CUP\",\"tracking\":\"T2\",\"gift_id\":{orders[0]}}")
     expect named.int_at("matches.0.gift_id") == orders[0]
@@ -149,7 +149,7 @@ test "a piece that was returned before its parcel was recorded isn't taken for a
     (bo, cy) = (wedding.add_guest("bo"), wedding.add_guest("cy"))
     order = wedding.give(bo, "purchases", cup, 8).int_at("id")
     _ = wedding.ship(order, 8, "T1")
-    _ = admin().post("/shop{wedding.path}/gifts/{order}/returns", `{"quantity":1}`)
+    _ = wedding.take_back(order, `{"quantity":1}`)
     _ = wedding.give(cy, "reservations", cup, 1)
 
     all_eight = wedding.unpack(`{"sku":"CUP","quantity":8,"tracking":"T1"}`)
@@ -170,12 +170,12 @@ test "nor is one that an earlier parcel was mistaken for" {
 
     // Cy's cup comes first, and is matched to the oldest gift.
     (blank, tracked) = (`{"sku":"CUP"}`, `{"sku":"CUP","tracking":"T1"}`)
-    mistake = wedding.unpack(blank).int_at("parcel.id")
+    mistake = wedding.unpack(blank)
     refusal = wedding.unpack(tracked)
     expect wedding.still_wanted() == [1]
     expect refusal.text_at("code") == "already_arrived"
 
-    _ = wedding.couple.delete("{wedding.path}/parcels/{mistake}")
+    _ = wedding.remove_parcel(mistake)
     expect wedding.unpack(tracked).int_at("matches.0.gift_id") == order
     expect wedding.unpack(blank).int_at("matches.0.gift_id") == by_hand
   })
@@ -196,9 +196,8 @@ test "a written-off order that turns up under its number is its giver's, and und
     expect wedding.bought() == 2 and wedding.still_wanted() == [0] and to_ship() == [1]
 
     // The shop has only sold one of the two.
-    item = "{wedding.path}/items/{pan}"
-    expect wedding.couple.patch(item, `{"wanted":1}`).status() == 200
-    expect wedding.couple.patch(item, `{"wanted":0}`).text_at("code") == "already_bought"
+    expect wedding.want(pan, 1).status() == 200
+    expect wedding.want(pan, 0).text_at("code") == "already_bought"
 
     expect wedding.remove_parcel(parcel).status() == 204
     expect wedding.never_arrived() == [bos, cys] and wedding.bought() == 1
@@ -212,7 +211,7 @@ test "a written-off gift that a parcel names counts as a piece from elsewhere, a
     pan = wedding.wish_for([[("PAN", 1)]])[0]
     (bo, cy) = (wedding.add_guest("bo"), wedding.add_guest("cy"))
     gift = wedding.give(bo, "outside-purchases", pan, 1).int_at("id")
-    _ = wedding.couple.post("{wedding.path}/gifts/{gift}/write-offs", `{"quantity":1}`)
+    _ = wedding.write_off_outside(gift, `{"quantity":1}`)
     _ = wedding.give(cy, "reservations", pan, 1)
 
     named = "\"sku\":\"PAN\",\"gift_id\":{gift}"
@@ -222,7 +221,7 @@ test "a written-off gift that a parcel names counts as a piece from elsewhere, a
     expect wedding.thanked() == ["bo 1"]
     expect cy.get("{wedding.path}/my-gifts").text_at("gifts.0.status") == "released"
 
-    _ = wedding.couple.post("{wedding.path}/gifts/{gift}/returns", `{"quantity":1}`)
+    _ = wedding.take_back_outside(gift, `{"quantity":1}`)
     expect wedding.still_wanted() == [1] and wedding.thanked() == ["bo 1"]
   })
 }
@@ -277,7 +276,7 @@ test "a piece that turns up doesn't stand in for one that was returned before it
     order = wedding.give(wedding.add_guest("bo"), "purchases", cup, 2).int_at("id")
     for tracking in ["T1", "T2"] { _ = wedding.ship(order, 1, tracking) }
     first = wedding.unpack(`{"sku":"CUP","tracking":"T2"}`)
-    _ = admin().post("/shop{wedding.path}/gifts/{order}/returns", `{"quantity":1}`)
+    _ = wedding.take_back(order, `{"quantity":1}`)
     _ = wedding.write_off(order, `{"quantity":1}`)
     _ = wedding.give(wedding.add_guest("cy"), "purchases", cup, 2)
     expect wedding.unpack(`{"sku":"CUP","tracking":"T1"}`).int_at("matches.0.gift_id") == order
@@ -298,11 +297,7 @@ test "when the couple and the shop record one parcel at once, it's counted once"
     )
     body = `{"sku":"CUP","tracking":"T1"}`
     statuses = simulate(only: [], () => tasks.map_index(2, i => {
-      reply = if i == 0 {
-        wedding.unpack(body)
-      } else {
-        admin().post("/shop{wedding.path}/parcels", body)
-      }
+      reply = if i == 0 { wedding.unpack(body) } else { wedding.unpack_at_shop(body) }
 
       reply.status()
     }))

@@ -20,7 +20,7 @@ test "the thank-you list has what arrived, by giver" {
     _ = wedding.unpack(`{"sku":"CUP","quantity":3}`)
     _ = wedding.unpack(`{"sku":"PIANO"}`)
     _ = wedding.unpack(`{"sku":"GNOME","sender":"Aunt Em"}`)
-    _ = admin().post("/shop{wedding.path}/gifts/{cups}/returns", `{"quantity":2}`)
+    _ = wedding.take_back(cups, `{"quantity":2}`)
 
     path = "{wedding.path}/thank-you-list"
     expect wedding.couple.get(path).text_at("code") == "before_the_wedding"
@@ -50,7 +50,7 @@ test "a surprise joins its giver's thanks only once it's revealed" {
     hidden = wedding.couple.get("{wedding.path}/thank-you-list")
     expect hidden.text_at("surprises.0.name") == "cup"
     expect not hidden.contains("boris") and not hidden.contains("Psst")
-    _ = bo.post("{wedding.path}/cards/{card_id}/reveal", "")
+    _ = wedding.reveal_card(bo, card_id)
     shown = wedding.couple.get("{wedding.path}/thank-you-list")
     expect shown.int_at("surprises.size") == 0 and shown.text_at("givers.0.gifts.0.note") == "Psst"
   })
@@ -106,9 +106,9 @@ test "what never arrived has the pieces that were written off, and not those tha
     never_shipped = wedding.give(bo, "purchases", cup, 1).int_at("id")
     one = `{"quantity":1}`
     _ = wedding.unpack(`{"sku":"CUP"}`)
-    expect wedding.couple.post("{wedding.path}/gifts/{half_lost}/write-offs", one).status() == 200
-    expect wedding.couple.post("{wedding.path}/gifts/{returned}/returns", one).status() == 200
-    expect admin().post("/shop{wedding.path}/gifts/{never_shipped}/write-offs", one).status() == 200
+    expect wedding.write_off_outside(half_lost, one).status() == 200
+    expect wedding.take_back_outside(returned, one).status() == 200
+    expect wedding.write_off(never_shipped, one).status() == 200
 
     pass_the_wedding()
     missing = wedding.couple.get("{wedding.path}/never-arrived")
@@ -129,7 +129,7 @@ test "nobody is charged or thanked for a pledge that was withdrawn or released" 
     for wanted in [0, 2] { _ = wedding.want(piano, wanted, is_confirmed: true) }
 
     withdrawn = wedding.chip_in(cy, piano, 200).int_at("id")
-    _ = cy.post("{wedding.path}/contributions/{withdrawn}/withdraw", "")
+    _ = wedding.withdraw(cy, withdrawn)
     for (reader, path) in readers { expect reader.get(path).int_at("funds.size") == 0 }
 
     _ = wedding.chip_in(di, piano, 300)

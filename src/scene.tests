@@ -56,8 +56,12 @@ pub fn add_wedding(name: Str) -> Wedding {
 // The wedding is over, so that every report can be read.
 pub fn add_past_wedding(name: Str) -> Wedding {
   wedding = add_wedding(name)
-  _ = wedding.couple.patch(wedding.path, `{"wedding_at":"2027-01-01T00:00:00Z"}`)
+  wedding.move_to_past()
   wedding
+}
+
+pub fn Wedding.move_to_past(self) {
+  expect @couple.patch(@path, `{"wedding_at":"2027-01-01T00:00:00Z"}`).status() == 200
 }
 
 // Returns the invitation's code.
@@ -146,6 +150,10 @@ pub fn Wedding.withdraw(self, guest: TestClient, pledge_id: Int) -> Reply {
   guest.post("{@path}/contributions/{pledge_id}/withdraw", "")
 }
 
+pub fn Wedding.reveal_card(self, guest: TestClient, card_id: Int) -> Reply {
+  guest.post("{@path}/cards/{card_id}/reveal", "")
+}
+
 pub fn Wedding.act(self, client: TestClient, gift_id: Int, action: Str) -> Reply {
   client.post("{@path}/gifts/{gift_id}/{action}", "")
 }
@@ -174,9 +182,17 @@ pub fn Wedding.take_back_outside(self, gift_id: Int, body: Str) -> Reply {
 
 pub fn Wedding.unpack(self, parcel: Str) -> Reply { @couple.post("{@path}/parcels", parcel) }
 
+pub fn Wedding.unpack_at_shop(self, parcel: Str) -> Reply {
+  admin().post("/shop{@path}/parcels", parcel)
+}
+
 // `recorded` is the reply that added it.
 pub fn Wedding.remove_parcel(self, recorded: Reply) -> Reply {
-  @couple.delete("{@path}/parcels/{recorded.int_at("parcel.id")}")
+  @remove_parcel_by_id(recorded.int_at("parcel.id"))
+}
+
+pub fn Wedding.remove_parcel_by_id(self, parcel_id: Int) -> Reply {
+  @couple.delete("{@path}/parcels/{parcel_id}")
 }
 
 // Returns that number for the list's first item.

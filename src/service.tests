@@ -123,8 +123,7 @@ fn World.send(self, turn: Turn, id: Int) -> Reply {
       if label is :for_gift(_, _) { parcel = parcel.int("gift_id", gift_id) }
       @wedding.unpack(parcel.finish())
     }
-    :remove_parcel(_) =>
-      @wedding.couple.delete("{@wedding.path}/parcels/{@parcel_ids.get(target) else 0}")
+    :remove_parcel(_) => @wedding.remove_parcel_by_id(@parcel_ids.get(target) else 0)
     :want(thing, n, is_confirmed) => @wedding.want(@item_ids[Int(thing)], n, is_confirmed)
     :two_days_pass => {
       move_clock(48h)

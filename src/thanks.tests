@@ -196,7 +196,7 @@ test "only the couple keeps the notes, and only after the wedding" {
       }
     }
 
-    _ = wedding.couple.patch(wedding.path, `{"wedding_at":"2027-01-01T00:00:00Z"}`)
+    wedding.move_to_past()
     expect wedding.ticks() == "0 left; [x] bo: [x] 1 cup"
   })
 }
@@ -227,7 +227,7 @@ test "no note covers a surprise until it's revealed, and then its giver is owed 
     expect wedding.forget_notes(cy).status() == 404
     expect wedding.ticks() == "0 left; [x] bo: [x] 1 pan; surprises: [ ] 1 cup, [ ] 1 cup"
 
-    _ = bo.post("{wedding.path}/cards/{bos}/reveal", "")
+    _ = wedding.reveal_card(bo, bos)
     expect wedding.ticks() == "1 left; [ ] bo: [x] 1 pan, [ ] 1 cup; surprises: [ ] 1 cup"
     move_clock(24h)
     expect wedding.ticks() == "2 left; [ ] bo: [x] 1 pan, [ ] 1 cup; [ ] cy: [ ] 1 cup"
