@@ -1,5 +1,5 @@
 import server/scenarios
-import ./scene { Party, add_party, add_past_wedding, to_ship, with_server }
+import ./scene { Party, add_party, add_past_wedding, surprise, to_ship, with_server }
 
 with scenarios
 
@@ -29,7 +29,7 @@ test "nor is a pledge, a surprise, an order or a parcel ended by one" {
     wedding = add_past_wedding("ann")
     ids = wedding.priced_wish([[("CUP", 8), ("SOFA", 1)]])
     (couple, bo, path) = (wedding.couple, wedding.add_guest("boris"), wedding.path)
-    pledge = wedding.chip_in_secretly(bo, ids[1], 50_000)
+    pledge = wedding.chip_in(bo, ids[1], 50_000, surprise())
     order = wedding.order(ids[0], 2, 1800).int_at("id")
     parcel = wedding.unpack(`{"sku":"CUP"}`).int_at("parcel.id")
     (cents, one) = (`{"cents":1000}`, `{"quantity":1}`)

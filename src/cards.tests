@@ -1,20 +1,19 @@
 import json
 import server/scenarios { Reply, TestClient, move_clock }
-import ./scene { Wedding, add_wedding, admin, with_server }
+import ./scene { SentCard, Wedding, add_wedding, admin, surprise, with_server }
 
 with scenarios
 
-fn buy_with(wedding: Wedding, guest: TestClient, item_id: Int, card: Str) -> Reply {
-  guest.post("{wedding.path}/purchases", "\{\"item_id\":{item_id},\"card\":{card}}")
-}
+// This is a day after the clock starts.
+const tomorrow: Str = "2027-03-02T09:00:00Z"
 
 test "a surprise is hidden until its giver reveals it, even after the wedding" {
   with_server(() => {
     wedding = add_wedding("ann")
     cup = wedding.wish_for([[("CUP", 2)]])[0]
     (bo, cy) = (wedding.add_guest("boris"), wedding.add_guest("cyril"))
-    card_id = buy_with(wedding, bo, cup, `{"is_surprise":true,"note":"Psst"}`).int_at("card_id")
-    _ = buy_with(wedding, cy, cup, `{"note":"Hooray"}`)
+    card_id = wedding.give(bo, "purchases", cup, card: surprise(note: "Psst")).int_at("card_id")
+    _ = wedding.give(cy, "purchases", cup, card: SentCard { note: "Hooray" })
     move_clock(24h * 400)
 
     gifts = wedding.couple.get("{wedding.path}/gifts")
@@ -36,8 +35,9 @@ test "a surprise is revealed at the time that its giver chose" {
     wedding = add_wedding("ann")
     cup = wedding.wish_for([[("CUP", 2)]])[0]
     bo = wedding.add_guest("boris")
-    expect buy_with(wedding, bo, cup, `{"reveal_at":"2027-03-02T09:00:00Z"}`).status() == 400
-    _ = buy_with(wedding, bo, cup, `{"is_surprise":true,"reveal_at":"2027-03-02T09:00:00Z"}`)
+    expect wedding.give(bo, "purchases", cup, card: SentCard { reveal_at: tomorrow }).status()
+      == 400
+    _ = wedding.give(bo, "purchases", cup, card: surprise(reveal_at: tomorrow))
     move_clock(24h - 5m)
     expect not wedding.couple.get("{wedding.path}/gifts").contains("boris")
     move_clock(5m)
@@ -49,8 +49,7 @@ test "each share of a group gift has its own card" {
   with_server(() => {
     wedding = add_wedding("ann")
     piano = wedding.wish_for([[("PIANO", 1)]])[0]
-    body = "\{\"item_id\":{piano},\"cents\":600,\"card\":\{\"is_surprise\":true}}"
-    _ = wedding.add_guest("boris").post("{wedding.path}/contributions", body)
+    _ = wedding.chip_in(wedding.add_guest("boris"), piano, 600, surprise())
     hidden = `{"is_surprise":true,"cents":600}`
     expect wedding.couple.get("{wedding.path}/gifts").json_at("funds.0.givers.0") == hidden
 
@@ -84,8 +83,7 @@ test "a surprise stays hidden when its reservation is bought, and whatever then 
     wedding = add_wedding("ann")
     cup = wedding.wish_for([[("CUP", 9)]])[0]
     bo = wedding.add_guest("boris")
-    body = "\{\"item_id\":{cup},\"quantity\":3,\"card\":\{\"is_surprise\":true,\"note\":\"Psst\"}}"
-    id = bo.post("{wedding.path}/reservations", body).int_at("id")
+    id = wedding.give(bo, "reservations", cup, 3, surprise(note: "Psst")).int_at("id")
     expect wedding.act(bo, id, way).status() == 200
     expect notes_shown(wedding).is_empty()
 
@@ -102,7 +100,7 @@ test "a surprise stays hidden when its reservation is bought, and whatever then 
     expect replies.map(reply => reply.status()) == [200, 200]
 
     // Nor does it end when its giver gives something else openly.
-    _ = buy_with(wedding, bo, cup, `{"note":"Hooray"}`)
+    _ = wedding.give(bo, "purchases", cup, card: SentCard { note: "Hooray" })
     expect notes_shown(wedding) == ["Hooray"]
   })
 }
@@ -113,11 +111,11 @@ test "revealing a card leaves its giver's other surprises as they were" {
     cup = wedding.wish_for([[("CUP", 9)]])[0]
     bo = wedding.add_guest("boris")
     card_ids = [
-      `{"is_surprise":true,"note":"Before"}`,
-      `{"is_surprise":true,"note":"Chosen","reveal_at":"9999-12-31T23:59:59Z"}`,
-      `{"is_surprise":true,"note":"Timed","reveal_at":"2027-03-02T09:00:00Z"}`,
-      `{"is_surprise":true,"note":"After"}`,
-    ].map(card => buy_with(wedding, bo, cup, card).int_at("card_id"))
+      surprise(note: "Before"),
+      surprise(note: "Chosen", reveal_at: "9999-12-31T23:59:59Z"),
+      surprise(note: "Timed", reveal_at: tomorrow),
+      surprise(note: "After"),
+    ].map(card => wedding.give(bo, "purchases", cup, card: card).int_at("card_id"))
     expect notes_shown(wedding).is_empty()
 
     expect wedding.reveal_card(bo, card_ids[1]).status() == 204
@@ -128,20 +126,17 @@ test "revealing a card leaves its giver's other surprises as they were" {
 }
 
 test "a card's time is kept for every way of giving, and the shop is told when it has come" {
-  (way, amount) = each(
-    ("reservations", "quantity"),
-    ("purchases", "quantity"),
-    ("outside-purchases", "quantity"),
-    ("contributions", "cents"),
-  )
+  way = each("reservations", "purchases", "outside-purchases", "contributions")
   with_server(() => {
     wedding = add_wedding("ann")
     ids = wedding.wish_for([[("CUP", 2), ("PIANO", 1)]])
-    (item_id, place) = if way == "contributions" { (ids[1], "funds") } else { (ids[0], "gifts") }
-    bo = wedding.add_guest("boris")
-    card = `{"is_surprise":true,"note":"Psst","reveal_at":"2027-03-02T09:00:00Z"}`
-    given =
-      bo.post("{wedding.path}/{way}", "\{\"item_id\":{item_id},\"{amount}\":1,\"card\":{card}}")
+    (bo, card) = (wedding.add_guest("boris"), surprise(note: "Psst", reveal_at: tomorrow))
+    (given, place) = if way == "contributions" {
+      (wedding.chip_in(bo, ids[1], 1, card), "funds")
+    } else {
+      (wedding.give(bo, way, ids[0], 1, card), "gifts")
+    }
+
     if way == "reservations" { _ = wedding.act(bo, given.int_at("id"), "purchase") }
     expect notes_shown(wedding).is_empty()
 

@@ -3,7 +3,7 @@ import tasks
 import server/scenarios
 import ./model { Few }
 import ./scene {
-  Party, Wedding, add_party, add_past_wedding, add_wedding, admin, to_ship, with_server,
+  Party, Wedding, add_party, add_past_wedding, add_wedding, admin, surprise, to_ship, with_server,
 }
 
 with scenarios
@@ -210,8 +210,7 @@ test "each shipment takes its share of an early parcel, and a surprise stays one
   with_server(() => {
     wedding = add_past_wedding("ann")
     cup = wedding.wish_for([[("CUP", 8)]])[0]
-    surprise = "\{\"item_id\":{cup},\"quantity\":2,\"card\":\{\"is_surprise\":true}}"
-    bos = wedding.add_guest("bo").post("{wedding.path}/purchases", surprise).int_at("id")
+    bos = wedding.give(wedding.add_guest("bo"), "purchases", cup, 2, surprise()).int_at("id")
     cys = wedding.give(wedding.add_guest("cy"), "purchases", cup, 1).int_at("id")
     id = wedding.unpack(`{"sku":"CUP","quantity":3,"tracking":"T1"}`).int_at("parcel.id")
     expect wedding.bought() == 6

@@ -1,7 +1,7 @@
 import tasks
 import server/scenarios
 import ./scene {
-  Party, Wedding, add_party, add_past_wedding, add_wedding, admin, shares_at, with_server,
+  Party, Wedding, add_party, add_past_wedding, add_wedding, admin, shares_at, surprise, with_server,
 }
 
 with scenarios
@@ -221,7 +221,7 @@ test "a closed fund's pledges become credit, and their givers are charged and th
     ids = wedding.priced_wish([[("SOFA", 1)], [("PAN", 1)]])
     (sofa, path) = (ids[0], wedding.path)
     (bo, cy) = (wedding.add_guest("boris"), wedding.add_guest("cyril"))
-    _ = wedding.chip_in_secretly(bo, sofa, 30_000)
+    _ = wedding.chip_in(bo, sofa, 30_000, surprise())
     _ = wedding.withdraw(cy, wedding.chip_in(cy, sofa, 1000).int_at("id"))
     pledge = wedding.chip_in(cy, sofa, 20_000).int_at("id")
     expect bo.post("{path}/items/{sofa}/close-fund", "").status() == 403

@@ -5,19 +5,9 @@ import server/request_search
 import server/scenarios { Reply, TestClient, fill_in_path, served_routes }
 import server/test_db
 import server/two_worlds
-import ./scene { Wedding, add_wedding, admin, with_server }
+import ./scene { Wedding, add_wedding, admin, surprise, surprise_from, with_server }
 
 with scenarios
-
-// `fields` is the rest of the body.
-fn give_surprise(wedding: Wedding, guest: TestClient, way: Str, fields: Str) -> Reply {
-  card = json.object()
-    .text("note", "From {guest.name}")
-    .put("is_surprise", true)
-    .text("reveal_at", "2030-01-01T00:00:00Z")
-    .finish()
-  guest.post("{wedding.path}/{way}", "\{{fields},\"card\":{card}}")
-}
 
 // A guest is refused by any other of a registry's routes, including one that's added later.
 const guests_reads: List<Text> =
@@ -47,11 +37,11 @@ fn set_up_registry(name: Str) -> Customer {
     _ = wedding.act(guest, wedding.give(guest, "reservations", cup, 1).int_at("id"), action)
   }
 
-  _ = give_surprise(wedding, guest, "reservations", "\"item_id\":{cup}")
-  _ = give_surprise(wedding, guest, "contributions", "\"item_id\":{piano},\"cents\":400")
-  many_cups = "\"item_id\":{cup},\"quantity\":60"
-  order = give_surprise(wedding, guest, "purchases", many_cups).int_at("id")
-  outside = give_surprise(wedding, guest, "outside-purchases", many_cups).int_at("id")
+  card = surprise_from(guest)
+  _ = wedding.give(guest, "reservations", cup, card: card)
+  _ = wedding.chip_in(guest, piano, 400, card)
+  order = wedding.give(guest, "purchases", cup, 60, card).int_at("id")
+  outside = wedding.give(guest, "outside-purchases", cup, 60, card).int_at("id")
   _ = wedding.ship(order, 1, "T1")
   _ = wedding.ship(order, 29, "T2")
   _ = wedding.take_back(order, `{"quantity":1}`)
@@ -74,7 +64,7 @@ fn set_up_registry(name: Str) -> Customer {
   _ = wedding.tick_off(guest)
   _ = wedding.forget_notes(guest)
   _ = wedding.tick_off(guest)
-  _ = give_surprise(wedding, guest, "contributions", "\"item_id\":{piano},\"cents\":300")
+  _ = wedding.chip_in(guest, piano, 300, card)
 
   registry_id = path.trim_prefix("/registries/")
   Customer {
@@ -144,21 +134,21 @@ test "every write refuses a field that it doesn't know, and any body but an obje
 // Gives a surprise in each way, and reserves a cup openly. Returns the reply to the contribution
 // that completes a group gift.
 fn spring_surprises(wedding: Wedding, guest: TestClient, cup: Int, piano: Int) -> Reply {
-  one_cup = "\"item_id\":{cup}"
-  order = give_surprise(wedding, guest, "purchases", one_cup)
-  _ = give_surprise(wedding, guest, "outside-purchases", one_cup)
+  card = surprise_from(guest)
+  order = wedding.give(guest, "purchases", cup, card: card)
+  _ = wedding.give(guest, "outside-purchases", cup, card: card)
 
   // Its parcel comes early, and is matched afresh.
   _ = wedding.unpack_at_shop(`{"sku":"CUP","tracking":"T1"}`)
   expect wedding.ship(order.int_at("id"), 1, "T1").int_at("arrived") == 1
   for way in ["purchase", "outside-purchase"] {
-    reservation = give_surprise(wedding, guest, "reservations", one_cup).int_at("id")
+    reservation = wedding.give(guest, "reservations", cup, card: card).int_at("id")
     expect wedding.act(guest, reservation, way).status() == 200
   }
 
   expect wedding.give(guest, "reservations", cup, 1).status() == 201
-  share = give_surprise(wedding, guest, "contributions", "\"item_id\":{piano},\"cents\":1000")
-  _ = give_surprise(wedding, guest, "contributions", "\"item_id\":{piano},\"cents\":400")
+  share = wedding.chip_in(guest, piano, 1000, card)
+  _ = wedding.chip_in(guest, piano, 400, card)
   share
 }
 
@@ -169,7 +159,7 @@ test "the couple can't tell which of two guests gave the surprises, or has reser
     (bo, cy) = (wedding.add_guest("boris"), wedding.add_guest("cyril"))
     ids = wedding.wish_for([[("CUP", 7), ("PIANO", 2)]])
     _ = wedding.give(bo, "outside-purchases", ids[0], 1)
-    for_later = give_surprise(wedding, bo, "purchases", "\"item_id\":{ids[0]}").int_at("card_id")
+    for_later = wedding.give(bo, "purchases", ids[0], card: surprise_from(bo)).int_at("card_id")
     share = worlds.secretly_either(
       owner: bo,
       outsiders: [wedding.couple],
@@ -196,8 +186,8 @@ test "the couple can't tell which of two guests gave the surprises, or has reser
     _ = worlds.secretly_either(
       owner: bo,
       outsiders: [wedding.couple],
-      () => wedding.chip_in_secretly(bo, ids[1], 300),
-      () => wedding.chip_in_secretly(cy, ids[1], 300),
+      () => wedding.chip_in(bo, ids[1], 300, surprise()),
+      () => wedding.chip_in(cy, ids[1], 300, surprise()),
     )
 
     order = wedding.order(ids[1], 1).int_at("id")

@@ -1,7 +1,8 @@
 import tasks
 import server/scenarios { TestClient }
 import ./scene {
-  Party, Wedding, add_party, add_past_wedding, add_wedding, admin, payment_in, to_ship, with_server,
+  Party, Wedding, add_party, add_past_wedding, add_wedding, admin, payment_in, surprise, to_ship,
+  with_server,
 }
 
 with scenarios
@@ -109,7 +110,7 @@ test "the couple pays what's missing of a group gift, and its surprise stays one
     _ = return_a_pan(wedding, wedding.add_guest("cyril"))
     sofa = wedding.priced_wish([[("SOFA", 1)]])[0]
     bo = wedding.add_guest("boris")
-    pledge = wedding.chip_in_secretly(bo, sofa, 110_000).int_at("id")
+    pledge = wedding.chip_in(bo, sofa, 110_000, surprise()).int_at("id")
     order = wedding.order(sofa, 1, 4000)
     expect payment_in(order) == (6000, 4000) and wedding.balance() == 0
     expect wedding.withdraw(bo, pledge).text_at("code") == "not_pledged"
@@ -131,7 +132,7 @@ test "a pledge that's withdrawn as the couple orders is either spent or missing"
     bo = wedding.add_guest("bo")
     _ = return_a_pan(wedding, bo)
     sofa = wedding.priced_wish([[("SOFA", 1)]])[0]
-    pledge = wedding.chip_in_secretly(bo, sofa, 110_000).int_at("id")
+    pledge = wedding.chip_in(bo, sofa, 110_000, surprise()).int_at("id")
     replies = if is_race {
       simulate(only: [], () => tasks.map_index(2, i => {
         if i == 0 { wedding.withdraw(bo, pledge) } else { wedding.order(sofa, 1, 4000) }

@@ -1,5 +1,5 @@
 import server/scenarios { Reply, move_clock }
-import ./scene { add_wedding, admin, shares_at, with_server }
+import ./scene { add_wedding, admin, shares_at, surprise, with_server }
 
 with scenarios
 
@@ -42,8 +42,8 @@ test "a surprise joins its giver's thanks only once it's revealed" {
     wedding = add_wedding("ann")
     cup = wedding.wish_for([[("CUP", 2)]])[0]
     bo = wedding.add_guest("boris")
-    body = "\{\"item_id\":{cup},\"card\":\{\"is_surprise\":true,\"note\":\"Psst\"}}"
-    card_id = bo.post("{wedding.path}/outside-purchases", body).int_at("card_id")
+    card_id =
+      wedding.give(bo, "outside-purchases", cup, card: surprise(note: "Psst")).int_at("card_id")
     _ = wedding.unpack(`{"sku":"CUP"}`)
     pass_the_wedding()
 
@@ -84,8 +84,7 @@ test "the shop sees whom to charge, and that it's a surprise" {
   with_server(() => {
     wedding = add_wedding("ann")
     cup = wedding.wish_for([[("CUP", 2)]])[0]
-    body = "\{\"item_id\":{cup},\"card\":\{\"is_surprise\":true}}"
-    _ = wedding.add_guest("boris").post("{wedding.path}/purchases", body)
+    _ = wedding.give(wedding.add_guest("boris"), "purchases", cup, card: surprise())
     gifts = admin().get("/shop{wedding.path}/gifts")
     expect gifts.text_at("gifts.0.givers.0.from.giver_name") == "boris"
     expect gifts.json_at("gifts.0.givers.0.is_surprise") == "true"

@@ -123,27 +123,59 @@ pub fn add_product(sku: Str, price_cents: Int = 1000) {
   expect admin().put("/shop/products/{sku}", body).status() == 204
 }
 
+// A field that's none is left out of the request, here and in the three functions below.
+pub data SentCard { note: Text? = none, is_surprise: Bool? = none, reveal_at: Text? = none }
+pub SentCard is Json
+
+pub fn surprise(note: Text? = none, reveal_at: Text? = none) -> SentCard {
+  SentCard { note, is_surprise: true, reveal_at }
+}
+
+// Its note names the guest, so that a test which looks for leaks can tell whose it is.
+pub fn surprise_from(guest: TestClient) -> SentCard {
+  surprise(note: "From {guest.name}", reveal_at: "2030-01-01T00:00:00Z")
+}
+
+data GiftBody is Json {
+  item_id: Int,
+  card: SentCard?,
+  quantity: Int? = none,
+  cents: Int? = none,
+  confirm: Bool? = none,
+}
+
 // `way` is the end of a route's path, such as "reservations".
-pub fn Wedding.give(self, guest: TestClient, way: Str, item_id: Int, quantity: Int) -> Reply {
-  body = json.object().int("item_id", item_id).int("quantity", quantity).finish()
-  guest.post("{@path}/{way}", body)
+pub fn Wedding.give(
+  self,
+  guest: TestClient,
+  way: Str,
+  item_id: Int,
+  quantity: Int? = none,
+  card: SentCard? = none,
+) -> Reply {
+  guest.post("{@path}/{way}", json.encode(GiftBody { item_id, quantity, card }))
 }
 
 // Reports an outside purchase, whatever it releases.
-pub fn Wedding.confirm_outside(self, guest: TestClient, item_id: Int, quantity: Int) -> Reply {
-  body = json.object().int("item_id", item_id).int("quantity", quantity).put("confirm", true)
-  guest.post("{@path}/outside-purchases", body.finish())
+pub fn Wedding.confirm_outside(
+  self,
+  guest: TestClient,
+  item_id: Int,
+  quantity: Int,
+  card: SentCard? = none,
+) -> Reply {
+  body = GiftBody { item_id, quantity, card, confirm: true }
+  guest.post("{@path}/outside-purchases", json.encode(body))
 }
 
-pub fn Wedding.chip_in(self, guest: TestClient, item_id: Int, cents: Int) -> Reply {
-  body = json.object().int("item_id", item_id).int("cents", cents).finish()
-  guest.post("{@path}/contributions", body)
-}
-
-pub fn Wedding.chip_in_secretly(self, guest: TestClient, item_id: Int, cents: Int) -> Reply {
-  body = json.object().int("item_id", item_id).int("cents", cents)
-  card = json.object().put("is_surprise", true)
-  guest.post("{@path}/contributions", body.object("card", card).finish())
+pub fn Wedding.chip_in(
+  self,
+  guest: TestClient,
+  item_id: Int,
+  cents: Int,
+  card: SentCard? = none,
+) -> Reply {
+  guest.post("{@path}/contributions", json.encode(GiftBody { item_id, cents, card }))
 }
 
 pub fn Wedding.withdraw(self, guest: TestClient, pledge_id: Int) -> Reply {

@@ -3,7 +3,7 @@
 import json
 import server/scenarios { Reply, TestClient, checkpoint, move_clock }
 import ./model { Delivery, Label, Model, Settle, Step, Thing, Whence, Which, price, steps_of }
-import ./scene { Wedding, add_past_wedding, admin, with_server }
+import ./scene { SentCard, Wedding, add_past_wedding, admin, surprise, with_server }
 
 with scenarios
 
@@ -51,16 +51,12 @@ fn new_world() -> World {
 
 // ## Taking a step
 
-fn World.give(self, turn: Turn, id: Int, way: Str, thing: Thing, field: Str, amount: Int) -> Reply {
-  var card = json.object().text("note", "{id}").put("is_surprise", turn.secrecy is not :open)
-  if turn.secrecy is :for_three_days {
-    card = card.text("reveal_at", "{Moment.from_ms(checkpoint().at) + 72h}")
+fn Turn.card(self, id: Int) -> SentCard {
+  match @secrecy {
+    :open => SentCard { note: "{id}", is_surprise: false }
+    :until_revealed => surprise(note: "{id}")
+    :for_three_days => surprise(note: "{id}", reveal_at: "{Moment.from_ms(checkpoint().at) + 72h}")
   }
-
-  var body =
-    json.object().int("item_id", @item_ids[Int(thing)]).int(field, amount).object("card", card)
-  if turn.step is :report(_, _, true) { body = body.put("confirm", true) }
-  @guests[Int(turn.guest)].post("{@wedding.path}/{way}", body.finish())
 }
 
 // The guest whose card it isn't tries first. If there's no card, both do.
@@ -97,11 +93,15 @@ fn World.post_as_keeper(
 fn World.send(self, turn: Turn, id: Int) -> Reply {
   target = @model.target_of(turn.step)
   gift_id = @gift_ids.get(target) else 0
+  (guest, card) = (@guests[Int(turn.guest)], turn.card(id))
   match turn.step {
-    :reserve(thing, n) => @give(turn, id, "reservations", thing, "quantity", n)
-    :buy(thing, n) => @give(turn, id, "purchases", thing, "quantity", n)
-    :report(thing, n, _) => @give(turn, id, "outside-purchases", thing, "quantity", n)
-    :chip_in(cents) => @give(turn, id, "contributions", :piano, "cents", cents * cents_each)
+    :reserve(thing, n) => @wedding.give(guest, "reservations", @item_ids[Int(thing)], n, card)
+    :buy(thing, n) => @wedding.give(guest, "purchases", @item_ids[Int(thing)], n, card)
+    :report(thing, n, false) =>
+      @wedding.give(guest, "outside-purchases", @item_ids[Int(thing)], n, card)
+    :report(thing, n, true) => @wedding.confirm_outside(guest, @item_ids[Int(thing)], n, card)
+    :chip_in(cents) =>
+      @wedding.chip_in(guest, @item_ids[Int(Thing.piano)], cents * cents_each, card)
     :buy_reserved(_, false) => @post_as_giver(target, "gifts/{gift_id}/purchase")
     :buy_reserved(_, true) => @post_as_giver(target, "gifts/{gift_id}/outside-purchase")
     :cancel(_) => @post_as_giver(target, "gifts/{gift_id}/cancel")

@@ -2,7 +2,7 @@ import json
 import tasks
 import server/scenarios { Reply, TestClient, move_clock }
 import ./scene {
-  Party, Wedding, add_past_wedding, admin, invite_as, join_with, sign_up, with_server,
+  Party, Wedding, add_past_wedding, admin, invite_as, join_with, sign_up, surprise, with_server,
 }
 
 with scenarios
@@ -218,10 +218,9 @@ test "no note covers a surprise until it's revealed, and then its giver is owed 
   with_server(() => {
     Party { wedding, bo, cy, cup, pan, .. } = add_party_for_set()
     _ = wedding.deliver(bo, pan, "PAN", 1)
-    card = json.object().put("is_surprise", true).text("reveal_at", "2027-03-02T09:00:00Z")
-    surprise = json.object().int("item_id", cup).object("card", card).finish()
-    bos = bo.post("{wedding.path}/outside-purchases", surprise).int_at("card_id")
-    _ = cy.post("{wedding.path}/outside-purchases", surprise)
+    card = surprise(reveal_at: "2027-03-02T09:00:00Z")
+    bos = wedding.give(bo, "outside-purchases", cup, card: card).int_at("card_id")
+    _ = wedding.give(cy, "outside-purchases", cup, card: card)
     _ = wedding.receive("CUP", 2)
     expect wedding.tick_off(bo).status() == 204 and wedding.tick_off(cy).status() == 404
     expect wedding.forget_notes(cy).status() == 404
