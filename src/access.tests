@@ -6,7 +6,7 @@ with scenarios
 test "a reservation isn't bought or canceled by a request that asks for something else" {
   with_server(() => {
     wedding = add_past_wedding("ann")
-    cup = wedding.priced_wish([[("CUP", 8)]])[0]
+    cup = wedding.wish_for([[("CUP", 8)]])[0]
     (bo, path) = (wedding.add_guest("bo"), wedding.path)
     gift = "{path}/gifts/{wedding.give(bo, "reservations", cup, 4).int_at("id")}"
     for way in ["purchase", "outside-purchase"] {
@@ -27,7 +27,7 @@ test "a reservation isn't bought or canceled by a request that asks for somethin
 test "nor is a pledge, a surprise, an order or a parcel ended by one" {
   with_server(() => {
     wedding = add_past_wedding("ann")
-    ids = wedding.priced_wish([[("CUP", 8), ("SOFA", 1)]])
+    ids = wedding.wish_for([[("CUP", 8), ("SOFA", 1)]])
     (couple, bo, path) = (wedding.couple, wedding.add_guest("boris"), wedding.path)
     pledge = wedding.chip_in(bo, ids[1], 50_000, surprise())
     order = wedding.order(ids[0], 2, 1800).int_at("id")

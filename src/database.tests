@@ -14,7 +14,7 @@ fn with_old_rows(rows: Sql, migrations: Int = 14, scene: fn(Wedding)) {
     insert into st_seat (tenant, who, role) values ('tenant:old', '2', 'couple');
     insert into wish (registry_id, title) values ('tenant:old', 'Cups');
     insert into item (registry_id, wish_id, alternative, sku, name, price_cents, wanted)
-      values ('tenant:old', 1, 0, 'CUP', 'cup', 1000, 20)
+      values ('tenant:old', 1, 0, 'CUP', 'cup', 900, 20)
     """
   with_server_after([registry, rows], migrations: Migrations.steps[..migrations], () => {
     scene(Wedding {
@@ -54,7 +54,7 @@ test "old returns and write-offs earn nothing, and the rest of their gift can be
   with_old_rows(rows, wedding => {
     expect wedding.entries() == [] and wedding.never_arrived() == [1]
     expect wedding.write_off(1, `{"quantity":1,"settle":"credit"}`).status() == 200
-    expect wedding.entries() == ["write_off 1000"] and wedding.never_arrived() == [1]
+    expect wedding.entries() == ["write_off 900"] and wedding.never_arrived() == [1]
   })
 }
 
@@ -75,13 +75,10 @@ test "an old gift starts with no note, and can be ticked off" {
 
 test "the database itself refuses to overdraw the credit" {
   with_old_rows("select 1", wedding => {
-    _ = wedding.write_off(
-      wedding.order(1, 1, 1000).int_at("id"),
-      `{"quantity":1,"settle":"credit"}`,
-    )
+    _ = wedding.write_off(wedding.order(1, 1, 900).int_at("id"), `{"quantity":1,"settle":"credit"}`)
     with db.Pool = db.new_pool(), db.Db = test_db.of_scene() {
-      expect not is_accepted(cents: -1001)
-      expect is_accepted(cents: -1000)
+      expect not is_accepted(cents: -901)
+      expect is_accepted(cents: -900)
     }
 
     expect wedding.balance() == 0

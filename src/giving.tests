@@ -1,6 +1,6 @@
 import tasks
 import server/scenarios { move_clock }
-import ./scene { add_wedding, admin, join_with, with_server }
+import ./scene { add_product, add_wedding, admin, join_with, with_server }
 
 with scenarios
 
@@ -212,7 +212,7 @@ test "pledges hold the other alternatives, until an outside purchase releases th
 test "a slip doesn't end a group gift's pledges, unless it's confirmed" {
   with_server(() => {
     wedding = add_wedding("ann")
-    _ = admin().put("/shop/products/SOFA", `{"name":"Sofa","price_cents":120000}`)
+    add_product("SOFA")
     wish = `{"title":"Sofa","alternatives":[{"items":[{"sku":"SOFA","is_group_gift":true}]}]}`
     sofa = wedding.couple.post("{wedding.path}/wishes", wish).int_at("alternatives.0.items.0.id")
     (bo, cy) = (wedding.add_guest("boris"), wedding.add_guest("cyril"))

@@ -12,7 +12,7 @@ const one_for_credit: Str = `{"quantity":1,"settle":"credit"}`
 test "a settled return earns its listed price, which the couple and the shop can see" {
   with_server(() => {
     wedding = add_past_wedding("ann")
-    cup = wedding.priced_wish([[("CUP", 4)]])[0]
+    cup = wedding.wish_for([[("CUP", 4)]])[0]
     bo = wedding.add_guest("bo")
     order = wedding.buy_and_ship(bo, cup, 4)
     _ = admin().put("/shop/products/CUP", `{"name":"Dearer","price_cents":9999}`)
@@ -36,7 +36,7 @@ test "a settled return earns its listed price, which the couple and the shop can
 test "a gift from elsewhere earns nothing" {
   with_server(() => {
     wedding = add_past_wedding("ann")
-    wok = wedding.priced_wish([[("WOK", 1)]])[0]
+    wok = wedding.wish_for([[("WOK", 1)]])[0]
     gift = wedding.give(wedding.add_guest("cy"), "outside-purchases", wok, 1).int_at("id")
     expect wedding.take_back_outside(gift, one_for_credit).status() == 400
     expect wedding.write_off_outside(gift, one_for_credit).status() == 400
@@ -51,7 +51,7 @@ test "a gift from elsewhere earns nothing" {
 // Bo's 4 cups are shipped under T1 and T2, and only T1 has come. Returns the gift's id too.
 fn half_delivered() -> (Wedding, Int) {
   wedding = add_past_wedding("ann")
-  cup = wedding.priced_wish([[("CUP", 8)]])[0]
+  cup = wedding.wish_for([[("CUP", 8)]])[0]
   order = wedding.give(wedding.add_guest("bo"), "purchases", cup, 4).int_at("id")
   for tracking in ["T1", "T2"] { _ = wedding.ship(order, 2, tracking) }
   _ = wedding.unpack(`{"sku":"CUP","quantity":2,"tracking":"T1"}`)
@@ -97,7 +97,7 @@ test "returning the pieces that came, which go first unless it's said, leaves th
 test "a piece that goes back unopened isn't taken for one that turned up" {
   with_server(() => {
     wedding = add_past_wedding("ann")
-    cup = wedding.priced_wish([[("CUP", 2)]])[0]
+    cup = wedding.wish_for([[("CUP", 2)]])[0]
     order = wedding.give(wedding.add_guest("bo"), "purchases", cup, 2).int_at("id")
     _ = wedding.ship(order, 1, "T1")
     _ = wedding.write_off(order, `{"quantity":1,"shipped":true}`)
@@ -118,7 +118,7 @@ test "a piece that goes back unopened isn't taken for one that turned up" {
 test "a settled piece that turns up keeps its credit, and earns no more" {
   with_server(() => {
     wedding = add_past_wedding("ann")
-    pan = wedding.priced_wish([[("PAN", 1)]])[0]
+    pan = wedding.wish_for([[("PAN", 1)]])[0]
     order = wedding.buy_and_ship(wedding.add_guest("bo"), pan, 1)
     expect wedding.write_off(order, one_for_credit).status() == 200
     expect wedding.balance() == 6000 and wedding.still_wanted() == [1]
@@ -139,7 +139,7 @@ test "unsettled pieces turn up first, and removing a parcel gives back the kind 
   removed = each(0, 1)
   with_server(() => {
     wedding = add_past_wedding("ann")
-    cup = wedding.priced_wish([[("CUP", 2)]])[0]
+    cup = wedding.wish_for([[("CUP", 2)]])[0]
     order = wedding.buy_and_ship(wedding.add_guest("bo"), cup, 2)
     for body in [one_for_credit, one] { _ = wedding.write_off(order, body) }
     expect wedding.thanked() == ["bo 1"] and wedding.never_arrived() == [order]
@@ -168,7 +168,7 @@ test "a settled piece that turns up isn't taken for one that's unsent, or writte
   is_unsent = each(true, false)
   with_server(() => {
     wedding = add_past_wedding("ann")
-    cup = wedding.priced_wish([[("CUP", 2)]])[0]
+    cup = wedding.wish_for([[("CUP", 2)]])[0]
     order = wedding.give(wedding.add_guest("bo"), "purchases", cup, 2).int_at("id")
     _ = wedding.ship(order, 1, "T1")
     _ = wedding.write_off(order, `{"quantity":1,"shipped":true,"settle":"credit"}`)
@@ -188,7 +188,7 @@ test "removing a mistaken parcel doesn't settle a piece that the shop never did"
   is_returned = each(true, false)
   with_server(() => {
     wedding = add_past_wedding("ann")
-    cup = wedding.priced_wish([[("CUP", 8)]])[0]
+    cup = wedding.wish_for([[("CUP", 8)]])[0]
     (couple, bo, path) = (wedding.couple, wedding.add_guest("bo"), wedding.path)
     order = wedding.give(bo, "purchases", cup, 2).int_at("id")
     _ = wedding.ship(order, 1, "T1")
@@ -218,7 +218,7 @@ test "removing a mistaken parcel doesn't settle a piece that the shop never did"
 test "a closed fund's pledges become credit, and their givers are charged and thanked" {
   with_server(() => {
     wedding = add_past_wedding("ann")
-    ids = wedding.priced_wish([[("SOFA", 1)], [("PAN", 1)]])
+    ids = wedding.wish_for([[("SOFA", 1)], [("PAN", 1)]])
     (sofa, path) = (ids[0], wedding.path)
     (bo, cy) = (wedding.add_guest("boris"), wedding.add_guest("cyril"))
     _ = wedding.chip_in(bo, sofa, 30_000, surprise())
@@ -271,7 +271,7 @@ test "a fund that's closed twice is listed once, and has an entry in the stateme
 test "a fund can't be closed before the wedding" {
   with_server(() => {
     wedding = add_wedding("ann")
-    sofa = wedding.priced_wish([[("SOFA", 2)]])[0]
+    sofa = wedding.wish_for([[("SOFA", 2)]])[0]
     _ = wedding.chip_in(wedding.add_guest("bo"), sofa, 100)
     expect wedding.close_fund(sofa).text_at("code") == "before_the_wedding"
     expect wedding.close_fund(sofa + 1).status() == 404
@@ -281,7 +281,7 @@ test "a fund can't be closed before the wedding" {
 test "a pledge that's withdrawn as its fund is closed twice is credited once or not at all" {
   with_server(() => {
     wedding = add_past_wedding("ann")
-    sofa = wedding.priced_wish([[("SOFA", 1)]])[0]
+    sofa = wedding.wish_for([[("SOFA", 1)]])[0]
     bo = wedding.add_guest("bo")
     pledge = wedding.chip_in(bo, sofa, 100).int_at("id")
     statuses = simulate(only: [], () => tasks.map_index(3, i => {

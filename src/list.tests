@@ -62,7 +62,7 @@ test "wanting fewer releases reservations and pledges, but can't undo a purchase
 test "a fund is only released by a change that's confirmed" {
   with_server(() => {
     wedding = add_wedding("ann")
-    sofa = wedding.priced_wish([[("SOFA", 1)]])[0]
+    sofa = wedding.wish_for([[("SOFA", 1)]])[0]
     (bo, own) = (wedding.add_guest("boris"), "{wedding.path}/my-gifts")
     _ = wedding.chip_in(bo, sofa, 110_000)
     refusal = wedding.want(sofa, 0)
@@ -79,7 +79,7 @@ test "a fund is only released by a change that's confirmed" {
 test "so is any part of a reservation, and any other refusal comes first" {
   with_server(() => {
     wedding = add_wedding("ann")
-    cup = wedding.priced_wish([[("CUP", 8)]])[0]
+    cup = wedding.wish_for([[("CUP", 8)]])[0]
     (bo, cy, own) = (wedding.add_guest("bo"), wedding.add_guest("cy"), "{wedding.path}/my-gifts")
     _ = wedding.give(bo, "purchases", cup, 2)
     for guest in [bo, cy] { _ = wedding.give(guest, "reservations", cup, 2) }
@@ -105,7 +105,7 @@ test "so is any part of a reservation, and any other refusal comes first" {
 test "when a guest pledges as the couple stops wanting it, just one of them succeeds" {
   with_server(() => {
     wedding = add_wedding("ann")
-    sofa = wedding.priced_wish([[("SOFA", 1)]])[0]
+    sofa = wedding.wish_for([[("SOFA", 1)]])[0]
     bo = wedding.add_guest("bo")
     statuses = simulate(only: [], () => tasks.map_index(2, i => {
       reply = if i == 0 { wedding.chip_in(bo, sofa, 100) } else { wedding.want(sofa, 0) }

@@ -9,7 +9,7 @@ with scenarios
 
 // Earns 6,000 from a pan, which is then wanted again. Returns its item's id.
 fn return_a_pan(wedding: Wedding, guest: TestClient) -> Int {
-  pan = wedding.priced_wish([[("PAN", 1)]])[0]
+  pan = wedding.wish_for([[("PAN", 1)]])[0]
   _ = wedding.take_back(wedding.buy_and_ship(guest, pan, 1), `{"quantity":1,"settle":"credit"}`)
   pan
 }
@@ -18,7 +18,7 @@ test "credit pays first, and comes back once when the order is canceled" {
   with_server(() => {
     wedding = add_past_wedding("ann")
     pan = return_a_pan(wedding, wedding.add_guest("bo"))
-    cup = wedding.priced_wish([[("CUP", 8)]])[0]
+    cup = wedding.wish_for([[("CUP", 8)]])[0]
     _ = wedding.give(wedding.add_guest("cy"), "reservations", cup, 1)
     expect wedding.order(cup, 8).text_at("code") == "not_wanted"
     expect wedding.order(cup, 7).text_at("code") == "not_enough_credit"
@@ -47,7 +47,7 @@ test "credit pays first, and comes back once when the order is canceled" {
 test "an order before the wedding, with no credit, is a purchase like any other" {
   with_server(() => {
     wedding = add_wedding("ann")
-    ids = wedding.priced_wish([[("CUP", 2)], [("WOK", 1)]])
+    ids = wedding.wish_for([[("CUP", 2)], [("WOK", 1)]])
     bo = wedding.add_guest("bo")
     unused = wedding.order(ids[0], 1, 900).int_at("id")
     expect wedding.cancel_order(unused).status() == 200
@@ -68,7 +68,7 @@ test "an order before the wedding, with no credit, is a purchase like any other"
 test "the couple and the guests can't cancel each other's purchases" {
   with_server(() => {
     wedding = add_wedding("ann")
-    cup = wedding.priced_wish([[("CUP", 2)]])[0]
+    cup = wedding.wish_for([[("CUP", 2)]])[0]
     bo = wedding.add_guest("bo")
     bos = wedding.give(bo, "purchases", cup, 1).int_at("id")
     theirs = wedding.order(cup, 1, 900).int_at("id")
@@ -83,7 +83,7 @@ test "whatever fails during an order, its credit is spent once" {
   with_server(() => {
     wedding = add_wedding("ann")
     _ = return_a_pan(wedding, wedding.add_guest("bo"))
-    cup = wedding.priced_wish([[("CUP", 8)]])[0]
+    cup = wedding.wish_for([[("CUP", 8)]])[0]
     couple = wedding.couple.with_header("idempotency-key", "k")
     _ = simulate(() => wedding.give(couple, "orders", cup, 2))
     expect payment_in(wedding.give(couple, "orders", cup, 2)) == (1800, 0)
@@ -94,7 +94,7 @@ test "whatever fails during an order, its credit is spent once" {
 test "the largest order can be charged for, and returned for credit" {
   with_server(() => {
     wedding = add_wedding("ann")
-    gem = wedding.wish_for([[("GEM", 1000)]], Map.of_pairs([("GEM", 100_000_000)]))[0]
+    gem = wedding.wish_for([[("GEM", 1000)]], price_cents: 100_000_000)[0]
     order = wedding.order(gem, 1000, Int.max_value())
     expect payment_in(order) == (0, 100_000_000_000)
     _ = wedding.write_off(order.int_at("id"), `{"quantity":1000,"settle":"credit"}`)
@@ -108,7 +108,7 @@ test "the couple pays what's missing of a group gift, and its surprise stays one
   with_server(() => {
     wedding = add_past_wedding("ann")
     _ = return_a_pan(wedding, wedding.add_guest("cyril"))
-    sofa = wedding.priced_wish([[("SOFA", 1)]])[0]
+    sofa = wedding.wish_for([[("SOFA", 1)]])[0]
     bo = wedding.add_guest("boris")
     pledge = wedding.chip_in(bo, sofa, 110_000, surprise()).int_at("id")
     order = wedding.order(sofa, 1, 4000)
@@ -131,7 +131,7 @@ test "a pledge that's withdrawn as the couple orders is either spent or missing"
     wedding = add_past_wedding("ann")
     bo = wedding.add_guest("bo")
     _ = return_a_pan(wedding, bo)
-    sofa = wedding.priced_wish([[("SOFA", 1)]])[0]
+    sofa = wedding.wish_for([[("SOFA", 1)]])[0]
     pledge = wedding.chip_in(bo, sofa, 110_000, surprise()).int_at("id")
     replies = if is_race {
       simulate(only: [], () => tasks.map_index(2, i => {
@@ -153,7 +153,7 @@ test "a pledge that's withdrawn as the couple orders is either spent or missing"
 test "group gifts are ordered one at a time, and need no pledges" {
   with_server(() => {
     wedding = add_wedding("ann")
-    sofa = wedding.priced_wish([[("SOFA", 2)]])[0]
+    sofa = wedding.wish_for([[("SOFA", 2)]])[0]
     _ = wedding.chip_in(wedding.add_guest("bo"), sofa, 100)
     expect wedding.order(sofa, 2).text_at("code") == "one_at_a_time"
     expect payment_in(wedding.order(sofa, 1, 120_000)) == (0, 119_900)
@@ -185,7 +185,7 @@ const replace_one: Str = `{"quantity":1,"settle":"replace"}`
 test "a returned piece is replaced, and its giver is thanked once" {
   with_server(() => {
     wedding = add_past_wedding("ann")
-    cup = wedding.priced_wish([[("CUP", 4)]])[0]
+    cup = wedding.wish_for([[("CUP", 4)]])[0]
     bos = wedding.buy_and_ship(wedding.add_guest("bo"), cup, 4)
     _ = wedding.unpack(`{"sku":"CUP","quantity":4,"tracking":"T1"}`)
     expect wedding.take_back(bos, replace_one).int_at("returned") == 1
@@ -206,7 +206,7 @@ test "a returned piece is replaced, and its giver is thanked once" {
 test "a lost group gift is replaced, and the pledges toward the next are left alone" {
   with_server(() => {
     wedding = add_past_wedding("ann")
-    sofa = wedding.priced_wish([[("SOFA", 2)]])[0]
+    sofa = wedding.wish_for([[("SOFA", 2)]])[0]
     (bo, cy) = (wedding.add_guest("bo"), wedding.add_guest("cy"))
     _ = wedding.chip_in(bo, sofa, 110_000)
     first = wedding.chip_in(cy, sofa, 10_000).int_at("order_id")
@@ -252,7 +252,7 @@ test "the couple can cancel a replacement for its credit, and the first giver is
 test "a replacement that can't be ordered records nothing" {
   with_server(() => {
     wedding = add_past_wedding("ann")
-    ids = wedding.priced_wish([[("PAN", 1)], [("WOK", 1)]])
+    ids = wedding.wish_for([[("PAN", 1)], [("WOK", 1)]])
     pan = wedding.buy_and_ship(wedding.add_guest("bo"), ids[0], 1)
     _ = wedding.give(wedding.add_guest("cy"), "outside-purchases", ids[1], 1)
     expect wedding.take_back(pan, replace_one).text_at("code") == "alternative_closed"
@@ -267,7 +267,7 @@ test "a replacement that can't be ordered records nothing" {
 test "a piece that two of the staff settle at once earns credit once" {
   with_server(() => {
     wedding = add_wedding("ann")
-    cup = wedding.priced_wish([[("CUP", 2)]])[0]
+    cup = wedding.wish_for([[("CUP", 2)]])[0]
     order = wedding.buy_and_ship(wedding.add_guest("bo"), cup, 1)
     statuses = simulate(only: [], () => tasks.map_index(2, i => {
       reply = if i == 0 {

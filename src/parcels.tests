@@ -340,7 +340,7 @@ test "a lost piece that another was taken for can be written off once that parce
     _ = wedding.remove_parcel(parcel)
     expect wedding.write_off(order, for_credit).status() == 200
     expect wedding.unpack(first).int_at("matches.0.gift_id") == order
-    expect wedding.balance() == 1000 and wedding.bought() == 1 and wedding.never_arrived() == []
+    expect wedding.balance() == 900 and wedding.bought() == 1 and wedding.never_arrived() == []
   })
 }
 
@@ -364,7 +364,7 @@ test "a parcel from before its product was listed only counts once it's recorded
     thanks = "{wedding.path}/thank-you-list"
     parcel = wedding.unpack(`{"sku":"WOK"}`)
     expect parcel.int_at("parcel.unannounced") == 1 and parcel.json_at("matches") == "[]"
-    _ = wedding.priced_wish([[("WOK", 1)]])
+    _ = wedding.wish_for([[("WOK", 1)]])
     expect wedding.still_wanted() == [8, 1, 1, 1]
 
     expect wedding.remove_parcel(parcel).status() == 204

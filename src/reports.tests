@@ -158,8 +158,7 @@ test "the shop charges the price of one piece as it was listed, whatever the cat
     _ = wedding.give(bo, "outside-purchases", ids[0], 1)
     _ = wedding.chip_in(bo, ids[1], 250)
     owed = admin().get("/shop{wedding.path}/gifts")
-    expect ["quantity", "price_cents"].map(field => owed.int_at("gifts.0.gift.{field}"))
-      == [3, 1000]
+    expect ["quantity", "price_cents"].map(field => owed.int_at("gifts.0.gift.{field}")) == [3, 900]
     expect [0, 1].map(i => owed.text_at("gifts.{i}.gift.source")) == ["registry", "outside"]
     expect ["pledged_cents", "price_cents"].map(field => owed.int_at("funds.0.{field}"))
       == [250, 1000]

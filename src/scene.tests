@@ -79,21 +79,31 @@ pub fn Wedding.add_guest(self, name: Str) -> TestClient {
   guest
 }
 
+// Any other product costs 1,000 cents.
+const usual_prices: Map<Text, Int> =
+  Map.of_pairs([("CUP", 900), ("PAN", 6000), ("WOK", 5000), ("SOFA", 120_000)])
+
+// Puts a product in the catalog, at its usual price unless it's given one.
+pub fn add_product(sku: Str, price_cents: Int? = none) {
+  price = price_cents else usual_prices.get(sku) else 1000
+  body = json.object().text("name", sku.lower_ascii()).int("price_cents", price).finish()
+  expect admin().put("/shop/products/{sku}", body).status() == 204
+}
+
 data WantedItem { sku: Text, wanted: Int, is_group_gift: Bool }
 data WantedItems { items: List<WantedItem> }
 data WishBody is Json { title: Text, alternatives: List<WantedItems> }
 
 // Lists a wish, whose alternatives are given as codes and numbers wanted. Each product is put in
-// the catalog at 1,000 cents unless it has a price, and a PIANO or a SOFA is a group gift. Returns
-// the items' ids.
+// the catalog, and a PIANO or a SOFA is a group gift. Returns the items' ids.
 pub fn Wedding.wish_for(
   self,
   alternatives: [List<(Text, Int)>],
-  prices: Map<Text, Int> = Map(),
+  price_cents: Int? = none,
 ) -> List<Int> {
   var body = WishBody { title: "For {@couple.name}", alternatives: [] }
   for items in alternatives {
-    for (sku, _) in items { add_product(sku, prices.get(sku) else 1000) }
+    for (sku, _) in items { add_product(sku, price_cents) }
     body.alternatives.push(WantedItems {
       items: items.map(((sku, wanted)) => WantedItem {
         sku,
@@ -112,15 +122,24 @@ pub fn Wedding.wish_for(
   ids
 }
 
+// A registry, with its guests and its items' ids.
+pub data Party { wedding: Wedding, bo: TestClient, cy: TestClient, cup: Int, sofa: Int, pan: Int }
+
+// The wedding is past. One wish is for 8 cups, and another for either a sofa or a pan. A wok is in
+// the catalog, and not on the list.
+pub fn add_party() -> Party {
+  wedding = add_past_wedding("ann")
+  cup = wedding.wish_for([[("CUP", 8)]])[0]
+  either = wedding.wish_for([[("SOFA", 1)], [("PAN", 1)]])
+  add_product("WOK")
+  (bo, cy) = (wedding.add_guest("bo"), wedding.add_guest("cy"))
+  Party { wedding, bo, cy, cup, sofa: either[0], pan: either[1] }
+}
+
 pub fn Wedding.want(self, item_id: Int, wanted: Int, is_confirmed: Bool = false) -> Reply {
   var body = json.object().int("wanted", wanted)
   if is_confirmed { body = body.put("confirm", true) }
   @couple.patch("{@path}/items/{item_id}", body.finish())
-}
-
-pub fn add_product(sku: Str, price_cents: Int = 1000) {
-  body = json.object().text("name", sku.lower_ascii()).int("price_cents", price_cents).finish()
-  expect admin().put("/shop/products/{sku}", body).status() == 204
 }
 
 // A field that's none is left out of the request, here and in the three functions below.
@@ -193,6 +212,13 @@ pub fn Wedding.act(self, client: TestClient, gift_id: Int, action: Str) -> Reply
 pub fn Wedding.ship(self, gift_id: Int, quantity: Int, tracking: Str) -> Reply {
   body = json.object().int("quantity", quantity).text("tracking", tracking).finish()
   admin().post("/shop{@path}/gifts/{gift_id}/shipments", body)
+}
+
+// Returns the id of a purchase that has been shipped under T1.
+pub fn Wedding.buy_and_ship(self, guest: TestClient, item_id: Int, quantity: Int) -> Int {
+  order = @give(guest, "purchases", item_id, quantity).int_at("id")
+  expect @ship(order, quantity, "T1").status() == 200
+  order
 }
 
 pub fn Wedding.write_off(self, order_id: Int, body: Str) -> Reply {
@@ -287,34 +313,6 @@ pub fn shares_at(reply: Reply, place: Str) -> List<Text> {
 }
 
 // ## Credit
-
-const usual_prices: Map<Text, Int> =
-  Map.of_pairs([("CUP", 900), ("PAN", 6000), ("WOK", 5000), ("SOFA", 120_000)])
-
-pub fn Wedding.priced_wish(self, alternatives: [List<(Text, Int)>]) -> List<Int> {
-  @wish_for(alternatives, usual_prices)
-}
-
-// A registry, with its guests and its items' ids.
-pub data Party { wedding: Wedding, bo: TestClient, cy: TestClient, cup: Int, sofa: Int, pan: Int }
-
-// The wedding is past. One wish is for 8 cups, and another for either a sofa or a pan. A wok is in
-// the catalog, and not on the list.
-pub fn add_party() -> Party {
-  wedding = add_past_wedding("ann")
-  cup = wedding.priced_wish([[("CUP", 8)]])[0]
-  either = wedding.priced_wish([[("SOFA", 1)], [("PAN", 1)]])
-  add_product("WOK", 5000)
-  (bo, cy) = (wedding.add_guest("bo"), wedding.add_guest("cy"))
-  Party { wedding, bo, cy, cup, sofa: either[0], pan: either[1] }
-}
-
-// Returns the id of a purchase that has been shipped under T1.
-pub fn Wedding.buy_and_ship(self, guest: TestClient, item_id: Int, quantity: Int) -> Int {
-  order = @give(guest, "purchases", item_id, quantity).int_at("id")
-  expect @ship(order, quantity, "T1").status() == 200
-  order
-}
 
 pub fn Wedding.order(self, item_id: Int, quantity: Int, max_charge_cents: Int? = none) -> Reply {
   var body = json.object().int("item_id", item_id).int("quantity", quantity)

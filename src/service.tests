@@ -10,8 +10,8 @@ with scenarios
 type Guest = boris | cyril
 type Secrecy = open | until_revealed | for_three_days
 
-// What `add_product` charges, for each cent in the model.
-const cents_each = 1000 / price
+// What the service charges for each cent in the model, where everything has one price.
+const cents_each = 250
 
 // If the step adds a card, it's this guest's. Afterward, one of the latest cards may be revealed.
 data Turn { first: Note?, step: Step, guest: Guest, secrecy: Secrecy, then_reveal: CardsBack }
@@ -43,7 +43,8 @@ fn new_world() -> World {
   World {
     guests: Guest.all.map(guest => wedding.add_guest(guest.name)),
     item_ids: wedding.wish_for(
-      alternatives.map(things => things.map(thing => (sku_of(thing), Int(thing.wanted))))
+      alternatives.map(things => things.map(thing => (sku_of(thing), Int(thing.wanted)))),
+      price_cents: price * cents_each,
     ),
     wedding,
   }

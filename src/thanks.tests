@@ -10,7 +10,7 @@ with scenarios
 // The cups, the pan and two sofas are all wanted together.
 fn add_party_for_set(name: Str = "ann") -> Party {
   wedding = add_past_wedding(name)
-  ids = wedding.priced_wish([[("CUP", 8), ("PAN", 1), ("SOFA", 2)]])
+  ids = wedding.wish_for([[("CUP", 8), ("PAN", 1), ("SOFA", 2)]])
   (bo, cy) = (wedding.add_guest("bo"), wedding.add_guest("cy"))
   Party { wedding, bo, cy, cup: ids[0], pan: ids[1], sofa: ids[2] }
 }
