@@ -1,6 +1,6 @@
 import json
 import server/scenarios { Reply, TestClient, move_clock }
-import ./scene { SentCard, Wedding, add_wedding, admin, surprise, with_server }
+import ./scene { SentCard, Wedding, add_wedding, admin, statuses_of, surprise, with_server }
 
 with scenarios
 
@@ -97,7 +97,7 @@ test "a surprise stays hidden when its reservation is bought, and whatever then 
       [wedding.take_back_outside(id, one), wedding.write_off_outside(id, one)]
     }
 
-    expect replies.map(reply => reply.status()) == [200, 200]
+    expect statuses_of(replies) == [200, 200]
 
     // Nor does it end when its giver gives something else openly.
     _ = wedding.give(bo, "purchases", cup, card: SentCard { note: "Hooray" })

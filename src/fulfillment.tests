@@ -1,9 +1,9 @@
 import json
-import tasks
 import server/scenarios
 import ./model { Few }
 import ./scene {
-  Party, Wedding, add_party, add_past_wedding, add_wedding, admin, surprise, to_ship, with_server,
+  Party, Wedding, add_party, add_past_wedding, add_wedding, admin, race, statuses_of, surprise,
+  to_ship, with_server,
 }
 
 with scenarios
@@ -155,9 +155,8 @@ test "when a guest cancels as the shop ships, just one of them succeeds" {
     cup = wedding.wish_for([[("CUP", 1)]])[0]
     bo = wedding.add_guest("bo")
     order = wedding.give(bo, "purchases", cup, 1).int_at("id")
-    statuses = simulate(only: [], () => tasks.map_index(2, i => {
-      reply = if i == 0 { wedding.act(bo, order, "cancel") } else { wedding.ship(order, 1, "T1") }
-      reply.status()
+    statuses = statuses_of(race(2, i => {
+      if i == 0 { wedding.act(bo, order, "cancel") } else { wedding.ship(order, 1, "T1") }
     }))
 
     expect statuses.sorted() == [200, 409]
@@ -284,14 +283,12 @@ test "a parcel and its shipment that are recorded at once count once, whichever 
     wedding = add_past_wedding("ann")
     cup = wedding.wish_for([[("CUP", 4)]])[0]
     order = wedding.give(wedding.add_guest("bo"), "purchases", cup, 2).int_at("id")
-    statuses = simulate(only: [], () => tasks.map_index(3, i => {
-      reply = if i == 0 {
+    statuses = statuses_of(race(3, i => {
+      if i == 0 {
         wedding.unpack(`{"sku":"CUP","quantity":2,"tracking":"T1"}`)
       } else {
         wedding.ship(order, 1, "T1")
       }
-
-      reply.status()
     }))
 
     expect statuses == [201, 200, 200]

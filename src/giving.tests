@@ -1,6 +1,6 @@
 import tasks
 import server/scenarios { move_clock }
-import ./scene { add_product, add_wedding, admin, join_with, with_server }
+import ./scene { add_product, add_wedding, admin, join_with, race, statuses_of, with_server }
 
 with scenarios
 
@@ -44,10 +44,7 @@ test "when four guests reach for two pieces at once, two get them" {
     wedding = add_wedding("ann")
     cup = wedding.wish_for([[("CUP", 2)]])[0]
     guests = ["bo", "cy", "di", "ed"].map(name => wedding.add_guest(name))
-    statuses = simulate(only: [], () => {
-      tasks.map_index(4, i => wedding.give(guests[i], "reservations", cup, 1).status())
-    })
-
+    statuses = statuses_of(race(4, i => wedding.give(guests[i], "reservations", cup, 1)))
     expect statuses.sorted() == [201, 201, 409, 409]
   })
 }
@@ -86,10 +83,7 @@ test "when two guests buy different alternatives at once, one succeeds" {
     wedding = add_wedding("ann")
     ids = wedding.wish_for([[("POT", 1)], [("WOK", 1)]])
     guests = [wedding.add_guest("bo"), wedding.add_guest("cy")]
-    statuses = simulate(only: [], () => {
-      tasks.map_index(2, i => wedding.give(guests[i], "purchases", ids[i], 1).status())
-    })
-
+    statuses = statuses_of(race(2, i => wedding.give(guests[i], "purchases", ids[i], 1)))
     expect statuses.sorted() == [201, 409]
   })
 }
@@ -187,10 +181,7 @@ test "guests who chip in at once never overshoot the price" {
     wedding = add_wedding("ann")
     piano = wedding.wish_for([[("PIANO", 1)]])[0]
     guests = ["bo", "cy", "di"].map(name => wedding.add_guest(name))
-    statuses = simulate(only: [], () => {
-      tasks.map_index(3, i => wedding.chip_in(guests[i], piano, 500).status())
-    })
-
+    statuses = statuses_of(race(3, i => wedding.chip_in(guests[i], piano, 500)))
     expect statuses.sorted() == [201, 201, 409] and wedding.still_wanted() == [0]
   })
 }
@@ -265,9 +256,9 @@ test "when a reservation and an unconfirmed report race for the last piece, neit
     wedding = add_wedding("ann")
     cup = wedding.wish_for([[("CUP", 1)]])[0]
     (bo, cy) = (wedding.add_guest("bo"), wedding.add_guest("cy"))
-    statuses = simulate(only: [], () => tasks.map_index(2, i => {
+    statuses = statuses_of(race(2, i => {
       (guest, way) = if i == 0 { (bo, "reservations") } else { (cy, "outside-purchases") }
-      wedding.give(guest, way, cup, 1).status()
+      wedding.give(guest, way, cup, 1)
     }))
 
     expect statuses.sorted() == [201, 409]

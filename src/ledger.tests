@@ -1,7 +1,7 @@
-import tasks
 import server/scenarios
 import ./scene {
-  Party, Wedding, add_party, add_past_wedding, add_wedding, admin, shares_at, surprise, with_server,
+  Party, Wedding, add_party, add_past_wedding, add_wedding, admin, race, shares_at, statuses_of,
+  surprise, with_server,
 }
 
 with scenarios
@@ -284,9 +284,8 @@ test "a pledge that's withdrawn as its fund is closed twice is credited once or 
     sofa = wedding.wish_for([[("SOFA", 1)]])[0]
     bo = wedding.add_guest("bo")
     pledge = wedding.chip_in(bo, sofa, 100).int_at("id")
-    statuses = simulate(only: [], () => tasks.map_index(3, i => {
-      reply = if i == 0 { wedding.withdraw(bo, pledge) } else { wedding.close_fund(sofa) }
-      reply.status()
+    statuses = statuses_of(race(3, i => {
+      if i == 0 { wedding.withdraw(bo, pledge) } else { wedding.close_fund(sofa) }
     }))
 
     expect statuses.sorted() == [200, 409, 409]

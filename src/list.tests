@@ -1,6 +1,5 @@
-import tasks
 import server/scenarios { move_clock }
-import ./scene { Wedding, add_product, add_wedding, admin, with_server }
+import ./scene { Wedding, add_product, add_wedding, admin, race, statuses_of, with_server }
 
 with scenarios
 
@@ -107,9 +106,8 @@ test "when a guest pledges as the couple stops wanting it, just one of them succ
     wedding = add_wedding("ann")
     sofa = wedding.wish_for([[("SOFA", 1)]])[0]
     bo = wedding.add_guest("bo")
-    statuses = simulate(only: [], () => tasks.map_index(2, i => {
-      reply = if i == 0 { wedding.chip_in(bo, sofa, 100) } else { wedding.want(sofa, 0) }
-      reply.status()
+    statuses = statuses_of(race(2, i => {
+      if i == 0 { wedding.chip_in(bo, sofa, 100) } else { wedding.want(sofa, 0) }
     }))
 
     expect statuses == [201, 409] or statuses == [409, 200]

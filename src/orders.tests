@@ -1,8 +1,7 @@
-import tasks
 import server/scenarios { TestClient }
 import ./scene {
-  Party, Wedding, add_party, add_past_wedding, add_wedding, admin, payment_in, surprise, to_ship,
-  with_server,
+  Party, Wedding, add_party, add_past_wedding, add_wedding, admin, payment_in, race, statuses_of,
+  surprise, to_ship, with_server,
 }
 
 with scenarios
@@ -36,8 +35,8 @@ test "credit pays first, and comes back once when the order is canceled" {
     expect wedding.cancel_order(order.int_at("id")).status() == 409
     expect wedding.entries() == ["return 6000", "order -6000", "cancel 6000"]
 
-    replies = simulate(only: [], () => tasks.map_index(2, i => wedding.order([pan, cup][i], 1)))
-    expect replies.map(reply => reply.status()).sorted() == [201, 409]
+    replies = race(2, i => wedding.order([pan, cup][i], 1))
+    expect statuses_of(replies).sorted() == [201, 409]
     refused = if replies[0].status() == 201 { 1 } else { 0 }
     expect replies[refused].text_at("code") == "not_enough_credit"
     expect wedding.balance() == if refused == 1 { 0 } else { 5100 }
@@ -134,9 +133,9 @@ test "a pledge that's withdrawn as the couple orders is either spent or missing"
     sofa = wedding.wish_for([[("SOFA", 1)]])[0]
     pledge = wedding.chip_in(bo, sofa, 110_000, surprise()).int_at("id")
     replies = if is_race {
-      simulate(only: [], () => tasks.map_index(2, i => {
+      race(2, i => {
         if i == 0 { wedding.withdraw(bo, pledge) } else { wedding.order(sofa, 1, 4000) }
-      }))
+      })
     } else {
       [wedding.withdraw(bo, pledge), wedding.order(sofa, 1, 4000)]
     }
@@ -269,14 +268,12 @@ test "a piece that two of the staff settle at once earns credit once" {
     wedding = add_wedding("ann")
     cup = wedding.wish_for([[("CUP", 2)]])[0]
     order = wedding.buy_and_ship(wedding.add_guest("bo"), cup, 1)
-    statuses = simulate(only: [], () => tasks.map_index(2, i => {
-      reply = if i == 0 {
+    statuses = statuses_of(race(2, i => {
+      if i == 0 {
         wedding.take_back(order, replace_one)
       } else {
         wedding.write_off(order, replace_one)
       }
-
-      reply.status()
     }))
 
     expect statuses.sorted() == [200, 409]

@@ -1,6 +1,7 @@
-import tasks
 import server/scenarios
-import ./scene { Party, add_party, add_past_wedding, add_wedding, admin, to_ship, with_server }
+import ./scene {
+  Party, add_party, add_past_wedding, add_wedding, admin, race, statuses_of, to_ship, with_server,
+}
 
 with scenarios
 
@@ -296,10 +297,8 @@ test "when the couple and the shop record one parcel at once, it's counted once"
       "T1",
     )
     body = `{"sku":"CUP","tracking":"T1"}`
-    statuses = simulate(only: [], () => tasks.map_index(2, i => {
-      reply = if i == 0 { wedding.unpack(body) } else { wedding.unpack_at_shop(body) }
-
-      reply.status()
+    statuses = statuses_of(race(2, i => {
+      if i == 0 { wedding.unpack(body) } else { wedding.unpack_at_shop(body) }
     }))
 
     expect statuses.sorted() == [201, 409] and wedding.still_wanted() == [2]

@@ -1,6 +1,6 @@
 import tasks
 import server/scenarios
-import ./scene { add_wedding, admin, invite_as, join_with, sign_up, with_server }
+import ./scene { add_wedding, admin, invite_as, join_with, race, sign_up, statuses_of, with_server }
 
 with scenarios
 
@@ -37,8 +37,7 @@ test "when several people use the partner's invitation at once, one joins" {
     wedding = add_wedding("ann")
     code = invite_as(wedding.couple, wedding.path, "couple")
     people = [sign_up("bo"), sign_up("cy"), sign_up("di")]
-    statuses =
-      simulate(only: [], () => tasks.map_index(3, i => join_with(people[i], code).status()))
+    statuses = statuses_of(race(3, i => join_with(people[i], code)))
     expect statuses.sorted() == [201, 409, 409]
   })
 }

@@ -2,6 +2,7 @@
 // and clock. That clock starts on 2027-03-01.
 import json { Json }
 import sql { Sql }
+import tasks
 import server/db { Schema }
 import server/scenarios { Reply, TestClient, anonymous, as_user }
 import server/test_db
@@ -26,6 +27,14 @@ pub fn with_server_after(
     scene,
   )
 }
+
+// Sends `n` requests at once, and returns their replies in the order of their numbers. The test is
+// run many times, with the requests overlapping in different ways and with no faults.
+pub fn race(n: Int, send: concurrent fn(Int) -> Reply) -> List<Reply> {
+  simulate(only: [], () => tasks.map_index(n, send))
+}
+
+pub fn statuses_of(replies: [Reply]) -> List<Int> { replies.map(reply => reply.status()) }
 
 pub fn with_token(name: Str, token: Str) -> TestClient {
   as_user(name).with_header("authorization", "Bearer {token}")

@@ -1,8 +1,8 @@
 import json
-import tasks
 import server/scenarios { Reply, TestClient, move_clock }
 import ./scene {
-  Party, Wedding, add_past_wedding, admin, invite_as, join_with, sign_up, surprise, with_server,
+  Party, Wedding, add_past_wedding, admin, invite_as, join_with, race, sign_up, statuses_of,
+  surprise, with_server,
 }
 
 with scenarios
@@ -242,11 +242,11 @@ test "both partners tick a guest off while a parcel is recorded" {
     _ = wedding.deliver(bo, pan, "PAN", 1)
     _ = wedding.buy_and_ship(cy, cup, 1)
     path = wedding.notes_to(bo)
-    replies = simulate(only: [], () => tasks.map_index(3, i => {
+    replies = race(3, i => {
       if i < 2 { writers[i].couple.post(path, "") } else { wedding.unpack(`{"sku":"CUP"}`) }
-    }))
+    })
 
-    expect replies.map(reply => reply.status()) == [204, 204, 201]
+    expect statuses_of(replies) == [204, 204, 201]
     expect wedding.ticks() == "1 left; [x] bo: [x] 1 pan; [ ] cy: [ ] 1 cup"
   })
 }
