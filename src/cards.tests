@@ -1,6 +1,9 @@
 import json
 import server/scenarios { Reply, TestClient, move_clock }
-import ./scene { SentCard, Wedding, add_wedding, admin, statuses_of, surprise, with_server }
+import server/two_worlds
+import ./scene {
+  SentCard, Wedding, add_wedding, admin, statuses_of, surprise, surprise_from, with_server,
+}
 
 with scenarios
 
@@ -144,5 +147,79 @@ test "a card's time is kept for every way of giving, and the shop is told when i
     expect notes_shown(wedding) == ["Psst"]
     expect admin().get("/shop{wedding.path}/gifts").json_at("{place}.0.givers.0.is_surprise")
       == "false"
+  })
+}
+
+// ## Every route's replies
+
+// Gives a surprise in each way, and reserves a cup openly. Returns the reply to the contribution
+// that completes a group gift.
+fn spring_surprises(wedding: Wedding, guest: TestClient, cup: Int, piano: Int) -> Reply {
+  card = surprise_from(guest)
+  order = wedding.give(guest, "purchases", cup, card: card)
+  _ = wedding.give(guest, "outside-purchases", cup, card: card)
+
+  // Its parcel comes early, and is matched afresh.
+  _ = wedding.unpack_at_shop(`{"sku":"CUP","tracking":"T1"}`)
+  expect wedding.ship(order.int_at("id"), 1, "T1").int_at("arrived") == 1
+  for way in ["purchase", "outside-purchase"] {
+    reservation = wedding.give(guest, "reservations", cup, card: card).int_at("id")
+    expect wedding.act(guest, reservation, way).status() == 200
+  }
+
+  expect wedding.give(guest, "reservations", cup, 1).status() == 201
+  share = wedding.chip_in(guest, piano, 1000, card)
+  _ = wedding.chip_in(guest, piano, 400, card)
+  share
+}
+
+test "the couple can't tell which of two guests gave the surprises, or has reserved" {
+  set_time_limit(10m)
+  two_worlds.run(with_server, worlds => {
+    wedding = add_wedding("ann")
+    (bo, cy) = (wedding.add_guest("boris"), wedding.add_guest("cyril"))
+    ids = wedding.wish_for([[("CUP", 7), ("PIANO", 2)]])
+    _ = wedding.give(bo, "outside-purchases", ids[0], 1)
+    for_later = wedding.give(bo, "purchases", ids[0], card: surprise_from(bo)).int_at("card_id")
+    share = worlds.secretly_either(
+      owner: bo,
+      outsiders: [wedding.couple],
+      () => spring_surprises(wedding, bo, ids[0], ids[1]),
+      () => spring_surprises(wedding, cy, ids[0], ids[1]),
+    )
+
+    // This surprise is Boris's in both worlds.
+    expect wedding.reveal_card(bo, for_later).status() == 204
+    _ = wedding.ship(share.int_at("order_id"), 1, "T1")
+    _ = wedding.write_off(share.int_at("order_id"), `{"quantity":1,"settle":"credit"}`)
+    _ = wedding.unpack(`{"sku":"CUP","quantity":2,"sender":"boris"}`)
+    expect wedding.unpack(`{"sku":"CUP","quantity":3}`).text_at("code") == "would_release"
+    expect wedding.want(ids[0], 6).text_at("code") == "would_release"
+    _ = wedding.unpack(`{"sku":"PIANO","tracking":"T1"}`)
+    _ = wedding.withdraw(wedding.couple, share.int_at("id"))
+    wish_id = wedding.couple.get("{wedding.path}/wishes").int_at("items.0.id")
+    _ = wedding.couple.delete("{wedding.path}/wishes/{wish_id}")
+    wedding.move_to_past()
+    expect wedding.couple.get("{wedding.path}/thank-you-list").int_at("surprises.size") == 3
+
+    // One secret pledge becomes credit, and the couple spends another.
+    expect wedding.close_fund(ids[1]).status() == 200
+    _ = worlds.secretly_either(
+      owner: bo,
+      outsiders: [wedding.couple],
+      () => wedding.chip_in(bo, ids[1], 300, surprise()),
+      () => wedding.chip_in(cy, ids[1], 300, surprise()),
+    )
+
+    order = wedding.order(ids[1], 1).int_at("id")
+    expect wedding.cancel_order(order).text_at("code") == "too_late"
+    _ = wedding.write_off(order, `{"quantity":1,"settle":"replace"}`)
+    expect wedding.couple.get("{wedding.path}/thank-you-list").int_at("surprises.size") == 5
+
+    // Only Boris has given anything openly.
+    for (guest, status) in [(cy, 404), (bo, 204)] {
+      expect wedding.forget_notes(guest).status() == status
+      expect wedding.tick_off(guest).status() == status
+    }
   })
 }
