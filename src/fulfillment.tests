@@ -164,6 +164,73 @@ test "when a guest cancels as the shop ships, just one of them succeeds" {
   })
 }
 
+// ## Which pieces go back
+
+// Bo's 4 cups are shipped under T1 and T2, and only T1 has come. Returns the gift's id too.
+fn half_delivered() -> (Wedding, Int) {
+  wedding = add_past_wedding("ann")
+  cup = wedding.wish_for([[("CUP", 8)]])[0]
+  order = wedding.give(wedding.add_guest("bo"), "purchases", cup, 4).int_at("id")
+  for tracking in ["T1", "T2"] { _ = wedding.ship(order, 2, tracking) }
+  _ = wedding.unpack(`{"sku":"CUP","quantity":2,"tracking":"T1"}`)
+  (wedding, order)
+}
+
+const second_parcel: Str = `{"sku":"CUP","quantity":2,"tracking":"T2"}`
+
+test "a parcel that goes back unopened is no longer awaited, so it's credited once" {
+  with_server(() => {
+    (wedding, order) = half_delivered()
+    for arrived in [true, false] {
+      expect wedding.take_back(order, "\{\"quantity\":3,\"arrived\":{arrived}}").text_at("code")
+        == "nothing_to_return"
+    }
+
+    gift = wedding.take_back(order, `{"quantity":2,"arrived":false,"settle":"credit"}`)
+    expect gift.int_at("arrived") == 4 and gift.int_at("returned") == 2
+    expect wedding.still_wanted() == [6]
+    expect wedding.thanked() == ["bo 4"] and wedding.never_arrived() == []
+
+    expect wedding.write_off(order, `{"quantity":2,"settle":"credit"}`).text_at("code")
+      == "not_awaited"
+    expect wedding.unpack(second_parcel).text_at("code") == "already_arrived"
+    expect wedding.balance() == 1800
+  })
+}
+
+test "returning the pieces that came, which go first unless it's said, leaves the rest awaited" {
+  said = each(`"arrived":true,`, "")
+  with_server(() => {
+    (wedding, order) = half_delivered()
+    gift = wedding.take_back(order, "\{{said}\"quantity\":2,\"settle\":\"credit\"}")
+    expect gift.int_at("arrived") == 2 and gift.int_at("returned") == 2
+    expect wedding.never_arrived() == [order]
+
+    expect wedding.unpack(second_parcel).status() == 201
+    expect wedding.couple.get("{wedding.path}/gifts").int_at("gifts.0.gift.arrived") == 4
+    expect wedding.never_arrived() == [] and wedding.balance() == 1800
+  })
+}
+
+test "a piece that goes back unopened isn't taken for one that turned up" {
+  with_server(() => {
+    wedding = add_past_wedding("ann")
+    cup = wedding.wish_for([[("CUP", 2)]])[0]
+    order = wedding.give(wedding.add_guest("bo"), "purchases", cup, 2).int_at("id")
+    _ = wedding.ship(order, 1, "T1")
+    _ = wedding.write_off(order, `{"quantity":1,"shipped":true}`)
+    found = wedding.unpack(`{"sku":"CUP","tracking":"T1"}`)
+    unopened = `{"quantity":1,"arrived":false}`
+    expect wedding.take_back(order, unopened).text_at("code") == "nothing_to_return"
+    _ = wedding.ship(order, 1, "T2")
+    expect wedding.take_back(order, unopened).status() == 200
+
+    // The cup that's left still counts as one from elsewhere, and hasn't been returned.
+    expect wedding.want(cup, 0).status() == 200
+    expect wedding.remove_parcel(found).status() == 204
+  })
+}
+
 // ## Parcels that beat their shipments
 
 // Returns a line such as "1 from Bo, 2 unannounced" for each parcel.

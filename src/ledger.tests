@@ -46,73 +46,6 @@ test "a gift from elsewhere earns nothing" {
   })
 }
 
-// ## Which pieces go back
-
-// Bo's 4 cups are shipped under T1 and T2, and only T1 has come. Returns the gift's id too.
-fn half_delivered() -> (Wedding, Int) {
-  wedding = add_past_wedding("ann")
-  cup = wedding.wish_for([[("CUP", 8)]])[0]
-  order = wedding.give(wedding.add_guest("bo"), "purchases", cup, 4).int_at("id")
-  for tracking in ["T1", "T2"] { _ = wedding.ship(order, 2, tracking) }
-  _ = wedding.unpack(`{"sku":"CUP","quantity":2,"tracking":"T1"}`)
-  (wedding, order)
-}
-
-const second_parcel: Str = `{"sku":"CUP","quantity":2,"tracking":"T2"}`
-
-test "a parcel that goes back unopened is no longer awaited, so it's credited once" {
-  with_server(() => {
-    (wedding, order) = half_delivered()
-    for arrived in [true, false] {
-      expect wedding.take_back(order, "\{\"quantity\":3,\"arrived\":{arrived}}").text_at("code")
-        == "nothing_to_return"
-    }
-
-    gift = wedding.take_back(order, `{"quantity":2,"arrived":false,"settle":"credit"}`)
-    expect gift.int_at("arrived") == 4 and gift.int_at("returned") == 2
-    expect wedding.still_wanted() == [6]
-    expect wedding.thanked() == ["bo 4"] and wedding.never_arrived() == []
-
-    expect wedding.write_off(order, `{"quantity":2,"settle":"credit"}`).text_at("code")
-      == "not_awaited"
-    expect wedding.unpack(second_parcel).text_at("code") == "already_arrived"
-    expect wedding.balance() == 1800
-  })
-}
-
-test "returning the pieces that came, which go first unless it's said, leaves the rest awaited" {
-  said = each(`"arrived":true,`, "")
-  with_server(() => {
-    (wedding, order) = half_delivered()
-    gift = wedding.take_back(order, "\{{said}\"quantity\":2,\"settle\":\"credit\"}")
-    expect gift.int_at("arrived") == 2 and gift.int_at("returned") == 2
-    expect wedding.never_arrived() == [order]
-
-    expect wedding.unpack(second_parcel).status() == 201
-    expect wedding.couple.get("{wedding.path}/gifts").int_at("gifts.0.gift.arrived") == 4
-    expect wedding.never_arrived() == [] and wedding.balance() == 1800
-  })
-}
-
-test "a piece that goes back unopened isn't taken for one that turned up" {
-  with_server(() => {
-    wedding = add_past_wedding("ann")
-    cup = wedding.wish_for([[("CUP", 2)]])[0]
-    order = wedding.give(wedding.add_guest("bo"), "purchases", cup, 2).int_at("id")
-    _ = wedding.ship(order, 1, "T1")
-    _ = wedding.write_off(order, `{"quantity":1,"shipped":true}`)
-    found = wedding.unpack(`{"sku":"CUP","tracking":"T1"}`)
-    unopened = `{"quantity":1,"arrived":false}`
-    expect wedding.take_back(order, unopened).text_at("code") == "nothing_to_return"
-    _ = wedding.ship(order, 1, "T2")
-    expect wedding.take_back(order, unopened).status() == 200
-
-    // The cup that's left still counts as one from elsewhere, and hasn't been returned.
-    expect wedding.want(cup, 0).status() == 200
-    expect wedding.remove_parcel(found).status() == 204
-  })
-}
-
 // ## Write-offs
 
 test "a settled piece that turns up keeps its credit, and earns no more" {
@@ -135,35 +68,6 @@ test "a settled piece that turns up keeps its credit, and earns no more" {
   })
 }
 
-test "unsettled pieces turn up first, and removing a parcel gives back the kind that it found" {
-  removed = each(0, 1)
-  with_server(() => {
-    wedding = add_past_wedding("ann")
-    cup = wedding.wish_for([[("CUP", 2)]])[0]
-    order = wedding.buy_and_ship(wedding.add_guest("bo"), cup, 2)
-    for body in [one_for_credit, one] { _ = wedding.write_off(order, body) }
-    expect wedding.thanked() == ["bo 1"] and wedding.never_arrived() == [order]
-    expect wedding.couple.get("{wedding.path}/never-arrived").int_at("gifts.0.settled") == 1
-
-    parcels = List.filled_by(2, _ => {
-      parcel = wedding.unpack("\{\"sku\":\"CUP\",\"gift_id\":{order}}")
-      expect wedding.thanked() == ["bo 2"] and wedding.never_arrived() == []
-      parcel
-    })
-
-    expect wedding.remove_parcel(parcels[removed]).status() == 204
-    if removed == 0 {
-      expect wedding.thanked() == ["bo 1"] and wedding.never_arrived() == [order]
-    } else {
-      expect wedding.thanked() == ["bo 2"] and wedding.never_arrived() == []
-    }
-
-    expect wedding.remove_parcel(parcels[1 - removed]).status() == 204
-    expect wedding.thanked() == ["bo 1"] and wedding.never_arrived() == [order]
-    expect wedding.balance() == 900
-  })
-}
-
 test "a settled piece that turns up isn't taken for one that's unsent, or written off later" {
   is_unsent = each(true, false)
   with_server(() => {
@@ -181,35 +85,6 @@ test "a settled piece that turns up isn't taken for one that's unsent, or writte
     }
 
     expect wedding.thanked() == ["bo 1"] and wedding.never_arrived() == [order]
-  })
-}
-
-test "removing a mistaken parcel doesn't settle a piece that the shop never did" {
-  is_returned = each(true, false)
-  with_server(() => {
-    wedding = add_past_wedding("ann")
-    cup = wedding.wish_for([[("CUP", 8)]])[0]
-    (couple, bo, path) = (wedding.couple, wedding.add_guest("bo"), wedding.path)
-    order = wedding.give(bo, "purchases", cup, 2).int_at("id")
-    _ = wedding.ship(order, 1, "T1")
-    _ = wedding.write_off(order, `{"quantity":1,"shipped":true,"settle":"credit"}`)
-    found = wedding.unpack(`{"sku":"CUP","tracking":"T1"}`)
-    if is_returned { expect wedding.take_back(order, one).status() == 200 }
-    _ = wedding.ship(order, 1, "T2")
-    _ = wedding.write_off(order, one)
-    _ = wedding.tick_off(bo)
-
-    mistake = wedding.unpack(`{"sku":"CUP","tracking":"T2"}`)
-    expect wedding.remove_parcel(mistake).status() == 204
-    expect not couple.get("{path}/gifts").contains("settled")
-    expect wedding.never_arrived() == [order] and wedding.thanked() == ["bo 1"]
-    expect couple.get("{path}/thank-you-list").int_at("notes_left") == 0
-    expect wedding.balance() == 900
-    if is_returned { return }
-
-    expect wedding.remove_parcel(found).status() == 204
-    gifts = couple.get("{path}/gifts")
-    expect gifts.int_at("gifts.0.gift.written_off") == 2 and gifts.int_at("gifts.0.settled") == 1
   })
 }
 

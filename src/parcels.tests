@@ -73,25 +73,6 @@ test "something that isn't on the list is recorded, and only the couple can name
   })
 }
 
-test "a parcel that was recorded by mistake can be removed, unless its pieces were returned" {
-  with_server(() => {
-    wedding = add_wedding("ann")
-    cup = wedding.wish_for([[("CUP", 6)]])[0]
-    gift = wedding.give(wedding.add_guest("bo"), "outside-purchases", cup, 2).int_at("id")
-    mistake = wedding.unpack(`{"sku":"CUP","quantity":20}`)
-    expect wedding.still_wanted() == [0]
-    expect wedding.remove_parcel(mistake).status() == 204
-    expect wedding.remove_parcel(mistake).status() == 404
-    expect wedding.still_wanted() == [4]
-
-    parcel = wedding.unpack(`{"sku":"CUP","quantity":2}`)
-    expect parcel.int_at("parcel.unannounced") == 0
-    _ = wedding.take_back_outside(gift, `{"quantity":1}`)
-    refusal = wedding.remove_parcel(parcel)
-    expect refusal.text_at("code") == "already_returned"
-  })
-}
-
 test "a tracking number accounts for just the pieces that were shipped under it" {
   with_server(() => {
     wedding = add_wedding("ann")
@@ -270,6 +251,45 @@ test "a group gift that turns up thanks its givers, beside the alternative that 
   })
 }
 
+test "when the couple and the shop record one parcel at once, it's counted once" {
+  with_server(() => {
+    wedding = add_wedding("ann")
+    cup = wedding.wish_for([[("CUP", 3)]])[0]
+    _ = wedding.ship(
+      wedding.give(wedding.add_guest("bo"), "purchases", cup, 1).int_at("id"),
+      1,
+      "T1",
+    )
+    body = `{"sku":"CUP","tracking":"T1"}`
+    statuses = statuses_of(race(2, i => {
+      if i == 0 { wedding.unpack(body) } else { wedding.unpack_at_shop(body) }
+    }))
+
+    expect statuses.sorted() == [201, 409] and wedding.still_wanted() == [2]
+  })
+}
+
+// ## Removing a parcel
+
+test "a parcel that was recorded by mistake can be removed, unless its pieces were returned" {
+  with_server(() => {
+    wedding = add_wedding("ann")
+    cup = wedding.wish_for([[("CUP", 6)]])[0]
+    gift = wedding.give(wedding.add_guest("bo"), "outside-purchases", cup, 2).int_at("id")
+    mistake = wedding.unpack(`{"sku":"CUP","quantity":20}`)
+    expect wedding.still_wanted() == [0]
+    expect wedding.remove_parcel(mistake).status() == 204
+    expect wedding.remove_parcel(mistake).status() == 404
+    expect wedding.still_wanted() == [4]
+
+    parcel = wedding.unpack(`{"sku":"CUP","quantity":2}`)
+    expect parcel.int_at("parcel.unannounced") == 0
+    _ = wedding.take_back_outside(gift, `{"quantity":1}`)
+    refusal = wedding.remove_parcel(parcel)
+    expect refusal.text_at("code") == "already_returned"
+  })
+}
+
 test "a piece that turns up doesn't stand in for one that was returned before it came" {
   with_server(() => {
     wedding = add_past_wedding("ann")
@@ -287,21 +307,67 @@ test "a piece that turns up doesn't stand in for one that was returned before it
   })
 }
 
-test "when the couple and the shop record one parcel at once, it's counted once" {
+test "unsettled pieces turn up first, and removing a parcel gives back the kind that it found" {
+  removed = each(0, 1)
   with_server(() => {
-    wedding = add_wedding("ann")
-    cup = wedding.wish_for([[("CUP", 3)]])[0]
-    _ = wedding.ship(
-      wedding.give(wedding.add_guest("bo"), "purchases", cup, 1).int_at("id"),
-      1,
-      "T1",
-    )
-    body = `{"sku":"CUP","tracking":"T1"}`
-    statuses = statuses_of(race(2, i => {
-      if i == 0 { wedding.unpack(body) } else { wedding.unpack_at_shop(body) }
-    }))
+    wedding = add_past_wedding("ann")
+    cup = wedding.wish_for([[("CUP", 2)]])[0]
+    order = wedding.buy_and_ship(wedding.add_guest("bo"), cup, 2)
+    for body in [`{"quantity":1,"settle":"credit"}`, `{"quantity":1}`] {
+      _ = wedding.write_off(order, body)
+    }
 
-    expect statuses.sorted() == [201, 409] and wedding.still_wanted() == [2]
+    expect wedding.thanked() == ["bo 1"] and wedding.never_arrived() == [order]
+    expect wedding.couple.get("{wedding.path}/never-arrived").int_at("gifts.0.settled") == 1
+
+    parcels = List.filled_by(2, _ => {
+      parcel = wedding.unpack("\{\"sku\":\"CUP\",\"gift_id\":{order}}")
+      expect wedding.thanked() == ["bo 2"] and wedding.never_arrived() == []
+      parcel
+    })
+
+    expect wedding.remove_parcel(parcels[removed]).status() == 204
+    if removed == 0 {
+      expect wedding.thanked() == ["bo 1"] and wedding.never_arrived() == [order]
+    } else {
+      expect wedding.thanked() == ["bo 2"] and wedding.never_arrived() == []
+    }
+
+    expect wedding.remove_parcel(parcels[1 - removed]).status() == 204
+    expect wedding.thanked() == ["bo 1"] and wedding.never_arrived() == [order]
+    expect wedding.balance() == 900
+  })
+}
+
+test "removing a mistaken parcel doesn't settle a piece that the shop never did" {
+  is_returned = each(true, false)
+  with_server(() => {
+    wedding = add_past_wedding("ann")
+    cup = wedding.wish_for([[("CUP", 8)]])[0]
+    (couple, bo, path) = (wedding.couple, wedding.add_guest("bo"), wedding.path)
+    order = wedding.give(bo, "purchases", cup, 2).int_at("id")
+    _ = wedding.ship(order, 1, "T1")
+    _ = wedding.write_off(order, `{"quantity":1,"shipped":true,"settle":"credit"}`)
+    found = wedding.unpack(`{"sku":"CUP","tracking":"T1"}`)
+    if is_returned {
+      expect wedding.take_back(order, `{"quantity":1}`).status() == 200
+    }
+
+    _ = wedding.ship(order, 1, "T2")
+    _ = wedding.write_off(order, `{"quantity":1}`)
+    _ = wedding.tick_off(bo)
+
+    mistake = wedding.unpack(`{"sku":"CUP","tracking":"T2"}`)
+    expect wedding.remove_parcel(mistake).status() == 204
+    expect not couple.get("{path}/gifts").contains("settled")
+    expect wedding.never_arrived() == [order] and wedding.thanked() == ["bo 1"]
+    expect couple.get("{path}/thank-you-list").int_at("notes_left") == 0
+    expect wedding.balance() == 900
+    if is_returned { return }
+
+    expect wedding.remove_parcel(found).status() == 204
+    gifts = couple.get("{path}/gifts")
+    expect gifts.int_at("gifts.0.gift.written_off") == 2 and gifts.int_at("gifts.0.settled") == 1
   })
 }
 

@@ -4,7 +4,7 @@ import json { Json }
 import sql { Sql }
 import tasks
 import server/db { Schema }
-import server/scenarios { Reply, TestClient, anonymous, as_user }
+import server/scenarios { Reply, TestClient, anonymous, as_user, move_clock }
 import server/test_db
 import ./database
 import ./main
@@ -72,6 +72,9 @@ pub fn add_past_wedding(name: Str) -> Wedding {
 pub fn Wedding.move_to_past(self) {
   expect @couple.patch(@path, `{"wedding_at":"2027-01-01T00:00:00Z"}`).status() == 200
 }
+
+// Lets time pass until the day after the usual date.
+pub fn pass_the_wedding() { move_clock(24h * 93) }
 
 // Returns the invitation's code.
 pub fn invite_as(couple: TestClient, path: Str, role: Str) -> Text {

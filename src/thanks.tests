@@ -1,8 +1,8 @@
 import json
 import server/scenarios { Reply, TestClient, move_clock }
 import ./scene {
-  Party, Wedding, add_past_wedding, admin, invite_as, join_with, race, sign_up, statuses_of,
-  surprise, with_server,
+  Party, Wedding, add_past_wedding, add_wedding, admin, invite_as, join_with, pass_the_wedding,
+  race, sign_up, statuses_of, surprise, with_server,
 }
 
 with scenarios
@@ -64,6 +64,61 @@ fn Wedding.notes_to_nobody(self) -> List<Text> {
 fn call_both(client: TestClient, path: Str) -> List<Reply> {
   [client.post(path, ""), client.delete(path)]
 }
+
+// ## The list
+
+test "the thank-you list has what arrived, by giver" {
+  with_server(() => {
+    wedding = add_wedding("ann")
+    ids = wedding.wish_for([[("CUP", 9), ("PIANO", 1), ("VASE", 1)]])
+    (zed, bo, other_bo) =
+      (wedding.add_guest("Zed"), wedding.add_guest("bo"), wedding.add_guest("bo"))
+    cups = wedding.give(zed, "purchases", ids[0], 3).int_at("id")
+    _ = wedding.give(other_bo, "outside-purchases", ids[0], 1)
+    _ = wedding.give(bo, "outside-purchases", ids[2], 1)  // This never arrives.
+    _ = wedding.chip_in(zed, ids[1], 700)
+    _ = wedding.ship(wedding.chip_in(bo, ids[1], 300).int_at("order_id"), 1, "T1")
+    _ = wedding.ship(cups, 2, "T1")
+    _ = wedding.unpack(`{"sku":"CUP","quantity":3}`)
+    _ = wedding.unpack(`{"sku":"PIANO"}`)
+    _ = wedding.unpack(`{"sku":"GNOME","sender":"Aunt Em"}`)
+    _ = wedding.take_back(cups, `{"quantity":2}`)
+
+    path = "{wedding.path}/thank-you-list"
+    expect wedding.couple.get(path).text_at("code") == "before_the_wedding"
+    pass_the_wedding()
+    thanks = wedding.couple.get(path)
+    expect [0, 1, 2].map(i => thanks.text_at("givers.{i}.giver_name")) == ["bo", "bo", "Zed"]
+    expect [0, 1, 2].map(i => thanks.int_at("givers.{i}.gifts.size")) == [1, 1, 2]
+    expect thanks.int_at("givers.1.gifts.0.cents") == 300
+    expect thanks.json_at("givers.2.gifts.0")
+      == "\{\"gift_id\":{cups},\"name\":\"cup\",\"quantity\":2,\"thanked\":false}"
+    expect thanks.int_at("givers.2.gifts.1.cents") == 700
+    expect thanks.text_at("unannounced.0.sender") == "Aunt Em"
+    expect bo.get(path).status() == 403
+  })
+}
+
+test "a surprise joins its giver's thanks only once it's revealed" {
+  with_server(() => {
+    wedding = add_wedding("ann")
+    cup = wedding.wish_for([[("CUP", 2)]])[0]
+    bo = wedding.add_guest("boris")
+    card_id =
+      wedding.give(bo, "outside-purchases", cup, card: surprise(note: "Psst")).int_at("card_id")
+    _ = wedding.unpack(`{"sku":"CUP"}`)
+    pass_the_wedding()
+
+    hidden = wedding.couple.get("{wedding.path}/thank-you-list")
+    expect hidden.text_at("surprises.0.name") == "cup"
+    expect not hidden.contains("boris") and not hidden.contains("Psst")
+    _ = wedding.reveal_card(bo, card_id)
+    shown = wedding.couple.get("{wedding.path}/thank-you-list")
+    expect shown.int_at("surprises.size") == 0 and shown.text_at("givers.0.gifts.0.note") == "Psst"
+  })
+}
+
+// ## Notes
 
 test "either partner ticks off all that one guest gave, or forgets that, and can do so again" {
   with_server(() => {
