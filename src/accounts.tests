@@ -99,7 +99,7 @@ test "the admin adds staff, and a customer can't" {
   })
 }
 
-test "other staff can't add staff or replace their tokens, so the admin can shut them out" {
+test "only the admin can add staff or replace their tokens, and so can shut them out" {
   with_server(() => {
     ((sam_id, sam), (tia_id, tia)) = (add_staff("sam"), add_staff("tia"))
     expect ask_for_account(sam, "Sam again", :staff).status() == 403
@@ -118,7 +118,7 @@ test "other staff can't add staff or replace their tokens, so the admin can shut
   })
 }
 
-test "staff who try are told that only the admin can" {
+test "staff who try to add staff or replace their tokens are told that only the admin can" {
   with_server(() => {
     (sam_id, sam) = add_staff("sam")
     for refusal in [ask_for_account(sam, "Tia", :staff), ask_for_token(sam, sam_id)] {
@@ -132,7 +132,7 @@ test "staff who try are told that only the admin can" {
 // A token is taken for one of the latest three accounts.
 type Attempt = add(Role) | take_token(Few)
 
-test "whatever Sam tries, he's no longer staff once the admin replaces his token" (
+test "whatever staff try, they're shut out once the admin replaces their token" (
   attempts: [Attempt; 8],
 ) {
   with_server(() => {
@@ -160,7 +160,7 @@ test "whatever Sam tries, he's no longer staff once the admin replaces his token
   })
 }
 
-test "whatever Sam is refused and the admin isn't, he's told that only the admin can" (
+test "whatever staff are refused and the admin isn't, they're told that only the admin can" (
   attempts: [Attempt; 8],
 ) {
   with_server(() => {

@@ -134,7 +134,7 @@ test "writing off a lost shipment leaves the rest of its order to be sent" {
   })
 }
 
-test "writing off the unsent pieces leaves the others on the way" {
+test "writing off an order's unsent pieces leaves its others on the way" {
   with_server(() => {
     wedding = add_wedding("ann")
     cup = wedding.wish_for([[("CUP", 4)]])[0]
@@ -260,7 +260,7 @@ test "a parcel that was taken for another guest's goes to its own shipment" {
   })
 }
 
-test "a parcel that named a gift stays that gift's" {
+test "an early parcel that named a gift stays that gift's when its shipment is recorded" {
   with_server(() => {
     wedding = add_past_wedding("ann")
     cup = wedding.wish_for([[("CUP", 4)]])[0]
@@ -293,7 +293,7 @@ test "each shipment takes its share of an early parcel, and a surprise stays one
   })
 }
 
-test "a parcel that couldn't be removed stays as it is, and its shipment is recorded" {
+test "an early parcel that couldn't be removed stays as it is, and its shipment is recorded" {
   with_server(() => {
     wedding = add_past_wedding("ann")
     cup = wedding.wish_for([[("CUP", 4)]])[0]
@@ -326,7 +326,7 @@ test "a parcel stays as it is if matching it afresh would release a reservation"
   })
 }
 
-test "a parcel from before its product was listed is matched, and no other product's" {
+test "a shipment matches a parcel from before its product was listed, and no other product's" {
   with_server(() => {
     wedding = add_past_wedding("ann")
     ids = ["CUP", "MUG"].map(sku => {

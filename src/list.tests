@@ -58,7 +58,7 @@ test "wanting fewer releases reservations and pledges, but can't undo a purchase
   })
 }
 
-test "a fund is only released by a change that's confirmed" {
+test "wanting fewer only releases a fund if it's confirmed" {
   with_server(() => {
     wedding = add_wedding("ann")
     sofa = wedding.wish_for([[("SOFA", 1)]])[0]
@@ -75,7 +75,7 @@ test "a fund is only released by a change that's confirmed" {
   })
 }
 
-test "so is any part of a reservation, and any other refusal comes first" {
+test "wanting fewer only cuts back a reservation if it's confirmed, and other refusals come first" {
   with_server(() => {
     wedding = add_wedding("ann")
     cup = wedding.wish_for([[("CUP", 8)]])[0]

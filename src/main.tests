@@ -56,7 +56,7 @@ test "a reservation isn't bought or canceled by a request that asks for somethin
   })
 }
 
-test "nor is a pledge, a surprise, an order or a parcel ended by one" {
+test "a pledge, a surprise, an order or a parcel isn't ended by a request with a stray field" {
   with_server(() => {
     wedding = add_past_wedding("ann")
     ids = wedding.wish_for([[("CUP", 8), ("SOFA", 1)]])

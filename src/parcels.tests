@@ -24,7 +24,7 @@ test "a tracking number picks out the shop's order, or else rules its orders out
   })
 }
 
-test "other pieces go to the oldest gifts on the way, and any left over count against the list" {
+test "an unmarked parcel goes to the oldest gifts on the way, and the rest counts against the list" {
   with_server(() => {
     wedding = add_wedding("ann")
     cup = wedding.wish_for([[("CUP", 6)]])[0]
@@ -142,7 +142,7 @@ test "a piece that was returned before its parcel was recorded isn't taken for a
   })
 }
 
-test "nor is one that an earlier parcel was mistaken for" {
+test "a shipped piece that an earlier parcel was mistaken for isn't taken for another gift" {
   with_server(() => {
     wedding = add_wedding("ann")
     cup = wedding.wish_for([[("CUP", 3)]])[0]

@@ -144,7 +144,7 @@ test "either partner ticks off all that one guest gave, or forgets that, and can
   })
 }
 
-test "more pieces are owed another note, and a replacement isn't" {
+test "more pieces after a note are owed another, and a replacement isn't" {
   with_server(() => {
     Party { wedding, bo, cup, pan, .. } = add_party_for_set()
     cups = wedding.buy_and_ship(bo, cup, 4)
