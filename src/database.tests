@@ -6,8 +6,16 @@ import ./scene { Wedding, admin, to_ship, with_server_after, with_token }
 
 with scenarios
 
-// Ann wants 20 cups. The rows go in after this many migrations, and the 14th is "create_parcel".
-fn with_old_rows(rows: Sql, migrations: Int = 14, scene: fn(Wedding)) {
+// Returns the migrations that came before the first whose statement has these words.
+fn migrations_before(words: Str) -> List<db.Step> {
+  at = Migrations.steps.find_where(step => step.statement().with_placeholders().contains(words))
+    else panic("a migration has those words")
+  Migrations.steps[..at]
+}
+
+// Ann wants 20 cups. The rows go in just before the migration that has the words in
+// `next_change`, and the server runs the rest.
+fn with_old_rows(rows: Sql, next_change: Str = "gift add written_off_unsent", scene: fn(Wedding)) {
   registry: Sql = """
     insert into account (name, role, token_hash) values ('Ann', 'customer', sha256('anns-token'));
     insert into registry values ('tenant:old', 'Ann and Al', '2027-01-01', 'Here');
@@ -16,7 +24,7 @@ fn with_old_rows(rows: Sql, migrations: Int = 14, scene: fn(Wedding)) {
     insert into item (registry_id, wish_id, alternative, sku, name, price_cents, wanted)
       values ('tenant:old', 1, 0, 'CUP', 'cup', 900, 20)
     """
-  with_server_after([registry, rows], migrations: Migrations.steps[..migrations], () => {
+  with_server_after([registry, rows], migrations: migrations_before(next_change), () => {
     scene(Wedding {
       couple: with_token("ann", "anns-token"),
       path: "/registries/tenant:old",
@@ -130,7 +138,7 @@ test "removing an old parcel writes a settled piece off again first, and only on
     insert into parcel_match (registry_id, parcel_id, gift_id, quantity, was_lost)
     values ('tenant:old', 1, 1, 1, true), ('tenant:old', 2, 1, 1, true)
     """
-  with_old_rows(rows, migrations: 23, wedding => {
+  with_old_rows(rows, next_change: "parcel_match add settled", wedding => {
     (couple, path) = (wedding.couple, wedding.path)
     expect wedding.remove_parcel(wedding.unpack(`{"sku":"CUP","gift_id":1}`)).status() == 204
     expect not couple.get("{path}/gifts").contains("settled")
