@@ -9,6 +9,7 @@ sys.dont_write_bytecode = True
 from service import ADMIN, Wedding, call, ok, server
 
 LONG = "語" * 200
+LARGE_ORDER = -1  # an id that no sequence gives
 
 
 def sql(statements):
@@ -23,98 +24,158 @@ def timed(method, path, token, body=None):
     return value
 
 
-with server():
-    sql(f"insert into product select 'P' || n, '{LONG}', 1000 from generate_series(0, 2000) n")
-    wedding = Wedding()
-    path, couple, guest = wedding.path, wedding.couple, wedding.add_guest(LONG)
-    items = [{"sku": f"P{n}", "wanted": 1000, "is_group_gift": n == 1} for n in range(2000)]
-    wish, ids = wedding.wish_for([items[n:n + 20] for n in range(0, 100, 20)])
-    for n in range(100, 2000, 100):
-        wedding.wish_for([items[at:at + 20] for at in range(n, n + 100, 20)])
-    one_more = {"title": "More", "alternatives": [{"items": [{"sku": "P2000"}]}]}
-    assert call("POST", f"{path}/wishes", couple, one_more)[1]["code"] == "too_many_items"
+def refusal(method, path, token, body=None):
+    return call(method, path, token, body)[1]["code"]
 
+
+class Largest(Wedding):
+    """A registry with 2,000 items. Its gifts are for the first alternative of its first wish."""
+
+    def __init__(self):
+        sql(f"insert into product select 'P' || n, '{LONG}', 1000 from generate_series(0, 2000) n")
+        super().__init__()
+        self.guest = self.add_guest(LONG)
+        items = [{"sku": f"P{n}", "wanted": 1000, "is_group_gift": n == 1} for n in range(2000)]
+        self.wish, ids = self.wish_for([items[n:n + 20] for n in range(0, 100, 20)])
+        for n in range(100, 2000, 100):
+            self.wish_for([items[at:at + 20] for at in range(n, n + 100, 20)])
+
+        # `add_rows` gives these their parts. The last two are also among `outside_items`.
+        self.reserved_item, self.group_item, *self.outside_items, self.untouched_item = ids[:20]
+        self.unannounced_item, self.unannounced_sku = ids[2], "P2"
+        self.large_order_item, self.large_order_sku = ids[3], "P3"
+
+    def shops_gift(self, gift):
+        return f"/shop{self.path}/gifts/{gift}"
+
+
+def refuse_another_item(wedding):
+    one_more = {"title": "More", "alternatives": [{"items": [{"sku": "P2000"}]}]}
+    assert refusal("POST", f"{wedding.path}/wishes", wedding.couple, one_more) == "too_many_items"
+
+
+def fill_the_seats(wedding):
     sql(f"""
         insert into st_seat (tenant, who, role)
         select '{wedding.id}', 'guest ' || n, 'guest' from generate_series(2, 1999) n
         """)
     wedding.add_guest("The 2,000th")
     latecomer = ok("POST", "/sign-up", body={"name": "The 2,001st"})["token"]
-    assert call("POST", "/join", latecomer, {"code": wedding.code})[1]["code"] == "registry_full"
+    assert refusal("POST", "/join", latecomer, {"code": wedding.code}) == "registry_full"
 
-    # The routes would take minutes to add these: 1,000 reservations of one item, 8,990 gifts that
-    # have half arrived, an order of 1,000 pieces, 4,999 parcels that nobody announced, and
-    # 50,000 entries of credit, which nothing limits.
+
+def add_rows(wedding):
+    """Adds what the routes would take minutes to.
+
+    That's 1,000 reservations of one item, 8,990 gifts that have half arrived, an order of 1,000
+    pieces, 4,999 parcels that nobody announced, and 50,000 entries of credit, which nothing limits.
+    """
+    registry, wish, outside = wedding.id, wedding.wish, wedding.outside_items
     sql(f"""
         insert into card (id, registry_id, giver_id, giver_name, note, is_surprise)
-        select -n, '{wedding.id}', 'guest ' || n % 2000, '{LONG}', repeat('語', 500), n % 9 = 0
+        select -n, '{registry}', 'guest ' || n % 2000, '{LONG}', repeat('語', 500), n % 9 = 0
         from generate_series(1, 9990) n;
         insert into gift (registry_id, wish_id, item_id, card_id, source, status, quantity, expires_at)
-        select '{wedding.id}', {wish}, {ids[0]}, -n, 'registry', 'reserved', 1, now() + '1 day'
+        select '{registry}', {wish}, {wedding.reserved_item}, -n, 'registry', 'reserved', 1, now() + '1 day'
         from generate_series(1, 1000) n;
         insert into gift (registry_id, wish_id, item_id, card_id, source, status, quantity, arrived)
-        select '{wedding.id}', {wish}, {ids[2]} + n % 17, -n, 'outside', 'bought', 2, 1
+        select '{registry}', {wish}, {outside[0]} + n % {len(outside)}, -n, 'outside', 'bought', 2, 1
         from generate_series(1001, 9990) n;
         insert into gift (registry_id, wish_id, item_id, source, status, quantity, arrived)
-        select '{wedding.id}', {wish}, {ids[2]}, 'unannounced', 'bought', 1, 1
+        select '{registry}', {wish}, {wedding.unannounced_item}, 'unannounced', 'bought', 1, 1
         from generate_series(1, 4999);
         insert into gift (id, registry_id, wish_id, item_id, source, status, quantity)
-        values (-1, '{wedding.id}', {wish}, {ids[3]}, 'registry', 'bought', 1000);
+        values ({LARGE_ORDER}, '{registry}', {wish}, {wedding.large_order_item}, 'registry', 'bought', 1000);
         insert into parcel (registry_id, sku, quantity, sender, unannounced)
-        select '{wedding.id}', 'P2', 1, '{LONG}', 1 from generate_series(1, 4999);
+        select '{registry}', '{wedding.unannounced_sku}', 1, '{LONG}', 1 from generate_series(1, 4999);
         insert into credit_entry (registry_id, kind, cents, item_id, gift_id)
-        select '{wedding.id}', kind, cents, {ids[3]}, -1
+        select '{registry}', kind, cents, {wedding.large_order_item}, {LARGE_ORDER}
         from generate_series(1, 25000), (values ('return', 1000), ('order', -1000)) pair (kind, cents);
         analyze
         """)
 
-    order = timed("POST", f"{path}/purchases", guest, {"item_id": ids[19]})["id"]
-    timed("POST", f"{path}/reservations", guest, {"item_id": ids[19]})
-    timed("POST", f"{path}/contributions", guest, {"item_id": ids[1], "cents": 1000})
 
-    # These are six of the registry's gifts: two pledges and four orders.
-    timed("POST", f"{path}/contributions", guest, {"item_id": ids[1], "cents": 900})
-    timed("POST", f"{path}/items/{ids[1]}/close-fund", couple)
-    timed("POST", f"{path}/contributions", guest, {"item_id": ids[1], "cents": 400})
-    assert timed("POST", f"{path}/orders", couple, {"item_id": ids[1]})["credit_cents"] == 600
-    most = {"item_id": ids[19], "quantity": 998, "max_charge_cents": 998_000}
-    timed("POST", f"{path}/orders/{timed('POST', f'{path}/orders', couple, most)['id']}/cancel", couple)
-    own = f"/shop{path}/gifts/{timed('POST', f'{path}/orders', couple, most)['id']}"
-    timed("POST", f"{own}/shipments", ADMIN, {"quantity": 998, "tracking": "T0"})
-    timed("POST", f"{own}/returns", ADMIN, {"quantity": 997, "arrived": False, "settle": "replace"})
+def give(wedding):
+    """Makes three of the registry's last ten gifts, and returns the purchase's id."""
+    path, guest = wedding.path, wedding.guest
+    purchase = timed("POST", f"{path}/purchases", guest, {"item_id": wedding.untouched_item})["id"]
+    timed("POST", f"{path}/reservations", guest, {"item_id": wedding.untouched_item})
+    timed("POST", f"{path}/contributions", guest, {"item_id": wedding.group_item, "cents": 1000})
+    return purchase
 
-    # This releases 1,000 reservations, which are then put back for the report to release.
-    reserved = f"{path}/items/{ids[0]}"
-    assert call("PATCH", reserved, couple, {"wanted": 0})[1]["code"] == "would_release"
-    timed("PATCH", reserved, couple, {"wanted": 0, "confirm": True})
-    timed("PATCH", reserved, couple, {"wanted": 1000})
+
+def earn_and_spend_credit(wedding):
+    """Makes two pledges and four orders. Returns the id of one that has a piece on the way."""
+    path, couple, fund = wedding.path, wedding.couple, {"item_id": wedding.group_item}
+    timed("POST", f"{path}/contributions", wedding.guest, {**fund, "cents": 900})
+    timed("POST", f"{path}/items/{wedding.group_item}/close-fund", couple)
+    timed("POST", f"{path}/contributions", wedding.guest, {**fund, "cents": 400})
+    assert timed("POST", f"{path}/orders", couple, fund)["credit_cents"] == 600
+
+    most = {"item_id": wedding.untouched_item, "quantity": 998, "max_charge_cents": 998_000}
+    canceled = timed("POST", f"{path}/orders", couple, most)["id"]
+    timed("POST", f"{path}/orders/{canceled}/cancel", couple)
+    order = timed("POST", f"{path}/orders", couple, most)["id"]
+    gift = wedding.shops_gift(order)
+    timed("POST", f"{gift}/shipments", ADMIN, {"quantity": 998, "tracking": "T0"})
+    timed("POST", f"{gift}/returns", ADMIN, {"quantity": 997, "arrived": False, "settle": "replace"})
+    return order
+
+
+def release_the_reservations(wedding):
+    """Releases all 1,000 by wanting none, and again by an outside purchase, which is the last gift."""
+    item, couple = f"{wedding.path}/items/{wedding.reserved_item}", wedding.couple
+    assert refusal("PATCH", item, couple, {"wanted": 0}) == "would_release"
+    timed("PATCH", item, couple, {"wanted": 0, "confirm": True})
+    timed("PATCH", item, couple, {"wanted": 1000})
     sql("update gift set status = 'reserved' where status = 'released'")
 
-    report = {"item_id": ids[0], "quantity": 1000}
-    assert call("POST", f"{path}/outside-purchases", guest, report)[1]["code"] == "would_release"
-    timed("POST", f"{path}/outside-purchases", guest, {**report, "confirm": True})
-    assert call("POST", f"{path}/purchases", guest, {"item_id": ids[19]})[1]["code"] == "too_many_gifts"
-    assert call("POST", f"{path}/orders", couple, {"item_id": ids[18]})[1]["code"] == "too_many_gifts"
-    last = {"quantity": 1, "settle": "replace"}
-    assert call("POST", f"{own}/write-offs", ADMIN, last)[1]["code"] == "too_many_gifts"
-    timed("POST", f"{own}/write-offs", ADMIN, {**last, "settle": "credit"})
+    route = f"{wedding.path}/outside-purchases"
+    report = {"item_id": wedding.reserved_item, "quantity": 1000}
+    assert refusal("POST", route, wedding.guest, report) == "would_release"
+    timed("POST", route, wedding.guest, {**report, "confirm": True})
 
-    timed("POST", f"/shop{path}/gifts/{order}/shipments", ADMIN, {"quantity": 1, "tracking": "T1"})
-    parcel = timed("POST", f"{path}/parcels", couple, {"sku": "P2", "quantity": 1000})["parcel"]
-    assert call("POST", f"{path}/parcels", couple, {"sku": "P2"})[1]["code"] == "too_many_parcels"
-    timed("DELETE", f"{path}/parcels/{parcel['id']}", couple)
 
-    # This parcel is first taken for hundreds of outside purchases. Later it's lost, and turns up.
-    early, large = {"sku": "P3", "quantity": 1000, "tracking": "T2"}, f"/shop{path}/gifts/-1"
-    parcel = timed("POST", f"{path}/parcels", couple, early)["parcel"]
-    assert timed("POST", f"{large}/shipments", ADMIN, {"quantity": 999, "tracking": "T2"})["arrived"] == 999
-    timed("DELETE", f"{path}/parcels/{parcel['id']}", couple)
-    timed("POST", f"{large}/write-offs", ADMIN, {"quantity": 999, "shipped": True, "settle": "credit"})
-    parcel = timed("POST", f"{path}/parcels", couple, early)["parcel"]
+def refuse_another_gift(wedding, couples_order):
+    for way, token, item in [
+        ("purchases", wedding.guest, wedding.untouched_item),
+        ("orders", wedding.couple, wedding.outside_items[-1]),
+    ]:
+        assert refusal("POST", f"{wedding.path}/{way}", token, {"item_id": item}) == "too_many_gifts"
+
+    route = f"{wedding.shops_gift(couples_order)}/write-offs"
+    assert refusal("POST", route, ADMIN, {"quantity": 1, "settle": "replace"}) == "too_many_gifts"
+    timed("POST", route, ADMIN, {"quantity": 1, "settle": "credit"})
+
+
+def record_the_last_parcel(wedding, purchase):
+    parcels, couple, sku = f"{wedding.path}/parcels", wedding.couple, wedding.unannounced_sku
+    timed("POST", f"{wedding.shops_gift(purchase)}/shipments", ADMIN, {"quantity": 1, "tracking": "T1"})
+    parcel = timed("POST", parcels, couple, {"sku": sku, "quantity": 1000})["parcel"]
+    assert refusal("POST", parcels, couple, {"sku": sku}) == "too_many_parcels"
+    timed("DELETE", f"{parcels}/{parcel['id']}", couple)
+
+
+def deliver_the_large_order(wedding):
+    """Its parcel is first taken for hundreds of outside purchases. Later it's lost, and turns up."""
+    parcels, couple, gift = f"{wedding.path}/parcels", wedding.couple, wedding.shops_gift(LARGE_ORDER)
+    early = {"sku": wedding.large_order_sku, "quantity": 1000, "tracking": "T2"}
+    parcel = timed("POST", parcels, couple, early)["parcel"]
+    assert timed("POST", f"{gift}/shipments", ADMIN, {"quantity": 999, "tracking": "T2"})["arrived"] == 999
+    timed("DELETE", f"{parcels}/{parcel['id']}", couple)
+
+    timed("POST", f"{gift}/write-offs", ADMIN, {"quantity": 999, "shipped": True, "settle": "credit"})
+    parcel = timed("POST", parcels, couple, early)["parcel"]
     assert parcel["unannounced"] == 1
-    timed("DELETE", f"{path}/parcels/{parcel['id']}", couple)
-    timed("PATCH", f"{path}/items/{ids[2]}", couple, {"wanted": 0})
+    timed("DELETE", f"{parcels}/{parcel['id']}", couple)
 
+
+def stop_wanting_the_busiest_item(wedding):
+    timed("PATCH", f"{wedding.path}/items/{wedding.unannounced_item}", wedding.couple, {"wanted": 0})
+
+
+def read_the_lists(wedding):
+    path, couple, guest = wedding.path, wedding.couple, wedding.guest
     listed = timed("GET", f"{path}/wishes", guest)["items"]
     assert listed[0]["alternatives"][0]["items"][0]["reserved"] == 0
     assert timed("GET", f"{path}/suggestions", guest)["items"][0]["progress"] == "set_begun"
@@ -124,7 +185,10 @@ with server():
     assert len(timed("GET", f"{path}/never-arrived", couple)["gifts"]) == 8990 + 6
     assert len(timed("GET", f"{path}/thank-you-list", couple)["givers"]) == 2001
 
-    # One guest has 200 cards, and notes have covered every other card that's shown.
+
+def thank_the_busiest_guest(wedding):
+    """One guest has 200 cards, and notes have covered every other card that's shown."""
+    path, couple = wedding.path, wedding.couple
     sql("""
         update card set giver_id = 'busiest', is_surprise = false where -id between 1001 and 1200;
         insert into thanked_card
@@ -134,5 +198,29 @@ with server():
         timed(method, f"{path}/givers/busiest/thanked", couple)
         assert timed("GET", f"{path}/thank-you-list", couple)["notes_left"] == notes_left
 
-    assert len(timed("GET", f"{path}/credit", couple)["entries"]) == 50_000 + 9
-    assert timed("GET", f"/shop{path}/credit", ADMIN)["balance_cents"] == 1000 + 999_000
+
+def read_the_statement(wedding):
+    assert len(timed("GET", f"{wedding.path}/credit", wedding.couple)["entries"]) == 50_000 + 9
+    assert timed("GET", f"/shop{wedding.path}/credit", ADMIN)["balance_cents"] == 1000 + 999_000
+
+
+def main():
+    """Each step relies on what those before it have left."""
+    wedding = Largest()
+    refuse_another_item(wedding)
+    fill_the_seats(wedding)
+    add_rows(wedding)
+    purchase = give(wedding)
+    couples_order = earn_and_spend_credit(wedding)
+    release_the_reservations(wedding)
+    refuse_another_gift(wedding, couples_order)
+    record_the_last_parcel(wedding, purchase)
+    deliver_the_large_order(wedding)
+    stop_wanting_the_busiest_item(wedding)
+    read_the_lists(wedding)
+    thank_the_busiest_guest(wedding)
+    read_the_statement(wedding)
+
+
+with server():
+    main()
