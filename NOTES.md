@@ -34,7 +34,7 @@ These are the ones that neither SPEC.md nor README.md gives.
 ### People
 - A couple is at most two accounts. Staff can't be in a registry, since they see every giver.
 - Other staff who try what only the admin may do get a 403 that says so, even for their own token.
-  Asking for a new token for the admin is refused.
+- Only ADMIN_TOKEN signs the admin in. Asking for a new token for that account is refused.
 - A registry has one invitation code for each role. A new one ends the last, and those who joined
   stay. The couple can't list or remove guests, which could give a surprise away.
 - Guests never see each other's names, and the couple never sees who has reserved.

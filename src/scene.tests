@@ -154,7 +154,7 @@ pub fn Wedding.want(self, item_id: Int, wanted: Int, is_confirmed: Bool = false)
   @couple.patch("{@path}/items/{item_id}", body.finish())
 }
 
-// A field that's none is left out of the request, here and in the three functions below.
+// In a card or a gift's body, a field that's none is left out of the request.
 pub data SentCard { note: Text? = none, is_surprise: Bool? = none, reveal_at: Text? = none }
 pub SentCard is Json
 
